@@ -1,0 +1,63 @@
+// The size of a game, and which codes can be played in it.
+
+// A color is a number from 0 up to, but not including, the board's number of colors.
+pub type Color = u8
+
+pub const max_colors = 256
+
+// A round keeps a bit for every secret, so this is a limit on its memory.
+pub const max_secrets = 1 << 32
+
+// With two colors or more, another peg would make too many secrets.
+pub const max_pegs = 32
+
+pub type PegCount = Int where 1 <= it <= max_pegs
+pub type ColorCount = Int where 1 <= it <= max_colors
+
+pub type Board { pub readonly pegs: PegCount, pub readonly colors: ColorCount }
+
+pub type BoardError = pegs_out_of_range(Int) | colors_out_of_range(Int) | too_many_secrets
+
+BoardError is Shown {
+  fn text(self) -> Text {
+    match self {
+      :pegs_out_of_range(pegs) => "a game has 1 to {max_pegs} pegs, not {pegs}"
+      :colors_out_of_range(colors) => "a game has 1 to {max_colors} colors, not {colors}"
+      :too_many_secrets => "a game has at most {max_secrets.with_commas()} possible secrets"
+    }
+  }
+}
+
+pub fn Board.new(pegs: Int, colors: Int) -> Board fails BoardError {
+  claim succeeds == (1 <= pegs <= 32 and 1 <= colors <= 256 and colors.power(pegs) <= 1 << 32)
+  claim if succeeds { result.pegs == pegs and result.colors == colors }
+
+  board = Board {
+    pegs: PegCount.of(pegs) else fail :pegs_out_of_range(pegs),
+    colors: ColorCount.of(colors) else fail :colors_out_of_range(colors),
+  }
+
+  secrets = colors.checked_pow(pegs) else fail :too_many_secrets
+  if secrets > max_secrets { fail :too_many_secrets }
+  board
+}
+
+pub type CodeError = wrong_length(expected: Int, found: Int) | unknown_color(peg: Int, color: Color)
+
+CodeError is Shown {
+  fn text(self) -> Text {
+    match self {
+      :wrong_length(expected, found) =>
+        "a code needs {expected.with_noun("peg", "pegs")}, not {found}"
+      :unknown_color(_, color) => "this game has no color {color}"
+    }
+  }
+}
+
+// Fails unless the code has one of the board's colors for each of its pegs.
+pub fn Board.check(self, code: [Color]) fails CodeError {
+  claim succeeds == (code.size == @pegs and every color in code { color < @colors })
+
+  if code.size != @pegs { fail :wrong_length(@pegs, code.size) }
+  if code.find_where(color => color >= @colors) is some(peg) { fail :unknown_color(peg, code[peg]) }
+}
