@@ -3,7 +3,9 @@
 pub module
 
 import ./board
+import ./reply
 
 pub type Color = board.Color
+pub type Reply = reply.Reply
 pub type BoardError = board.BoardError
 pub type CodeError = board.CodeError

@@ -1,0 +1,23 @@
+test score {
+  [0, 1, 2, 3], [0, 1, 2, 3]     => Reply { exact: 4, misplaced: 0 }
+  [0, 1, 2, 3], [3, 2, 1, 0]     => Reply { exact: 0, misplaced: 4 }
+  [0, 1, 2, 3], [4, 4, 5, 5]     => Reply { exact: 0, misplaced: 0 }
+
+  // A peg of the secret answers for only one peg of the guess, and an exact match comes first.
+  [0, 1, 2, 3], [1, 1, 1, 1]     => Reply { exact: 1, misplaced: 0 }
+  [1, 1, 1, 1], [0, 1, 2, 3]     => Reply { exact: 1, misplaced: 0 }
+  [0, 0, 1, 1], [1, 1, 1, 0]     => Reply { exact: 1, misplaced: 2 }
+  [0, 2, 2, 255], [255, 0, 0, 2] => Reply { exact: 0, misplaced: 3 }
+}
+
+fn group(exact: Size, misplaced: Size, size: Size) -> Group {
+  Group { reply: Reply { exact, misplaced }, size }
+}
+
+test "the largest group is chosen, however much its reply gives away" {
+  expect choose_group([group(0, 0, 4), group(3, 0, 5), group(0, 1, 2)]) == group(3, 0, 5)
+}
+
+test "a tie goes to the fewest exact pegs, and then the fewest misplaced" {
+  expect choose_group([group(1, 0, 7), group(0, 3, 7), group(0, 2, 7)]) == group(0, 2, 7)
+}
