@@ -1,3 +1,5 @@
+import ./test/plain
+
 test score {
   [0, 1, 2, 3], [0, 1, 2, 3]     => Reply { exact: 4, misplaced: 0 }
   [0, 1, 2, 3], [3, 2, 1, 0]     => Reply { exact: 0, misplaced: 4 }
@@ -20,4 +22,14 @@ test "the largest group is chosen, however much its reply gives away" {
 
 test "a tie goes to the fewest exact pegs, and then the fewest misplaced" {
   expect choose_group([group(1, 0, 7), group(0, 3, 7), group(0, 2, 7)]) == group(0, 2, 7)
+}
+
+test "every pair of small codes is scored as the plain host scores it" {
+  codes = plain.all_codes(4, 4)
+  for secret in codes {
+    for guess in codes {
+      reply = score(secret, guess)
+      expect (reply.exact, reply.misplaced) == plain.score(secret, guess)
+    }
+  }
 }

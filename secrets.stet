@@ -1,0 +1,118 @@
+// A set of secrets, at one bit each.
+//
+// A secret is cut into a head, which is its first pegs, and a tail. Heads and tails are each
+// numbered in dictionary order. The tails' colors are stored once, in batches of 64, and every head
+// shares them. So a block, which is one head with one batch of tails, only needs a mask to say
+// which of its 64 secrets are in the set. A million secrets take 256 KB.
+
+import masks
+
+import ./board { Board, Color, max_pegs }
+
+const lanes = 64
+
+// A tail gets pegs until there are this many tails, so that the work on a head is shared widely.
+const enough_tails = 512
+
+// A byte for each tail of a batch.
+type Row = [u8; lanes]
+
+// Bit k of members stands for this head followed by tail k of this batch.
+type Block { head: u32, batch: u32, members: u64 }
+
+pub type SecretSet {
+  board: Board,
+  tail_pegs: Size,
+  tail_colors: List<Row>,  // For each batch, a row for each peg of the tail.
+  blocks: List<Block>,     // In dictionary order.
+  pub readonly size: Size,
+}
+
+// Returns every secret that the board allows.
+pub fn SecretSet.all(board: Board) -> SecretSet {
+  var tail_pegs = 1
+  while tail_pegs < board.pegs and board.colors.pow(tail_pegs) < enough_tails { tail_pegs += 1 }
+
+  heads = board.colors.pow(board.pegs - tail_pegs)
+  tails = board.colors.pow(tail_pegs)
+  batches = tails.ceil_div(lanes)
+
+  var blocks = List<Block>()
+  blocks.reserve(heads * batches)
+  for head in 0..heads {
+    for batch in 0..batches {
+      // The last batch may not be full.
+      unused_lanes = max((batch + 1) * lanes - tails, 0)
+      members = u64.max_value() >> unused_lanes
+      blocks.push(Block { head: u32(head), batch: u32(batch), members })
+    }
+  }
+
+  tail_colors = lay_out_tails(tails, tail_pegs, board.colors)
+  SecretSet { board, tail_pegs, tail_colors, blocks, size: heads * tails }
+}
+
+fn lay_out_tails(tails: Size, tail_pegs: Size, colors: Int) -> List<Row> {
+  var rows = List.filled(tails.ceil_div(lanes) * tail_pegs, [u8(0); lanes])
+  var code = List.filled(tail_pegs, Color(0))
+  for tail in 0..tails {
+    spell(tail, colors, edit code)
+    for peg, color in code { rows[tail / lanes * tail_pegs + peg][tail % lanes] = color }
+  }
+
+  rows
+}
+
+// Fills in the code that has this number in dictionary order.
+fn spell(number: Size, colors: Int, edit code: [Color]) {
+  var rest = number
+  for peg in reverse 0..code.size {
+    code[peg] = Color(rest % colors)
+    rest /= colors
+  }
+}
+
+fn SecretSet.head_pegs(self) -> Size { @board.pegs - @tail_pegs }
+
+// Fills in the secret for the lowest bit of members, which is part of the block's mask.
+fn SecretSet.spell_first(self, block: Block, members: u64, edit secret: [Color]) {
+  head_pegs = @head_pegs()
+  spell(block.head, @board.colors, edit secret[..head_pegs])
+  tail = Int(block.batch) * lanes + masks.first_set_bit(members)
+  spell(tail, @board.colors, edit secret[head_pegs..])
+}
+
+// Returns the secret at this position in dictionary order.
+pub fn SecretSet.at(self, index: Size) -> List<Color> {
+  require index < @size
+
+  var to_skip = index
+  for block in @blocks {
+    if to_skip >= block.members.count_ones() {
+      to_skip -= block.members.count_ones()
+      continue
+    }
+
+    var members = block.members, secret = List.filled(@board.pegs, Color(0))
+    for _ in 0..to_skip { members = masks.clear_first_set_bit(members) }
+    @spell_first(block, members, edit secret)
+    return secret
+  }
+
+  panic("the blocks hold as many secrets as the set's size")
+}
+
+// Calls visit with each secret in dictionary order, and stops if it fails.
+pub fn SecretSet.each<E>(self, visit: fn([Color]) fails E) fails E {
+  var secret = List.filled(@board.pegs, Color(0))
+  for block in @blocks {
+    var members = block.members
+    while members != 0 {
+      decreases members
+
+      @spell_first(block, members, edit secret)
+      visit(secret)
+      members = masks.clear_first_set_bit(members)
+    }
+  }
+}

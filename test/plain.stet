@@ -1,0 +1,41 @@
+// The plain host that the package is compared with. It keeps a list of secrets and scores them one
+// at a time. It's written from the spec's words, and shares no code with the package.
+
+// The exact pegs, and then the misplaced ones.
+pub type Reply = (Int, Int)
+
+// Every code, in dictionary order.
+pub fn all_codes(pegs: Int, colors: Int) -> List<List<u8>> {
+  var codes: List<List<u8>> = [[]]
+  for _ in 0..pegs {
+    var longer = List<List<u8>>()
+    for code in codes {
+      for color in 0..colors { longer.push(code + [u8(color)]) }
+    }
+
+    codes = longer
+  }
+
+  codes
+}
+
+// Sets the exact pairs aside, and then pairs off the pegs that are left.
+pub fn score(secret: [u8], guess: [u8]) -> Reply {
+  var secret_left = List<u8>(), guess_left = List<u8>()
+  for peg, color in secret {
+    if color != guess[peg] {
+      secret_left.push(color)
+      guess_left.push(guess[peg])
+    }
+  }
+
+  var misplaced = 0
+  for color in guess_left {
+    if secret_left.find(color) is some(at) {
+      _ = secret_left.remove(at)
+      misplaced += 1
+    }
+  }
+
+  (guess.size - guess_left.size, misplaced)
+}
