@@ -8,14 +8,11 @@
 import masks
 
 import ./board { Board, Color, max_pegs }
-
-const lanes = 64
+import ./reply { Group, Reply }
+import ./scorer { HeadScore, Row, Scorer, lanes }
 
 // A tail gets pegs until there are this many tails, so that the work on a head is shared widely.
 const enough_tails = 512
-
-// A byte for each tail of a batch.
-type Row = [u8; lanes]
 
 // Bit k of members stands for this head followed by tail k of this batch.
 type Block { head: u32, batch: u32, members: u64 }
@@ -24,7 +21,7 @@ pub type SecretSet {
   board: Board,
   tail_pegs: Size,
   tail_colors: List<Row>,  // For each batch, a row for each peg of the tail.
-  blocks: List<Block>,     // In dictionary order.
+  blocks: List<Block>,     // In dictionary order, and none is empty.
   pub readonly size: Size,
 }
 
@@ -114,5 +111,80 @@ pub fn SecretSet.each<E>(self, visit: fn([Color]) fails E) fails E {
       visit(secret)
       members = masks.clear_first_set_bit(members)
     }
+  }
+}
+
+pub fn SecretSet.scorer_for(self, guess: [Color]) -> Scorer {
+  require guess.size == @board.pegs
+
+  Scorer.new(guess, @tail_pegs, @tail_colors)
+}
+
+fn SecretSet.score_head(self, scorer: Scorer, head: u32) -> HeadScore {
+  var code = [Color(0); max_pegs]
+  spell(head, @board.colors, edit code[..@head_pegs()])
+  scorer.score_head(code[..@head_pegs()])
+}
+
+// The number of secrets, by their exact pegs and then their matched pegs.
+type Tally = [[Int; max_pegs + 1]; max_pegs + 1]
+
+// Returns a group for each reply that some secret gives to the scorer's guess.
+pub fn SecretSet.groups(self, scorer: Scorer) -> List<Group> {
+  var tally: Tally = [[0; max_pegs + 1]; max_pegs + 1]
+  for blocks in @blocks.chunks_by(block => block.head) {
+    tally_blocks(scorer, @score_head(scorer, blocks[0].head), blocks, edit tally)
+  }
+
+  var groups = List<Group>()
+  for exact in 0..=@board.pegs {
+    for matched in exact..=@board.pegs {
+      size = tally[exact][matched]
+      if size > 0 {
+        groups.push(Group { reply: Reply { exact, misplaced: matched - exact }, size })
+      }
+    }
+  }
+
+  groups
+}
+
+simd fn tally_blocks(scorer: Scorer, head: HeadScore, blocks: [Block], edit tally: Tally) {
+  for block in blocks {
+    scores = scorer.score_batch(head, block.batch)
+    var members = block.members
+    while members != 0 {
+      decreases members
+
+      lane = masks.first_set_bit(members)
+      tally[scores.exact[lane]][scores.matched[lane]] += 1
+      members = masks.clear_first_set_bit(members)
+    }
+  }
+}
+
+// Removes every secret that gives another reply to the scorer's guess.
+pub fn SecretSet.keep(edit self, scorer: Scorer, reply: Reply) {
+  var start = 0
+  while start < @blocks.size {
+    head = @blocks[start].head
+    var end = start + 1
+    while end < @blocks.size and @blocks[end].head == head { end += 1 }
+    narrow_blocks(scorer, @score_head(scorer, head), reply, edit @blocks[start..end])
+    start = end
+  }
+
+  @blocks.retain(block => block.members != 0)
+  @size = @blocks.sum(block => block.members.count_ones())
+}
+
+simd fn narrow_blocks(scorer: Scorer, head: HeadScore, reply: Reply, edit blocks: [Block]) {
+  exact = u8(reply.exact)
+  matched = u8(reply.exact + reply.misplaced)
+  for edit block in blocks {
+    scores = scorer.score_batch(head, block.batch)
+    block.members &= masks.bitmask_x64(
+      k => (scores.exact[k] == exact) & (scores.matched[k] == matched)
+    )
   }
 }

@@ -39,3 +39,13 @@ pub fn score(secret: [u8], guess: [u8]) -> Reply {
 
   (guess.size - guess_left.size, misplaced)
 }
+
+// Sorts the secrets by the reply that each gives to the guess.
+pub fn groups(secrets: [List<u8>], guess: [u8]) -> Map<Reply, List<List<u8>>> {
+  var by_reply = Map<Reply, List<List<u8>>>()
+  for secret in secrets {
+    by_reply.get_or_insert(score(secret, guess), []).push(secret)
+  }
+
+  by_reply
+}
