@@ -1,11 +1,62 @@
 // A host for colored-peg guessing games that puts off choosing its secret for as long as it can.
+//
+// It keeps every secret that fits what it has said. For each guess, it groups them by the reply
+// that each would give, and keeps the largest group.
 
 pub module
 
-import ./board
-import ./reply
+import ./board { Board }
+import ./reply { choose_group }
+import ./secrets { SecretSet }
 
 pub type Color = board.Color
 pub type Reply = reply.Reply
 pub type BoardError = board.BoardError
 pub type CodeError = board.CodeError
+
+pub data Turn { guess: List<Color>, reply: Reply }
+
+// A guess was made after the round had been won.
+pub data RoundOver {}
+
+RoundOver is Shown {
+  fn text(self) -> Text { "this round has already been won" }
+}
+
+// One game against the host. A copy plays on by itself, so it can be kept to undo a guess.
+pub type Round { board: Board, secrets: SecretSet, pub readonly turns: List<Turn> }
+
+// Starts a round in which every code is a possible secret. Colors are numbered from 0, and a code
+// may repeat them.
+pub fn Round.new(pegs: Int, colors: Int) -> Round fails BoardError {
+  new_board = Board.new(pegs, colors)
+  Round { board: new_board, secrets: SecretSet.all(new_board), turns: [] }
+}
+
+pub fn Round.pegs(self) -> Int { @board.pegs }
+
+pub fn Round.colors(self) -> Int { @board.colors }
+
+// The number of secrets that fit every reply so far. It's never 0.
+pub fn Round.remaining(self) -> Size { @secrets.size }
+
+// Whether the host has admitted defeat.
+pub fn Round.is_won(self) -> Bool { @turns.last() is some(turn) and turn.reply.exact == @pegs() }
+
+// Answers a guess with the reply that leaves the most secrets. A tie goes to the fewest exact pegs,
+// and then the fewest misplaced.
+pub fn Round.guess(edit self, code: [Color]) -> Reply fails CodeError | RoundOver {
+  claim succeeds
+    == (not (old self).is_won() and code.size == @pegs() and code.all(color => color < @colors()))
+  claim if fails { identical(self, old self) }
+  claim if succeeds { @turns == old @turns + [Turn { guess: code, reply: result }] }
+
+  if @is_won() { fail RoundOver {} }
+  @board.check(code)
+
+  scorer = @secrets.scorer_for(code)
+  largest = choose_group(@secrets.groups(scorer))
+  @secrets.keep(scorer, largest.reply)
+  @turns.push(Turn { guess: code, reply: largest.reply })
+  largest.reply
+}

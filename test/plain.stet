@@ -49,3 +49,22 @@ pub fn groups(secrets: [List<u8>], guess: [u8]) -> Map<Reply, List<List<u8>>> {
 
   by_reply
 }
+
+pub data Host { secrets: List<List<u8>> }
+
+pub fn Host.new(pegs: Int, colors: Int) -> Host { Host { secrets: all_codes(pegs, colors) } }
+
+// Keeps the largest group. Replies are tried from the least, so a tie goes to that one.
+pub fn Host.guess(edit self, guess: [u8]) -> Reply {
+  by_reply = groups(@secrets, guess)
+  var best = (0, 0)
+  @secrets = []
+  for reply in by_reply.keys().sorted() {
+    if by_reply[reply].size > @secrets.size {
+      best = reply
+      @secrets = by_reply[reply]
+    }
+  }
+
+  best
+}

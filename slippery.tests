@@ -1,0 +1,78 @@
+import ./test/plain
+
+test "Knuth's opening leaves 256 of the classic game's secrets, in a three-way tie" {
+  var round = Round.new(4, 6)
+  expect round.remaining() == 1296 and round.pegs() == 4 and round.colors() == 6
+  expect round.guess([0, 0, 1, 1]) == Reply { exact: 0, misplaced: 0 }
+  expect round.remaining() == 256
+  expect round.turns == [Turn { guess: [0, 0, 1, 1], reply: Reply { exact: 0, misplaced: 0 } }]
+}
+
+test "the host slips out of a tie with the winning guess" {
+  var round = Round.new(1, 2)
+  expect round.guess([0]) == Reply { exact: 0, misplaced: 0 }
+  expect round.remaining() == 1 and not round.is_won()
+
+  // Knowing the secret isn't enough. It has to be played.
+  expect round.guess([0]) == Reply { exact: 0, misplaced: 0 }
+  expect round.guess([1]) == Reply { exact: 1, misplaced: 0 }
+  expect round.remaining() == 1 and round.is_won()
+}
+
+test "a game with one color is won at once" {
+  var round = Round.new(32, 1)
+  expect round.guess([0; 32]) == Reply { exact: 32, misplaced: 0 }
+  expect round.is_won()
+}
+
+test "a refused guess changes nothing" {
+  var round = Round.new(2, 2)
+  expect round.guess([0]) fails :wrong_length(2, 1)
+  expect round.guess([0, 2]) fails :unknown_color(1, 2)
+  expect round.remaining() == 4 and round.turns.is_empty()
+}
+
+test "a round that's won takes no more guesses" {
+  var round = Round.new(1, 1)
+  _ = round.guess([0])
+  expect round.guess([0]) fails RoundOver {}
+  expect round.turns.size == 1 and round.is_won()
+  expect "{RoundOver {}}" == "this round has already been won"
+}
+
+test "a round needs a board that's in range" { expect Round.new(0, 6) fails :pegs_out_of_range(0) }
+
+test "a copy of a round plays on by itself" {
+  var round = Round.new(4, 6)
+  before = round
+  _ = round.guess([0, 1, 2, 3])
+  expect before.remaining() == 1296 and round.remaining() == 312
+}
+
+// Plays a guess against both hosts, and checks all that the package promises about it.
+fn play_both(edit round: Round, edit host: plain.Host, guess: [Color]) {
+  was_last_secret = host.secrets == [copy guess]
+  answer = round.guess(guess)
+  expect (answer.exact, answer.misplaced) == host.guess(guess)
+  expect round.remaining() == host.secrets.size
+  expect round.is_won() == was_last_secret
+}
+
+test "every game on a small board goes as it does with the plain host" {
+  (pegs, colors) = each((1, 4), (2, 2), (2, 4), (3, 3), (4, 2))
+  codes = plain.all_codes(pegs, colors)
+
+  // Many games reach the same secrets, and only the first to get there is followed further.
+  var games: List<(Round, plain.Host)> = [(Round.new(pegs, colors), plain.Host.new(pegs, colors))]
+  var seen = Set<List<List<Color>>>()
+  while games.pop() is some(game) {
+    for guess in codes {
+      var round = copy game.0, host = copy game.1
+      play_both(edit round, edit host, guess)
+      if not round.is_won() and not seen.has(host.secrets) {
+        seen.add(host.secrets)
+        games.push((round, host))
+      }
+    }
+  }
+}
