@@ -6,7 +6,7 @@
 pub module
 
 import ./board { Board }
-import ./reply { choose_group }
+import ./reply { choose_group, score }
 import ./secrets { SecretSet }
 
 pub type Color = board.Color
@@ -60,3 +60,27 @@ pub fn Round.guess(edit self, code: [Color]) -> Reply fails CodeError | RoundOve
   @turns.push(Turn { guess: code, reply: largest.reply })
   largest.reply
 }
+
+// Whether this secret would have given the reply of every turn.
+pub fn fits(secret: [Color], turns: [Turn]) -> Bool {
+  turns.all(turn => turn.guess.size == secret.size and score(secret, turn.guess) == turn.reply)
+}
+
+// Returns a secret that fits everything the host has said. The index chooses among those that
+// remain, in dictionary order. This doesn't bind the host, who keeps all of them.
+pub fn Round.reveal_secret(self, index: Size = 0) -> List<Color> {
+  require index < @remaining()
+
+  claim fits(result, @turns)
+
+  // The vector code isn't proved, so its answer is checked with the one-at-a-time scoring.
+  secret = @secrets.at(index)
+  if not fits(secret, @turns) {
+    panic("a secret that was kept doesn't fit the host's replies")
+  }
+
+  secret
+}
+
+// Calls visit with each secret that remains, in dictionary order. It stops if visit fails.
+pub fn Round.each_secret<E>(self, visit: fn([Color]) fails E) fails E { @secrets.each(visit) }

@@ -1,3 +1,5 @@
+import random
+
 import ./test/plain
 
 test "Knuth's opening leaves 256 of the classic game's secrets, in a three-way tie" {
@@ -56,6 +58,11 @@ fn play_both(edit round: Round, edit host: plain.Host, guess: [Color]) {
   expect (answer.exact, answer.misplaced) == host.guess(guess)
   expect round.remaining() == host.secrets.size
   expect round.is_won() == was_last_secret
+
+  var secrets = List<List<Color>>()
+  round.each_secret(secret => secrets.push(copy secret))
+  expect secrets == host.secrets
+  expect round.reveal_secret() == host.secrets[0]
 }
 
 test "every game on a small board goes as it does with the plain host" {
@@ -74,5 +81,59 @@ test "every game on a small board goes as it does with the plain host" {
         games.push((round, host))
       }
     }
+  }
+}
+
+// This uses nothing of the plain host but its scoring, so it doesn't share the rule for ties.
+test "the secrets that remain are exactly those that fit, all the way to a win" (seed: u64) {
+  var rng = random.new(seed)
+  (pegs, colors) = (rng.between(1, 5), rng.between(1, 6))
+  var round = Round.new(pegs, colors), fitting = plain.all_codes(pegs, colors)
+  while not round.is_won() {
+    any_code = List.filled_by(pegs, _ => Color(rng.below(colors)))
+    guess = if rng.chance(0.5) { any_code } else { fitting[rng.below(fitting.size)] }
+    was_last_secret = fitting == [guess]
+    answer = round.guess(guess)
+    fitting.retain(secret => plain.score(secret, guess) == (answer.exact, answer.misplaced))
+
+    expect round.remaining() == fitting.size > 0
+    expect round.is_won() == was_last_secret
+    for index, secret in fitting { expect round.reveal_secret(index) == secret }
+  }
+}
+
+test "a game from a million secrets goes as it does with the plain host" {
+  set_time_limit(300s)
+  var round = Round.new(6, 10), host = plain.Host.new(6, 10)
+  expect round.remaining() == 1_000_000
+  play_both(edit round, edit host, [7, 7, 2, 9, 2, 0])
+  while not round.is_won() {
+    play_both(edit round, edit host, round.reveal_secret(round.remaining() / 2))
+  }
+}
+
+test "the host isn't bound by a secret that it has revealed" {
+  var round = Round.new(4, 6)
+  shown = round.reveal_secret()
+  expect round.remaining() == 1296
+  expect round.guess(shown).exact < 4
+}
+
+test "a secret fits only if it gives every reply" {
+  turns = [
+    Turn { guess: [0, 0, 1], reply: Reply { exact: 1, misplaced: 1 } },
+    Turn { guess: [2, 2, 2], reply: Reply { exact: 1, misplaced: 0 } },
+  ]
+
+  expect fits([0, 1, 2], turns)
+  expect not fits([0, 1, 3], turns) and not fits([0, 2, 1], turns) and not fits([0, 1], turns)
+}
+
+data Found { secret: List<Color> }
+
+test "a visit to each secret stops at the first failure" {
+  round = Round.new(2, 3)
+  expect round.each_secret(secret => if secret[0] == 1 { fail Found { secret } }) fails Found {
+    secret: [1, 0],
   }
 }
