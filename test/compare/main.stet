@@ -1,0 +1,33 @@
+// Plays the package and the plain host side by side, and panics if they differ. The other tests run
+// vector code a lane at a time, so this is the one that checks the real instructions.
+
+import random
+
+import slippery { Color, Round }
+
+import ../plain
+
+fn compare_game(pegs: Int, colors: Int, edit rng: random.Rng) {
+  var round = Round.new(pegs, colors), host = plain.Host.new(pegs, colors)
+  while not round.is_won() {
+    any_code = List.filled_by(pegs, _ => Color(rng.below(colors)))
+    guess = if rng.chance(0.3) { any_code } else { host.secrets[rng.below(host.secrets.size)] }
+    was_last_secret = host.secrets == [guess]
+    reply = round.guess(guess)
+    if (reply.exact, reply.misplaced) != host.guess(guess) { panic("the replies differ") }
+
+    var secrets = List<List<Color>>()
+    round.each_secret(secret => secrets.push(copy secret))
+    if secrets != host.secrets { panic("the secrets differ") }
+    if round.remaining() != secrets.size { panic("the count is wrong") }
+    if round.is_won() != was_last_secret { panic("the win came at the wrong time") }
+  }
+}
+
+fn main() {
+  var rng = random.new(1)
+  for (pegs, colors) in [(6, 10), (5, 8), (4, 6), (17, 2), (10, 3), (3, 40), (2, 256), (1, 65)] {
+    for _ in 0..4 { compare_game(pegs, colors, edit rng) }
+    Console.print("{pegs} pegs and {colors} colors: the hosts agree")
+  }
+}
