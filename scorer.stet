@@ -23,7 +23,7 @@ pub type Scorer {
 }
 
 // unmatched is what the head leaves of the scorer's color_counts, for a tail to match.
-pub type HeadScore { exact: u8, matched: u8, unmatched: [u8; max_pegs] }
+pub type HeadScore { pub readonly exact: u8, pub readonly matched: u8, unmatched: [u8; max_pegs] }
 
 pub data Scores { exact: Row, matched: Row }
 

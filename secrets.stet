@@ -133,7 +133,12 @@ type Tally = [[Int; max_pegs + 1]; max_pegs + 1]
 pub fn SecretSet.groups(self, scorer: Scorer) -> List<Group> {
   var tally: Tally = [[0; max_pegs + 1]; max_pegs + 1]
   for blocks in @blocks.chunks_by(block => block.head) {
-    tally_blocks(scorer, @score_head(scorer, blocks[0].head), blocks, edit tally)
+    head = @score_head(scorer, blocks[0].head)
+    if @tail_pegs < short_tail_scores {
+      tally_by_reply(scorer, head, blocks, edit tally)
+    } else {
+      tally_by_secret(scorer, head, blocks, edit tally)
+    }
   }
 
   var groups = List<Group>()
@@ -149,7 +154,38 @@ pub fn SecretSet.groups(self, scorer: Scorer) -> List<Group> {
   groups
 }
 
-simd fn tally_blocks(scorer: Scorer, head: HeadScore, blocks: [Block], edit tally: Tally) {
+// A tail of up to three pegs, as with eight colors or more, adds 0 to 3 to each of a head's scores.
+const short_tail_scores = 4
+
+// Adds one head's blocks to the tally, if tails are short. A block then has at most 16 replies, and
+// counting a mask for each is about three times as fast as visiting its secrets.
+simd fn tally_by_reply(scorer: Scorer, head: HeadScore, blocks: [Block], edit tally: Tally) {
+  // By what the tail adds to each score. These can't wrap, as the whole set fits in an Int.
+  var sizes = [[0; short_tail_scores]; short_tail_scores]
+  for block in blocks {
+    scores = scorer.score_batch(head, block.batch)
+    var with_matched = [u64(0); short_tail_scores]
+    for m in 0..short_tail_scores {
+      with_matched[m] = block.members & lanes_equal(scores.matched, head.matched + u8(m))
+    }
+
+    for e in 0..short_tail_scores {
+      with_exact = lanes_equal(scores.exact, head.exact + u8(e))
+      for m in 0..short_tail_scores {
+        sizes[e][m] = sizes[e][m] +% (with_exact & with_matched[m]).count_ones()
+      }
+    }
+  }
+
+  for e, row in sizes {
+    for m, size in row { tally[Int(head.exact) + e][Int(head.matched) + m] += size }
+  }
+}
+
+inline fn lanes_equal(row: Row, value: u8) -> u64 { masks.bitmask_x64(k => row[k] == value) }
+
+// The same for any tails. Longer ones have too many replies for a mask each to pay.
+simd fn tally_by_secret(scorer: Scorer, head: HeadScore, blocks: [Block], edit tally: Tally) {
   for block in blocks {
     scores = scorer.score_batch(head, block.batch)
     var members = block.members
@@ -183,8 +219,6 @@ simd fn narrow_blocks(scorer: Scorer, head: HeadScore, reply: Reply, edit blocks
   matched = u8(reply.exact + reply.misplaced)
   for edit block in blocks {
     scores = scorer.score_batch(head, block.batch)
-    block.members &= masks.bitmask_x64(
-      k => (scores.exact[k] == exact) & (scores.matched[k] == matched)
-    )
+    block.members &= lanes_equal(scores.exact, exact) & lanes_equal(scores.matched, matched)
   }
 }
