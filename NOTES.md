@@ -16,3 +16,10 @@
 5. Replies and surviving secrets are those of a plain one-at-a-time host, even when colors repeat
    or groups tie.
 6. A guess that's refused costs me nothing: the round stays as it was.
+
+## Other rules
+- A player who has cornered the host still has to guess the last secret, and that guess counts.
+- A guess may repeat an earlier one, or contradict the replies. It's answered like any other.
+- After a win, every guess is refused as `RoundOver`, even one that's malformed.
+- The demo writes colors as digits, so it takes at most ten. Ending its input gives up, and it then
+  shows one of the remaining secrets at random.
