@@ -21,6 +21,8 @@ pub fn all_codes(pegs: Int, colors: Int) -> List<List<u8>> {
 
 // Sets the exact pairs aside, and then pairs off the pegs that are left.
 pub fn score(secret: [u8], guess: [u8]) -> Reply {
+  require secret.size == guess.size
+
   var secret_left = List<u8>(), guess_left = List<u8>()
   for peg, color in secret {
     if color != guess[peg] {
@@ -42,6 +44,8 @@ pub fn score(secret: [u8], guess: [u8]) -> Reply {
 
 // Sorts the secrets by the reply that each gives to the guess.
 pub fn groups(secrets: [List<u8>], guess: [u8]) -> Map<Reply, List<List<u8>>> {
+  require every secret in secrets { secret.size == guess.size }
+
   var by_reply = Map<Reply, List<List<u8>>>()
   for secret in secrets {
     by_reply.get_or_insert(score(secret, guess), []).push(secret)
@@ -56,6 +60,8 @@ pub fn Host.new(pegs: Int, colors: Int) -> Host { Host { secrets: all_codes(pegs
 
 // Keeps the largest group. Replies are tried from the least, so a tie goes to that one.
 pub fn Host.guess(edit self, guess: [u8]) -> Reply {
+  require every secret in @secrets { secret.size == guess.size }
+
   by_reply = groups(@secrets, guess)
   var best = (0, 0)
   @secrets = []
