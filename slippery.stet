@@ -29,6 +29,11 @@ pub type Round { board: Board, secrets: SecretSet, pub readonly turns: List<Turn
 // Starts a round in which every code is a possible secret. Colors are numbered from 0, and a code
 // may repeat them.
 pub fn Round.new(pegs: Int, colors: Int) -> Round fails BoardError {
+  claim succeeds == (1 <= pegs <= 32 and 1 <= colors <= 256 and colors.power(pegs) <= 1 << 32)
+  claim if succeeds {
+    result.pegs() == pegs and result.colors() == colors and not result.is_won()
+  }
+
   new_board = Board.new(pegs, colors)
   Round { board: new_board, secrets: SecretSet.all(new_board), turns: [] }
 }
@@ -50,6 +55,8 @@ pub fn Round.guess(edit self, code: [Color]) -> Reply fails CodeError | RoundOve
     == (not (old self).is_won() and code.size == @pegs() and code.all(color => color < @colors()))
   claim if fails { identical(self, old self) }
   claim if succeeds { @turns == old @turns + [Turn { guess: code, reply: result }] }
+  claim if succeeds { @is_won() == (result.exact == code.size) }
+  claim @pegs() == (old self).pegs() and @colors() == (old self).colors()
 
   if @is_won() { fail RoundOver {} }
   @board.check(code)
