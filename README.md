@@ -15,11 +15,12 @@ fn main() {
   Console.print("{reply.exact} exact, {reply.misplaced} misplaced, {round.remaining()} left")
 
   while not round.is_won() { _ = round.guess(round.reveal_secret()) }
-  Console.print("It was {round.reveal_secret()}, after {round.turns.size} guesses")
+  secret = round.reveal_secret().map(color => Int(color))
+  Console.print("It was {secret}, after {round.turns.size} guesses")
 }
 ```
 
-A code is a list of colors, which are numbered from 0 and may repeat.
+A code is a list of colors, which are bytes numbered from 0 and may repeat.
 
 | Call | What it does |
 |-|-|
@@ -56,6 +57,7 @@ and misplaced pegs of 64 secrets at a time, with vector instructions.
 Proved, for calls that return:
 - A board or a guess is refused exactly when the table above says so. A refused guess changes
   nothing, and one that's accepted is added to `turns` with the reply that it got.
+- A round counts as won just when the host has replied that every peg is exact.
 - Of the groups that were tallied, the largest is chosen, and ties are broken as above. A winning
   group of one secret is never chosen while there's another group. The tallying is only tested.
 
