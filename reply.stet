@@ -1,6 +1,6 @@
 // What the host can say about a guess, and which of those things it chooses to say.
 
-import ./board { Color }
+import ./board { Color, PegCount }
 
 // exact counts the pegs with the right color in the right place. misplaced counts the other pegs
 // that would be exact if the guess were put in its best order.
@@ -31,6 +31,50 @@ pub fn score(secret: [Color], guess: [Color]) -> Reply {
 
 // The number of secrets that would give one reply.
 pub data Group { reply: Reply, size: Size }
+
+// A peg is "matched" if it's exact or misplaced. Each color matches as many pegs as the smaller of
+// its count in the guess and its count in the secret.
+pub data ColorUse { color: Color, count: u8 }
+
+// Returns each color of a guess once, with the number of pegs that have it.
+pub fn color_uses(guess: [Color]) -> List<ColorUse> {
+  var counts = [u8(0); 256], uses = List<ColorUse>()
+  for color in guess { counts[color] += 1 }
+  uses.reserve(guess.size)
+  for color in guess {
+    if counts[color] > 0 {
+      uses.push(ColorUse { color, count: replace(edit counts[color], 0) })
+    }
+  }
+
+  uses
+}
+
+// Counts secrets by their exact and matched pegs.
+pub type Tally { pegs: PegCount, sizes: List<Size> }
+
+pub fn Tally.new(pegs: PegCount) -> Tally {
+  Tally { pegs, sizes: List.filled((pegs + 1) * (pegs + 1), 0) }
+}
+
+pub inline fn Tally.add(edit self, exact: Size, matched: Size, secrets: Size) {
+  @sizes[exact * (@pegs + 1) + matched] += secrets
+}
+
+// Returns a group for each reply that was counted.
+pub fn Tally.groups(self) -> List<Group> {
+  var groups = List<Group>()
+  for exact in 0..=@pegs {
+    for matched in exact..=@pegs {
+      size = @sizes[exact * (@pegs + 1) + matched]
+      if size > 0 {
+        groups.push(Group { reply: Reply { exact, misplaced: matched - exact }, size })
+      }
+    }
+  }
+
+  groups
+}
 
 // Returns the largest group. A tie goes to the fewest exact pegs, and then the fewest misplaced.
 pub fn choose_group(groups: [Group]) -> Group {
