@@ -5,6 +5,8 @@
 //
 // A set of these codes is a list of rows, in which a bundle's byte has a bit for each order.
 
+import masks
+
 import ./board { Color, ColorCount }
 import ./packing { Packing }
 
@@ -12,6 +14,20 @@ pub const lanes = 64
 
 // A byte for each of 64 bundles.
 pub type Row = [u8; lanes]
+
+// Returns a bit for each lane that isn't 0.
+pub inline fn occupied(row: Row) -> u64 { masks.bitmask_x64(k => row[k] != 0) }
+
+// Calls visit with the lane of each bit that's set, from the lowest.
+pub inline fn each_bit(bits: u64, visit: fn(masks.Lane64)) {
+  var left = bits
+  while left != 0 {
+    decreases left
+
+    visit(masks.first_set_bit(left))
+    left = masks.clear_first_set_bit(left)
+  }
+}
 
 // The rows of a half are padded to a multiple of this, so that loops can take several at once.
 pub const batch_rows = 4
