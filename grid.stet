@@ -1,0 +1,179 @@
+// A large set of secrets, kept as the heads and tails that they're made of.
+//
+// A reply says two things. How many pegs match depends only on a secret's colors, so a bit for each
+// pair of a head's bundle and a tail's bundle records that. How many are exact is a sum over the
+// head and the tail, so the set falls into parts, with one for each way of sharing out the sums.
+// A secret is in the set if one part has both of its halves, and their bundles are paired.
+
+import sorted/numbers
+
+import ./board { Board, Color }
+import ./census { Census, Scores }
+import ./half { Half, Row, batch_rows, lanes }
+import ./matches { Mask, Matches, full_mask }
+import ./packing { Packing }
+import ./reply { Group, Reply }
+
+// No head or tail is in two parts.
+type Part {
+  heads: List<Row>,
+  tails: List<Row>,
+  partners: List<u16>,  // For each bundle of these heads, how many of these tails it's paired with.
+}
+
+pub type Grid {
+  pub readonly packing: Packing,
+  heads: Half,
+  tails: Half,
+  pairs: List<Mask>,  // For each batch of tails, a mask for each bundle of heads.
+  parts: List<Part>,
+  pub readonly size: Size,
+}
+
+// Narrows all of a board's secrets by a first guess, as `narrow` does.
+pub fn Grid.open(board: Board, guess: [Color], choose: fn([Group]) -> Group) -> (Grid, Reply) {
+  require board.pegs >= 2
+
+  head_pegs = board.pegs.ceil_div(2)
+  heads = Half.new(0, head_pegs, board.colors)
+  tails = Half.new(head_pegs, board.pegs - head_pegs, board.colors)
+  pairs = List.filled(heads.rows * lanes * tails.rows / batch_rows, full_mask)
+
+  // Narrowing doesn't read the partners. Until it's done, there can be one too many for a u16.
+  parts: List<Part> = [Part { heads: heads.all(), tails: tails.all(), partners: [] }]
+  size = board.colors.pow(board.pegs)
+  var grid = Grid { packing: Packing.new(board), heads, tails, pairs, parts, size }
+  reply = grid.narrow(guess, choose)
+  (grid, reply)
+}
+
+// Groups the secrets by their replies to the guess, and keeps the group that's chosen.
+pub fn Grid.narrow(edit self, guess: [Color], choose: fn([Group]) -> Group) -> Reply {
+  scores = Scores.new(@heads, @tails, guess)
+  var counted = Census.new(@heads, @tails, scores)
+  for part in @parts { counted.count(scores, part.heads, part.tails, @pairs) }
+
+  chosen = choose(counted.tally.groups())
+  @keep_matched(scores.matches, chosen.reply.exact + chosen.reply.misplaced)
+  @keep_exact(scores, chosen.reply.exact)
+  @size = chosen.size
+  chosen.reply
+}
+
+simd fn Grid.keep_matched(edit self, matches: Matches, matched: Size) {
+  bundles = matches.rest_of.size
+  var wanted = List.filled(matches.by_head.size, [u64(0); batch_rows])
+  for batch in 0..@tails.rows / batch_rows {
+    // If the head leaves too many pegs to match, or too few, no tail is wanted.
+    for rest, by_head in matches.by_head {
+      if matches.tails(batch, rest).get(matched - by_head) is some(mask) { wanted[rest] = mask }
+    }
+
+    for bundle, edit mask in @pairs[batch * bundles..][..bundles] {
+      kept = wanted[matches.rest_of[bundle]]
+      for r in 0..batch_rows { mask[r] &= kept[r] }
+    }
+  }
+}
+
+fn Grid.keep_exact(edit self, scores: Scores, exact: Size) {
+  for part in take replace(edit @parts, []) {
+    for in_head in max(exact - @tails.pegs, 0)..=min(exact, @heads.pegs) {
+      heads = intersect(part.heads, scores.heads_by_exact.chunk(in_head, @heads.rows))
+      tails = intersect(part.tails, scores.tails_by_exact.chunk(exact - in_head, @tails.rows))
+      if Part.new(heads, tails, @pairs) is some(piece) { @parts.push(piece) }
+    }
+  }
+}
+
+simd fn intersect(a: [Row], b: [Row]) -> List<Row> {
+  var rows = copy a
+  for row, edit bits in rows {
+    other = b[row]
+    for k in 0..lanes { bits[k] &= other[k] }
+  }
+
+  rows
+}
+
+// Leaves out the heads that have no partner, and returns none if that's all of them.
+simd fn Part.new(take heads: List<Row>, take tails: List<Row>, pairs: [Mask]) -> Part? {
+  var partners = List.filled(heads.size * lanes, u16(0))
+  for batch in 0..tails.size / batch_rows {
+    var sizes = [[u8(0); lanes]; batch_rows]
+    for r in 0..batch_rows {
+      members = tails[batch * batch_rows + r]
+      for k in 0..lanes { sizes[r][k] = u8(members[k].count_ones()) }
+    }
+
+    for row, members in heads {
+      paired = pairs[(batch * heads.size + row) * lanes..][..lanes]
+      edit counts = partners[row * lanes..][..lanes]
+      half.each_bit(half.occupied(members), lane => { counts[lane] += sum_in(sizes, paired[lane]) })
+    }
+  }
+
+  var survivors = u64(0)
+  for row, edit members in heads {
+    counts = partners[row * lanes..][..lanes]
+    for k in 0..lanes {
+      members[k] = if counts[k] == 0 { 0 } else { members[k] }
+    }
+
+    survivors |= half.occupied(members)
+  }
+
+  if survivors == 0 { none } else { Part { heads, tails, partners } }
+}
+
+// Adds up the sizes of the bundles that are in the mask.
+inline fn sum_in(sizes: [Row; batch_rows], mask: Mask) -> u16 {
+  var sums = [u8(0); lanes]
+  for r in 0..batch_rows {
+    bits = mask[r]
+    for k in 0..lanes {
+      sums[k] = if (bits >> k) & 1 != 0 { sums[k] + sizes[r][k] } else { sums[k] }
+    }
+  }
+
+  var sum = 0
+  for k in 0..lanes { sum += sums[k] }
+  u16(sum)
+}
+
+// Returns a bit for each bundle of one row of tails that's paired with this bundle of heads.
+inline fn Grid.paired(self, bundle: Size, tail_row: Size) -> u64 {
+  @pairs[tail_row / batch_rows * @heads.rows * lanes + bundle][tail_row % batch_rows]
+}
+
+// Adds the packed tails of a part that are paired with this bundle of heads to a list.
+simd fn Grid.push_tails(self, part: Part, bundle: Size, edit codes: List<u64>) {
+  for row, members in part.tails {
+    half.each_bit(half.occupied(members) & @paired(bundle, row), lane => {
+      @tails.push_codes(@packing, row * lanes + lane, members[lane], edit codes)
+    })
+  }
+}
+
+// Calls visit with each packed secret in dictionary order, and stops if it fails.
+pub fn Grid.each<E>(self, visit: fn(u64) fails E) fails E {
+  // Each head, with its part and its bundle.
+  var heads = List<(u64, u32, u32)>(), codes = List<u64>()
+  for at, part in @parts {
+    for row, members in part.heads {
+      half.each_bit(half.occupied(members), lane => {
+        codes.clear()
+        @heads.push_codes(@packing, row * lanes + lane, members[lane], edit codes)
+        for code in codes { heads.push((code, u32(at), u32(row * lanes + lane))) }
+      })
+    }
+  }
+
+  heads.sort()
+  for (head, at, bundle) in heads {
+    codes.clear()
+    @push_tails(@parts[at], bundle, edit codes)
+    numbers.sort_u64s(edit codes)
+    for tail in codes { visit(head | tail) }
+  }
+}

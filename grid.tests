@@ -1,0 +1,52 @@
+import random
+
+import ./test/plain
+
+// These have halves of one, two and three pegs and of more, alike and unlike.
+const boards: List<(Int, Int)> = [(2, 2), (2, 40), (3, 4), (3, 12), (4, 6), (5, 4), (7, 3), (11, 2)]
+
+fn Grid.codes(self) -> List<List<Color>> {
+  var secrets = List<List<Color>>(), code = List.filled(@packing.pegs, Color(0))
+  @each(packed => {
+    @packing.unpack(packed, edit code)
+    secrets.push(code)
+  })
+
+  secrets
+}
+
+// Checks the groups against the plain version's, and chooses the one with this reply.
+fn choose_checked(
+  groups: [Group],
+  expected: Map<plain.Reply, List<List<Color>>>,
+  chosen: plain.Reply,
+) -> Group {
+  expect groups.size == expected.size
+  for group in groups {
+    expect expected[(group.reply.exact, group.reply.misplaced)].size == group.size
+  }
+
+  Group { reply: Reply { exact: chosen.0, misplaced: chosen.1 }, size: expected[chosen].size }
+}
+
+test "any guesses split a grid as the plain version does, whichever groups are kept" (seed: u64) {
+  var rng = random.new(seed)
+  (pegs, colors) = boards[rng.below(boards.size)]
+  var secrets = plain.all_codes(pegs, colors), grid: Grid? = none
+  for _ in 0..4 {
+    // With only some of the colors, a guess often repeats one.
+    palette = List.filled_by(rng.between(1, pegs), _ => Color(rng.below(colors)))
+    guess = List.filled_by(pegs, _ => palette[rng.below(palette.size)])
+    expected = plain.groups(secrets, guess)
+    chosen = plain.score(secrets[rng.below(secrets.size)], guess)
+    if edit grid is some(opened) {
+      _ = opened.narrow(guess, groups => choose_checked(groups, expected, chosen))
+    } else {
+      board = Board.new(pegs, colors)
+      grid = Grid.open(board, guess, groups => choose_checked(groups, expected, chosen)).0
+    }
+
+    secrets = expected[chosen]
+    expect grid?.size == secrets.size and grid?.codes() == secrets
+  }
+}
