@@ -8,7 +8,7 @@
 // A sum that would outgrow its bytes is passed on to the next stage early.
 
 import ./board { Color }
-import ./half { Half, Row, batch_rows, lanes }
+import ./half { Half, Row, Sizes, batch_rows, lanes }
 import ./matches { Mask, Matches }
 import ./reply { Tally }
 
@@ -44,9 +44,8 @@ inline fn Counter.add(edit self, other: Counter, mask: Mask) {
   }
 }
 
-// A number of tails for each bundle of a batch. They're signed, as the dot product instruction
-// asks.
-type Weights = [[i8; lanes]; batch_rows]
+// A number of tails for each bundle of a batch.
+type Weights = [Sizes; batch_rows]
 
 // The counters are all 0 between calls.
 pub type Census {
@@ -73,14 +72,15 @@ pub simd fn Census.count(edit self, scores: Scores, heads: [Row], tails: [Row], 
     for exact, edit weights in @weights {
       for r in 0..batch_rows {
         row = batch * batch_rows + r
-        sizes = count_common(tails[row], scores.tails_by_exact[exact * tails.size + row])
-        for k in 0..lanes { weights[r][k] = i8(sizes[k]) }
+        weights[r] = half.count_common(tails[row], scores.tails_by_exact[exact * tails.size + row])
       }
     }
 
     for exact in 0..scores.heads_by_exact.size / heads.size {
       for row, members in heads {
-        sizes = count_common(members, scores.heads_by_exact[exact * heads.size + row])
+        common = half.count_common(members, scores.heads_by_exact[exact * heads.size + row])
+        var sizes = [u8(0); lanes]
+        for k in 0..lanes { sizes[k] = u8(common[k]) }
         rest_of = scores.matches.rest_of[row * lanes..][..lanes]
         paired = pairs[(batch * heads.size + row) * lanes..][..lanes]
         half.each_bit(half.occupied(sizes), lane => {
@@ -102,13 +102,6 @@ pub simd fn Census.count(edit self, scores: Scores, heads: [Row], tails: [Row], 
       }
     }
   }
-}
-
-// Returns how many codes of each bundle are in both rows.
-inline fn count_common(a: Row, b: Row) -> Row {
-  var sizes = [u8(0); lanes]
-  for k in 0..lanes { sizes[k] = u8((a[k] & b[k]).count_ones()) }
-  sizes
 }
 
 // Empties a counter of stage 1 into stage 2.
@@ -134,13 +127,8 @@ inline fn Census.record(edit self, head_exact: Size, matched: Size) {
 inline fn dot(counts: [Row; batch_rows], weights: Weights) -> Int {
   var sums = [i32(0); lanes / 4]
   for r in 0..batch_rows {
-    (a, b) = (counts[r], weights[r])
-    for k in 0..lanes / 4 {
-      sums[k] += i32(a[4 * k]) * i32(b[4 * k])
-        + i32(a[4 * k + 1]) * i32(b[4 * k + 1])
-        + i32(a[4 * k + 2]) * i32(b[4 * k + 2])
-        + i32(a[4 * k + 3]) * i32(b[4 * k + 3])
-    }
+    products = half.dot(counts[r], weights[r])
+    for k in 0..lanes / 4 { sums[k] += products[k] }
   }
 
   var sum = i32(0)

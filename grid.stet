@@ -13,6 +13,7 @@ import ./half { Half, Row, batch_rows, lanes }
 import ./matches { Mask, Matches, full_mask }
 import ./packing { Packing }
 import ./reply { Group, Reply }
+import ./search { Candidates }
 
 // No head or tail is in two parts.
 type Part {
@@ -146,6 +147,30 @@ inline fn Grid.paired(self, bundle: Size, tail_row: Size) -> u64 {
   @pairs[tail_row / batch_rows * @heads.rows * lanes + bundle][tail_row % batch_rows]
 }
 
+// Returns the secret at this position in dictionary order.
+pub simd fn Grid.at(self, index: Size) -> List<Color> {
+  var secret = List.filled(@packing.pegs, Color(0)), heads = List<Candidates>()
+  heads.reserve(@parts.size * @heads.rows)
+  for at, part in @parts {
+    for row, members in part.heads {
+      if half.occupied(members) == 0 { continue }
+      partners = part.partners[row * lanes..][..lanes]
+      heads.push(Candidates.new(at, row, members, k => partners[k]))
+    }
+  }
+
+  head = search.find(@heads, heads, index, edit secret)
+  var tails = List<Candidates>()
+  tails.reserve(@tails.rows)
+  for row, members in @parts[head.part].tails {
+    paired = @paired(head.bundle, row)
+    tails.push(Candidates.new(head.part, row, members, k => u16((paired >> k) & 1)))
+  }
+
+  _ = search.find(@tails, tails, head.index, edit secret)
+  secret
+}
+
 // Adds the packed tails of a part that are paired with this bundle of heads to a list.
 simd fn Grid.push_tails(self, part: Part, bundle: Size, edit codes: List<u64>) {
   for row, members in part.tails {
@@ -176,4 +201,25 @@ pub fn Grid.each<E>(self, visit: fn(u64) fails E) fails E {
     numbers.sort_u64s(edit codes)
     for tail in codes { visit(head | tail) }
   }
+}
+
+// Returns every packed secret, in no particular order.
+pub simd fn Grid.list(self) -> List<u64> {
+  var secrets = List<u64>(), heads = List<u64>(), tails = List<u64>()
+  secrets.reserve(@size)
+  for part in @parts {
+    for row, members in part.heads {
+      half.each_bit(half.occupied(members), lane => {
+        heads.clear()
+        tails.clear()
+        @heads.push_codes(@packing, row * lanes + lane, members[lane], edit heads)
+        @push_tails(part, row * lanes + lane, edit tails)
+        for head in heads {
+          for tail in tails { secrets.push(head | tail) }
+        }
+      })
+    }
+  }
+
+  secrets
 }

@@ -47,6 +47,9 @@ test "any guesses split a grid as the plain version does, whichever groups are k
     }
 
     secrets = expected[chosen]
-    expect grid?.size == secrets.size and grid?.codes() == secrets
+    narrowed = grid else panic("the first guess opens it")
+    expect narrowed.size == secrets.size and narrowed.codes() == secrets
+    expect narrowed.list().sorted() == secrets.map(secret => narrowed.packing.pack(secret))
+    for index, secret in secrets { expect narrowed.at(index) == secret }
   }
 }

@@ -18,6 +18,29 @@ pub type Row = [u8; lanes]
 // Returns a bit for each lane that isn't 0.
 pub inline fn occupied(row: Row) -> u64 { masks.bitmask_x64(k => row[k] != 0) }
 
+// A number of codes for each of 64 bundles. They're signed, as the dot product instruction asks.
+pub type Sizes = [i8; lanes]
+
+// Returns how many codes of each bundle are in both rows.
+pub inline fn count_common(a: Row, b: Row) -> Sizes {
+  var sizes = [i8(0); lanes]
+  for k in 0..lanes { sizes[k] = i8((a[k] & b[k]).count_ones()) }
+  sizes
+}
+
+// Multiplies each lane's count by its size, and adds up the products of each four lanes.
+pub inline fn dot(counts: Row, sizes: Sizes) -> [i32; lanes / 4] {
+  var sums = [i32(0); lanes / 4]
+  for k in 0..lanes / 4 {
+    sums[k] = i32(counts[4 * k]) * i32(sizes[4 * k])
+      + i32(counts[4 * k + 1]) * i32(sizes[4 * k + 1])
+      + i32(counts[4 * k + 2]) * i32(sizes[4 * k + 2])
+      + i32(counts[4 * k + 3]) * i32(sizes[4 * k + 3])
+  }
+
+  sums
+}
+
 // Calls visit with the lane of each bit that's set, from the lowest.
 pub inline fn each_bit(bits: u64, visit: fn(masks.Lane64)) {
   var left = bits
@@ -61,8 +84,9 @@ pub type Half {
   pub readonly first_peg: Size,  // Where the half starts in a whole code.
   pub readonly pegs: HalfPegs,
   pub readonly rows: Size,
+  pub readonly colors: ColorCount,
   bundles: Size,
-  colors: List<Row>,  // For each peg, the color of each bundle's first code.
+  planes: List<Row>,  // For each peg, the color of each bundle's first code.
 }
 
 pub fn Half.new(first_peg: Size, pegs: HalfPegs, colors: ColorCount) -> Half {
@@ -91,7 +115,7 @@ pub fn Half.new(first_peg: Size, pegs: HalfPegs, colors: ColorCount) -> Half {
     }
   }
 
-  Half { first_peg, pegs, rows, bundles, colors: planes }
+  Half { first_peg, pegs, rows, colors, bundles, planes }
 }
 
 // The peg that slot 0 is stored at. It's negative if the half is too short to have that slot.
@@ -109,7 +133,7 @@ pub simd fn Half.all(self) -> List<Row> {
 
     // Swapping two slots of one color makes no new code.
     for peg in max(@first_slot(), 0)..@pegs - 1 {
-      (left, right) = (@colors[peg * @rows + row], @colors[(peg + 1) * @rows + row])
+      (left, right) = (@planes[peg * @rows + row], @planes[(peg + 1) * @rows + row])
       distinct = orders_keeping[peg - @first_slot()]
       for k in 0..lanes {
         bits[k] = if left[k] == right[k] { bits[k] & distinct } else { bits[k] }
@@ -124,13 +148,13 @@ pub simd fn Half.all(self) -> List<Row> {
 pub inline fn Half.codes_where(self, row: Size, peg: Size, test: fn(Color) -> Bool) -> Row {
   var bits = [u8(0); lanes]
   if peg < @first_slot() {
-    colors = @colors[peg * @rows + row]
+    colors = @planes[peg * @rows + row]
     for k in 0..lanes {
       bits[k] = if test(colors[k]) { all_orders } else { 0 }
     }
   } else {
     for stored in max(@first_slot(), 0)..@pegs {
-      colors = @colors[stored * @rows + row]
+      colors = @planes[stored * @rows + row]
       placing = orders_placing[peg - @first_slot()][stored - @first_slot()]
       for k in 0..lanes {
         bits[k] |= if test(colors[k]) { placing } else { 0 }
@@ -169,7 +193,7 @@ pub simd fn Half.by_exact(self, guess: [Color]) -> List<Row> {
 pub inline fn Half.count_color(self, row: Size, color: Color) -> Row {
   var counts = [u8(0); lanes]
   for peg in 0..@pegs {
-    colors = @colors[peg * @rows + row]
+    colors = @planes[peg * @rows + row]
     for k in 0..lanes { counts[k] += u8(colors[k] == color) }
   }
 
@@ -184,7 +208,7 @@ pub fn Half.push_codes(self, packing: Packing, bundle: Size, members: u8, edit c
     var packed = u64(0)
     for peg in 0..@pegs {
       stored = if peg < @first_slot() { peg } else { @first_slot() + order[peg - @first_slot()] }
-      color = @colors[stored * @rows + bundle / lanes][bundle % lanes]
+      color = @planes[stored * @rows + bundle / lanes][bundle % lanes]
       packed |= packing.place(color, @first_peg + peg)
     }
 
