@@ -5,7 +5,7 @@ pub type Color = u8
 
 pub const max_colors = 256
 
-// A round keeps a bit for every secret, so this is a limit on its memory.
+// This limits a round's memory, and lets any code be packed into 64 bits.
 pub const max_secrets = 1 << 32
 
 // With two colors or more, another peg would make too many secrets.
@@ -40,6 +40,35 @@ pub fn Board.new(pegs: Int, colors: Int) -> Board fails BoardError {
   secrets = colors.checked_pow(pegs) else fail :too_many_secrets
   if secrets > max_secrets { fail :too_many_secrets }
   board
+}
+
+pub fn Board.code_count(self) -> Size { @colors.pow(@pegs) }
+
+// Returns the code at this position in dictionary order.
+pub fn Board.code_at(self, index: Size) -> List<Color> {
+  var code = List.filled(@pegs, Color(0)), rest = index
+  for peg in reverse 0..@pegs {
+    code[peg] = Color(rest % @colors)
+    rest /= @colors
+  }
+
+  code
+}
+
+// Calls visit with each code in dictionary order, and stops if it fails.
+pub fn Board.each_code<E>(self, visit: fn([Color]) fails E) fails E {
+  var code = List.filled(@pegs, Color(0))
+  for _ in 0..@code_count() {
+    visit(code)
+    for peg in reverse 0..@pegs {
+      if code[peg] < @colors - 1 {
+        code[peg] += 1
+        break
+      }
+
+      code[peg] = 0
+    }
+  }
 }
 
 pub type CodeError = wrong_length(expected: Int, found: Int) | unknown_color(peg: Int, color: Color)

@@ -42,11 +42,15 @@ pub fn Grid.open(board: Board, guess: [Color], choose: fn([Group]) -> Group) -> 
 
   // Narrowing doesn't read the partners. Until it's done, there can be one too many for a u16.
   parts: List<Part> = [Part { heads: heads.all(), tails: tails.all(), partners: [] }]
-  size = board.colors.pow(board.pegs)
+  size = board.code_count()
   var grid = Grid { packing: Packing.new(board), heads, tails, pairs, parts, size }
   reply = grid.narrow(guess, choose)
   (grid, reply)
 }
+
+// Whether a list of the secrets would be quicker to narrow. A part costs about as much as a secret
+// for each lane that it has.
+pub fn Grid.is_sparse(self) -> Bool { @size <= @parts.size * @heads.rows * lanes }
 
 // Groups the secrets by their replies to the guess, and keeps the group that's chosen.
 pub fn Grid.narrow(edit self, guess: [Color], choose: fn([Group]) -> Group) -> Reply {

@@ -4,14 +4,14 @@
 
 import sorted/numbers
 
-import ./board { Color }
+import ./board { Board, Color }
 import ./packing { Packing }
 import ./reply { Group, Reply, Tally, color_uses }
 
 const lanes = 8
 
 pub type Roster {
-  packing: Packing,
+  pub readonly packing: Packing,
   codes: List<u64>,  // The secrets in dictionary order, and then filler up to a whole vector.
   pub readonly size: Size,
 }
@@ -24,8 +24,23 @@ pub fn Roster.new(packing: Packing, take codes: List<u64>) -> Roster {
   Roster { packing, codes, size }
 }
 
+pub fn Roster.all(board: Board) -> Roster {
+  packing = Packing.new(board)
+  var codes = List<u64>()
+  codes.reserve(board.code_count().round_up(lanes))
+  board.each_code(code => codes.push(packing.pack(code)))
+  Roster.new(packing, codes)
+}
+
 // Returns the packed secrets, in dictionary order.
 pub fn Roster.secrets(self) -> [u64] { @codes[..@size] }
+
+// Returns the secret at this position in dictionary order.
+pub fn Roster.at(self, index: Size) -> List<Color> {
+  var secret = List.filled(@packing.pegs, Color(0))
+  @packing.unpack(@secrets()[index], edit secret)
+  secret
+}
 
 // Groups the secrets by their replies to the guess, and keeps the group that's chosen.
 pub fn Roster.narrow(edit self, guess: [Color], choose: fn([Group]) -> Group) -> Reply {

@@ -1,6 +1,5 @@
 import random
 
-import ./board { Board }
 import ./test/plain
 
 test "any guess splits any roster as the plain version does" (seed: u64) {

@@ -2,8 +2,7 @@ import random
 
 import ./test/plain
 
-// These have a part of a batch, whole batches, a last batch that's short, and heads of one peg and
-// of several.
+// Some of these start as a roster, and others as a grid that lasts for one guess or for several.
 const boards: List<(Int, Int)> = [
   (1, 1),
   (32, 1),
@@ -14,6 +13,8 @@ const boards: List<(Int, Int)> = [
   (3, 23),
   (11, 2),
   (8, 3),
+  (2, 70),
+  (5, 7),
 ]
 
 fn SecretSet.list(self) -> List<List<Color>> {
@@ -26,29 +27,33 @@ test "a full set has every code once, in dictionary order" {
   (pegs, colors) = boards[each(0..boards.size)]
   set = SecretSet.all(Board.new(pegs, colors))
   codes = plain.all_codes(pegs, colors)
-  expect set.size == codes.size
+  expect set.size() == codes.size
   expect set.list() == codes
   for index, code in codes { expect set.at(index) == code }
 }
 
-test "a million secrets take 16,000 blocks" {
-  set = SecretSet.all(Board.new(6, 10))
-  expect set.size == 1_000_000 and set.blocks.size == 16_000
-  expect set.at(314_159) == [3, 1, 4, 1, 5, 9]
+test "a million secrets become a grid, and later a roster" {
+  var set = SecretSet.all(Board.new(6, 10))
+  expect set.size() == 1_000_000 and set.at(314_159) == [3, 1, 4, 1, 5, 9]
+
+  _ = set.narrow([0, 0, 1, 2, 3, 4], reply.choose_group)
+  expect set is :grid(_) and set.size() == 208_945
+  while set.size() > 100 { _ = set.narrow(set.at(set.size() / 3), reply.choose_group) }
+  expect set is :roster(_)
 }
 
 // Checks the size and the members of every group, and not only the one that a host would choose.
 fn expect_plain_groups(set: SecretSet, guess: [Color]) {
   expected = plain.groups(set.list(), guess)
-  scorer = set.scorer_for(guess)
-  groups = set.groups(scorer)
-  expect groups.size == expected.size
-
-  for group in groups {
+  for (exact, misplaced), members in expected {
     var kept = copy set
-    kept.keep(scorer, group.reply)
-    expect expected.get((group.reply.exact, group.reply.misplaced)) == kept.list()
-    expect kept.size == group.size and kept.size == kept.list().size
+    chosen = Group { reply: Reply { exact, misplaced }, size: members.size }
+    answer = kept.narrow(guess, groups => {
+      expect groups.size == expected.size and groups.has(chosen)
+      chosen
+    })
+
+    expect answer == chosen.reply and kept.list() == members and kept.size() == members.size
   }
 }
 
@@ -67,9 +72,7 @@ test "any guess splits any set as the plain version does" (seed: u64) {
     guess = List.filled_by(pegs, _ => palette[rng.below(palette.size)])
     expect_plain_groups(set, guess)
 
-    scorer = set.scorer_for(guess)
-    groups = set.groups(scorer)
-    set.keep(scorer, groups[rng.below(groups.size)].reply)
+    _ = set.narrow(guess, groups => groups[rng.below(groups.size)])
     for index, secret in set.list() { expect set.at(index) == secret }
   }
 }

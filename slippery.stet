@@ -35,7 +35,7 @@ pub fn Round.new(pegs: Int, colors: Int) -> Round fails BoardError {
   }
 
   new_board = Board.new(pegs, colors)
-  Round { board: new_board, secrets: SecretSet.all(new_board), turns: [] }
+  Round { board: new_board, secrets: :all(new_board), turns: [] }
 }
 
 pub fn Round.pegs(self) -> Int { @board.pegs }
@@ -43,7 +43,7 @@ pub fn Round.pegs(self) -> Int { @board.pegs }
 pub fn Round.colors(self) -> Int { @board.colors }
 
 // The number of secrets that fit every reply so far. It's never 0.
-pub fn Round.remaining(self) -> Size { @secrets.size }
+pub fn Round.remaining(self) -> Size { @secrets.size() }
 
 // Whether the host has admitted defeat.
 pub fn Round.is_won(self) -> Bool { @turns.last() is some(turn) and turn.reply.exact == @pegs() }
@@ -61,11 +61,9 @@ pub fn Round.guess(edit self, code: [Color]) -> Reply fails CodeError | RoundOve
   if @is_won() { fail RoundOver {} }
   @board.check(code)
 
-  scorer = @secrets.scorer_for(code)
-  largest = choose_group(@secrets.groups(scorer))
-  @secrets.keep(scorer, largest.reply)
-  @turns.push(Turn { guess: code, reply: largest.reply })
-  largest.reply
+  answer = @secrets.narrow(code, choose_group)
+  @turns.push(Turn { guess: code, reply: answer })
+  answer
 }
 
 // Whether this secret would have given the reply of every turn.
