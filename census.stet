@@ -2,15 +2,19 @@
 //
 // It counts, for each bundle of tails, the heads that give it each score. That's done in bytes, for
 // a batch of 256 bundles at once, and in three stages:
-// 1. Heads with the same exact pegs and the same rest are added together.
-// 2. Each of those sums is shared out by how many pegs the tails match of that rest.
+// 1. Heads that leave the same rest are put in a bucket, and added together.
+// 2. Each bucket's sum is shared out by how many pegs the tails match of that rest.
 // 3. Each share is multiplied by the number of tails in each bundle, and goes into the tally.
-// A sum that would outgrow its bytes is passed on to the next stage early.
+//
+// Most bundles have heads with no exact peg and heads with one. So each pass takes two numbers of
+// exact pegs, which are called its layers, and reads a bundle's pairs once for both.
+
+import masks
 
 import ./board { Color }
 import ./half { Half, Row, Sizes, batch_rows, lanes }
 import ./matches { Mask, Matches }
-import ./reply { Tally }
+import ./reply { Group, Tally }
 
 // One guess, scored against every head and every tail.
 pub data Scores { heads_by_exact: List<Row>, tails_by_exact: List<Row>, matches: Matches }
@@ -23,114 +27,232 @@ pub fn Scores.new(heads: Half, tails: Half, guess: [Color]) -> Scores {
   }
 }
 
-// A number of heads for each bundle of a batch of tails. None of them is more than the limit.
-type Counter { counts: [Row; batch_rows], limit: u8 }
+const batch_lanes = batch_rows * lanes
 
-inline fn Counter.of(heads: u8) -> Counter {
-  Counter { counts: [[heads; lanes]; batch_rows], limit: heads }
-}
+// A number of heads for each bundle of a batch of tails: four rows for each of the two layers.
+type Counts = [Row; 2 * batch_rows]
 
-inline fn Counter.has_room(self, more: u8) -> Bool { @limit <= 255 - more }
-
-// Adds the other's counts for the bundles that are in the mask.
-inline fn Counter.add(edit self, other: Counter, mask: Mask) {
-  @limit += other.limit
-  for r in 0..batch_rows {
-    bits = mask[r]
-    edit counts = @counts[r]
-    for k in 0..lanes {
-      counts[k] = if (bits >> k) & 1 != 0 { counts[k] + other.counts[r][k] } else { counts[k] }
-    }
+// The limit is why adding to a counter needs no guard on each lane.
+type Counter { counts: Counts, limit: u8 }
+  where every r in 0..2 * batch_rows {
+    every k in 0..lanes { counts[r][k] <= limit }
   }
+
+// Adds these counts, which are at most `most`, for the bundles that are in the mask.
+inline fn Counter.add(edit self, more: Counts, most: u8, mask: Mask) {
+  require @limit <= 255 - most
+  require every r in 0..2 * batch_rows {
+    every k in 0..lanes { more[r][k] <= most }
+  }
+
+  // These are written out because the `where` isn't proved across a loop, and would then be tested.
+  @counts[0] = add_masked(@counts[0], more[0], mask[0])
+  @counts[4] = add_masked(@counts[4], more[4], mask[0])
+  @counts[1] = add_masked(@counts[1], more[1], mask[1])
+  @counts[5] = add_masked(@counts[5], more[5], mask[1])
+  @counts[2] = add_masked(@counts[2], more[2], mask[2])
+  @counts[6] = add_masked(@counts[6], more[6], mask[2])
+  @counts[3] = add_masked(@counts[3], more[3], mask[3])
+  @counts[7] = add_masked(@counts[7], more[7], mask[3])
+  @limit += most
 }
+
+// Assigning an empty counter would call a function to copy it, and so spill the caller's vectors.
+inline fn Counter.clear(edit self) {
+  for r in 0..2 * batch_rows {
+    invariant every done in 0..r {
+      every k in 0..lanes { @counts[done][k] == 0 }
+    }
+
+    @counts[r] = [0; lanes]
+  }
+
+  @limit = 0
+}
+
+inline fn add_masked(a: Row, b: Row, bits: u64) -> Row {
+  claim every k in 0..lanes { result[k] <= Int(a[k]) + b[k] }
+
+  var sums = a
+  for k in 0..lanes {
+    sums[k] = if (bits >> k) & 1 != 0 { a[k] + b[k] } else { a[k] }
+  }
+
+  sums
+}
+
+inline fn Counter.empty() -> Counter { Counter { counts: [[0; lanes]; 2 * batch_rows], limit: 0 } }
 
 // A number of tails for each bundle of a batch.
 type Weights = [Sizes; batch_rows]
 
-// The counters are all 0 between calls.
+// A bundle has at most six heads, so a full bucket's sum fits in a byte.
+const bucket_room = 32
+
+// A batch of bundles of heads, and how many heads each has in the two layers of this pass.
+type Block { first_bundle: Size, low_exact: Size, sizes: [[u8; batch_lanes]; 2] }
+
+// The buckets and the shares are empty between calls.
 pub type Census {
-  by_rest: List<Counter>,
-  by_matched: List<Counter>,
-  weights: List<Weights>,  // The present batch's tails, by their exact pegs.
-  pub readonly tally: Tally,
+  buckets: List<[u8; bucket_room]>,  // For each rest, some bundles of the block.
+  bucket_sizes: List<u8>,
+  shares: List<Counter>,   // For each batch of tails, and each number of matched pegs.
+  weights: List<Weights>,  // For each batch of tails, and each number of exact pegs.
+  tally: Tally,
 }
 
 pub fn Census.new(heads: Half, tails: Half, scores: Scores) -> Census {
   pegs = heads.pegs + tails.pegs
+  rests = scores.matches.by_head.size
+  batches = tails.rows / batch_rows
   Census {
-    by_rest: List.filled(scores.matches.by_head.size, Counter.of(0)),
-    by_matched: List.filled(pegs + 1, Counter.of(0)),
-    weights: List.filled(tails.pegs + 1, [[i8(0); lanes]; batch_rows]),
+    buckets: List.filled(rests, [u8(0); bucket_room]),
+    bucket_sizes: List.filled(rests.round_up(lanes), u8(0)),
+    shares: List.filled(batches * (pegs + 1), Counter.empty()),
+    weights: List.filled(batches * (tails.pegs + 1), [[i8(0); lanes]; batch_rows]),
     tally: Tally.new(pegs),
   }
 }
 
+pub fn Census.groups(self) -> List<Group> { @tally.groups() }
+
 // Tallies each secret that's one of these heads and one of these tails, if their bundles are
 // paired. For each batch of tails, pairs has a mask for each bundle of heads.
 pub simd fn Census.count(edit self, scores: Scores, heads: [Row], tails: [Row], pairs: [Mask]) {
-  for batch in 0..tails.size / batch_rows {
-    for exact, edit weights in @weights {
+  matches = scores.matches
+  width = matches.tail_pegs + 1
+  for batch in 0..matches.batches {
+    for exact, edit weights in @weights[batch * width..][..width] {
       for r in 0..batch_rows {
         row = batch * batch_rows + r
         weights[r] = half.count_common(tails[row], scores.tails_by_exact[exact * tails.size + row])
       }
     }
+  }
 
-    for exact in 0..scores.heads_by_exact.size / heads.size {
-      for row, members in heads {
-        common = half.count_common(members, scores.heads_by_exact[exact * heads.size + row])
-        var sizes = [u8(0); lanes]
-        for k in 0..lanes { sizes[k] = u8(common[k]) }
-        rest_of = scores.matches.rest_of[row * lanes..][..lanes]
-        paired = pairs[(batch * heads.size + row) * lanes..][..lanes]
-        half.each_bit(half.occupied(sizes), lane => {
-          rest = rest_of[lane]
-          if not @by_rest[rest].has_room(sizes[lane]) {
-            @share_out(scores.matches, batch, exact, rest)
-          }
+  head_pegs = @tally.pegs - matches.tail_pegs
+  var block = Block { first_bundle: 0, low_exact: 0, sizes: [[0; batch_lanes]; 2] }
+  for exact in 0..=head_pegs by 2 {
+    block.low_exact = exact
+    for first_row in 0..heads.size by batch_rows {
+      block.first_bundle = first_row * lanes
+      for r in 0..batch_rows {
+        row = first_row + r
+        low = half.count_common(heads[row], scores.heads_by_exact[exact * heads.size + row])
+        high = if exact < head_pegs {
+          half.count_common(heads[row], scores.heads_by_exact[(exact + 1) * heads.size + row])
+        } else {
+          [i8(0); lanes]
+        }
 
-          @by_rest[rest].add(Counter.of(sizes[lane]), paired[lane])
-        })
+        for k in 0..lanes { block.sizes[0][r * lanes + k] = u8(low[k]) }
+        for k in 0..lanes { block.sizes[1][r * lanes + k] = u8(high[k]) }
+
+        var waiting = masks.bitmask_x64(k => (low[k] | high[k]) != 0)
+        rest_of = matches.rest_of[row * lanes..][..lanes]
+        while @fill_buckets(u8(r * lanes), rest_of, edit waiting) is some(full) {
+          @drain(full, block, matches, pairs)
+        }
       }
 
-      for rest in 0..@by_rest.size {
-        if @by_rest[rest].limit > 0 { @share_out(scores.matches, batch, exact, rest) }
+      for first in 0..@bucket_sizes.size by lanes {
+        sizes = @bucket_sizes[first..][..lanes]
+        used = masks.bitmask_x64(k => sizes[k] != 0)
+        half.each_bit(used, k => @drain(first + k, block, matches, pairs))
       }
+    }
 
-      for matched in 0..@by_matched.size {
-        if @by_matched[matched].limit > 0 { @record(exact, matched) }
+    for batch in 0..matches.batches {
+      for matched in exact..=@tally.pegs {
+        edit share = @shares[batch * (@tally.pegs + 1) + matched]
+        if share.limit > 0 {
+          record(edit share, @weights[batch * width..][..width], exact, matched, edit @tally)
+        }
       }
     }
   }
 }
 
-// Empties a counter of stage 1 into stage 2.
-inline fn Census.share_out(edit self, matches: Matches, batch: Size, head_exact: Size, rest: Size) {
-  counter = replace(edit @by_rest[rest], Counter.of(0))
-  for by_tail, mask in matches.tails(batch, rest) {
-    matched = Int(matches.by_head[rest]) + by_tail
-    if not @by_matched[matched].has_room(counter.limit) { @record(head_exact, matched) }
-    @by_matched[matched].add(counter, mask)
+// Stage 1 starts here. Moves a row's waiting bundles into their buckets, until it meets a bucket
+// that's full. It then returns that bucket's rest.
+inline fn Census.fill_buckets(edit self, first: u8, rest_of: [u16], edit waiting: u64) -> Size? {
+  while waiting != 0 {
+    decreases waiting
+
+    lane = masks.first_set_bit(waiting)
+    rest = rest_of[lane]
+    size = @bucket_sizes[rest]
+    if size >= bucket_room { return Int(rest) }
+    @buckets[rest][size] = first | u8(lane)
+    @bucket_sizes[rest] = size + 1
+    waiting = masks.clear_first_set_bit(waiting)
   }
+
+  none
 }
 
-// Empties a counter of stage 2 into the tally.
-inline fn Census.record(edit self, head_exact: Size, matched: Size) {
-  counter = replace(edit @by_matched[matched], Counter.of(0))
+// Adds up one bucket, and shares out the sum.
+inline fn Census.drain(edit self, rest: Size, block: Block, matches: Matches, pairs: [Mask]) {
+  bundles = @buckets[rest][..@bucket_sizes[rest]]
+  by_head = Int(matches.by_head[rest])
+  for batch in 0..matches.batches {
+    paired = pairs[batch * matches.rest_of.size + block.first_bundle..][..batch_lanes]
+    var sum = Counter.empty()
+    for bundle in bundles {
+      (low, high) = (block.sizes[0][bundle], block.sizes[1][bundle])
+      (lows, highs) = ([low; lanes], [high; lanes])
+      sum.add([lows, lows, lows, lows, highs, highs, highs, highs], max(low, high), paired[bundle])
+    }
+
+    by_tail = matches.tails(batch, rest)
+    for more, edit share in @shares[batch * (@tally.pegs + 1) + by_head..][..by_tail.size] {
+      if share.limit > 255 - sum.limit {
+        weights = @weights[batch * by_tail.size..][..by_tail.size]
+        record(edit share, weights, block.low_exact, by_head + more, edit @tally)
+      }
+
+      share.add(sum.counts, sum.limit, by_tail[more])
+    }
+  }
+
+  @bucket_sizes[rest] = 0
+}
+
+// Empties a share into the tally.
+inline fn record(
+  edit share: Counter,
+  weights: [Weights],
+  low_exact: Size,
+  matched: Size,
+  edit tally: Tally,
+) {
+  // The high layer's heads have one more exact peg, so their secrets are added in the next round.
+  var carried = [i32(0); lanes / 4]
 
   // No secret has more pegs exact than matched.
-  for tail_exact, weights in @weights.first_items(matched - head_exact + 1) {
-    @tally.add(head_exact + tail_exact, matched, dot(counter.counts, weights))
+  for tail_exact, sizes in weights.first_items(matched - low_exact + 1) {
+    invariant every k in 0..lanes / 4 { -1 << 20 <= carried[k] <= 1 << 20 }
+
+    var sums = copy carried
+    carried = [0; lanes / 4]
+    for r in 0..batch_rows {
+      low = half.dot(share.counts[r], sizes[r])
+      high = half.dot(share.counts[batch_rows + r], sizes[r])
+      for k in 0..lanes / 4 { sums[k] += low[k] }
+      for k in 0..lanes / 4 { carried[k] += high[k] }
+    }
+
+    tally.add(low_exact + tail_exact, matched, total(sums))
   }
+
+  if low_exact + weights.size <= matched {
+    tally.add(low_exact + weights.size, matched, total(carried))
+  }
+
+  share.clear()
 }
 
-inline fn dot(counts: [Row; batch_rows], weights: Weights) -> Int {
-  var sums = [i32(0); lanes / 4]
-  for r in 0..batch_rows {
-    products = half.dot(counts[r], weights[r])
-    for k in 0..lanes / 4 { sums[k] += products[k] }
-  }
-
+inline fn total(sums: [i32; lanes / 4]) -> Int {
   var sum = i32(0)
   for k in 0..lanes / 4 { sum += sums[k] }
   sum

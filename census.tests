@@ -63,7 +63,7 @@ test "any heads, tails and pairs are tallied as the plain version groups them" (
     }
   }
 
-  expect census.tally.groups() == expected.keys().sorted().map(((exact, misplaced)) => {
+  expect census.groups() == expected.keys().sorted().map(((exact, misplaced)) => {
     Group { reply: Reply { exact, misplaced }, size: expected[(exact, misplaced)] }
   })
 }

@@ -58,7 +58,7 @@ pub fn Grid.narrow(edit self, guess: [Color], choose: fn([Group]) -> Group) -> R
   var counted = Census.new(@heads, @tails, scores)
   for part in @parts { counted.count(scores, part.heads, part.tails, @pairs) }
 
-  chosen = choose(counted.tally.groups())
+  chosen = choose(counted.groups())
   @keep_matched(scores.matches, chosen.reply.exact + chosen.reply.misplaced)
   @keep_exact(scores, chosen.reply.exact)
   @size = chosen.size

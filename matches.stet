@@ -19,7 +19,8 @@ pub const full_mask: Mask = [u64.max_value(); batch_rows]
 pub type Matches {
   pub readonly rest_of: List<u16>,  // For each bundle of heads.
   pub readonly by_head: List<u8>,   // For each rest, the pegs that the head matched.
-  tail_pegs: Size,
+  pub readonly tail_pegs: Size,
+  pub readonly batches: Size,
   by_tail: List<Mask>,  // For each batch, rest and number of pegs, the tails that match so many.
 }
 
@@ -78,7 +79,7 @@ pub simd fn Matches.new(heads: Half, tails: Half, guess: [Color]) -> Matches {
     known = end
   }
 
-  Matches { rest_of, by_head, tail_pegs: tails.pegs, by_tail }
+  Matches { rest_of, by_head, tail_pegs: tails.pegs, batches, by_tail }
 }
 
 // Returns a batch's tails by how many pegs of this rest they match, from 0 to all of theirs.

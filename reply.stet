@@ -51,7 +51,7 @@ pub fn color_uses(guess: [Color]) -> List<ColorUse> {
 }
 
 // Counts secrets by their exact and matched pegs.
-pub type Tally { pegs: PegCount, sizes: List<Size> }
+pub type Tally { pub readonly pegs: PegCount, sizes: List<Size> }
 
 pub fn Tally.new(pegs: PegCount) -> Tally {
   Tally { pegs, sizes: List.filled((pegs + 1) * (pegs + 1), 0) }
