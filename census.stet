@@ -21,8 +21,8 @@ pub data Scores { heads_by_exact: List<Row>, tails_by_exact: List<Row>, matches:
 
 pub fn Scores.new(heads: Half, tails: Half, guess: [Color]) -> Scores {
   Scores {
-    heads_by_exact: heads.by_exact(guess),
-    tails_by_exact: tails.by_exact(guess),
+    heads_by_exact: heads.by_exact(guess[..heads.pegs]),
+    tails_by_exact: tails.by_exact(guess[heads.pegs..]),
     matches: Matches.new(heads, tails, guess),
   }
 }

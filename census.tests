@@ -3,6 +3,7 @@ import random
 import ./board { Board }
 import ./packing { Packing }
 import ./reply { Group, Reply }
+import ./halves { codes_by_bundle }
 import ./test/plain
 
 // Returns a set with about this share of a half's codes.
@@ -19,14 +20,6 @@ fn some_codes(half: Half, share: F64, edit rng: random.Rng) -> List<Row> {
   members
 }
 
-fn codes_by_bundle(half: Half, packing: Packing, members: [Row]) -> List<List<u64>> {
-  List.filled_by(half.rows * lanes, bundle => {
-    var codes = List<u64>()
-    half.push_codes(packing, bundle, members[bundle / lanes][bundle % lanes], edit codes)
-    codes
-  })
-}
-
 test "any heads, tails and pairs are tallied as the plain version groups them" (seed: u64) {
   var rng = random.new(seed)
 
@@ -34,7 +27,7 @@ test "any heads, tails and pairs are tallied as the plain version groups them" (
   shapes = [(1, 1, 256), (3, 3, 10), (3, 3, 12), (3, 2, 14), (2, 2, 30), (10, 9, 2), (5, 4, 4)]
   (head_pegs, tail_pegs, colors) = shapes[rng.below(shapes.size)]
   packing = Packing.new(Board.new(head_pegs + tail_pegs, colors))
-  (heads, tails) = (Half.new(0, head_pegs, colors), Half.new(head_pegs, tail_pegs, colors))
+  (heads, tails) = (Half.new(head_pegs, colors), Half.new(tail_pegs, colors))
   (head_share, tail_share) = if rng.chance(0.5) { (1.0, 0.01) } else { (0.03, 0.3) }
   head_set = some_codes(heads, head_share, edit rng)
   tail_set = some_codes(tails, tail_share, edit rng)
@@ -56,7 +49,7 @@ test "any heads, tails and pairs are tallied as the plain version groups them" (
       for head, codes in head_codes {
         if (pairs[batch * head_codes.size + head][r] >> (tail % lanes)) & 1 == 0 { continue }
         for head_code in codes {
-          packing.unpack(head_code | tail_code, edit secret)
+          packing.unpack(packing.shift(head_code, tail_pegs) | tail_code, edit secret)
           expected.increment(plain.score(secret, guess))
         }
       }

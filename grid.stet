@@ -7,6 +7,7 @@
 
 import sorted/numbers
 
+import ./bit_lists { BitLists }
 import ./board { Board, Color }
 import ./census { Census, Scores }
 import ./half { Half, Row, batch_rows, lanes }
@@ -36,8 +37,8 @@ pub fn Grid.open(board: Board, guess: [Color], choose: fn([Group]) -> Group) -> 
   require board.pegs >= 2
 
   head_pegs = board.pegs.ceil_div(2)
-  heads = Half.new(0, head_pegs, board.colors)
-  tails = Half.new(head_pegs, board.pegs - head_pegs, board.colors)
+  heads = Half.new(head_pegs, board.colors)
+  tails = if board.pegs % 2 == 0 { copy heads } else { Half.new(head_pegs - 1, board.colors) }
   pairs = List.filled(heads.rows * lanes * tails.rows / batch_rows, full_mask)
 
   // Narrowing doesn't read the partners. Until it's done, there can be one too many for a u16.
@@ -163,7 +164,7 @@ pub simd fn Grid.at(self, index: Size) -> List<Color> {
     }
   }
 
-  head = search.find(@heads, heads, index, edit secret)
+  head = search.find(@heads, heads, index, edit secret[..@heads.pegs])
   var tails = List<Candidates>()
   tails.reserve(@tails.rows)
   for row, members in @parts[head.part].tails {
@@ -171,59 +172,66 @@ pub simd fn Grid.at(self, index: Size) -> List<Color> {
     tails.push(Candidates.new(head.part, row, members, k => u16((paired >> k) & 1)))
   }
 
-  _ = search.find(@tails, tails, head.index, edit secret)
+  _ = search.find(@tails, tails, head.index, edit secret[@heads.pegs..])
   secret
 }
 
-// Adds the packed tails of a part that are paired with this bundle of heads to a list.
-simd fn Grid.push_tails(self, part: Part, bundle: Size, edit codes: List<u64>) {
-  for row, members in part.tails {
-    half.each_bit(half.occupied(members) & @paired(bundle, row), lane => {
-      @tails.push_codes(@packing, row * lanes + lane, members[lane], edit codes)
-    })
-  }
-}
+// One head, packed as the start of a whole code.
+data Head { code: u64, part: u32, bundle: u32 }
 
-// Calls visit with each packed secret in dictionary order, and stops if it fails.
-pub fn Grid.each<E>(self, visit: fn(u64) fails E) fails E {
-  // Each head, with its part and its bundle.
-  var heads = List<(u64, u32, u32)>(), codes = List<u64>()
+// Returns every head that some secret has, in no particular order.
+simd fn Grid.list_heads(self) -> List<Head> {
+  var bundles = BitLists<(u32, u32)>.new(@parts.size * @heads.rows * 16)
   for at, part in @parts {
     for row, members in part.heads {
       half.each_bit(half.occupied(members), lane => {
-        codes.clear()
-        @heads.push_codes(@packing, row * lanes + lane, members[lane], edit codes)
-        for code in codes { heads.push((code, u32(at), u32(row * lanes + lane))) }
+        bundles.add(members[lane], (u32(at), u32(row * lanes + lane)))
       })
     }
   }
 
-  heads.sort()
-  for (head, at, bundle) in heads {
-    codes.clear()
-    @push_tails(@parts[at], bundle, edit codes)
-    numbers.sort_u64s(edit codes)
-    for tail in codes { visit(head | tail) }
+  var heads = List<Head>()
+  heads.reserve(2 * bundles.size())
+  bundles.each_bit(((part, bundle), order) => {
+    code = @packing.shift(@heads.code(@packing, bundle, order), @tails.pegs)
+    heads.push(Head { code, part, bundle })
+  })
+
+  heads
+}
+
+// Returns every packed secret that has one of these heads, in no particular order.
+simd fn Grid.complete(self, heads: [Head], expected: Size) -> List<u64> {
+  var rows = BitLists<(u64, u32, u32)>.new(expected)
+  for head in heads {
+    for row, members in @parts[head.part].tails {
+      rows.add(half.occupied(members) & @paired(head.bundle, row), (head.code, head.part, u32(row)))
+    }
   }
+
+  var bundles = BitLists<(u64, Size)>.new(expected)
+  rows.each_bit(((head, part, row), lane) => {
+    bundles.add(@parts[part].tails[row][lane], (head, Int(row) * lanes + lane))
+  })
+
+  var secrets = List<u64>()
+  secrets.reserve(expected + 8)
+  bundles.each_bit(
+    ((head, bundle), order) => secrets.push(head | @tails.code(@packing, bundle, order))
+  )
+  secrets
 }
 
 // Returns every packed secret, in no particular order.
-pub simd fn Grid.list(self) -> List<u64> {
-  var secrets = List<u64>(), heads = List<u64>(), tails = List<u64>()
-  secrets.reserve(@size)
-  for part in @parts {
-    for row, members in part.heads {
-      half.each_bit(half.occupied(members), lane => {
-        heads.clear()
-        tails.clear()
-        @heads.push_codes(@packing, row * lanes + lane, members[lane], edit heads)
-        @push_tails(part, row * lanes + lane, edit tails)
-        for head in heads {
-          for tail in tails { secrets.push(head | tail) }
-        }
-      })
-    }
-  }
+pub fn Grid.list(self) -> List<u64> { @complete(@list_heads(), @size) }
 
-  secrets
+// Calls visit with each packed secret in dictionary order, and stops if it fails.
+pub fn Grid.each<E>(self, visit: fn(u64) fails E) fails E {
+  var heads = @list_heads()
+  heads.sort_by(head => head.code)
+  for head in heads {
+    var secrets = @complete([head], @parts[head.part].partners[head.bundle])
+    numbers.sort_u64s(edit secrets)
+    for secret in secrets { visit(secret) }
+  }
 }

@@ -5,6 +5,7 @@
 //
 // A set of these codes is a list of rows, in which a bundle's byte has a bit for each order.
 
+import arrays
 import masks
 
 import ./board { Color, ColorCount }
@@ -63,14 +64,18 @@ const orders: [[u8; 3]; 6] = [[0, 1, 2], [0, 2, 1], [1, 0, 2], [1, 2, 0], [2, 0,
 const all_orders = orders_where(_ => true)
 
 // For each of the last three pegs and each slot, the orders in which the peg has the slot's color.
-const orders_placing: List<List<u8>> = List.filled_by(3, peg => {
-  List.filled_by(3, slot => orders_where(order => order[peg] == slot))
+const orders_placing: [[u8; 3]; 3] = arrays.filled_by(peg => {
+  arrays.filled_by(slot => orders_where(order => order[peg] == slot))
 })
 
 // For slots 0 and 1, the orders in which that slot comes before the next.
-const orders_keeping: List<u8> = List.filled_by(2, slot => {
-  orders_where(order => (order.find(u8(slot)) else 0) < (order.find(u8(slot + 1)) else 0))
+const orders_keeping: [u8; 2] = arrays.filled_by(slot => {
+  orders_where(order => peg_of(order, slot) < peg_of(order, slot + 1))
 })
+
+fn peg_of(order: [u8; 3], slot: Int) -> Size {
+  order.find_where(each => each == slot) else panic("an order uses every slot")
+}
 
 fn orders_where(test: fn([u8; 3]) -> Bool) -> u8 {
   var bits = u8(0)
@@ -80,46 +85,53 @@ fn orders_where(test: fn([u8; 3]) -> Bool) -> u8 {
 
 pub type HalfPegs = Int where 1 <= it <= 16
 
+// The pegs before the last three are fixed: all of a bundle's codes have the same color at each.
+// A half of fewer than three pegs has color 0 in its first slots, which no code reads.
 pub type Half {
-  pub readonly first_peg: Size,  // Where the half starts in a whole code.
   pub readonly pegs: HalfPegs,
-  pub readonly rows: Size,
   pub readonly colors: ColorCount,
+  pub readonly rows: Size,
   bundles: Size,
-  planes: List<Row>,  // For each peg, the color of each bundle's first code.
+  slots: List<[Row; 3]>,  // For each row, the colors in each slot.
+  fixed: List<Row>,       // For each row, the colors at each fixed peg.
 }
 
-pub fn Half.new(first_peg: Size, pegs: HalfPegs, colors: ColorCount) -> Half {
+pub fn Half.new(pegs: HalfPegs, colors: ColorCount) -> Half {
   fixed_pegs = max(pegs - 3, 0)
-  var bundles = 1
-  for slot in 0..pegs - fixed_pegs { bundles = bundles * (colors + slot) / (slot + 1) }
-  bundles *= colors.pow(fixed_pegs)
+  var triples = 1
+  for slot in 0..pegs - fixed_pegs { triples = triples * (colors + slot) / (slot + 1) }
 
-  rows = bundles.ceil_div(lanes).round_up(batch_rows)
-  var planes = List.filled(pegs * rows, [Color(0); lanes]), code = [Color(0); 16], bundle = 0
-  loop {
-    for last in Int(code[pegs - 1])..colors {
-      code[pegs - 1] = Color(last)
-      for peg in 0..pegs {
-        planes[peg * rows + bundle / lanes][bundle % lanes] = code[peg]
+  prefixes = colors.pow(fixed_pegs)
+  rows = (prefixes * triples).ceil_div(lanes).round_up(batch_rows)
+  var slots = List.filled(rows, [[Color(0); lanes]; 3]), bundle: Size = 0
+  for _ in 0..prefixes {
+    for first in 0..if pegs >= 3 { colors } else { 1 } {
+      for second in first..if pegs >= 2 { colors } else { 1 } {
+        for third in second..colors {
+          edit row = slots[bundle / lanes]
+          row[0][bundle % lanes] = Color(first)
+          row[1][bundle % lanes] = Color(second)
+          row[2][bundle % lanes] = Color(third)
+          bundle += 1
+        }
       }
-
-      bundle += 1
-    }
-
-    // Counts on to the next code whose slots are in rising order.
-    raised = code[..pegs].find_last_where(color => color < colors - 1) else break
-    code[raised] += 1
-    for peg in raised + 1..pegs {
-      code[peg] = if raised < fixed_pegs { 0 } else { code[raised] }
     }
   }
 
-  Half { first_peg, pegs, rows, colors, bundles, planes }
+  var fixed = List.filled(rows * fixed_pegs, [Color(0); lanes]), run = triples
+  for peg in reverse 0..fixed_pegs {
+    for start in 0..bundle by run {
+      color = Color(start / run % colors)
+      for at in start..start + run { fixed[at / lanes * fixed_pegs + peg][at % lanes] = color }
+    }
+
+    run *= colors
+  }
+
+  Half { pegs, colors, rows, bundles: bundle, slots, fixed }
 }
 
-// The peg that slot 0 is stored at. It's negative if the half is too short to have that slot.
-fn Half.first_slot(self) -> Int { @pegs - 3 }
+inline fn Half.fixed_pegs(self) -> Size { max(@pegs - 3, 0) }
 
 // Returns the set of all of the half's codes.
 pub simd fn Half.all(self) -> List<Row> {
@@ -132,9 +144,8 @@ pub simd fn Half.all(self) -> List<Row> {
     }
 
     // Swapping two slots of one color makes no new code.
-    for peg in max(@first_slot(), 0)..@pegs - 1 {
-      (left, right) = (@planes[peg * @rows + row], @planes[(peg + 1) * @rows + row])
-      distinct = orders_keeping[peg - @first_slot()]
+    for slot, distinct in orders_keeping {
+      (left, right) = (@slots[row][slot], @slots[row][slot + 1])
       for k in 0..lanes {
         bits[k] = if left[k] == right[k] { bits[k] & distinct } else { bits[k] }
       }
@@ -147,17 +158,16 @@ pub simd fn Half.all(self) -> List<Row> {
 // Returns the codes of one row whose color at this peg of the half passes the test.
 pub inline fn Half.codes_where(self, row: Size, peg: Size, test: fn(Color) -> Bool) -> Row {
   var bits = [u8(0); lanes]
-  if peg < @first_slot() {
-    colors = @planes[peg * @rows + row]
+  if peg < @fixed_pegs() {
+    colors = @fixed[row * @fixed_pegs() + peg]
     for k in 0..lanes {
       bits[k] = if test(colors[k]) { all_orders } else { 0 }
     }
   } else {
-    for stored in max(@first_slot(), 0)..@pegs {
-      colors = @planes[stored * @rows + row]
-      placing = orders_placing[peg - @first_slot()][stored - @first_slot()]
+    (colors, placing) = (@slots[row], orders_placing[peg + 3 - @pegs])
+    for slot in 0..3 {
       for k in 0..lanes {
-        bits[k] |= if test(colors[k]) { placing } else { 0 }
+        bits[k] |= if test(colors[slot][k]) { placing[slot] } else { 0 }
       }
     }
   }
@@ -165,14 +175,13 @@ pub inline fn Half.codes_where(self, row: Size, peg: Size, test: fn(Color) -> Bo
   bits
 }
 
-// Sorts the half's codes by their exact pegs against a whole guess. The result has a set of codes
-// for each number from 0 to the half's pegs, one after another.
+// Sorts the half's codes by their exact pegs against the same half of a guess. The result has a set
+// of codes for each number from 0 to the half's pegs, one after another.
 pub simd fn Half.by_exact(self, guess: [Color]) -> List<Row> {
   var sets = List.filled((@pegs + 1) * @rows, [u8(0); lanes])
   for row in 0..@rows {
     sets[row] = [all_orders; lanes]
-    for peg in 0..@pegs {
-      wanted = guess[@first_peg + peg]
+    for peg, wanted in guess {
       hits = @codes_where(row, peg, color => color == wanted)
 
       // A code that's exact at this peg moves up to the next set.
@@ -192,26 +201,29 @@ pub simd fn Half.by_exact(self, guess: [Color]) -> List<Row> {
 // Returns how many pegs of this color each bundle of one row has.
 pub inline fn Half.count_color(self, row: Size, color: Color) -> Row {
   var counts = [u8(0); lanes]
-  for peg in 0..@pegs {
-    colors = @planes[peg * @rows + row]
+  for slot in 0..3 {
+    (colors, is_used) = (@slots[row][slot], u8(slot + @pegs >= 3))
+    for k in 0..lanes {
+      counts[k] += if colors[k] == color { is_used } else { 0 }
+    }
+  }
+
+  for peg in 0..@fixed_pegs() {
+    colors = @fixed[row * @fixed_pegs() + peg]
     for k in 0..lanes { counts[k] += u8(colors[k] == color) }
   }
 
   counts
 }
 
-// Adds one bundle's members to a list, each packed as its part of a whole code.
-pub fn Half.push_codes(self, packing: Packing, bundle: Size, members: u8, edit codes: List<u64>) {
-  for bit, order in orders {
-    if (members >> bit) & 1 == 0 { continue }
-
-    var packed = u64(0)
-    for peg in 0..@pegs {
-      stored = if peg < @first_slot() { peg } else { @first_slot() + order[peg - @first_slot()] }
-      color = @planes[stored * @rows + bundle / lanes][bundle % lanes]
-      packed |= packing.place(color, @first_peg + peg)
-    }
-
-    codes.push(packed)
+// Returns one order of one bundle, packed as a code of the half's length.
+pub inline fn Half.code(self, packing: Packing, bundle: Size, order: Size) -> u64 {
+  (row, lane) = (bundle / lanes, bundle % lanes)
+  var packed = u64(0)
+  for slot in orders[order] { packed = packing.append(packed, @slots[row][slot][lane]) }
+  for peg in 0..@fixed_pegs() {
+    packed |= packing.shift(@fixed[row * @fixed_pegs() + peg][lane], @pegs - 1 - peg)
   }
+
+  packed
 }

@@ -1,4 +1,5 @@
 import ./board { Board }
+import ./halves { codes_by_bundle }
 import ./test/plain
 
 // These have one, two and three slots, pegs before the slots, and more than one batch of rows.
@@ -7,12 +8,7 @@ const shapes: List<(Int, Int)> = [(1, 1), (1, 256), (2, 30), (3, 1), (3, 10), (4
 // Returns a set's codes in dictionary order.
 fn Half.list(self, colors: Int, members: [Row]) -> List<List<Color>> {
   packing = Packing.new(Board.new(@pegs, colors))
-  var packed = List<u64>()
-  for bundle in 0..@rows * lanes {
-    @push_codes(packing, bundle, members[bundle / lanes][bundle % lanes], edit packed)
-  }
-
-  packed.sorted().map(number => {
+  codes_by_bundle(self, packing, members).flatten().sorted().map(number => {
     var code = List.filled(@pegs, Color(0))
     packing.unpack(number, edit code)
     code
@@ -21,12 +17,12 @@ fn Half.list(self, colors: Int, members: [Row]) -> List<List<Color>> {
 
 test "a half has every code once" {
   (pegs, colors) = shapes[each(0..shapes.size)]
-  half = Half.new(0, pegs, colors)
+  half = Half.new(pegs, colors)
   expect half.list(colors, half.all()) == plain.all_codes(pegs, colors)
 }
 
 test "three pegs of ten colors fit in one batch" {
-  half = Half.new(0, 3, 10)
+  half = Half.new(3, 10)
   expect half.bundles == 220 and half.rows == batch_rows
 }
 
@@ -34,7 +30,7 @@ test "codes are sorted by their exact pegs as the plain version scores them" (se
   (pegs, colors) = shapes[each(0..shapes.size)]
   codes = plain.all_codes(pegs, colors)
   guess = codes[seed % codes.size]
-  half = Half.new(0, pegs, colors)
+  half = Half.new(pegs, colors)
   sets = half.by_exact(guess)
   for exact in 0..=pegs {
     var members = half.all()

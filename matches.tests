@@ -2,6 +2,7 @@ import random
 
 import ./board { Board }
 import ./packing { Packing }
+import ./halves { codes_by_bundle }
 import ./test/plain
 
 test "a head and a tail match as many pegs as the plain version says" (seed: u64) {
@@ -10,19 +11,18 @@ test "a head and a tail match as many pegs as the plain version says" (seed: u64
   (pegs, colors) = boards[rng.below(boards.size)]
   packing = Packing.new(Board.new(pegs, colors))
   head_pegs = pegs.ceil_div(2)
-  (heads, tails) = (Half.new(0, head_pegs, colors), Half.new(head_pegs, pegs / 2, colors))
-  (all_heads, all_tails) = (heads.all(), tails.all())
+  (heads, tails) = (Half.new(head_pegs, colors), Half.new(pegs / 2, colors))
+  head_codes = codes_by_bundle(heads, packing, heads.all())
+  tail_codes = codes_by_bundle(tails, packing, tails.all())
   guess = List.filled_by(pegs, _ => Color(rng.below(colors)))
   matches = Matches.new(heads, tails, guess)
 
   for _ in 0..200 {
     (head, tail) = (rng.below(heads.rows * lanes), rng.below(tails.rows * lanes))
-    var head_codes = List<u64>(), tail_codes = List<u64>(), secret = copy guess
-    heads.push_codes(packing, head, all_heads[head / lanes][head % lanes], edit head_codes)
-    tails.push_codes(packing, tail, all_tails[tail / lanes][tail % lanes], edit tail_codes)
-    head_code = rng.choice(head_codes) else continue
-    tail_code = rng.choice(tail_codes) else continue
-    packing.unpack(head_code | tail_code, edit secret)
+    head_code = rng.choice(head_codes[head]) else continue
+    tail_code = rng.choice(tail_codes[tail]) else continue
+    var secret = copy guess
+    packing.unpack(packing.shift(head_code, tails.pegs) | tail_code, edit secret)
 
     (exact, misplaced) = plain.score(secret, guess)
     rest = matches.rest_of[head]

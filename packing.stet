@@ -18,14 +18,16 @@ pub fn Packing.new(board: Board) -> Packing {
   Packing { pegs: board.pegs, width, low_bits, spare_bits: low_bits << (width - 1) }
 }
 
-// Returns the packed code that has this color at this peg, and color 0 at the others.
-pub inline fn Packing.place(self, color: Color, peg: Size) -> u64 {
-  u64(color) << ((@pegs - 1 - peg) * @width)
+// Moves a packed code up by this many pegs, as if they followed it with color 0.
+pub inline fn Packing.shift(self, packed: u64, pegs: Size) -> u64 { packed << (pegs * @width) }
+
+pub inline fn Packing.append(self, packed: u64, color: Color) -> u64 {
+  @shift(packed, 1) | u64(color)
 }
 
 pub fn Packing.pack(self, code: [Color]) -> u64 {
   var packed = u64(0)
-  for color in code { packed = (packed << @width) | u64(color) }
+  for color in code { packed = @append(packed, color) }
   packed
 }
 

@@ -24,7 +24,7 @@ test "the largest code of every board can be packed and compared" {
     expect packed == packing.all_of(last)
     expect packing.count_unequal(packed, packed) == 0
     if colors > 1 {
-      expect packing.count_unequal(packed, packing.place(last, 0)) == pegs - 1
+      expect packing.count_unequal(packed, packing.shift(last, pegs - 1)) == pegs - 1
     }
   }
 }

@@ -30,12 +30,12 @@ pub inline fn Candidates.new(
 // The part and bundle of the code that was found, and the position among its own secrets.
 pub data Found { part: Size, bundle: Size, index: Size }
 
-// Finds the code that the secret at this index has for this half, and writes it into the secret.
+// Finds the code that the secret at this index has for this half, and writes it out.
 pub simd fn find(
   codes: Half,
   take candidates: List<Candidates>,
   index: Size,
-  edit secret: [Color],
+  edit code: [Color],
 ) -> Found {
   var to_skip = index
   for peg in 0..codes.pegs {
@@ -49,7 +49,7 @@ pub simd fn find(
 
     to_skip -= skipped
     found = Color(low)
-    secret[codes.first_peg + peg] = found
+    code[peg] = found
     for edit each in candidates {
       kept = codes.codes_where(each.row, peg, color => color == found)
       for k in 0..lanes { each.members[k] &= kept[k] }

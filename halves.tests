@@ -1,0 +1,16 @@
+import ./half { Half, Row, lanes }
+import ./packing { Packing }
+
+// Returns a set's packed codes, for each bundle.
+pub fn codes_by_bundle(half: Half, packing: Packing, members: [Row]) -> List<List<u64>> {
+  List.filled_by(half.rows * lanes, bundle => {
+    var codes = List<u64>()
+    for order in 0..8 {
+      if (members[bundle / lanes][bundle % lanes] >> order) & 1 == 1 {
+        codes.push(half.code(packing, bundle, order))
+      }
+    }
+
+    codes
+  })
+}
