@@ -5,6 +5,7 @@
 // head and the tail, so the set falls into parts, with one for each way of sharing out the sums.
 // A secret is in the set if one part has both of its halves, and their bundles are paired.
 
+import masks
 import sorted/numbers
 
 import ./bit_lists { BitLists }
@@ -106,16 +107,24 @@ simd fn intersect(a: [Row], b: [Row]) -> List<Row> {
 simd fn Part.new(take heads: List<Row>, take tails: List<Row>, pairs: [Mask]) -> Part? {
   var partners = List.filled(heads.size * lanes, u16(0))
   for batch in 0..tails.size / batch_rows {
-    var sizes = [[u8(0); lanes]; batch_rows]
+    // The number of tails in each bundle, as three binary digits.
+    var digits = [full_mask; 3]
     for r in 0..batch_rows {
       members = tails[batch * batch_rows + r]
-      for k in 0..lanes { sizes[r][k] = u8(members[k].count_ones()) }
+      sizes = half.count_common(members, members)
+      for place in 0..3 {
+        digits[place][r] = masks.bitmask_x64(k => sizes[k] & (i8(1) << place) != 0)
+      }
     }
 
     for row, members in heads {
+      if half.occupied(members) == 0 { continue }
       paired = pairs[(batch * heads.size + row) * lanes..][..lanes]
       edit counts = partners[row * lanes..][..lanes]
-      half.each_bit(half.occupied(members), lane => { counts[lane] += sum_in(sizes, paired[lane]) })
+      for first in 0..lanes by 8 {
+        more = count_paired(paired[first..][..8], digits)
+        for k in 0..8 { counts[first + k] += more[k] }
+      }
     }
   }
 
@@ -132,19 +141,24 @@ simd fn Part.new(take heads: List<Row>, take tails: List<Row>, pairs: [Mask]) ->
   if survivors == 0 { none } else { Part { heads, tails, partners } }
 }
 
-// Adds up the sizes of the bundles that are in the mask.
-inline fn sum_in(sizes: [Row; batch_rows], mask: Mask) -> u16 {
-  var sums = [u8(0); lanes]
+// Counts a batch's tails for each of eight bundles of heads.
+inline fn count_paired(paired: [Mask], digits: [Mask; 3]) -> [u16; 8] {
+  var by_place = [[0; 8]; 3], counts = [u16(0); 8]
   for r in 0..batch_rows {
-    bits = mask[r]
-    for k in 0..lanes {
-      sums[k] = if (bits >> k) & 1 != 0 { sums[k] + sizes[r][k] } else { sums[k] }
+    var bits = [u64(0); 8]
+    for k in 0..8 { bits[k] = paired[k][r] }
+    for place in 0..3 {
+      for k in 0..8 {
+        by_place[place][k] += (bits[k] & digits[place][r]).count_ones()
+      }
     }
   }
 
-  var sum = 0
-  for k in 0..lanes { sum += sums[k] }
-  u16(sum)
+  for k in 0..8 {
+    counts[k] = u16(by_place[0][k] + 2 * by_place[1][k] + 4 * by_place[2][k])
+  }
+
+  counts
 }
 
 // Returns a bit for each bundle of one row of tails that's paired with this bundle of heads.
