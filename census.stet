@@ -14,7 +14,7 @@ import masks
 import ./board { Color }
 import ./half { Half, Row, Sizes, batch_rows, lanes }
 import ./matches { Mask, Matches }
-import ./reply { Group, Tally }
+import ./reply { Tally }
 
 // One guess, scored against every head and every tail.
 pub data Scores { heads_by_exact: List<Row>, tails_by_exact: List<Row>, matches: Matches }
@@ -98,7 +98,7 @@ pub type Census {
   bucket_sizes: List<u8>,
   shares: List<Counter>,   // For each batch of tails, and each number of matched pegs.
   weights: List<Weights>,  // For each batch of tails, and each number of exact pegs.
-  tally: Tally,
+  pub readonly tally: Tally,
 }
 
 pub fn Census.new(heads: Half, tails: Half, scores: Scores) -> Census {
@@ -114,11 +114,17 @@ pub fn Census.new(heads: Half, tails: Half, scores: Scores) -> Census {
   }
 }
 
-pub fn Census.groups(self) -> List<Group> { @tally.groups() }
-
 // Tallies each secret that's one of these heads and one of these tails, if their bundles are
-// paired. For each batch of tails, pairs has a mask for each bundle of heads.
-pub simd fn Census.count(edit self, scores: Scores, heads: [Row], tails: [Row], pairs: [Mask]) {
+// paired, and the head has low_exact exact pegs or one more. For each batch of tails, pairs has a
+// mask for each bundle of heads.
+pub simd fn Census.count(
+  edit self,
+  scores: Scores,
+  low_exact: Size,
+  heads: [Row],
+  tails: [Row],
+  pairs: [Mask],
+) {
   matches = scores.matches
   width = matches.tail_pegs + 1
   for batch in 0..matches.batches {
@@ -130,44 +136,38 @@ pub simd fn Census.count(edit self, scores: Scores, heads: [Row], tails: [Row], 
     }
   }
 
-  head_pegs = @tally.pegs - matches.tail_pegs
-  var block = Block { first_bundle: 0, low_exact: 0, sizes: [[0; batch_lanes]; 2] }
-  for exact in 0..=head_pegs by 2 {
-    block.low_exact = exact
-    for first_row in 0..heads.size by batch_rows {
-      block.first_bundle = first_row * lanes
-      for r in 0..batch_rows {
-        row = first_row + r
-        low = half.count_common(heads[row], scores.heads_by_exact[exact * heads.size + row])
-        high = if exact < head_pegs {
-          half.count_common(heads[row], scores.heads_by_exact[(exact + 1) * heads.size + row])
-        } else {
-          [i8(0); lanes]
-        }
+  layers = scores.heads_by_exact[low_exact * heads.size..]
+  var block = Block { first_bundle: 0, low_exact, sizes: [[0; batch_lanes]; 2] }
+  for first_row in 0..heads.size by batch_rows {
+    block.first_bundle = first_row * lanes
+    for r in 0..batch_rows {
+      row = first_row + r
+      low = half.count_common(heads[row], layers[row])
 
-        for k in 0..lanes { block.sizes[0][r * lanes + k] = u8(low[k]) }
-        for k in 0..lanes { block.sizes[1][r * lanes + k] = u8(high[k]) }
+      // There's no high layer if every peg of the low one is exact.
+      high = half.count_common(heads[row], layers.get(heads.size + row) else [0; lanes])
+      for k in 0..lanes { block.sizes[0][r * lanes + k] = u8(low[k]) }
+      for k in 0..lanes { block.sizes[1][r * lanes + k] = u8(high[k]) }
 
-        var waiting = masks.bitmask_x64(k => (low[k] | high[k]) != 0)
-        rest_of = matches.rest_of[row * lanes..][..lanes]
-        while @fill_buckets(u8(r * lanes), rest_of, edit waiting) is some(full) {
-          @drain(full, block, matches, pairs)
-        }
-      }
-
-      for first in 0..@bucket_sizes.size by lanes {
-        sizes = @bucket_sizes[first..][..lanes]
-        used = masks.bitmask_x64(k => sizes[k] != 0)
-        half.each_bit(used, k => @drain(first + k, block, matches, pairs))
+      var waiting = masks.bitmask_x64(k => (low[k] | high[k]) != 0)
+      rest_of = matches.rest_of[row * lanes..][..lanes]
+      while @fill_buckets(u8(r * lanes), rest_of, edit waiting) is some(full) {
+        @drain(full, block, matches, pairs)
       }
     }
 
-    for batch in 0..matches.batches {
-      for matched in exact..=@tally.pegs {
-        edit share = @shares[batch * (@tally.pegs + 1) + matched]
-        if share.limit > 0 {
-          record(edit share, @weights[batch * width..][..width], exact, matched, edit @tally)
-        }
+    for first in 0..@bucket_sizes.size by lanes {
+      sizes = @bucket_sizes[first..][..lanes]
+      used = masks.bitmask_x64(k => sizes[k] != 0)
+      half.each_bit(used, k => @drain(first + k, block, matches, pairs))
+    }
+  }
+
+  for batch in 0..matches.batches {
+    for matched in low_exact..=@tally.pegs {
+      edit share = @shares[batch * (@tally.pegs + 1) + matched]
+      if share.limit > 0 {
+        record(edit share, @weights[batch * width..][..width], low_exact, matched, edit @tally)
       }
     }
   }

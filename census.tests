@@ -39,7 +39,7 @@ test "any heads, tails and pairs are tallied as the plain version groups them" (
   guess = List.filled_by(packing.pegs, _ => palette[rng.below(palette.size)])
   scores = Scores.new(heads, tails, guess)
   var census = Census.new(heads, tails, scores)
-  census.count(scores, head_set, tail_set, pairs)
+  for exact in 0..=head_pegs by 2 { census.count(scores, exact, head_set, tail_set, pairs) }
 
   var expected = Map<plain.Reply, Int>(), secret = copy guess
   head_codes = codes_by_bundle(heads, packing, head_set)
@@ -56,7 +56,8 @@ test "any heads, tails and pairs are tallied as the plain version groups them" (
     }
   }
 
-  expect census.groups() == expected.keys().sorted().map(((exact, misplaced)) => {
-    Group { reply: Reply { exact, misplaced }, size: expected[(exact, misplaced)] }
-  })
+  expect census.tally.groups(packing.pegs + 1)
+    == expected.keys().sorted().map(((exact, misplaced)) => {
+      Group { reply: Reply { exact, misplaced }, size: expected[(exact, misplaced)] }
+    })
 }

@@ -14,7 +14,7 @@ import ./census { Census, Scores }
 import ./half { Half, Row, batch_rows, lanes }
 import ./matches { Mask, Matches, full_mask }
 import ./packing { Packing }
-import ./reply { Group, Reply }
+import ./reply { Group, Needed, Reply }
 import ./search { Candidates }
 
 // No head or tail is in two parts.
@@ -34,7 +34,12 @@ pub type Grid {
 }
 
 // Narrows all of a board's secrets by a first guess, as `narrow` does.
-pub fn Grid.open(board: Board, guess: [Color], choose: fn([Group]) -> Group) -> (Grid, Reply) {
+pub fn Grid.open(
+  board: Board,
+  guess: [Color],
+  needed: Needed,
+  choose: fn([Group]) -> Group,
+) -> (Grid, Reply) {
   require board.pegs >= 2
 
   head_pegs = board.pegs.ceil_div(2)
@@ -46,7 +51,7 @@ pub fn Grid.open(board: Board, guess: [Color], choose: fn([Group]) -> Group) -> 
   parts: List<Part> = [Part { heads: heads.all(), tails: tails.all(), partners: [] }]
   size = board.code_count()
   var grid = Grid { packing: Packing.new(board), heads, tails, pairs, parts, size }
-  reply = grid.narrow(guess, choose)
+  reply = grid.narrow(guess, needed, choose)
   (grid, reply)
 }
 
@@ -55,16 +60,32 @@ pub fn Grid.open(board: Board, guess: [Color], choose: fn([Group]) -> Group) -> 
 pub fn Grid.is_sparse(self) -> Bool { @size <= @parts.size * @heads.rows * lanes }
 
 // Groups the secrets by their replies to the guess, and keeps the group that's chosen.
-pub fn Grid.narrow(edit self, guess: [Color], choose: fn([Group]) -> Group) -> Reply {
+pub fn Grid.narrow(
+  edit self,
+  guess: [Color],
+  needed: Needed,
+  choose: fn([Group]) -> Group,
+) -> Reply {
   scores = Scores.new(@heads, @tails, guess)
-  var counted = Census.new(@heads, @tails, scores)
-  for part in @parts { counted.count(scores, part.heads, part.tails, @pairs) }
-
-  chosen = choose(counted.groups())
+  chosen = choose(@groups(scores, needed))
   @keep_matched(scores.matches, chosen.reply.exact + chosen.reply.misplaced)
   @keep_exact(scores, chosen.reply.exact)
   @size = chosen.size
   chosen.reply
+}
+
+fn Grid.groups(self, scores: Scores, needed: Needed) -> List<Group> {
+  var counted = Census.new(@heads, @tails, scores)
+  for exact in 0..=@heads.pegs by 2 {
+    for part in @parts { counted.count(scores, exact, part.heads, part.tails, @pairs) }
+
+    // Few heads have many exact pegs, so the first pass usually settles it.
+    if needed == :largest_group and counted.tally.is_decided(exact + 2, @size) {
+      return counted.tally.groups(exact + 2)
+    }
+  }
+
+  counted.tally.groups(@packing.pegs + 1)
 }
 
 simd fn Grid.keep_matched(edit self, matches: Matches, matched: Size) {

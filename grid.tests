@@ -40,10 +40,11 @@ test "any guesses split a grid as the plain version does, whichever groups are k
     expected = plain.groups(secrets, guess)
     chosen = plain.score(secrets[rng.below(secrets.size)], guess)
     if edit grid is some(opened) {
-      _ = opened.narrow(guess, groups => choose_checked(groups, expected, chosen))
+      _ = opened.narrow(guess, :every_group, groups => choose_checked(groups, expected, chosen))
     } else {
       board = Board.new(pegs, colors)
-      grid = Grid.open(board, guess, groups => choose_checked(groups, expected, chosen)).0
+      grid =
+        Grid.open(board, guess, :every_group, groups => choose_checked(groups, expected, chosen)).0
     }
 
     secrets = expected[chosen]

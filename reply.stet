@@ -50,6 +50,9 @@ pub fn color_uses(guess: [Color]) -> List<ColorUse> {
   uses
 }
 
+// Whether a caller has to see every group, or may be spared some that `choose_group` wouldn't pick.
+pub type Needed = every_group | largest_group
+
 // Counts secrets by their exact and matched pegs.
 pub type Tally { pub readonly pegs: PegCount, sizes: List<Size> }
 
@@ -61,10 +64,18 @@ pub inline fn Tally.add(edit self, exact: Size, matched: Size, secrets: Size) {
   @sizes[exact * (@pegs + 1) + matched] += secrets
 }
 
-// Returns a group for each reply that was counted.
-pub fn Tally.groups(self) -> List<Group> {
+// Says whether the rest of a count can be skipped, because `choose_group` would pick a group with
+// fewer exact pegs than `below` wherever the other secrets fell. Those groups have to be complete.
+pub fn Tally.is_decided(self, below: Size, total: Size) -> Bool {
+  complete = @sizes.first_items(below * (@pegs + 1))
+  rival = @sizes[complete.size..].max() else 0
+  rival + (total - @sizes.sum()) <= (complete.max() else 0)
+}
+
+// Returns a group for each reply that was counted, and has fewer exact pegs than `below`.
+pub fn Tally.groups(self, below: Size) -> List<Group> {
   var groups = List<Group>()
-  for exact in 0..=@pegs {
+  for exact in 0..min(below, @pegs + 1) {
     for matched in exact..=@pegs {
       size = @sizes[exact * (@pegs + 1) + matched]
       if size > 0 {

@@ -48,7 +48,7 @@ pub fn Roster.narrow(edit self, guess: [Color], choose: fn([Group]) -> Group) ->
   var tally = Tally.new(@packing.pegs)
   for score in scores[..@size] { tally.add(Int(score >> 8), Int(score & 0xff), 1) }
 
-  reply = choose(tally.groups()).reply
+  reply = choose(tally.groups(@packing.pegs + 1)).reply
   wanted = (reply.exact << 8) | (reply.exact + reply.misplaced)
   var kept = 0
   for i, score in scores[..@size] {

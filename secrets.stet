@@ -2,7 +2,7 @@
 
 import ./board { Board, Color }
 import ./grid { Grid }
-import ./reply { Group, Reply }
+import ./reply { Group, Needed, Reply }
 import ./roster { Roster }
 
 // A set starts as every code of a board. Its first guess makes it a grid, or a roster if it's
@@ -53,17 +53,22 @@ pub fn SecretSet.each<E>(self, visit: fn([Color]) fails E) fails E {
 }
 
 // Groups the secrets by their replies to a guess that fits the board, and keeps the group that's
-// chosen. There's a group for each reply that some secret gives.
-pub fn SecretSet.narrow(edit self, guess: [Color], choose: fn([Group]) -> Group) -> Reply {
+// chosen.
+pub fn SecretSet.narrow(
+  edit self,
+  guess: [Color],
+  needed: Needed,
+  choose: fn([Group]) -> Group,
+) -> Reply {
   if self is :all(board) and board.code_count() <= few_codes { self = :roster(Roster.all(board)) }
 
   reply = match edit self {
     :all(board) => {
-      (opened, first_reply) = Grid.open(board, guess, choose)
+      (opened, first_reply) = Grid.open(board, guess, needed, choose)
       self = :grid(opened)
       first_reply
     }
-    :grid(grid) => grid.narrow(guess, choose)
+    :grid(grid) => grid.narrow(guess, needed, choose)
     :roster(roster) => roster.narrow(guess, choose)
   }
 

@@ -36,9 +36,12 @@ test "a million secrets become a grid, and later a roster" {
   var set = SecretSet.all(Board.new(6, 10))
   expect set.size() == 1_000_000 and set.at(314_159) == [3, 1, 4, 1, 5, 9]
 
-  _ = set.narrow([0, 0, 1, 2, 3, 4], reply.choose_group)
+  _ = set.narrow([0, 0, 1, 2, 3, 4], :largest_group, reply.choose_group)
   expect set is :grid(_) and set.size() == 208_945
-  while set.size() > 100 { _ = set.narrow(set.at(set.size() / 3), reply.choose_group) }
+  while set.size() > 100 {
+    _ = set.narrow(set.at(set.size() / 3), :largest_group, reply.choose_group)
+  }
+
   expect set is :roster(_)
 }
 
@@ -48,7 +51,7 @@ fn expect_plain_groups(set: SecretSet, guess: [Color]) {
   for (exact, misplaced), members in expected {
     var kept = copy set
     chosen = Group { reply: Reply { exact, misplaced }, size: members.size }
-    answer = kept.narrow(guess, groups => {
+    answer = kept.narrow(guess, :every_group, groups => {
       expect groups.size == expected.size and groups.has(chosen)
       chosen
     })
@@ -72,7 +75,11 @@ test "any guess splits any set as the plain version does" (seed: u64) {
     guess = List.filled_by(pegs, _ => palette[rng.below(palette.size)])
     expect_plain_groups(set, guess)
 
-    _ = set.narrow(guess, groups => groups[rng.below(groups.size)])
+    var host = plain.Host { secrets: set.list() }, dodged = copy set
+    answer = dodged.narrow(guess, :largest_group, reply.choose_group)
+    expect (answer.exact, answer.misplaced) == host.guess(guess) and dodged.list() == host.secrets
+
+    _ = set.narrow(guess, :every_group, groups => groups[rng.below(groups.size)])
     for index, secret in set.list() { expect set.at(index) == secret }
   }
 }
