@@ -8,7 +8,7 @@ import masks
 
 import ./board { Color }
 import ./half { Half, batch_rows, lanes }
-import ./reply { color_uses }
+import ./reply { ColorUses }
 
 // A bit for each bundle in a batch of tails.
 pub type Mask = [u64; batch_rows]
@@ -25,7 +25,8 @@ pub type Matches {
 }
 
 pub simd fn Matches.new(heads: Half, tails: Half, guess: [Color]) -> Matches {
-  uses = color_uses(guess)
+  colors = ColorUses.new(guess)
+  uses = colors.list()
   var rests = 1
   for use in uses { rests *= Int(use.count) + 1 }
 

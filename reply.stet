@@ -1,6 +1,6 @@
 // What the host can say about a guess, and which of those things it chooses to say.
 
-import ./board { Color, PegCount }
+import ./board { Color, PegCount, max_pegs }
 
 // exact counts the pegs with the right color in the right place. misplaced counts the other pegs
 // that would be exact if the guess were put in its best order.
@@ -12,43 +12,61 @@ pub fn score(secret: [Color], guess: [Color]) -> Reply {
 
   claim (result.exact == guess.size) == (secret == guess)
 
-  var exact = 0, unmatched = [0; 256], misplaced = 0
+  var exact = 0
   for peg, color in secret {
     invariant exact <= peg and (exact == peg) == (secret[..peg] == guess[..peg])
 
-    if color == guess[peg] { exact += 1 } else { unmatched[color] += 1 }
+    exact += Int(color == guess[peg])
   }
 
-  for peg, color in guess {
-    if color != secret[peg] and unmatched[color] > 0 {
-      unmatched[color] -= 1
-      misplaced += 1
-    }
+  matched = if secret.size < 256 { match_short(secret, guess) } else { match_long(secret, guess) }
+  Reply { exact, misplaced: matched - exact }
+}
+
+// A peg is "matched" if it's exact or misplaced. Each color matches as many pegs as the smaller of
+// its count in the guess and its count in the secret.
+fn match_long(secret: [Color], guess: [Color]) -> Size {
+  var counts = [(0, 0); 256]
+  for color in secret { counts[color].0 += 1 }
+  for color in guess { counts[color].1 += 1 }
+  counts.sum(((in_secret, in_guess)) => min(in_secret, in_guess))
+}
+
+// The same where a count fits in a byte. That table is much quicker to clear.
+inline fn match_short(secret: [Color], guess: [Color]) -> Size {
+  var unmatched = [u8(0); 256], matched = 0
+  for color in secret { unmatched[color] += 1 }
+  for color in guess {
+    is_matched = unmatched[color] > 0
+    unmatched[color] -= u8(is_matched)
+    matched += Int(is_matched)
   }
 
-  Reply { exact, misplaced }
+  matched
 }
 
 // The number of secrets that would give one reply.
 pub data Group { reply: Reply, size: Size }
 
-// A peg is "matched" if it's exact or misplaced. Each color matches as many pegs as the smaller of
-// its count in the guess and its count in the secret.
 pub data ColorUse { color: Color, count: u8 }
 
-// Returns each color of a guess once, with the number of pegs that have it.
-pub fn color_uses(guess: [Color]) -> List<ColorUse> {
-  var counts = [u8(0); 256], uses = List<ColorUse>()
+// Each color of a guess once, with the number of pegs that have it.
+pub type ColorUses { uses: [ColorUse; max_pegs], size: Size }
+
+pub fn ColorUses.new(guess: [Color]) -> ColorUses {
+  var counts = [u8(0); 256], uses = [ColorUse { color: 0, count: 0 }; max_pegs], size = 0
   for color in guess { counts[color] += 1 }
-  uses.reserve(guess.size)
   for color in guess {
-    if counts[color] > 0 {
-      uses.push(ColorUse { color, count: replace(edit counts[color], 0) })
-    }
+    // A color that has been listed has a count of 0, and its second entry is written over.
+    count = replace(edit counts[color], 0)
+    uses[size] = ColorUse { color, count }
+    size += Int(count > 0)
   }
 
-  uses
+  ColorUses { uses, size }
 }
+
+pub inline fn ColorUses.list(self) -> [ColorUse] { @uses[..@size] }
 
 // Whether a caller has to see every group, or may be spared some that `choose_group` wouldn't pick.
 pub type Needed = every_group | largest_group
@@ -75,12 +93,12 @@ pub fn Tally.is_decided(self, below: Size, total: Size) -> Bool {
 // Returns a group for each reply that was counted, and has fewer exact pegs than `below`.
 pub fn Tally.groups(self, below: Size) -> List<Group> {
   var groups = List<Group>()
+  groups.reserve(@sizes.size)
   for exact in 0..min(below, @pegs + 1) {
-    for matched in exact..=@pegs {
-      size = @sizes[exact * (@pegs + 1) + matched]
-      if size > 0 {
-        groups.push(Group { reply: Reply { exact, misplaced: matched - exact }, size })
-      }
+    for misplaced, size in @sizes[exact * (@pegs + 1)..][exact..=@pegs] {
+      // Which groups are empty is hard to predict, so they're dropped without a branch.
+      groups.push(Group { reply: Reply { exact, misplaced }, size })
+      groups.truncate(groups.size - Int(size == 0))
     }
   }
 

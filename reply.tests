@@ -45,3 +45,11 @@ test "a count can stop once no other group could be chosen" {
   expect not tally.is_decided(below: 1, total: 14)
   expect tally.groups(below: 2) == [group(1, 1, 10)]
 }
+
+test "codes longer than any board's are scored as the plain host scores them" {
+  pegs = each(253, 254, 255, 256, 600)
+  (secret, guess) = (List.filled(pegs, Color(7)), List.filled_by(pegs, peg => Color(7 + peg % 2)))
+  reply = score(secret + [8, 9], guess + [7, 8])
+  expect (reply.exact, reply.misplaced) == plain.score(secret + [8, 9], guess + [7, 8])
+  expect score(secret, secret) == Reply { exact: pegs, misplaced: 0 }
+}

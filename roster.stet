@@ -6,7 +6,7 @@ import sorted/numbers
 
 import ./board { Board, Color }
 import ./packing { Packing }
-import ./reply { Group, Reply, Tally, color_uses }
+import ./reply { ColorUses, Group, Reply, Tally }
 
 const lanes = 8
 
@@ -65,7 +65,7 @@ pub fn Roster.narrow(edit self, guess: [Color], choose: fn([Group]) -> Group) ->
 simd fn Roster.score_all(self, guess: [Color]) -> List<u16> {
   packing = copy @packing
   packed_guess = packing.pack(guess)
-  uses = color_uses(guess)
+  uses = ColorUses.new(guess)
   var scores = List.filled(@codes.size, u16(0))
   for at in 0..@codes.size by lanes {
     codes = @codes[at..][..lanes]
@@ -74,7 +74,7 @@ simd fn Roster.score_all(self, guess: [Color]) -> List<u16> {
       score[k] = (packing.pegs - packing.count_unequal(codes[k], packed_guess)) * 256
     }
 
-    for use in uses {
+    for use in uses.list() {
       all_alike = packing.all_of(use.color)
       for k in 0..lanes {
         score[k] += min(packing.pegs - packing.count_unequal(codes[k], all_alike), Int(use.count))
