@@ -21,6 +21,7 @@ import ./search { Candidates }
 type Part {
   heads: List<Row>,
   tails: List<Row>,
+  tail_bundles: List<Mask>,  // For each batch, the bundles that have some of these tails.
   partners: List<u16>,  // For each bundle of these heads, how many of these tails it's paired with.
 }
 
@@ -47,8 +48,10 @@ pub fn Grid.open(
   tails = if board.pegs % 2 == 0 { copy heads } else { Half.new(head_pegs - 1, board.colors) }
   pairs = List.filled(heads.rows * lanes * tails.rows / batch_rows, full_mask)
 
-  // Narrowing doesn't read the partners. Until it's done, there can be one too many for a u16.
-  parts: List<Part> = [Part { heads: heads.all(), tails: tails.all(), partners: [] }]
+  // Narrowing only reads a part's heads and tails. Before it, a u16 might not hold the partners.
+  parts: List<Part> = [
+    Part { heads: heads.all(), tails: tails.all(), tail_bundles: [], partners: [] },
+  ]
   size = board.code_count()
   var grid = Grid { packing: Packing.new(board), heads, tails, pairs, parts, size }
   reply = grid.narrow(guess, needed, choose)
@@ -89,7 +92,6 @@ fn Grid.groups(self, scores: Scores, needed: Needed) -> List<Group> {
 }
 
 simd fn Grid.keep_matched(edit self, matches: Matches, matched: Size) {
-  bundles = matches.rest_of.size
   var wanted = List.filled(matches.by_head.size, [u64(0); batch_rows])
   for batch in 0..@tails.rows / batch_rows {
     // If the head leaves too many pegs to match, or too few, no tail is wanted.
@@ -97,8 +99,9 @@ simd fn Grid.keep_matched(edit self, matches: Matches, matched: Size) {
       if matches.tails(batch, rest).get(matched - by_head) is some(mask) { wanted[rest] = mask }
     }
 
-    for bundle, edit mask in @pairs[batch * bundles..][..bundles] {
-      kept = wanted[matches.rest_of[bundle]]
+    rest_of = matches.rest_of[..@heads.bundles]
+    for bundle, edit mask in @pairs[batch * matches.rest_of.size..][..rest_of.size] {
+      kept = wanted[rest_of[bundle]]
       for r in 0..batch_rows { mask[r] &= kept[r] }
     }
   }
@@ -127,11 +130,13 @@ simd fn intersect(a: [Row], b: [Row]) -> List<Row> {
 // Leaves out the heads that have no partner, and returns none if that's all of them.
 simd fn Part.new(take heads: List<Row>, take tails: List<Row>, pairs: [Mask]) -> Part? {
   var partners = List.filled(heads.size * lanes, u16(0))
-  for batch in 0..tails.size / batch_rows {
+  var tail_bundles = List.filled(tails.size / batch_rows, [u64(0); batch_rows])
+  for batch, edit occupied in tail_bundles {
     // The number of tails in each bundle, as three binary digits.
     var digits = [full_mask; 3]
     for r in 0..batch_rows {
       members = tails[batch * batch_rows + r]
+      occupied[r] = half.occupied(members)
       sizes = half.count_common(members, members)
       for place in 0..3 {
         digits[place][r] = masks.bitmask_x64(k => sizes[k] & (i8(1) << place) != 0)
@@ -139,10 +144,9 @@ simd fn Part.new(take heads: List<Row>, take tails: List<Row>, pairs: [Mask]) ->
     }
 
     for row, members in heads {
-      if half.occupied(members) == 0 { continue }
       paired = pairs[(batch * heads.size + row) * lanes..][..lanes]
       edit counts = partners[row * lanes..][..lanes]
-      for first in 0..lanes by 8 {
+      for first in 0..half.occupied(members).bit_width() by 8 {
         more = count_paired(paired[first..][..8], digits)
         for k in 0..8 { counts[first + k] += more[k] }
       }
@@ -159,7 +163,7 @@ simd fn Part.new(take heads: List<Row>, take tails: List<Row>, pairs: [Mask]) ->
     survivors |= half.occupied(members)
   }
 
-  if survivors == 0 { none } else { Part { heads, tails, partners } }
+  if survivors == 0 { none } else { Part { heads, tails, tail_bundles, partners } }
 }
 
 // Counts a batch's tails for each of eight bundles of heads.
@@ -182,32 +186,35 @@ inline fn count_paired(paired: [Mask], digits: [Mask; 3]) -> [u16; 8] {
   counts
 }
 
-// Returns a bit for each bundle of one row of tails that's paired with this bundle of heads.
-inline fn Grid.paired(self, bundle: Size, tail_row: Size) -> u64 {
-  @pairs[tail_row / batch_rows * @heads.rows * lanes + bundle][tail_row % batch_rows]
+// Returns the bundles of one batch of tails that are paired with this bundle of heads.
+inline fn Grid.paired(self, bundle: Size, batch: Size) -> Mask {
+  @pairs[batch * @heads.rows * lanes + bundle]
 }
 
 // Returns the secret at this position in dictionary order.
 pub simd fn Grid.at(self, index: Size) -> List<Color> {
-  var secret = List.filled(@packing.pegs, Color(0)), heads = List<Candidates>()
-  heads.reserve(@parts.size * @heads.rows)
+  var secret = List.filled(@packing.pegs, Color(0))
+  var heads = Candidates.new(@parts.size * @heads.rows)
   for at, part in @parts {
     for row, members in part.heads {
-      if half.occupied(members) == 0 { continue }
       partners = part.partners[row * lanes..][..lanes]
-      heads.push(Candidates.new(at, row, members, k => partners[k]))
+      heads.add(at, row, members, k => partners[k])
     }
   }
 
-  head = search.find(@heads, heads, index, edit secret[..@heads.pegs])
-  var tails = List<Candidates>()
-  tails.reserve(@tails.rows)
+  head = heads.find(@heads, index, edit secret[..@heads.pegs])
+  var tails = Candidates.new(@tails.rows)
   for row, members in @parts[head.part].tails {
-    paired = @paired(head.bundle, row)
-    tails.push(Candidates.new(head.part, row, members, k => u16((paired >> k) & 1)))
+    paired = @paired(head.bundle, row / batch_rows)[row % batch_rows]
+    var fitting = [u8(0); lanes]
+    for k in 0..lanes {
+      fitting[k] = if (paired >> k) & 1 != 0 { members[k] } else { 0 }
+    }
+
+    tails.add(head.part, row, fitting, _ => 1)
   }
 
-  _ = search.find(@tails, tails, head.index, edit secret[@heads.pegs..])
+  _ = tails.find(@tails, head.index, edit secret[@heads.pegs..])
   secret
 }
 
@@ -239,8 +246,11 @@ simd fn Grid.list_heads(self) -> List<Head> {
 simd fn Grid.complete(self, heads: [Head], expected: Size) -> List<u64> {
   var rows = BitLists<(u64, u32, u32)>.new(expected)
   for head in heads {
-    for row, members in @parts[head.part].tails {
-      rows.add(half.occupied(members) & @paired(head.bundle, row), (head.code, head.part, u32(row)))
+    for batch, occupied in @parts[head.part].tail_bundles {
+      paired = @paired(head.bundle, batch)
+      for r in 0..batch_rows {
+        rows.add(occupied[r] & paired[r], (head.code, head.part, u32(batch * batch_rows + r)))
+      }
     }
   }
 

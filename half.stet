@@ -6,6 +6,7 @@
 // A set of these codes is a list of rows, in which a bundle's byte has a bit for each order.
 
 import arrays
+import hint
 import masks
 
 import ./board { Color, ColorCount }
@@ -91,7 +92,7 @@ pub type Half {
   pub readonly pegs: HalfPegs,
   pub readonly colors: ColorCount,
   pub readonly rows: Size,
-  bundles: Size,
+  pub readonly bundles: Size,
   slots: List<[Row; 3]>,  // For each row, the colors in each slot.
   fixed: List<Row>,       // For each row, the colors at each fixed peg.
 }
@@ -221,9 +222,13 @@ pub inline fn Half.code(self, packing: Packing, bundle: Size, order: Size) -> u6
   (row, lane) = (bundle / lanes, bundle % lanes)
   var packed = u64(0)
   for slot in orders[order] { packed = packing.append(packed, @slots[row][slot][lane]) }
-  for peg in 0..@fixed_pegs() {
-    packed |= packing.shift(@fixed[row * @fixed_pegs() + peg][lane], @pegs - 1 - peg)
-  }
+  if @fixed_pegs() == 0 { packed } else { packing.shift(@prefix(packing, row, lane), 3) | packed }
+}
 
+// Returns a bundle's fixed pegs, packed.
+fn Half.prefix(self, packing: Packing, row: Size, lane: Size) -> u64 {
+  hint.no_inline()
+  var packed = u64(0)
+  for colors in @fixed.chunk(row, @fixed_pegs()) { packed = packing.append(packed, colors[lane]) }
   packed
 }

@@ -33,3 +33,15 @@ test "a head and a tail match as many pegs as the plain version says" (seed: u64
     }
   }
 }
+
+test "the guess with the most rests can be scored, on every board" {
+  for colors in 1..=256 {
+    var pegs = 2
+    while pegs < 32 and colors.pow(pegs + 1) <= 1 << 32 { pegs += 1 }
+
+    // Using the colors evenly makes the most rests. Their number doesn't depend on the halves.
+    guess = List.filled_by(pegs, peg => Color(peg % colors))
+    one_peg = Half.new(1, colors)
+    expect Matches.new(one_peg, one_peg, guess).by_head.size <= 768
+  }
+}
