@@ -15,6 +15,7 @@ import ./half { Half, Row, batch_rows, lanes }
 import ./matches { Mask, Matches, full_mask }
 import ./packing { Packing }
 import ./reply { Group, Needed, Reply }
+import ./roster
 import ./search { Candidates }
 
 // No head or tail is in two parts.
@@ -242,9 +243,9 @@ simd fn Grid.list_heads(self) -> List<Head> {
   heads
 }
 
-// Returns every packed secret that has one of these heads, in no particular order.
-simd fn Grid.complete(self, heads: [Head], expected: Size) -> List<u64> {
-  var rows = BitLists<(u64, u32, u32)>.new(expected)
+// Adds every packed secret that has one of these heads to a list, in no particular order.
+simd fn Grid.complete(self, heads: [Head], edit secrets: List<u64>) {
+  var rows = BitLists<(u64, u32, u32)>.new(batch_rows * heads.size)
   for head in heads {
     for batch, occupied in @parts[head.part].tail_bundles {
       paired = @paired(head.bundle, batch)
@@ -254,28 +255,34 @@ simd fn Grid.complete(self, heads: [Head], expected: Size) -> List<u64> {
     }
   }
 
-  var bundles = BitLists<(u64, Size)>.new(expected)
+  var bundles = BitLists<(u64, Size)>.new(2 * rows.size())
   rows.each_bit(((head, part, row), lane) => {
     bundles.add(@parts[part].tails[row][lane], (head, Int(row) * lanes + lane))
   })
 
-  var secrets = List<u64>()
-  secrets.reserve(expected + 8)
-  bundles.each_bit(
-    ((head, bundle), order) => secrets.push(head | @tails.code(@packing, bundle, order))
-  )
-  secrets
+  bundles.each_bit(((head, bundle), order) => {
+    secrets.push(head | @tails.code(@packing, bundle, order))
+  })
 }
 
 // Returns every packed secret, in no particular order.
-pub fn Grid.list(self) -> List<u64> { @complete(@list_heads(), @size) }
+pub fn Grid.list(self) -> List<u64> {
+  var secrets = List<u64>()
+  secrets.reserve(@size.round_up(roster.lanes))
+
+  // Taking a few heads at a time keeps the scratch space small on a large board.
+  heads = @list_heads()
+  for some_heads in heads.chunks(256) { @complete(some_heads, edit secrets) }
+  secrets
+}
 
 // Calls visit with each packed secret in dictionary order, and stops if it fails.
 pub fn Grid.each<E>(self, visit: fn(u64) fails E) fails E {
-  var heads = @list_heads()
+  var heads = @list_heads(), secrets = List<u64>()
   heads.sort_by(head => head.code)
   for head in heads {
-    var secrets = @complete([head], @parts[head.part].partners[head.bundle])
+    secrets.clear()
+    @complete([head], edit secrets)
     numbers.sort_u64s(edit secrets)
     for secret in secrets { visit(secret) }
   }

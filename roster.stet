@@ -8,7 +8,7 @@ import ./board { Board, Color }
 import ./packing { Packing }
 import ./reply { ColorUses, Group, Reply, Tally }
 
-const lanes = 8
+pub const lanes = 8
 
 pub type Roster {
   pub readonly packing: Packing,
@@ -18,8 +18,12 @@ pub type Roster {
 
 // The codes can be in any order.
 pub fn Roster.new(packing: Packing, take codes: List<u64>) -> Roster {
-  size = codes.size
   numbers.sort_u64s(edit codes)
+  Roster.of_sorted(packing, codes)
+}
+
+fn Roster.of_sorted(packing: Packing, take codes: List<u64>) -> Roster {
+  size = codes.size
   codes.grow_to(size.round_up(lanes), 0)
   Roster { packing, codes, size }
 }
@@ -29,7 +33,7 @@ pub fn Roster.all(board: Board) -> Roster {
   var codes = List<u64>()
   codes.reserve(board.code_count().round_up(lanes))
   board.each_code(code => codes.push(packing.pack(code)))
-  Roster.new(packing, codes)
+  Roster.of_sorted(packing, codes)
 }
 
 // Returns the packed secrets, in dictionary order.

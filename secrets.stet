@@ -10,7 +10,7 @@ import ./roster { Roster }
 pub type SecretSet = all(Board) | grid(Grid) | roster(Roster)
 
 // A board with at most this many codes never has a grid. That covers every board of one peg.
-const few_codes = 256
+const few_codes = 512
 
 pub fn SecretSet.size(self) -> Size {
   match self {
