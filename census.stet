@@ -173,8 +173,8 @@ pub simd fn Census.count(
   }
 }
 
-// Stage 1 starts here. Moves a row's waiting bundles into their buckets, until it meets a bucket
-// that's full. It then returns that bucket's rest.
+// Moves a row's waiting bundles into their buckets, until it meets a bucket that's full. It then
+// returns that bucket's rest.
 inline fn Census.fill_buckets(edit self, first: u8, rest_of: [u16], edit waiting: u64) -> Size? {
   while waiting != 0 {
     decreases waiting
@@ -226,27 +226,19 @@ inline fn record(
   matched: Size,
   edit tally: Tally,
 ) {
-  // The high layer's heads have one more exact peg, so their secrets are added in the next round.
-  var carried = [i32(0); lanes / 4]
-
-  // No secret has more pegs exact than matched.
-  for tail_exact, sizes in weights.first_items(matched - low_exact + 1) {
-    invariant every k in 0..lanes / 4 { -1 << 20 <= carried[k] <= 1 << 20 }
-
-    var sums = copy carried
-    carried = [0; lanes / 4]
-    for r in 0..batch_rows {
-      low = half.dot(share.counts[r], sizes[r])
-      high = half.dot(share.counts[batch_rows + r], sizes[r])
-      for k in 0..lanes / 4 { sums[k] += low[k] }
-      for k in 0..lanes / 4 { carried[k] += high[k] }
+  // Each sum takes the low layer with one set of tails, and the high layer, whose heads have one
+  // more exact peg, with the set before. No secret has more pegs exact than matched.
+  for more in 0..=min(weights.size, matched - low_exact) {
+    var sums = [i32(0); lanes / 4]
+    for layer in 0..2 {
+      sizes = weights.get(more - layer) else continue
+      for r in 0..batch_rows {
+        products = half.dot(share.counts[layer * batch_rows + r], sizes[r])
+        for k in 0..lanes / 4 { sums[k] += products[k] }
+      }
     }
 
-    tally.add(low_exact + tail_exact, matched, total(sums))
-  }
-
-  if low_exact + weights.size <= matched {
-    tally.add(low_exact + weights.size, matched, total(carried))
+    tally.add(low_exact + more, matched, total(sums))
   }
 
   share.clear()
