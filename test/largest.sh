@@ -1,5 +1,5 @@
 #!/bin/sh
-# Runs the largest boards that are allowed. This takes about 1.2 GB.
+# Runs the largest boards that are allowed.
 set -e
 
 stet build test/largest/main.stet -o tmp/largest

@@ -7,6 +7,9 @@ import slippery { Color, Round }
 
 import ../plain
 
+// The board of 24 colors has two batches of tails.
+const boards = [(6, 10), (5, 8), (4, 6), (17, 2), (10, 3), (4, 24), (3, 40), (2, 256), (1, 65)]
+
 fn compare_game(pegs: Int, colors: Int, edit rng: random.Rng) {
   var round = Round.new(pegs, colors), host = plain.Host.new(pegs, colors)
   while not round.is_won() {
@@ -20,13 +23,18 @@ fn compare_game(pegs: Int, colors: Int, edit rng: random.Rng) {
     round.each_secret(secret => secrets.push(copy secret))
     if secrets != host.secrets { panic("the secrets differ") }
     if round.remaining() != secrets.size { panic("the count is wrong") }
+    for _ in 0..100 {
+      index = rng.below(secrets.size)
+      if round.reveal_secret(index) != secrets[index] { panic("a revealed secret differs") }
+    }
+
     if round.is_won() != was_last_secret { panic("the win came at the wrong time") }
   }
 }
 
 fn main() {
   var rng = random.new(1)
-  for (pegs, colors) in [(6, 10), (5, 8), (4, 6), (17, 2), (10, 3), (3, 40), (2, 256), (1, 65)] {
+  for (pegs, colors) in boards {
     for _ in 0..4 { compare_game(pegs, colors, edit rng) }
     Console.print("{pegs} pegs and {colors} colors: the hosts agree")
   }
