@@ -38,23 +38,22 @@ type Counter { counts: Counts, limit: u8 }
     every k in 0..lanes { counts[r][k] <= limit }
   }
 
-// Adds these counts, which are at most `most`, for the bundles that are in the mask.
-inline fn Counter.add(edit self, more: Counts, most: u8, mask: Mask) {
-  require @limit <= 255 - most
-  require every r in 0..2 * batch_rows {
-    every k in 0..lanes { more[r][k] <= most }
-  }
+// Adds the other's counts for the bundles that are in the mask. Their bound has to come from a
+// type: a `require` on each lane would be tested as it runs, in a program that imports this
+// package.
+inline fn Counter.add(edit self, other: Counter, mask: Mask) {
+  require @limit <= 255 - other.limit
 
   // These are written out because the `where` isn't proved across a loop, and would then be tested.
-  @counts[0] = add_masked(@counts[0], more[0], mask[0])
-  @counts[4] = add_masked(@counts[4], more[4], mask[0])
-  @counts[1] = add_masked(@counts[1], more[1], mask[1])
-  @counts[5] = add_masked(@counts[5], more[5], mask[1])
-  @counts[2] = add_masked(@counts[2], more[2], mask[2])
-  @counts[6] = add_masked(@counts[6], more[6], mask[2])
-  @counts[3] = add_masked(@counts[3], more[3], mask[3])
-  @counts[7] = add_masked(@counts[7], more[7], mask[3])
-  @limit += most
+  @counts[0] = add_masked(@counts[0], other.counts[0], mask[0])
+  @counts[4] = add_masked(@counts[4], other.counts[4], mask[0])
+  @counts[1] = add_masked(@counts[1], other.counts[1], mask[1])
+  @counts[5] = add_masked(@counts[5], other.counts[5], mask[1])
+  @counts[2] = add_masked(@counts[2], other.counts[2], mask[2])
+  @counts[6] = add_masked(@counts[6], other.counts[6], mask[2])
+  @counts[3] = add_masked(@counts[3], other.counts[3], mask[3])
+  @counts[7] = add_masked(@counts[7], other.counts[7], mask[3])
+  @limit += other.limit
 }
 
 // Assigning an empty counter would call a function to copy it, and so spill the caller's vectors.
@@ -82,6 +81,12 @@ inline fn add_masked(a: Row, b: Row, bits: u64) -> Row {
 }
 
 inline fn Counter.empty() -> Counter { Counter { counts: [[0; lanes]; 2 * batch_rows], limit: 0 } }
+
+// Returns a counter with one number of heads throughout each layer.
+inline fn Counter.of(low: u8, high: u8) -> Counter {
+  (lows, highs) = ([low; lanes], [high; lanes])
+  Counter { counts: [lows, lows, lows, lows, highs, highs, highs, highs], limit: max(low, high) }
+}
 
 // A number of tails for each bundle of a batch.
 type Weights = [Sizes; batch_rows]
@@ -199,9 +204,7 @@ inline fn Census.drain(edit self, rest: Size, block: Block, matches: Matches, pa
     paired = pairs[batch * matches.rest_of.size + block.first_bundle..][..batch_lanes]
     var sum = Counter.empty()
     for bundle in bundles {
-      (low, high) = (block.sizes[0][bundle], block.sizes[1][bundle])
-      (lows, highs) = ([low; lanes], [high; lanes])
-      sum.add([lows, lows, lows, lows, highs, highs, highs, highs], max(low, high), paired[bundle])
+      sum.add(Counter.of(block.sizes[0][bundle], block.sizes[1][bundle]), paired[bundle])
     }
 
     by_tail = matches.tails(batch, rest)
@@ -211,7 +214,7 @@ inline fn Census.drain(edit self, rest: Size, block: Block, matches: Matches, pa
         record(edit share, weights, block.low_exact, by_head + more, edit @tally)
       }
 
-      share.add(sum.counts, sum.limit, by_tail[more])
+      share.add(sum, by_tail[more])
     }
   }
 

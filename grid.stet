@@ -42,7 +42,7 @@ pub fn Grid.open(
   needed: Needed,
   choose: fn([Group]) -> Group,
 ) -> (Grid, Reply) {
-  require board.pegs >= 2
+  require guess.size == board.pegs >= 2
 
   head_pegs = board.pegs.ceil_div(2)
   heads = Half.new(head_pegs, board.colors)
@@ -70,6 +70,8 @@ pub fn Grid.narrow(
   needed: Needed,
   choose: fn([Group]) -> Group,
 ) -> Reply {
+  require guess.size == @packing.pegs
+
   scores = Scores.new(@heads, @tails, guess)
   chosen = choose(@groups(scores, needed))
   @keep_matched(scores.matches, chosen.reply.exact + chosen.reply.misplaced)

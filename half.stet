@@ -179,6 +179,8 @@ pub inline fn Half.codes_where(self, row: Size, peg: Size, test: fn(Color) -> Bo
 // Sorts the half's codes by their exact pegs against the same half of a guess. The result has a set
 // of codes for each number from 0 to the half's pegs, one after another.
 pub simd fn Half.by_exact(self, guess: [Color]) -> List<Row> {
+  require guess.size == @pegs
+
   var sets = List.filled((@pegs + 1) * @rows, [u8(0); lanes])
   for row in 0..@rows {
     sets[row] = [all_orders; lanes]

@@ -3,19 +3,30 @@
 // Each peg has a field with a spare bit above its color, and the first peg's field is the highest.
 // That fits in 64 bits on every board: the widest is 32 pegs of two colors.
 
-import ./board { Board, Color, PegCount }
+import ./board { Board, Color, ColorCount, PegCount }
 
 type FieldWidth = Int where 1 <= it <= 9
 
 // low_bits has the lowest bit of each field, and spare_bits the highest.
-pub type Packing { pub readonly pegs: PegCount, width: FieldWidth, low_bits: u64, spare_bits: u64 }
-  where low_bits <= spare_bits
+pub type Packing {
+  pub readonly pegs: PegCount,
+  pub readonly colors: ColorCount,
+  width: FieldWidth,
+  low_bits: u64,
+  spare_bits: u64,
+} where low_bits <= spare_bits
 
 pub fn Packing.new(board: Board) -> Packing {
   width = u64(board.colors - 1).bit_width() + 1
   var low_bits = u64(0)
   for _ in 0..board.pegs { low_bits = (low_bits << width) | 1 }
-  Packing { pegs: board.pegs, width, low_bits, spare_bits: low_bits << (width - 1) }
+  Packing {
+    pegs: board.pegs,
+    colors: board.colors,
+    width,
+    low_bits,
+    spare_bits: low_bits << (width - 1),
+  }
 }
 
 // Moves a packed code up by this many pegs, as if they followed it with color 0.
@@ -25,7 +36,10 @@ pub inline fn Packing.append(self, packed: u64, color: Color) -> u64 {
   @shift(packed, 1) | u64(color)
 }
 
+// allow(slow-guard): packing goes through the same code anyway.
 pub fn Packing.pack(self, code: [Color]) -> u64 {
+  require code.size == @pegs and code.all(color => color < @colors)
+
   var packed = u64(0)
   for color in code { packed = @append(packed, color) }
   packed

@@ -52,14 +52,26 @@ pub fn SecretSet.each<E>(self, visit: fn([Color]) fails E) fails E {
   }
 }
 
-// Groups the secrets by their replies to a guess that fits the board, and keeps the group that's
-// chosen.
+// Whether a guess is one of the board's codes.
+pub fn SecretSet.can_score(self, guess: [Color]) -> Bool {
+  (pegs, colors) = match self {
+    :all(board) => (board.pegs, board.colors)
+    :grid(grid) => (grid.packing.pegs, grid.packing.colors)
+    :roster(roster) => (roster.packing.pegs, roster.packing.colors)
+  }
+
+  guess.size == pegs and guess.all(color => color < colors)
+}
+
+// Groups the secrets by their replies to the guess, and keeps the group that's chosen.
 pub fn SecretSet.narrow(
   edit self,
   guess: [Color],
   needed: Needed,
   choose: fn([Group]) -> Group,
 ) -> Reply {
+  require @can_score(guess)
+
   if self is :all(board) and board.code_count() <= few_codes { self = :roster(Roster.all(board)) }
 
   reply = match edit self {
