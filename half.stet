@@ -5,8 +5,6 @@
 //
 // A set of these codes is a list of rows, in which a bundle's byte has a bit for each order.
 
-import arrays
-import hint
 import masks
 
 import ./board { Color, ColorCount }
@@ -65,14 +63,19 @@ const orders: [[u8; 3]; 6] = [[0, 1, 2], [0, 2, 1], [1, 0, 2], [1, 2, 0], [2, 0,
 const all_orders = orders_where(_ => true)
 
 // For each of the last three pegs and each slot, the orders in which the peg has the slot's color.
-const orders_placing: [[u8; 3]; 3] = arrays.filled_by(peg => {
-  arrays.filled_by(slot => orders_where(order => order[peg] == slot))
-})
+const orders_placing = [orders_by_slot(0), orders_by_slot(1), orders_by_slot(2)]
 
 // For slots 0 and 1, the orders in which that slot comes before the next.
-const orders_keeping: [u8; 2] = arrays.filled_by(slot => {
-  orders_where(order => peg_of(order, slot) < peg_of(order, slot + 1))
-})
+const orders_keeping = [
+  orders_where(order => peg_of(order, 0) < peg_of(order, 1)),
+  orders_where(order => peg_of(order, 1) < peg_of(order, 2)),
+]
+
+fn orders_by_slot(peg: Size) -> [u8; 3] {
+  var by_slot = [u8(0); 3]
+  for bit, order in orders { by_slot[order[peg]] |= u8(1) << bit }
+  by_slot
+}
 
 fn peg_of(order: [u8; 3], slot: Int) -> Size {
   order.find_where(each => each == slot) else panic("an order uses every slot")
@@ -229,7 +232,6 @@ pub inline fn Half.code(self, packing: Packing, bundle: Size, order: Size) -> u6
 
 // Returns a bundle's fixed pegs, packed.
 fn Half.prefix(self, packing: Packing, row: Size, lane: Size) -> u64 {
-  hint.no_inline()
   var packed = u64(0)
   for colors in @fixed.chunk(row, @fixed_pegs()) { packed = packing.append(packed, colors[lane]) }
   packed

@@ -36,8 +36,8 @@ pub inline fn Packing.append(self, packed: u64, color: Color) -> u64 {
   @shift(packed, 1) | u64(color)
 }
 
-// allow(slow-guard): packing goes through the same code anyway.
 pub fn Packing.pack(self, code: [Color]) -> u64 {
+  // allow(slow-guard): packing goes through the same code anyway.
   require code.size == @pegs and code.all(color => color < @colors)
 
   var packed = u64(0)

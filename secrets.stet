@@ -70,6 +70,7 @@ pub fn SecretSet.narrow(
   needed: Needed,
   choose: fn([Group]) -> Group,
 ) -> Reply {
+  // allow(slow-guard): a guess has at most 32 pegs, and scoring goes through them anyway.
   require @can_score(guess)
 
   if self is :all(board) and board.code_count() <= few_codes { self = :roster(Roster.all(board)) }
