@@ -14,7 +14,11 @@ pub const max_pegs = 32
 pub type PegCount = Int where 1 <= it <= max_pegs
 pub type ColorCount = Int where 1 <= it <= max_colors
 
-pub type Board { pub readonly pegs: PegCount, pub readonly colors: ColorCount }
+pub type Board {
+  pub readonly pegs: PegCount,
+  pub readonly colors: ColorCount,
+  pub readonly code_count: Size,
+}
 
 pub type BoardError = pegs_out_of_range(Int) | colors_out_of_range(Int) | too_many_secrets
 
@@ -32,17 +36,12 @@ pub fn Board.new(pegs: Int, colors: Int) -> Board fails BoardError {
   claim succeeds == (1 <= pegs <= 32 and 1 <= colors <= 256 and colors.power(pegs) <= 1 << 32)
   claim if succeeds { result.pegs == pegs and result.colors == colors }
 
-  board = Board {
-    pegs: PegCount.of(pegs) else fail :pegs_out_of_range(pegs),
-    colors: ColorCount.of(colors) else fail :colors_out_of_range(colors),
-  }
-
+  peg_count = PegCount.of(pegs) else fail :pegs_out_of_range(pegs)
+  color_count = ColorCount.of(colors) else fail :colors_out_of_range(colors)
   secrets = colors.checked_pow(pegs) else fail :too_many_secrets
   if secrets > max_secrets { fail :too_many_secrets }
-  board
+  Board { pegs: peg_count, colors: color_count, code_count: secrets }
 }
-
-pub fn Board.code_count(self) -> Size { @colors.pow(@pegs) }
 
 // Returns the code at this position in dictionary order.
 pub fn Board.code_at(self, index: Size) -> List<Color> {
@@ -58,7 +57,7 @@ pub fn Board.code_at(self, index: Size) -> List<Color> {
 // Calls visit with each code in dictionary order, and stops if it fails.
 pub fn Board.each_code<E>(self, visit: fn([Color]) fails E) fails E {
   var code = List.filled(@pegs, Color(0))
-  for _ in 0..@code_count() {
+  for _ in 0..@code_count {
     visit(code)
     for peg in reverse 0..@pegs {
       if code[peg] < @colors - 1 {

@@ -23,6 +23,7 @@ pub fn Scores.new(heads: Half, tails: Half, guess: [Color]) -> Scores {
   Scores {
     heads_by_exact: heads.by_exact(guess[..heads.pegs]),
     tails_by_exact: tails.by_exact(guess[heads.pegs..]),
+    // allow(slow-guard): a guess has at most 32 pegs.
     matches: Matches.new(heads, tails, guess),
   }
 }

@@ -53,7 +53,7 @@ pub fn Grid.open(
   parts: List<Part> = [
     Part { heads: heads.all(), tails: tails.all(), tail_bundles: [], partners: [] },
   ]
-  size = board.code_count()
+  size = board.code_count
   var grid = Grid { packing: Packing.new(board), heads, tails, pairs, parts, size }
   reply = grid.narrow(guess, needed, choose)
   (grid, reply)

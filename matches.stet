@@ -25,6 +25,8 @@ pub type Matches {
 }
 
 pub simd fn Matches.new(heads: Half, tails: Half, guess: [Color]) -> Matches {
+  require guess.size == heads.pegs + tails.pegs and guess.all(color => color < heads.colors)
+
   colors = ColorUses.new(guess)
   uses = colors.list()
   var rests = 1

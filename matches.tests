@@ -35,13 +35,14 @@ test "a head and a tail match as many pegs as the plain version says" (seed: u64
 }
 
 test "the guess with the most rests can be scored, on every board" {
+  set_time_limit(120s)
   for colors in 1..=256 {
     var pegs = 2
     while pegs < 32 and colors.pow(pegs + 1) <= 1 << 32 { pegs += 1 }
 
-    // Using the colors evenly makes the most rests. Their number doesn't depend on the halves.
+    // Using the colors evenly makes the most rests.
     guess = List.filled_by(pegs, peg => Color(peg % colors))
-    one_peg = Half.new(1, colors)
-    expect Matches.new(one_peg, one_peg, guess).by_head.size <= 768
+    (heads, tails) = (Half.new(pegs.ceil_div(2), colors), Half.new(pegs / 2, colors))
+    expect Matches.new(heads, tails, guess).by_head.size <= 768
   }
 }

@@ -37,7 +37,6 @@ pub inline fn Packing.append(self, packed: u64, color: Color) -> u64 {
 }
 
 pub fn Packing.pack(self, code: [Color]) -> u64 {
-  // allow(slow-guard): packing goes through the same code anyway.
   require code.size == @pegs and code.all(color => color < @colors)
 
   var packed = u64(0)

@@ -31,7 +31,9 @@ fn Roster.of_sorted(packing: Packing, take codes: List<u64>) -> Roster {
 pub fn Roster.all(board: Board) -> Roster {
   packing = Packing.new(board)
   var codes = List<u64>()
-  codes.reserve(board.code_count().round_up(lanes))
+  codes.reserve(board.code_count.round_up(lanes))
+
+  // allow(slow-guard): a code has at most 32 pegs.
   board.each_code(code => codes.push(packing.pack(code)))
   Roster.of_sorted(packing, codes)
 }
@@ -68,6 +70,8 @@ pub fn Roster.narrow(edit self, guess: [Color], choose: fn([Group]) -> Group) ->
 // Returns a score for each code, with its exact pegs in the high byte and its matched in the low.
 simd fn Roster.score_all(self, guess: [Color]) -> List<u16> {
   packing = copy @packing
+
+  // allow(slow-guard): a guess has at most 32 pegs.
   packed_guess = packing.pack(guess)
   uses = ColorUses.new(guess)
   var scores = List.filled(@codes.size, u16(0))

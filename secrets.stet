@@ -14,7 +14,7 @@ const few_codes = 512
 
 pub fn SecretSet.size(self) -> Size {
   match self {
-    :all(board) => board.code_count()
+    :all(board) => board.code_count
     :grid(grid) => grid.size
     :roster(roster) => roster.size
   }
@@ -70,10 +70,9 @@ pub fn SecretSet.narrow(
   needed: Needed,
   choose: fn([Group]) -> Group,
 ) -> Reply {
-  // allow(slow-guard): a guess has at most 32 pegs, and scoring goes through them anyway.
   require @can_score(guess)
 
-  if self is :all(board) and board.code_count() <= few_codes { self = :roster(Roster.all(board)) }
+  if self is :all(board) and board.code_count <= few_codes { self = :roster(Roster.all(board)) }
 
   reply = match edit self {
     :all(board) => {

@@ -61,6 +61,7 @@ pub fn Round.guess(edit self, code: [Color]) -> Reply fails CodeError | RoundOve
   if @is_won() { fail RoundOver {} }
   @board.check(code)
 
+  // allow(slow-guard): a guess has at most 32 pegs.
   answer = @secrets.narrow(code, :largest_group, choose_group)
   @turns.push(Turn { guess: code, reply: answer })
   answer
