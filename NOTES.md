@@ -1,9 +1,9 @@
 # Notes
 
 ## Open questions
-- **How large a game must the host take?** The spec only names six pegs and ten colors. The host
-  keeps a bit for every secret and a byte for a color, so it takes up to 256 colors, 32 pegs and
-  2^32 secrets, and refuses anything larger by name.
+- **How large a game must the host take?** The spec only names six pegs and ten colors. A color is
+  a byte and a round's memory grows with its secrets, so the host takes up to 256 colors, 32 pegs
+  and 2^32 secrets, and refuses anything larger by name.
 - **Does revealing a secret bind the host?** The spec says that it can reveal one "at any point",
   so here it doesn't: the round goes on with every secret that it had.
 

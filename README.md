@@ -44,14 +44,25 @@ Type a guess such as `0011`, or `?` to see a secret that fits.
 
 ## Speed
     stet build bench/main.stet -o tmp/bench
-    tmp/bench --pegs 6 --colors 10 --games 48
+    tmp/bench --pegs 6 --colors 10 --games 5000
 
-Those 48 games, each from a million secrets, take about 0.05 s on one core of a recent Xeon, with
-AVX-512 or AVX2. Such a round holds 256 KB. A game on the largest boards takes up to 1.2 GB, and
-from 4 to 30 s.
+Those 5,000 games, each from a million secrets, take about 0.14 s on one core of a recent Xeon with
+AVX-512, and 0.3 s with AVX2. Between guesses, such a round holds about 15 KB. A game on
+the largest boards takes up to about 5 s and 400 MB.
 
-secrets.stet keeps a bit for each secret and tallies the groups, and scorer.stet counts the exact
-and misplaced pegs of 64 secrets at a time, with vector instructions.
+## How it works
+A secret is cut into a head and a tail. Halves that differ only in the order of their last three
+pegs make a bundle, so a million secrets are 220 bundles of heads by 220 of tails. Vector
+instructions count the exact and matched pegs of 64 bundles at a time.
+
+| File | What it does |
+|-|-|
+| secrets.stet | Keeps the remaining secrets as a grid, and as a roster once a few hundred are left. |
+| grid.stet | Records which heads go with which tails. |
+| half.stet, matches.stet | Lay out the bundles, and count their exact and matched pegs. |
+| census.stet | Tallies the replies of all the pairs, without visiting them. |
+| search.stet, bit_lists.stet | Find one of a grid's secrets by its position, and help to list them all. |
+| roster.stet, packing.stet | List secrets as numbers, and score eight at a time. |
 
 ## What's proved, and what isn't
 Proved, for calls that return:
@@ -59,7 +70,8 @@ Proved, for calls that return:
   nothing, and one that's accepted is added to `turns` with the reply that it got.
 - A round counts as won just when the host has replied that every peg is exact.
 - Of the groups that were tallied, the largest is chosen, and ties are broken as above. A winning
-  group of one secret is never chosen while there's another group. The tallying is only tested.
+  group of one secret is never chosen while there's another group. The tallying is only tested, and
+  so is the rule that ends it early once no other group could be the largest.
 
 Checked on every call: `reveal_secret` scores its secret against every turn, one peg at a time, and
 would panic rather than return one that doesn't fit.
@@ -68,4 +80,6 @@ Only tested: the scoring, the vector code and the set of secrets, and so that th
 remain, that one always does, and that you win just when you guess the last. Replies and surviving
 secrets are compared with those of a plain host (test/plain.stet) in every position of five small
 boards, in random games, and in games from a million secrets. test/compare.sh does so on optimized
-builds, with the real instructions. Nothing is proved about panics.
+builds, with the real instructions. On boards too large for the plain host, test/totals.sh compares
+whole games with totals from an earlier version that scored every secret. Nothing is proved about
+panics.
