@@ -59,13 +59,7 @@ inline fn Counter.add(edit self, other: Counter, mask: Mask) {
 
 // Assigning an empty counter would call a function to copy it, and so spill the caller's vectors.
 inline fn Counter.clear(edit self) {
-  for r in 0..2 * batch_rows {
-    invariant every done in 0..r {
-      every k in 0..lanes { @counts[done][k] == 0 }
-    }
-
-    @counts[r] = [0; lanes]
-  }
+  for r in 0..2 * batch_rows { @counts[r] = [0; lanes] }
 
   @limit = 0
 }
