@@ -1,7 +1,12 @@
-// Plays on the largest boards, of 2^32 secrets each. They're too large for the plain host, so the
-// guess is of one color, whose groups can be counted by hand.
+// Plays on the largest boards, of up to 2^32 secrets each. They're too large for the plain host, so
+// their groups are counted by hand for a guess of one color, and by halves for whole games.
+
+import random
 
 import slippery { Color, Reply, Round }
+
+import ../counting
+import ../plain
 
 fn check_opening(pegs: Int, colors: Int, exact: Size, remaining: Size) -> Round {
   var round = Round.new(pegs, colors)
@@ -16,6 +21,58 @@ fn check_opening(pegs: Int, colors: Int, exact: Size, remaining: Size) -> Round 
   round
 }
 
+// Plays one guess, and panics unless the reply and the count are those of the largest group.
+fn check_guess(edit round: Round, edit turns: List<counting.Turn>, guess: [Color]) {
+  sizes = counting.group_sizes(round.colors(), turns, guess)
+  best = sizes.keys().min_by(reply => (-sizes[reply], reply)) else panic("no secret fits")
+  reply = round.guess(guess)
+  if (reply.exact, reply.misplaced) != best { panic("the reply is wrong") }
+  if round.remaining() != sizes[best] { panic("the count is wrong") }
+  if round.is_won() != (sizes.keys() == [(guess.size, 0)]) {
+    panic("the win came at the wrong time")
+  }
+
+  turns.push(counting.Turn { guess, reply: best })
+}
+
+fn check_fits(secret: [Color], turns: [counting.Turn]) {
+  if turns.any(turn => plain.score(secret, turn.guess) != turn.reply) {
+    panic("a secret doesn't fit")
+  }
+}
+
+// The count is known to be right, so as many different secrets that fit are all the survivors.
+fn check_survivors(round: Round, turns: [counting.Turn]) {
+  var count = 0, last = List<Color>()
+  round.each_secret(secret => {
+    if secret <= last { panic("the secrets are out of order") }
+    if count % 1009 == 0 and round.reveal_secret(count) != secret {
+      panic("a revealed secret differs")
+    }
+
+    check_fits(secret, turns)
+    (count, last) = (count + 1, copy secret)
+  })
+
+  if count != round.remaining() { panic("the secrets aren't as many as the count") }
+}
+
+// Plays to a win, with one guess in four that needn't fit.
+fn check_game(pegs: Int, colors: Int, edit rng: random.Rng) {
+  var round = Round.new(pegs, colors), turns = List<counting.Turn>()
+  while not round.is_won() {
+    any_code = List.filled_by(pegs, _ => Color(rng.below(colors)))
+    fitting = round.reveal_secret(rng.below(round.remaining()))
+    check_guess(edit round, edit turns, if rng.chance(0.25) { any_code } else { fitting })
+
+    // The last index is only in reach if the set has as many secrets as the tally said.
+    check_fits(round.reveal_secret(round.remaining() - 1), turns)
+    if round.remaining() <= 100_000 { check_survivors(round, turns) }
+  }
+
+  Console.print("{pegs} pegs and {colors} colors: won in {turns.size} guesses")
+}
+
 fn main() {
   _ = check_opening(32, 2, exact: 16, remaining: 601_080_390)  // 32 choose 16
   _ = check_opening(4, 256, exact: 0, remaining: 255.pow(4))
@@ -23,5 +80,8 @@ fn main() {
   // Each secret that's revealed is checked against every reply.
   var round = check_opening(8, 16, exact: 0, remaining: 15.pow(8))
   while not round.is_won() { _ = round.guess(round.reveal_secret(round.remaining() / 2)) }
+
+  var rng = random.new(1)
+  for (pegs, colors) in [(32, 2), (20, 3), (4, 256)] { check_game(pegs, colors, edit rng) }
   Console.print("the largest boards work")
 }
