@@ -1,0 +1,41 @@
+// The game's rules, as the claims state them. None of this is compiled, so it's as plain as it can
+// be, and it calls none of the code that it judges.
+
+part proofs/rules
+
+import ./board { Color }
+
+// The pegs at which a secret has the guess's color.
+pub spec fn exact_pegs(secret: [Color], guess: [Color]) -> Int {
+  range_list(0, min(secret.size, guess.size)).count(peg => secret[peg] == guess[peg])
+}
+
+pub spec fn pegs_of(code: [Color], color: Int) -> Int { code.count(each => each == color) }
+
+// The pegs that are exact or misplaced. Each color has as many as the code with fewer of it.
+pub spec fn matched_pegs(secret: [Color], guess: [Color]) -> Int {
+  opaque
+  range_list(0, 256).sum(color => min(pegs_of(secret, color), pegs_of(guess, color)))
+}
+
+// Whether a secret gives this reply to a guess.
+pub spec fn gives(secret: [Color], guess: [Color], exact: Int, misplaced: Int) -> Bool {
+  exact_pegs(secret, guess) == exact and matched_pegs(secret, guess) == exact + misplaced
+}
+
+// Misplaced pegs mean what a player takes them to: the guess can be put in an order that makes all
+// of the matched pegs exact, and no order makes more.
+pub proof fn matched_is_best_order(secret: [Color], guess: [Color]) {
+  require secret.size == guess.size
+
+  claim is_permutation(best_order(secret, guess), guess)
+  claim exact_pegs(secret, best_order(secret, guess)) == matched_pegs(secret, guess)
+  claim every order: List<Color> {
+    if is_permutation(order, guess) { exact_pegs(secret, order) <= matched_pegs(secret, guess) }
+  } by {
+    matched_in_any_order(secret, order, guess)
+    exact_within_matched(secret, order)
+  }
+
+  best_order_is_best(secret, guess)
+}
