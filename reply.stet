@@ -1,7 +1,10 @@
 // What the host can say about a guess, and which of those things it chooses to say.
 
+part proofs/reply
+
 import ./board { Color, PegCount, max_pegs }
-import ./rules { exact_pegs, gives, matched_pegs, pegs_of }
+import ./proofs/sums
+import ./rules { exact_pegs, gives, group_size, is_best_reply, matched_pegs, pegs_of }
 
 // exact counts the pegs with the right color in the right place. misplaced counts the other pegs
 // that would be exact if the guess were put in its best order.
@@ -117,36 +120,212 @@ pub type Needed = every_group | largest_group
 
 // Counts secrets by their exact and matched pegs.
 pub type Tally { pub readonly pegs: PegCount, sizes: List<Size> }
+  claim @sizes.size == (@pegs + 1) * (@pegs + 1)
+
+pub spec fn Tally.at(self, exact: Int, matched: Int) -> Int {
+  @sizes.get(exact * (@pegs + 1) + matched) else 0
+}
+
+// Whether the groups with fewer exact pegs than `below` are counted in full, and the rest in part.
+pub spec fn Tally.is_complete_below(
+  self,
+  below: Int,
+  secrets: [List<Color>],
+  guess: [Color],
+) -> Bool {
+  guess.size == @pegs
+    and (every secret in secrets { secret.size == @pegs })
+    and every exact in 0..=@pegs {
+      every matched in 0..=@pegs {
+        size = group_size(secrets, guess, exact, matched - exact)
+        if exact < below { @at(exact, matched) == size } else { @at(exact, matched) <= size }
+      }
+    }
+}
 
 pub fn Tally.new(pegs: PegCount) -> Tally {
+  claim result.pegs == pegs
+  claim every exact in 0..=pegs {
+    every matched in 0..=pegs { result.at(exact, matched) == 0 }
+  }
+
   Tally { pegs, sizes: List.filled((pegs + 1) * (pegs + 1), 0) }
 }
 
 pub inline fn Tally.add(edit self, exact: Size, matched: Size, secrets: Size) {
+  claim @pegs == old @pegs
+  claim if matched <= @pegs {
+    every row in 0..=@pegs {
+      every column in 0..=@pegs {
+        @at(row, column)
+          == (old self).at(row, column)
+            + if row == exact and column == matched { secrets } else { 0 }
+      }
+    }
+  }
+
+  prove every row in 0..=@pegs {
+    every column in 0..=@pegs {
+      if matched <= @pegs and row * (@pegs + 1) + column == exact * (@pegs + 1) + matched {
+        row == exact
+      }
+    }
+  } by {
+    scaling_keeps_order(row, exact, @pegs + 1)
+  }
+
   @sizes[exact * (@pegs + 1) + matched] += secrets
+}
+
+// Whether a group with fewer exact pegs than `below` is as large as any other could become.
+pub spec fn Tally.has_lead(self, below: Int, total: Int) -> Bool {
+  any lead_exact in 0..min(below, @pegs + 1) {
+    any lead_matched in 0..=@pegs {
+      every exact in below..=@pegs {
+        every matched in 0..=@pegs {
+          @at(exact, matched) + total - @sizes.sum() <= @at(lead_exact, lead_matched)
+        }
+      }
+    }
+  }
 }
 
 // Says whether the rest of a count can be skipped, because `choose_group` would pick a group with
 // fewer exact pegs than `below` wherever the other secrets fell. Those groups have to be complete.
 pub fn Tally.is_decided(self, below: Size, total: Size) -> Bool {
+  claim if result and below > 0 { @has_lead(below, total) }
+
   complete = @sizes.first_items(below * (@pegs + 1))
   rival = @sizes[complete.size..].max() else 0
+  proof if below > 0 {
+    width = @pegs + 1
+    lead = complete.find_where(size => size == (complete.max() else 0)) else 0
+    prove complete.size == min(below, width) * width
+    prove 0 <= lead / width < min(below, width) and lead == lead / width * width + lead % width
+    prove @at(lead / width, lead % width) == (complete.max() else 0)
+    prove every exact in below..=@pegs {
+      every matched in 0..=@pegs { @at(exact, matched) <= rival }
+    } by {
+      sums.table_index(exact, matched, width, width)
+      prove exact * width + matched >= complete.size
+      prove @sizes[complete.size..][exact * width + matched - complete.size] == @at(exact, matched)
+    }
+  }
+
   rival + (total - @sizes.sum()) <= (complete.max() else 0)
+}
+
+// Whether these are the groups that were counted with fewer exact pegs than `below`.
+pub spec fn Tally.is_listed(self, below: Int, groups: [Group]) -> Bool {
+  (every group in groups { @has_group(group) and group.reply.exact < below })
+    and every exact in 0..min(below, @pegs + 1) {
+      every matched in exact..=@pegs {
+        @at(exact, matched) == 0 or has_reply(groups, exact, matched - exact)
+      }
+    }
+}
+
+spec fn Tally.has_group(self, group: Group) -> Bool {
+  matched = group.reply.exact + group.reply.misplaced
+  matched <= @pegs and group.size == @at(group.reply.exact, matched) > 0
+}
+
+spec fn has_reply(groups: [Group], exact: Int, misplaced: Int) -> Bool {
+  any group in groups {
+    group.reply.exact == exact and group.reply.misplaced == misplaced
+  }
 }
 
 // Returns a group for each reply that was counted, and has fewer exact pegs than `below`.
 pub fn Tally.groups(self, below: Size) -> List<Group> {
+  claim @is_listed(below, result)
+
   var groups = List<Group>()
   groups.reserve(@sizes.size)
   for exact in 0..min(below, @pegs + 1) {
+    invariant @is_listed(exact, groups)
+
     for misplaced, size in @sizes[exact * (@pegs + 1)..][exact..=@pegs] {
+      invariant every group in groups { @has_group(group) and group.reply.exact <= exact }
+      invariant every row in 0..=exact {
+        every matched in row..=@pegs {
+          if row < exact or matched < exact + misplaced {
+            @at(row, matched) == 0 or has_reply(groups, row, matched - row)
+          }
+        }
+      }
+
+      spec before = groups
+      prove size == @at(exact, exact + misplaced)
+
       // Which groups are empty is hard to predict, so they're dropped without a branch.
       groups.push(Group { reply: Reply { exact, misplaced }, size })
       groups.truncate(groups.size - Int(size == 0))
+      prove groups[..before.size] == before
+        and (size == 0 or groups[before.size].reply.misplaced == misplaced)
+      prove size == 0 or has_reply(groups, exact, misplaced)
     }
   }
 
   groups
+}
+
+// Whether this is the largest of the groups, and the first in the order for ties.
+pub spec fn is_choice(groups: [Group], chosen: Group) -> Bool {
+  groups.has(chosen) and every group in groups {
+    group.size < chosen.size
+      or (group.size == chosen.size
+        and (chosen.reply.exact < group.reply.exact
+          or (chosen.reply.exact == group.reply.exact
+            and chosen.reply.misplaced <= group.reply.misplaced)))
+  }
+}
+
+// Whether choosing among these groups gives the plain host's reply, and the size of its group.
+pub spec fn leads_to_best(groups: [Group], secrets: [List<Color>], guess: [Color]) -> Bool {
+  groups.size > 0 and every chosen in groups {
+    if is_choice(groups, chosen) {
+      is_best_reply(secrets, guess, chosen.reply.exact, chosen.reply.misplaced)
+        and chosen.size == group_size(secrets, guess, chosen.reply.exact, chosen.reply.misplaced)
+    }
+  }
+}
+
+// A tally that's complete or decided gives the choice that all of the groups would, even in a tie.
+pub proof fn decided_tally_leads_to_best(
+  tally: Tally,
+  below: Int,
+  groups: [Group],
+  secrets: [List<Color>],
+  guess: [Color],
+) {
+  require secrets.size > 0, tally.is_complete_below(below, secrets, guess)
+  require below > tally.pegs or tally.has_lead(below, secrets.size)
+  require tally.is_listed(below, groups)
+
+  claim leads_to_best(groups, secrets, guess)
+
+  (first_exact, first_matched) = (exact_pegs(secrets[0], guess), matched_pegs(secrets[0], guess))
+  rules.exact_within_matched(secrets[0], guess)
+  prove gives(secrets[0], guess, first_exact, first_matched - first_exact)
+  later_groups_lose(tally, groups, secrets, guess, below, first_exact, first_matched - first_exact)
+  prove every group in groups {
+    group.size == group_size(secrets, guess, group.reply.exact, group.reply.misplaced) > 0
+  }
+
+  prove every exact in 0..=guess.size {
+    every misplaced in 0..=guess.size {
+      if group_size(secrets, guess, exact, misplaced) > 0 {
+        any group in groups {
+          group.size >= group_size(secrets, guess, exact, misplaced)
+            and (group.reply.exact < exact
+              or group.reply.exact == exact and group.reply.misplaced == misplaced)
+        }
+      }
+    }
+  } by {
+    later_groups_lose(tally, groups, secrets, guess, below, exact, misplaced)
+  }
 }
 
 // Returns the largest group. A tie goes to the fewest exact pegs, and then the fewest misplaced.
@@ -154,6 +333,7 @@ pub fn choose_group(groups: [Group]) -> Group {
   require not groups.is_empty()
 
   claim groups.has(result)
+  claim is_choice(groups, result)
   claim every group in groups { group.size <= result.size }
   claim every group in groups {
     if group.size == result.size {

@@ -23,6 +23,29 @@ pub spec fn gives(secret: [Color], guess: [Color], exact: Int, misplaced: Int) -
   exact_pegs(secret, guess) == exact and matched_pegs(secret, guess) == exact + misplaced
 }
 
+pub spec fn group_size(secrets: [List<Color>], guess: [Color], exact: Int, misplaced: Int) -> Int {
+  secrets.count(secret => gives(secret, guess, exact, misplaced))
+}
+
+// Whether the plain host gives this reply. No other would leave more of its secrets, and any that
+// would leave as many has more exact pegs, or as many exact and more misplaced.
+pub spec fn is_best_reply(
+  secrets: [List<Color>],
+  guess: [Color],
+  exact: Int,
+  misplaced: Int,
+) -> Bool {
+  size = group_size(secrets, guess, exact, misplaced)
+  size > 0 and every other_exact in 0..=guess.size {
+    every other_misplaced in 0..=guess.size {
+      other_size = group_size(secrets, guess, other_exact, other_misplaced)
+      other_size < size
+        or (other_size == size
+          and (exact < other_exact or (exact == other_exact and misplaced <= other_misplaced)))
+    }
+  }
+}
+
 // Misplaced pegs mean what a player takes them to: the guess can be put in an order that makes all
 // of the matched pegs exact, and no order makes more.
 pub proof fn matched_is_best_order(secret: [Color], guess: [Color]) {

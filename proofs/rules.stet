@@ -85,6 +85,18 @@ pub proof fn exact_within_matched(secret: [Color], guess: [Color]) {
   }
 }
 
+pub proof fn group_is_possible(secrets: [List<Color>], guess: [Color], exact: Int, misplaced: Int) {
+  require every secret in secrets { secret.size == guess.size }
+
+  claim if group_size(secrets, guess, exact, misplaced) > 0 {
+    0 <= exact and 0 <= misplaced and exact + misplaced <= guess.size
+  }
+
+  if secrets.first_where(secret => gives(secret, guess, exact, misplaced)) is some(secret) {
+    exact_within_matched(secret, guess)
+  }
+}
+
 // Only the number of pegs of each color matters to a match.
 pub proof fn matched_by_colors(a: [Color], b: [Color], guess: [Color]) {
   require every color in 0..256 { pegs_of(a, color) == pegs_of(b, color) }

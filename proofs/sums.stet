@@ -1,0 +1,45 @@
+// Lemmas about sums and counts, which know nothing of the game.
+
+// Counting the items of each key counts every item once.
+pub proof fn count_by_key<T: Exact>(items: [T], key: fn(T) -> Int, keys: Int) {
+  require every item in items { 0 <= key(item) < keys }
+
+  claim range_list(0, keys).sum(each => items.count(item => key(item) == each)) == items.size
+
+  if items.last() is some(last) {
+    start = items[..items.size - 1]
+    count_by_key(start, key, keys)
+    sum_differs_at(
+      range_list(0, keys),
+      key(last),
+      each => items.count(item => key(item) == each),
+      each => start.count(item => key(item) == each),
+    )
+  }
+}
+
+// If no term is negative, none is more than the sum.
+pub proof fn term_within_sum(count: Int, at: Int, term: fn(Int) -> Int) {
+  require 0 <= at < count, every i in 0..count { term(i) >= 0 }
+
+  claim term(at) <= range_list(0, count).sum(term)
+}
+
+// The rows of a flat table don't overlap.
+pub proof fn table_index(row: Int, column: Int, width: Int, rows: Int) {
+  require 0 <= row < rows, 0 <= column < width
+
+  claim 0 <= row * width + column < rows * width
+  claim (row * width + column) / width == row and (row * width + column) % width == column
+}
+
+// If no item is over its limit, none falls short of it by more than they all do.
+pub proof fn gap_within_sum(items: [Size], limit: fn(Int) -> Int, at: Int) {
+  require 0 <= at < items.size, every i in 0..items.size { items[i] <= limit(i) }
+
+  claim limit(at) - items[at] <= range_list(0, items.size).sum(limit) - items.sum()
+
+  prove every n in 0..=items.size {
+    range_list(0, n).sum(limit) - items[..n].sum() >= if at < n { limit(at) - items[at] } else { 0 }
+  }
+}
