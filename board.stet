@@ -1,5 +1,7 @@
 // The size of a game, and which codes can be played in it.
 
+import ./codes { all_codes, code_of, is_code, number_of }
+
 // A color is a number from 0 up to, but not including, the board's number of colors.
 pub type Color = u8
 
@@ -19,6 +21,7 @@ pub type Board {
   pub readonly colors: ColorCount,
   pub readonly code_count: Size,
 }
+  claim @code_count == @colors.power(@pegs) and 1 <= @code_count <= max_secrets
 
 pub type BoardError = pegs_out_of_range(Int) | colors_out_of_range(Int) | too_many_secrets
 
@@ -45,8 +48,15 @@ pub fn Board.new(pegs: Int, colors: Int) -> Board fails BoardError {
 
 // Returns the code at this position in dictionary order.
 pub fn Board.code_at(self, index: Size) -> List<Color> {
+  require index < @code_count
+
+  claim result == all_codes(@pegs, @colors)[index]
+
   var code = List.filled(@pegs, Color(0)), rest = index
   for peg in reverse 0..@pegs {
+    invariant rest >= 0 and code.size == @pegs
+    invariant code_of(rest, peg, @colors) + code[peg..] == code_of(index, @pegs, @colors)
+
     code[peg] = Color(rest % @colors)
     rest /= @colors
   }
@@ -57,17 +67,39 @@ pub fn Board.code_at(self, index: Size) -> List<Color> {
 // Calls visit with each code in dictionary order, and stops if it fails.
 pub fn Board.each_code<E>(self, visit: fn([Color]) fails E) fails E {
   var code = List.filled(@pegs, Color(0))
-  for _ in 0..@code_count {
-    visit(code)
-    for peg in reverse 0..@pegs {
-      if code[peg] < @colors - 1 {
-        code[peg] += 1
-        break
-      }
+  proof codes.first_code(code, @colors)
+  for number in 0..@code_count {
+    invariant is_code(code, @pegs, @colors)
+      and (number == @code_count or number_of(code, @colors) == number)
 
-      code[peg] = 0
-    }
+    proof codes.number_round_trip(code, @colors)
+    visit(code)
+    @advance(edit code)
   }
+}
+
+// Moves on to the next code in dictionary order, or from the last to the first.
+inline fn Board.advance(self, edit code: [Color]) {
+  proved require is_code(code, @pegs, @colors)
+
+  claim is_code(code, @pegs, @colors)
+  claim number_of(old code, @colors) + 1 == @code_count
+    or number_of(code, @colors) == number_of(old code, @colors) + 1
+
+  for peg in reverse 0..@pegs {
+    invariant code.size == @pegs and code[..peg] == (old code)[..peg]
+    invariant every later in peg..@pegs { (old code)[later] == @colors - 1 and code[later] == 0 }
+
+    if code[peg] < @colors - 1 {
+      code[peg] += 1
+      proof codes.next_code(old code, code, peg, @colors)
+      return
+    }
+
+    code[peg] = 0
+  }
+
+  proof codes.last_code(old code, @colors)
 }
 
 pub type CodeError = wrong_length(expected: Int, found: Int) | unknown_color(peg: Int, color: Color)
