@@ -3,7 +3,11 @@
 // Each peg has a field with a spare bit above its color, and the first peg's field is the highest.
 // That fits in 64 bits on every board: the widest is 32 pegs of two colors.
 
+part proofs/packing
+
 import ./board { Board, Color, ColorCount, PegCount }
+import ./codes { code_of, is_code, number_of }
+import ./rules { exact_pegs }
 
 type FieldWidth = Int where 1 <= it <= 9
 
@@ -15,11 +19,67 @@ pub type Packing {
   low_bits: u64,
   spare_bits: u64,
 } where low_bits <= spare_bits
+  claim @colors <= 1 << (@width - 1) and @pegs * @width <= 64
+  claim @low_bits == ones(@pegs, 1 << @width) and @spare_bits == @low_bits * (1 << (@width - 1))
+
+// The number that has this many digits, all of them 1.
+spec fn ones(digits: Int, base: Int) -> Int {
+  decreases digits
+
+  claim if base >= 0 { result >= 0 }
+
+  if digits <= 0 { 0 } else { ones(digits - 1, base) * base + 1 }
+}
+
+// A packed code is a number whose digits, in this base, are its pegs.
+pub spec fn Packing.base(self) -> Int {
+  claim @colors < result <= 512
+
+  1 << @width
+}
+
+pub spec fn Packing.packed(self, code: [Color]) -> Int { number_of(code, @base()) }
+
+pub spec fn Packing.unpacked(self, packed: Int) -> [Color] { code_of(packed, @pegs, @base()) }
+
+pub spec fn Packing.is_packed(self, packed: Int) -> Bool {
+  is_code(@unpacked(packed), @pegs, @colors) and @packed(@unpacked(packed)) == packed
+}
+
+// Every code of every board fits in 64 bits, and unpacks to what it was.
+pub proof fn packs_any_code(packing: Packing, code: [Color]) {
+  require is_code(code, packing.pegs, packing.colors)
+
+  claim 0 <= packing.packed(code) < 1 << 64
+  claim packing.unpacked(packing.packed(code)) == code and packing.is_packed(packing.packed(code))
+
+  codes.number_round_trip(code, packing.base())
+  fields_as_shift(packing.width, packing.pegs)
+}
 
 pub fn Packing.new(board: Board) -> Packing {
+  claim result.pegs == board.pegs and result.colors == board.colors
+  claim never panics
+
   width = u64(board.colors - 1).bit_width() + 1
+  prove 1 <= width <= 9
+    and board.colors <= 1 << (width - 1)
+    and (width == 1 or board.colors > 1 << (width - 2))
+  proof every_board_fits(board.pegs, board.colors, width)
   var low_bits = u64(0)
-  for _ in 0..board.pegs { low_bits = (low_bits << width) | 1 }
+  for peg in 0..board.pegs {
+    invariant low_bits == ones(peg, 1 << width)
+
+    proof ones_fit(peg + 1, width)
+    proof scaling_keeps_order(peg, board.pegs, width)
+    prove low_bits * (1 << width) + 1 < 1 << 64
+    prove (low_bits <<% width) | 1 == low_bits * (1 << width) + 1 by { cases width }
+    low_bits = (low_bits << width) | 1
+  }
+
+  proof ones_fit(board.pegs, width)
+  prove low_bits * (1 << (width - 1)) < 1 << 64
+  prove low_bits <= u64.max_value() >> (width - 1) by { cases width }
   Packing {
     pegs: board.pegs,
     colors: board.colors,
@@ -30,33 +90,79 @@ pub fn Packing.new(board: Board) -> Packing {
 }
 
 // Moves a packed code up by this many pegs, as if they followed it with color 0.
-pub inline fn Packing.shift(self, packed: u64, pegs: Size) -> u64 { packed << (pegs * @width) }
+pub inline fn Packing.shift(self, packed: u64, pegs: Size) -> u64 {
+  claim result == packed * @base().power(pegs)
+
+  proof fields_as_shift(@width, pegs)
+  packed << (pegs * @width)
+}
 
 pub inline fn Packing.append(self, packed: u64, color: Color) -> u64 {
+  claim if color < @colors { result == packed * @base() + color }
+
+  proof { cases @width }
   @shift(packed, 1) | u64(color)
 }
 
 pub fn Packing.pack(self, code: [Color]) -> u64 {
   require code.size == @pegs and code.all(color => color < @colors)
 
+  claim result == @packed(code)
+  claim never panics
+
   var packed = u64(0)
-  for color in code { packed = @append(packed, color) }
+  for peg, color in code {
+    invariant packed == @packed(code[..peg])
+
+    proof {
+      codes.number_round_trip(code[..peg + 1], @base())
+      fields_as_shift(@width, peg + 1)
+      scaling_keeps_order(peg, @pegs, @width)
+      prove code[..peg + 1][..peg] == code[..peg]
+      prove packed * @base() < 1 << 64
+    }
+
+    packed = @append(packed, color)
+  }
+
   packed
 }
 
 pub fn Packing.unpack(self, packed: u64, edit code: [Color]) {
+  claim code == code_of(packed, code.size, @base())
+
   var rest = packed
   for peg in reverse 0..code.size {
+    invariant code_of(rest, peg, @base()) + code[peg..] == code_of(packed, code.size, @base())
+
+    prove rest >> @width == rest / @base()
+        and rest & ((u64(1) << @width) - 1) == rest % @base() by {
+      cases @width
+    }
+
     code[peg] = Color(rest & ((u64(1) << @width) - 1))
     rest >>= @width
   }
 }
 
 // Returns the packed code that has this color at every peg.
-pub inline fn Packing.all_of(self, color: Color) -> u64 { @low_bits * u64(color) }
+pub inline fn Packing.all_of(self, color: Color) -> u64 {
+  claim result == @packed(repeated_byte(color, @pegs))
+
+  proof one_color(color, @pegs, @base())
+  @low_bits * u64(color)
+}
 
 // Counts the pegs at which two packed codes differ. Taking 1 from a field borrows its spare bit
 // just when the rest of the field is 0.
 pub inline fn Packing.count_unequal(self, a: u64, b: u64) -> Int {
+  claim if @is_packed(a) and @is_packed(b) {
+    result == @pegs - exact_pegs(@unpacked(a), @unpacked(b))
+  }
+
+  proof if @is_packed(a) and @is_packed(b) {
+    differences_counted(@unpacked(a), @unpacked(b), @width, a, b, @low_bits, @spare_bits)
+  }
+
   ((((a ^ b) | @spare_bits) - @low_bits) & @spare_bits).count_ones()
 }
