@@ -5,10 +5,14 @@
 //
 // A set of these codes is a list of rows, in which a bundle's byte has a bit for each order.
 
+part proofs/half
+
 import masks
 
 import ./board { Color, ColorCount }
+import ./codes { code_of, is_code, number_of }
 import ./packing { Packing }
+import ./proofs/sums
 
 pub const lanes = 64
 
@@ -99,40 +103,222 @@ pub type Half {
   slots: List<[Row; 3]>,  // For each row, the colors in each slot.
   fixed: List<Row>,       // For each row, the colors at each fixed peg.
 }
+  claim @rows % batch_rows == 0 and 0 < @bundles <= @rows * lanes
+  claim @slots.size == @rows and @fixed.size == @rows * @fixed_count()
+  claim @is_laid_out()
+
+spec fn Half.fixed_count(self) -> Int { max(@pegs - 3, 0) }
+
+spec fn slot_at(slots: [[Row; 3]], bundle: Int, slot: Int) -> Color {
+  if 0 <= bundle < slots.size * lanes and 0 <= slot < 3 {
+    slots[bundle / lanes][slot][bundle % lanes]
+  } else {
+    0
+  }
+}
+
+spec fn fixed_at(fixed: [Row], fixed_pegs: Int, bundle: Int, peg: Int) -> Color {
+  if bundle >= 0 and fixed.get(bundle / lanes * fixed_pegs + peg) is some(row) {
+    row[bundle % lanes]
+  } else {
+    0
+  }
+}
+
+pub spec fn Half.color_at(self, bundle: Int, order: Int, peg: Int) -> Color {
+  if peg < @fixed_count() { return fixed_at(@fixed, @fixed_count(), bundle, peg) }
+  if 0 <= order < 6 and peg < @pegs {
+    slot_at(@slots, bundle, orders[order][peg + 3 - @pegs])
+  } else {
+    0
+  }
+}
+
+// The code that one order of one bundle stands for.
+pub spec fn Half.code_at(self, bundle: Int, order: Int) -> [Color] {
+  opaque
+
+  claim result.size == @pegs
+  claim every peg in 0..@pegs { result[peg] == @color_at(bundle, order, peg) }
+
+  range_list(0, @pegs).map(peg => @color_at(bundle, order, peg))
+}
+
+// Whether a set may have this order of this bundle. The others are padding, or repeat a code.
+pub spec fn Half.is_used(self, bundle: Int, order: Int) -> Bool {
+  0 <= bundle < @bundles
+    and 0 <= order < (if @pegs >= 3 { 6 } else { @pegs })
+    and (slot_at(@slots, bundle, 0) != slot_at(@slots, bundle, 1)
+      or has_bit(orders_keeping[0], order))
+    and (slot_at(@slots, bundle, 1) != slot_at(@slots, bundle, 2)
+      or has_bit(orders_keeping[1], order))
+}
+
+// Where a code is kept.
+pub spec fn Half.bundle_of(self, code: [Color]) -> Int {
+  opaque
+  end = sorted_end(code)
+  number_of(code.first_items(@fixed_count()), @colors) * triple_count(@pegs, @colors)
+    + rank(@pegs, @colors, end.0, end.1, end.2)
+}
+
+pub spec fn order_of(code: [Color]) -> Int {
+  opaque
+  (x, y, z) = (end_peg(code, 0), end_peg(code, 1), end_peg(code, 2))
+  2 * (Int(y < x) + Int(z < x)) + Int(z < y)
+}
+
+// A half has each code in just one place, and has nothing else.
+pub proof fn has_each_code_once(half: Half, code: [Color], bundle: Int, order: Int) {
+  claim (half.is_used(bundle, order) and half.code_at(bundle, order) == code)
+    == (is_code(code, half.pegs, half.colors)
+      and half.bundle_of(code) == bundle
+      and order_of(code) == order)
+
+  if half.is_used(bundle, order) { place_round_trip(half, bundle, order) }
+  if is_code(code, half.pegs, half.colors) { code_round_trip(half, code) }
+}
 
 pub fn Half.new(pegs: HalfPegs, colors: ColorCount) -> Half {
-  fixed_pegs = max(pegs - 3, 0)
-  var triples = 1
-  for slot in 0..pegs - fixed_pegs { triples = triples * (colors + slot) / (slot + 1) }
+  claim result.pegs == pegs and result.colors == colors
 
+  fixed_pegs = max(pegs - 3, 0)
+  triples = count_triples(pegs, colors)
   prefixes = colors.pow(fixed_pegs)
-  rows = (prefixes * triples).ceil_div(lanes).round_up(batch_rows)
+  bundles = prefixes * triples
+  rows = bundles.ceil_div(lanes).round_up(batch_rows)
+  slots = lay_out_slots(pegs, colors, prefixes, rows)
+  fixed = lay_out_fixed(fixed_pegs, colors, triples, bundles, rows)
+  Half { pegs, colors, rows, bundles, slots, fixed }
+}
+
+// Counts the ways of coloring the slots.
+inline fn count_triples(pegs: HalfPegs, colors: ColorCount) -> Size {
+  claim result == triple_count(pegs, colors) >= 1
+
+  proof triple_count_is(pegs, colors)
+  if pegs == 1 { return colors }
+  pairs = colors * (colors + 1)
+  if pegs == 2 { pairs / 2 } else { pairs * (colors + 2) / 6 }
+}
+
+inline fn lay_out_slots(
+  pegs: HalfPegs,
+  colors: ColorCount,
+  prefixes: Size,
+  rows: Size,
+) -> List<[Row; 3]> {
+  claim result.size == rows
+  claim every bundle in 0..prefixes * triple_count(pegs, colors) {
+    has_triple(result, bundle, pegs, colors)
+  }
+
+  spec triples = triple_count(pegs, colors)
+  proof unfold triple_count(pegs, colors)
   var slots = List.filled(rows, [[Color(0); lanes]; 3]), bundle: Size = 0
-  for _ in 0..prefixes {
+  for prefix in 0..prefixes {
+    invariant slots.size == rows and bundle == prefix * triples
+    invariant every done in 0..bundle { has_triple(slots, done, pegs, colors) }
+
     for first in 0..if pegs >= 3 { colors } else { 1 } {
+      invariant slots.size == rows
+        and bundle == prefix * triples + before_first(pegs, colors, first)
+      invariant every done in 0..bundle { has_triple(slots, done, pegs, colors) }
+
       for second in first..if pegs >= 2 { colors } else { 1 } {
+        invariant slots.size == rows
+          and bundle == prefix * triples + rank(pegs, colors, first, second, second)
+        invariant every done in 0..bundle { has_triple(slots, done, pegs, colors) }
+
         for third in second..colors {
+          invariant slots.size == rows
+            and bundle == prefix * triples + rank(pegs, colors, first, second, third)
+          invariant every done in 0..bundle { has_triple(slots, done, pegs, colors) }
+
+          proof rank_in_range(pegs, colors, first, second, third)
+          proof sums.table_index(
+            prefix,
+            rank(pegs, colors, first, second, third),
+            triples,
+            prefixes,
+          )
+          spec before = slots
           edit row = slots[bundle / lanes]
           row[0][bundle % lanes] = Color(first)
           row[1][bundle % lanes] = Color(second)
           row[2][bundle % lanes] = Color(third)
+          prove every done in 0..bundle {
+            slot_at(slots, done, 0) == slot_at(before, done, 0)
+              and slot_at(slots, done, 1) == slot_at(before, done, 1)
+              and slot_at(slots, done, 2) == slot_at(before, done, 2)
+          }
+
+          prove has_triple(slots, bundle, pegs, colors)
           bundle += 1
         }
       }
     }
   }
 
+  slots
+}
+
+inline fn lay_out_fixed(
+  fixed_pegs: Size,
+  colors: ColorCount,
+  triples: Size,
+  bundles: Size,
+  rows: Size,
+) -> List<Row> {
+  claim result.size == rows * fixed_pegs
+  claim every peg in 0..fixed_pegs {
+    has_digits(result, fixed_pegs, peg, bundles, triples, colors)
+  }
+
   var fixed = List.filled(rows * fixed_pegs, [Color(0); lanes]), run = triples
   for peg in reverse 0..fixed_pegs {
-    for start in 0..bundle by run {
+    invariant fixed.size == rows * fixed_pegs and run == triples * colors.power(fixed_pegs - peg)
+    invariant every later in peg..fixed_pegs {
+      has_digits(fixed, fixed_pegs, later, bundles, triples, colors)
+    }
+
+    for start in 0..bundles by run {
+      invariant fixed.size == rows * fixed_pegs
+      invariant every later in peg + 1..fixed_pegs {
+        has_digits(fixed, fixed_pegs, later, bundles, triples, colors)
+      }
+
+      invariant every done in 0..start {
+        fixed_at(fixed, fixed_pegs, done, peg) == digit(done, run, colors)
+      }
+
       color = Color(start / run % colors)
-      for at in start..start + run { fixed[at / lanes * fixed_pegs + peg][at % lanes] = color }
+      prove start % run == 0
+      for at in start..start + run {
+        invariant fixed.size == rows * fixed_pegs
+        invariant every later in peg + 1..fixed_pegs {
+          has_digits(fixed, fixed_pegs, later, bundles, triples, colors)
+        }
+
+        invariant every done in 0..at {
+          fixed_at(fixed, fixed_pegs, done, peg) == digit(done, run, colors)
+        }
+
+        prove digit(at, run, colors) == color by {
+          unfold digit(at, run, colors)
+          division_is_unique(at, run, start / run, at - start)
+        }
+
+        spec before = fixed
+        fixed[at / lanes * fixed_pegs + peg][at % lanes] = color
+        proof fixed_written(before, fixed, fixed_pegs, at, peg, color)
+      }
     }
 
     run *= colors
   }
 
-  Half { pegs, colors, rows, bundles: bundle, slots, fixed }
+  fixed
 }
 
 inline fn Half.fixed_pegs(self) -> Size { max(@pegs - 3, 0) }

@@ -43,3 +43,17 @@ pub proof fn gap_within_sum(items: [Size], limit: fn(Int) -> Int, at: Int) {
     range_list(0, n).sum(limit) - items[..n].sum() >= if at < n { limit(at) - items[at] } else { 0 }
   }
 }
+
+pub proof fn divide_twice(number: Int, first: Int, second: Int) {
+  require number >= 0, first >= 1, second >= 1
+
+  claim first * second >= 1 and number / first / second == number / (first * second)
+
+  scaling_keeps_order(number / first % second, second, first)
+  division_is_unique(
+    number,
+    first * second,
+    number / first / second,
+    number / first % second * first + number % first,
+  )
+}
