@@ -5,28 +5,40 @@
 //
 // A set of these codes is a list of rows, in which a bundle's byte has a bit for each order.
 
-part proofs/half
+part proofs/half, proofs/half_sets
 
 import masks
 
 import ./board { Color, ColorCount }
 import ./codes { code_of, is_code, number_of }
-import ./packing { Packing }
+import ./packing { Packing, joins }
 import ./proofs/sums
+import ./rules { exact_pegs, pegs_of }
 
 pub const lanes = 64
 
 // A byte for each of 64 bundles.
 pub type Row = [u8; lanes]
 
+// A set's byte for one bundle.
+pub spec fn lane_of(set: [Row], bundle: Int) -> u8 {
+  if 0 <= bundle < set.size * lanes { set[bundle / lanes][bundle % lanes] } else { 0 }
+}
+
 // Returns a bit for each lane that isn't 0.
-pub inline fn occupied(row: Row) -> u64 { masks.bitmask_x64(k => row[k] != 0) }
+pub inline fn occupied(row: Row) -> u64 {
+  claim every k in 0..lanes { has_bit(result, k) == (row[k] != 0) }
+
+  masks.bitmask_x64(k => row[k] != 0)
+}
 
 // A number of codes for each of 64 bundles. They're signed, as the dot product instruction asks.
 pub type Sizes = [i8; lanes]
 
 // Returns how many codes of each bundle are in both rows.
 pub inline fn count_common(a: Row, b: Row) -> Sizes {
+  claim every k in 0..lanes { result[k] == (a[k] & b[k]).count_ones() }
+
   var sizes = [i8(0); lanes]
   for k in 0..lanes { sizes[k] = i8((a[k] & b[k]).count_ones()) }
   sizes
@@ -323,11 +335,23 @@ inline fn lay_out_fixed(
 
 inline fn Half.fixed_pegs(self) -> Size { max(@pegs - 3, 0) }
 
+// Whether a byte has all of a bundle's codes, and no other bits.
+pub spec fn Half.is_whole(self, bits: u8, bundle: Int) -> Bool {
+  every order in 0..8 { has_bit(bits, order) == @is_used(bundle, order) }
+}
+
 // Returns the set of all of the half's codes.
 pub simd fn Half.all(self) -> List<Row> {
+  claim result.size == @rows
+  claim every bundle in 0..@rows * lanes { @is_whole(lane_of(result, bundle), bundle) }
+
   usable = if @pegs >= 3 { all_orders } else if @pegs == 2 { orders_placing[0][0] } else { 1 }
   var members = List.filled(@rows, [u8(0); lanes])
   for row, edit bits in members {
+    invariant every done in 0..row {
+      every k in 0..lanes { @is_whole(members[done][k], done * lanes + k) }
+    }
+
     filled = u8((@bundles - row * lanes).clamp(0, lanes))
     for k in 0..lanes {
       bits[k] = if u8(k) < filled { usable } else { 0 }
@@ -340,6 +364,11 @@ pub simd fn Half.all(self) -> List<Row> {
         bits[k] = if left[k] == right[k] { bits[k] & distinct } else { bits[k] }
       }
     }
+
+    prove every k in 0..lanes { bits[k] == @whole(row * lanes + k) }
+    prove every k in 0..lanes { @is_whole(bits[k], row * lanes + k) } by {
+      whole_is_used(self, row * lanes + k)
+    }
   }
 
   members
@@ -347,6 +376,14 @@ pub simd fn Half.all(self) -> List<Row> {
 
 // Returns the codes of one row whose color at this peg of the half passes the test.
 pub inline fn Half.codes_where(self, row: Size, peg: Size, test: fn(Color) -> Bool) -> Row {
+  claim if peg < @pegs {
+    every k in 0..lanes {
+      every order in 0..8 {
+        has_bit(result[k], order) == (order < 6 and test(@color_at(row * lanes + k, order, peg)))
+      }
+    }
+  }
+
   var bits = [u8(0); lanes]
   if peg < @fixed_pegs() {
     colors = @fixed[row * @fixed_pegs() + peg]
@@ -365,60 +402,189 @@ pub inline fn Half.codes_where(self, row: Size, peg: Size, test: fn(Color) -> Bo
   bits
 }
 
+// One of several sets that are stored one after another.
+pub spec fn Half.layer(self, sets: [Row], number: Int) -> [Row] {
+  opaque
+
+  claim result.size == @rows
+  claim every row in 0..@rows {
+    result[row] == (sets.get(number * @rows + row) else [0; lanes])
+  }
+
+  range_list(0, @rows).map(row => sets.get(number * @rows + row) else [0; lanes])
+}
+
+pub spec fn Half.is_by_exact(self, sets: [Row], guess: [Color]) -> Bool {
+  opaque
+  sets.size == (@pegs + 1) * @rows and every exact in 0..=@pegs {
+    every bundle in 0..@rows * lanes {
+      every order in 0..6 {
+        has_bit(lane_of(@layer(sets, exact), bundle), order)
+          == (exact_pegs(@code_at(bundle, order), guess) == exact)
+      }
+    }
+  }
+}
+
 // Sorts the half's codes by their exact pegs against the same half of a guess. The result has a set
 // of codes for each number from 0 to the half's pegs, one after another.
 pub simd fn Half.by_exact(self, guess: [Color]) -> List<Row> {
   require guess.size == @pegs
 
+  claim @is_by_exact(result, guess)
+
   var sets = List.filled((@pegs + 1) * @rows, [u8(0); lanes])
   for row in 0..@rows {
+    invariant @has_sorted(sets, guess, row)
+
+    spec others = sets
+    proof start_row(self, others, guess, row)
     sets[row] = [all_orders; lanes]
+    prove @differs_in_row(sets, others, row)
     for peg, wanted in guess {
+      invariant @differs_in_row(sets, others, row)
+      invariant every exact in 0..=@pegs {
+        @is_exact_row(@row_in(sets, exact, row), guess, row, peg, exact)
+      }
+
       hits = @codes_where(row, peg, color => color == wanted)
 
       // A code that's exact at this peg moves up to the next set.
       var moving = [u8(0); lanes]
       for exact in 0..=peg + 1 {
+        invariant @differs_in_row(sets, others, row)
+        invariant every each in 0..=@pegs {
+          @is_exact_row(
+            @row_in(sets, each, row),
+            guess,
+            row,
+            if each < exact { peg + 1 } else { peg },
+            each,
+          )
+        }
+
+        invariant @is_moving(moving, guess, row, peg, exact)
+
+        spec (before, moved) = (sets, moving)
         edit set = sets[exact * @rows + row]
         for k in 0..lanes {
           (set[k], moving[k]) = (set[k] & ~hits[k] | moving[k], set[k] & hits[k])
         }
+
+        proof {
+          move_up(
+            self,
+            guess,
+            row,
+            peg,
+            exact,
+            hits,
+            before[exact * @rows + row],
+            moved,
+            sets[exact * @rows + row],
+            moving,
+          )
+          row_written(self, before, sets, others, exact, row)
+        }
+      }
+
+      prove every exact in peg + 2..=@pegs {
+        @is_exact_row(@row_in(sets, exact, row), guess, row, peg + 1, exact)
+      } by {
+        stays_empty(self, guess, row, peg, exact, @row_in(sets, exact, row))
       }
     }
+
+    proof finish_row(self, sets, others, guess, row)
   }
 
+  proof finish_sorting(self, sets, guess)
   sets
 }
 
 // Returns how many pegs of this color each bundle of one row has.
 pub inline fn Half.count_color(self, row: Size, color: Color) -> Row {
+  claim every k in 0..lanes { result[k] == pegs_of(@code_at(row * lanes + k, 0), color) }
+
   var counts = [u8(0); lanes]
   for slot in 0..3 {
+    invariant every k in 0..lanes { counts[k] == @in_slots(row * lanes + k, color, slot) }
+
     (colors, is_used) = (@slots[row][slot], u8(slot + @pegs >= 3))
+    prove every k in 0..lanes { colors[k] == slot_at(@slots, row * lanes + k, slot) }
     for k in 0..lanes {
       counts[k] += if colors[k] == color { is_used } else { 0 }
     }
   }
 
   for peg in 0..@fixed_pegs() {
+    invariant every k in 0..lanes {
+      counts[k] == @in_slots(row * lanes + k, color, 3) + @in_fixed(row * lanes + k, color, peg)
+    }
+
     colors = @fixed[row * @fixed_pegs() + peg]
     for k in 0..lanes { counts[k] += u8(colors[k] == color) }
+  }
+
+  prove every k in 0..lanes { counts[k] == pegs_of(@code_at(row * lanes + k, 0), color) } by {
+    colors_of_bundle(self, row * lanes + k, 0, color)
   }
 
   counts
 }
 
+// A bundle's codes all have the same colors.
+pub proof fn has_one_set_of_colors(half: Half, bundle: Int, order: Int) {
+  require half.is_used(bundle, order)
+
+  claim every color in 0..256 {
+    pegs_of(half.code_at(bundle, order), color) == pegs_of(half.code_at(bundle, 0), color)
+  } by {
+    colors_of_bundle(half, bundle, order, color)
+    colors_of_bundle(half, bundle, 0, color)
+  }
+}
+
 // Returns one order of one bundle, packed as a code of the half's length.
 pub inline fn Half.code(self, packing: Packing, bundle: Size, order: Size) -> u64 {
+  claim if packing.colors == @colors and @is_used(bundle, order) {
+    result == packing.packed(@code_at(bundle, order))
+  }
+
   (row, lane) = (bundle / lanes, bundle % lanes)
   var packed = u64(0)
   for slot in orders[order] { packed = packing.append(packed, @slots[row][slot][lane]) }
+  proof if packing.colors == @colors and @is_used(bundle, order) {
+    prove packed == @packed_end(packing, bundle, order) by { prefix_of_bundle(self, bundle, order) }
+    code_in_two(self, packing, bundle, order)
+    if @fixed_pegs() > 0 {
+      joins(packing, number_of(@fixed_colors(bundle, @fixed_pegs()), packing.base()), packed, 3)
+    }
+  }
+
   if @fixed_pegs() == 0 { packed } else { packing.shift(@prefix(packing, row, lane), 3) | packed }
 }
 
 // Returns a bundle's fixed pegs, packed.
 fn Half.prefix(self, packing: Packing, row: Size, lane: Size) -> u64 {
+  spec code = @fixed_colors(row * lanes + lane, @fixed_count())
+
+  claim if lane < lanes and is_code(code, code.size, packing.colors) {
+    result == packing.packed(code)
+  }
+
   var packed = u64(0)
-  for colors in @fixed.chunk(row, @fixed_pegs()) { packed = packing.append(packed, colors[lane]) }
+  for peg, colors in @fixed.chunk(row, @fixed_pegs()) {
+    invariant if lane < lanes and is_code(code, code.size, packing.colors) {
+      packed == packing.packed(code[..peg])
+    }
+
+    prove if lane < lanes {
+      code[peg] == colors[lane] and code[..peg + 1][..peg] == code[..peg]
+    }
+
+    packed = packing.append(packed, colors[lane])
+  }
+
   packed
 }

@@ -97,6 +97,22 @@ pub inline fn Packing.shift(self, packed: u64, pegs: Size) -> u64 {
   packed << (pegs * @width)
 }
 
+// The pegs that follow a shifted code can be put in with an `|`.
+pub proof fn joins(packing: Packing, start: Int, end: u64, pegs: Int) {
+  require start >= 0, pegs >= 0, end < packing.base().power(pegs)
+
+  claim if u64.of(start * packing.base().power(pegs)) is some(shifted) {
+    shifted | end == shifted + end
+  }
+
+  fields_as_shift(packing.width, pegs)
+  bits = pegs * packing.width
+  if u64.of(start * (1 << bits)) is some(shifted) and start > 0 {
+    prove bits < 64 by { scaling_keeps_order(1, start, 1 << bits) }
+    prove shifted | end == shifted + end by { cases bits }
+  }
+}
+
 pub inline fn Packing.append(self, packed: u64, color: Color) -> u64 {
   claim if color < @colors { result == packed * @base() + color }
 
