@@ -13,7 +13,7 @@ import masks
 
 import ./board { Color }
 import ./half { Half, Row, Sizes, batch_rows, lanes }
-import ./matches { Mask, Matches }
+import ./matches { Mask, Matches, batch_lanes }
 import ./reply { Tally }
 
 // One guess, scored against every head and every tail.
@@ -27,8 +27,6 @@ pub fn Scores.new(heads: Half, tails: Half, guess: [Color]) -> Scores {
     matches: Matches.new(heads, tails, guess),
   }
 }
-
-const batch_lanes = batch_rows * lanes
 
 // A number of heads for each bundle of a batch of tails: four rows for each of the two layers.
 type Counts = [Row; 2 * batch_rows]

@@ -4,16 +4,26 @@
 // matches depend only on that. A guess of six pegs has at most 64 rests, so the tails are scored
 // once for each rest, and not for each head.
 
+part proofs/matches
+
 import masks
 
 import ./board { Color, max_pegs }
 import ./half { Half, batch_rows, lanes }
-import ./reply { ColorUse, ColorUses }
+import ./proofs/sums
+import ./reply { ColorUse, ColorUses, lists_colors }
+import ./rules { matched_pegs, pegs_of }
 
 // A bit for each bundle in a batch of tails.
 pub type Mask = [u64; batch_rows]
 
 pub const full_mask: Mask = [u64.max_value(); batch_rows]
+
+pub const batch_lanes = batch_rows * lanes
+
+pub spec fn has_lane(mask: Mask, lane: Int) -> Bool {
+  0 <= lane < batch_lanes and has_bit(mask[lane / lanes], lane % lanes)
+}
 
 // A rest is numbered with a digit for each color of the guess: how many pegs of it are left.
 pub type Matches {
@@ -22,35 +32,185 @@ pub type Matches {
   pub readonly tail_pegs: Size,
   pub readonly batches: Size,
   by_tail: List<Mask>,  // For each batch, rest and number of pegs, the tails that match so many.
+  pub readonly of_heads: ProofOnly<Half>,
+  pub readonly of_tails: ProofOnly<Half>,
+  pub readonly guess: ProofOnly<List<Color>>,
+}
+  claim @guess.size == @of_heads.pegs + @of_tails.pegs and @tail_pegs == @of_tails.pegs
+  claim @rest_of.size == @of_heads.rows * lanes and @batches * batch_rows == @of_tails.rows
+  claim @by_tail.size == @batches * @by_head.size * (@tail_pegs + 1)
+  claim every head, rest in @rest_of {
+    rest < @by_head.size and @by_head[rest] == matched_pegs(@of_heads.code_at(head, 0), @guess)
+  }
+  claim @scores_every_pair()
+
+// The pegs that any head of one bundle and any tail of another match together.
+pub spec fn Matches.matched(self, head: Int, tail: Int) -> Int {
+  matched_pegs(@of_heads.code_at(head, 0) + @of_tails.code_at(tail, 0), @guess)
+}
+
+pub spec fn Matches.mask(self, batch: Int, rest: Int, more: Int) -> Mask {
+  @by_tail.get((batch * @by_head.size + rest) * (@tail_pegs + 1) + more) else [0; batch_rows]
+}
+
+// Whether each tail is in just one mask of each head's rest: the one for the pegs that it adds.
+spec fn Matches.scores_every_pair(self) -> Bool {
+  opaque
+  every head, rest in @rest_of {
+    every tail in 0..@batches * batch_lanes {
+      added = @matched(head, tail) - matched_pegs(@of_heads.code_at(head, 0), @guess)
+      0 <= added <= @tail_pegs and every more in 0..=@tail_pegs {
+        has_lane(@mask(tail / batch_lanes, rest, more), tail % batch_lanes) == (more == added)
+      }
+    }
+  }
+}
+
+// The same for one pair of bundles, for other modules' proofs.
+pub proof fn scores_pair(matches: Matches, head: Int, batch: Int, lane: Int, more: Int) {
+  require 0 <= head < matches.rest_of.size, 0 <= batch < matches.batches, 0 <= lane < batch_lanes
+
+  spec rest = matches.rest_of[head]
+  spec added = matches.matched(head, batch * batch_lanes + lane) - matches.by_head[rest]
+
+  claim 0 <= added <= matches.tail_pegs
+  claim if 0 <= more <= matches.tail_pegs {
+    has_lane(matches.mask(batch, rest, more), lane) == (more == added)
+  }
+
+  unfold matches.scores_every_pair()
+  sums.table_index(batch, lane, batch_lanes, matches.batches)
 }
 
 pub simd fn Matches.new(heads: Half, tails: Half, guess: [Color]) -> Matches {
   require guess.size == heads.pegs + tails.pegs and guess.all(color => color < heads.colors)
 
+  claim identical(result.of_heads, heads)
+    and identical(result.of_tails, tails)
+    and result.guess == guess
+
   colors = ColorUses.new(guess)
   uses = colors.list()
   var rests = 1
-  for use in uses { rests *= Int(use.count) + 1 }
+  for at, use in uses {
+    invariant rests == rest_count(uses[..at])
+
+    proof one_more_peg(uses, at, 0, guess)
+    rests *= Int(use.count) + 1
+  }
 
   var rest_of = List<u16>()
   rest_of.reserve(heads.rows * lanes)
-  for row in 0..heads.rows { rest_of.extend(number_rests(heads, row, uses)) }
+  for row in 0..heads.rows {
+    invariant rest_of.size == row * lanes
+    invariant every head, rest in rest_of { rest == rest_number(uses, heads.code_at(head, 0)) }
 
-  var by_head = List.filled(rests, u8(guess.size)), known = 1
-  for use in uses {
-    end = known * (Int(use.count) + 1)
-    for rest in known..end { by_head[rest] = by_head[rest - known] - 1 }
-    known = end
+    rest_of.extend(number_rests(heads, row, uses))
   }
 
+  by_head = match_heads(uses, rests, guess.size)
   batches = tails.rows / batch_rows
   per_batch = rests * (tails.pegs + 1)
   var by_tail = List.filled(batches * per_batch, [u64(0); batch_rows])
   for batch in 0..batches {
-    match_tails(tails, batch, uses, edit by_tail[batch * per_batch..][..per_batch])
+    invariant by_tail.size == batches * per_batch
+    invariant every done in 0..batch { has_batch(by_tail, per_batch, tails, done, uses) }
+    invariant every entry in batch * per_batch..by_tail.size { by_tail[entry] == [0; batch_rows] }
+
+    spec before = by_tail
+    match_tails(
+      tails,
+      batch,
+      uses,
+      edit by_tail[batch * per_batch..][..per_batch],
+      proof_only(guess),
+    )
+    prove every entry in 0..per_batch {
+      by_tail[batch * per_batch + entry] == by_tail[batch * per_batch..][..per_batch][entry]
+    }
+
+    prove has_batch(by_tail, per_batch, tails, batch, uses)
+    prove every done in 0..batch {
+      every entry in 0..per_batch {
+        by_tail.get(done * per_batch + entry) == before.get(done * per_batch + entry)
+      }
+    } by {
+      sums.table_index(done, entry, per_batch, batch)
+    }
   }
 
-  Matches { rest_of, by_head, tail_pegs: tails.pegs, batches, by_tail }
+  prove every head, rest in rest_of {
+    rest < rests and by_head[rest] == matched_pegs(heads.code_at(head, 0), guess)
+  } by {
+    head_then_tail(uses, guess, heads.code_at(head, 0), [])
+  }
+
+  prove every head, rest in rest_of {
+    every tail in 0..batches * batch_lanes {
+      every more in 0..=tails.pegs {
+        added = matched_pegs(heads.code_at(head, 0) + tails.code_at(tail, 0), guess)
+          - matched_pegs(heads.code_at(head, 0), guess)
+        0 <= added <= tails.pegs
+          and has_lane(
+            by_tail.get((tail / batch_lanes * rests + rest) * (tails.pegs + 1) + more)
+              else [0; batch_rows],
+            tail % batch_lanes,
+          ) == (more == added)
+      }
+    }
+  } by {
+    head_then_tail(uses, guess, heads.code_at(head, 0), tails.code_at(tail, 0))
+    pair_is_scored(by_tail, uses, guess, heads.code_at(head, 0), tails, tail, more)
+  }
+
+  Matches {
+    rest_of,
+    by_head,
+    tail_pegs: tails.pegs,
+    batches,
+    by_tail,
+    of_heads: proof_only(heads),
+    of_tails: proof_only(tails),
+    guess: proof_only(guess),
+  }
+}
+
+// Returns, for each rest, the pegs that a head must have matched to leave it.
+inline fn match_heads(uses: [ColorUse], rests: Size, pegs: Size) -> List<u8> {
+  claim result.size == rests
+  claim every rest in 0..min(rests, rest_count(uses)) {
+    result[rest] == pegs - rest_size(uses, rest)
+  }
+
+  var by_head = List.filled(rests, u8(pegs)), known = 1
+  for at, use in uses {
+    invariant known == rest_count(uses[..at]) and by_head.size == rests
+    invariant every rest in 0..min(rests, known) {
+      by_head[rest] == pegs - rest_size(uses[..at], rest)
+    }
+
+    proof one_more_peg(uses, at, 0, [])
+    prove every rest in 0..known {
+      rest_size(uses[..at + 1], rest) == rest_size(uses[..at], rest)
+    } by {
+      one_more_peg(uses, at, rest, [])
+    }
+
+    end = known * (Int(use.count) + 1)
+    for rest in known..end {
+      invariant by_head.size == rests
+      invariant every done in 0..min(rests, rest) {
+        by_head[done] == pegs - rest_size(uses[..at + 1], done)
+      }
+
+      proof one_more_peg(uses, at, rest, [])
+      by_head[rest] = by_head[rest - known] - 1
+    }
+
+    known = end
+  }
+
+  by_head
 }
 
 // What a digit of a rest's number is worth. The most rests that a guess can have is 768, with ten
@@ -59,11 +219,22 @@ type RestPlace = u16 where it <= 768
 
 // Returns the number of the rest that each bundle of one row leaves.
 inline fn number_rests(heads: Half, row: Size, uses: [ColorUse]) -> [u16; lanes] {
+  claim every k in 0..lanes {
+    result[k] == rest_number(uses, heads.code_at(row * lanes + k, 0))
+  }
+
   var numbers = [u16(0); lanes], place: RestPlace = 1
-  for use in uses {
+  for at, use in uses {
+    invariant place == rest_count(uses[..at])
+    invariant every k in 0..lanes {
+      numbers[k] == rest_number(uses[..at], heads.code_at(row * lanes + k, 0))
+    }
+
+    prove uses[..at + 1][..at] == uses[..at]
     counts = heads.count_color(row, use.color)
     var left = [u8(0); lanes]
     for k in 0..lanes { left[k] = use.count - min(counts[k], use.count) }
+    prove every k in 0..lanes { left[k] == left_by(heads.code_at(row * lanes + k, 0), use) }
     for k in 0..lanes { numbers[k] += u16(left[k]) * place }
     place *= u16(use.count) + 1
   }
@@ -71,34 +242,103 @@ inline fn number_rests(heads: Half, row: Size, uses: [ColorUse]) -> [u16; lanes]
   numbers
 }
 
-// Fills in one batch's masks, working out each rest's from those of a rest with one peg fewer.
-inline fn match_tails(tails: Half, batch: Size, uses: [ColorUse], edit table: [Mask]) {
-  // For each color of the guess, the tails that have one peg of it or more, two or more, and so on.
+// Returns, for each color of the guess, the tails that have one peg of it or more, two or more, and
+// so on.
+inline fn tails_having(tails: Half, batch: Size, uses: [ColorUse]) -> [Mask; max_pegs] {
+  claim has_masks(result, max_pegs, tails, batch, uses, uses.size)
+
   var having = [[u64(0); batch_rows]; max_pegs], peg = 0
-  for use in uses {
+  for at, use in uses {
+    invariant peg == first_peg(uses, at) >= 0 and has_masks(having, peg, tails, batch, uses, at)
+
     var counts = [[u8(0); lanes]; batch_rows]
     for r in 0..batch_rows {
+      invariant every lane in 0..r * lanes {
+        counts[lane / lanes][lane % lanes] == pegs_of(tail_at(tails, batch, lane), use.color)
+      }
+
       counts[r] = tails.count_color(batch * batch_rows + r, use.color)
     }
 
     for fewer in 0..use.count {
+      invariant peg == first_peg(uses, at) + fewer
+        and has_masks(having, first_peg(uses, at), tails, batch, uses, at)
+      invariant every done in 0..fewer {
+        first_peg(uses, at) + done < max_pegs
+          and has_more_than(having[first_peg(uses, at) + done], tails, batch, use.color, done)
+      }
+
+      spec before = having
       for r in 0..batch_rows {
+        invariant every other in 0..max_pegs { other == peg or having[other] == before[other] }
+        invariant every lane in 0..r * lanes {
+          peg < max_pegs
+            and has_lane(having[peg], lane) == (counts[lane / lanes][lane % lanes] > fewer)
+        }
+
         having[peg][r] = masks.bitmask_x64(k => counts[r][k] > fewer)
       }
 
+      prove peg < max_pegs and has_more_than(having[peg], tails, batch, use.color, fewer)
       peg += 1
     }
   }
 
+  having
+}
+
+// Fills in one batch's masks, working out each rest's from those of a rest with one peg fewer.
+inline fn match_tails(
+  tails: Half,
+  batch: Size,
+  uses: [ColorUse],
+  edit table: [Mask],
+  guess: ProofOnly<List<Color>>,
+) {
+  proved require lists_colors(uses, guess) and table.size > tails.pegs
+  proved require every mask in table { mask == [0; batch_rows] }
+
+  claim has_entries(table, rest_count(uses) * (tails.pegs + 1), tails, batch, uses)
+
+  having = tails_having(tails, batch, uses)
   table[0] = full_mask
+  proof first_entries(table, tails, batch, uses[..0])
   var done = tails.pegs + 1, next = 0
-  for use in uses {
+  for color, use in uses {
+    invariant done == rest_count(uses[..color]) * (tails.pegs + 1)
+      and next == first_peg(uses, color)
+    invariant has_entries(table, done, tails, batch, uses[..color])
+
     step = done
-    for enough in having[next..][..use.count] {
+    proof one_more_peg(uses, color, 0, [])
+    prove every entry in 0..done {
+      is_entry(table[entry], tails, batch, uses[..color + 1], entry)
+    } by {
+      entry_stays(table[entry], tails, batch, uses, color, entry)
+    }
+
+    for fewer, enough in having[next..][..use.count] {
+      invariant done == step * (fewer + 1)
+        and has_entries(table, done, tails, batch, uses[..color + 1])
+
+      prove has_more_than(having[first_peg(uses, color) + fewer], tails, batch, use.color, fewer)
+
       // With one more peg of the color left, the tails that have enough of it match one more.
       // No tail matches more pegs than it has, so nothing moves from one rest into the next.
       var moving = [u64(0); batch_rows]
       for at in done..done + step {
+        invariant has_entries(table, at, tails, batch, uses[..color + 1])
+        invariant is_carry(
+          moving,
+          enough,
+          tails,
+          batch,
+          uses[..color + 1],
+          at - step - 1,
+          at == done,
+        )
+
+        spec moved = moving
         before = table[at - step]
         var after = moving
         for r in 0..batch_rows {
@@ -106,6 +346,9 @@ inline fn match_tails(tails: Half, batch: Size, uses: [ColorUse], edit table: [M
           moving[r] = before[r] & enough[r]
         }
 
+        proof next_entry(
+          tails, batch, uses, guess, color, fewer, at, step, enough, before, moved, after, moving,
+        )
         table[at] = after
       }
 
@@ -118,6 +361,9 @@ inline fn match_tails(tails: Half, batch: Size, uses: [ColorUse], edit table: [M
 
 // Returns a batch's tails by how many pegs of this rest they match, from 0 to all of theirs.
 pub inline fn Matches.tails(self, batch: Size, rest: Size) -> [Mask] {
+  claim result.size == @tail_pegs + 1
+  claim every more in 0..=@tail_pegs { result[more] == @mask(batch, rest, more) }
+
   width = @tail_pegs + 1
   @by_tail[(batch * @by_head.size + rest) * width..][..width]
 }

@@ -99,3 +99,44 @@ proof fn later_groups_lose(
     prove tally.at(exact, exact + misplaced) == group_size(secrets, guess, exact, misplaced)
   }
 }
+
+// Only the guess's own colors can be matched.
+pub proof fn matched_by_uses(uses: [ColorUse], guess: [Color], secret: [Color]) {
+  require lists_colors(uses, guess)
+
+  claim matched_pegs(secret, guess) == uses.sum(use => min(pegs_of(secret, use.color), use.count))
+
+  unfold lists_colors(uses, guess)
+  unfold matched_pegs(secret, guess)
+  sums.sum_by_key(
+    uses,
+    _ => true,
+    use => use.color,
+    256,
+    color => min(pegs_of(secret, color), pegs_of(guess, color)),
+  )
+  sum_same(
+    range_list(0, 256),
+    color => uses.count(use => use.color == color)
+      * min(pegs_of(secret, color), pegs_of(guess, color)),
+    color => min(pegs_of(secret, color), pegs_of(guess, color)),
+  )
+}
+
+pub proof fn uses_within_code(uses: [ColorUse], guess: [Color], code: [Color]) {
+  require lists_colors(uses, guess)
+
+  claim uses.sum(use => pegs_of(code, use.color)) <= code.size
+  claim uses.sum(use => use.count) == guess.size
+
+  unfold lists_colors(uses, guess)
+  sums.sum_by_key(uses, _ => true, use => use.color, 256, color => pegs_of(code, color))
+  sums.count_by_key(code, color => color, 256)
+  sum_le(
+    range_list(0, 256),
+    color => uses.count(use => use.color == color) * pegs_of(code, color),
+    color => pegs_of(code, color),
+  )
+  matched_by_uses(uses, guess, guess)
+  rules.exact_within_matched(guess, guess)
+}

@@ -57,3 +57,29 @@ pub proof fn divide_twice(number: Int, first: Int, second: Int) {
     number / first % second * first + number % first,
   )
 }
+
+// Where a term depends only on an item's key, the items can be counted a key at a time.
+pub proof fn sum_by_key<T: Exact>(
+  items: [T],
+  is_kept: fn(T) -> Bool,
+  key: fn(T) -> Int,
+  keys: Int,
+  term: fn(Int) -> Int,
+) {
+  require every item in items { 0 <= key(item) < keys }
+
+  claim items.sum(item => if is_kept(item) { term(key(item)) } else { 0 })
+    == range_list(0, keys)
+      .sum(each => items.count(item => is_kept(item) and key(item) == each) * term(each))
+
+  if items.last() is some(last) {
+    start = items[..items.size - 1]
+    sum_by_key(start, is_kept, key, keys, term)
+    sum_differs_at(
+      range_list(0, keys),
+      key(last),
+      each => items.count(item => is_kept(item) and key(item) == each) * term(each),
+      each => start.count(item => is_kept(item) and key(item) == each) * term(each),
+    )
+  }
+}
