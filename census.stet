@@ -17,9 +17,21 @@ import ./matches { Mask, Matches, batch_lanes }
 import ./reply { Tally }
 
 // One guess, scored against every head and every tail.
-pub data Scores { heads_by_exact: List<Row>, tails_by_exact: List<Row>, matches: Matches }
+pub type Scores {
+  pub readonly heads_by_exact: List<Row>,
+  pub readonly tails_by_exact: List<Row>,
+  pub readonly matches: Matches,
+}
+  claim @matches.of_heads.is_by_exact(@heads_by_exact, @matches.guess[..@matches.of_heads.pegs])
+  claim @matches.of_tails.is_by_exact(@tails_by_exact, @matches.guess[@matches.of_heads.pegs..])
+
+pub spec fn Scores.is_for(self, heads: Half, tails: Half) -> Bool {
+  identical(@matches.of_heads, heads) and identical(@matches.of_tails, tails)
+}
 
 pub fn Scores.new(heads: Half, tails: Half, guess: [Color]) -> Scores {
+  claim result.is_for(heads, tails) and result.matches.guess == guess
+
   Scores {
     heads_by_exact: heads.by_exact(guess[..heads.pegs]),
     tails_by_exact: tails.by_exact(guess[heads.pegs..]),

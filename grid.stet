@@ -5,17 +5,23 @@
 // head and the tail, so the set falls into parts, with one for each way of sharing out the sums.
 // A secret is in the set if one part has both of its halves, and their bundles are paired.
 
+part proofs/grid
+
 import masks
 import sorted/numbers
 
 import ./bit_lists { BitLists }
 import ./board { Board, Color }
 import ./census { Census, Scores }
-import ./half { Half, Row, batch_rows, lanes }
-import ./matches { Mask, Matches, full_mask }
+import ./codes { is_code }
+import ./half { Half, Row, batch_rows, lane_of, lanes, order_of, size_of }
+import ./matches { Mask, Matches, batch_lanes, full_mask, has_lane }
 import ./packing { Packing }
+import ./pairs { is_paired, pair_mask, partner_count }
+import ./proofs/sums
 import ./reply { Group, Needed, Reply }
 import ./roster
+import ./rules { exact_pegs, gives, matched_pegs }
 import ./search { Candidates }
 
 // No head or tail is in two parts.
@@ -34,6 +40,71 @@ pub type Grid {
   parts: List<Part>,
   pub readonly size: Size,
 }
+  claim @heads.pegs + @tails.pegs == @packing.pegs
+    and @heads.colors == @tails.colors == @packing.colors
+  claim @pairs.size == @tails.rows / batch_rows * (@heads.rows * lanes)
+  claim are_parts(@parts, @heads, @tails)
+
+spec fn Part.has(self, heads: Half, tails: Half, secret: [Color]) -> Bool {
+  secret.size >= heads.pegs
+    and heads.has(@heads, secret[..heads.pegs])
+    and tails.has(@tails, secret[heads.pegs..])
+}
+
+spec fn parts_with(parts: [Part], heads: Half, tails: Half, secret: [Color]) -> Int {
+  parts.count(part => part.has(heads, tails, secret))
+}
+
+spec fn parts_with_head(parts: [Part], bundle: Int, order: Int) -> Int {
+  parts.count(part => has_bit(lane_of(part.heads, bundle), order))
+}
+
+spec fn Grid.is_paired_code(self, secret: [Color]) -> Bool {
+  secret.size >= @heads.pegs
+    and is_paired(
+      @pairs,
+      @heads.rows * lanes,
+      @heads.bundle_of(secret[..@heads.pegs]),
+      @tails.bundle_of(secret[@heads.pegs..]),
+    )
+}
+
+spec fn Grid.all_codes(self) -> [List<Color>] { codes.all_codes(@packing.pegs, @packing.colors) }
+
+spec fn Grid.has(self, secret: [Color]) -> Bool {
+  @is_paired_code(secret) and parts_with(@parts, @heads, @tails, secret) > 0
+}
+
+// The secrets that a grid stands for, in dictionary order.
+pub spec fn Grid.members(self) -> [List<Color>] { @all_codes().filter(secret => @has(secret)) }
+
+spec fn Grid.has_layout_of(self, other: Grid) -> Bool {
+  identical(@packing, other.packing)
+    and identical(@heads, other.heads)
+    and identical(@tails, other.tails)
+}
+
+// Whether the parts are sets of codes, and no head is in two of them.
+spec fn are_parts(parts: [Part], heads: Half, tails: Half) -> Bool {
+  (every part in parts { heads.is_set(part.heads) and tails.is_set(part.tails) })
+    and every bundle in 0..heads.bundles {
+      every order in 0..6 { parts_with_head(parts, bundle, order) <= 1 }
+    }
+}
+
+// Whether a part's last two fields agree with its first two.
+spec fn Part.is_indexed(self, pairs: [Mask]) -> Bool {
+  opaque
+  @partners.size == @heads.size * lanes
+    and (every head, count in @partners {
+      lane_of(@heads, head) == 0 or count == partner_count(@tails, pairs, @partners.size, head)
+    })
+    and @tail_bundles.size * batch_rows == @tails.size
+    and every tail in 0..@tails.size * lanes {
+      has_lane(@tail_bundles[tail / batch_lanes], tail % batch_lanes)
+        == (lane_of(@tails, tail) != 0)
+    }
+}
 
 // Narrows all of a board's secrets by a first guess, as `narrow` does.
 pub fn Grid.open(
@@ -43,6 +114,10 @@ pub fn Grid.open(
   choose: fn([Group]) -> Group,
 ) -> (Grid, Reply) {
   require guess.size == board.pegs >= 2
+
+  claim result.0.packing.pegs == board.pegs and result.0.packing.colors == board.colors
+  claim result.0.members() == codes.all_codes(board.pegs, board.colors)
+    .filter(secret => gives(secret, guess, result.1.exact, result.1.misplaced))
 
   head_pegs = board.pegs.ceil_div(2)
   heads = Half.new(head_pegs, board.colors)
@@ -55,6 +130,19 @@ pub fn Grid.open(
   ]
   size = board.code_count
   var grid = Grid { packing: Packing.new(board), heads, tails, pairs, parts, size }
+  prove every secret in grid.all_codes() { grid.has(secret) } by {
+    codes.all_codes_has_each(board.pegs, board.colors)
+    halves_have_places(grid, secret)
+    sums.table_index(
+      grid.tails.bundle_of(secret[head_pegs..]) / batch_lanes,
+      grid.heads.bundle_of(secret[..head_pegs]),
+      grid.heads.rows * lanes,
+      grid.tails.rows / batch_rows,
+    )
+  }
+
+  prove grid.members() == grid.all_codes()
+
   reply = grid.narrow(guess, needed, choose)
   (grid, reply)
 }
@@ -72,11 +160,31 @@ pub fn Grid.narrow(
 ) -> Reply {
   require guess.size == @packing.pegs
 
+  claim @has_layout_of(old self)
+  claim @members()
+    == (old self).members().filter(secret => gives(secret, guess, result.exact, result.misplaced))
+
   scores = Scores.new(@heads, @tails, guess)
   chosen = choose(@groups(scores, needed))
   @keep_matched(scores.matches, chosen.reply.exact + chosen.reply.misplaced)
   @keep_exact(scores, chosen.reply.exact)
   @size = chosen.size
+  prove every secret in @all_codes() {
+    @has(secret)
+      == ((old self).has(secret)
+        and gives(secret, guess, chosen.reply.exact, chosen.reply.misplaced))
+  } by {
+    codes.all_codes_has_each(@packing.pegs, @packing.colors)
+    halves_have_places(self, secret)
+    matches.matched_by_bundles(scores.matches, secret[..@heads.pegs], secret[@heads.pegs..])
+  }
+
+  proof sums.filter_twice(
+    @all_codes(),
+    secret => (old self).has(secret),
+    secret => gives(secret, guess, chosen.reply.exact, chosen.reply.misplaced),
+    secret => @has(secret),
+  )
   chosen.reply
 }
 
@@ -95,34 +203,147 @@ fn Grid.groups(self, scores: Scores, needed: Needed) -> List<Group> {
 }
 
 simd fn Grid.keep_matched(edit self, matches: Matches, matched: Size) {
+  proved require identical(matches.of_heads, @heads) and identical(matches.of_tails, @tails)
+
+  claim identical(self, Grid { ..old self, pairs: @pairs })
+  claim every head in 0..@heads.bundles {
+    every tail in 0..@tails.rows * lanes {
+      is_paired(@pairs, @heads.rows * lanes, head, tail)
+        == (is_paired(old @pairs, @heads.rows * lanes, head, tail)
+          and matches.matched(head, tail) == matched)
+    }
+  } by {
+    kept_mask_has(old @pairs, matches, matched, head, tail)
+  }
+
+  spec width = matches.rest_of.size
   var wanted = List.filled(matches.by_head.size, [u64(0); batch_rows])
   for batch in 0..@tails.rows / batch_rows {
+    invariant identical(self, Grid { ..old self, pairs: @pairs }) and @pairs.size == old @pairs.size
+    invariant wanted.size == matches.by_head.size
+    invariant every rest, mask in wanted {
+      0 <= matched - matches.by_head[rest] <= matches.tail_pegs or mask == [0; batch_rows]
+    }
+
+    invariant every at in batch * width..@pairs.size { @pairs[at] == (old @pairs)[at] }
+    invariant every done in 0..batch {
+      every head in 0..@heads.bundles {
+        pair_mask(@pairs, width, done, head) == kept_mask(old @pairs, matches, matched, done, head)
+      }
+    }
+
     // If the head leaves too many pegs to match, or too few, no tail is wanted.
     for rest, by_head in matches.by_head {
+      invariant wanted.size == matches.by_head.size
+      invariant every each, mask in wanted {
+        0 <= matched - matches.by_head[each] <= matches.tail_pegs or mask == [0; batch_rows]
+      }
+
+      invariant every done in 0..rest { wanted[done] == wanted_mask(matches, matched, batch, done) }
+
       if matches.tails(batch, rest).get(matched - by_head) is some(mask) { wanted[rest] = mask }
     }
 
+    spec before = @pairs
     rest_of = matches.rest_of[..@heads.bundles]
-    for bundle, edit mask in @pairs[batch * matches.rest_of.size..][..rest_of.size] {
-      kept = wanted[rest_of[bundle]]
-      for r in 0..batch_rows { mask[r] &= kept[r] }
+    keep_wanted(edit @pairs[batch * matches.rest_of.size..][..rest_of.size], wanted, rest_of)
+    prove every head in 0..@heads.bundles {
+      pair_mask(@pairs, width, batch, head) == kept_mask(old @pairs, matches, matched, batch, head)
+    } by {
+      prove @pairs[batch * width..][..rest_of.size][head]
+        == both(before[batch * width + head], wanted[rest_of[head]])
     }
+
+    prove every done in 0..batch {
+      every head in 0..@heads.bundles {
+        pair_mask(@pairs, width, done, head) == pair_mask(before, width, done, head)
+      }
+    } by {
+      sums.table_index(done, head, width, batch)
+    }
+  }
+}
+
+inline fn keep_wanted(edit paired: [Mask], wanted: [Mask], rest_of: [u16]) {
+  claim every bundle, mask in paired {
+    rest_of.get(bundle) is some(rest)
+      and wanted.get(rest) is some(kept)
+      and mask == both((old paired)[bundle], kept)
+  }
+
+  for bundle, edit mask in paired {
+    kept = wanted[rest_of[bundle]]
+    for r in 0..batch_rows { mask[r] &= kept[r] }
   }
 }
 
 fn Grid.keep_exact(edit self, scores: Scores, exact: Size) {
-  for part in take replace(edit @parts, []) {
-    for in_head in max(exact - @tails.pegs, 0)..=min(exact, @heads.pegs) {
+  proved require scores.is_for(@heads, @tails)
+
+  spec guess = scores.matches.guess
+
+  claim @has_layout_of(old self) and @pairs == old @pairs
+  claim every part in @parts { part.is_indexed(@pairs) }
+  claim every secret in @all_codes() {
+    @has(secret) == ((old self).has(secret) and exact_pegs(secret, guess) == exact)
+  }
+
+  for at, part in take replace(edit @parts, []) {
+    invariant @has_layout_of(old self)
+      and @pairs == old @pairs
+      and are_parts(@parts, @heads, @tails)
+    invariant has_shared(self, (old @parts)[..at], none, 0, guess, exact)
+
+    spec done = (old @parts)[..at]
+    proof start_part(self, done, part, guess, exact)
+    for in_head in max(exact - @tails.pegs, 0)..min(exact, @heads.pegs) + 1 {
+      invariant @has_layout_of(old self)
+        and @pairs == old @pairs
+        and are_parts(@parts, @heads, @tails)
+      invariant has_shared(self, done, part, in_head, guess, exact)
+
       heads = intersect(part.heads, scores.heads_by_exact.chunk(in_head, @heads.rows))
       tails = intersect(part.tails, scores.tails_by_exact.chunk(exact - in_head, @tails.rows))
-      if Part.new(heads, tails, @pairs) is some(piece) { @parts.push(piece) }
+      prove scores.heads_by_exact.chunk(in_head, @heads.rows)
+        == @heads.layer(scores.heads_by_exact, in_head)
+      prove scores.tails_by_exact.chunk(exact - in_head, @tails.rows)
+        == @tails.layer(scores.tails_by_exact, exact - in_head)
+      prove every tail in 0..tails.size * lanes { lane_of(tails, tail) < 64 } by {
+        half.set_is_small(@tails, part.tails, tail)
+      }
+
+      spec (before, cut_heads, cut_tails) = (self, heads, tails)
+      cut = Part.new(heads, tails, @pairs)
+      spec made = cut
+      prove is_cut(before, part, scores, exact, in_head, cut_heads, cut_tails, made)
+      proof piece_fits(before, old @parts, at, scores, exact, in_head, cut_heads, cut_tails, made)
+      if take cut is some(piece) { @parts.push(piece) }
+      proof add_piece(before, self, done, part, scores, exact, in_head, cut_heads, cut_tails, made)
     }
+
+    proof finish_part(
+      self,
+      done,
+      part,
+      max(max(exact - @tails.pegs, 0), min(exact, @heads.pegs) + 1),
+      guess,
+      exact,
+    )
+    prove done + [part] == (old @parts)[..at + 1]
   }
+
+  proof unfold has_shared(self, (old @parts)[..old @parts.size], none, 0, guess, exact)
 }
 
 simd fn intersect(a: [Row], b: [Row]) -> List<Row> {
+  claim is_common(result, a, b)
+
   var rows = copy a
   for row, edit bits in rows {
+    invariant every done in 0..row {
+      every k in 0..lanes { done < b.size and rows[done][k] == a[done][k] & b[done][k] }
+    }
+
     other = b[row]
     for k in 0..lanes { bits[k] &= other[k] }
   }
@@ -132,50 +353,169 @@ simd fn intersect(a: [Row], b: [Row]) -> List<Row> {
 
 // Leaves out the heads that have no partner, and returns none if that's all of them.
 simd fn Part.new(take heads: List<Row>, take tails: List<Row>, pairs: [Mask]) -> Part? {
+  proved require tails.size % batch_rows == 0
+  proved require every tail in 0..tails.size * lanes { lane_of(tails, tail) < 64 }
+
+  claim is_piece(result, heads, tails, pairs)
+
+  spec width = heads.size * lanes
   var partners = List.filled(heads.size * lanes, u16(0))
   var tail_bundles = List.filled(tails.size / batch_rows, [u64(0); batch_rows])
   for batch, edit occupied in tail_bundles {
+    invariant partners.size == width
+    invariant every head, count in partners {
+      lane_of(heads, head) == 0 or count == partners_so_far(tails, pairs, width, head, batch)
+    }
+
+    invariant every tail in 0..batch * batch_lanes {
+      has_lane(tail_bundles[tail / batch_lanes], tail % batch_lanes) == (lane_of(tails, tail) != 0)
+    }
+
     // The number of tails in each bundle, as three binary digits.
     var digits = [full_mask; 3]
     for r in 0..batch_rows {
+      invariant every done in 0..r { has_digits(digits, done, tails[batch * batch_rows + done]) }
+      invariant every lane in 0..r * lanes {
+        has_lane(occupied, lane) == (lane_of(tails, batch * batch_lanes + lane) != 0)
+      }
+
       members = tails[batch * batch_rows + r]
+      prove every k in 0..lanes {
+        members[k] == lane_of(tails, (batch * batch_rows + r) * lanes + k)
+      }
+
       occupied[r] = half.occupied(members)
-      sizes = half.count_common(members, members)
-      for place in 0..3 {
-        digits[place][r] = masks.bitmask_x64(k => sizes[k] & (i8(1) << place) != 0)
-      }
+      write_digits(edit digits, r, members)
     }
 
-    for row, members in heads {
-      paired = pairs[(batch * heads.size + row) * lanes..][..lanes]
-      edit counts = partners[row * lanes..][..lanes]
-      for first in 0..half.occupied(members).bit_width() by 8 {
-        more = count_paired(paired[first..][..8], digits)
-        for k in 0..8 { counts[first + k] += more[k] }
-      }
+    spec before = partners
+    add_partners(edit partners, heads, pairs[batch * heads.size * lanes..], digits)
+    prove every head, count in partners {
+      lane_of(heads, head) == 0 or count == partners_so_far(tails, pairs, width, head, batch + 1)
+    } by {
+      mask_count_is(pair_mask(pairs, width, batch, head), digits, tails, batch)
     }
   }
 
-  var survivors = u64(0)
-  for row, edit members in heads {
-    counts = partners[row * lanes..][..lanes]
-    for k in 0..lanes {
-      members[k] = if counts[k] == 0 { 0 } else { members[k] }
-    }
-
-    survivors |= half.occupied(members)
+  prove every head, count in partners {
+    lane_of(heads, head) == 0 or count == partner_count(tails, pairs, width, head)
+  } by {
+    partners_by_batch(tails, pairs, width, head)
   }
 
+  survivors = drop_unpartnered(edit heads, partners)
   if survivors == 0 { none } else { Part { heads, tails, tail_bundles, partners } }
+}
+
+inline fn write_digits(edit digits: [Mask; 3], r: Size, members: Row) {
+  proved require r < batch_rows and every bits in members { bits < 64 }
+
+  claim has_digits(digits, r, members)
+  claim every place in 0..3 {
+    every other in 0..batch_rows {
+      other == r or digits[place][other] == (old digits)[place][other]
+    }
+  }
+
+  sizes = half.count_common(members, members)
+  prove every k in 0..lanes { sizes[k] == members[k].count_ones() <= 6 }
+  for place in 0..3 {
+    invariant every each in 0..3 {
+      every other in 0..batch_rows {
+        other == r or digits[each][other] == (old digits)[each][other]
+      }
+    }
+
+    invariant every done in 0..place {
+      every k in 0..lanes {
+        has_bit(digits[done][r], k) == (sizes[k] & (i8(1) << done) != 0)
+      }
+    }
+
+    digits[place][r] = masks.bitmask_x64(k => sizes[k] & (i8(1) << place) != 0)
+  }
+}
+
+// Adds a batch's tails to the count of each bundle that has some heads.
+inline fn add_partners(edit partners: [u16], heads: [Row], pairs: [Mask], digits: [Mask; 3]) {
+  claim every head, count in partners {
+    lane_of(heads, head) == 0
+      or count == (old partners)[head] + mask_count(pairs.get(head) else [0; batch_rows], digits)
+  }
+
+  for row, members in heads {
+    invariant every head, count in partners {
+      if head >= row * lanes {
+        count == (old partners)[head]
+      } else {
+        lane_of(heads, head) == 0
+          or count
+            == (old partners)[head] + mask_count(pairs.get(head) else [0; batch_rows], digits)
+      }
+    }
+
+    add_row_partners(
+      edit partners[row * lanes..][..lanes],
+      members,
+      pairs[row * lanes..][..lanes],
+      digits,
+    )
+  }
+}
+
+inline fn add_row_partners(edit counts: [u16], members: Row, paired: [Mask], digits: [Mask; 3]) {
+  require counts.size == lanes and paired.size == lanes
+
+  claim every k in 0..lanes {
+    members[k] == 0 or counts[k] == (old counts)[k] + mask_count(paired[k], digits)
+  }
+
+  width = half.occupied(members).bit_width()
+  prove every k in 0..lanes { members[k] == 0 or k < width }
+  for first in 0..width by 8 {
+    invariant first % 8 == 0
+    invariant every k in 0..lanes {
+      counts[k] == (old counts)[k] + if k < first { mask_count(paired[k], digits) } else { 0 }
+    }
+
+    more = count_paired(paired[first..][..8], digits)
+    for k in 0..8 {
+      invariant every lane in 0..lanes {
+        counts[lane]
+          == (old counts)[lane]
+            + if lane < first + k { mask_count(paired[lane], digits) } else { 0 }
+      }
+
+      prove more[k] == mask_count(paired[first + k], digits)
+      counts[first + k] += more[k]
+    }
+  }
 }
 
 // Counts a batch's tails for each of eight bundles of heads.
 inline fn count_paired(paired: [Mask], digits: [Mask; 3]) -> [u16; 8] {
+  require paired.size == 8
+
+  claim every k in 0..8 { result[k] == mask_count(paired[k], digits) }
+
   var by_place = [[0; 8]; 3], counts = [u16(0); 8]
   for r in 0..batch_rows {
+    invariant every place in 0..3 {
+      every k in 0..8 {
+        by_place[place][k] == ones_so_far(paired[k], digits[place], r)
+      }
+    }
+
     var bits = [u64(0); 8]
     for k in 0..8 { bits[k] = paired[k][r] }
     for place in 0..3 {
+      invariant every each in 0..3 {
+        every k in 0..8 {
+          by_place[each][k]
+            == ones_so_far(paired[k], digits[each], if each < place { r + 1 } else { r })
+        }
+      }
+
       for k in 0..8 {
         by_place[place][k] += (bits[k] & digits[place][r]).count_ones()
       }
@@ -187,6 +527,37 @@ inline fn count_paired(paired: [Mask], digits: [Mask; 3]) -> [u16; 8] {
   }
 
   counts
+}
+
+// Empties each bundle that has no partner, and returns 0 if no head is left.
+inline fn drop_unpartnered(edit heads: [Row], partners: [u16]) -> u64 {
+  claim every head in 0..heads.size * lanes {
+    lane_of(heads, head) == if partners.get(head) == 0 { 0 } else { lane_of(old heads, head) }
+  }
+
+  claim if result == 0 {
+    every head in 0..heads.size * lanes { lane_of(heads, head) == 0 }
+  }
+
+  var survivors = u64(0)
+  for row, edit members in heads {
+    invariant every head in 0..row * lanes {
+      lane_of(heads, head) == if partners.get(head) == 0 { 0 } else { lane_of(old heads, head) }
+    }
+
+    invariant if survivors == 0 {
+      every head in 0..row * lanes { lane_of(heads, head) == 0 }
+    }
+
+    counts = partners[row * lanes..][..lanes]
+    for k in 0..lanes {
+      members[k] = if counts[k] == 0 { 0 } else { members[k] }
+    }
+
+    survivors |= half.occupied(members)
+  }
+
+  survivors
 }
 
 // Returns the bundles of one batch of tails that are paired with this bundle of heads.

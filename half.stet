@@ -25,6 +25,8 @@ pub spec fn lane_of(set: [Row], bundle: Int) -> u8 {
   if 0 <= bundle < set.size * lanes { set[bundle / lanes][bundle % lanes] } else { 0 }
 }
 
+pub spec fn size_of(set: [Row], bundle: Int) -> Int { lane_of(set, bundle).count_ones() }
+
 // Returns a bit for each lane that isn't 0.
 pub inline fn occupied(row: Row) -> u64 {
   claim every k in 0..lanes { has_bit(result, k) == (row[k] != 0) }
@@ -178,6 +180,18 @@ pub spec fn order_of(code: [Color]) -> Int {
   opaque
   (x, y, z) = (end_peg(code, 0), end_peg(code, 1), end_peg(code, 2))
   2 * (Int(y < x) + Int(z < x)) + Int(z < y)
+}
+
+pub spec fn Half.is_set(self, set: [Row]) -> Bool {
+  set.size == @rows and every bundle in 0..@rows * lanes {
+    every order in 0..8 {
+      if has_bit(lane_of(set, bundle), order) { @is_used(bundle, order) }
+    }
+  }
+}
+
+pub spec fn Half.has(self, set: [Row], code: [Color]) -> Bool {
+  has_bit(lane_of(set, @bundle_of(code)), order_of(code))
 }
 
 // A half has each code in just one place, and has nothing else.

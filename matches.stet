@@ -9,6 +9,7 @@ part proofs/matches
 import masks
 
 import ./board { Color, max_pegs }
+import ./codes { is_code }
 import ./half { Half, batch_rows, lanes }
 import ./proofs/sums
 import ./reply { ColorUse, ColorUses, lists_colors }
@@ -66,7 +67,27 @@ spec fn Matches.scores_every_pair(self) -> Bool {
   }
 }
 
-// The same for one pair of bundles, for other modules' proofs.
+// A secret matches as many pegs as its two bundles do.
+pub proof fn matched_by_bundles(matches: Matches, head: [Color], tail: [Color]) {
+  spec (heads, tails) = (matches.of_heads, matches.of_tails)
+
+  require is_code(head, heads.pegs, heads.colors), is_code(tail, tails.pegs, tails.colors)
+
+  claim matched_pegs(head + tail, matches.guess)
+    == matches.matched(heads.bundle_of(head), tails.bundle_of(tail))
+
+  half.has_each_code_once(heads, head, heads.bundle_of(head), half.order_of(head))
+  half.has_each_code_once(tails, tail, tails.bundle_of(tail), half.order_of(tail))
+  half.has_one_set_of_colors(heads, heads.bundle_of(head), half.order_of(head))
+  half.has_one_set_of_colors(tails, tails.bundle_of(tail), half.order_of(tail))
+  rules.matched_by_colors(
+    head + tail,
+    heads.code_at(heads.bundle_of(head), 0) + tails.code_at(tails.bundle_of(tail), 0),
+    matches.guess,
+  )
+}
+
+// What `scores_every_pair` says of one pair of bundles, for other modules' proofs.
 pub proof fn scores_pair(matches: Matches, head: Int, batch: Int, lane: Int, more: Int) {
   require 0 <= head < matches.rest_of.size, 0 <= batch < matches.batches, 0 <= lane < batch_lanes
 

@@ -287,3 +287,23 @@ proof fn code_in_two(half: Half, packing: Packing, bundle: Int, order: Int) {
     cases order
   }
 }
+
+pub proof fn layer_has(half: Half, sets: [Row], guess: [Color], exact: Int, code: [Color]) {
+  require half.is_by_exact(sets, guess),
+    0 <= exact <= half.pegs,
+    is_code(code, half.pegs, half.colors)
+
+  claim half.has(half.layer(sets, exact), code) == (exact_pegs(code, guess) == exact)
+
+  unfold half.is_by_exact(sets, guess)
+  code_round_trip(half, code)
+}
+
+// A bundle has at most six codes.
+pub proof fn set_is_small(half: Half, set: [Row], bundle: Int) {
+  require half.is_set(set)
+
+  claim lane_of(set, bundle) < 64 and size_of(set, bundle) <= 6
+
+  prove not has_bit(lane_of(set, bundle), 6) and not has_bit(lane_of(set, bundle), 7)
+}

@@ -83,3 +83,62 @@ pub proof fn sum_by_key<T: Exact>(
     )
   }
 }
+
+pub proof fn sum_by_rows(rows: Int, width: Int, term: fn(Int) -> Int) {
+  require rows >= 0, width >= 0
+  decreases rows
+
+  claim range_list(0, rows * width).sum(term) == range_list(0, rows)
+    .sum(row => range_list(0, width).sum(column => term(row * width + column)))
+
+  if rows > 0 {
+    sum_by_rows(rows - 1, width, term)
+    sum_of_more((rows - 1) * width, width, term)
+  }
+}
+
+proof fn sum_of_more(count: Int, more: Int, term: fn(Int) -> Int) {
+  require count >= 0, more >= 0
+  decreases more
+
+  claim range_list(0, count + more).sum(term)
+    == range_list(0, count).sum(term) + range_list(0, more).sum(i => term(count + i))
+
+  if more > 0 { sum_of_more(count, more - 1, term) }
+}
+
+pub proof fn sum_of_four(term: fn(Int) -> Int) {
+  claim range_list(0, 4).sum(term) == term(0) + term(1) + term(2) + term(3)
+}
+
+pub proof fn sum_by_digits(
+  count: Int,
+  ones: fn(Int) -> Bool,
+  twos: fn(Int) -> Bool,
+  fours: fn(Int) -> Bool,
+  term: fn(Int) -> Int,
+) {
+  require every i in 0..count {
+    term(i) == Int(ones(i)) + 2 * Int(twos(i)) + 4 * Int(fours(i))
+  }
+
+  claim range_list(0, count).sum(term)
+    == range_list(0, count).count(ones)
+      + 2 * range_list(0, count).count(twos)
+      + 4 * range_list(0, count).count(fours)
+}
+
+pub proof fn ones_are_bits(word: u64) {
+  claim word.count_ones() == range_list(0, 64).count(bit => has_bit(word, bit))
+}
+
+pub proof fn filter_twice<T: Exact>(
+  items: [T],
+  first: fn(T) -> Bool,
+  second: fn(T) -> Bool,
+  both: fn(T) -> Bool,
+) {
+  require every item in items { both(item) == (first(item) and second(item)) }
+
+  claim identical(items.filter(both), items.filter(first).filter(second))
+}
