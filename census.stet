@@ -9,12 +9,17 @@
 // Most bundles have heads with no exact peg and heads with one. So each pass takes two numbers of
 // exact pegs, which are called its layers, and reads a bundle's pairs once for both.
 
+part proofs/census, proofs/census_steps
+
 import masks
 
 import ./board { Color }
-import ./half { Half, Row, Sizes, batch_rows, lanes }
-import ./matches { Mask, Matches, batch_lanes }
+import ./half { Half, Row, Sizes, Sums, batch_rows, lane_of, lanes, row_dot, total_of }
+import ./matches { Mask, Matches, batch_lanes, has_lane }
+import ./pairs { is_paired, pair_mask }
+import ./proofs/sums
 import ./reply { Tally }
+import ./rules
 
 // One guess, scored against every head and every tail.
 pub type Scores {
@@ -55,6 +60,9 @@ type Counter { counts: Counts, limit: u8 }
 inline fn Counter.add(edit self, other: Counter, mask: Mask) {
   require @limit <= 255 - other.limit
 
+  claim is_sum(@counts, old @counts, other.counts, mask)
+  claim @limit == old @limit + other.limit
+
   // These are written out because the `where` isn't proved across a loop, and would then be tested.
   @counts[0] = add_masked(@counts[0], other.counts[0], mask[0])
   @counts[4] = add_masked(@counts[4], other.counts[4], mask[0])
@@ -69,6 +77,8 @@ inline fn Counter.add(edit self, other: Counter, mask: Mask) {
 
 // Assigning an empty counter would call a function to copy it, and so spill the caller's vectors.
 inline fn Counter.clear(edit self) {
+  claim @limit == 0
+
   for r in 0..2 * batch_rows { @counts[r] = [0; lanes] }
 
   @limit = 0
@@ -76,19 +86,28 @@ inline fn Counter.clear(edit self) {
 
 inline fn add_masked(a: Row, b: Row, bits: u64) -> Row {
   claim every k in 0..lanes { result[k] <= Int(a[k]) + b[k] }
-
-  var sums = a
-  for k in 0..lanes {
-    sums[k] = if (bits >> k) & 1 != 0 { a[k] + b[k] } else { a[k] }
+  claim every k in 0..lanes {
+    result[k] == a[k] + if has_bit(bits, k) { b[k] } else { 0 }
   }
 
-  sums
+  var added = a
+  for k in 0..lanes {
+    added[k] = if (bits >> k) & 1 != 0 { a[k] + b[k] } else { a[k] }
+  }
+
+  added
 }
 
 inline fn Counter.empty() -> Counter { Counter { counts: [[0; lanes]; 2 * batch_rows], limit: 0 } }
 
 // Returns a counter with one number of heads throughout each layer.
 inline fn Counter.of(low: u8, high: u8) -> Counter {
+  claim every lane in 0..batch_lanes {
+    count_at(result.counts, 0, lane) == low and count_at(result.counts, 1, lane) == high
+  }
+
+  claim result.limit == max(low, high)
+
   (lows, highs) = ([low; lanes], [high; lanes])
   Counter { counts: [lows, lows, lows, lows, highs, highs, highs, highs], limit: max(low, high) }
 }
@@ -111,10 +130,62 @@ pub type Census {
   pub readonly tally: Tally,
 }
 
+// What one call of `count` is given, and the tally that it adds to.
+pub spec data Pass {
+  scores: Scores,
+  low: Int,
+  heads: List<Row>,
+  tails: List<Row>,
+  pairs: List<Mask>,
+  before: Tally,
+}
+
+spec fn Pass.pegs(self) -> Int { @scores.matches.guess.size }
+
+// Whether each group has gained what every bundle of heads adds to it.
+pub spec fn Pass.ends_with(self, tally: Tally) -> Bool {
+  tally.pegs == @pegs() and every exact in 0..=@pegs() {
+    every matched in 0..=@pegs() {
+      tally.at(exact, matched)
+        == @before.at(exact, matched)
+          + if exact <= matched { @gains(@heads.size * lanes, exact, matched) } else { 0 }
+    }
+  }
+}
+
+spec fn Census.is_sized_for(self, scores: Scores) -> Bool {
+  matches = scores.matches
+  @tally.pegs == matches.guess.size
+    and @buckets.size == matches.by_head.size <= @bucket_sizes.size
+    and @bucket_sizes.size % lanes == 0
+    and @shares.size == matches.batches * (@tally.pegs + 1)
+    and @weights.size == matches.batches * (matches.tail_pegs + 1)
+}
+
+// Whether nothing is left over that could reach the tally in a pass for this many exact pegs.
+pub spec fn Census.is_ready(self, scores: Scores, low_exact: Int) -> Bool {
+  @is_sized_for(scores)
+    and (every size in @bucket_sizes { size == 0 })
+    and are_empty(@shares, @tally.pegs, scores.matches.batches, low_exact)
+}
+
 pub fn Census.new(heads: Half, tails: Half, scores: Scores) -> Census {
+  proved require scores.is_for(heads, tails)
+
+  claim result.is_ready(scores, 0)
+  claim every exact in 0..=result.tally.pegs {
+    every matched in 0..=result.tally.pegs { result.tally.at(exact, matched) == 0 }
+  }
+
   pegs = heads.pegs + tails.pegs
   rests = scores.matches.by_head.size
   batches = tails.rows / batch_rows
+  prove every batch in 0..batches {
+    every matched in 0..=pegs { 0 <= batch * (pegs + 1) + matched < batches * (pegs + 1) }
+  } by {
+    sums.table_index(batch, matched, pegs + 1, batches)
+  }
+
   Census {
     buckets: List.filled(rests, [u8(0); bucket_room]),
     bucket_sizes: List.filled(rests.round_up(lanes), u8(0)),
@@ -135,60 +206,151 @@ pub simd fn Census.count(
   tails: [Row],
   pairs: [Mask],
 ) {
+  proved require @is_ready(scores, low_exact) and low_exact <= scores.matches.of_heads.pegs
+  proved require scores.matches.of_heads.is_set(heads) and scores.matches.of_tails.is_set(tails)
+
+  spec pass = Pass { scores, low: low_exact, heads, tails, pairs, before: old @tally }
+
+  claim @is_ready(scores, low_exact) and pass.ends_with(@tally)
+
   matches = scores.matches
-  width = matches.tail_pegs + 1
-  for batch in 0..matches.batches {
-    for exact, edit weights in @weights[batch * width..][..width] {
-      for r in 0..batch_rows {
-        row = batch * batch_rows + r
-        weights[r] = half.count_common(tails[row], scores.tails_by_exact[exact * tails.size + row])
-      }
-    }
-  }
+  weigh(edit @weights, scores, tails, proof_only(pass))
+  proof start_pass(self, pass)
 
   layers = scores.heads_by_exact[low_exact * heads.size..]
   var block = Block { first_bundle: 0, low_exact, sizes: [[0; batch_lanes]; 2] }
   for first_row in 0..heads.size by batch_rows {
+    invariant first_row % batch_rows == 0 and block.low_exact == low_exact
+    invariant @has_shared_out(pass, first_row * lanes)
+
     block.first_bundle = first_row * lanes
+    proof start_block(self, pass, block)
     for r in 0..batch_rows {
+      invariant block.first_bundle == first_row * lanes
+      invariant @has_reached(Progress { pass, block, filled: r * lanes }, 0)
+
       row = first_row + r
       low = half.count_common(heads[row], layers[row])
 
       // There's no high layer if every peg of the low one is exact.
       high = half.count_common(heads[row], layers.get(heads.size + row) else [0; lanes])
-      for k in 0..lanes { block.sizes[0][r * lanes + k] = u8(low[k]) }
-      for k in 0..lanes { block.sizes[1][r * lanes + k] = u8(high[k]) }
+      prove every k in 0..lanes {
+        low[k] == pass.head_count(row * lanes + k, 0)
+          and high[k] == pass.head_count(row * lanes + k, 1)
+      } by {
+        heads_in_layers(pass, row, k)
+      }
 
+      spec before = Progress { pass, block, filled: r * lanes }
+      block.fill_row(r, low, high, proof_only(pass))
       var waiting = masks.bitmask_x64(k => (low[k] | high[k]) != 0)
+      spec progress = Progress { pass, block, filled: (r + 1) * lanes }
+      proof start_row(self, before, progress, waiting)
+
       rest_of = matches.rest_of[row * lanes..][..lanes]
-      while @fill_buckets(u8(r * lanes), rest_of, edit waiting) is some(full) {
-        @drain(full, block, matches, pairs)
+      while @fill_buckets(u8(r * lanes), rest_of, edit waiting, proof_only(progress))
+          is some(full) {
+        invariant @has_reached(progress, waiting)
+
+        @drain(full, block, matches, pairs, proof_only(progress), proof_only(waiting))
       }
     }
 
-    for first in 0..@bucket_sizes.size by lanes {
-      sizes = @bucket_sizes[first..][..lanes]
-      used = masks.bitmask_x64(k => sizes[k] != 0)
-      half.each_bit(used, k => @drain(first + k, block, matches, pairs))
-    }
+    @drain_all(block, matches, pairs, proof_only(Progress { pass, block, filled: batch_lanes }))
   }
 
-  for batch in 0..matches.batches {
-    for matched in low_exact..=@tally.pegs {
-      edit share = @shares[batch * (@tally.pegs + 1) + matched]
-      if share.limit > 0 {
-        record(edit share, @weights[batch * width..][..width], low_exact, matched, edit @tally)
+  @record_all(matches, low_exact, proof_only(pass))
+  proof finish_pass(self, pass)
+}
+
+// Counts the tails of each bundle by their exact pegs.
+inline fn weigh(edit all_weights: [Weights], scores: Scores, tails: [Row], pass: ProofOnly<Pass>) {
+  proved require pass.has_tails(scores, tails)
+
+  claim pass.has_all_weights(all_weights, scores.matches.batches)
+
+  width = scores.matches.tail_pegs + 1
+  for batch in 0..scores.matches.batches {
+    invariant pass.has_all_weights(all_weights, batch)
+
+    spec before = all_weights
+    weigh_batch(edit all_weights[batch * width..][..width], batch, scores, tails, pass)
+    prove every exact in 0..width {
+      all_weights[batch * width + exact] == all_weights[batch * width..][..width][exact]
+    }
+
+    prove every done in 0..batch {
+      every exact in 0..width {
+        all_weights.get(done * width + exact) == before.get(done * width + exact)
       }
+    } by {
+      sums.table_index(done, exact, width, batch)
     }
   }
 }
 
+inline fn weigh_batch(
+  edit by_exact: [Weights],
+  batch: Size,
+  scores: Scores,
+  tails: [Row],
+  pass: ProofOnly<Pass>,
+) {
+  proved require pass.has_tails(scores, tails) and by_exact.size == scores.matches.tail_pegs + 1
+
+  claim pass.has_batch_weights(by_exact, batch)
+
+  for exact, edit weights in by_exact {
+    invariant every done in 0..exact { pass.has_weights(by_exact[done], batch, done) }
+
+    for r in 0..batch_rows {
+      invariant every lane in 0..r * lanes {
+        weights[lane / lanes][lane % lanes] == pass.tail_count(batch * batch_lanes + lane, exact)
+      }
+
+      row = batch * batch_rows + r
+      weights[r] = half.count_common(tails[row], scores.tails_by_exact[exact * tails.size + row])
+      prove every k in 0..lanes { weights[r][k] == pass.tail_count(row * lanes + k, exact) } by {
+        unfold pass.tail_count(row * lanes + k, exact)
+      }
+    }
+
+    prove pass.has_weights(weights, batch, exact)
+  }
+}
+
+inline fn Block.fill_row(edit self, r: Size, low: Sizes, high: Sizes, pass: ProofOnly<Pass>) {
+  proved require r < batch_rows and @is_filled(pass, r * lanes)
+  proved require every k in 0..lanes {
+    low[k] == pass.head_count(@first_bundle + r * lanes + k, 0)
+      and high[k] == pass.head_count(@first_bundle + r * lanes + k, 1)
+  }
+
+  claim @first_bundle == old @first_bundle and @is_filled(pass, (r + 1) * lanes)
+
+  for k in 0..lanes { @sizes[0][r * lanes + k] = u8(low[k]) }
+  for k in 0..lanes { @sizes[1][r * lanes + k] = u8(high[k]) }
+}
+
 // Moves a row's waiting bundles into their buckets, until it meets a bucket that's full. It then
 // returns that bucket's rest.
-inline fn Census.fill_buckets(edit self, first: u8, rest_of: [u16], edit waiting: u64) -> Size? {
+inline fn Census.fill_buckets(
+  edit self,
+  first: u8,
+  rest_of: [u16],
+  edit waiting: u64,
+  progress: ProofOnly<Progress>,
+) -> Size? {
+  proved require @has_reached(progress, waiting) and progress.ends_in_row(first, rest_of)
+
+  claim @has_reached(progress, waiting)
+  claim if result is some(full) { @bucket(full).size > 0 } else { waiting == 0 }
+
   while waiting != 0 {
     decreases waiting
+    invariant @has_reached(progress, waiting)
 
+    spec (before, was_waiting) = (self, waiting)
     lane = masks.first_set_bit(waiting)
     rest = rest_of[lane]
     size = @bucket_sizes[rest]
@@ -196,34 +358,296 @@ inline fn Census.fill_buckets(edit self, first: u8, rest_of: [u16], edit waiting
     @buckets[rest][size] = first | u8(lane)
     @bucket_sizes[rest] = size + 1
     waiting = masks.clear_first_set_bit(waiting)
+    prove first | u8(lane) == first + lane
+    prove @bucket(rest) == before.bucket(rest) + [first | u8(lane)]
+    proof into_bucket(before, self, progress, was_waiting, waiting, first | u8(lane), rest)
   }
 
   none
 }
 
-// Adds up one bucket, and shares out the sum.
-inline fn Census.drain(edit self, rest: Size, block: Block, matches: Matches, pairs: [Mask]) {
-  bundles = @buckets[rest][..@bucket_sizes[rest]]
-  by_head = Int(matches.by_head[rest])
-  for batch in 0..matches.batches {
-    paired = pairs[batch * matches.rest_of.size + block.first_bundle..][..batch_lanes]
-    var sum = Counter.empty()
-    for bundle in bundles {
-      sum.add(Counter.of(block.sizes[0][bundle], block.sizes[1][bundle]), paired[bundle])
-    }
+inline fn Census.drain_all(
+  edit self,
+  block: Block,
+  matches: Matches,
+  pairs: [Mask],
+  progress: ProofOnly<Progress>,
+) {
+  proved require @has_reached(progress, 0) and progress.is_at(block, matches, pairs)
 
-    by_tail = matches.tails(batch, rest)
-    for more, edit share in @shares[batch * (@tally.pegs + 1) + by_head..][..by_tail.size] {
-      if share.limit > 255 - sum.limit {
-        weights = @weights[batch * by_tail.size..][..by_tail.size]
-        record(edit share, weights, block.low_exact, by_head + more, edit @tally)
+  claim @has_shared_out(progress.pass, block.first_bundle + progress.filled)
+
+  for first in 0..@bucket_sizes.size by lanes {
+    invariant @has_reached(progress, 0) and @bucket_sizes.size == old @bucket_sizes.size
+    invariant first % lanes == 0
+      and every rest, size in @bucket_sizes { rest >= first or size == 0 }
+
+    sizes = @bucket_sizes[first..][..lanes]
+    var used = masks.bitmask_x64(k => sizes[k] != 0)
+    while used != 0 {
+      decreases used
+      invariant @has_reached(progress, 0) and @bucket_sizes.size == old @bucket_sizes.size
+      invariant every rest, size in @bucket_sizes {
+        rest >= first + lanes or (size != 0) == has_bit(used, rest - first)
       }
 
-      share.add(sum, by_tail[more])
+      @drain(first + masks.first_set_bit(used), block, matches, pairs, progress, proof_only(0))
+      used = masks.clear_first_set_bit(used)
     }
   }
 
+  proof finish_block(self, progress)
+}
+
+// Adds up one bucket, and shares out the sum.
+inline fn Census.drain(
+  edit self,
+  rest: Size,
+  block: Block,
+  matches: Matches,
+  pairs: [Mask],
+  progress: ProofOnly<Progress>,
+  waiting: ProofOnly<u64>,
+) {
+  proved require @has_reached(progress, waiting) and progress.is_at(block, matches, pairs)
+  proved require @bucket(rest).size > 0
+
+  claim @has_reached(progress, waiting)
+  claim @bucket_sizes == (old @bucket_sizes).with_item_at(rest, 0)
+
+  spec pass = progress.pass
+  bundles = @buckets[rest][..@bucket_sizes[rest]]
+  prove bundles == @bucket(rest)
+  by_head = Int(matches.by_head[rest])
+  prove by_head <= matches.of_heads.pegs by {
+    rules.matched_within_size(
+      matches.of_heads.code_at(block.first_bundle + bundles[0], 0),
+      matches.guess,
+    )
+  }
+
+  for batch in 0..matches.batches {
+    invariant @has_drained(old self, pass, block.first_bundle, rest, batch)
+
+    paired = pairs[batch * matches.rest_of.size + block.first_bundle..][..batch_lanes]
+    sum = add_up(bundles, block, paired, proof_only(pass), proof_only(batch))
+    by_tail = matches.tails(batch, rest)
+    weights = @weights[batch * by_tail.size..][..by_tail.size]
+    start = batch * (@tally.pegs + 1) + by_head
+    spec before = self
+    proof batch_has_weights(pass, @weights, batch)
+    share_out(
+      edit @shares[start..][..by_tail.size],
+      sum,
+      by_tail,
+      weights,
+      block.low_exact,
+      by_head,
+      edit @tally,
+      proof_only(pass),
+      proof_only(batch),
+    )
+    proof batch_is_drained(
+      old self,
+      before,
+      self,
+      pass,
+      block.first_bundle,
+      rest,
+      batch,
+      sum.counts,
+      by_tail,
+    )
+  }
+
+  spec drained = self
   @bucket_sizes[rest] = 0
+  proof bucket_is_drained(old self, drained, self, progress, waiting, rest)
+}
+
+// Returns how many of these bundles' heads each bundle of a batch of tails is paired with.
+inline fn add_up(
+  bundles: [u8],
+  block: Block,
+  paired: [Mask],
+  pass: ProofOnly<Pass>,
+  batch: ProofOnly<Size>,
+) -> Counter {
+  proved require every bundle in bundles {
+    block.has_bundle(pass, bundle)
+      and paired.get(bundle)
+        == pair_mask(pass.pairs, pass.heads.size * lanes, batch, block.first_bundle + bundle)
+  }
+
+  claim pass.is_bucket_sum(result.counts, block.first_bundle, bundles, batch)
+
+  var sum = Counter.empty()
+  for at, bundle in bundles {
+    invariant pass.is_bucket_sum(sum.counts, block.first_bundle, bundles[..at], batch)
+
+    spec before = sum.counts
+    more = Counter.of(block.sizes[0][bundle], block.sizes[1][bundle])
+    sum.add(more, paired[bundle])
+    proof unfold is_sum(sum.counts, before, more.counts, paired[bundle])
+    prove every lane in 0..batch_lanes {
+      has_lane(paired[bundle], lane) == is_paired(
+        pass.pairs,
+        pass.heads.size * lanes,
+        block.first_bundle + bundle,
+        batch * batch_lanes + lane,
+      )
+    }
+  }
+
+  sum
+}
+
+// Adds a sum to the share for each number of pegs that the tails can match.
+inline fn share_out(
+  edit shares: [Counter],
+  sum: Counter,
+  by_tail: [Mask],
+  weights: [Weights],
+  low_exact: Size,
+  by_head: Size,
+  edit tally: Tally,
+  pass: ProofOnly<Pass>,
+  batch: ProofOnly<Size>,
+) {
+  proved require pass.has_batch_weights(weights, batch) and pass.low == low_exact
+  proved require shares.size == by_tail.size and by_head + shares.size <= tally.pegs + 1
+
+  claim pass.is_shared(
+    sum.counts,
+    by_tail,
+    by_head,
+    batch,
+    shares.size,
+    old shares,
+    shares,
+    old tally,
+    tally,
+  )
+
+  for more, edit share in shares {
+    invariant pass.is_shared(
+      sum.counts,
+      by_tail,
+      by_head,
+      batch,
+      more,
+      old shares,
+      shares,
+      old tally,
+      tally,
+    )
+
+    spec (before, tally_before) = (shares, tally)
+    top_up(
+      edit share,
+      sum,
+      by_tail[more],
+      weights,
+      low_exact,
+      by_head + more,
+      edit tally,
+      pass,
+      batch,
+    )
+    proof one_more_share(
+      pass,
+      sum.counts,
+      by_tail,
+      by_head,
+      batch,
+      more,
+      old shares,
+      before,
+      shares,
+      old tally,
+      tally_before,
+      tally,
+    )
+  }
+}
+
+// Adds to one share, and first empties it if it could overflow.
+inline fn top_up(
+  edit share: Counter,
+  sum: Counter,
+  mask: Mask,
+  weights: [Weights],
+  low_exact: Size,
+  matched: Size,
+  edit tally: Tally,
+  pass: ProofOnly<Pass>,
+  batch: ProofOnly<Size>,
+) {
+  proved require pass.has_batch_weights(weights, batch)
+    and pass.low == low_exact
+    and matched <= tally.pegs
+
+  claim pass.is_topped_up(
+    sum.counts,
+    mask,
+    matched,
+    batch,
+    old share.counts,
+    share.counts,
+    old tally,
+    tally,
+  )
+
+  if share.limit > 255 - sum.limit {
+    record(edit share, weights, low_exact, matched, edit tally, pass, batch)
+  }
+
+  spec before = share.counts
+  share.add(sum, mask)
+  prove every exact in 0..=tally.pegs {
+    pass.worth(share.counts, batch, exact)
+      == pass.worth(before, batch, exact) + pass.masked_worth(sum.counts, mask, batch, exact)
+  } by {
+    worth_adds_up(pass, share.counts, before, sum.counts, mask, batch, exact)
+  }
+}
+
+inline fn Census.record_all(edit self, matches: Matches, low_exact: Size, pass: ProofOnly<Pass>) {
+  proved require @has_shared_out(pass, pass.heads.size * lanes)
+  proved require identical(pass.scores.matches, matches) and pass.low == low_exact
+
+  claim @has_shared_out(pass, pass.heads.size * lanes)
+  claim are_empty(@shares, @tally.pegs, matches.batches, low_exact)
+
+  width = matches.tail_pegs + 1
+  for batch in 0..matches.batches {
+    invariant @has_shared_out(pass, pass.heads.size * lanes)
+    invariant are_empty(@shares, @tally.pegs, batch, low_exact)
+
+    for matched in low_exact..@tally.pegs + 1 {
+      invariant @has_shared_out(pass, pass.heads.size * lanes)
+      invariant are_empty(@shares, @tally.pegs, batch, low_exact)
+      invariant every done in low_exact..matched {
+        @shares.get(batch * (@tally.pegs + 1) + done) is some(share) and share.limit == 0
+      }
+
+      spec before = self
+      proof batch_has_weights(pass, @weights, batch)
+      edit share = @shares[batch * (@tally.pegs + 1) + matched]
+      if share.limit > 0 {
+        record(
+          edit share,
+          @weights[batch * width..][..width],
+          low_exact,
+          matched,
+          edit @tally,
+          pass,
+          proof_only(batch),
+        )
+        proof share_is_recorded(before, self, pass, batch, matched)
+      }
+    }
+  }
 }
 
 // Empties a share into the tally.
@@ -233,27 +657,70 @@ inline fn record(
   low_exact: Size,
   matched: Size,
   edit tally: Tally,
+  pass: ProofOnly<Pass>,
+  batch: ProofOnly<Size>,
 ) {
+  proved require pass.has_batch_weights(weights, batch)
+    and pass.low == low_exact
+    and matched <= tally.pegs
+
+  claim share.limit == 0
+  claim every exact in 0..=tally.pegs { pass.worth(share.counts, batch, exact) == 0 } by {
+    worth_nothing(pass, share, batch, exact)
+  }
+
+  claim pass.is_recorded(old share.counts, batch, matched, matched + 1, old tally, tally)
+
+  prove every exact in 0..=tally.pegs {
+    0 <= exact - low_exact <= weights.size or pass.worth(share.counts, batch, exact) == 0
+  } by {
+    worth_by_layers(pass, share.counts, weights, batch, exact)
+  }
+
   // Each sum takes the low layer with one set of tails, and the high layer, whose heads have one
   // more exact peg, with the set before. No secret has more pegs exact than matched.
-  for more in 0..=min(weights.size, matched - low_exact) {
-    var sums = [i32(0); lanes / 4]
-    for layer in 0..2 {
-      sizes = weights.get(more - layer) else continue
-      for r in 0..batch_rows {
-        products = half.dot(share.counts[layer * batch_rows + r], sizes[r])
-        for k in 0..lanes / 4 { sums[k] += products[k] }
-      }
-    }
+  for more in 0..min(weights.size, matched - low_exact) + 1 {
+    invariant pass.is_recorded(share.counts, batch, matched, low_exact + more, old tally, tally)
 
-    tally.add(low_exact + more, matched, total(sums))
+    proof worth_by_layers(pass, share.counts, weights, batch, low_exact + more)
+    tally.add(low_exact + more, matched, times_weights(share.counts, weights, more))
   }
 
   share.clear()
 }
 
-inline fn total(sums: [i32; lanes / 4]) -> Int {
+inline fn times_weights(counts: Counts, weights: [Weights], more: Size) -> Int {
+  spec low = layer_dot(counts, 0, weights, more, batch_rows)
+  spec high = layer_dot(counts, 1, weights, more - 1, batch_rows)
+
+  claim result == low + high
+
+  var totals = [i32(0); lanes / 4]
+  proof half.no_total()
+  for layer in 0..2 {
+    invariant total_of(totals) == if layer == 0 { 0 } else if layer == 1 { low } else { low + high }
+
+    sizes = weights.get(more - layer) else continue
+    spec before = total_of(totals)
+    for r in 0..batch_rows {
+      invariant total_of(totals) == before + layer_dot(counts, layer, weights, more - layer, r)
+
+      half.add_dot(edit totals, counts[layer * batch_rows + r], sizes[r])
+    }
+  }
+
+  total(totals)
+}
+
+inline fn total(totals: Sums) -> Int {
+  claim result == total_of(totals)
+
   var sum = i32(0)
-  for k in 0..lanes / 4 { sum += sums[k] }
+  for k in 0..lanes / 4 {
+    invariant sum == range_list(0, k).sum(done => totals[done])
+
+    sum += totals[k]
+  }
+
   sum
 }

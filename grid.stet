@@ -189,9 +189,17 @@ pub fn Grid.narrow(
 }
 
 fn Grid.groups(self, scores: Scores, needed: Needed) -> List<Group> {
+  proved require scores.is_for(@heads, @tails)
+
   var counted = Census.new(@heads, @tails, scores)
   for exact in 0..=@heads.pegs by 2 {
-    for part in @parts { counted.count(scores, exact, part.heads, part.tails, @pairs) }
+    invariant counted.is_ready(scores, exact)
+
+    for part in @parts {
+      invariant counted.is_ready(scores, exact)
+
+      counted.count(scores, exact, part.heads, part.tails, @pairs)
+    }
 
     // Few heads have many exact pegs, so the first pass usually settles it.
     if needed == :largest_group and counted.tally.is_decided(exact + 2, @size) {

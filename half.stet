@@ -46,17 +46,40 @@ pub inline fn count_common(a: Row, b: Row) -> Sizes {
   sizes
 }
 
+// A sum for each four lanes.
+pub type Sums = [i32; lanes / 4]
+
+pub spec fn row_dot(counts: Row, sizes: Sizes) -> Int {
+  opaque
+  range_list(0, lanes).sum(k => counts[k] * sizes[k])
+}
+
+pub spec fn total_of(totals: Sums) -> Int {
+  opaque
+  range_list(0, lanes / 4).sum(k => totals[k])
+}
+
 // Multiplies each lane's count by its size, and adds up the products of each four lanes.
-pub inline fn dot(counts: Row, sizes: Sizes) -> [i32; lanes / 4] {
-  var sums = [i32(0); lanes / 4]
+inline fn dot(counts: Row, sizes: Sizes) -> Sums {
+  claim every k in 0..lanes / 4 { result[k] == four_products(counts, sizes, k) }
+
+  var products = [i32(0); lanes / 4]
   for k in 0..lanes / 4 {
-    sums[k] = i32(counts[4 * k]) * i32(sizes[4 * k])
+    products[k] = i32(counts[4 * k]) * i32(sizes[4 * k])
       + i32(counts[4 * k + 1]) * i32(sizes[4 * k + 1])
       + i32(counts[4 * k + 2]) * i32(sizes[4 * k + 2])
       + i32(counts[4 * k + 3]) * i32(sizes[4 * k + 3])
   }
 
-  sums
+  products
+}
+
+pub inline fn add_dot(edit totals: Sums, counts: Row, sizes: Sizes) {
+  claim total_of(totals) == total_of(old totals) + row_dot(counts, sizes)
+
+  products = dot(counts, sizes)
+  for k in 0..lanes / 4 { totals[k] += products[k] }
+  proof dot_is_added(old totals, totals, counts, sizes)
 }
 
 // Calls visit with the lane of each bit that's set, from the lowest.

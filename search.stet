@@ -78,9 +78,8 @@ inline fn Candidates.count_up_to(self, among: Half, peg: Size, most: Color) -> I
     for at, codes in @codes[first..].first_items(8) {
       kept = among.codes_where(@origins[first + at].row, peg, color => color <= most)
       sizes = half.count_common(codes.members, kept)
-      (low, high) = (half.dot(codes.low_weights, sizes), half.dot(codes.high_weights, sizes))
-      for k in 0..lanes / 4 { lows[k] += low[k] }
-      for k in 0..lanes / 4 { highs[k] += high[k] }
+      half.add_dot(edit lows, codes.low_weights, sizes)
+      half.add_dot(edit highs, codes.high_weights, sizes)
     }
 
     var sum = i32(0)

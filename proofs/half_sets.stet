@@ -307,3 +307,27 @@ pub proof fn set_is_small(half: Half, set: [Row], bundle: Int) {
 
   prove not has_bit(lane_of(set, bundle), 6) and not has_bit(lane_of(set, bundle), 7)
 }
+
+spec fn four_products(counts: Row, sizes: Sizes, k: Int) -> Int {
+  if not (0 <= k < lanes / 4) { return 0 }
+  counts[4 * k] * sizes[4 * k]
+    + counts[4 * k + 1] * sizes[4 * k + 1]
+    + counts[4 * k + 2] * sizes[4 * k + 2]
+    + counts[4 * k + 3] * sizes[4 * k + 3]
+}
+
+proof fn dot_is_added(before: Sums, after: Sums, counts: Row, sizes: Sizes) {
+  require every k in 0..lanes / 4 { after[k] == before[k] + four_products(counts, sizes, k) }
+
+  claim total_of(after) == total_of(before) + row_dot(counts, sizes)
+
+  unfold total_of(after)
+  unfold total_of(before)
+  unfold row_dot(counts, sizes)
+  prove every n in 0..=lanes / 4 {
+    range_list(0, n).sum(k => after[k])
+      == range_list(0, n).sum(k => before[k]) + range_list(0, 4 * n).sum(k => counts[k] * sizes[k])
+  }
+}
+
+pub proof fn no_total() { claim total_of([0; lanes / 4]) == 0 }

@@ -97,7 +97,7 @@ pub proof fn sum_by_rows(rows: Int, width: Int, term: fn(Int) -> Int) {
   }
 }
 
-proof fn sum_of_more(count: Int, more: Int, term: fn(Int) -> Int) {
+pub proof fn sum_of_more(count: Int, more: Int, term: fn(Int) -> Int) {
   require count >= 0, more >= 0
   decreases more
 
@@ -141,4 +141,19 @@ pub proof fn filter_twice<T: Exact>(
   require every item in items { both(item) == (first(item) and second(item)) }
 
   claim identical(items.filter(both), items.filter(first).filter(second))
+}
+
+pub proof fn sum_of_two(
+  count: Int,
+  first: fn(Int) -> Int,
+  second: fn(Int) -> Int,
+  both: fn(Int) -> Int,
+) {
+  require every i in 0..count { both(i) == first(i) + second(i) }
+  decreases count
+
+  claim range_list(0, count).sum(both)
+    == range_list(0, count).sum(first) + range_list(0, count).sum(second)
+
+  if count > 0 { sum_of_two(count - 1, first, second, both) }
 }
