@@ -9,17 +9,18 @@
 // Most bundles have heads with no exact peg and heads with one. So each pass takes two numbers of
 // exact pegs, which are called its layers, and reads a bundle's pairs once for both.
 
-part proofs/census, proofs/census_steps
+part proofs/census, proofs/census_secrets, proofs/census_steps
 
 import masks
 
 import ./board { Color }
+import ./codes { all_codes, is_code }
 import ./half { Half, Row, Sizes, Sums, batch_rows, lane_of, lanes, row_dot, total_of }
 import ./matches { Mask, Matches, batch_lanes, has_lane }
-import ./pairs { is_paired, pair_mask }
+import ./pairs { count_by_bundles, is_pair, is_paired, pair_mask }
 import ./proofs/sums
 import ./reply { Tally }
-import ./rules
+import ./rules { exact_pegs, gives }
 
 // One guess, scored against every head and every tail.
 pub type Scores {
@@ -142,13 +143,26 @@ pub spec data Pass {
 
 spec fn Pass.pegs(self) -> Int { @scores.matches.guess.size }
 
-// Whether each group has gained what every bundle of heads adds to it.
+// Whether a secret is one of those that a pass tallies.
+pub spec fn Pass.has(self, secret: [Color]) -> Bool {
+  (heads, tails) = (@scores.matches.of_heads, @scores.matches.of_tails)
+  if secret.size < heads.pegs { return false }
+  (head, tail) = (secret[..heads.pegs], secret[heads.pegs..])
+  heads.has(@heads, head)
+    and tails.has(@tails, tail)
+    and is_paired(@pairs, @heads.size * lanes, heads.bundle_of(head), tails.bundle_of(tail))
+    and @low <= exact_pegs(head, @scores.matches.guess[..heads.pegs]) <= @low + 1
+}
+
+pub spec fn Pass.group_size(self, exact: Int, matched: Int) -> Int {
+  all_codes(@pegs(), @scores.matches.of_heads.colors)
+    .count(secret => @has(secret) and gives(secret, @scores.matches.guess, exact, matched - exact))
+}
+
 pub spec fn Pass.ends_with(self, tally: Tally) -> Bool {
   tally.pegs == @pegs() and every exact in 0..=@pegs() {
     every matched in 0..=@pegs() {
-      tally.at(exact, matched)
-        == @before.at(exact, matched)
-          + if exact <= matched { @gains(@heads.size * lanes, exact, matched) } else { 0 }
+      tally.at(exact, matched) == @before.at(exact, matched) + @group_size(exact, matched)
     }
   }
 }
@@ -208,6 +222,7 @@ pub simd fn Census.count(
 ) {
   proved require @is_ready(scores, low_exact) and low_exact <= scores.matches.of_heads.pegs
   proved require scores.matches.of_heads.is_set(heads) and scores.matches.of_tails.is_set(tails)
+  proved require scores.matches.of_heads.colors == scores.matches.of_tails.colors
 
   spec pass = Pass { scores, low: low_exact, heads, tails, pairs, before: old @tally }
 

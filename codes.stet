@@ -2,7 +2,8 @@
 
 part proofs/codes
 
-import ./board { Color }
+import ./board { Color, ColorCount }
+import ./proofs/sums
 
 pub spec fn is_code(code: [Color], pegs: Int, colors: Int) -> Bool {
   code.size == pegs and every color in code { color < colors }

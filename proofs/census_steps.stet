@@ -232,10 +232,20 @@ proof fn start_pass(census: Census, pass: Pass) {
 }
 
 proof fn finish_pass(census: Census, pass: Pass) {
+  require pass.has_sets()
   require census.has_shared_out(pass, pass.heads.size * lanes),
     census.is_ready(pass.scores, pass.low)
 
   claim pass.ends_with(census.tally)
+
+  prove every exact in 0..=pass.pegs() {
+    every matched in 0..=pass.pegs() {
+      pass.group_size(exact, matched)
+        == if exact <= matched { pass.gains(pass.heads.size * lanes, exact, matched) } else { 0 }
+    }
+  } by {
+    gains_are_secrets(pass, exact, matched)
+  }
 
   prove every exact in 0..=pass.pegs() {
     every matched in 0..=pass.pegs() {

@@ -116,3 +116,79 @@ pub proof fn first_code(code: [Color], base: Int) {
 
   claim number_of(code, base) == 0
 }
+
+// A sum over the codes is one over their heads, of one over their tails.
+pub proof fn sum_by_halves(
+  head_pegs: Size,
+  tail_pegs: Size,
+  colors: ColorCount,
+  term: fn([Color]) -> Int,
+) {
+  spec (heads, tails) = (all_codes(head_pegs, colors), all_codes(tail_pegs, colors))
+
+  claim all_codes(head_pegs + tail_pegs, colors).sum(code => term(code))
+    == heads.sum(head => tails.sum(tail => term(head + tail)))
+
+  pegs = head_pegs + tail_pegs
+  power_of_sum(colors, head_pegs, tail_pegs)
+  sum_by_numbers(pegs, colors, code => term(code))
+  sum_by_numbers(head_pegs, colors, head => tails.sum(tail => term(head + tail)))
+  sums.sum_by_rows(heads.size, tails.size, number => term(code_of(number, pegs, colors)))
+  prove every head in 0..heads.size {
+    range_list(0, tails.size).sum(tail => term(code_of(head * tails.size + tail, pegs, colors)))
+      == tails.sum(tail => term(code_of(head, head_pegs, colors) + tail))
+  } by {
+    sum_by_numbers(tail_pegs, colors, tail => term(code_of(head, head_pegs, colors) + tail))
+    prove every tail in 0..tails.size {
+      code_of(head * tails.size + tail, pegs, colors)
+        == code_of(head, head_pegs, colors) + code_of(tail, tail_pegs, colors)
+    } by {
+      code_by_halves(head, tail, head_pegs, tail_pegs, colors)
+    }
+  }
+
+  prove all_codes(pegs, colors).sum(code => term(code))
+    == range_list(0, heads.size * tails.size).sum(number => term(code_of(number, pegs, colors)))
+  sum_same(
+    range_list(0, heads.size),
+    head => range_list(0, tails.size)
+      .sum(tail => term(code_of(head * tails.size + tail, pegs, colors))),
+    head => tails.sum(tail => term(code_of(head, head_pegs, colors) + tail)),
+  )
+}
+
+proof fn sum_by_numbers(pegs: Int, colors: Int, term: fn([Color]) -> Int) {
+  require pegs >= 0, colors >= 1
+
+  claim all_codes(pegs, colors).sum(code => term(code))
+    == range_list(0, colors.power(pegs)).sum(number => term(code_of(number, pegs, colors)))
+
+  unfold all_codes(pegs, colors)
+}
+
+proof fn code_by_halves(head: Int, tail: Int, head_pegs: Int, tail_pegs: Int, colors: Int) {
+  require head_pegs >= 0, tail_pegs >= 0, 1 <= colors <= 256
+  require 0 <= head < colors.power(head_pegs), 0 <= tail < colors.power(tail_pegs)
+
+  claim code_of(head * colors.power(tail_pegs) + tail, head_pegs + tail_pegs, colors)
+    == code_of(head, head_pegs, colors) + code_of(tail, tail_pegs, colors)
+
+  code_round_trip(head, head_pegs, colors)
+  code_round_trip(tail, tail_pegs, colors)
+  number_by_halves(code_of(head, head_pegs, colors), code_of(tail, tail_pegs, colors), colors)
+  number_round_trip(code_of(head, head_pegs, colors) + code_of(tail, tail_pegs, colors), colors)
+}
+
+pub proof fn listed_once(code: [Color], pegs: Int, colors: Int) {
+  require is_code(code, pegs, colors), 1 <= colors <= 256
+
+  claim all_codes(pegs, colors).count(each => each == code) == 1
+
+  all = all_codes(pegs, colors)
+  number_round_trip(code, colors)
+  prove every number, each in all { (each == code) == (number == number_of(code, colors)) } by {
+    code_round_trip(number, pegs, colors)
+  }
+
+  count_differs_at(all, number_of(code, colors), each => each == code, _ => false)
+}

@@ -157,3 +157,37 @@ pub proof fn sum_of_two(
 
   if count > 0 { sum_of_two(count - 1, first, second, both) }
 }
+
+pub proof fn count_as_sum<T: Exact>(items: [T], is_counted: fn(T) -> Bool, term: fn(T) -> Int) {
+  require every item in items { term(item) == Int(is_counted(item)) }
+
+  claim items.count(is_counted) == items.sum(term)
+}
+
+pub proof fn count_of_either<T: Exact>(
+  items: [T],
+  first: fn(T) -> Bool,
+  second: fn(T) -> Bool,
+  either: fn(T) -> Bool,
+) {
+  require every item in items { Int(either(item)) == Int(first(item)) + Int(second(item)) }
+
+  claim items.count(either) == items.count(first) + items.count(second)
+}
+
+pub proof fn sum_of_multiples(
+  count: Int,
+  a: Int,
+  first: fn(Int) -> Int,
+  b: Int,
+  second: fn(Int) -> Int,
+  both: fn(Int) -> Int,
+) {
+  require every i in 0..count { both(i) == a * first(i) + b * second(i) }
+  decreases count
+
+  claim range_list(0, count).sum(both)
+    == a * range_list(0, count).sum(first) + b * range_list(0, count).sum(second)
+
+  if count > 0 { sum_of_multiples(count - 1, a, first, b, second, both) }
+}
