@@ -5,23 +5,23 @@
 // head and the tail, so the set falls into parts, with one for each way of sharing out the sums.
 // A secret is in the set if one part has both of its halves, and their bundles are paired.
 
-part proofs/grid
+part proofs/grid, proofs/grid_groups
 
 import masks
 import sorted/numbers
 
 import ./bit_lists { BitLists }
 import ./board { Board, Color }
-import ./census { Census, Scores }
+import ./census { Census, Pass, Scores }
 import ./codes { is_code }
 import ./half { Half, Row, batch_rows, lane_of, lanes, order_of, size_of }
 import ./matches { Mask, Matches, batch_lanes, full_mask, has_lane }
 import ./packing { Packing }
 import ./pairs { is_paired, pair_mask, partner_count }
 import ./proofs/sums
-import ./reply { Group, Needed, Reply }
+import ./reply { Group, Needed, Reply, Tally, is_chooser, leads_to_best }
 import ./roster
-import ./rules { exact_pegs, gives, matched_pegs }
+import ./rules { exact_pegs, gives, group_size, is_best_reply, matched_pegs }
 import ./search { Candidates }
 
 // No head or tail is in two parts.
@@ -78,6 +78,14 @@ spec fn Grid.has(self, secret: [Color]) -> Bool {
 // The secrets that a grid stands for, in dictionary order.
 pub spec fn Grid.members(self) -> [List<Color>] { @all_codes().filter(secret => @has(secret)) }
 
+// Whether the size, which comes from the tally, is the number of the grid's secrets.
+pub spec fn Grid.is_counted(self) -> Bool { @size == @members().size > 0 }
+
+// Whether it's also ready to be searched and listed, as it is after any guess.
+pub spec fn Grid.is_valid(self) -> Bool {
+  @is_counted() and every part in @parts { part.is_indexed(@pairs) }
+}
+
 spec fn Grid.has_layout_of(self, other: Grid) -> Bool {
   identical(@packing, other.packing)
     and identical(@heads, other.heads)
@@ -116,6 +124,16 @@ pub fn Grid.open(
   require guess.size == board.pegs >= 2
 
   claim result.0.packing.pegs == board.pegs and result.0.packing.colors == board.colors
+  claim if is_chooser(choose) {
+    result.0.is_valid()
+      and is_best_reply(
+        codes.all_codes(board.pegs, board.colors),
+        guess,
+        result.1.exact,
+        result.1.misplaced,
+      )
+  }
+
   claim result.0.members() == codes.all_codes(board.pegs, board.colors)
     .filter(secret => gives(secret, guess, result.1.exact, result.1.misplaced))
 
@@ -143,8 +161,8 @@ pub fn Grid.open(
 
   prove grid.members() == grid.all_codes()
 
-  reply = grid.narrow(guess, needed, choose)
-  (grid, reply)
+  first_reply = grid.narrow(guess, needed, choose)
+  (grid, first_reply)
 }
 
 // Whether a list of the secrets would be quicker to narrow. A part costs about as much as a secret
@@ -159,6 +177,10 @@ pub fn Grid.narrow(
   choose: fn([Group]) -> Group,
 ) -> Reply {
   require guess.size == @packing.pegs
+
+  claim if (old self).is_counted() and is_chooser(choose) {
+    @is_valid() and is_best_reply((old self).members(), guess, result.exact, result.misplaced)
+  }
 
   claim @has_layout_of(old self)
   claim @members()
@@ -185,29 +207,77 @@ pub fn Grid.narrow(
     secret => gives(secret, guess, chosen.reply.exact, chosen.reply.misplaced),
     secret => @has(secret),
   )
+  proof filter_is(
+    (old self).members(),
+    secret => gives(secret, guess, chosen.reply.exact, chosen.reply.misplaced),
+  )
+  prove if (old self).is_counted() and is_chooser(choose) {
+    chosen.size
+      == group_size((old self).members(), guess, chosen.reply.exact, chosen.reply.misplaced)
+      > 0
+  }
+
+  prove @members() == (old self).members()
+    .filter(secret => gives(secret, guess, chosen.reply.exact, chosen.reply.misplaced))
   chosen.reply
 }
 
 fn Grid.groups(self, scores: Scores, needed: Needed) -> List<Group> {
   proved require scores.is_for(@heads, @tails)
 
-  var counted = Census.new(@heads, @tails, scores)
-  for exact in 0..=@heads.pegs by 2 {
-    invariant counted.is_ready(scores, exact)
+  spec guess = scores.matches.guess
 
-    for part in @parts {
-      invariant counted.is_ready(scores, exact)
+  claim if @is_counted() { leads_to_best(result, @members(), guess) }
+
+  var counted = Census.new(@heads, @tails, scores)
+  proof nothing_tallied(self, counted.tally, guess)
+  for exact in 0..=@heads.pegs by 2 {
+    invariant counted.is_ready(scores, exact) and @has_tallied(counted.tally, guess, exact, 0)
+
+    for at, part in @parts {
+      invariant counted.is_ready(scores, exact) and @has_tallied(counted.tally, guess, exact, at)
+
+      spec pass = Pass {
+        scores,
+        low: exact,
+        heads: part.heads,
+        tails: part.tails,
+        pairs: @pairs,
+        before: counted.tally,
+      }
 
       counted.count(scores, exact, part.heads, part.tails, @pairs)
+      proof part_is_tallied(self, pass, counted.tally, at)
     }
+
+    proof pass_is_tallied(self, counted.tally, guess, exact)
 
     // Few heads have many exact pegs, so the first pass usually settles it.
     if needed == :largest_group and counted.tally.is_decided(exact + 2, @size) {
-      return counted.tally.groups(exact + 2)
+      return @groups_below(counted.tally, exact + 2, proof_only(guess))
     }
   }
 
-  counted.tally.groups(@packing.pegs + 1)
+  @groups_below(counted.tally, @packing.pegs + 1, proof_only(guess))
+}
+
+inline fn Grid.groups_below(
+  self,
+  tally: Tally,
+  below: Size,
+  guess: ProofOnly<List<Color>>,
+) -> List<Group> {
+  proved require tally.is_complete_below(below, @members(), guess)
+  proved require below > tally.pegs or tally.has_lead(below, @size)
+
+  claim if @is_counted() { leads_to_best(result, @members(), guess) }
+
+  groups = tally.groups(below)
+  proof if @is_counted() {
+    reply.decided_tally_leads_to_best(tally, below, groups, @members(), guess)
+  }
+
+  groups
 }
 
 simd fn Grid.keep_matched(edit self, matches: Matches, matched: Size) {

@@ -307,6 +307,11 @@ pub spec fn is_choice(groups: [Group], chosen: Group) -> Bool {
   }
 }
 
+// Whether a function always makes that choice, as `choose_group` does. Tests pass others.
+pub spec fn is_chooser(choose: fn([Group]) -> Group) -> Bool {
+  every groups: List<Group> { groups.size == 0 or is_choice(groups, choose(groups)) }
+}
+
 // Whether choosing among these groups gives the plain host's reply, and the size of its group.
 pub spec fn leads_to_best(groups: [Group], secrets: [List<Color>], guess: [Color]) -> Bool {
   groups.size > 0 and every chosen in groups {
@@ -368,6 +373,9 @@ pub fn choose_group(groups: [Group]) -> Group {
           and result.reply.misplaced <= group.reply.misplaced)
     }
   }
+
+  claim never panics
+  claim terminates
 
   groups.min_by(group => (-group.size, group.reply.exact, group.reply.misplaced))
     else panic("there is at least one group")
