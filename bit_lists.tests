@@ -7,6 +7,6 @@ test "each set bit is visited once, with its mask's tag" (all_bits: List<u64>) {
     }
   }
 
-  lists.each_bit((tag, bit) => visited.push((tag, bit)))
+  _ = lists.map_bits(edit visited, (tag, bit) => (tag, Int(bit)))
   expect visited.sorted() == expected
 }

@@ -5,12 +5,12 @@
 // head and the tail, so the set falls into parts, with one for each way of sharing out the sums.
 // A secret is in the set if one part has both of its halves, and their bundles are paired.
 
-part proofs/grid, proofs/grid_groups
+part proofs/grid, proofs/grid_groups, proofs/grid_list
 
 import masks
 import sorted/numbers
 
-import ./bit_lists { BitLists }
+import ./bit_lists { BitLists, visits_each }
 import ./board { Board, Color }
 import ./census { Census, Pass, Scores }
 import ./codes { is_code }
@@ -675,60 +675,161 @@ data Head { code: u64, part: u32, bundle: u32 }
 
 // Returns every head that some secret has, in no particular order.
 simd fn Grid.list_heads(self) -> List<Head> {
+  claim @lists_heads(result)
+
   var bundles = BitLists<(u32, u32)>.new(@parts.size * @heads.rows * 16)
+  proof no_bundles(self, bundles.items)
   for at, part in @parts {
+    invariant @lists_bundles(bundles.items, at, 0)
+
     for row, members in part.heads {
-      half.each_bit(half.occupied(members), lane => {
-        bundles.add(members[lane], (u32(at), u32(row * lanes + lane)))
-      })
+      invariant @lists_bundles(bundles.items, at, row * lanes)
+
+      spec var next = 0
+      var left = half.occupied(members)
+      while left != 0 {
+        decreases left
+        invariant 0 <= next <= lanes and @lists_bundles(bundles.items, at, row * lanes + next)
+        invariant every k in 0..lanes { has_bit(left, k) == (k >= next and members[k] != 0) }
+
+        lane = masks.first_set_bit(left)
+        (part_number, bundle) = (u32(at), u32(row * lanes + lane))
+        proof skip_bundles(self, bundles.items, at, row * lanes + next, bundle)
+        proof add_bundle(self, bundles.items, part_number, bundle, members[lane])
+        bundles.add(members[lane], (part_number, bundle))
+        left = masks.clear_first_set_bit(left)
+        spec next = lane + 1
+      }
+
+      proof skip_bundles(self, bundles.items, at, row * lanes + next, (row + 1) * lanes)
     }
+
+    proof next_part(self, bundles.items, at)
   }
 
+  spec items = bundles.items
   var heads = List<Head>()
   heads.reserve(2 * bundles.size())
-  bundles.each_bit(((part, bundle), order) => {
-    code = @packing.shift(@heads.code(@packing, bundle, order), @tails.pegs)
-    heads.push(Head { code, part, bundle })
-  })
-
+  visits = bundles.map_bits(edit heads, (tag, order) => @make_head(tag, order))
+  proof heads_are_listed(self, items, visits, heads)
   heads
+}
+
+inline fn Grid.make_head(self, tag: (u32, u32), order: Size) -> Head {
+  claim @is_made_head(result, tag, order)
+
+  (part, bundle) = tag
+  Head { code: @packing.shift(@heads.code(@packing, bundle, order), @tails.pegs), part, bundle }
 }
 
 // Adds every packed secret that has one of these heads to a list, in no particular order.
 simd fn Grid.complete(self, heads: [Head], edit secrets: List<u64>) {
+  proved require @is_valid() and every head in heads { @is_head(head) }
+
+  claim (old secrets).is_prefix_of(secrets) and @lists_secrets(secrets[old secrets.size..], heads)
+
+  rows = @rows_of_tails(heads)
+  spec row_items = rows.items
+  var bundles = List<(u64, (u64, Size))>()
+  bundles.reserve(2 * rows.size())
+  row_visits = rows.map_bits(edit bundles, (tag, lane) => @make_pair(tag, lane))
+  proof pairs_are_listed(self, row_items, heads, row_visits, bundles)
+
+  spec items = bundles
+  visits = BitLists.of(bundles).map_bits(edit secrets, (tag, order) => @make_secret(tag, order))
+  proof secrets_are_listed(self, items, heads, visits, secrets[old secrets.size..])
+}
+
+// Returns, for each head and each row of tails, the bundles that go with it.
+inline fn Grid.rows_of_tails(self, heads: [Head]) -> BitLists<(u64, u32, u32)> {
+  proved require @is_valid() and every head in heads { @is_head(head) }
+
+  claim @lists_rows(result.items, heads, heads.size, 0)
+
   var rows = BitLists<(u64, u32, u32)>.new(batch_rows * heads.size)
-  for head in heads {
+  proof no_rows(self, rows.items, heads)
+  for at, head in heads {
+    invariant @lists_rows(rows.items, heads, at, 0)
+
+    proof unfold @parts[head.part].is_indexed(@pairs)
     for batch, occupied in @parts[head.part].tail_bundles {
+      invariant @lists_rows(rows.items, heads, at, batch * batch_rows)
+
       paired = @paired(head.bundle, batch)
       for r in 0..batch_rows {
-        rows.add(occupied[r] & paired[r], (head.code, head.part, u32(batch * batch_rows + r)))
+        invariant @lists_rows(rows.items, heads, at, batch * batch_rows + r)
+
+        row = u32(batch * batch_rows + r)
+        prove every lane in 0..lanes {
+          has_bit(occupied[r], lane) == (@tail_bits(head.part, row * lanes + lane) != 0)
+            and has_bit(paired[r], lane)
+              == is_paired(@pairs, @heads.rows * lanes, head.bundle, row * lanes + lane)
+        }
+
+        proof add_row(self, rows.items, heads, at, row, occupied[r] & paired[r])
+        rows.add(occupied[r] & paired[r], (head.code, head.part, row))
       }
     }
+
+    proof next_head(self, rows.items, heads, at)
   }
 
-  var bundles = BitLists<(u64, Size)>.new(2 * rows.size())
-  rows.each_bit(((head, part, row), lane) => {
-    bundles.add(@parts[part].tails[row][lane], (head, Int(row) * lanes + lane))
-  })
+  rows
+}
 
-  bundles.each_bit(((head, bundle), order) => {
-    secrets.push(head | @tails.code(@packing, bundle, order))
-  })
+inline fn Grid.make_pair(self, tag: (u64, u32, u32), lane: masks.Lane64) -> (u64, (u64, Size)) {
+  claim @is_made_pair(result, tag, lane)
+
+  (head, part, row) = tag
+  (@parts[part].tails[row][lane], (head, Int(row) * lanes + lane))
+}
+
+inline fn Grid.make_secret(self, tag: (u64, Size), order: Size) -> u64 {
+  claim @is_made_secret(result, tag, order)
+
+  (head, bundle) = tag
+  tail = @tails.code(@packing, bundle, order)
+  proof if @is_tail_bit(tag, order) {
+    half.has_each_code_once(@tails, @tails.code_at(bundle, order), bundle, order)
+    halves_join(self, head, @tails.code_at(bundle, order), tail)
+  }
+
+  head | tail
 }
 
 // Returns every packed secret, in no particular order.
 pub fn Grid.list(self) -> List<u64> {
+  proved require @is_valid()
+
+  claim every packed in result { @packing.is_packed(packed) }
+  claim is_permutation(result.map(packed => @packing.unpacked(packed)), @members())
+
   var secrets = List<u64>()
   secrets.reserve(@size.round_up(roster.lanes))
 
   // Taking a few heads at a time keeps the scratch space small on a large board.
   heads = @list_heads()
-  for some_heads in heads.chunks(256) { @complete(some_heads, edit secrets) }
+  var done = 0
+  while done < heads.size {
+    invariant 0 <= done <= heads.size and @lists_secrets(secrets, heads[..done])
+
+    some_heads = heads[done..].first_items(256)
+    spec before = secrets
+    @complete(some_heads, edit secrets)
+    proof lists_join(self, before, heads[..done], secrets[before.size..], some_heads)
+    prove before + secrets[before.size..] == secrets
+      and identical(heads[..done] + some_heads, heads[..done + some_heads.size])
+    done += some_heads.size
+  }
+
+  proof list_is_members(self, secrets, heads)
   secrets
 }
 
 // Calls visit with each packed secret in dictionary order, and stops if it fails.
 pub fn Grid.each<E>(self, visit: fn(u64) fails E) fails E {
+  proved require @is_valid()
+
   var heads = @list_heads(), secrets = List<u64>()
   heads.sort_by(head => head.code)
   for head in heads {

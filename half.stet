@@ -82,17 +82,6 @@ pub inline fn add_dot(edit totals: Sums, counts: Row, sizes: Sizes) {
   proof dot_is_added(old totals, totals, counts, sizes)
 }
 
-// Calls visit with the lane of each bit that's set, from the lowest.
-pub inline fn each_bit(bits: u64, visit: fn(masks.Lane64)) {
-  var left = bits
-  while left != 0 {
-    decreases left
-
-    visit(masks.first_set_bit(left))
-    left = masks.clear_first_set_bit(left)
-  }
-}
-
 // The rows of a half are padded to a multiple of this, so that loops can take several at once.
 pub const batch_rows = 4
 

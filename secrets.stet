@@ -2,7 +2,7 @@
 
 import ./board { Board, Color }
 import ./grid { Grid }
-import ./reply { Group, Needed, Reply }
+import ./reply { Group, Needed, Reply, is_chooser }
 import ./roster { Roster }
 
 // A set starts as every code of a board. Its first guess makes it a grid, or a roster if it's
@@ -11,6 +11,10 @@ pub type SecretSet = all(Board) | grid(Grid) | roster(Roster)
 
 // A board with at most this many codes never has a grid. That covers every board of one peg.
 const few_codes = 512
+
+pub spec fn SecretSet.is_valid(self) -> Bool {
+  if self is :grid(grid) { grid.is_valid() } else { true }
+}
 
 pub fn SecretSet.size(self) -> Size {
   match self {
@@ -33,6 +37,8 @@ pub fn SecretSet.at(self, index: Size) -> List<Color> {
 
 // Calls visit with each secret in dictionary order, and stops if it fails.
 pub fn SecretSet.each<E>(self, visit: fn([Color]) fails E) fails E {
+  proved require @is_valid()
+
   match self {
     :all(board) => board.each_code(visit)
     :grid(grid) => {
@@ -71,6 +77,9 @@ pub fn SecretSet.narrow(
   choose: fn([Group]) -> Group,
 ) -> Reply {
   require @can_score(guess)
+  proved require @is_valid() and is_chooser(choose)
+
+  claim @is_valid()
 
   if self is :all(board) and board.code_count <= few_codes { self = :roster(Roster.all(board)) }
 

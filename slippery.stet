@@ -25,6 +25,7 @@ RoundOver is Shown {
 
 // One game against the host. A copy plays on by itself, so it can be kept to undo a guess.
 pub type Round { board: Board, secrets: SecretSet, pub readonly turns: List<Turn> }
+  claim @secrets.is_valid()
 
 // Starts a round in which every code is a possible secret. Colors are numbered from 0, and a code
 // may repeat them.

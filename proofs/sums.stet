@@ -191,3 +191,18 @@ pub proof fn sum_of_multiples(
 
   if count > 0 { sum_of_multiples(count - 1, a, first, b, second, both) }
 }
+
+pub proof fn count_side_by_side<A: Exact, B: Exact>(
+  a: [A],
+  in_a: fn(A) -> Bool,
+  b: [B],
+  in_b: fn(B) -> Bool,
+) {
+  require a.size == b.size, every i in 0..a.size { in_a(a[i]) == in_b(b[i]) }
+
+  claim a.count(in_a) == b.count(in_b)
+
+  if a.size > 0 {
+    count_side_by_side(a[..a.size - 1], in_a, b[..b.size - 1], in_b)
+  }
+}
