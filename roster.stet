@@ -2,11 +2,19 @@
 //
 // A guess is scored against eight secrets at a time, with a secret in each lane of a vector.
 
+part proofs/roster
+
 import sorted/numbers
 
 import ./board { Board, Color }
-import ./packing { Packing }
-import ./reply { ColorUses, Group, Reply, Tally }
+import ./codes as code_lists
+import ./packing { Packing, packs_any_code }
+import ./proofs/sums
+import ./reply {
+  ColorUse, ColorUses, Group, Reply, Tally, decided_tally_leads_to_best, is_chooser, lists_colors,
+  matched_by_uses, use_is_in_guess,
+}
+import ./rules { exact_pegs, gives, group_size, is_best_reply, matched_pegs, pegs_of }
 
 pub const lanes = 8
 
@@ -15,26 +23,74 @@ pub type Roster {
   codes: List<u64>,  // The secrets in dictionary order, and then filler up to a whole vector.
   pub readonly size: Size,
 }
+  claim @codes.size % lanes == 0 and @size <= @codes.size
+  claim every packed in @codes { @packing.is_packed(packed) }
+
+// The secrets that a roster stands for.
+pub spec fn Roster.members(self) -> [List<Color>] {
+  @codes[..@size].map(packed => @packing.unpacked(packed))
+}
 
 // The codes can be in any order.
 pub fn Roster.new(packing: Packing, take codes: List<u64>) -> Roster {
+  proved require every packed in codes { packing.is_packed(packed) }
+
+  claim identical(result.packing, packing) and result.size == codes.size
+  claim every secrets: List<List<Color>> {
+    if is_rising(secrets, packing)
+        and is_permutation(codes.map(packed => packing.unpacked(packed)), secrets) {
+      result.members() == secrets
+    }
+  }
+
+  spec listed = codes
   numbers.sort_u64s(edit codes)
+  prove every secrets: List<List<Color>> {
+    if is_rising(secrets, packing)
+        and is_permutation(listed.map(packed => packing.unpacked(packed)), secrets) {
+      codes.map(packed => packing.unpacked(packed)) == secrets
+    }
+  } by {
+    if is_rising(secrets, packing)
+        and is_permutation(listed.map(packed => packing.unpacked(packed)), secrets) {
+      sorts_secrets(packing, listed, codes, secrets)
+    }
+  }
+
   Roster.of_sorted(packing, codes)
 }
 
 fn Roster.of_sorted(packing: Packing, take codes: List<u64>) -> Roster {
+  proved require every packed in codes { packing.is_packed(packed) }
+
+  claim identical(result.packing, packing) and result.secrets() == codes
+
+  proof zero_is_packed(packing)
   size = codes.size
   codes.grow_to(size.round_up(lanes), 0)
   Roster { packing, codes, size }
 }
 
 pub fn Roster.all(board: Board) -> Roster {
+  spec all = code_lists.all_codes(board.pegs, board.colors)
+
+  claim result.packing.pegs == board.pegs and result.packing.colors == board.colors
+  claim result.members() == all
+
   packing = Packing.new(board)
   var codes = List<u64>()
   codes.reserve(board.code_count.round_up(lanes))
+  board.each_code(code => {
+    invariant every at, packed in codes {
+      packing.is_packed(packed) and all.get(at) == packing.unpacked(packed)
+    }
 
-  // allow(slow-guard): a code has at most 32 pegs.
-  board.each_code(code => codes.push(packing.pack(code)))
+    proof packs_any_code(packing, code)
+
+    // allow(slow-guard): a code has at most 32 pegs.
+    codes.push(packing.pack(code))
+  })
+
   Roster.of_sorted(packing, codes)
 }
 
@@ -43,6 +99,10 @@ pub fn Roster.secrets(self) -> [u64] { @codes[..@size] }
 
 // Returns the secret at this position in dictionary order.
 pub fn Roster.at(self, index: Size) -> List<Color> {
+  require index < @size
+
+  claim result == @members()[index]
+
   var secret = List.filled(@packing.pegs, Color(0))
   @packing.unpack(@secrets()[index], edit secret)
   secret
@@ -50,16 +110,46 @@ pub fn Roster.at(self, index: Size) -> List<Color> {
 
 // Groups the secrets by their replies to the guess, and keeps the group that's chosen.
 pub fn Roster.narrow(edit self, guess: [Color], choose: fn([Group]) -> Group) -> Reply {
+  proved require @size > 0 and is_chooser(choose)
+
+  spec secrets = (old self).members()
+
+  claim identical(@packing, old @packing)
+  claim is_best_reply(secrets, guess, result.exact, result.misplaced)
+  claim @members() == secrets.filter(secret => gives(secret, guess, result.exact, result.misplaced))
+
   scores = @score_all(guess)
   var tally = Tally.new(@packing.pegs)
-  for score in scores[..@size] { tally.add(Int(score >> 8), Int(score & 0xff), 1) }
+  for at, score in scores[..@size] {
+    invariant has_counted(tally, secrets[..at], guess)
 
-  reply = choose(tally.groups(@packing.pegs + 1)).reply
+    proof score_has_both(secrets[at], guess, score)
+    tally.add(Int(score >> 8), Int(score & 0xff), 1)
+  }
+
+  groups = tally.groups(@packing.pegs + 1)
+  proof decided_tally_leads_to_best(tally, @packing.pegs + 1, groups, secrets, guess)
+  reply = choose(groups).reply
+  prove is_best_reply(secrets, guess, reply.exact, reply.misplaced)
+  proof rules.group_is_possible(secrets, guess, reply.exact, reply.misplaced)
+
   wanted = (reply.exact << 8) | (reply.exact + reply.misplaced)
+  prove wanted == reply.exact * 256 + reply.exact + reply.misplaced
   var kept = 0
   for i, score in scores[..@size] {
+    invariant 0 <= kept <= i and @codes.size == old @codes.size and @codes[i..] == (old @codes)[i..]
+    invariant every packed in @codes { @packing.is_packed(packed) }
+    invariant @codes[..kept].map(packed => @packing.unpacked(packed))
+      == secrets[..i].filter(secret => gives(secret, guess, reply.exact, reply.misplaced))
+
+    prove (score == wanted) == gives(secrets[i], guess, reply.exact, reply.misplaced) by {
+      rules.exact_within_matched(secrets[i], guess)
+    }
+
+    spec before = @codes[..kept]
     @codes[kept] = @codes[i]
     kept += Int(score == wanted)
+    prove @codes[..kept] == if score == wanted { before + [(old @codes)[i]] } else { before }
   }
 
   @size = kept
@@ -69,29 +159,73 @@ pub fn Roster.narrow(edit self, guess: [Color], choose: fn([Group]) -> Group) ->
 
 // Returns a score for each code, with its exact pegs in the high byte and its matched in the low.
 simd fn Roster.score_all(self, guess: [Color]) -> List<u16> {
+  claim guess.size == @packing.pegs and result.size == @codes.size
+  claim every at, score in result { score == score_of(@packing.unpacked(@codes[at]), guess) }
+
   packing = copy @packing
 
   // allow(slow-guard): a guess has at most 32 pegs.
   packed_guess = packing.pack(guess)
+  proof packs_any_code(packing, guess)
   uses = ColorUses.new(guess)
   var scores = List.filled(@codes.size, u16(0))
   for at in 0..@codes.size by lanes {
-    codes = @codes[at..][..lanes]
-    var score = [0; lanes]
-    for k in 0..lanes {
-      score[k] = (packing.pegs - packing.count_unequal(codes[k], packed_guess)) * 256
+    invariant at % lanes == 0 and scores.size == @codes.size
+    invariant every done in 0..at {
+      scores[done] == score_of(packing.unpacked(@codes[done]), guess)
     }
 
-    for use in uses.list() {
-      all_alike = packing.all_of(use.color)
-      for k in 0..lanes {
-        score[k] += min(packing.pegs - packing.count_unequal(codes[k], all_alike), Int(use.count))
-      }
-    }
-
+    score = score_lanes(packing, @codes[at..][..lanes], packed_guess, uses.list())
     edit out = scores[at..][..lanes]
     for k in 0..lanes { out[k] = u16(score[k]) }
   }
 
   scores
+}
+
+inline fn score_lanes(
+  packing: Packing,
+  codes: [u64],
+  guess: u64,
+  uses: [ColorUse],
+) -> [Int; lanes] {
+  require codes.size == lanes
+
+  proved require packing.is_packed(guess) and every packed in codes { packing.is_packed(packed) }
+  proved require lists_colors(uses, packing.unpacked(guess))
+
+  claim every k in 0..lanes {
+    result[k] == score_of(packing.unpacked(codes[k]), packing.unpacked(guess))
+  } by {
+    matched_by_uses(uses, packing.unpacked(guess), packing.unpacked(codes[k]))
+  }
+
+  var score = [0; lanes]
+  for k in 0..lanes {
+    score[k] = (packing.pegs - packing.count_unequal(codes[k], guess)) * 256
+  }
+
+  for at, use in uses {
+    invariant every k in 0..lanes {
+      score[k]
+        == exact_pegs(packing.unpacked(codes[k]), packing.unpacked(guess)) * 256
+          + matched_so_far(packing.unpacked(codes[k]), uses[..at])
+    }
+
+    all_alike = packing.all_of(use.color)
+    proof use_is_in_guess(uses, packing.unpacked(guess), at)
+    proof packs_any_code(packing, repeated_byte(use.color, packing.pegs))
+    prove every k in 0..lanes {
+      exact_pegs(packing.unpacked(codes[k]), packing.unpacked(all_alike))
+        == pegs_of(packing.unpacked(codes[k]), use.color)
+    } by {
+      exact_against_color(packing.unpacked(codes[k]), use.color)
+    }
+
+    for k in 0..lanes {
+      score[k] += min(packing.pegs - packing.count_unequal(codes[k], all_alike), Int(use.count))
+    }
+  }
+
+  score
 }

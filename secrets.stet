@@ -13,7 +13,11 @@ pub type SecretSet = all(Board) | grid(Grid) | roster(Roster)
 const few_codes = 512
 
 pub spec fn SecretSet.is_valid(self) -> Bool {
-  if self is :grid(grid) { grid.is_valid() } else { true }
+  match self {
+    :all(_) => true
+    :grid(grid) => grid.is_valid()
+    :roster(roster) => roster.size > 0
+  }
 }
 
 pub fn SecretSet.size(self) -> Size {

@@ -140,3 +140,12 @@ pub proof fn uses_within_code(uses: [ColorUse], guess: [Color], code: [Color]) {
   matched_by_uses(uses, guess, guess)
   rules.exact_within_matched(guess, guess)
 }
+
+pub proof fn use_is_in_guess(uses: [ColorUse], guess: [Color], at: Int) {
+  require lists_colors(uses, guess), 0 <= at < uses.size
+
+  claim guess.has(uses[at].color) and uses[at].count > 0
+
+  unfold lists_colors(uses, guess)
+  prove uses.count(use => use.color == uses[at].color) > 0
+}
