@@ -380,15 +380,3 @@ pub fn choose_group(groups: [Group]) -> Group {
   groups.min_by(group => (-group.size, group.reply.exact, group.reply.misplaced))
     else panic("there is at least one group")
 }
-
-// The host never gives up while it has another reply to give. Only the guess itself gets every peg
-// exact, so the winning group has one secret.
-pub proof fn never_concedes_early(groups: [Group], pegs: Int) {
-  require every group in groups {
-    if group.reply.exact == pegs { group.size == 1 }
-  }
-
-  require any group in groups { group.reply.exact < pegs and group.size > 0 }
-
-  claim choose_group(groups).reply.exact != pegs
-}

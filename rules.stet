@@ -46,6 +46,38 @@ pub spec fn is_best_reply(
   }
 }
 
+// Such a host admits defeat when the guess is its last secret, and never before.
+pub proof fn never_concedes_early(
+  secrets: [List<Color>],
+  guess: [Color],
+  exact: Int,
+  misplaced: Int,
+) {
+  require every secret in secrets { secret.size == guess.size }
+  require secrets.count(secret => secret == guess) <= 1
+  require is_best_reply(secrets, guess, exact, misplaced)
+
+  claim (exact == guess.size) == (secrets == [guess])
+
+  prove every secret in secrets {
+    (exact_pegs(secret, guess) == guess.size) == (secret == guess)
+  } by {
+    exact_within_matched(secret, guess)
+  }
+
+  if exact == guess.size {
+    prove group_size(secrets, guess, exact, misplaced) <= secrets.count(secret => secret == guess)
+    prove every secret in secrets { secret == guess } by {
+      (other_exact, other_matched) = (exact_pegs(secret, guess), matched_pegs(secret, guess))
+      exact_within_matched(secret, guess)
+      prove gives(secret, guess, other_exact, other_matched - other_exact)
+      prove group_size(secrets, guess, other_exact, other_matched - other_exact) > 0
+    }
+
+    prove secrets.count(secret => secret == guess) == secrets.size == 1
+  }
+}
+
 // Misplaced pegs mean what a player takes them to: the guess can be put in an order that makes all
 // of the matched pegs exact, and no order makes more.
 pub proof fn matched_is_best_order(secret: [Color], guess: [Color]) {

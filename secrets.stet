@@ -1,9 +1,11 @@
 // A set of secrets, in whichever form is quickest for its size.
 
 import ./board { Board, Color }
-import ./grid { Grid }
+import ./codes { all_codes }
+import ./grid { Grid, members_rise }
 import ./reply { Group, Needed, Reply, is_chooser }
 import ./roster { Roster }
+import ./rules { gives, is_best_reply }
 
 // A set starts as every code of a board. Its first guess makes it a grid, or a roster if it's
 // small.
@@ -11,6 +13,23 @@ pub type SecretSet = all(Board) | grid(Grid) | roster(Roster)
 
 // A board with at most this many codes never has a grid. That covers every board of one peg.
 const few_codes = 512
+
+// The secrets that a set stands for, in dictionary order.
+pub spec fn SecretSet.members(self) -> [List<Color>] {
+  match self {
+    :all(board) => all_codes(board.pegs, board.colors)
+    :grid(grid) => grid.members()
+    :roster(roster) => roster.members()
+  }
+}
+
+pub spec fn SecretSet.is_on(self, pegs: Int, colors: Int) -> Bool {
+  match self {
+    :all(board) => board.pegs == pegs and board.colors == colors
+    :grid(grid) => grid.packing.pegs == pegs and grid.packing.colors == colors
+    :roster(roster) => roster.packing.pegs == pegs and roster.packing.colors == colors
+  }
+}
 
 pub spec fn SecretSet.is_valid(self) -> Bool {
   match self {
@@ -21,6 +40,8 @@ pub spec fn SecretSet.is_valid(self) -> Bool {
 }
 
 pub fn SecretSet.size(self) -> Size {
+  claim if @is_valid() { result == @members().size > 0 }
+
   match self {
     :all(board) => board.code_count
     :grid(grid) => grid.size
@@ -84,6 +105,13 @@ pub fn SecretSet.narrow(
   proved require @is_valid() and is_chooser(choose)
 
   claim @is_valid()
+  claim every colors in 1..=256 {
+    if (old self).is_on(guess.size, colors) { @is_on(guess.size, colors) }
+  }
+
+  claim is_best_reply((old self).members(), guess, result.exact, result.misplaced)
+  claim @members()
+    == (old self).members().filter(secret => gives(secret, guess, result.exact, result.misplaced))
 
   if self is :all(board) and board.code_count <= few_codes { self = :roster(Roster.all(board)) }
 
@@ -98,6 +126,7 @@ pub fn SecretSet.narrow(
   }
 
   if self is :grid(grid) and grid.is_sparse() {
+    proof members_rise(grid)
     self = :roster(Roster.new(grid.packing, grid.list()))
   }
 

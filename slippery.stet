@@ -5,8 +5,13 @@
 
 pub module
 
+part proofs/slippery
+
 import ./board { Board }
+import ./codes { all_codes }
+import ./proofs/sums
 import ./reply { choose_group, score }
+import ./rules { gives, is_best_reply }
 import ./secrets { SecretSet }
 
 pub type Color = board.Color
@@ -25,7 +30,22 @@ RoundOver is Shown {
 
 // One game against the host. A copy plays on by itself, so it can be kept to undo a guess.
 pub type Round { board: Board, secrets: SecretSet, pub readonly turns: List<Turn> }
-  claim @secrets.is_valid()
+  claim @secrets.is_valid() and @secrets.is_on(@board.pegs, @board.colors)
+  // The host keeps just the secrets that fit its replies, and there's always one.
+  claim @secrets.members() == @fitting() and @fitting().size > 0
+
+pub spec fn gives_every_reply(secret: [Color], turns: [Turn]) -> Bool {
+  every turn in turns {
+    turn.guess.size == secret.size
+      and gives(secret, turn.guess, turn.reply.exact, turn.reply.misplaced)
+  }
+}
+
+// Every code of the board that fits the replies so far, in dictionary order. This is the list that
+// a plain host would keep.
+pub spec fn Round.fitting(self) -> [List<Color>] {
+  all_codes(@board.pegs, @board.colors).filter(secret => gives_every_reply(secret, @turns))
+}
 
 // Starts a round in which every code is a possible secret. Colors are numbered from 0, and a code
 // may repeat them.
@@ -33,6 +53,10 @@ pub fn Round.new(pegs: Int, colors: Int) -> Round fails BoardError {
   claim succeeds == (1 <= pegs <= 32 and 1 <= colors <= 256 and colors.power(pegs) <= 1 << 32)
   claim if succeeds {
     result.pegs() == pegs and result.colors() == colors and not result.is_won()
+  }
+
+  claim if succeeds {
+    result.turns.is_empty() and result.fitting() == all_codes(pegs, colors)
   }
 
   new_board = Board.new(pegs, colors)
@@ -44,7 +68,11 @@ pub fn Round.pegs(self) -> Int { @board.pegs }
 pub fn Round.colors(self) -> Int { @board.colors }
 
 // The number of secrets that fit every reply so far. It's never 0.
-pub fn Round.remaining(self) -> Size { @secrets.size() }
+pub fn Round.remaining(self) -> Size {
+  claim result == @fitting().size > 0
+
+  @secrets.size()
+}
 
 // Whether the host has admitted defeat.
 pub fn Round.is_won(self) -> Bool { @turns.last() is some(turn) and turn.reply.exact == @pegs() }
@@ -59,17 +87,40 @@ pub fn Round.guess(edit self, code: [Color]) -> Reply fails CodeError | RoundOve
   claim if succeeds { @is_won() == (result.exact == code.size) }
   claim @pegs() == (old self).pegs() and @colors() == (old self).colors()
 
+  spec before = (old self).fitting()
+
+  // The reply and the survivors are the plain host's.
+  claim if succeeds { is_best_reply(before, code, result.exact, result.misplaced) }
+  claim if succeeds {
+    @fitting() == before.filter(secret => gives(secret, code, result.exact, result.misplaced))
+  }
+
+  // The player wins by guessing the last secret, and in no other way.
+  claim if succeeds { @is_won() == (before == [code]) }
+
+  // The host never contradicts itself, and can't stall a player whose guesses fit.
+  claim if succeeds {
+    every turn in old @turns {
+      if turn.guess == code { result == turn.reply }
+    }
+  }
+
+  claim if succeeds and before.has(code) { @is_won() or @remaining() < (old self).remaining() }
+
   if @is_won() { fail RoundOver {} }
   @board.check(code)
 
   // allow(slow-guard): a guess has at most 32 pegs.
   answer = @secrets.narrow(code, :largest_group, choose_group)
+  proof after_reply(@board, @turns, Turn { guess: code, reply: answer })
   @turns.push(Turn { guess: code, reply: answer })
   answer
 }
 
 // Whether this secret would have given the reply of every turn.
 pub fn fits(secret: [Color], turns: [Turn]) -> Bool {
+  claim result == gives_every_reply(secret, turns)
+
   turns.all(turn => turn.guess.size == secret.size and score(secret, turn.guess) == turn.reply)
 }
 

@@ -558,3 +558,9 @@ proof fn list_is_members(grid: Grid, secrets: [u64], heads: [Head]) {
       == if grid.has(secret) { grid.all_codes().count(each => each == secret) } else { 0 }
   }
 }
+
+pub proof fn members_rise(grid: Grid) {
+  claim roster.is_rising(grid.members(), grid.packing)
+
+  roster.some_codes_rise(grid.packing, secret => grid.has(secret))
+}

@@ -1,0 +1,43 @@
+// What follows for a round from the plain host's reply.
+
+part of slippery
+
+proof fn after_reply(board: Board, turns: [Turn], next: Turn) {
+  spec all = all_codes(board.pegs, board.colors)
+  spec (guess, exact, misplaced) = (next.guess, next.reply.exact, next.reply.misplaced)
+  spec before = all.filter(secret => gives_every_reply(secret, turns))
+  spec after = before.filter(secret => gives(secret, guess, exact, misplaced))
+
+  require codes.is_code(guess, board.pegs, board.colors),
+    is_best_reply(before, guess, exact, misplaced)
+
+  claim after == all.filter(secret => gives_every_reply(secret, turns + [next])) and after.size > 0
+  claim (exact == guess.size) == (before == [guess])
+  claim every turn in turns {
+    if turn.guess == guess { turn.reply == next.reply }
+  }
+
+  claim if before.has(guess) { exact == guess.size or after.size < before.size }
+
+  codes.all_codes_has_each(board.pegs, board.colors)
+  prove every secret in all {
+    gives_every_reply(secret, turns + [next])
+      == (gives_every_reply(secret, turns) and gives(secret, guess, exact, misplaced))
+  } by {
+    prove (turns + [next])[turns.size] == next
+    prove every at, turn in turns { (turns + [next])[at] == turn }
+  }
+
+  sums.filter_twice(
+    all,
+    secret => gives_every_reply(secret, turns),
+    secret => gives(secret, guess, exact, misplaced),
+    secret => gives_every_reply(secret, turns + [next]),
+  )
+  filter_is(before, secret => gives(secret, guess, exact, misplaced))
+  prove gives_every_reply(after[0], turns) and gives(after[0], guess, exact, misplaced)
+  codes.listed_once(guess, board.pegs, board.colors)
+  prove before.count(secret => secret == guess) <= all.count(secret => secret == guess)
+  rules.never_concedes_early(before, guess, exact, misplaced)
+  rules.exact_within_matched(guess, guess)
+}
