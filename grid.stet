@@ -5,7 +5,7 @@
 // head and the tail, so the set falls into parts, with one for each way of sharing out the sums.
 // A secret is in the set if one part has both of its halves, and their bundles are paired.
 
-part proofs/grid, proofs/grid_groups, proofs/grid_list
+part proofs/grid, proofs/grid_groups, proofs/grid_list, proofs/grid_search
 
 import masks
 import sorted/numbers
@@ -13,7 +13,7 @@ import sorted/numbers
 import ./bit_lists { BitLists, visits_each }
 import ./board { Board, Color }
 import ./census { Census, Pass, Scores }
-import ./codes { is_code }
+import ./codes { is_code, number_of }
 import ./half { Half, Row, batch_rows, lane_of, lanes, order_of, size_of }
 import ./matches { Mask, Matches, batch_lanes, full_mask, has_lane }
 import ./packing { Packing }
@@ -22,7 +22,7 @@ import ./proofs/sums
 import ./reply { Group, Needed, Reply, Tally, is_chooser, leads_to_best }
 import ./roster
 import ./rules { exact_pegs, gives, group_size, is_best_reply, matched_pegs }
-import ./search { Candidates }
+import ./search { Candidates, is_in_row, is_row_of }
 
 // No head or tail is in two parts.
 type Part {
@@ -645,29 +645,111 @@ inline fn Grid.paired(self, bundle: Size, batch: Size) -> Mask {
 
 // Returns the secret at this position in dictionary order.
 pub simd fn Grid.at(self, index: Size) -> List<Color> {
+  proved require @is_valid() and index < @size
+
+  claim result == @members()[index]
+
   var secret = List.filled(@packing.pegs, Color(0))
+  heads = @head_candidates()
+  spec all_heads = heads
+  proof heads_weigh_size(self, heads)
+  head = heads.find(@heads, index, edit secret[..@heads.pegs])
+
+  spec head_code = secret[..@heads.pegs]
+  proof codes.is_listed(head_code, @heads.pegs, @heads.colors)
+  tails = @tail_candidates(head.part, head.bundle, proof_only(head_code))
+  spec all_tails = tails
+  proof tails_weigh_head(self, all_heads, tails, head_code)
+  _ = tails.find(@tails, head.index, edit secret[@heads.pegs..])
+
+  spec tail_code = secret[@heads.pegs..]
+  prove secret == head_code + tail_code
+  proof codes.is_listed(tail_code, @tails.pegs, @tails.colors)
+  proof secret_is_found(self, all_heads, all_tails, head_code, tail_code)
+  secret
+}
+
+// Returns every head, weighed by its partners.
+inline fn Grid.head_candidates(self) -> Candidates {
+  proved require @is_valid()
+
+  claim @offers_heads(result, @parts.size, 0)
+
+  proof heads_have_rows(self)
   var heads = Candidates.new(@parts.size * @heads.rows)
   for at, part in @parts {
+    invariant @offers_heads(heads, at, 0)
+
     for row, members in part.heads {
+      invariant @offers_heads(heads, at, row)
+
       partners = part.partners[row * lanes..][..lanes]
-      heads.add(at, row, members, k => partners[k])
+      proof set_has_rows(@heads, part.heads, row)
+      prove every head in @heads.all_codes() {
+        bundle = @heads.bundle_of(head)
+        is_in_row(members, row, @heads, head)
+            == (bundle / lanes == row and @heads.has(part.heads, head))
+          and (bundle / lanes != row
+            or @secrets_with(head, at + 1)
+              == @secrets_with(head, at)
+                + if @heads.has(part.heads, head) { partners[bundle % lanes] } else { 0 })
+      } by {
+        partners_are_secrets(self, head, at, part)
+      }
+
+      heads.add(at, row, members, partners, proof_only(@heads))
     }
   }
 
-  head = heads.find(@heads, index, edit secret[..@heads.pegs])
+  heads
+}
+
+// Returns the tails that go with one head.
+inline fn Grid.tail_candidates(
+  self,
+  part: Size,
+  bundle: Size,
+  head: ProofOnly<List<Color>>,
+) -> Candidates {
+  proved require is_code(head, @heads.pegs, @heads.colors) and bundle == @heads.bundle_of(head)
+  proved require part < @parts.size and @heads.has(@parts[part].heads, head)
+
+  claim @offers_tails(result, head, @tails.rows)
+
+  proof tails_have_rows(self)
   var tails = Candidates.new(@tails.rows)
-  for row, members in @parts[head.part].tails {
-    paired = @paired(head.bundle, row / batch_rows)[row % batch_rows]
+  for row, members in @parts[part].tails {
+    invariant @offers_tails(tails, head, row)
+
+    paired = @paired(bundle, row / batch_rows)[row % batch_rows]
     var fitting = [u8(0); lanes]
     for k in 0..lanes {
       fitting[k] = if (paired >> k) & 1 != 0 { members[k] } else { 0 }
     }
 
-    tails.add(head.part, row, fitting, _ => 1)
+    proof set_has_rows(@tails, @parts[part].tails, row)
+    prove every k in 0..lanes {
+      fitting[k]
+        == if is_paired(@pairs, @heads.rows * lanes, bundle, row * lanes + k) {
+          members[k]
+        } else {
+          0
+        }
+    }
+
+    prove every tail in @tails.all_codes() {
+      is_in_row(fitting, row, @tails, tail)
+        == (@tails.bundle_of(tail) / lanes == row and @has(head + tail))
+    } by {
+      tail_in_its_part(self, part, head, tail)
+      prove @tails.bundle_of(tail) / lanes * lanes + @tails.bundle_of(tail) % lanes
+        == @tails.bundle_of(tail)
+    }
+
+    tails.add(part, row, fitting, [1; lanes], proof_only(@tails))
   }
 
-  _ = tails.find(@tails, head.index, edit secret[@heads.pegs..])
-  secret
+  tails
 }
 
 // One head, packed as the start of a whole code.

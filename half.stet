@@ -194,6 +194,8 @@ pub spec fn order_of(code: [Color]) -> Int {
   2 * (Int(y < x) + Int(z < x)) + Int(z < y)
 }
 
+pub spec fn Half.all_codes(self) -> [List<Color>] { codes.all_codes(@pegs, @colors) }
+
 pub spec fn Half.is_set(self, set: [Row]) -> Bool {
   set.size == @rows and every bundle in 0..@rows * lanes {
     every order in 0..8 {

@@ -52,6 +52,9 @@ pub fn SecretSet.size(self) -> Size {
 // Returns the secret at this position in dictionary order.
 pub fn SecretSet.at(self, index: Size) -> List<Color> {
   require index < @size()
+  proved require @is_valid()
+
+  claim result == @members()[index]
 
   match self {
     :all(board) => board.code_at(index)

@@ -130,8 +130,9 @@ pub fn Round.reveal_secret(self, index: Size = 0) -> List<Color> {
   require index < @remaining()
 
   claim fits(result, @turns)
+  claim result == @fitting()[index]
 
-  // The vector code isn't proved, so its answer is checked with the one-at-a-time scoring.
+  // The proof shows that this never panics. It's kept in case a build's vector code is at fault.
   secret = @secrets.at(index)
   if not fits(secret, @turns) {
     panic("a secret that was kept doesn't fit the host's replies")

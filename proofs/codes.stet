@@ -192,3 +192,56 @@ pub proof fn listed_once(code: [Color], pegs: Int, colors: Int) {
 
   count_differs_at(all, number_of(code, colors), each => each == code, _ => false)
 }
+
+pub proof fn is_listed(code: [Color], pegs: Int, colors: Int) {
+  require is_code(code, pegs, colors), 1 <= colors <= 256
+
+  claim all_codes(pegs, colors).get(number_of(code, colors)) == code
+  claim every number, each in all_codes(pegs, colors) { number_of(each, colors) == number } by {
+    code_round_trip(number, pegs, colors)
+  }
+
+  number_round_trip(code, colors)
+}
+
+pub proof fn sum_of_one(code: [Color], pegs: Int, colors: Int, term: fn([Color]) -> Int) {
+  require is_code(code, pegs, colors), 1 <= colors <= 256
+
+  claim all_codes(pegs, colors)
+      .sum(each => if number_of(each, colors) == number_of(code, colors) { term(each) } else { 0 })
+    == term(code)
+
+  is_listed(code, pegs, colors)
+  sum_differs_at(
+    all_codes(pegs, colors),
+    number_of(code, colors),
+    each => if number_of(each, colors) == number_of(code, colors) { term(each) } else { 0 },
+    _ => 0,
+  )
+}
+
+// Among some of the codes, one's position is the number of those before it.
+pub proof fn position_among(code: [Color], pegs: Int, colors: Int, is_kept: fn([Color]) -> Bool) {
+  require is_code(code, pegs, colors), 1 <= colors <= 256, is_kept(code)
+
+  spec all = all_codes(pegs, colors)
+
+  claim all
+      .filter(each => is_kept(each))
+      .get(all.count(each => is_kept(each) and number_of(each, colors) < number_of(code, colors)))
+    == code
+
+  number = number_of(code, colors)
+  is_listed(code, pegs, colors)
+  prove all == all[..number] + [code] + all[number + 1..]
+  prove every end in 0..=all.size {
+    all[..end].count(each => is_kept(each) and number_of(each, colors) < number)
+      == all[..min(end, number)].count(each => is_kept(each))
+  }
+
+  filter_is(all[..number], each => is_kept(each))
+  prove all.filter(each => is_kept(each))
+    == all[..number].filter(each => is_kept(each))
+      + [code]
+      + all[number + 1..].filter(each => is_kept(each))
+}

@@ -206,3 +206,30 @@ pub proof fn count_side_by_side<A: Exact, B: Exact>(
     count_side_by_side(a[..a.size - 1], in_a, b[..b.size - 1], in_b)
   }
 }
+
+pub proof fn sum_of_both<T: Exact>(
+  items: [T],
+  first: fn(T) -> Int,
+  second: fn(T) -> Int,
+  both: fn(T) -> Int,
+) {
+  require every item in items { both(item) == first(item) + second(item) }
+
+  claim items.sum(both) == items.sum(first) + items.sum(second)
+
+  if items.size > 0 { sum_of_both(items[..items.size - 1], first, second, both) }
+}
+
+// Terms that are 0 on either side of a window can be left out.
+pub proof fn sum_of_window(count: Int, start: Int, width: Int, term: fn(Int) -> Int) {
+  require 0 <= start, 0 <= width, start + width <= count
+  require every i in 0..count { start <= i < start + width or term(i) == 0 }
+
+  claim range_list(0, count).sum(term) == range_list(0, width).sum(i => term(start + i))
+
+  sum_of_more(start, width, term)
+  sum_bounds(range_list(0, start), term, 0, 0)
+  prove every end in start + width..=count {
+    range_list(0, end).sum(term) == range_list(0, start + width).sum(term)
+  }
+}
