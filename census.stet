@@ -36,7 +36,11 @@ pub spec fn Scores.is_for(self, heads: Half, tails: Half) -> Bool {
 }
 
 pub fn Scores.new(heads: Half, tails: Half, guess: [Color]) -> Scores {
+  proved require is_code(guess, heads.pegs + tails.pegs, heads.colors)
+  proved require heads.colors.power(guess.size) <= 1 << 32
+
   claim result.is_for(heads, tails) and result.matches.guess == guess
+  claim never panics
 
   Scores {
     heads_by_exact: heads.by_exact(guess[..heads.pegs]),

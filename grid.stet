@@ -44,6 +44,7 @@ pub type Grid {
     and @heads.colors == @tails.colors == @packing.colors
   claim @pairs.size == @tails.rows / batch_rows * (@heads.rows * lanes)
   claim are_parts(@parts, @heads, @tails)
+  claim @packing.colors.power(@packing.pegs) <= 1 << 32 and @tails.pegs <= @heads.pegs
 
 spec fn Part.has(self, heads: Half, tails: Half, secret: [Color]) -> Bool {
   secret.size >= heads.pegs
@@ -122,6 +123,7 @@ pub fn Grid.open(
   choose: fn([Group]) -> Group,
 ) -> (Grid, Reply) {
   require guess.size == board.pegs >= 2
+  proved require is_code(guess, board.pegs, board.colors)
 
   claim result.0.packing.pegs == board.pegs and result.0.packing.colors == board.colors
   claim if is_chooser(choose) {
@@ -138,6 +140,7 @@ pub fn Grid.open(
     .filter(secret => gives(secret, guess, result.1.exact, result.1.misplaced))
 
   head_pegs = board.pegs.ceil_div(2)
+  proof halves_are_small(board.pegs, board.colors, board.pegs - head_pegs)
   heads = Half.new(head_pegs, board.colors)
   tails = if board.pegs % 2 == 0 { copy heads } else { Half.new(head_pegs - 1, board.colors) }
   pairs = List.filled(heads.rows * lanes * tails.rows / batch_rows, full_mask)
@@ -177,6 +180,7 @@ pub fn Grid.narrow(
   choose: fn([Group]) -> Group,
 ) -> Reply {
   require guess.size == @packing.pegs
+  proved require is_code(guess, @packing.pegs, @packing.colors)
 
   claim if (old self).is_counted() and is_chooser(choose) {
     @is_valid() and is_best_reply((old self).members(), guess, result.exact, result.misplaced)

@@ -131,6 +131,7 @@ pub type Half {
 }
   claim @rows % batch_rows == 0 and 0 < @bundles <= @rows * lanes
   claim @slots.size == @rows and @fixed.size == @rows * @fixed_count()
+  claim @rows <= 1 << 19
   claim @is_laid_out()
 
 spec fn Half.fixed_count(self) -> Int { max(@pegs - 3, 0) }
@@ -220,10 +221,14 @@ pub proof fn has_each_code_once(half: Half, code: [Color], bundle: Int, order: I
 }
 
 pub fn Half.new(pegs: HalfPegs, colors: ColorCount) -> Half {
+  proved require colors.power(pegs) <= 1 << 24
+
   claim result.pegs == pegs and result.colors == colors
+  claim never panics
 
   fixed_pegs = max(pegs - 3, 0)
   triples = count_triples(pegs, colors)
+  proof bundles_within_codes(pegs, colors)
   prefixes = colors.pow(fixed_pegs)
   bundles = prefixes * triples
   rows = bundles.ceil_div(lanes).round_up(batch_rows)
@@ -248,10 +253,14 @@ inline fn lay_out_slots(
   prefixes: Size,
   rows: Size,
 ) -> List<[Row; 3]> {
+  proved require prefixes * triple_count(pegs, colors) <= rows * lanes <= 1 << 25
+
   claim result.size == rows
   claim every bundle in 0..prefixes * triple_count(pegs, colors) {
     has_triple(result, bundle, pegs, colors)
   }
+
+  claim never panics
 
   spec triples = triple_count(pegs, colors)
   proof unfold triple_count(pegs, colors)
@@ -310,10 +319,15 @@ inline fn lay_out_fixed(
   bundles: Size,
   rows: Size,
 ) -> List<Row> {
+  proved require triples >= 1 and bundles == triples * colors.power(fixed_pegs)
+  proved require bundles <= rows * lanes <= 1 << 25 and fixed_pegs <= 13
+
   claim result.size == rows * fixed_pegs
   claim every peg in 0..fixed_pegs {
     has_digits(result, fixed_pegs, peg, bundles, triples, colors)
   }
+
+  claim never panics
 
   var fixed = List.filled(rows * fixed_pegs, [Color(0); lanes]), run = triples
   for peg in reverse 0..fixed_pegs {
@@ -322,6 +336,7 @@ inline fn lay_out_fixed(
       has_digits(fixed, fixed_pegs, later, bundles, triples, colors)
     }
 
+    proof run_divides(triples, colors, fixed_pegs, peg)
     for start in 0..bundles by run {
       invariant fixed.size == rows * fixed_pegs
       invariant every later in peg + 1..fixed_pegs {
@@ -334,6 +349,10 @@ inline fn lay_out_fixed(
 
       color = Color(start / run % colors)
       prove start % run == 0
+      prove start + run <= bundles by {
+        scaling_keeps_order(start / run, colors.power(peg + 1), run)
+      }
+
       for at in start..start + run {
         invariant fixed.size == rows * fixed_pegs
         invariant every later in peg + 1..fixed_pegs {
@@ -350,6 +369,7 @@ inline fn lay_out_fixed(
         }
 
         spec before = fixed
+        proof sums.table_index(at / lanes, peg, fixed_pegs, rows)
         fixed[at / lanes * fixed_pegs + peg][at % lanes] = color
         proof fixed_written(before, fixed, fixed_pegs, at, peg, color)
       }
@@ -372,6 +392,7 @@ pub spec fn Half.is_whole(self, bits: u8, bundle: Int) -> Bool {
 pub simd fn Half.all(self) -> List<Row> {
   claim result.size == @rows
   claim every bundle in 0..@rows * lanes { @is_whole(lane_of(result, bundle), bundle) }
+  claim never panics
 
   usable = if @pegs >= 3 { all_orders } else if @pegs == 2 { orders_placing[0][0] } else { 1 }
   var members = List.filled(@rows, [u8(0); lanes])
@@ -404,6 +425,8 @@ pub simd fn Half.all(self) -> List<Row> {
 
 // Returns the codes of one row whose color at this peg of the half passes the test.
 pub inline fn Half.codes_where(self, row: Size, peg: Size, test: fn(Color) -> Bool) -> Row {
+  proved require row < @rows and peg < @pegs
+
   claim if peg < @pegs {
     every k in 0..lanes {
       every order in 0..8 {
@@ -412,8 +435,11 @@ pub inline fn Half.codes_where(self, row: Size, peg: Size, test: fn(Color) -> Bo
     }
   }
 
+  claim never panics
+
   var bits = [u8(0); lanes]
   if peg < @fixed_pegs() {
+    proof sums.table_index(row, peg, @fixed_pegs(), @rows)
     colors = @fixed[row * @fixed_pegs() + peg]
     for k in 0..lanes {
       bits[k] = if test(colors[k]) { all_orders } else { 0 }
@@ -460,6 +486,7 @@ pub simd fn Half.by_exact(self, guess: [Color]) -> List<Row> {
   require guess.size == @pegs
 
   claim @is_by_exact(result, guess)
+  claim never panics
 
   var sets = List.filled((@pegs + 1) * @rows, [u8(0); lanes])
   for row in 0..@rows {
@@ -494,6 +521,7 @@ pub simd fn Half.by_exact(self, guess: [Color]) -> List<Row> {
         invariant @is_moving(moving, guess, row, peg, exact)
 
         spec (before, moved) = (sets, moving)
+        proof sums.table_index(exact, row, @rows, @pegs + 1)
         edit set = sets[exact * @rows + row]
         for k in 0..lanes {
           (set[k], moving[k]) = (set[k] & ~hits[k] | moving[k], set[k] & hits[k])
@@ -532,7 +560,10 @@ pub simd fn Half.by_exact(self, guess: [Color]) -> List<Row> {
 
 // Returns how many pegs of this color each bundle of one row has.
 pub inline fn Half.count_color(self, row: Size, color: Color) -> Row {
+  proved require row < @rows
+
   claim every k in 0..lanes { result[k] == pegs_of(@code_at(row * lanes + k, 0), color) }
+  claim never panics
 
   var counts = [u8(0); lanes]
   for slot in 0..3 {
@@ -546,10 +577,12 @@ pub inline fn Half.count_color(self, row: Size, color: Color) -> Row {
   }
 
   for peg in 0..@fixed_pegs() {
+    invariant every k in 0..lanes { counts[k] <= 3 + peg }
     invariant every k in 0..lanes {
       counts[k] == @in_slots(row * lanes + k, color, 3) + @in_fixed(row * lanes + k, color, peg)
     }
 
+    proof sums.table_index(row, peg, @fixed_pegs(), @rows)
     colors = @fixed[row * @fixed_pegs() + peg]
     for k in 0..lanes { counts[k] += u8(colors[k] == color) }
   }

@@ -40,6 +40,7 @@ pub type Matches {
   claim @guess.size == @of_heads.pegs + @of_tails.pegs and @tail_pegs == @of_tails.pegs
   claim @rest_of.size == @of_heads.rows * lanes and @batches * batch_rows == @of_tails.rows
   claim @by_tail.size == @batches * @by_head.size * (@tail_pegs + 1)
+  claim @by_head.size <= 768
   claim every head, rest in @rest_of {
     rest < @by_head.size and @by_head[rest] == matched_pegs(@of_heads.code_at(head, 0), @guess)
   }
@@ -105,13 +106,16 @@ pub proof fn scores_pair(matches: Matches, head: Int, batch: Int, lane: Int, mor
 
 pub simd fn Matches.new(heads: Half, tails: Half, guess: [Color]) -> Matches {
   require guess.size == heads.pegs + tails.pegs and guess.all(color => color < heads.colors)
+  proved require heads.colors.power(guess.size) <= 1 << 32
 
   claim identical(result.of_heads, heads)
     and identical(result.of_tails, tails)
     and result.guess == guess
+  claim never panics
 
   colors = ColorUses.new(guess)
   uses = colors.list()
+  proof at_most_768_rests(uses, guess, heads.colors)
   var rests = 1
   for at, use in uses {
     invariant rests == rest_count(uses[..at])
@@ -129,9 +133,12 @@ pub simd fn Matches.new(heads: Half, tails: Half, guess: [Color]) -> Matches {
     rest_of.extend(number_rests(heads, row, uses))
   }
 
+  proof reply.uses_within_code(uses, guess, guess)
   by_head = match_heads(uses, rests, guess.size)
   batches = tails.rows / batch_rows
+  proof scaling_keeps_order(rests, 768, tails.pegs + 1)
   per_batch = rests * (tails.pegs + 1)
+  prove tails.pegs < per_batch <= 768 * 17 and batches * per_batch <= batches * (768 * 17)
   var by_tail = List.filled(batches * per_batch, [u64(0); batch_rows])
   for batch in 0..batches {
     invariant by_tail.size == batches * per_batch
@@ -139,6 +146,7 @@ pub simd fn Matches.new(heads: Half, tails: Half, guess: [Color]) -> Matches {
     invariant every entry in batch * per_batch..by_tail.size { by_tail[entry] == [0; batch_rows] }
 
     spec before = by_tail
+    proof scaling_keeps_order(batch, batches, per_batch)
     match_tails(
       tails,
       batch,
@@ -198,10 +206,16 @@ pub simd fn Matches.new(heads: Half, tails: Half, guess: [Color]) -> Matches {
 
 // Returns, for each rest, the pegs that a head must have matched to leave it.
 inline fn match_heads(uses: [ColorUse], rests: Size, pegs: Size) -> List<u8> {
+  proved require has_few_rests(uses)
+    and rests == rest_count(uses)
+    and uses.sum(use => use.count) == pegs <= max_pegs
+
   claim result.size == rests
   claim every rest in 0..min(rests, rest_count(uses)) {
     result[rest] == pegs - rest_size(uses, rest)
   }
+
+  claim never panics
 
   var by_head = List.filled(rests, u8(pegs)), known = 1
   for at, use in uses {
@@ -225,6 +239,7 @@ inline fn match_heads(uses: [ColorUse], rests: Size, pegs: Size) -> List<u8> {
       }
 
       proof one_more_peg(uses, at, rest, [])
+      proof rest_size_within(uses, at + 1, rest)
       by_head[rest] = by_head[rest - known] - 1
     }
 
@@ -240,9 +255,13 @@ type RestPlace = u16 where it <= 768
 
 // Returns the number of the rest that each bundle of one row leaves.
 inline fn number_rests(heads: Half, row: Size, uses: [ColorUse]) -> [u16; lanes] {
+  proved require row < heads.rows and has_few_rests(uses)
+
   claim every k in 0..lanes {
     result[k] == rest_number(uses, heads.code_at(row * lanes + k, 0))
   }
+
+  claim never panics
 
   var numbers = [u16(0); lanes], place: RestPlace = 1
   for at, use in uses {
@@ -256,6 +275,13 @@ inline fn number_rests(heads: Half, row: Size, uses: [ColorUse]) -> [u16; lanes]
     var left = [u8(0); lanes]
     for k in 0..lanes { left[k] = use.count - min(counts[k], use.count) }
     prove every k in 0..lanes { left[k] == left_by(heads.code_at(row * lanes + k, 0), use) }
+    prove every k in 0..lanes {
+      0 <= left[k] * place <= numbers[k] + left[k] * place < rest_count(uses[..at + 1])
+    } by {
+      rest_of_head(uses[..at + 1], heads.code_at(row * lanes + k, 0), [])
+    }
+
+    prove place * (use.count + 1) == rest_count(uses[..at + 1]) <= 768
     for k in 0..lanes { numbers[k] += u16(left[k]) * place }
     place *= u16(use.count) + 1
   }
@@ -266,12 +292,16 @@ inline fn number_rests(heads: Half, row: Size, uses: [ColorUse]) -> [u16; lanes]
 // Returns, for each color of the guess, the tails that have one peg of it or more, two or more, and
 // so on.
 inline fn tails_having(tails: Half, batch: Size, uses: [ColorUse]) -> [Mask; max_pegs] {
+  proved require (batch + 1) * batch_rows <= tails.rows and uses.sum(use => use.count) <= max_pegs
+
   claim has_masks(result, max_pegs, tails, batch, uses, uses.size)
+  claim never panics
 
   var having = [[u64(0); batch_rows]; max_pegs], peg = 0
   for at, use in uses {
     invariant peg == first_peg(uses, at) >= 0 and has_masks(having, peg, tails, batch, uses, at)
 
+    prove first_peg(uses, at) + use.count == first_peg(uses, at + 1) <= max_pegs
     var counts = [[u8(0); lanes]; batch_rows]
     for r in 0..batch_rows {
       invariant every lane in 0..r * lanes {
@@ -318,9 +348,13 @@ inline fn match_tails(
 ) {
   proved require lists_colors(uses, guess) and table.size > tails.pegs
   proved require every mask in table { mask == [0; batch_rows] }
+  proved require (batch + 1) * batch_rows <= tails.rows and guess.size <= max_pegs
+  proved require has_few_rests(uses) and table.size == rest_count(uses) * (tails.pegs + 1)
 
   claim has_entries(table, rest_count(uses) * (tails.pegs + 1), tails, batch, uses)
+  claim never panics
 
+  proof reply.uses_within_code(uses, guess, guess)
   having = tails_having(tails, batch, uses)
   table[0] = full_mask
   proof first_entries(table, tails, batch, uses[..0])
@@ -332,6 +366,11 @@ inline fn match_tails(
 
     step = done
     proof one_more_peg(uses, color, 0, [])
+    prove step * (use.count + 1) <= table.size by {
+      scaling_keeps_order(rest_count(uses[..color + 1]), rest_count(uses), tails.pegs + 1)
+    }
+
+    prove next + use.count == first_peg(uses, color + 1) <= max_pegs
     prove every entry in 0..done {
       is_entry(table[entry], tails, batch, uses[..color + 1], entry)
     } by {
@@ -342,6 +381,7 @@ inline fn match_tails(
       invariant done == step * (fewer + 1)
         and has_entries(table, done, tails, batch, uses[..color + 1])
 
+      proof scaling_keeps_order(fewer + 2, use.count + 1, step)
       prove has_more_than(having[first_peg(uses, color) + fewer], tails, batch, use.color, fewer)
 
       // With one more peg of the color left, the tails that have enough of it match one more.
@@ -382,9 +422,14 @@ inline fn match_tails(
 
 // Returns a batch's tails by how many pegs of this rest they match, from 0 to all of theirs.
 pub inline fn Matches.tails(self, batch: Size, rest: Size) -> [Mask] {
+  proved require batch < @batches and rest < @by_head.size
+
   claim result.size == @tail_pegs + 1
   claim every more in 0..=@tail_pegs { result[more] == @mask(batch, rest, more) }
+  claim never panics
 
   width = @tail_pegs + 1
+  proof sums.table_index(batch, rest, @by_head.size, @batches)
+  proof sums.table_index(batch * @by_head.size + rest, @tail_pegs, width, @batches * @by_head.size)
   @by_tail[(batch * @by_head.size + rest) * width..][..width]
 }

@@ -89,6 +89,19 @@ pub fn Packing.new(board: Board) -> Packing {
   }
 }
 
+// So does any shorter code, and its pegs can be moved up to the front.
+pub proof fn start_fits(packing: Packing, code: [Color], more: Int) {
+  require more >= 0, code.size + more <= packing.pegs, is_code(code, code.size, packing.colors)
+
+  claim 0 <= packing.packed(code) * packing.base().power(more) < 1 << 64
+
+  codes.first_code(repeated_byte(0, more), packing.base())
+  codes.number_by_halves(code, repeated_byte(0, more), packing.base())
+  codes.number_round_trip(code + repeated_byte(0, more), packing.base())
+  fields_as_shift(packing.width, code.size + more)
+  scaling_keeps_order(code.size + more, packing.pegs, packing.width)
+}
+
 // Moves a packed code up by this many pegs, as if they followed it with color 0.
 pub inline fn Packing.shift(self, packed: u64, pegs: Size) -> u64 {
   claim result == packed * @base().power(pegs)
@@ -163,9 +176,13 @@ pub fn Packing.unpack(self, packed: u64, edit code: [Color]) {
 
 // Returns the packed code that has this color at every peg.
 pub inline fn Packing.all_of(self, color: Color) -> u64 {
+  proved require color < @colors
+
   claim result == @packed(repeated_byte(color, @pegs))
+  claim never panics
 
   proof one_color(color, @pegs, @base())
+  proof packs_any_code(self, repeated_byte(color, @pegs))
   @low_bits * u64(color)
 }
 
@@ -175,6 +192,8 @@ pub inline fn Packing.count_unequal(self, a: u64, b: u64) -> Int {
   claim if @is_packed(a) and @is_packed(b) {
     result == @pegs - exact_pegs(@unpacked(a), @unpacked(b))
   }
+
+  claim never panics
 
   proof if @is_packed(a) and @is_packed(b) {
     differences_counted(@unpacked(a), @unpacked(b), @width, a, b, @low_bits, @spare_bits)

@@ -108,7 +108,10 @@ pub spec fn lists_colors(uses: [ColorUse], guess: [Color]) -> Bool {
 }
 
 pub fn ColorUses.new(guess: [Color]) -> ColorUses {
+  proved require guess.size <= max_pegs
+
   claim lists_colors(result.list(), guess)
+  claim never panics
 
   var counts = [u8(0); 256], uses = [ColorUse { color: 0, count: 0 }; max_pegs], size = 0
   for peg, color in guess {

@@ -83,6 +83,35 @@ proof fn triple_count_is(pegs: Int, colors: Int) {
   if pegs >= 3 { before_first_is(pegs, colors, colors) }
 }
 
+// A half has no more bundles than codes.
+proof fn bundles_within_codes(pegs: Int, colors: Int) {
+  require pegs >= 1, colors >= 1
+
+  spec prefixes = colors.power(max(pegs - 3, 0))
+
+  claim 1 <= prefixes <= prefixes * triple_count(pegs, colors) <= colors.power(pegs)
+
+  triple_count_is(pegs, colors)
+  power_grows_with_exponent(colors, 0, max(pegs - 3, 0))
+  power_of_sum(colors, max(pegs - 3, 0), min(pegs, 3))
+  prove triple_count(pegs, colors) <= colors.power(min(pegs, 3)) by { cases min(pegs, 3) }
+  scaling_keeps_order(triple_count(pegs, colors), colors.power(min(pegs, 3)), prefixes)
+}
+
+proof fn run_divides(triples: Int, colors: Int, fixed_pegs: Int, peg: Int) {
+  require triples >= 1, colors >= 1, 0 <= peg < fixed_pegs
+
+  spec run = triples * colors.power(fixed_pegs - 1 - peg)
+
+  claim triples * colors.power(fixed_pegs) == colors.power(peg + 1) * run
+  claim 1 <= run <= run * colors <= colors.power(peg + 1) * run
+
+  power_of_sum(colors, peg + 1, fixed_pegs - 1 - peg)
+  power_grows_with_exponent(colors, 0, fixed_pegs - 1 - peg)
+  power_grows_with_exponent(colors, 1, peg + 1)
+  scaling_keeps_order(colors, colors.power(peg + 1), run)
+}
+
 proof fn before_second_grows(colors: Int, first: Int, low: Int, high: Int) {
   require low <= high <= colors
   decreases high - low

@@ -391,3 +391,156 @@ proof fn pair_is_scored(
   prove tail_at(tails, batch, tail % batch_lanes) == tails.code_at(tail, 0)
   unfold belongs(uses, entry, tails.code_at(tail, 0))
 }
+
+proof fn rest_size_within(uses: [ColorUse], done: Int, rest: Int) {
+  require 0 <= done <= uses.size, 0 <= rest < rest_count(uses[..done])
+  decreases done
+
+  claim rest_size(uses[..done], rest)
+    <= uses[..done].sum(use => use.count)
+    <= uses.sum(use => use.count)
+
+  if done > 0 {
+    prove uses[..done][..done - 1] == uses[..done - 1]
+    rest_size_within(uses, done - 1, rest % rest_count(uses[..done - 1]))
+    prove rest / rest_count(uses[..done - 1]) <= uses[done - 1].count
+  }
+}
+
+spec fn has_few_rests(uses: [ColorUse]) -> Bool {
+  rest_count(uses) <= 768
+    and every done in 0..=uses.size { rest_count(uses[..done]) <= rest_count(uses) }
+}
+
+// For each number of colors up to nine, and each number of pegs, the most rests that a guess has.
+const most_rests = list_most_rests()
+
+fn list_most_rests() -> [[Int; 33]; 10] {
+  var most = [[1; 33]; 10]
+  for colors in 1..10 {
+    for pegs in 0..=32 {
+      for count in 0..=pegs {
+        most[colors][pegs] = max(most[colors][pegs], most[colors - 1][pegs - count] * (count + 1))
+      }
+    }
+  }
+
+  most
+}
+
+// The build works this out, so the proof needn't trust how the table was made.
+const is_most_rests_enough: Bool = is_enough(most_rests)
+
+fn is_enough(most: [[Int; 33]; 10]) -> Bool {
+  every colors in 0..9 {
+    every pegs in 0..33 {
+      1 <= most[colors][pegs] <= most[colors + 1][pegs] <= 1 << 32 and every count in 0..33 - pegs {
+        most[colors][pegs] * (count + 1) <= most[colors + 1][pegs + count]
+      }
+    }
+  }
+}
+
+proof fn within_table(uses: [ColorUse], colors: Int, most: [[Int; 33]; 10]) {
+  require uses.size <= colors <= 9, uses.sum(use => use.count) <= 32
+  require every row in 0..9 {
+    every pegs in 0..33 {
+      1 <= most[row][pegs] <= most[row + 1][pegs] and every count in 0..33 - pegs {
+        most[row][pegs] * (count + 1) <= most[row + 1][pegs + count]
+      }
+    }
+  }
+
+  decreases colors
+
+  claim rest_count(uses) <= most[colors][uses.sum(use => use.count)]
+
+  if uses.last() is some(last) {
+    start = uses[..uses.size - 1]
+    within_table(start, colors - 1, most)
+    scaling_keeps_order(
+      rest_count(start),
+      most[colors - 1][start.sum(use => use.count)],
+      last.count + 1,
+    )
+  } else if colors > 0 {
+    within_table(uses, colors - 1, most)
+  }
+}
+
+proof fn within_power_of_two(uses: [ColorUse]) {
+  claim rest_count(uses) <= Int(2).power(uses.sum(use => use.count))
+
+  if uses.last() is some(last) {
+    start = uses[..uses.size - 1]
+    within_power_of_two(start)
+    power_of_sum(2, start.sum(use => use.count), last.count)
+    prove every count in 0..=255 { count + 1 <= Int(2).power(count) }
+    scaling_keeps_order(
+      rest_count(start),
+      Int(2).power(start.sum(use => use.count)),
+      last.count + 1,
+    )
+    scaling_keeps_order(
+      last.count + 1,
+      Int(2).power(last.count),
+      Int(2).power(start.sum(use => use.count)),
+    )
+  }
+}
+
+proof fn rests_grow(uses: [ColorUse], done: Int) {
+  require 0 <= done <= uses.size
+  decreases uses.size - done
+
+  claim rest_count(uses[..done]) <= rest_count(uses)
+
+  if done < uses.size {
+    rests_grow(uses, done + 1)
+    one_more_peg(uses, done, 0, [])
+  }
+}
+
+// The most colors that a board of ten pegs or more can have.
+spec fn most_colors(pegs: Int) -> Int {
+  if pegs <= 10 {
+    9
+  } else if pegs <= 11 {
+    7
+  } else if pegs <= 12 {
+    6
+  } else if pegs <= 13 {
+    5
+  } else if pegs <= 16 {
+    4
+  } else if pegs <= 20 {
+    3
+  } else {
+    2
+  }
+}
+
+proof fn at_most_768_rests(uses: [ColorUse], guess: [Color], colors: Int) {
+  require lists_colors(uses, guess), is_code(guess, guess.size, colors)
+  require guess.size <= 32, 1 <= colors <= 256, colors.power(guess.size) <= 1 << 32
+
+  claim has_few_rests(uses)
+
+  pegs = guess.size
+  prove every done in 0..=uses.size { rest_count(uses[..done]) <= rest_count(uses) } by {
+    rests_grow(uses, done)
+  }
+
+  reply.uses_within_code(uses, guess, guess)
+  if pegs < 10 {
+    within_power_of_two(uses)
+    power_grows_with_exponent(2, pegs, 9)
+  } else {
+    prove (most_colors(pegs) + 1).power(pegs) > 1 << 32 by { cases pegs }
+    if colors > most_colors(pegs) { power_grows_with_base(most_colors(pegs) + 1, colors, pegs) }
+    reply.uses_within_colors(uses, guess, colors)
+    prove is_most_rests_enough
+    within_table(uses, most_colors(pegs), most_rests)
+    prove most_rests[most_colors(pegs)][pegs] <= 768 by { cases pegs }
+  }
+}

@@ -149,3 +149,14 @@ pub proof fn use_is_in_guess(uses: [ColorUse], guess: [Color], at: Int) {
   unfold lists_colors(uses, guess)
   prove uses.count(use => use.color == uses[at].color) > 0
 }
+
+pub proof fn uses_within_colors(uses: [ColorUse], guess: [Color], colors: Int) {
+  require lists_colors(uses, guess), 0 <= colors <= 256, every color in guess { color < colors }
+
+  claim uses.size <= colors
+
+  unfold lists_colors(uses, guess)
+  prove every at, use in uses { use.color < colors } by { use_is_in_guess(uses, guess, at) }
+  sums.count_by_key(uses, use => use.color, colors)
+  sum_bounds(range_list(0, colors), color => uses.count(use => use.color == color), 0, 1)
+}
