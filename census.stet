@@ -9,11 +9,11 @@
 // Most bundles have heads with no exact peg and heads with one. So each pass takes two numbers of
 // exact pegs, which are called its layers, and reads a bundle's pairs once for both.
 
-part proofs/census, proofs/census_secrets, proofs/census_steps
+part proofs/census, proofs/census_bounds, proofs/census_secrets, proofs/census_steps
 
 import masks
 
-import ./board { Color }
+import ./board { Color, max_secrets }
 import ./codes { all_codes, is_code }
 import ./half { Half, Row, Sizes, Sums, batch_rows, lane_of, lanes, row_dot, total_of }
 import ./matches { Mask, Matches, batch_lanes, has_lane }
@@ -195,6 +195,8 @@ pub fn Census.new(heads: Half, tails: Half, scores: Scores) -> Census {
     every matched in 0..=result.tally.pegs { result.tally.at(exact, matched) == 0 }
   }
 
+  claim never panics
+
   pegs = heads.pegs + tails.pegs
   rests = scores.matches.by_head.size
   batches = tails.rows / batch_rows
@@ -227,15 +229,25 @@ pub simd fn Census.count(
   proved require @is_ready(scores, low_exact) and low_exact <= scores.matches.of_heads.pegs
   proved require scores.matches.of_heads.is_set(heads) and scores.matches.of_tails.is_set(tails)
   proved require scores.matches.of_heads.colors == scores.matches.of_tails.colors
+  proved require pairs.size == scores.matches.batches * scores.matches.rest_of.size
+  proved require scores.matches.of_heads.colors.power(@tally.pegs) <= max_secrets
+    and @tally.is_within(max_secrets)
 
   spec pass = Pass { scores, low: low_exact, heads, tails, pairs, before: old @tally }
 
   claim @is_ready(scores, low_exact) and pass.ends_with(@tally)
+  claim never panics
+  claim terminates
 
   matches = scores.matches
   weigh(edit @weights, scores, tails, proof_only(pass))
   proof start_pass(self, pass)
 
+  proof unfold matches.of_heads.is_by_exact(
+    scores.heads_by_exact,
+    matches.guess[..matches.of_heads.pegs],
+  )
+  proof scaling_keeps_order(low_exact, matches.of_heads.pegs + 1, heads.size)
   layers = scores.heads_by_exact[low_exact * heads.size..]
   var block = Block { first_bundle: 0, low_exact, sizes: [[0; batch_lanes]; 2] }
   for first_row in 0..heads.size by batch_rows {
@@ -269,6 +281,7 @@ pub simd fn Census.count(
       rest_of = matches.rest_of[row * lanes..][..lanes]
       while @fill_buckets(u8(r * lanes), rest_of, edit waiting, proof_only(progress))
           is some(full) {
+        decreases (waiting, Int(@is_blocked(rest_of, waiting)))
         invariant @has_reached(progress, waiting)
 
         @drain(full, block, matches, pairs, proof_only(progress), proof_only(waiting))
@@ -285,14 +298,17 @@ pub simd fn Census.count(
 // Counts the tails of each bundle by their exact pegs.
 inline fn weigh(edit all_weights: [Weights], scores: Scores, tails: [Row], pass: ProofOnly<Pass>) {
   proved require pass.has_tails(scores, tails)
+  proved require all_weights.size == scores.matches.batches * (scores.matches.tail_pegs + 1)
 
   claim pass.has_all_weights(all_weights, scores.matches.batches)
+  claim never panics
 
   width = scores.matches.tail_pegs + 1
   for batch in 0..scores.matches.batches {
     invariant pass.has_all_weights(all_weights, batch)
 
     spec before = all_weights
+    proof scaling_keeps_order(batch, scores.matches.batches, width)
     weigh_batch(edit all_weights[batch * width..][..width], batch, scores, tails, pass)
     prove every exact in 0..width {
       all_weights[batch * width + exact] == all_weights[batch * width..][..width][exact]
@@ -316,8 +332,10 @@ inline fn weigh_batch(
   pass: ProofOnly<Pass>,
 ) {
   proved require pass.has_tails(scores, tails) and by_exact.size == scores.matches.tail_pegs + 1
+  proved require batch < scores.matches.batches
 
   claim pass.has_batch_weights(by_exact, batch)
+  claim never panics
 
   for exact, edit weights in by_exact {
     invariant every done in 0..exact { pass.has_weights(by_exact[done], batch, done) }
@@ -328,6 +346,11 @@ inline fn weigh_batch(
       }
 
       row = batch * batch_rows + r
+      proof unfold scores.matches.of_tails.is_by_exact(
+        scores.tails_by_exact,
+        scores.matches.guess[scores.matches.of_heads.pegs..],
+      )
+      proof sums.table_index(exact, row, tails.size, by_exact.size)
       weights[r] = half.count_common(tails[row], scores.tails_by_exact[exact * tails.size + row])
       prove every k in 0..lanes { weights[r][k] == pass.tail_count(row * lanes + k, exact) } by {
         unfold pass.tail_count(row * lanes + k, exact)
@@ -364,9 +387,19 @@ inline fn Census.fill_buckets(
 
   claim @has_reached(progress, waiting)
   claim if result is some(full) { @bucket(full).size > 0 } else { waiting == 0 }
+  claim if result is some(full) {
+    waiting != 0
+      and full == rest_of[masks.first_set_bit(waiting)]
+      and (waiting < old waiting
+        or (waiting == old waiting and (old self).is_blocked(rest_of, waiting)))
+  }
+
+  claim never panics
 
   while waiting != 0 {
     decreases waiting
+    invariant waiting < old waiting
+      or (waiting == old waiting and @bucket_sizes == old @bucket_sizes)
     invariant @has_reached(progress, waiting)
 
     spec (before, was_waiting) = (self, waiting)
@@ -395,6 +428,7 @@ inline fn Census.drain_all(
   proved require @has_reached(progress, 0) and progress.is_at(block, matches, pairs)
 
   claim @has_shared_out(progress.pass, block.first_bundle + progress.filled)
+  claim never panics
 
   for first in 0..@bucket_sizes.size by lanes {
     invariant @has_reached(progress, 0) and @bucket_sizes.size == old @bucket_sizes.size
@@ -433,6 +467,7 @@ inline fn Census.drain(
 
   claim @has_reached(progress, waiting)
   claim @bucket_sizes == (old @bucket_sizes).with_item_at(rest, 0)
+  claim never panics
 
   spec pass = progress.pass
   bundles = @buckets[rest][..@bucket_sizes[rest]]
@@ -448,6 +483,9 @@ inline fn Census.drain(
   for batch in 0..matches.batches {
     invariant @has_drained(old self, pass, block.first_bundle, rest, batch)
 
+    proof scaling_keeps_order(batch, matches.batches, matches.rest_of.size)
+    proof scaling_keeps_order(batch, matches.batches, @tally.pegs + 1)
+    proof small_while_draining(old self, self, progress, waiting, rest, batch)
     paired = pairs[batch * matches.rest_of.size + block.first_bundle..][..batch_lanes]
     sum = add_up(bundles, block, paired, proof_only(pass), proof_only(batch))
     by_tail = matches.tails(batch, rest)
@@ -498,13 +536,18 @@ inline fn add_up(
         == pair_mask(pass.pairs, pass.heads.size * lanes, batch, block.first_bundle + bundle)
   }
 
+  proved require pass.has_sets() and bundles.size <= bucket_room
+
   claim pass.is_bucket_sum(result.counts, block.first_bundle, bundles, batch)
+  claim never panics
 
   var sum = Counter.empty()
   for at, bundle in bundles {
     invariant pass.is_bucket_sum(sum.counts, block.first_bundle, bundles[..at], batch)
+    invariant sum.limit <= 6 * at
 
     spec before = sum.counts
+    proof at_most_six_heads(pass, block.first_bundle + bundle)
     more = Counter.of(block.sizes[0][bundle], block.sizes[1][bundle])
     sum.add(more, paired[bundle])
     proof unfold is_sum(sum.counts, before, more.counts, paired[bundle])
@@ -535,6 +578,7 @@ inline fn share_out(
 ) {
   proved require pass.has_batch_weights(weights, batch) and pass.low == low_exact
   proved require shares.size == by_tail.size and by_head + shares.size <= tally.pegs + 1
+  proved require tally.is_within(2 * max_secrets)
 
   claim pass.is_shared(
     sum.counts,
@@ -547,6 +591,7 @@ inline fn share_out(
     old tally,
     tally,
   )
+  claim never panics
 
   for more, edit share in shares {
     invariant pass.is_shared(
@@ -605,6 +650,7 @@ inline fn top_up(
   proved require pass.has_batch_weights(weights, batch)
     and pass.low == low_exact
     and matched <= tally.pegs
+  proved require every exact in 0..=tally.pegs { tally.at(exact, matched) <= 2 * max_secrets }
 
   claim pass.is_topped_up(
     sum.counts,
@@ -616,6 +662,7 @@ inline fn top_up(
     old tally,
     tally,
   )
+  claim never panics
 
   if share.limit > 255 - sum.limit {
     record(edit share, weights, low_exact, matched, edit tally, pass, batch)
@@ -637,6 +684,7 @@ inline fn Census.record_all(edit self, matches: Matches, low_exact: Size, pass: 
 
   claim @has_shared_out(pass, pass.heads.size * lanes)
   claim are_empty(@shares, @tally.pegs, matches.batches, low_exact)
+  claim never panics
 
   width = matches.tail_pegs + 1
   for batch in 0..matches.batches {
@@ -652,6 +700,8 @@ inline fn Census.record_all(edit self, matches: Matches, low_exact: Size, pass: 
 
       spec before = self
       proof batch_has_weights(pass, @weights, batch)
+      proof sums.table_index(batch, matched, @tally.pegs + 1, matches.batches)
+      proof small_between_blocks(self, pass)
       edit share = @shares[batch * (@tally.pegs + 1) + matched]
       if share.limit > 0 {
         record(
@@ -682,6 +732,7 @@ inline fn record(
   proved require pass.has_batch_weights(weights, batch)
     and pass.low == low_exact
     and matched <= tally.pegs
+  proved require every exact in 0..=tally.pegs { tally.at(exact, matched) <= 2 * max_secrets }
 
   claim share.limit == 0
   claim every exact in 0..=tally.pegs { pass.worth(share.counts, batch, exact) == 0 } by {
@@ -689,11 +740,16 @@ inline fn record(
   }
 
   claim pass.is_recorded(old share.counts, batch, matched, matched + 1, old tally, tally)
+  claim never panics
 
   prove every exact in 0..=tally.pegs {
     0 <= exact - low_exact <= weights.size or pass.worth(share.counts, batch, exact) == 0
   } by {
     worth_by_layers(pass, share.counts, weights, batch, exact)
+  }
+
+  prove every exact, each in weights { are_sizes(each) } by {
+    weights_are_sizes(pass, each, batch, exact)
   }
 
   // Each sum takes the low layer with one set of tails, and the high layer, whose heads have one
@@ -709,22 +765,33 @@ inline fn record(
 }
 
 inline fn times_weights(counts: Counts, weights: [Weights], more: Size) -> Int {
+  proved require every each in weights { are_sizes(each) }
+
   spec low = layer_dot(counts, 0, weights, more, batch_rows)
   spec high = layer_dot(counts, 1, weights, more - 1, batch_rows)
 
   claim result == low + high
+  claim 0 <= result <= 1 << 20
+  claim never panics
 
   var totals = [i32(0); lanes / 4]
   proof half.no_total()
   for layer in 0..2 {
     invariant total_of(totals) == if layer == 0 { 0 } else if layer == 1 { low } else { low + high }
+    invariant half.are_within(totals, layer * batch_rows)
 
     sizes = weights.get(more - layer) else continue
     spec before = total_of(totals)
     for r in 0..batch_rows {
       invariant total_of(totals) == before + layer_dot(counts, layer, weights, more - layer, r)
+      invariant half.are_within(totals, layer * batch_rows + r)
 
-      half.add_dot(edit totals, counts[layer * batch_rows + r], sizes[r])
+      half.add_dot(
+        edit totals,
+        counts[layer * batch_rows + r],
+        sizes[r],
+        proof_only(layer * batch_rows + r),
+      )
     }
   }
 
@@ -732,11 +799,16 @@ inline fn times_weights(counts: Counts, weights: [Weights], more: Size) -> Int {
 }
 
 inline fn total(totals: Sums) -> Int {
+  proved require half.are_within(totals, 8)
+
   claim result == total_of(totals)
+  claim 0 <= result <= 1 << 20
+  claim never panics
 
   var sum = i32(0)
   for k in 0..lanes / 4 {
     invariant sum == range_list(0, k).sum(done => totals[done])
+    invariant 0 <= sum <= k * 65_536
 
     sum += totals[k]
   }

@@ -232,6 +232,7 @@ fn Grid.groups(self, scores: Scores, needed: Needed) -> List<Group> {
   spec guess = scores.matches.guess
 
   claim if @is_counted() { leads_to_best(result, @members(), guess) }
+  claim never panics
 
   var counted = Census.new(@heads, @tails, scores)
   proof nothing_tallied(self, counted.tally, guess)
@@ -250,11 +251,13 @@ fn Grid.groups(self, scores: Scores, needed: Needed) -> List<Group> {
         before: counted.tally,
       }
 
+      proof tally_is_small(self, counted.tally, guess, exact, at)
       counted.count(scores, exact, part.heads, part.tails, @pairs)
       proof part_is_tallied(self, pass, counted.tally, at)
     }
 
     proof pass_is_tallied(self, counted.tally, guess, exact)
+    proof tally_is_small(self, counted.tally, guess, exact + 2, 0)
 
     // Few heads have many exact pegs, so the first pass usually settles it.
     if needed == :largest_group and counted.tally.is_decided(exact + 2, @size) {

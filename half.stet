@@ -74,10 +74,21 @@ inline fn dot(counts: Row, sizes: Sizes) -> Sums {
   products
 }
 
-pub inline fn add_dot(edit totals: Sums, counts: Row, sizes: Sizes) {
+// Whether the sums are no more than this many rows could have made them.
+pub spec fn are_within(totals: Sums, rows: Int) -> Bool {
+  every k in 0..lanes / 4 { 0 <= totals[k] <= rows * 4 * 255 * 8 }
+}
+
+pub inline fn add_dot(edit totals: Sums, counts: Row, sizes: Sizes, rows: ProofOnly<Size>) {
+  proved require rows < 8 and are_within(totals, rows)
+  proved require every size in sizes { 0 <= size <= 8 }
+
   claim total_of(totals) == total_of(old totals) + row_dot(counts, sizes)
+  claim are_within(totals, rows + 1)
+  claim never panics
 
   products = dot(counts, sizes)
+  prove every k in 0..lanes / 4 { 0 <= products[k] <= 4 * 255 * 8 }
   for k in 0..lanes / 4 { totals[k] += products[k] }
   proof dot_is_added(old totals, totals, counts, sizes)
 }

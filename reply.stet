@@ -2,7 +2,7 @@
 
 part proofs/reply
 
-import ./board { Color, PegCount, max_pegs }
+import ./board { Color, PegCount, max_pegs, max_secrets }
 import ./proofs/sums
 import ./rules { exact_pegs, gives, group_size, is_best_reply, matched_pegs, pegs_of }
 
@@ -155,6 +155,12 @@ pub spec fn Tally.at(self, exact: Int, matched: Int) -> Int {
   @sizes.get(exact * (@pegs + 1) + matched) else 0
 }
 
+pub spec fn Tally.is_within(self, most: Int) -> Bool {
+  every exact in 0..=@pegs {
+    every matched in 0..=@pegs { @at(exact, matched) <= most }
+  }
+}
+
 // Whether the groups with fewer exact pegs than `below` are counted in full, and the rest in part.
 pub spec fn Tally.is_complete_below(
   self,
@@ -182,27 +188,28 @@ pub fn Tally.new(pegs: PegCount) -> Tally {
 }
 
 pub inline fn Tally.add(edit self, exact: Size, matched: Size, secrets: Size) {
+  proved require exact <= @pegs and matched <= @pegs
+  proved require @at(exact, matched) + secrets < 1 << 56
+
   claim @pegs == old @pegs
-  claim if matched <= @pegs {
-    every row in 0..=@pegs {
-      every column in 0..=@pegs {
-        @at(row, column)
-          == (old self).at(row, column)
-            + if row == exact and column == matched { secrets } else { 0 }
-      }
+  claim every row in 0..=@pegs {
+    every column in 0..=@pegs {
+      @at(row, column)
+        == (old self).at(row, column) + if row == exact and column == matched { secrets } else { 0 }
     }
   }
 
+  claim never panics
+
   prove every row in 0..=@pegs {
     every column in 0..=@pegs {
-      if matched <= @pegs and row * (@pegs + 1) + column == exact * (@pegs + 1) + matched {
-        row == exact
-      }
+      if row * (@pegs + 1) + column == exact * (@pegs + 1) + matched { row == exact }
     }
   } by {
     scaling_keeps_order(row, exact, @pegs + 1)
   }
 
+  proof sums.table_index(exact, matched, @pegs + 1, @pegs + 1)
   @sizes[exact * (@pegs + 1) + matched] += secrets
 }
 
@@ -222,8 +229,12 @@ pub spec fn Tally.has_lead(self, below: Int, total: Int) -> Bool {
 // Says whether the rest of a count can be skipped, because `choose_group` would pick a group with
 // fewer exact pegs than `below` wherever the other secrets fell. Those groups have to be complete.
 pub fn Tally.is_decided(self, below: Size, total: Size) -> Bool {
-  claim if result and below > 0 { @has_lead(below, total) }
+  proved require @is_within(max_secrets) and below <= 2 * max_pegs
 
+  claim if result and below > 0 { @has_lead(below, total) }
+  claim never panics
+
+  proof cells_are_within(self, max_secrets)
   complete = @sizes.first_items(below * (@pegs + 1))
   rival = @sizes[complete.size..].max() else 0
   proof if below > 0 {
@@ -268,12 +279,14 @@ spec fn has_reply(groups: [Group], exact: Int, misplaced: Int) -> Bool {
 // Returns a group for each reply that was counted, and has fewer exact pegs than `below`.
 pub fn Tally.groups(self, below: Size) -> List<Group> {
   claim @is_listed(below, result)
+  claim never panics
 
   var groups = List<Group>()
   groups.reserve(@sizes.size)
   for exact in 0..min(below, @pegs + 1) {
     invariant @is_listed(exact, groups)
 
+    proof sums.table_index(exact, @pegs, @pegs + 1, @pegs + 1)
     for misplaced, size in @sizes[exact * (@pegs + 1)..][exact..=@pegs] {
       invariant every group in groups { @has_group(group) and group.reply.exact <= exact }
       invariant every row in 0..=exact {

@@ -43,6 +43,8 @@ pub fn Roster.new(packing: Packing, take codes: List<u64>) -> Roster {
     }
   }
 
+  claim never panics
+
   spec listed = codes
   numbers.sort_u64s(edit codes)
   prove every secrets: List<List<Color>> {
@@ -76,6 +78,7 @@ pub fn Roster.all(board: Board) -> Roster {
 
   claim result.packing.pegs == board.pegs and result.packing.colors == board.colors
   claim result.members() == all
+  claim never panics
 
   packing = Packing.new(board)
   var codes = List<u64>()
@@ -111,12 +114,14 @@ pub fn Roster.at(self, index: Size) -> List<Color> {
 // Groups the secrets by their replies to the guess, and keeps the group that's chosen.
 pub fn Roster.narrow(edit self, guess: [Color], choose: fn([Group]) -> Group) -> Reply {
   proved require @size > 0 and is_chooser(choose)
+  proved require code_lists.is_code(guess, @packing.pegs, @packing.colors)
 
   spec secrets = (old self).members()
 
   claim identical(@packing, old @packing)
   claim is_best_reply(secrets, guess, result.exact, result.misplaced)
   claim @members() == secrets.filter(secret => gives(secret, guess, result.exact, result.misplaced))
+  claim never panics
 
   scores = @score_all(guess)
   var tally = Tally.new(@packing.pegs)
@@ -159,8 +164,11 @@ pub fn Roster.narrow(edit self, guess: [Color], choose: fn([Group]) -> Group) ->
 
 // Returns a score for each code, with its exact pegs in the high byte and its matched in the low.
 simd fn Roster.score_all(self, guess: [Color]) -> List<u16> {
+  proved require code_lists.is_code(guess, @packing.pegs, @packing.colors)
+
   claim guess.size == @packing.pegs and result.size == @codes.size
   claim every at, score in result { score == score_of(@packing.unpacked(@codes[at]), guess) }
+  claim never panics
 
   packing = copy @packing
 
@@ -176,6 +184,10 @@ simd fn Roster.score_all(self, guess: [Color]) -> List<u16> {
     }
 
     score = score_lanes(packing, @codes[at..][..lanes], packed_guess, uses.list())
+    prove every k in 0..lanes { 0 <= score[k] < 1 << 16 } by {
+      rules.exact_within_matched(packing.unpacked(@codes[at + k]), guess)
+    }
+
     edit out = scores[at..][..lanes]
     for k in 0..lanes { out[k] = u16(score[k]) }
   }

@@ -235,6 +235,7 @@ inline fn Candidates.count_up_to(self, among: Half, peg: Size, most: Color) -> I
     for at, entry in @codes[first..].first_items(8) {
       invariant count + total_of(lows) + 256 * total_of(highs)
         == @entries_up_to(first + at, among, peg, most)
+      invariant half.are_within(lows, at) and half.are_within(highs, at)
 
       kept = among.codes_where(@origins[first + at].row, peg, color => color <= most)
       sizes = half.count_common(entry.members, kept)
@@ -249,8 +250,8 @@ inline fn Candidates.count_up_to(self, among: Half, peg: Size, most: Color) -> I
         kept,
         sizes,
       )
-      half.add_dot(edit lows, entry.low_weights, sizes)
-      half.add_dot(edit highs, entry.high_weights, sizes)
+      half.add_dot(edit lows, entry.low_weights, sizes, proof_only(at))
+      half.add_dot(edit highs, entry.high_weights, sizes, proof_only(at))
     }
 
     count += join_bytes(lows, highs)

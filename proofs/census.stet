@@ -36,10 +36,14 @@ spec fn Pass.goes_with(self, head: Int, tail: Int, matched: Int) -> Bool {
 
 // The secrets with this many exact pegs that some heads of each layer make with a bundle of tails.
 spec fn Pass.times_tails(self, low: Int, high: Int, tail: Int, exact: Int) -> Int {
+  claim if low >= 0 and high >= 0 { result >= 0 }
+
   low * @tail_count(tail, exact - @low) + high * @tail_count(tail, exact - @low - 1)
 }
 
 spec fn Pass.pair_gain(self, head: Int, tail: Int, exact: Int, matched: Int) -> Int {
+  claim result >= 0
+
   if @goes_with(head, tail, matched) {
     @times_tails(@head_count(head, 0), @head_count(head, 1), tail, exact)
   } else {
@@ -49,6 +53,9 @@ spec fn Pass.pair_gain(self, head: Int, tail: Int, exact: Int, matched: Int) -> 
 
 spec fn Pass.batch_gain(self, head: Int, batch: Int, exact: Int, matched: Int) -> Int {
   opaque
+
+  claim result >= 0
+
   range_list(0, batch_lanes)
     .sum(lane => @pair_gain(head, batch * batch_lanes + lane, exact, matched))
 }
@@ -56,6 +63,9 @@ spec fn Pass.batch_gain(self, head: Int, batch: Int, exact: Int, matched: Int) -
 // What a bundle of heads adds to one group.
 spec fn Pass.gain(self, head: Int, exact: Int, matched: Int) -> Int {
   opaque
+
+  claim result >= 0
+
   range_list(0, @scores.matches.batches).sum(batch => @batch_gain(head, batch, exact, matched))
 }
 
@@ -89,6 +99,9 @@ spec fn Pass.masked_worth(self, counts: Counts, mask: Mask, batch: Int, exact: I
 
 spec fn Pass.worth(self, counts: Counts, batch: Int, exact: Int) -> Int {
   opaque
+
+  claim result >= 0
+
   range_list(0, batch_lanes).sum(
     lane => @times_tails(
       count_at(counts, 0, lane),
@@ -306,6 +319,9 @@ spec fn Pass.batch_owed(self, shares: [Counter], batch: Int, exact: Int, matched
 
 spec fn Pass.all_owed(self, shares: [Counter], exact: Int, matched: Int) -> Int {
   opaque
+
+  claim result >= 0
+
   range_list(0, @scores.matches.batches).sum(batch => @batch_owed(shares, batch, exact, matched))
 }
 
@@ -404,10 +420,14 @@ spec fn Pass.bucket_batch_gain(
   exact: Int,
   matched: Int,
 ) -> Int {
+  claim result >= 0
+
   bundles.sum(bundle => @batch_gain(first + bundle, batch, exact, matched))
 }
 
 spec fn Pass.bucket_gain(self, first: Int, bundles: [u8], exact: Int, matched: Int) -> Int {
+  claim result >= 0
+
   bundles.sum(bundle => @gain(first + bundle, exact, matched))
 }
 
@@ -579,6 +599,9 @@ spec fn Census.bucket(self, rest: Int) -> [u8] {
 
 spec fn Census.in_buckets(self, pass: Pass, first: Int, exact: Int, matched: Int) -> Int {
   opaque
+
+  claim result >= 0
+
   range_list(0, @buckets.size).sum(rest => pass.bucket_gain(first, @bucket(rest), exact, matched))
 }
 
@@ -650,6 +673,9 @@ spec fn Block.is_filled(self, pass: Pass, filled: Int) -> Bool {
 
 spec fn Pass.waiting_gain(self, first: Int, waiting: u64, exact: Int, matched: Int) -> Int {
   opaque
+
+  claim result >= 0
+
   range_list(0, lanes)
     .sum(k => if has_bit(waiting, k) { @gain(first + k, exact, matched) } else { 0 })
 }

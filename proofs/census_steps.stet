@@ -19,7 +19,9 @@ spec fn Census.held(self, pass: Pass, first: Int, exact: Int, matched: Int) -> I
 }
 
 spec fn Census.is_in(self, pass: Pass) -> Bool {
-  @is_sized_for(pass.scores) and pass.has_all_weights(@weights, pass.scores.matches.batches)
+  pass.is_sound()
+    and @is_sized_for(pass.scores)
+    and pass.has_all_weights(@weights, pass.scores.matches.batches)
 }
 
 spec fn Pass.has_tails(self, scores: Scores, tails: [Row]) -> Bool {
@@ -152,7 +154,7 @@ spec fn Progress.is_at(self, block: Block, matches: Matches, pairs: [Mask]) -> B
   identical(@block, block)
     and identical(@pass.scores.matches, matches)
     and @pass.pairs == pairs
-    and @pass.heads.size * lanes == matches.rest_of.size
+    and block.first_bundle + batch_lanes <= matches.rest_of.size == @pass.heads.size * lanes
 }
 
 spec fn Progress.ends_in_row(self, first: Int, rest_of: [u16]) -> Bool {

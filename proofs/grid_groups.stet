@@ -128,3 +128,9 @@ proof fn pass_is_tallied(grid: Grid, tally: Tally, guess: [Color], low: Int) {
     prove tally.at(exact, matched) == grid.tallied(guess, low + 2, 0, exact, matched)
   }
 }
+
+proof fn tally_is_small(grid: Grid, tally: Tally, guess: [Color], low: Int, parts: Int) {
+  require grid.has_tallied(tally, guess, low, parts)
+
+  claim tally.is_within(board.max_secrets)
+}

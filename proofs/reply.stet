@@ -160,3 +160,15 @@ pub proof fn uses_within_colors(uses: [ColorUse], guess: [Color], colors: Int) {
   sums.count_by_key(uses, use => use.color, colors)
   sum_bounds(range_list(0, colors), color => uses.count(use => use.color == color), 0, 1)
 }
+
+proof fn cells_are_within(tally: Tally, most: Int) {
+  require tally.is_within(most)
+
+  claim tally.sizes.size <= 33 * 33 and every size in tally.sizes { size <= most }
+
+  width = tally.pegs + 1
+  prove every cell in 0..tally.sizes.size { tally.sizes[cell] <= most } by {
+    prove 0 <= cell / width < width and cell == cell / width * width + cell % width
+    prove tally.at(cell / width, cell % width) == tally.sizes[cell]
+  }
+}

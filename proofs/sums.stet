@@ -233,3 +233,12 @@ pub proof fn sum_of_window(count: Int, start: Int, width: Int, term: fn(Int) -> 
     range_list(0, end).sum(term) == range_list(0, start + width).sum(term)
   }
 }
+
+pub proof fn sum_grows(fewer: Int, count: Int, term: fn(Int) -> Int) {
+  require fewer <= count, every i in 0..count { term(i) >= 0 }
+  decreases count - fewer
+
+  claim range_list(0, fewer).sum(term) <= range_list(0, count).sum(term)
+
+  if fewer < count { sum_grows(fewer, count - 1, term) }
+}
