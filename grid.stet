@@ -5,7 +5,7 @@
 // head and the tail, so the set falls into parts, with one for each way of sharing out the sums.
 // A secret is in the set if one part has both of its halves, and their bundles are paired.
 
-part proofs/grid, proofs/grid_groups, proofs/grid_list, proofs/grid_search
+part proofs/grid, proofs/grid_bounds, proofs/grid_groups, proofs/grid_list, proofs/grid_search
 
 import masks
 import sorted/numbers
@@ -101,10 +101,11 @@ spec fn are_parts(parts: [Part], heads: Half, tails: Half) -> Bool {
     }
 }
 
-// Whether a part's last two fields agree with its first two.
+// Whether a part has some heads, and its last two fields agree with its first two.
 spec fn Part.is_indexed(self, pairs: [Mask]) -> Bool {
   opaque
-  @partners.size == @heads.size * lanes
+  (any head in 0..@heads.size * lanes { lane_of(@heads, head) != 0 })
+    and @partners.size == @heads.size * lanes
     and (every head, count in @partners {
       lane_of(@heads, head) == 0 or count == partner_count(@tails, pairs, @partners.size, head)
     })
@@ -124,20 +125,20 @@ pub fn Grid.open(
 ) -> (Grid, Reply) {
   require guess.size == board.pegs >= 2
   proved require is_code(guess, board.pegs, board.colors)
+  proved require is_chooser(choose)
 
   claim result.0.packing.pegs == board.pegs and result.0.packing.colors == board.colors
-  claim if is_chooser(choose) {
-    result.0.is_valid()
-      and is_best_reply(
-        codes.all_codes(board.pegs, board.colors),
-        guess,
-        result.1.exact,
-        result.1.misplaced,
-      )
-  }
+  claim result.0.is_valid()
+  claim is_best_reply(
+    codes.all_codes(board.pegs, board.colors),
+    guess,
+    result.1.exact,
+    result.1.misplaced,
+  )
 
   claim result.0.members() == codes.all_codes(board.pegs, board.colors)
     .filter(secret => gives(secret, guess, result.1.exact, result.1.misplaced))
+  claim never panics
 
   head_pegs = board.pegs.ceil_div(2)
   proof halves_are_small(board.pegs, board.colors, board.pegs - head_pegs)
@@ -170,7 +171,14 @@ pub fn Grid.open(
 
 // Whether a list of the secrets would be quicker to narrow. A part costs about as much as a secret
 // for each lane that it has.
-pub fn Grid.is_sparse(self) -> Bool { @size <= @parts.size * @heads.rows * lanes }
+pub fn Grid.is_sparse(self) -> Bool {
+  proved require @is_valid()
+
+  claim never panics
+
+  proof few_parts(self)
+  @size <= @parts.size * @heads.rows * lanes
+}
 
 // Groups the secrets by their replies to the guess, and keeps the group that's chosen.
 pub fn Grid.narrow(
@@ -181,17 +189,22 @@ pub fn Grid.narrow(
 ) -> Reply {
   require guess.size == @packing.pegs
   proved require is_code(guess, @packing.pegs, @packing.colors)
+  proved require @is_counted() and is_chooser(choose)
 
-  claim if (old self).is_counted() and is_chooser(choose) {
-    @is_valid() and is_best_reply((old self).members(), guess, result.exact, result.misplaced)
-  }
+  claim @is_valid() and is_best_reply((old self).members(), guess, result.exact, result.misplaced)
 
   claim @has_layout_of(old self)
   claim @members()
     == (old self).members().filter(secret => gives(secret, guess, result.exact, result.misplaced))
+  claim never panics
 
   scores = Scores.new(@heads, @tails, guess)
   chosen = choose(@groups(scores, needed))
+  prove chosen.reply.exact + chosen.reply.misplaced <= guess.size by {
+    codes.all_codes_has_each(@packing.pegs, @packing.colors)
+    rules.group_is_possible(@members(), guess, chosen.reply.exact, chosen.reply.misplaced)
+  }
+
   @keep_matched(scores.matches, chosen.reply.exact + chosen.reply.misplaced)
   @keep_exact(scores, chosen.reply.exact)
   @size = chosen.size
@@ -215,11 +228,9 @@ pub fn Grid.narrow(
     (old self).members(),
     secret => gives(secret, guess, chosen.reply.exact, chosen.reply.misplaced),
   )
-  prove if (old self).is_counted() and is_chooser(choose) {
-    chosen.size
-      == group_size((old self).members(), guess, chosen.reply.exact, chosen.reply.misplaced)
-      > 0
-  }
+  prove chosen.size
+    == group_size((old self).members(), guess, chosen.reply.exact, chosen.reply.misplaced)
+    > 0
 
   prove @members() == (old self).members()
     .filter(secret => gives(secret, guess, chosen.reply.exact, chosen.reply.misplaced))
@@ -301,6 +312,8 @@ simd fn Grid.keep_matched(edit self, matches: Matches, matched: Size) {
     kept_mask_has(old @pairs, matches, matched, head, tail)
   }
 
+  claim never panics
+
   spec width = matches.rest_of.size
   var wanted = List.filled(matches.by_head.size, [u64(0); batch_rows])
   for batch in 0..@tails.rows / batch_rows {
@@ -331,6 +344,7 @@ simd fn Grid.keep_matched(edit self, matches: Matches, matched: Size) {
 
     spec before = @pairs
     rest_of = matches.rest_of[..@heads.bundles]
+    proof scaling_keeps_order(batch, @tails.rows / batch_rows, width)
     keep_wanted(edit @pairs[batch * matches.rest_of.size..][..rest_of.size], wanted, rest_of)
     prove every head in 0..@heads.bundles {
       pair_mask(@pairs, width, batch, head) == kept_mask(old @pairs, matches, matched, batch, head)
@@ -350,11 +364,15 @@ simd fn Grid.keep_matched(edit self, matches: Matches, matched: Size) {
 }
 
 inline fn keep_wanted(edit paired: [Mask], wanted: [Mask], rest_of: [u16]) {
+  proved require paired.size == rest_of.size and every rest in rest_of { rest < wanted.size }
+
   claim every bundle, mask in paired {
     rest_of.get(bundle) is some(rest)
       and wanted.get(rest) is some(kept)
       and mask == both((old paired)[bundle], kept)
   }
+
+  claim never panics
 
   for bundle, edit mask in paired {
     kept = wanted[rest_of[bundle]]
@@ -364,6 +382,7 @@ inline fn keep_wanted(edit paired: [Mask], wanted: [Mask], rest_of: [u16]) {
 
 fn Grid.keep_exact(edit self, scores: Scores, exact: Size) {
   proved require scores.is_for(@heads, @tails)
+  proved require is_code(scores.matches.guess, @packing.pegs, @packing.colors)
 
   spec guess = scores.matches.guess
 
@@ -372,6 +391,8 @@ fn Grid.keep_exact(edit self, scores: Scores, exact: Size) {
   claim every secret in @all_codes() {
     @has(secret) == ((old self).has(secret) and exact_pegs(secret, guess) == exact)
   }
+
+  claim never panics
 
   for at, part in take replace(edit @parts, []) {
     invariant @has_layout_of(old self)
@@ -387,6 +408,7 @@ fn Grid.keep_exact(edit self, scores: Scores, exact: Size) {
         and are_parts(@parts, @heads, @tails)
       invariant has_shared(self, done, part, in_head, guess, exact)
 
+      proof layers_are_there(self, scores, in_head, exact - in_head)
       heads = intersect(part.heads, scores.heads_by_exact.chunk(in_head, @heads.rows))
       tails = intersect(part.tails, scores.tails_by_exact.chunk(exact - in_head, @tails.rows))
       prove scores.heads_by_exact.chunk(in_head, @heads.rows)
@@ -397,6 +419,7 @@ fn Grid.keep_exact(edit self, scores: Scores, exact: Size) {
         half.set_is_small(@tails, part.tails, tail)
       }
 
+      proof partners_fit_16_bits(self, part, scores, exact - in_head, tails)
       spec (before, cut_heads, cut_tails) = (self, heads, tails)
       cut = Part.new(heads, tails, @pairs)
       spec made = cut
@@ -421,7 +444,10 @@ fn Grid.keep_exact(edit self, scores: Scores, exact: Size) {
 }
 
 simd fn intersect(a: [Row], b: [Row]) -> List<Row> {
+  proved require a.size == b.size
+
   claim is_common(result, a, b)
+  claim never panics
 
   var rows = copy a
   for row, edit bits in rows {
@@ -440,14 +466,22 @@ simd fn intersect(a: [Row], b: [Row]) -> List<Row> {
 simd fn Part.new(take heads: List<Row>, take tails: List<Row>, pairs: [Mask]) -> Part? {
   proved require tails.size % batch_rows == 0
   proved require every tail in 0..tails.size * lanes { lane_of(tails, tail) < 64 }
+  proved require heads.size <= 1 << 19
+    and pairs.size == tails.size / batch_rows * (heads.size * lanes)
+  proved require set_size(tails) <= u16.max_value()
 
   claim is_piece(result, heads, tails, pairs)
+  claim never panics
 
   spec width = heads.size * lanes
   var partners = List.filled(heads.size * lanes, u16(0))
   var tail_bundles = List.filled(tails.size / batch_rows, [u64(0); batch_rows])
   for batch, edit occupied in tail_bundles {
     invariant partners.size == width
+    invariant every head, count in partners {
+      count <= partners_so_far(tails, pairs, width, head, batch)
+    }
+
     invariant every head, count in partners {
       lane_of(heads, head) == 0 or count == partners_so_far(tails, pairs, width, head, batch)
     }
@@ -474,6 +508,21 @@ simd fn Part.new(take heads: List<Row>, take tails: List<Row>, pairs: [Mask]) ->
     }
 
     spec before = partners
+    proof scaling_keeps_order(batch, tails.size / batch_rows, width)
+    prove every head in 0..width {
+      partners_so_far(tails, pairs, width, head, batch)
+          + mask_count(pair_mask(pairs, width, batch, head), digits)
+        == partners_so_far(tails, pairs, width, head, batch + 1)
+        <= set_size(tails)
+    } by {
+      mask_count_is(pair_mask(pairs, width, batch, head), digits, tails, batch)
+      partners_within_set(tails, pairs, width, head, batch + 1)
+    }
+
+    prove every head in 0..width {
+      pairs[batch * heads.size * lanes..][head] == pair_mask(pairs, width, batch, head)
+    }
+
     add_partners(edit partners, heads, pairs[batch * heads.size * lanes..], digits)
     prove every head, count in partners {
       lane_of(heads, head) == 0 or count == partners_so_far(tails, pairs, width, head, batch + 1)
@@ -502,6 +551,8 @@ inline fn write_digits(edit digits: [Mask; 3], r: Size, members: Row) {
     }
   }
 
+  claim never panics
+
   sizes = half.count_common(members, members)
   prove every k in 0..lanes { sizes[k] == members[k].count_ones() <= 6 }
   for place in 0..3 {
@@ -523,12 +574,27 @@ inline fn write_digits(edit digits: [Mask; 3], r: Size, members: Row) {
 
 // Adds a batch's tails to the count of each bundle that has some heads.
 inline fn add_partners(edit partners: [u16], heads: [Row], pairs: [Mask], digits: [Mask; 3]) {
+  proved require partners.size == heads.size * lanes <= pairs.size
+  proved require every head, count in partners {
+    count + mask_count(pairs[head], digits) <= u16.max_value()
+  }
+
   claim every head, count in partners {
     lane_of(heads, head) == 0
       or count == (old partners)[head] + mask_count(pairs.get(head) else [0; batch_rows], digits)
   }
 
+  claim every head, count in partners {
+    count <= (old partners)[head] + mask_count(pairs[head], digits)
+  }
+
+  claim never panics
+
   for row, members in heads {
+    invariant every head, count in partners {
+      count <= (old partners)[head] + mask_count(pairs[head], digits)
+    }
+
     invariant every head, count in partners {
       if head >= row * lanes {
         count == (old partners)[head]
@@ -550,10 +616,16 @@ inline fn add_partners(edit partners: [u16], heads: [Row], pairs: [Mask], digits
 
 inline fn add_row_partners(edit counts: [u16], members: Row, paired: [Mask], digits: [Mask; 3]) {
   require counts.size == lanes and paired.size == lanes
+  proved require every k in 0..lanes {
+    counts[k] + mask_count(paired[k], digits) <= u16.max_value()
+  }
 
   claim every k in 0..lanes {
     members[k] == 0 or counts[k] == (old counts)[k] + mask_count(paired[k], digits)
   }
+
+  claim every k in 0..lanes { counts[k] <= (old counts)[k] + mask_count(paired[k], digits) }
+  claim never panics
 
   width = half.occupied(members).bit_width()
   prove every k in 0..lanes { members[k] == 0 or k < width }
@@ -616,13 +688,14 @@ inline fn count_paired(paired: [Mask], digits: [Mask; 3]) -> [u16; 8] {
 
 // Empties each bundle that has no partner, and returns 0 if no head is left.
 inline fn drop_unpartnered(edit heads: [Row], partners: [u16]) -> u64 {
+  proved require partners.size == heads.size * lanes
+
   claim every head in 0..heads.size * lanes {
     lane_of(heads, head) == if partners.get(head) == 0 { 0 } else { lane_of(old heads, head) }
   }
 
-  claim if result == 0 {
-    every head in 0..heads.size * lanes { lane_of(heads, head) == 0 }
-  }
+  claim (result == 0) == every head in 0..heads.size * lanes { lane_of(heads, head) == 0 }
+  claim never panics
 
   var survivors = u64(0)
   for row, edit members in heads {
@@ -630,9 +703,7 @@ inline fn drop_unpartnered(edit heads: [Row], partners: [u16]) -> u64 {
       lane_of(heads, head) == if partners.get(head) == 0 { 0 } else { lane_of(old heads, head) }
     }
 
-    invariant if survivors == 0 {
-      every head in 0..row * lanes { lane_of(heads, head) == 0 }
-    }
+    invariant (survivors == 0) == every head in 0..row * lanes { lane_of(heads, head) == 0 }
 
     counts = partners[row * lanes..][..lanes]
     for k in 0..lanes {
@@ -640,6 +711,8 @@ inline fn drop_unpartnered(edit heads: [Row], partners: [u16]) -> u64 {
     }
 
     survivors |= half.occupied(members)
+    spec first = masks.first_set_bit(half.occupied(members))
+    prove half.occupied(members) == 0 or lane_of(heads, row * lanes + first) != 0
   }
 
   survivors

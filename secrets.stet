@@ -118,6 +118,8 @@ pub fn SecretSet.narrow(
 
   if self is :all(board) and board.code_count <= few_codes { self = :roster(Roster.all(board)) }
 
+  prove @is_valid() and @members() == (old self).members()
+
   reply = match edit self {
     :all(board) => {
       (opened, first_reply) = Grid.open(board, guess, needed, choose)
@@ -128,10 +130,14 @@ pub fn SecretSet.narrow(
     :roster(roster) => roster.narrow(guess, choose)
   }
 
+  spec kept = @members()
+  prove kept
+    == (old self).members().filter(secret => gives(secret, guess, reply.exact, reply.misplaced))
   if self is :grid(grid) and grid.is_sparse() {
     proof members_rise(grid)
     self = :roster(Roster.new(grid.packing, grid.list()))
   }
 
+  prove @members() == kept
   reply
 }

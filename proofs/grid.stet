@@ -490,15 +490,3 @@ proof fn add_piece(
     }
   }
 }
-
-// A tail has at most half of the pegs, and a head has at most one more.
-proof fn halves_are_small(pegs: Int, colors: Int, tail_pegs: Int) {
-  require 1 <= colors <= 256, colors.power(pegs) <= 1 << 32, 0 <= 2 * tail_pegs <= pegs
-
-  claim colors.power(tail_pegs) <= 1 << 16 and colors.power(tail_pegs + 1) <= 1 << 24
-
-  power_of_sum(colors, tail_pegs, tail_pegs)
-  power_grows_with_exponent(colors, 2 * tail_pegs, pegs)
-  scaling_keeps_order(1 << 16, colors.power(tail_pegs), colors.power(tail_pegs))
-  scaling_keeps_order(colors.power(tail_pegs), 1 << 16, colors)
-}
