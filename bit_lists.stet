@@ -42,6 +42,10 @@ pub spec fn tags_with<Tag: Exact>(items: [(u64, Tag)], bit: Int) -> [Tag] {
   items.filter(item => has_bit(item.0, bit)).map(item => item.1)
 }
 
+pub spec fn has_set_bit<Tag: Exact>(items: [(u64, Tag)], tag: Tag, bit: Int) -> Bool {
+  any item in items { identical(item.1, tag) and has_bit(item.0, bit) }
+}
+
 // Whether each set bit of each mask is visited once, and no other bit is.
 pub spec fn visits_each<Tag: Exact>(visits: [(Tag, masks.Lane64)], items: [(u64, Tag)]) -> Bool {
   opaque
@@ -58,6 +62,8 @@ pub inline fn BitLists.map_bits<Tag: Plain, Made: Plain>(
   claim visits_each(result, @items)
   claim out.size == old out.size + result.size and identical(out[..old out.size], old out)
   claim every at, visit in result { identical(out[old out.size + at], make(visit.0, visit.1)) }
+
+  claim terminates
 
   spec all = @items
   var items = take @items
@@ -86,6 +92,8 @@ pub inline fn BitLists.map_bits<Tag: Plain, Made: Plain>(
       prove identical(items[at], round[at])
         and identical(round[at..], [round[at]] + round[at + 1..])
       proof take_first_bit(all, visits, before, bits, tag, round[at + 1..])
+      prove has_bit(bits, masks.first_set_bit(bits))
+        and has_set_bit(all, tag, masks.first_set_bit(bits))
       out.push(make(tag, masks.first_set_bit(bits)))
       spec visits = visits + [(tag, masks.first_set_bit(bits))]
       left = masks.clear_first_set_bit(bits)

@@ -41,6 +41,7 @@ pub fn Scores.new(heads: Half, tails: Half, guess: [Color]) -> Scores {
 
   claim result.is_for(heads, tails) and result.matches.guess == guess
   claim never panics
+  claim terminates
 
   Scores {
     heads_by_exact: heads.by_exact(guess[..heads.pegs]),
@@ -196,6 +197,7 @@ pub fn Census.new(heads: Half, tails: Half, scores: Scores) -> Census {
   }
 
   claim never panics
+  claim terminates
 
   pegs = heads.pegs + tails.pegs
   rests = scores.matches.by_head.size

@@ -16,7 +16,7 @@ import ./census { Census, Pass, Scores }
 import ./codes { is_code, number_of }
 import ./half { Half, Row, batch_rows, lane_of, lanes, order_of, size_of }
 import ./matches { Mask, Matches, batch_lanes, full_mask, has_lane }
-import ./packing { Packing }
+import ./packing { Packing, start_fits }
 import ./pairs { is_paired, pair_mask, partner_count }
 import ./proofs/sums
 import ./reply { Group, Needed, Reply, Tally, is_chooser, leads_to_best }
@@ -139,6 +139,7 @@ pub fn Grid.open(
   claim result.0.members() == codes.all_codes(board.pegs, board.colors)
     .filter(secret => gives(secret, guess, result.1.exact, result.1.misplaced))
   claim never panics
+  claim terminates
 
   head_pegs = board.pegs.ceil_div(2)
   proof halves_are_small(board.pegs, board.colors, board.pegs - head_pegs)
@@ -197,6 +198,7 @@ pub fn Grid.narrow(
   claim @members()
     == (old self).members().filter(secret => gives(secret, guess, result.exact, result.misplaced))
   claim never panics
+  claim terminates
 
   scores = Scores.new(@heads, @tails, guess)
   chosen = choose(@groups(scores, needed))
@@ -244,6 +246,7 @@ fn Grid.groups(self, scores: Scores, needed: Needed) -> List<Group> {
 
   claim if @is_counted() { leads_to_best(result, @members(), guess) }
   claim never panics
+  claim terminates
 
   var counted = Census.new(@heads, @tails, scores)
   proof nothing_tallied(self, counted.tally, guess)
@@ -313,6 +316,7 @@ simd fn Grid.keep_matched(edit self, matches: Matches, matched: Size) {
   }
 
   claim never panics
+  claim terminates
 
   spec width = matches.rest_of.size
   var wanted = List.filled(matches.by_head.size, [u64(0); batch_rows])
@@ -393,6 +397,7 @@ fn Grid.keep_exact(edit self, scores: Scores, exact: Size) {
   }
 
   claim never panics
+  claim terminates
 
   for at, part in take replace(edit @parts, []) {
     invariant @has_layout_of(old self)
@@ -472,6 +477,7 @@ simd fn Part.new(take heads: List<Row>, take tails: List<Row>, pairs: [Mask]) ->
 
   claim is_piece(result, heads, tails, pairs)
   claim never panics
+  claim terminates
 
   spec width = heads.size * lanes
   var partners = List.filled(heads.size * lanes, u16(0))
@@ -720,6 +726,11 @@ inline fn drop_unpartnered(edit heads: [Row], partners: [u16]) -> u64 {
 
 // Returns the bundles of one batch of tails that are paired with this bundle of heads.
 inline fn Grid.paired(self, bundle: Size, batch: Size) -> Mask {
+  proved require bundle < @heads.rows * lanes and batch < @tails.rows / batch_rows
+
+  claim never panics
+
+  proof sums.table_index(batch, bundle, @heads.rows * lanes, @tails.rows / batch_rows)
   @pairs[batch * @heads.rows * lanes + bundle]
 }
 
@@ -837,8 +848,13 @@ data Head { code: u64, part: u32, bundle: u32 }
 
 // Returns every head that some secret has, in no particular order.
 simd fn Grid.list_heads(self) -> List<Head> {
-  claim @lists_heads(result)
+  proved require @is_valid()
 
+  claim @lists_heads(result)
+  claim never panics
+  claim terminates
+
+  proof few_parts(self)
   var bundles = BitLists<(u32, u32)>.new(@parts.size * @heads.rows * 16)
   proof no_bundles(self, bundles.items)
   for at, part in @parts {
@@ -872,6 +888,7 @@ simd fn Grid.list_heads(self) -> List<Head> {
   spec items = bundles.items
   var heads = List<Head>()
   heads.reserve(2 * bundles.size())
+  proof unfold @lists_bundles(items, @parts.size, 0)
   visits = bundles.map_bits(edit heads, (tag, order) => @make_head(tag, order))
   proof heads_are_listed(self, items, visits, heads)
   heads
@@ -881,19 +898,28 @@ inline fn Grid.make_head(self, tag: (u32, u32), order: Size) -> Head {
   claim @is_made_head(result, tag, order)
 
   (part, bundle) = tag
+  proof if @heads.is_used(bundle, order) {
+    half.has_each_code_once(@heads, @heads.code_at(bundle, order), bundle, order)
+    start_fits(@packing, @heads.code_at(bundle, order), @tails.pegs)
+  }
+
   Head { code: @packing.shift(@heads.code(@packing, bundle, order), @tails.pegs), part, bundle }
 }
 
 // Adds every packed secret that has one of these heads to a list, in no particular order.
 simd fn Grid.complete(self, heads: [Head], edit secrets: List<u64>) {
   proved require @is_valid() and every head in heads { @is_head(head) }
+  proved require heads.size <= 256
 
   claim (old secrets).is_prefix_of(secrets) and @lists_secrets(secrets[old secrets.size..], heads)
+  claim never panics
+  claim terminates
 
   rows = @rows_of_tails(heads)
   spec row_items = rows.items
   var bundles = List<(u64, (u64, Size))>()
   bundles.reserve(2 * rows.size())
+  proof unfold @lists_rows(row_items, heads, heads.size, 0)
   row_visits = rows.map_bits(edit bundles, (tag, lane) => @make_pair(tag, lane))
   proof pairs_are_listed(self, row_items, heads, row_visits, bundles)
 
@@ -905,8 +931,10 @@ simd fn Grid.complete(self, heads: [Head], edit secrets: List<u64>) {
 // Returns, for each head and each row of tails, the bundles that go with it.
 inline fn Grid.rows_of_tails(self, heads: [Head]) -> BitLists<(u64, u32, u32)> {
   proved require @is_valid() and every head in heads { @is_head(head) }
+  proved require heads.size <= 256
 
   claim @lists_rows(result.items, heads, heads.size, 0)
+  claim never panics
 
   var rows = BitLists<(u64, u32, u32)>.new(batch_rows * heads.size)
   proof no_rows(self, rows.items, heads)
@@ -965,6 +993,8 @@ pub fn Grid.list(self) -> List<u64> {
 
   claim every packed in result { @packing.is_packed(packed) }
   claim is_permutation(result.map(packed => @packing.unpacked(packed)), @members())
+  claim never panics
+  claim terminates
 
   var secrets = List<u64>()
   secrets.reserve(@size.round_up(roster.lanes))

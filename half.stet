@@ -11,7 +11,7 @@ import masks
 
 import ./board { Color, ColorCount }
 import ./codes { code_of, is_code, number_of }
-import ./packing { Packing, joins }
+import ./packing { Packing, joins, start_fits }
 import ./proofs/sums
 import ./rules { exact_pegs, pegs_of }
 
@@ -236,6 +236,7 @@ pub fn Half.new(pegs: HalfPegs, colors: ColorCount) -> Half {
 
   claim result.pegs == pegs and result.colors == colors
   claim never panics
+  claim terminates
 
   fixed_pegs = max(pegs - 3, 0)
   triples = count_triples(pegs, colors)
@@ -404,6 +405,7 @@ pub simd fn Half.all(self) -> List<Row> {
   claim result.size == @rows
   claim every bundle in 0..@rows * lanes { @is_whole(lane_of(result, bundle), bundle) }
   claim never panics
+  claim terminates
 
   usable = if @pegs >= 3 { all_orders } else if @pegs == 2 { orders_placing[0][0] } else { 1 }
   var members = List.filled(@rows, [u8(0); lanes])
@@ -498,6 +500,7 @@ pub simd fn Half.by_exact(self, guess: [Color]) -> List<Row> {
 
   claim @is_by_exact(result, guess)
   claim never panics
+  claim terminates
 
   var sets = List.filled((@pegs + 1) * @rows, [u8(0); lanes])
   for row in 0..@rows {
@@ -619,42 +622,44 @@ pub proof fn has_one_set_of_colors(half: Half, bundle: Int, order: Int) {
 
 // Returns one order of one bundle, packed as a code of the half's length.
 pub inline fn Half.code(self, packing: Packing, bundle: Size, order: Size) -> u64 {
-  claim if packing.colors == @colors and @is_used(bundle, order) {
-    result == packing.packed(@code_at(bundle, order))
-  }
+  require bundle < @bundles and order < 6 and packing.colors == @colors and packing.pegs >= @pegs
+
+  claim if @is_used(bundle, order) { result == packing.packed(@code_at(bundle, order)) }
+  claim never panics
 
   (row, lane) = (bundle / lanes, bundle % lanes)
+  proof prefix_of_bundle(self, bundle, order)
   var packed = u64(0)
   for slot in orders[order] { packed = packing.append(packed, @slots[row][slot][lane]) }
-  proof if packing.colors == @colors and @is_used(bundle, order) {
-    prove packed == @packed_end(packing, bundle, order) by { prefix_of_bundle(self, bundle, order) }
-    code_in_two(self, packing, bundle, order)
-    if @fixed_pegs() > 0 {
-      joins(packing, number_of(@fixed_colors(bundle, @fixed_pegs()), packing.base()), packed, 3)
-    }
-  }
+  prove packed == @packed_end(packing, bundle, order)
+  proof if @is_used(bundle, order) { code_in_two(self, packing, bundle, order) }
+  if @fixed_pegs() == 0 { return packed }
 
-  if @fixed_pegs() == 0 { packed } else { packing.shift(@prefix(packing, row, lane), 3) | packed }
+  prefix = @prefix(packing, bundle)
+  proof fixed_is_code(self, bundle)
+  proof start_fits(packing, @fixed_colors(bundle, @fixed_pegs()), 3)
+  proof if @is_used(bundle, order) { joins(packing, prefix, packed, 3) }
+  packing.shift(prefix, 3) | packed
 }
 
 // Returns a bundle's fixed pegs, packed.
-fn Half.prefix(self, packing: Packing, row: Size, lane: Size) -> u64 {
-  spec code = @fixed_colors(row * lanes + lane, @fixed_count())
+fn Half.prefix(self, packing: Packing, bundle: Size) -> u64 {
+  require bundle < @bundles and packing.colors == @colors and packing.pegs >= @pegs
 
-  claim if lane < lanes and is_code(code, code.size, packing.colors) {
-    result == packing.packed(code)
-  }
+  spec code = @fixed_colors(bundle, @fixed_count())
 
+  claim result == packing.packed(code)
+  claim never panics
+
+  (row, lane) = (bundle / lanes, bundle % lanes)
+  proof fixed_is_code(self, bundle)
+  proof scaling_keeps_order(row, @rows, @fixed_pegs())
   var packed = u64(0)
   for peg, colors in @fixed.chunk(row, @fixed_pegs()) {
-    invariant if lane < lanes and is_code(code, code.size, packing.colors) {
-      packed == packing.packed(code[..peg])
-    }
+    invariant packed == packing.packed(code[..peg])
 
-    prove if lane < lanes {
-      code[peg] == colors[lane] and code[..peg + 1][..peg] == code[..peg]
-    }
-
+    prove code[peg] == colors[lane] and code[..peg + 1][..peg] == code[..peg]
+    proof start_fits(packing, code[..peg], 1)
     packed = packing.append(packed, colors[lane])
   }
 

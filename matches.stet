@@ -8,7 +8,7 @@ part proofs/matches
 
 import masks
 
-import ./board { Color, max_pegs }
+import ./board { Color, PegCount, max_pegs }
 import ./codes { is_code }
 import ./half { Half, batch_rows, lanes }
 import ./proofs/sums
@@ -112,6 +112,7 @@ pub simd fn Matches.new(heads: Half, tails: Half, guess: [Color]) -> Matches {
     and identical(result.of_tails, tails)
     and result.guess == guess
   claim never panics
+  claim terminates
 
   colors = ColorUses.new(guess)
   uses = colors.list()
@@ -205,45 +206,39 @@ pub simd fn Matches.new(heads: Half, tails: Half, guess: [Color]) -> Matches {
 }
 
 // Returns, for each rest, the pegs that a head must have matched to leave it.
-inline fn match_heads(uses: [ColorUse], rests: Size, pegs: Size) -> List<u8> {
-  proved require has_few_rests(uses)
-    and rests == rest_count(uses)
-    and uses.sum(use => use.count) == pegs <= max_pegs
+inline fn match_heads(uses: [ColorUse], rests: Size, pegs: PegCount) -> List<u8> {
+  proved require has_few_rests(uses) and rests == rest_count(uses)
+  proved require uses.sum(use => use.count) == pegs
 
   claim result.size == rests
-  claim every rest in 0..min(rests, rest_count(uses)) {
-    result[rest] == pegs - rest_size(uses, rest)
-  }
-
+  claim every rest, matched in result { matched == pegs - rest_size(uses, rest) }
   claim never panics
+  claim terminates
 
-  var by_head = List.filled(rests, u8(pegs)), known = 1
+  var by_head = List<u8>()
+  by_head.reserve(rests)
+  by_head.push(u8(pegs))
   for at, use in uses {
-    invariant known == rest_count(uses[..at]) and by_head.size == rests
-    invariant every rest in 0..min(rests, known) {
-      by_head[rest] == pegs - rest_size(uses[..at], rest)
-    }
+    invariant by_head.size == rest_count(uses[..at])
+    invariant every rest, matched in by_head { matched == pegs - rest_size(uses[..at], rest) }
 
+    place = by_head.size
     proof one_more_peg(uses, at, 0, [])
-    prove every rest in 0..known {
+    prove place + place * use.count == rest_count(uses[..at + 1]) <= rests
+    prove every rest in 0..place {
       rest_size(uses[..at + 1], rest) == rest_size(uses[..at], rest)
     } by {
       one_more_peg(uses, at, rest, [])
     }
 
-    end = known * (Int(use.count) + 1)
-    for rest in known..end {
-      invariant by_head.size == rests
-      invariant every done in 0..min(rests, rest) {
-        by_head[done] == pegs - rest_size(uses[..at + 1], done)
-      }
+    for smaller in 0..place * use.count {
+      invariant by_head.size == place + smaller
+      invariant every rest, matched in by_head { matched == pegs - rest_size(uses[..at + 1], rest) }
 
-      proof one_more_peg(uses, at, rest, [])
-      proof rest_size_within(uses, at + 1, rest)
-      by_head[rest] = by_head[rest - known] - 1
+      proof one_more_peg(uses, at, place + smaller, [])
+      proof rest_size_within(uses, at + 1, place + smaller)
+      by_head.push(by_head[smaller] - 1)
     }
-
-    known = end
   }
 
   by_head
@@ -262,6 +257,7 @@ inline fn number_rests(heads: Half, row: Size, uses: [ColorUse]) -> [u16; lanes]
   }
 
   claim never panics
+  claim terminates
 
   var numbers = [u16(0); lanes], place: RestPlace = 1
   for at, use in uses {
@@ -296,6 +292,7 @@ inline fn tails_having(tails: Half, batch: Size, uses: [ColorUse]) -> [Mask; max
 
   claim has_masks(result, max_pegs, tails, batch, uses, uses.size)
   claim never panics
+  claim terminates
 
   var having = [[u64(0); batch_rows]; max_pegs], peg = 0
   for at, use in uses {
@@ -353,6 +350,7 @@ inline fn match_tails(
 
   claim has_entries(table, rest_count(uses) * (tails.pegs + 1), tails, batch, uses)
   claim never panics
+  claim terminates
 
   proof reply.uses_within_code(uses, guess, guess)
   having = tails_having(tails, batch, uses)

@@ -112,6 +112,7 @@ pub fn ColorUses.new(guess: [Color]) -> ColorUses {
 
   claim lists_colors(result.list(), guess)
   claim never panics
+  claim terminates
 
   var counts = [u8(0); 256], uses = [ColorUse { color: 0, count: 0 }; max_pegs], size = 0
   for peg, color in guess {

@@ -44,6 +44,7 @@ pub fn Roster.new(packing: Packing, take codes: List<u64>) -> Roster {
   }
 
   claim never panics
+  claim terminates
 
   spec listed = codes
   numbers.sort_u64s(edit codes)
@@ -79,6 +80,7 @@ pub fn Roster.all(board: Board) -> Roster {
   claim result.packing.pegs == board.pegs and result.packing.colors == board.colors
   claim result.members() == all
   claim never panics
+  claim terminates
 
   packing = Packing.new(board)
   var codes = List<u64>()
@@ -122,6 +124,7 @@ pub fn Roster.narrow(edit self, guess: [Color], choose: fn([Group]) -> Group) ->
   claim is_best_reply(secrets, guess, result.exact, result.misplaced)
   claim @members() == secrets.filter(secret => gives(secret, guess, result.exact, result.misplaced))
   claim never panics
+  claim terminates
 
   scores = @score_all(guess)
   var tally = Tally.new(@packing.pegs)

@@ -115,6 +115,8 @@ pub fn SecretSet.narrow(
   claim is_best_reply((old self).members(), guess, result.exact, result.misplaced)
   claim @members()
     == (old self).members().filter(secret => gives(secret, guess, result.exact, result.misplaced))
+  claim never panics
+  claim terminates
 
   if self is :all(board) and board.code_count <= few_codes { self = :roster(Roster.all(board)) }
 

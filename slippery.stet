@@ -59,6 +59,9 @@ pub fn Round.new(pegs: Int, colors: Int) -> Round fails BoardError {
     result.turns.is_empty() and result.fitting() == all_codes(pegs, colors)
   }
 
+  claim never panics
+  claim terminates
+
   new_board = Board.new(pegs, colors)
   Round { board: new_board, secrets: :all(new_board), turns: [] }
 }
@@ -106,6 +109,8 @@ pub fn Round.guess(edit self, code: [Color]) -> Reply fails CodeError | RoundOve
   }
 
   claim if succeeds and before.has(code) { @is_won() or @remaining() < (old self).remaining() }
+  claim never panics
+  claim terminates
 
   if @is_won() { fail RoundOver {} }
   @board.check(code)

@@ -33,8 +33,11 @@ proof fn take_first_bit<Tag: Exact>(
   spec kept = if left == 0 { before } else { before + [(left, tag)] }
 
   claim bits != 0 and is_split(all, visits + [(tag, first)], kept + after)
+  claim has_set_bit(all, tag, first)
 
   prove (before + ([(bits, tag)] + after))[before.size].0 == bits
+  prove tags_with(before + ([(bits, tag)] + after), first).count_of(tag) > 0
+  prove tags_with(all, first).count_of(tag) > 0
   prove every item in kept + after { item.0 != 0 }
   prove every bit in 0..64 {
     is_permutation(

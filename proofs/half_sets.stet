@@ -245,6 +245,18 @@ spec fn Half.fixed_colors(self, bundle: Int, pegs: Int) -> [Color] {
   range_list(0, pegs).map(peg => fixed_at(@fixed, @fixed_count(), bundle, peg))
 }
 
+proof fn fixed_is_code(half: Half, bundle: Int) {
+  require 0 <= bundle < half.bundles
+
+  claim is_code(half.fixed_colors(bundle, half.fixed_count()), half.fixed_count(), half.colors)
+
+  prove half.is_used(bundle, 0)
+
+  place_round_trip(half, bundle, 0)
+  prove half.fixed_colors(bundle, half.fixed_count())
+    == half.code_at(bundle, 0)[..half.fixed_count()]
+}
+
 spec fn Half.packed_end(self, packing: Packing, bundle: Int, order: Int) -> Int {
   require 0 <= order < 6
 
