@@ -51,6 +51,8 @@ pub fn Board.code_at(self, index: Size) -> List<Color> {
   require index < @code_count
 
   claim result == all_codes(@pegs, @colors)[index]
+  claim never panics
+  claim terminates
 
   var code = List.filled(@pegs, Color(0)), rest = index
   for peg in reverse 0..@pegs {

@@ -739,6 +739,8 @@ pub simd fn Grid.at(self, index: Size) -> List<Color> {
   proved require @is_valid() and index < @size
 
   claim result == @members()[index]
+  claim never panics
+  claim terminates
 
   var secret = List.filled(@packing.pegs, Color(0))
   heads = @head_candidates()
@@ -765,12 +767,15 @@ inline fn Grid.head_candidates(self) -> Candidates {
   proved require @is_valid()
 
   claim @offers_heads(result, @parts.size, 0)
+  claim never panics
 
   proof heads_have_rows(self)
+  proof few_parts(self)
   var heads = Candidates.new(@parts.size * @heads.rows)
   for at, part in @parts {
     invariant @offers_heads(heads, at, 0)
 
+    proof unfold part.is_indexed(@pairs)
     for row, members in part.heads {
       invariant @offers_heads(heads, at, row)
 
@@ -806,6 +811,7 @@ inline fn Grid.tail_candidates(
   proved require part < @parts.size and @heads.has(@parts[part].heads, head)
 
   claim @offers_tails(result, head, @tails.rows)
+  claim never panics
 
   proof tails_have_rows(self)
   var tails = Candidates.new(@tails.rows)
@@ -1018,16 +1024,19 @@ pub fn Grid.list(self) -> List<u64> {
   secrets
 }
 
-// Calls visit with each packed secret in dictionary order, and stops if it fails.
-pub fn Grid.each<E>(self, visit: fn(u64) fails E) fails E {
+// Calls visit with each secret in dictionary order, and stops if it fails.
+pub fn Grid.each<E>(self, visit: fn([Color]) fails E) fails E {
   proved require @is_valid()
 
-  var heads = @list_heads(), secrets = List<u64>()
+  var heads = @list_heads(), secrets = List<u64>(), secret = List.filled(@packing.pegs, Color(0))
   heads.sort_by(head => head.code)
   for head in heads {
     secrets.clear()
     @complete([head], edit secrets)
     numbers.sort_u64s(edit secrets)
-    for secret in secrets { visit(secret) }
+    for packed in secrets {
+      @packing.unpack(packed, edit secret)
+      visit(secret)
+    }
   }
 }

@@ -6,12 +6,8 @@ import ./test/plain
 const boards: List<(Int, Int)> = [(2, 2), (2, 40), (3, 4), (3, 12), (4, 6), (5, 4), (7, 3), (11, 2)]
 
 fn Grid.codes(self) -> List<List<Color>> {
-  var secrets = List<List<Color>>(), code = List.filled(@packing.pegs, Color(0))
-  @each(packed => {
-    @packing.unpack(packed, edit code)
-    secrets.push(code)
-  })
-
+  var secrets = List<List<Color>>()
+  @each(secret => secrets.push(copy secret))
   secrets
 }
 

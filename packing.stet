@@ -158,15 +158,20 @@ pub fn Packing.pack(self, code: [Color]) -> u64 {
 }
 
 pub fn Packing.unpack(self, packed: u64, edit code: [Color]) {
-  claim code == code_of(packed, code.size, @base())
+  proved require @is_packed(packed) and code.size == @pegs
 
+  claim code == @unpacked(packed)
+  claim never panics
+
+  spec whole = @unpacked(packed)
   var rest = packed
   for peg in reverse 0..code.size {
-    invariant code_of(rest, peg, @base()) + code[peg..] == code_of(packed, code.size, @base())
+    invariant rest == @packed(whole[..peg]) and code[peg..] == whole[peg..]
 
-    prove rest >> @width == rest / @base()
-        and rest & ((u64(1) << @width) - 1) == rest % @base() by {
-      cases @width
+    proof {
+      prove whole[..peg + 1][..peg] == whole[..peg]
+      take_field(rest, @packed(whole[..peg]), whole[peg], @width)
+      prove rest & ((u64(1) << @width) - 1) == rest % @base() by { cases @width }
     }
 
     code[peg] = Color(rest & ((u64(1) << @width) - 1))

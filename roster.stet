@@ -107,10 +107,21 @@ pub fn Roster.at(self, index: Size) -> List<Color> {
   require index < @size
 
   claim result == @members()[index]
+  claim never panics
+  claim terminates
 
   var secret = List.filled(@packing.pegs, Color(0))
   @packing.unpack(@secrets()[index], edit secret)
   secret
+}
+
+// Calls visit with each secret in dictionary order, and stops if it fails.
+pub fn Roster.each<E>(self, visit: fn([Color]) fails E) fails E {
+  var secret = List.filled(@packing.pegs, Color(0))
+  for packed in @secrets() {
+    @packing.unpack(packed, edit secret)
+    visit(secret)
+  }
 }
 
 // Groups the secrets by their replies to the guess, and keeps the group that's chosen.

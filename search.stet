@@ -4,7 +4,7 @@ part proofs/search
 
 import masks
 
-import ./board { Color }
+import ./board { Color, max_secrets }
 import ./codes { is_code, number_of }
 import ./half { Half, Row, Sizes, Sums, lanes, order_of, row_dot, total_of }
 import ./proofs/sums
@@ -46,6 +46,7 @@ pub spec fn Candidates.weight_of(self, among: Half, code: [Color]) -> Int {
   opaque
 
   claim @codes.size > 0 or result == 0
+  claim result >= 0
 
   range_list(0, @codes.size).sum(at => @entry_weight(at, among, code))
 }
@@ -99,6 +100,8 @@ pub inline fn Candidates.add(
     if @codes.size > old @codes.size { entry_is_added(old self, self, among, code) }
   }
 
+  claim never panics
+
   if half.occupied(members) == 0 { return }
 
   var low_weights = [u8(0); lanes], high_weights = [u8(0); lanes]
@@ -115,11 +118,14 @@ pub data Found { part: Size, bundle: Size, index: Size }
 // Finds the code that the secret at this index has for this half, and writes it out.
 pub simd fn Candidates.find(take self, among: Half, index: Size, edit code: [Color]) -> Found {
   proved require @is_of(among) and index < @total(among) and code.size == among.pegs
+  proved require @total(among) <= max_secrets
 
   claim is_code(code, among.pegs, among.colors) and @has_in(result.part, among, code)
   claim result.bundle == among.bundle_of(code)
   claim index == @weight_before(among, code) + result.index
     and result.index < @weight_of(among, code)
+  claim never panics
+  claim terminates
 
   spec start = self
   proof none_narrowed(self, among)
@@ -133,6 +139,7 @@ pub simd fn Candidates.find(take self, among: Half, index: Size, edit code: [Col
 
     proof narrowed_is_of(self, start, among, peg, lead)
     proof every_color(self, start, among, peg, lead)
+    proof lead_within_total(start, among, peg, lead)
     (found, skipped) = @find_color(among, peg, to_skip)
     spec (known, known_lead) = (code[..peg], lead)
     proof peg_is_found(self, start, among, peg, lead, found)
@@ -157,12 +164,16 @@ pub simd fn Candidates.find(take self, among: Half, index: Size, edit code: [Col
 inline fn Candidates.find_color(self, among: Half, peg: Size, index: Int) -> (Color, Int) {
   proved require @is_of(among) and peg < among.pegs
   proved require @up_to(among, peg, -1) == 0 <= index < @up_to(among, peg, among.colors - 1)
+  proved require @up_to(among, peg, among.colors - 1) <= max_secrets
 
   claim result.0 < among.colors and result.1 == @up_to(among, peg, result.0 - 1)
   claim result.1 <= index < @up_to(among, peg, result.0)
+  claim never panics
+  claim terminates
 
   var low = 0, high = among.colors - 1, skipped = 0
   while low < high {
+    decreases high - low
     invariant 0 <= low <= high < among.colors
       and skipped == @up_to(among, peg, low - 1) <= index < @up_to(among, peg, high)
 
@@ -188,6 +199,7 @@ inline fn Candidates.keep_color(
   proved require peg < among.pegs and found < among.colors
 
   claim @is_narrowed(start, among, peg + 1, lead * among.colors + found)
+  claim never panics
 
   for at, edit entry in @codes {
     invariant every done in 0..at {
@@ -221,15 +233,18 @@ inline fn Candidates.keep_color(
 // Counts the secrets whose color at this peg is at most this one.
 inline fn Candidates.count_up_to(self, among: Half, peg: Size, most: Color) -> Int {
   proved require @is_of(among) and peg < among.pegs
+  proved require most < among.colors and @up_to(among, peg, among.colors - 1) <= max_secrets
 
   claim result == @up_to(among, peg, most) by { entries_add_up(self, among, peg, most) }
+  claim never panics
 
   var count = 0
 
-  // The sums of eight rows can't overflow 32 bits, so they need no guard.
+  // The sums of eight rows fit in 32 bits.
   for first in 0..@codes.size by 8 {
     invariant count == @entries_up_to(first, among, peg, most)
 
+    proof entries_within_all(self, first, among, peg, most)
     var lows = [i32(0); lanes / 4], highs = [i32(0); lanes / 4]
     proof half.no_total()
     for at, entry in @codes[first..].first_items(8) {
@@ -261,12 +276,17 @@ inline fn Candidates.count_up_to(self, among: Half, peg: Size, most: Color) -> I
 }
 
 inline fn join_bytes(lows: Sums, highs: Sums) -> Int {
+  proved require half.are_within(lows, 8) and half.are_within(highs, 8)
+
   claim result == total_of(lows) + 256 * total_of(highs)
+  claim 0 <= result < 1 << 31
+  claim never panics
 
   var sum = i32(0)
   for k in 0..lanes / 4 {
     invariant sum
       == range_list(0, k).sum(done => lows[done]) + 256 * range_list(0, k).sum(done => highs[done])
+    invariant 0 <= sum <= k << 24
 
     sum += lows[k] + 256 * highs[k]
   }

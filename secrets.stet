@@ -55,6 +55,8 @@ pub fn SecretSet.at(self, index: Size) -> List<Color> {
   proved require @is_valid()
 
   claim result == @members()[index]
+  claim never panics
+  claim terminates
 
   match self {
     :all(board) => board.code_at(index)
@@ -69,20 +71,8 @@ pub fn SecretSet.each<E>(self, visit: fn([Color]) fails E) fails E {
 
   match self {
     :all(board) => board.each_code(visit)
-    :grid(grid) => {
-      var secret = List.filled(grid.packing.pegs, Color(0))
-      grid.each(packed => {
-        grid.packing.unpack(packed, edit secret)
-        visit(secret)
-      })
-    }
-    :roster(roster) => {
-      var secret = List.filled(roster.packing.pegs, Color(0))
-      for packed in roster.secrets() {
-        roster.packing.unpack(packed, edit secret)
-        visit(secret)
-      }
-    }
+    :grid(grid) => grid.each(visit)
+    :roster(roster) => roster.each(visit)
   }
 }
 

@@ -73,6 +73,7 @@ pub fn Round.colors(self) -> Int { @board.colors }
 // The number of secrets that fit every reply so far. It's never 0.
 pub fn Round.remaining(self) -> Size {
   claim result == @fitting().size > 0
+  claim never panics
 
   @secrets.size()
 }
@@ -125,6 +126,8 @@ pub fn Round.guess(edit self, code: [Color]) -> Reply fails CodeError | RoundOve
 // Whether this secret would have given the reply of every turn.
 pub fn fits(secret: [Color], turns: [Turn]) -> Bool {
   claim result == gives_every_reply(secret, turns)
+  claim never panics
+  claim terminates
 
   turns.all(turn => turn.guess.size == secret.size and score(secret, turn.guess) == turn.reply)
 }
@@ -136,6 +139,8 @@ pub fn Round.reveal_secret(self, index: Size = 0) -> List<Color> {
 
   claim fits(result, @turns)
   claim result == @fitting()[index]
+  claim never panics
+  claim terminates
 
   // The proof shows that this never panics. It's kept in case a build's vector code is at fault.
   secret = @secrets.at(index)

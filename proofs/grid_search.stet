@@ -242,9 +242,12 @@ proof fn tails_weigh_head(grid: Grid, heads: Candidates, tails: Candidates, head
   require is_code(head, grid.heads.pegs, grid.heads.colors)
 
   claim tails.total(grid.tails) == heads.weight_of(grid.heads, head)
+  claim tails.total(grid.tails) <= board.max_secrets
 
   heads_weigh_size(grid, heads)
   tails_have_rows(grid)
+  halves_are_small(grid.packing.pegs, grid.packing.colors, grid.tails.pegs)
+  sum_bounds(grid.tails.all_codes(), tail => Int(grid.has(head + tail)), 0, 1)
   codes.is_listed(head, grid.heads.pegs, grid.heads.colors)
   sum_same(
     grid.tails.all_codes(),

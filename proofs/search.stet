@@ -514,3 +514,37 @@ proof fn entry_is_added(before: Candidates, after: Candidates, among: Half, code
       and after.entry_weight(at, among, code) == before.entry_weight(at, among, code)
   }
 }
+
+proof fn lead_within_total(start: Candidates, among: Half, pegs: Int, lead: Int) {
+  claim start.with_lead(among, pegs, lead) <= start.total(among)
+
+  sum_le(
+    among.all_codes(),
+    code => if lead_of(code, pegs, among.colors) == lead {
+      start.weight_of(among, code)
+    } else {
+      0
+    },
+    code => start.weight_of(among, code),
+  )
+}
+
+proof fn entries_within_all(all: Candidates, count: Int, among: Half, peg: Int, most: Int) {
+  require count <= all.codes.size, most < among.colors
+
+  claim 0 <= all.entries_up_to(count, among, peg, most) <= all.up_to(among, peg, among.colors - 1)
+
+  entries_add_up(all, among, peg, most)
+  prove every at in 0..all.codes.size { all.entry_up_to(at, among, peg, most) >= 0 } by {
+    unfold all.entry_up_to(at, among, peg, most)
+  }
+
+  sums.sum_grows(count, all.codes.size, at => all.entry_up_to(at, among, peg, most))
+  unfold all.up_to(among, peg, most)
+  unfold all.up_to(among, peg, among.colors - 1)
+  sum_le(
+    among.all_codes(),
+    code => if is_at_most(code, peg, most) { all.weight_of(among, code) } else { 0 },
+    code => if is_at_most(code, peg, among.colors - 1) { all.weight_of(among, code) } else { 0 },
+  )
+}
