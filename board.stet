@@ -66,16 +66,25 @@ pub fn Board.code_at(self, index: Size) -> List<Color> {
   code
 }
 
+// Each code goes to a caller's visit through this, so that claims can name those calls.
+pub inline fn offer<E>(code: [Color], visit: fn([Color]) fails E) fails E { visit(code) }
+
 // Calls visit with each code in dictionary order, and stops if it fails.
 pub fn Board.each_code<E>(self, visit: fn([Color]) fails E) fails E {
+  claim before offer(code, _) { all_codes(@pegs, @colors).get(offer.calls.size) == code } except [
+    visit,
+  ]
+  claim if succeeds { offer.calls.size == all_codes(@pegs, @colors).size } except [visit]
+
   var code = List.filled(@pegs, Color(0))
   proof codes.first_code(code, @colors)
   for number in 0..@code_count {
+    invariant offer.calls.size == number
     invariant is_code(code, @pegs, @colors)
       and (number == @code_count or number_of(code, @colors) == number)
 
     proof codes.number_round_trip(code, @colors)
-    visit(code)
+    offer(code, visit)
     @advance(edit code)
   }
 }

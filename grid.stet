@@ -5,13 +5,18 @@
 // head and the tail, so the set falls into parts, with one for each way of sharing out the sums.
 // A secret is in the set if one part has both of its halves, and their bundles are paired.
 
-part proofs/grid, proofs/grid_bounds, proofs/grid_groups, proofs/grid_list, proofs/grid_search
+part proofs/grid
+part proofs/grid_bounds
+part proofs/grid_each
+part proofs/grid_groups
+part proofs/grid_list
+part proofs/grid_search
 
 import masks
 import sorted/numbers
 
 import ./bit_lists { BitLists, visits_each }
-import ./board { Board, Color }
+import ./board { Board, Color, offer }
 import ./census { Census, Pass, Scores }
 import ./codes { is_code, number_of }
 import ./half { Half, Row, batch_rows, lane_of, lanes, order_of, size_of }
@@ -1028,15 +1033,46 @@ pub fn Grid.list(self) -> List<u64> {
 pub fn Grid.each<E>(self, visit: fn([Color]) fails E) fails E {
   proved require @is_valid()
 
-  var heads = @list_heads(), secrets = List<u64>(), secret = List.filled(@packing.pegs, Color(0))
-  heads.sort_by(head => head.code)
-  for head in heads {
-    secrets.clear()
-    @complete([head], edit secrets)
-    numbers.sort_u64s(edit secrets)
-    for packed in secrets {
+  claim before offer(code, _) { @members().get(offer.calls.size) == code } except [visit]
+  claim if succeeds { offer.calls.size == @members().size } except [visit]
+
+  heads = @sorted_heads()
+  proof none_or_all_given(self, heads)
+  var secrets = List<u64>(), secret = List.filled(@packing.pegs, Color(0))
+  for at, head in heads {
+    invariant offer.calls.size == @given_by(heads[..at]) and secret.size == @packing.pegs
+
+    @sorted_secrets(head, edit secrets)
+    proof head_is_given(self, heads, at, head, secrets)
+    for done, packed in secrets {
+      invariant offer.calls.size == @given_by(heads[..at]) + done and secret.size == @packing.pegs
+
+      proof is_next_in_order(self, heads, at, head, secrets, done)
       @packing.unpack(packed, edit secret)
-      visit(secret)
+      offer(secret, visit)
     }
   }
+}
+
+fn Grid.sorted_heads(self) -> List<Head> {
+  proved require @is_valid()
+
+  claim @are_sorted_heads(result)
+  claim never panics
+
+  var heads = @list_heads()
+  heads.sort_by(head => head.code)
+  heads
+}
+
+// Replaces a list with one head's packed secrets, in order.
+fn Grid.sorted_secrets(self, head: Head, edit secrets: List<u64>) {
+  proved require @is_valid() and @is_head(head)
+
+  claim @lists_secrets(secrets, [head]) and secrets.is_sorted()
+  claim never panics
+
+  secrets.clear()
+  @complete([head], edit secrets)
+  numbers.sort_u64s(edit secrets)
 }

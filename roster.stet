@@ -6,7 +6,7 @@ part proofs/roster
 
 import sorted/numbers
 
-import ./board { Board, Color }
+import ./board { Board, Color, offer }
 import ./codes as code_lists
 import ./packing { Packing, packs_any_code }
 import ./proofs/sums
@@ -117,10 +117,15 @@ pub fn Roster.at(self, index: Size) -> List<Color> {
 
 // Calls visit with each secret in dictionary order, and stops if it fails.
 pub fn Roster.each<E>(self, visit: fn([Color]) fails E) fails E {
+  claim before offer(code, _) { @members().get(offer.calls.size) == code } except [visit]
+  claim if succeeds { offer.calls.size == @members().size } except [visit]
+
   var secret = List.filled(@packing.pegs, Color(0))
-  for packed in @secrets() {
+  for at, packed in @secrets() {
+    invariant offer.calls.size == at and secret.size == @packing.pegs
+
     @packing.unpack(packed, edit secret)
-    visit(secret)
+    offer(secret, visit)
   }
 }
 

@@ -1,6 +1,6 @@
 // A set of secrets, in whichever form is quickest for its size.
 
-import ./board { Board, Color }
+import ./board { Board, Color, offer }
 import ./codes { all_codes }
 import ./grid { Grid, members_rise }
 import ./reply { Group, Needed, Reply, is_chooser }
@@ -68,6 +68,9 @@ pub fn SecretSet.at(self, index: Size) -> List<Color> {
 // Calls visit with each secret in dictionary order, and stops if it fails.
 pub fn SecretSet.each<E>(self, visit: fn([Color]) fails E) fails E {
   proved require @is_valid()
+
+  claim before offer(code, _) { @members().get(offer.calls.size) == code } except [visit]
+  claim if succeeds { offer.calls.size == @members().size } except [visit]
 
   match self {
     :all(board) => board.each_code(visit)

@@ -7,7 +7,7 @@ pub module
 
 part proofs/slippery
 
-import ./board { Board }
+import ./board { Board, offer }
 import ./codes { all_codes }
 import ./proofs/sums
 import ./reply { choose_group, score }
@@ -152,4 +152,9 @@ pub fn Round.reveal_secret(self, index: Size = 0) -> List<Color> {
 }
 
 // Calls visit with each secret that remains, in dictionary order. It stops if visit fails.
-pub fn Round.each_secret<E>(self, visit: fn([Color]) fails E) fails E { @secrets.each(visit) }
+pub fn Round.each_secret<E>(self, visit: fn([Color]) fails E) fails E {
+  claim before offer(code, _) { @fitting().get(offer.calls.size) == code } except [visit]
+  claim if succeeds { offer.calls.size == @fitting().size } except [visit]
+
+  @secrets.each(visit)
+}

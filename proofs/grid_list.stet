@@ -64,7 +64,9 @@ proof fn secret_has_places(grid: Grid, secret: [Color]) {
 // Stage 1: the bundles of heads, tagged with their parts.
 
 spec fn Grid.is_head_bit(self, tag: (u32, u32), order: Int) -> Bool {
-  tag.0 < @parts.size and @heads.is_used(tag.1, order)
+  @parts.get(tag.0) is some(part)
+    and has_bit(lane_of(part.heads, tag.1), order)
+    and @heads.is_used(tag.1, order)
 }
 
 spec fn Grid.bundle_leads_to(self, tag: (u32, u32), secret: [Color]) -> Bool {
@@ -165,6 +167,7 @@ proof fn next_part(grid: Grid, items: [(u64, (u32, u32))], part: Int) {
 spec fn Grid.is_head(self, head: Head) -> Bool {
   head.part < @parts.size
     and @is_start(head.code)
+    and @heads.has(@parts[head.part].heads, @head_in(head.code))
     and head.bundle == @heads.bundle_of(@head_in(head.code)) < @heads.bundles
 }
 

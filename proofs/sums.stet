@@ -242,3 +242,13 @@ pub proof fn sum_grows(fewer: Int, count: Int, term: fn(Int) -> Int) {
 
   if fewer < count { sum_grows(fewer, count - 1, term) }
 }
+
+pub proof fn count_of_start<T: Exact>(items: [T], is_counted: fn(T) -> Bool, count: Int) {
+  require 0 <= count <= items.size, every i, item in items { is_counted(item) == (i < count) }
+
+  claim items.count(is_counted) == count
+
+  if items.size > 0 {
+    count_of_start(items[..items.size - 1], is_counted, min(count, items.size - 1))
+  }
+}
