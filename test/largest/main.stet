@@ -1,12 +1,20 @@
 // Plays on the largest boards, of up to 2^32 secrets each. They're too large for the plain host, so
 // their groups are counted by hand for a guess of one color, and by halves for whole games.
 
+import cli
 import random
 
 import slippery { Color, Reply, Round }
 
 import ../counting
 import ../plain
+
+// Checks games on the largest boards.
+data Options {
+  stripes: Bool = false,  // play the striped guesses, which take the most memory known
+}
+
+Options is cli.Cli
 
 fn check_opening(pegs: Int, colors: Int, exact: Size, remaining: Size) -> Round {
   var round = Round.new(pegs, colors)
@@ -73,7 +81,21 @@ fn check_game(pegs: Int, colors: Int, edit rng: random.Rng) {
   Console.print("{pegs} pegs and {colors} colors: won in {turns.size} guesses")
 }
 
-fn main() {
+// Each of these guesses differs from every other at half of its pegs. That cuts the grid into far
+// more parts than random guesses do, and leaves millions of secrets to be listed.
+fn check_stripes() {
+  var round = Round.new(32, 2), turns = List<counting.Turn>()
+  for turn in 0..12 {
+    guess = List.filled_by(32, peg => Color(u64(peg & turn).count_ones() % 2))
+    check_guess(edit round, edit turns, guess)
+    check_fits(round.reveal_secret(round.remaining() - 1), turns)
+  }
+
+  check_survivors(round, turns)
+  Console.print("the striped guesses leave {round.remaining()} secrets")
+}
+
+fn check_boards() {
   _ = check_opening(32, 2, exact: 16, remaining: 601_080_390)  // 32 choose 16
   _ = check_opening(4, 256, exact: 0, remaining: 255.pow(4))
 
@@ -84,4 +106,10 @@ fn main() {
   var rng = random.new(1)
   for (pegs, colors) in [(32, 2), (20, 3), (4, 256)] { check_game(pegs, colors, edit rng) }
   Console.print("the largest boards work")
+}
+
+fn main() -> u8 {
+  options = cli.read<Options>("largest") catch e { return cli.report(e) }
+  if options.stripes { check_stripes() } else { check_boards() }
+  0
 }
