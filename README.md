@@ -47,8 +47,23 @@ Type a guess such as `0011`, or `?` to see a secret that fits.
     tmp/bench --pegs 6 --colors 10 --games 5000
 
 Those 5,000 games, each from a million secrets, take about 0.14 s on one core of a recent Xeon with
-AVX-512, and 0.3 s with AVX2. Between guesses, such a round holds about 15 KB. A game on
-the largest boards takes up to about 5 s and 400 MB.
+AVX-512, and 0.3 s with AVX2. Between guesses, such a round holds about 15 KB.
+
+The largest boards cost far more, and it depends on the guesses. These are measurements with
+AVX-512, and not limits: other guesses may take longer, or need more memory.
+
+| Pegs | Colors | Guesses | Time | Peak memory |
+|-|-|-|-|-|
+| 8 | 16 | A random game | 0.2 s | 25 MB |
+| 20 | 3 | A random game | 3 s | 100 MB |
+| 4 | 256 | A random game | 4 s | 135 MB |
+| 32 | 2 | A random game | 6 to 10 s | 290 MB |
+| 32 | 2 | The benchmark's first three games | 22 s | 260 MB |
+| 32 | 2 | Twelve striped guesses | 16 s, with 9 s for the fifth | 540 MB |
+
+Peg k of striped guess i is the number of set bits in `k & i`, modulo 2 (test/stripes.sh). A game's
+time has no limit at all, since a guess may be repeated, and each repeat can take about a second.
+So a program that takes boards and guesses from strangers should set its own limit on the board.
 
 ## How it works
 A secret is cut into a head and a tail. Halves that differ only in the order of their last three
@@ -57,29 +72,61 @@ instructions count the exact and matched pegs of 64 bundles at a time.
 
 | File | What it does |
 |-|-|
-| secrets.stet | Keeps the remaining secrets as a grid, and as a roster once a few hundred are left. |
+| secrets.stet | Keeps the remaining secrets as a grid, and as a roster once that's quicker. From a million secrets, that's at a few hundred. |
 | grid.stet | Records which heads go with which tails. |
 | half.stet, matches.stet | Lay out the bundles, and count their exact and matched pegs. |
 | census.stet | Tallies the replies of all the pairs, without visiting them. |
 | search.stet, bit_lists.stet | Find one of a grid's secrets by its position, and help to list them all. |
 | roster.stet, packing.stet | List secrets as numbers, and score eight at a time. |
+| rules.stet, codes.stet | State the game's rules and dictionary order, for the claims. They aren't compiled. |
+| pairs.stet, proofs/ | Hold the other definitions and lemmas that the proofs use. proofs/found is written by `stet prove`. |
+
+Much of each file is proof. `stet doc grid.stet --code` prints just the code that runs.
 
 ## What's proved, and what isn't
-Proved, for calls that return:
-- A board or a guess is refused exactly when the table above says so. A refused guess changes
+Run `stet prove --thorough` and `stet test --thorough --scripts` to check all of this.
+
+### Proved
+These hold on every board and for any guesses, through the vector code. The claims are in
+slippery.stet, and are stated against a plain list of codes, by the rules in rules.stet.
+- **The host never lies, and forgets nothing.** It keeps exactly the codes that fit all of its
+  replies, and there's always one. `remaining()` is their number, `reveal_secret` returns the one at
+  its index in dictionary order, and `each_secret` visits each once, in that order.
+- **It answers as a plain host would.** No other reply would have left more secrets, ties are broken
+  as above, and the survivors are the secrets that give that reply. A repeated guess gets the same
+  reply again.
+- **You win when you guess the last secret, and in no other way.** Any other guess that fits leaves
+  fewer secrets, so the host can't stall you.
+- **A reply means what you'd expect.** `exact` counts the pegs that are right as they stand, and
+  `misplaced` how many more would be in the guess's best order. `fits` is true just when the secret
+  gives every turn's reply.
+- **A board or a guess is refused exactly when the table of calls says so.** A refused guess changes
   nothing, and one that's accepted is added to `turns` with the reply that it got.
-- A round counts as won just when the host has replied that every peg is exact.
-- Of the groups that were tallied, the largest is chosen, and ties are broken as above. A winning
-  group of one secret is never chosen while there's another group. The tallying is only tested, and
-  so is the rule that ends it early once no other group could be the largest.
+- **`Round.new`, `guess`, `fits` and `reveal_secret` always return, and never panic,** given an
+  index below `remaining()`. So no counter overflows and no index is out of range.
 
-Checked on every call: `reveal_secret` scores its secret against every turn, one peg at a time, and
-would panic rather than return one that doesn't fit.
+### Where the proofs stop
+- They say nothing of time or memory, and a round can run out of memory.
+- They trust the compiler, the processor and Stet's own library. That a build's vector instructions
+  do what the source says is only tested.
+- What `each_secret` visits is proved, but that it ends without a panic is only tested.
+- Which error a refusal gives, and its text, are only tested. So are the demo and the benchmark.
+- `stet add` reports about a hundred unproved guards and two loops, since it doesn't run the proofs.
+  Run `stet prove deps` to check the claims above in your own program.
 
-Only tested: the scoring, the vector code and the set of secrets, and so that the right secrets
-remain, that one always does, and that you win just when you guess the last. Replies and surviving
-secrets are compared with those of a plain host (test/plain.stet) in every position of five small
-boards, in random games, and in games from a million secrets. test/compare.sh does so on optimized
-builds, with the real instructions. On boards too large for the plain host, test/totals.sh compares
-whole games with totals from an earlier version that scored every secret. Nothing is proved about
-panics.
+### Checked at run time
+`reveal_secret` checks its index. It also scores its secret against every turn, one peg at a time,
+and would panic rather than return one that doesn't fit. That's proved never to happen, and is kept
+in case a build is at fault.
+
+### Tested
+The tests share no code with rules.stet, so they would also catch a rule that's stated wrongly.
+
+| Where | What it checks |
+|-|-|
+| The .tests files | Replies and survivors are those of a plain host (test/plain.stet), in every position of five small boards, in random games, and in a game from a million secrets. |
+| test/compare.sh | The same in optimized builds, with and without AVX-512. |
+| test/largest.sh, test/stripes.sh | Whole games of 32 pegs and 2 colors, 20 and 3, and 4 and 256, and the striped guesses, agree with a separate count (test/counting.stet). |
+| test/totals.sh | Games on nine boards give the totals of an earlier version that scored every secret. |
+| test/speed.sh | 48 games from a million secrets take under 5 s. |
+| test/imported.sh | The benchmark takes at most 1.75 times as long in a program that imports the package. |
