@@ -109,10 +109,11 @@ slippery.stet, and are stated against a plain list of codes, by the rules in rul
 - They say nothing of time or memory, and a round can run out of memory.
 - They trust the compiler, the processor and Stet's own library. That a build's vector instructions
   do what the source says is only tested.
-- What `each_secret` visits is proved, but that it ends without a panic is only tested.
+- `each_secret` is proved up to `offer`, the one-line helper that hands each secret to `visit`. That
+  step, and that it ends without a panic, are only tested.
 - Which error a refusal gives, and its text, are only tested. So are the demo and the benchmark.
 - `stet add` reports about a hundred unproved guards and two loops, since it doesn't run the proofs.
-  Run `stet prove deps` to check the claims above in your own program.
+  Run `stet prove` in this folder to check the claims above. That takes about three minutes.
 
 ### Checked at run time
 `reveal_secret` checks its index. It also scores its secret against every turn, one peg at a time,
