@@ -1,0 +1,51 @@
+#!/bin/sh
+# New programs that add the package have to be released, and give the right answers.
+set -e
+. test/importing.inc
+
+sed -n '/^```stet$/,/^```$/{/^```/!p;}' "$package/README.md" >"$scratch/readme.stet"
+new_program readme <"$scratch/readme.stet"
+expect_release "0 exact, 1 misplaced, 201684 left" "It was [9, 7, 9, 8, 0, 4], after 11 guesses"
+
+new_program only_guesses <<'END'
+import games/slippery { Round }
+
+fn main() {
+  var round = Round.new(pegs: 4, colors: 6)
+  reply = round.guess([0, 0, 1, 1])
+  Console.print("{reply.exact} exact, {reply.misplaced} misplaced, {round.remaining()} left")
+}
+END
+expect_release "0 exact, 0 misplaced, 256 left"
+
+new_program only_reveals <<'END'
+import games/slippery { Round }
+
+fn main() {
+  round = Round.new(pegs: 4, colors: 6)
+  Console.print("{round.reveal_secret(1295).map(color => Int(color))}")
+}
+END
+expect_release "[5, 5, 5, 5]"
+
+new_program visits <<'END'
+import games/slippery { Round, fits }
+
+fn main() {
+  var round = Round.new(pegs: 4, colors: 6)
+  _ = round.guess([0, 0, 1, 1])
+  var seen = List<List<Int>>(), fitting = 0
+  round.each_secret(secret => {
+    seen.push(secret.map(color => Int(color)))
+    if fits(secret, round.turns) { fitting += 1 }
+  })
+
+  Console.print("{seen.size} secrets, from {seen[0]} to {seen[seen.size - 1]}, and {fitting} fit")
+}
+END
+expect_release "256 secrets, from [2, 2, 2, 2] to [5, 5, 5, 5], and 256 fit"
+
+sed 's|^import slippery|import games/slippery|' "$package/bench/main.stet" >"$scratch/bench.stet"
+new_program bench <"$scratch/bench.stet"
+expect_release "5000 games, 54035 guesses" \
+  "In all: 62809 exact, 111301 misplaced, 1280330989 remaining"
