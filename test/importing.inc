@@ -33,3 +33,17 @@ expect_release() {
   out/main >"$scratch/output"
   printf '%s\n' "$@" | diff - "$scratch/output"
 }
+
+# The program has to use each function that the package offers, including any that's added later.
+expect_every_call() {
+  grep -l '^pub module' "$package"/*.stet | while read -r module; do
+    sed -nE 's/^(pub|export) ((inline|simd) )*fn ([A-Za-z]+\.)?([a-z_0-9]+).*/\5/p' "$module"
+  done >"$scratch/calls"
+  test -s "$scratch/calls"
+  while read -r call; do
+    grep -qE "\b$call\(" src/main.stet || {
+      echo "it doesn't call $call"
+      exit 1
+    }
+  done <"$scratch/calls"
+}

@@ -3,9 +3,19 @@
 set -e
 . test/importing.inc
 
+# A program with no claims mustn't wait minutes for the package's to be proved again.
+expect_quick_release() {
+  expect_release "$@"
+  if ! grep -q '^claims: .*not proved here, because they all belong to packages' out/main.report; then
+    echo "its release had to prove the package's claims. Has a pub function a proved require?"
+    exit 1
+  fi
+}
+
 sed -n '/^```stet$/,/^```$/{/^```/!p;}' "$package/README.md" >"$scratch/readme.stet"
 new_program readme <"$scratch/readme.stet"
-expect_release "0 exact, 1 misplaced, 201684 left" "It was [9, 7, 9, 8, 0, 4], after 11 guesses"
+expect_quick_release "0 exact, 1 misplaced, 201684 left" \
+  "It was [9, 7, 9, 8, 0, 4], after 11 guesses"
 
 new_program only_guesses <<'END'
 import games/slippery { Round }
@@ -16,7 +26,7 @@ fn main() {
   Console.print("{reply.exact} exact, {reply.misplaced} misplaced, {round.remaining()} left")
 }
 END
-expect_release "0 exact, 0 misplaced, 256 left"
+expect_quick_release "0 exact, 0 misplaced, 256 left"
 
 new_program only_reveals <<'END'
 import games/slippery { Round }
@@ -26,7 +36,7 @@ fn main() {
   Console.print("{round.reveal_secret(1295).map(color => Int(color))}")
 }
 END
-expect_release "[5, 5, 5, 5]"
+expect_quick_release "[5, 5, 5, 5]"
 
 new_program visits <<'END'
 import games/slippery { Round, fits }
@@ -43,9 +53,24 @@ fn main() {
   Console.print("{seen.size} secrets, from {seen[0]} to {seen[seen.size - 1]}, and {fitting} fit")
 }
 END
-expect_release "256 secrets, from [2, 2, 2, 2] to [5, 5, 5, 5], and 256 fit"
+expect_quick_release "256 secrets, from [2, 2, 2, 2] to [5, 5, 5, 5], and 256 fit"
 
 sed 's|^import slippery|import games/slippery|' "$package/bench/main.stet" >"$scratch/bench.stet"
 new_program bench <"$scratch/bench.stet"
-expect_release "5000 games, 54035 guesses" \
+expect_quick_release "5000 games, 54035 guesses" \
   "In all: 62809 exact, 111301 misplaced, 1280330989 remaining"
+
+new_program every_call <<'END'
+import games/slippery { Round, fits }
+
+fn main() {
+  var round = Round.new(pegs: 6, colors: 10)
+  _ = round.guess([0, 0, 1, 1, 2, 2])
+  var seen = 0
+  round.each_secret(_ => { seen += 1 })
+  Console.print("{round.pegs()} by {round.colors()}, {round.remaining()} left, {seen} seen")
+  Console.print("fits: {fits(round.reveal_secret(), round.turns)}, won: {round.is_won()}")
+}
+END
+expect_every_call
+expect_quick_release "6 by 10, 201684 left, 201684 seen" "fits: true, won: false"

@@ -1,0 +1,82 @@
+#!/bin/sh
+# A program that has a claim of its own proves the package again, for just the calls that it makes,
+# and without proofs/found. A proof that passes in this folder can still fail there.
+#
+# This takes minutes, so the gate doesn't run it. Run it from the package's folder, after any change
+# to a .stet file of the package.
+set -e
+. test/importing.inc
+
+# What's proved for one program mustn't help the next.
+new_cold_program() {
+  STET_CACHE="$scratch/cache-$1"
+  new_program "$1"
+}
+
+new_cold_program relies_on_claims <<'END'
+must only panic explicitly
+
+import games/slippery { Color, Round, fits }
+
+fn opened(pegs: Int, colors: Int, code: [Color]) -> Round {
+  claim if succeeds { result.turns.size == 1 and result.pegs() == pegs }
+  claim never panics
+  claim terminates
+
+  var round = Round.new(pegs, colors)
+  _ = round.guess(code)
+  round
+}
+
+fn last_secret(round: Round) -> List<Color> {
+  claim fits(result, round.turns) and result == round.fitting()[round.fitting().size - 1]
+  claim never panics
+  claim terminates
+
+  round.reveal_secret(round.remaining() - 1)
+}
+
+fn main() {
+  round = opened(4, 6, [0, 0, 1, 1])
+  var seen = 0
+  round.each_secret(_ => { seen += 1 })
+  Console.print("{seen} seen, up to {last_secret(round).map(color => Int(color))}")
+  Console.print("{round.colors()} colors, won: {round.is_won()}")
+}
+END
+expect_every_call
+expect_release "256 seen, up to [5, 5, 5, 5]" "6 colors, won: false"
+
+new_cold_program only_guesses <<'END'
+import games/slippery { Reply, Round }
+
+fn points(reply: Reply) -> Int {
+  claim result >= reply.exact
+
+  2 * reply.exact + reply.misplaced
+}
+
+fn main() {
+  var round = Round.new(pegs: 4, colors: 6)
+  Console.print("{points(round.guess([0, 0, 1, 1]))} points, {round.remaining()} left")
+}
+END
+expect_release "0 points, 256 left"
+
+new_cold_program only_reveals <<'END'
+import games/slippery { Color, Round, fits }
+
+fn first_secret(round: Round) -> List<Color> {
+  claim fits(result, round.turns)
+
+  round.reveal_secret()
+}
+
+fn main() {
+  Console.print("{first_secret(Round.new(pegs: 4, colors: 6)).map(color => Int(color))}")
+}
+END
+expect_release "[0, 0, 0, 0]"
+
+# `stet add` suggests this command, for a user who wants all of the package's claims checked.
+quietly stet prove deps
