@@ -19,7 +19,7 @@ pub inline fn BitLists.new(room: Size) -> BitLists<Tag> {
   BitLists { items }
 }
 
-pub inline fn BitLists.of(take items: List<(u64, Tag)>) -> BitLists<Tag> {
+internal inline fn BitLists.of(take items: List<(u64, Tag)>) -> BitLists<Tag> {
   proved require every item in items { item.0 != 0 }
 
   claim identical(result.items, items)

@@ -35,7 +35,7 @@ pub spec fn Scores.is_for(self, heads: Half, tails: Half) -> Bool {
   identical(@matches.of_heads, heads) and identical(@matches.of_tails, tails)
 }
 
-pub fn Scores.new(heads: Half, tails: Half, guess: [Color]) -> Scores {
+internal fn Scores.new(heads: Half, tails: Half, guess: [Color]) -> Scores {
   proved require is_code(guess, heads.pegs + tails.pegs, heads.colors)
   proved require heads.colors.power(guess.size) <= 1 << 32
 
@@ -188,7 +188,7 @@ pub spec fn Census.is_ready(self, scores: Scores, low_exact: Int) -> Bool {
     and are_empty(@shares, @tally.pegs, scores.matches.batches, low_exact)
 }
 
-pub fn Census.new(heads: Half, tails: Half, scores: Scores) -> Census {
+internal fn Census.new(heads: Half, tails: Half, scores: Scores) -> Census {
   proved require scores.is_for(heads, tails)
 
   claim result.is_ready(scores, 0)
@@ -220,7 +220,7 @@ pub fn Census.new(heads: Half, tails: Half, scores: Scores) -> Census {
 // Tallies each secret that's one of these heads and one of these tails, if their bundles are
 // paired, and the head has low_exact exact pegs or one more. For each batch of tails, pairs has a
 // mask for each bundle of heads.
-pub simd fn Census.count(
+internal simd fn Census.count(
   edit self,
   scores: Scores,
   low_exact: Size,

@@ -122,7 +122,7 @@ spec fn Part.is_indexed(self, pairs: [Mask]) -> Bool {
 }
 
 // Narrows all of a board's secrets by a first guess, as `narrow` does.
-pub fn Grid.open(
+internal fn Grid.open(
   board: Board,
   guess: [Color],
   needed: Needed,
@@ -177,7 +177,7 @@ pub fn Grid.open(
 
 // Whether a list of the secrets would be quicker to narrow. A part costs about as much as a secret
 // for each lane that it has.
-pub fn Grid.is_sparse(self) -> Bool {
+internal fn Grid.is_sparse(self) -> Bool {
   proved require @is_valid()
 
   claim never panics
@@ -187,7 +187,7 @@ pub fn Grid.is_sparse(self) -> Bool {
 }
 
 // Groups the secrets by their replies to the guess, and keeps the group that's chosen.
-pub fn Grid.narrow(
+internal fn Grid.narrow(
   edit self,
   guess: [Color],
   needed: Needed,
@@ -740,7 +740,7 @@ inline fn Grid.paired(self, bundle: Size, batch: Size) -> Mask {
 }
 
 // Returns the secret at this position in dictionary order.
-pub simd fn Grid.at(self, index: Size) -> List<Color> {
+internal simd fn Grid.at(self, index: Size) -> List<Color> {
   proved require @is_valid() and index < @size
 
   claim result == @members()[index]
@@ -999,7 +999,7 @@ inline fn Grid.make_secret(self, tag: (u64, Size), order: Size) -> u64 {
 }
 
 // Returns every packed secret, in no particular order.
-pub fn Grid.list(self) -> List<u64> {
+internal fn Grid.list(self) -> List<u64> {
   proved require @is_valid()
 
   claim every packed in result { @packing.is_packed(packed) }
@@ -1030,7 +1030,7 @@ pub fn Grid.list(self) -> List<u64> {
 }
 
 // Calls visit with each secret in dictionary order, and stops if it fails.
-pub fn Grid.each<E>(self, visit: fn([Color]) fails E) fails E {
+internal fn Grid.each<E>(self, visit: fn([Color]) fails E) fails E {
   proved require @is_valid()
 
   claim before offer(code, _) { @members().get(offer.calls.size) == code } except [visit]

@@ -79,7 +79,7 @@ pub spec fn are_within(totals: Sums, rows: Int) -> Bool {
   every k in 0..lanes / 4 { 0 <= totals[k] <= rows * 4 * 255 * 8 }
 }
 
-pub inline fn add_dot(edit totals: Sums, counts: Row, sizes: Sizes, rows: ProofOnly<Size>) {
+internal inline fn add_dot(edit totals: Sums, counts: Row, sizes: Sizes, rows: ProofOnly<Size>) {
   proved require rows < 8 and are_within(totals, rows)
   proved require every size in sizes { 0 <= size <= 8 }
 
@@ -231,7 +231,7 @@ pub proof fn has_each_code_once(half: Half, code: [Color], bundle: Int, order: I
   if is_code(code, half.pegs, half.colors) { code_round_trip(half, code) }
 }
 
-pub fn Half.new(pegs: HalfPegs, colors: ColorCount) -> Half {
+internal fn Half.new(pegs: HalfPegs, colors: ColorCount) -> Half {
   proved require colors.power(pegs) <= 1 << 24
 
   claim result.pegs == pegs and result.colors == colors
@@ -437,7 +437,7 @@ pub simd fn Half.all(self) -> List<Row> {
 }
 
 // Returns the codes of one row whose color at this peg of the half passes the test.
-pub inline fn Half.codes_where(self, row: Size, peg: Size, test: fn(Color) -> Bool) -> Row {
+internal inline fn Half.codes_where(self, row: Size, peg: Size, test: fn(Color) -> Bool) -> Row {
   proved require row < @rows and peg < @pegs
 
   claim if peg < @pegs {
@@ -573,7 +573,7 @@ pub simd fn Half.by_exact(self, guess: [Color]) -> List<Row> {
 }
 
 // Returns how many pegs of this color each bundle of one row has.
-pub inline fn Half.count_color(self, row: Size, color: Color) -> Row {
+internal inline fn Half.count_color(self, row: Size, color: Color) -> Row {
   proved require row < @rows
 
   claim every k in 0..lanes { result[k] == pegs_of(@code_at(row * lanes + k, 0), color) }

@@ -104,7 +104,7 @@ pub proof fn scores_pair(matches: Matches, head: Int, batch: Int, lane: Int, mor
   sums.table_index(batch, lane, batch_lanes, matches.batches)
 }
 
-pub simd fn Matches.new(heads: Half, tails: Half, guess: [Color]) -> Matches {
+internal simd fn Matches.new(heads: Half, tails: Half, guess: [Color]) -> Matches {
   require guess.size == heads.pegs + tails.pegs and guess.all(color => color < heads.colors)
   proved require heads.colors.power(guess.size) <= 1 << 32
 
@@ -419,7 +419,7 @@ inline fn match_tails(
 }
 
 // Returns a batch's tails by how many pegs of this rest they match, from 0 to all of theirs.
-pub inline fn Matches.tails(self, batch: Size, rest: Size) -> [Mask] {
+internal inline fn Matches.tails(self, batch: Size, rest: Size) -> [Mask] {
   proved require batch < @batches and rest < @by_head.size
 
   claim result.size == @tail_pegs + 1

@@ -157,7 +157,7 @@ pub fn Packing.pack(self, code: [Color]) -> u64 {
   packed
 }
 
-pub fn Packing.unpack(self, packed: u64, edit code: [Color]) {
+internal fn Packing.unpack(self, packed: u64, edit code: [Color]) {
   proved require @is_packed(packed) and code.size == @pegs
 
   claim code == @unpacked(packed)
@@ -180,7 +180,7 @@ pub fn Packing.unpack(self, packed: u64, edit code: [Color]) {
 }
 
 // Returns the packed code that has this color at every peg.
-pub inline fn Packing.all_of(self, color: Color) -> u64 {
+internal inline fn Packing.all_of(self, color: Color) -> u64 {
   proved require color < @colors
 
   claim result == @packed(repeated_byte(color, @pegs))

@@ -107,7 +107,7 @@ pub spec fn lists_colors(uses: [ColorUse], guess: [Color]) -> Bool {
   }
 }
 
-pub fn ColorUses.new(guess: [Color]) -> ColorUses {
+internal fn ColorUses.new(guess: [Color]) -> ColorUses {
   proved require guess.size <= max_pegs
 
   claim lists_colors(result.list(), guess)
@@ -188,7 +188,7 @@ pub fn Tally.new(pegs: PegCount) -> Tally {
   Tally { pegs, sizes: List.filled((pegs + 1) * (pegs + 1), 0) }
 }
 
-pub inline fn Tally.add(edit self, exact: Size, matched: Size, secrets: Size) {
+internal inline fn Tally.add(edit self, exact: Size, matched: Size, secrets: Size) {
   proved require exact <= @pegs and matched <= @pegs
   proved require @at(exact, matched) + secrets < 1 << 56
 
@@ -229,7 +229,7 @@ pub spec fn Tally.has_lead(self, below: Int, total: Int) -> Bool {
 
 // Says whether the rest of a count can be skipped, because `choose_group` would pick a group with
 // fewer exact pegs than `below` wherever the other secrets fell. Those groups have to be complete.
-pub fn Tally.is_decided(self, below: Size, total: Size) -> Bool {
+internal fn Tally.is_decided(self, below: Size, total: Size) -> Bool {
   proved require @is_within(max_secrets) and below <= 2 * max_pegs
 
   claim if result and below > 0 { @has_lead(below, total) }

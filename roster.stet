@@ -32,7 +32,7 @@ pub spec fn Roster.members(self) -> [List<Color>] {
 }
 
 // The codes can be in any order.
-pub fn Roster.new(packing: Packing, take codes: List<u64>) -> Roster {
+internal fn Roster.new(packing: Packing, take codes: List<u64>) -> Roster {
   proved require every packed in codes { packing.is_packed(packed) }
 
   claim identical(result.packing, packing) and result.size == codes.size
@@ -130,7 +130,7 @@ pub fn Roster.each<E>(self, visit: fn([Color]) fails E) fails E {
 }
 
 // Groups the secrets by their replies to the guess, and keeps the group that's chosen.
-pub fn Roster.narrow(edit self, guess: [Color], choose: fn([Group]) -> Group) -> Reply {
+internal fn Roster.narrow(edit self, guess: [Color], choose: fn([Group]) -> Group) -> Reply {
   proved require @size > 0 and is_chooser(choose)
   proved require code_lists.is_code(guess, @packing.pegs, @packing.colors)
 

@@ -74,7 +74,7 @@ pub inline fn Candidates.new(room: Size) -> Candidates {
   candidates
 }
 
-pub inline fn Candidates.add(
+internal inline fn Candidates.add(
   edit self,
   part: Size,
   row: Size,
@@ -116,7 +116,7 @@ pub inline fn Candidates.add(
 pub data Found { part: Size, bundle: Size, index: Size }
 
 // Finds the code that the secret at this index has for this half, and writes it out.
-pub simd fn Candidates.find(take self, among: Half, index: Size, edit code: [Color]) -> Found {
+internal simd fn Candidates.find(take self, among: Half, index: Size, edit code: [Color]) -> Found {
   proved require @is_of(among) and index < @total(among) and code.size == among.pegs
   proved require @total(among) <= max_secrets
 

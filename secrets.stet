@@ -50,7 +50,7 @@ pub fn SecretSet.size(self) -> Size {
 }
 
 // Returns the secret at this position in dictionary order.
-pub fn SecretSet.at(self, index: Size) -> List<Color> {
+internal fn SecretSet.at(self, index: Size) -> List<Color> {
   require index < @size()
   proved require @is_valid()
 
@@ -66,7 +66,7 @@ pub fn SecretSet.at(self, index: Size) -> List<Color> {
 }
 
 // Calls visit with each secret in dictionary order, and stops if it fails.
-pub fn SecretSet.each<E>(self, visit: fn([Color]) fails E) fails E {
+internal fn SecretSet.each<E>(self, visit: fn([Color]) fails E) fails E {
   proved require @is_valid()
 
   claim before offer(code, _) { @members().get(offer.calls.size) == code } except [visit]
@@ -91,7 +91,7 @@ pub fn SecretSet.can_score(self, guess: [Color]) -> Bool {
 }
 
 // Groups the secrets by their replies to the guess, and keeps the group that's chosen.
-pub fn SecretSet.narrow(
+internal fn SecretSet.narrow(
   edit self,
   guess: [Color],
   needed: Needed,
