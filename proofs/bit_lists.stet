@@ -19,6 +19,31 @@ spec fn is_split<Tag: Exact>(
   }
 }
 
+// A bit that's left was there at the start.
+proof fn bit_was_set<Tag: Exact>(
+  all: [(u64, Tag)],
+  visits: [(Tag, masks.Lane64)],
+  left: [(u64, Tag)],
+  at: Int,
+  bit: Int,
+) {
+  require is_split(all, visits, left), 0 <= at < left.size, 0 <= bit < 64, has_bit(left[at].0, bit)
+
+  claim has_set_bit(all, left[at].1, bit)
+
+  has_tag(left, left[at].1, bit)
+  prove tags_with(left, bit).count_of(left[at].1) > 0
+  prove is_permutation(tags_at(visits, bit) + tags_with(left, bit), tags_with(all, bit))
+  prove tags_with(all, bit).count_of(left[at].1) > 0
+  has_tag(all, left[at].1, bit)
+}
+
+proof fn has_tag<Tag: Exact>(items: [(u64, Tag)], tag: Tag, bit: Int) {
+  claim (tags_with(items, bit).count_of(tag) > 0) == has_set_bit(items, tag, bit)
+
+  filter_is(items, item => has_bit(item.0, bit))
+}
+
 proof fn take_first_bit<Tag: Exact>(
   all: [(u64, Tag)],
   visits: [(Tag, masks.Lane64)],
@@ -36,8 +61,10 @@ proof fn take_first_bit<Tag: Exact>(
   claim has_set_bit(all, tag, first)
 
   prove (before + ([(bits, tag)] + after))[before.size].0 == bits
-  prove tags_with(before + ([(bits, tag)] + after), first).count_of(tag) > 0
-  prove tags_with(all, first).count_of(tag) > 0
+  prove has_set_bit(all, tag, first) by {
+    bit_was_set(all, visits, before + ([(bits, tag)] + after), before.size, first)
+  }
+
   prove every item in kept + after { item.0 != 0 }
   prove every bit in 0..64 {
     is_permutation(
@@ -87,15 +114,22 @@ pub proof fn count_visits<Tag: Exact>(
 
   unfold visits_each(visits, items)
   permutation_sum(tags_at(visits, bit), tags_with(items, bit), tag => Int(test(tag)))
-  prove every n in 0..=visits.size {
-    visits[..n].count(visit => visit.1 == bit and test(visit.0))
-      == tags_at(visits[..n], bit).sum(tag => Int(test(tag)))
-  }
+  count_tags_at(visits, bit, test)
+  count_tags_with(items, bit, test)
+}
 
-  prove every n in 0..=items.size {
-    items[..n].count(item => has_bit(item.0, bit) and test(item.1))
-      == tags_with(items[..n], bit).sum(tag => Int(test(tag)))
-  }
+proof fn count_tags_at<Tag: Exact>(visits: [(Tag, masks.Lane64)], bit: Int, test: fn(Tag) -> Bool) {
+  claim visits.count(visit => visit.1 == bit and test(visit.0))
+    == tags_at(visits, bit).sum(tag => Int(test(tag)))
+
+  if visits.size > 0 { count_tags_at(visits[..visits.size - 1], bit, test) }
+}
+
+proof fn count_tags_with<Tag: Exact>(items: [(u64, Tag)], bit: Int, test: fn(Tag) -> Bool) {
+  claim items.count(item => has_bit(item.0, bit) and test(item.1))
+    == tags_with(items, bit).sum(tag => Int(test(tag)))
+
+  if items.size > 0 { count_tags_with(items[..items.size - 1], bit, test) }
 }
 
 // What's true of each set bit is true of each visit.

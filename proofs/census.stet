@@ -153,6 +153,46 @@ spec fn layer_dot(counts: Counts, layer: Int, weights: [Weights], exact: Int, ro
   range_list(0, min(rows, batch_rows)).sum(r => row_dot(counts[layer * batch_rows + r], sizes[r]))
 }
 
+// One lane of one layer of a share, times its weight. It's opaque, since a search for a fact about
+// sums gets lost in the product.
+spec fn Pass.lane_worth(
+  self,
+  counts: Counts,
+  layer: Int,
+  batch: Int,
+  exact: Int,
+  lane: Int,
+) -> Int {
+  opaque
+  count_at(counts, layer, lane) * @tail_count(batch * batch_lanes + lane, exact)
+}
+
+proof fn row_dot_is(
+  pass: Pass,
+  counts: Counts,
+  layer: Int,
+  sizes: Weights,
+  batch: Int,
+  exact: Int,
+  row: Int,
+) {
+  require pass.has_weights(sizes, batch, exact), 0 <= layer < 2, 0 <= row < batch_rows
+
+  claim row_dot(counts[layer * batch_rows + row], sizes[row])
+    == range_list(0, lanes).sum(k => pass.lane_worth(counts, layer, batch, exact, row * lanes + k))
+
+  unfold row_dot(counts[layer * batch_rows + row], sizes[row])
+  prove every k in 0..lanes {
+    pass.lane_worth(counts, layer, batch, exact, row * lanes + k)
+      == counts[layer * batch_rows + row][k] * sizes[row][k]
+  } by {
+    unfold pass.has_weights(sizes, batch, exact)
+    prove count_at(counts, layer, row * lanes + k) == counts[layer * batch_rows + row][k]
+      and pass.tail_count(batch * batch_lanes + (row * lanes + k), exact) == sizes[row][k]
+    unfold pass.lane_worth(counts, layer, batch, exact, row * lanes + k)
+  }
+}
+
 proof fn layer_dot_is(
   pass: Pass,
   counts: Counts,
@@ -163,32 +203,36 @@ proof fn layer_dot_is(
 ) {
   require pass.has_batch_weights(weights, batch), 0 <= layer < 2
 
-  claim layer_dot(counts, layer, weights, exact, batch_rows) == range_list(0, batch_lanes)
-    .sum(lane => count_at(counts, layer, lane) * pass.tail_count(batch * batch_lanes + lane, exact))
+  claim layer_dot(counts, layer, weights, exact, batch_rows)
+    == range_list(0, batch_lanes).sum(lane => pass.lane_worth(counts, layer, batch, exact, lane))
 
   if weights.get(exact) is some(sizes) {
-    unfold pass.has_weights(sizes, batch, exact)
-    sums.sum_by_rows(
-      batch_rows,
-      lanes,
-      lane => count_at(counts, layer, lane) * pass.tail_count(batch * batch_lanes + lane, exact),
-    )
+    prove layer_dot(counts, layer, weights, exact, batch_rows)
+      == range_list(0, batch_rows).sum(r => row_dot(counts[layer * batch_rows + r], sizes[r]))
+    sums.sum_by_rows(batch_rows, lanes, lane => pass.lane_worth(counts, layer, batch, exact, lane))
     prove every r in 0..batch_rows {
-      row_dot(counts[layer * batch_rows + r], sizes[r]) == range_list(0, lanes).sum(
-        k => count_at(counts, layer, r * lanes + k)
-          * pass.tail_count(batch * batch_lanes + (r * lanes + k), exact)
-      )
+      row_dot(counts[layer * batch_rows + r], sizes[r]) == range_list(0, lanes)
+        .sum(k => pass.lane_worth(counts, layer, batch, exact, r * lanes + k))
     } by {
-      unfold row_dot(counts[layer * batch_rows + r], sizes[r])
-      prove every k in 0..lanes {
-        count_at(counts, layer, r * lanes + k) == counts[layer * batch_rows + r][k]
-          and pass.tail_count(batch * batch_lanes + (r * lanes + k), exact) == sizes[r][k]
-      }
+      row_dot_is(pass, counts, layer, sizes, batch, exact, r)
     }
+
+    sum_same(
+      range_list(0, batch_rows),
+      r => row_dot(counts[layer * batch_rows + r], sizes[r]),
+      r => range_list(0, lanes)
+        .sum(k => pass.lane_worth(counts, layer, batch, exact, r * lanes + k)),
+    )
   } else {
+    prove every lane in 0..batch_lanes {
+      pass.lane_worth(counts, layer, batch, exact, lane) == 0
+    } by {
+      unfold pass.lane_worth(counts, layer, batch, exact, lane)
+    }
+
     sum_bounds(
       range_list(0, batch_lanes),
-      lane => count_at(counts, layer, lane) * pass.tail_count(batch * batch_lanes + lane, exact),
+      lane => pass.lane_worth(counts, layer, batch, exact, lane),
       0,
       0,
     )
@@ -207,10 +251,8 @@ proof fn worth_by_layers(pass: Pass, counts: Counts, weights: [Weights], batch: 
   unfold pass.worth(counts, batch, exact)
   sums.sum_of_two(
     batch_lanes,
-    lane => count_at(counts, 0, lane)
-      * pass.tail_count(batch * batch_lanes + lane, exact - pass.low),
-    lane => count_at(counts, 1, lane)
-      * pass.tail_count(batch * batch_lanes + lane, exact - pass.low - 1),
+    lane => pass.lane_worth(counts, 0, batch, exact - pass.low, lane),
+    lane => pass.lane_worth(counts, 1, batch, exact - pass.low - 1, lane),
     lane => pass.times_tails(
       count_at(counts, 0, lane),
       count_at(counts, 1, lane),

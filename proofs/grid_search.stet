@@ -330,7 +330,8 @@ proof fn before_with_head(
   }
 }
 
-proof fn secret_is_found(
+// The secrets before one have an earlier head, or else its head and an earlier tail.
+proof fn secrets_before(
   grid: Grid,
   heads: Candidates,
   tails: Candidates,
@@ -341,31 +342,16 @@ proof fn secret_is_found(
 
   require grid.offers_heads(heads, grid.parts.size, 0),
     grid.offers_tails(tails, head, grid.tails.rows)
-  require is_code(head, grid.heads.pegs, colors),
-    is_code(tail, grid.tails.pegs, colors),
-    tails.weight_of(grid.tails, tail) > 0
+  require is_code(head, grid.heads.pegs, colors), is_code(tail, grid.tails.pegs, colors)
 
-  claim grid.members()
-      .get(heads.weight_before(grid.heads, head) + tails.weight_before(grid.tails, tail))
-    == head + tail
+  spec secret = head + tail
 
-  secret = head + tail
+  claim grid.heads.all_codes()
+      .sum(other => grid.tails.all_codes().sum(each => Int(grid.is_before(other + each, secret))))
+    == heads.weight_before(grid.heads, head) + tails.weight_before(grid.tails, tail)
+
   heads_weigh_size(grid, heads)
   heads_have_rows(grid)
-  codes.is_listed(tail, grid.tails.pegs, colors)
-  prove grid.has(secret)
-  codes.position_among(secret, grid.packing.pegs, colors, each => grid.has(each))
-  sums.count_as_sum(
-    grid.all_codes(),
-    each => grid.has(each) and number_of(each, colors) < number_of(secret, colors),
-    each => Int(grid.is_before(each, secret)),
-  )
-  codes.sum_by_halves(
-    grid.heads.pegs,
-    grid.tails.pegs,
-    colors,
-    each => Int(grid.is_before(each, secret)),
-  )
   prove every other in grid.heads.all_codes() {
     grid.tails.all_codes().sum(each => Int(grid.is_before(other + each, secret)))
       == (if number_of(other, colors) < number_of(head, colors) {
@@ -397,4 +383,45 @@ proof fn secret_is_found(
     other => grid.tails.all_codes().sum(each => Int(grid.is_before(other + each, secret))),
   )
   codes.sum_of_one(head, grid.heads.pegs, colors, _ => tails.weight_before(grid.tails, tail))
+}
+
+proof fn secret_is_found(
+  grid: Grid,
+  heads: Candidates,
+  tails: Candidates,
+  head: [Color],
+  tail: [Color],
+) {
+  spec colors = grid.heads.colors
+
+  require grid.offers_heads(heads, grid.parts.size, 0),
+    grid.offers_tails(tails, head, grid.tails.rows)
+  require is_code(head, grid.heads.pegs, colors),
+    is_code(tail, grid.tails.pegs, colors),
+    tails.weight_of(grid.tails, tail) > 0
+
+  claim grid.members()
+      .get(heads.weight_before(grid.heads, head) + tails.weight_before(grid.tails, tail))
+    == head + tail
+
+  secret = head + tail
+  prove grid.has(secret) by { codes.is_listed(tail, grid.tails.pegs, colors) }
+  prove grid.all_codes()
+        .count(each => grid.has(each) and number_of(each, colors) < number_of(secret, colors))
+      == heads.weight_before(grid.heads, head) + tails.weight_before(grid.tails, tail) by {
+    sums.count_as_sum(
+      grid.all_codes(),
+      each => grid.has(each) and number_of(each, colors) < number_of(secret, colors),
+      each => Int(grid.is_before(each, secret)),
+    )
+    codes.sum_by_halves(
+      grid.heads.pegs,
+      grid.tails.pegs,
+      colors,
+      each => Int(grid.is_before(each, secret)),
+    )
+    secrets_before(grid, heads, tails, head, tail)
+  }
+
+  codes.position_among(secret, grid.packing.pegs, colors, each => grid.has(each))
 }

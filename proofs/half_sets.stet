@@ -344,6 +344,24 @@ proof fn dot_is_added(before: Sums, after: Sums, counts: Row, sizes: Sizes) {
 
 pub proof fn no_total() { claim total_of([0; lanes / 4]) == 0 }
 
+proof fn one_code_at(half: Half, bundle: Int, order: Int) {
+  require half.is_used(bundle, order)
+
+  spec all = codes.all_codes(half.pegs, half.colors)
+
+  claim all.count(code => half.bundle_of(code) == bundle and order_of(code) == order) == 1
+
+  codes.all_codes_has_each(half.pegs, half.colors)
+  place_round_trip(half, bundle, order)
+  codes.listed_once(half.code_at(bundle, order), half.pegs, half.colors)
+  prove every code in all {
+    (half.bundle_of(code) == bundle and order_of(code) == order)
+      == (code == half.code_at(bundle, order))
+  } by {
+    code_round_trip(half, code)
+  }
+}
+
 proof fn codes_of_bundle(half: Half, bits: fn(Int) -> u8, bundle: Int) {
   require every order in 0..8 {
     if has_bit(bits(bundle), order) { half.is_used(bundle, order) }
@@ -357,46 +375,20 @@ proof fn codes_of_bundle(half: Half, bits: fn(Int) -> u8, bundle: Int) {
 
   codes.all_codes_has_each(half.pegs, half.colors)
   prove every code in all { 0 <= order_of(code) < 8 } by { code_round_trip(half, code) }
-  sums.sum_by_key(
-    all,
-    code => half.bundle_of(code) == bundle,
-    code => order_of(code),
-    8,
-    order => Int(has_bit(bits(bundle), order)),
-  )
   prove every order in 0..8 {
     if has_bit(bits(bundle), order) {
       all.count(code => half.bundle_of(code) == bundle and order_of(code) == order) == 1
     }
   } by {
-    if has_bit(bits(bundle), order) {
-      place_round_trip(half, bundle, order)
-      codes.listed_once(half.code_at(bundle, order), half.pegs, half.colors)
-      prove every code in all {
-        (half.bundle_of(code) == bundle and order_of(code) == order)
-          == (code == half.code_at(bundle, order))
-      } by {
-        code_round_trip(half, code)
-      }
-    }
+    if has_bit(bits(bundle), order) { one_code_at(half, bundle, order) }
   }
 
-  prove bits(bundle).count_ones()
-    == range_list(0, 8).sum(order => Int(has_bit(bits(bundle), order)))
-  sum_same(
-    range_list(0, 8),
-    order => all.count(code => half.bundle_of(code) == bundle and order_of(code) == order)
-      * Int(has_bit(bits(bundle), order)),
-    order => Int(has_bit(bits(bundle), order)),
-  )
-  sums.count_as_sum(
+  sums.count_by_bits(
     all,
+    code => half.bundle_of(code) == bundle,
+    code => order_of(code),
+    bits(bundle),
     code => has_bit(bits(half.bundle_of(code)), order_of(code)) and half.bundle_of(code) == bundle,
-    code => if half.bundle_of(code) == bundle {
-      Int(has_bit(bits(bundle), order_of(code)))
-    } else {
-      0
-    },
   )
 }
 

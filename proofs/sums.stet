@@ -107,8 +107,19 @@ pub proof fn sum_of_more(count: Int, more: Int, term: fn(Int) -> Int) {
   if more > 0 { sum_of_more(count, more - 1, term) }
 }
 
+proof fn sum_of_next(count: Int, term: fn(Int) -> Int) {
+  require count >= 0
+
+  claim range_list(0, count + 1).sum(term) == range_list(0, count).sum(term) + term(count)
+}
+
 pub proof fn sum_of_four(term: fn(Int) -> Int) {
   claim range_list(0, 4).sum(term) == term(0) + term(1) + term(2) + term(3)
+
+  sum_of_next(0, term)
+  sum_of_next(1, term)
+  sum_of_next(2, term)
+  sum_of_next(3, term)
 }
 
 pub proof fn sum_by_digits(
@@ -130,6 +141,50 @@ pub proof fn sum_by_digits(
 
 pub proof fn ones_are_bits(word: u64) {
   claim word.count_ones() == range_list(0, 64).count(bit => has_bit(word, bit))
+}
+
+proof fn ones_of_byte(bits: u8) {
+  claim bits.count_ones() == range_list(0, 8).sum(bit => Int(has_bit(bits, bit)))
+
+  sum_of_more(4, 4, bit => Int(has_bit(bits, bit)))
+  sum_of_four(bit => Int(has_bit(bits, bit)))
+  sum_of_four(bit => Int(has_bit(bits, 4 + bit)))
+}
+
+// If each set bit of a byte stands for one item, there are as many of those items as set bits.
+pub proof fn count_by_bits<T: Exact>(
+  items: [T],
+  is_kept: fn(T) -> Bool,
+  bit_of: fn(T) -> Int,
+  bits: u8,
+  is_counted: fn(T) -> Bool,
+) {
+  require every item in items { 0 <= bit_of(item) < 8 }
+  require every item in items {
+    is_counted(item) == (is_kept(item) and has_bit(bits, bit_of(item)))
+  }
+
+  require every bit in 0..8 {
+    if has_bit(bits, bit) {
+      items.count(item => is_kept(item) and bit_of(item) == bit) == 1
+    }
+  }
+
+  claim items.count(is_counted) == bits.count_ones()
+
+  count_as_sum(items, is_counted, item => if is_kept(item) {
+    Int(has_bit(bits, bit_of(item)))
+  } else {
+    0
+  })
+
+  sum_by_key(items, is_kept, bit_of, 8, bit => Int(has_bit(bits, bit)))
+  sum_same(
+    range_list(0, 8),
+    bit => items.count(item => is_kept(item) and bit_of(item) == bit) * Int(has_bit(bits, bit)),
+    bit => Int(has_bit(bits, bit)),
+  )
+  ones_of_byte(bits)
 }
 
 pub proof fn filter_twice<T: Exact>(
