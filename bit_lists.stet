@@ -52,6 +52,14 @@ pub spec fn visits_each<Tag: Exact>(visits: [(Tag, masks.Lane64)], items: [(u64,
   every bit in 0..64 { is_permutation(tags_at(visits, bit), tags_with(items, bit)) }
 }
 
+// Each call of make goes through this, since a claim can't say that a closure's call returns.
+inline fn made_from<Tag: Plain, Made: Plain>(
+  visit: (Tag, masks.Lane64),
+  make: fn(Tag, masks.Lane64) -> Made,
+) -> Made {
+  make(visit.0, visit.1)
+}
+
 // Adds a value to a list for each set bit, in no particular order. For proofs, it returns the tag
 // and the bit that each one was made from.
 pub inline fn BitLists.map_bits<Tag: Plain, Made: Plain>(
@@ -61,7 +69,8 @@ pub inline fn BitLists.map_bits<Tag: Plain, Made: Plain>(
 ) -> ProofOnly<List<(Tag, masks.Lane64)>> {
   claim visits_each(result, @items)
   claim out.size == old out.size + result.size and identical(out[..old out.size], old out)
-  claim every at, visit in result { identical(out[old out.size + at], make(visit.0, visit.1)) }
+  claim every visit in result { made_from(visit, make) returns _ }
+  claim every at, visit in result { identical(out[old out.size + at], made_from(visit, make)) }
 
   claim terminates
 
@@ -72,8 +81,9 @@ pub inline fn BitLists.map_bits<Tag: Plain, Made: Plain>(
     decreases weight(items)
     invariant is_split(all, visits, items)
     invariant out.size == old out.size + visits.size and identical(out[..old out.size], old out)
+    invariant every visit in visits { made_from(visit, make) returns _ }
     invariant every at, visit in visits {
-      identical(out[old out.size + at], make(visit.0, visit.1))
+      identical(out[old out.size + at], made_from(visit, make))
     }
 
     spec round = items
@@ -83,8 +93,9 @@ pub inline fn BitLists.map_bits<Tag: Plain, Made: Plain>(
       invariant is_split(all, visits, items[..kept] + round[at..])
       invariant weight(items[..kept]) + at <= weight(round[..at])
       invariant out.size == old out.size + visits.size and identical(out[..old out.size], old out)
+      invariant every visit in visits { made_from(visit, make) returns _ }
       invariant every done, visit in visits {
-        identical(out[old out.size + done], make(visit.0, visit.1))
+        identical(out[old out.size + done], made_from(visit, make))
       }
 
       (bits, tag) = items[at]
@@ -94,7 +105,7 @@ pub inline fn BitLists.map_bits<Tag: Plain, Made: Plain>(
       proof take_first_bit(all, visits, before, bits, tag, round[at + 1..])
       prove has_bit(bits, masks.first_set_bit(bits))
         and has_set_bit(all, tag, masks.first_set_bit(bits))
-      out.push(make(tag, masks.first_set_bit(bits)))
+      out.push(made_from((tag, masks.first_set_bit(bits)), make))
       spec visits = visits + [(tag, masks.first_set_bit(bits))]
       left = masks.clear_first_set_bit(bits)
       items[kept] = (left, tag)
