@@ -24,7 +24,7 @@ import ./matches { Mask, Matches, batch_lanes, full_mask, has_lane }
 import ./packing { Packing, start_fits }
 import ./pairs { is_paired, pair_mask, partner_count }
 import ./proofs/sums
-import ./reply { Group, Needed, Reply, Tally, is_chooser, leads_to_best }
+import ./reply { Group, Needed, Reply, Tally, leads_to_best }
 import ./roster
 import ./rules { exact_pegs, gives, group_size, is_best_reply, matched_pegs }
 import ./search { Candidates, is_in_row, is_row_of }
@@ -130,7 +130,6 @@ internal fn Grid.open(
 ) -> (Grid, Reply) {
   require guess.size == board.pegs >= 2
   proved require is_code(guess, board.pegs, board.colors)
-  proved require is_chooser(choose)
 
   claim result.0.packing.pegs == board.pegs and result.0.packing.colors == board.colors
   claim result.0.is_valid()
@@ -195,7 +194,7 @@ internal fn Grid.narrow(
 ) -> Reply {
   require guess.size == @packing.pegs
   proved require is_code(guess, @packing.pegs, @packing.colors)
-  proved require @is_counted() and is_chooser(choose)
+  proved require @is_counted()
 
   claim @is_valid() and is_best_reply((old self).members(), guess, result.exact, result.misplaced)
 

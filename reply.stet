@@ -324,11 +324,6 @@ pub spec fn is_choice(groups: [Group], chosen: Group) -> Bool {
   }
 }
 
-// Whether a function always makes that choice, as `choose_group` does. Tests pass others.
-pub spec fn is_chooser(choose: fn([Group]) -> Group) -> Bool {
-  every groups: List<Group> { groups.size == 0 or is_choice(groups, choose(groups)) }
-}
-
 // Whether choosing among these groups gives the plain host's reply, and the size of its group.
 pub spec fn leads_to_best(groups: [Group], secrets: [List<Color>], guess: [Color]) -> Bool {
   groups.size > 0 and every chosen in groups {

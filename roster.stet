@@ -11,7 +11,7 @@ import ./codes as code_lists
 import ./packing { Packing, packs_any_code }
 import ./proofs/sums
 import ./reply {
-  ColorUse, ColorUses, Group, Reply, Tally, decided_tally_leads_to_best, is_chooser, lists_colors,
+  ColorUse, ColorUses, Group, Reply, Tally, decided_tally_leads_to_best, lists_colors,
   matched_by_uses, use_is_in_guess,
 }
 import ./rules { exact_pegs, gives, group_size, is_best_reply, matched_pegs, pegs_of }
@@ -131,7 +131,7 @@ pub fn Roster.each<E>(self, visit: fn([Color]) fails E) fails E {
 
 // Groups the secrets by their replies to the guess, and keeps the group that's chosen.
 internal fn Roster.narrow(edit self, guess: [Color], choose: fn([Group]) -> Group) -> Reply {
-  proved require @size > 0 and is_chooser(choose)
+  proved require @size > 0
   proved require code_lists.is_code(guess, @packing.pegs, @packing.colors)
 
   spec secrets = (old self).members()

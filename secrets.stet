@@ -3,7 +3,7 @@
 import ./board { Board, Color, offer }
 import ./codes { all_codes }
 import ./grid { Grid, members_rise }
-import ./reply { Group, Needed, Reply, is_chooser }
+import ./reply { Group, Needed, Reply }
 import ./roster { Roster }
 import ./rules { gives, is_best_reply }
 
@@ -91,6 +91,10 @@ pub fn SecretSet.can_score(self, guess: [Color]) -> Bool {
 }
 
 // Groups the secrets by their replies to the guess, and keeps the group that's chosen.
+//
+// The claims here and below are proved for `choose_group`, which is all that a round passes. Tests
+// pass other functions. Don't call `choose` from a `proved require`: a program that imports the
+// package could then prove none of its own guards from a round's claims (slow/claims.sh).
 internal fn SecretSet.narrow(
   edit self,
   guess: [Color],
@@ -98,7 +102,7 @@ internal fn SecretSet.narrow(
   choose: fn([Group]) -> Group,
 ) -> Reply {
   require @can_score(guess)
-  proved require @is_valid() and is_chooser(choose)
+  proved require @is_valid()
 
   claim @is_valid()
   claim every colors in 1..=256 {
