@@ -1,11 +1,9 @@
 # Notes
 
 ## Open questions
-- **How large a game must the host take?** The spec only names six pegs and ten colors. A color is
-  a byte and a round's memory grows with its secrets, so the host takes up to 256 colors, 32 pegs
-  and 2^32 secrets, and refuses anything larger by name.
-- **Does revealing a secret bind the host?** The spec says that it can reveal one "at any point",
-  so here it doesn't: the round goes on with every secret that it had.
+- **Does "any program" include one that says `must not panic`?** Here it doesn't. Stet refuses that
+  line in a program that guesses or visits secrets, since it can't prove eight of the package's
+  guards one by one. README.md says what to write instead.
 
 ## Rules that must always hold
 1. The host never lies. At any point it can show a secret that fits every reply it has given.
@@ -16,6 +14,12 @@
 5. Replies and surviving secrets are those of a plain one-at-a-time host, even when colors repeat
    or groups tie.
 6. A guess that's refused costs me nothing: the round stays as it was.
+7. The host takes any game of up to 32 pegs, 256 colors and 2^32 secrets, and refuses anything
+   larger by name.
+8. Revealing a secret doesn't bind the host: the round goes on with every secret that it had.
+9. A program that adds the package as README.md says, and uses it rightly, passes its proof check
+   and can be released, whichever calls it makes. That works the first time, on a machine that has
+   never proved the package, with nothing to copy or edit by hand.
 
 ## Other rules
 - A player who has cornered the host still has to guess the last secret, and that guess counts.
