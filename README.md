@@ -36,6 +36,24 @@ A code is a list of colors, which are bytes numbered from 0 and may repeat.
 When groups tie, the host gives the reply with the fewest exact pegs, and then the fewest misplaced.
 A copy of a round plays on by itself, so keep one to undo a guess.
 
+## Releasing your game
+Run `stet release` in your program, with nothing else to set up. These times were measured on four
+cores of a Xeon, each from an empty cache. The `stet add` before them takes 12 to 18 s.
+
+| Your program | Its first release |
+|-|-|
+| The example above | 6 s, and `stet prove` takes under a second |
+| The benchmark | 10 s |
+| A game that guesses, and has a claim of its own | 110 s |
+| One that makes every call, and whose claims rely on the package's | 170 s |
+
+Once your program has a claim, or a `must` line that needs one of the package's, Stet proves the
+package again for the calls that you make. Later releases reuse those proofs.
+
+A program that guesses or visits secrets can't say `must not panic`, which wants each guard in the
+package proved by itself. Say `must only panic explicitly`, and put `claim never panics` on your
+functions that start a round, guess or reveal a secret.
+
 ## Playing it
     stet build demo/main.stet -o tmp/demo
     tmp/demo --pegs 4 --colors 6
@@ -84,7 +102,8 @@ instructions count the exact and matched pegs of 64 bundles at a time.
 Much of each file is proof. `stet doc grid.stet --code` prints just the code that runs.
 
 ## What's proved, and what isn't
-Run `stet prove --thorough` and `stet test --thorough --scripts` to check all of this.
+Run `stet prove --thorough`, `stet test --thorough --scripts` and `sh slow/claims.sh` to check all
+of this.
 
 ### Proved
 These hold on every board and for any guesses, through the vector code. The claims are in
@@ -113,7 +132,8 @@ slippery.stet, and are stated against a plain list of codes, by the rules in rul
   step, and that it ends without a panic, are only tested.
 - Which error a refusal gives, and its text, are only tested. So are the demo and the benchmark.
 - `stet add` reports about a hundred unproved guards and two loops, since it doesn't run the proofs.
-  Run `stet prove` in this folder to check the claims above. That takes about three minutes.
+  Nor does the release of a program with no claims. To check the claims above, run `stet prove` in
+  this folder, or `stet prove deps` in your program. Either takes about three minutes.
 
 ### Checked at run time
 `reveal_secret` checks its index. It also scores its secret against every turn, one peg at a time,
@@ -131,3 +151,5 @@ The tests share no code with rules.stet, so they would also catch a rule that's 
 | test/totals.sh | Games on nine boards give the totals of an earlier version that scored every secret. |
 | test/speed.sh | 48 games from a million secrets take under 5 s. |
 | test/imported.sh | The benchmark takes at most 1.75 times as long in a program that imports the package. |
+| test/released.sh | Six new programs that add the package pass their proof checks, are released without proving it again, and give the right answers. One of them makes every call. |
+| slow/claims.sh | Three new programs with claims of their own are released, each from an empty cache. It takes about seven minutes, so `--scripts` doesn't run it. |
