@@ -2,8 +2,8 @@
 
 ## Open questions
 - **Does "any program" include one that says `must not panic`?** Here it doesn't. Stet refuses that
-  line in a program that guesses or visits secrets, since it can't prove eight of the package's
-  guards one by one. README.md says what to write instead.
+  line in a program that guesses or visits secrets, since it can't rule out each of the package's
+  guards by itself. README.md says what to write instead.
 
 ## Rules that must always hold
 1. The host never lies. At any point it can show a secret that fits every reply it has given.
