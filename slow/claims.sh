@@ -63,6 +63,19 @@ fn main() {
 END
 expect_release "0 points, 256 left"
 
+new_cold_program guesses_without_panics <<'END'
+must not panic
+
+import games/slippery { Round }
+
+fn main() {
+  var round = Round.new(pegs: 4, colors: 6)
+  reply = round.guess([0, 0, 1, 1])
+  Console.print("{reply.exact} exact, {reply.misplaced} misplaced, {round.remaining()} left")
+}
+END
+expect_release "0 exact, 0 misplaced, 256 left"
+
 new_cold_program only_reveals <<'END'
 import games/slippery { Color, Round, fits }
 
