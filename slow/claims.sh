@@ -63,6 +63,26 @@ fn main() {
 END
 expect_release "0 points, 256 left"
 
+# These two lines cover all that a program calls, so this fails for any guard or loop of the
+# package's that an importer can't prove. Proving them in this folder doesn't show that.
+new_cold_program strictest <<'END'
+must not panic
+must terminate
+
+import games/slippery { Round, fits }
+
+fn main() {
+  var round = Round.new(pegs: 6, colors: 10)
+  _ = round.guess([0, 0, 1, 1, 2, 2])
+  var all_fit = fits(round.reveal_secret(), round.turns)
+  round.each_secret(secret => { all_fit = all_fit and fits(secret, round.turns) })
+  Console.print("{round.pegs()} by {round.colors()}, {round.remaining()} left")
+  Console.print("all fit: {all_fit}, won: {round.is_won()}")
+}
+END
+expect_every_call
+expect_release "6 by 10, 201684 left" "all fit: true, won: false"
+
 new_cold_program guesses_without_panics <<'END'
 must not panic
 
