@@ -1,9 +1,7 @@
 # Notes
 
 ## Open questions
-- **Does "any program" include one that says `must not panic`?** Here it doesn't. Stet refuses that
-  line in a program that guesses or visits secrets, since it can't rule out each of the package's
-  guards by itself. README.md says what to write instead.
+None.
 
 ## Rules that must always hold
 1. The host never lies. At any point it can show a secret that fits every reply it has given.
@@ -18,8 +16,8 @@
    larger by name.
 8. Revealing a secret doesn't bind the host: the round goes on with every secret that it had.
 9. A program that adds the package as README.md says, and uses it rightly, passes its proof check
-   and can be released, whichever calls it makes. That works the first time, on a machine that has
-   never proved the package, with nothing to copy or edit by hand.
+   and can be released, whichever calls it makes, even if it says `must not panic`. That works the
+   first time, on a machine that has never proved the package, with nothing to copy or edit by hand.
 
 ## Other rules
 - A player who has cornered the host still has to guess the last secret, and that guess counts.

@@ -48,11 +48,8 @@ cores of a Xeon, each from an empty cache. The `stet add` before them takes 12 t
 | One that makes every call, and whose claims rely on the package's | 170 s |
 
 Once your program has a claim, or a `must` line that needs one of the package's, Stet proves the
-package again for the calls that you make. Later releases reuse those proofs.
-
-A program that guesses or visits secrets can't say `must not panic`, which wants each guard in the
-package proved by itself. Say `must only panic explicitly`, and put `claim never panics` on your
-functions that start a round, guess or reveal a secret.
+package again for the calls that you make. Later releases reuse those proofs. A game can say
+`must not panic` and `must terminate`, whichever calls it makes.
 
 ## Playing it
     stet build demo/main.stet -o tmp/demo
@@ -152,4 +149,4 @@ The tests share no code with rules.stet, so they would also catch a rule that's 
 | test/speed.sh | 48 games from a million secrets take under 5 s. |
 | test/imported.sh | The benchmark takes at most 1.75 times as long in a program that imports the package. |
 | test/released.sh | Six new programs that add the package pass their proof checks, are released without proving it again, and give the right answers. One of them makes every call. |
-| slow/claims.sh | Three new programs with claims of their own are released, each from an empty cache. It takes about seven minutes, so `--scripts` doesn't run it. |
+| slow/claims.sh | Five new programs with claims or `must` lines of their own are released, each from an empty cache. It takes about twelve minutes, so `--scripts` doesn't run it. |

@@ -896,23 +896,22 @@ simd fn Grid.list_heads(self) -> List<Head> {
   }
 
   spec items = bundles.items
-  var heads = List<Head>()
-  heads.reserve(2 * bundles.size())
+  visits = bundles.set_bits()
   proof unfold @lists_bundles(items, @parts.size, 0)
-  visits = bundles.map_bits(edit heads, (tag, order) => @make_head(tag, order))
+  proof bit_lists.visits_are_set(visits, items, (tag, order) => @is_head_bit(tag, order))
+  heads = visits.map(visit => @make_head(visit.0, visit.1))
   proof heads_are_listed(self, items, visits, heads)
   heads
 }
 
 inline fn Grid.make_head(self, tag: (u32, u32), order: Size) -> Head {
+  proved require @is_head_bit(tag, order)
+
   claim @is_made_head(result, tag, order)
 
   (part, bundle) = tag
-  proof if @heads.is_used(bundle, order) {
-    half.has_each_code_once(@heads, @heads.code_at(bundle, order), bundle, order)
-    start_fits(@packing, @heads.code_at(bundle, order), @tails.pegs)
-  }
-
+  proof half.has_each_code_once(@heads, @heads.code_at(bundle, order), bundle, order)
+  proof start_fits(@packing, @heads.code_at(bundle, order), @tails.pegs)
   Head { code: @packing.shift(@heads.code(@packing, bundle, order), @tails.pegs), part, bundle }
 }
 
@@ -927,14 +926,16 @@ simd fn Grid.complete(self, heads: [Head], edit secrets: List<u64>) {
 
   rows = @rows_of_tails(heads)
   spec row_items = rows.items
-  var bundles = List<(u64, (u64, Size))>()
-  bundles.reserve(2 * rows.size())
+  row_visits = rows.set_bits()
   proof unfold @lists_rows(row_items, heads, heads.size, 0)
-  row_visits = rows.map_bits(edit bundles, (tag, lane) => @make_pair(tag, lane))
+  proof bit_lists.visits_are_set(row_visits, row_items, (tag, lane) => @is_row_bit(tag, lane))
+  bundles = row_visits.map(visit => @make_pair(visit.0, visit.1))
   proof pairs_are_listed(self, row_items, heads, row_visits, bundles)
 
   spec items = bundles
-  visits = BitLists.of(bundles).map_bits(edit secrets, (tag, order) => @make_secret(tag, order))
+  visits = BitLists.of(bundles).set_bits()
+  proof bit_lists.visits_are_set(visits, items, (tag, order) => @is_tail_bit(tag, order))
+  secrets.extend(visits.map(visit => @make_secret(visit.0, visit.1)))
   proof secrets_are_listed(self, items, heads, visits, secrets[old secrets.size..])
 }
 
@@ -978,6 +979,8 @@ inline fn Grid.rows_of_tails(self, heads: [Head]) -> BitLists<(u64, u32, u32)> {
 }
 
 inline fn Grid.make_pair(self, tag: (u64, u32, u32), lane: masks.Lane64) -> (u64, (u64, Size)) {
+  proved require @is_row_bit(tag, lane)
+
   claim @is_made_pair(result, tag, lane)
 
   (head, part, row) = tag
@@ -985,15 +988,14 @@ inline fn Grid.make_pair(self, tag: (u64, u32, u32), lane: masks.Lane64) -> (u64
 }
 
 inline fn Grid.make_secret(self, tag: (u64, Size), order: Size) -> u64 {
+  proved require @is_tail_bit(tag, order)
+
   claim @is_made_secret(result, tag, order)
 
   (head, bundle) = tag
   tail = @tails.code(@packing, bundle, order)
-  proof if @is_tail_bit(tag, order) {
-    half.has_each_code_once(@tails, @tails.code_at(bundle, order), bundle, order)
-    halves_join(self, head, @tails.code_at(bundle, order), tail)
-  }
-
+  proof half.has_each_code_once(@tails, @tails.code_at(bundle, order), bundle, order)
+  proof halves_join(self, head, @tails.code_at(bundle, order), tail)
   head | tail
 }
 

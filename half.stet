@@ -241,7 +241,9 @@ internal fn Half.new(pegs: HalfPegs, colors: ColorCount) -> Half {
   fixed_pegs = max(pegs - 3, 0)
   triples = count_triples(pegs, colors)
   proof bundles_within_codes(pegs, colors)
-  prefixes = colors.pow(fixed_pegs)
+
+  // This isn't `pow`, whose guard a program that says `must not panic` can't rule out.
+  prefixes = colors.checked_pow(fixed_pegs) else never
   bundles = prefixes * triples
   rows = bundles.ceil_div(lanes).round_up(batch_rows)
   slots = lay_out_slots(pegs, colors, prefixes, rows)

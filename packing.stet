@@ -103,7 +103,9 @@ pub proof fn start_fits(packing: Packing, code: [Color], more: Int) {
 }
 
 // Moves a packed code up by this many pegs, as if they followed it with color 0.
-pub inline fn Packing.shift(self, packed: u64, pegs: Size) -> u64 {
+internal inline fn Packing.shift(self, packed: u64, pegs: Size) -> u64 {
+  proved require pegs * @width < 64 and packed * @base().power(pegs) < 1 << 64
+
   claim result == packed * @base().power(pegs)
 
   proof fields_as_shift(@width, pegs)
@@ -126,7 +128,9 @@ pub proof fn joins(packing: Packing, start: Int, end: u64, pegs: Int) {
   }
 }
 
-pub inline fn Packing.append(self, packed: u64, color: Color) -> u64 {
+internal inline fn Packing.append(self, packed: u64, color: Color) -> u64 {
+  proved require packed * @base() < 1 << 64
+
   claim if color < @colors { result == packed * @base() + color }
 
   proof { cases @width }

@@ -253,7 +253,15 @@ internal fn Tally.is_decided(self, below: Size, total: Size) -> Bool {
     }
   }
 
-  rival + (total - @sizes.sum()) <= (complete.max() else 0)
+  // This isn't `sum`, whose guard a program that says `must not panic` can't rule out.
+  var counted = 0
+  for at, size in @sizes {
+    invariant counted == @sizes[..at].sum() and 0 <= counted <= at * max_secrets
+
+    counted += size
+  }
+
+  rival + (total - counted) <= (complete.max() else 0)
 }
 
 // Whether these are the groups that were counted with fewer exact pegs than `below`.

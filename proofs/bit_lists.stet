@@ -19,31 +19,6 @@ spec fn is_split<Tag: Exact>(
   }
 }
 
-// A bit that's left was there at the start.
-proof fn bit_was_set<Tag: Exact>(
-  all: [(u64, Tag)],
-  visits: [(Tag, masks.Lane64)],
-  left: [(u64, Tag)],
-  at: Int,
-  bit: Int,
-) {
-  require is_split(all, visits, left), 0 <= at < left.size, 0 <= bit < 64, has_bit(left[at].0, bit)
-
-  claim has_set_bit(all, left[at].1, bit)
-
-  has_tag(left, left[at].1, bit)
-  prove tags_with(left, bit).count_of(left[at].1) > 0
-  prove is_permutation(tags_at(visits, bit) + tags_with(left, bit), tags_with(all, bit))
-  prove tags_with(all, bit).count_of(left[at].1) > 0
-  has_tag(all, left[at].1, bit)
-}
-
-proof fn has_tag<Tag: Exact>(items: [(u64, Tag)], tag: Tag, bit: Int) {
-  claim (tags_with(items, bit).count_of(tag) > 0) == has_set_bit(items, tag, bit)
-
-  filter_is(items, item => has_bit(item.0, bit))
-}
-
 proof fn take_first_bit<Tag: Exact>(
   all: [(u64, Tag)],
   visits: [(Tag, masks.Lane64)],
@@ -58,13 +33,8 @@ proof fn take_first_bit<Tag: Exact>(
   spec kept = if left == 0 { before } else { before + [(left, tag)] }
 
   claim bits != 0 and is_split(all, visits + [(tag, first)], kept + after)
-  claim has_set_bit(all, tag, first)
 
   prove (before + ([(bits, tag)] + after))[before.size].0 == bits
-  prove has_set_bit(all, tag, first) by {
-    bit_was_set(all, visits, before + ([(bits, tag)] + after), before.size, first)
-  }
-
   prove every item in kept + after { item.0 != 0 }
   prove every bit in 0..64 {
     is_permutation(
