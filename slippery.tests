@@ -1,4 +1,5 @@
 import random
+import tasks
 
 import ./test/plain
 
@@ -136,4 +137,20 @@ test "a visit to each secret stops at the first failure" {
   expect round.each_secret(secret => if secret[0] == 1 { fail Found { secret } }) fails Found {
     secret: [1, 0],
   }
+}
+
+test "rounds that are won give back the memory of the secrets that they had" {
+  set_time_limit(120s)
+  kept = tasks.isolated(limits: tasks.Limits { memory: 1_500_000 }, () => {
+    var rounds = List<Round>()
+    for _ in 0..40 {
+      var round = Round.new(20, 2)
+      while not round.is_won() { _ = round.guess(round.reveal_secret(round.remaining() / 3)) }
+      rounds.push(take round)
+    }
+
+    rounds.size
+  })
+
+  expect kept == 40
 }
