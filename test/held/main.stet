@@ -1,0 +1,38 @@
+// Keeps many rounds that are down to few secrets, and fails if they hold more memory than those
+// secrets need, however many they once had.
+
+import random
+import tasks
+
+import slippery { Color, Round }
+
+const boards = [(6, 10), (22, 2), (13, 3), (8, 8), (5, 24), (3, 130)]
+const rounds = 300
+
+// What one guess may use while it runs, and what a round may hold besides its secrets.
+const working_bytes = 4 << 20
+const round_bytes = 16 << 10
+
+fn played_down_to(most: Size, pegs: Int, colors: Int, edit rng: random.Rng) -> Round {
+  var round = Round.new(pegs, colors)
+  while round.remaining() > most {
+    any_code = List.filled_by(pegs, _ => Color(rng.below(colors)))
+    fitting = round.reveal_secret(rng.below(round.remaining()))
+    _ = round.guess(if rng.chance(0.25) { any_code } else { fitting })
+  }
+
+  round
+}
+
+fn main() {
+  for (pegs, colors) in boards {
+    for most in [1, 30, 1000] {
+      Console.print("{pegs} pegs and {colors} colors, down to {most}")
+      memory = working_bytes + rounds * (round_bytes + 8 * most)
+      _ = tasks.isolated(limits: tasks.Limits { memory }, () => {
+        var rng = random.new(1)
+        List.filled_by(rounds, _ => played_down_to(most, pegs, colors, edit rng)).size
+      })
+    }
+  }
+}
