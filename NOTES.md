@@ -23,5 +23,6 @@ None.
 - A player who has cornered the host still has to guess the last secret, and that guess counts.
 - A guess may repeat an earlier one, or contradict the replies. It's answered like any other.
 - After a win, every guess is refused as `RoundOver`, even one that's malformed.
+- A round that's down to a few secrets holds only a few KB besides its turns, on any board.
 - The demo writes colors as digits, so it takes at most ten. Ending its input gives up, and it then
   shows one of the remaining secrets at random.

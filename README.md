@@ -146,6 +146,7 @@ The tests share no code with rules.stet, so they would also catch a rule that's 
 | test/compare.sh | The same in optimized builds, with and without AVX-512. |
 | test/largest.sh, test/stripes.sh | Whole games of 32 pegs and 2 colors, 20 and 3, and 4 and 256, and the striped guesses, agree with a separate count (test/counting.stet). |
 | test/totals.sh | Games on nine boards give the totals of an earlier version that scored every secret. |
+| test/held.sh | On six boards, rounds that are down to 1,000 secrets or fewer hold about 16 KB each at most, and 8 bytes a secret. |
 | test/speed.sh | 48 games from a million secrets take under 5 s. |
 | test/imported.sh | The benchmark takes at most 1.75 times as long in a program that imports the package. |
 | test/released.sh | Six new programs that add the package pass their proof checks, are released without proving it again, and give the right answers. One of them makes every call. |

@@ -18,6 +18,9 @@ import ./rules { exact_pegs, gives, group_size, is_best_reply, matched_pegs, peg
 
 pub const lanes = 8
 
+// A roster of at most this many secrets keeps its room as it narrows, which saves an allocation.
+const few_secrets = 1024
+
 pub type Roster {
   pub readonly packing: Packing,
   codes: List<u64>,  // The secrets in dictionary order, and then filler up to a whole vector.
@@ -176,8 +179,9 @@ internal fn Roster.narrow(edit self, guess: [Color], choose: fn([Group]) -> Grou
     prove @codes[..kept] == if score == wanted { before + [(old @codes)[i]] } else { before }
   }
 
-  @size = kept
   @codes.truncate(kept.round_up(lanes))
+  if @size > few_secrets { @codes.shrink_to_fit() }
+  @size = kept
   reply
 }
 
