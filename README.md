@@ -116,8 +116,9 @@ slippery.stet, and are stated against a plain list of codes, by the rules in rul
 - **A reply means what you'd expect.** `exact` counts the pegs that are right as they stand, and
   `misplaced` how many more would be in the guess's best order. `fits` is true just when the secret
   gives every turn's reply.
-- **A board or a guess is refused exactly when the table of calls says so.** A refused guess changes
-  nothing, and one that's accepted is added to `turns` with the reply that it got.
+- **A board or a guess is refused exactly when the table of calls says so,** with an error that
+  names what was wrong. A refused guess changes nothing, and one that's accepted is added to `turns`
+  with the reply that it got.
 - **`Round.new`, `guess`, `fits` and `reveal_secret` always return, and never panic,** given an
   index below `remaining()`. So no counter overflows and no index is out of range.
 
@@ -127,7 +128,7 @@ slippery.stet, and are stated against a plain list of codes, by the rules in rul
   do what the source says is only tested.
 - `each_secret` is proved up to `offer`, the one-line helper that hands each secret to `visit`. That
   step, and that it ends without a panic, are only tested.
-- Which error a refusal gives, and its text, are only tested. So are the demo and the benchmark.
+- The text of an error is only tested. So are the demo and the benchmark.
 - `stet add` reports about a hundred unproved guards and two loops, since it doesn't run the proofs.
   Nor does the release of a program with no claims. To check the claims above, run `stet prove` in
   this folder, or `stet prove deps` in your program. Either takes about three minutes.

@@ -51,6 +51,14 @@ pub spec fn Round.fitting(self) -> [List<Color>] {
 // may repeat them.
 pub fn Round.new(pegs: Int, colors: Int) -> Round fails BoardError {
   claim succeeds == (1 <= pegs <= 32 and 1 <= colors <= 256 and colors.power(pegs) <= 1 << 32)
+  claim if not (1 <= pegs <= 32) {
+    fails BoardError.pegs_out_of_range(found) and found == pegs
+  } else if not (1 <= colors <= 256) {
+    fails BoardError.colors_out_of_range(found) and found == colors
+  } else {
+    succeeds or fails BoardError.too_many_secrets
+  }
+
   claim if succeeds {
     result.pegs() == pegs and result.colors() == colors and not result.is_won()
   }
@@ -86,6 +94,17 @@ pub fn Round.is_won(self) -> Bool { @turns.last() is some(turn) and turn.reply.e
 pub fn Round.guess(edit self, code: [Color]) -> Reply fails CodeError | RoundOver {
   claim succeeds
     == (not (old self).is_won() and code.size == @pegs() and code.all(color => color < @colors()))
+  claim if (old self).is_won() {
+    fails RoundOver
+  } else if code.size != @pegs() {
+    fails CodeError.wrong_length(expected, found) and expected == @pegs() and found == code.size
+  } else {
+    succeeds
+      or (fails CodeError.unknown_color(peg, color)
+        and code.get(peg) == color
+        and color >= @colors())
+  }
+
   claim if fails { identical(self, old self) }
   claim if succeeds { @turns == old @turns + [Turn { guess: code, reply: result }] }
   claim if succeeds { @is_won() == (result.exact == code.size) }
