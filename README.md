@@ -126,8 +126,8 @@ slippery.stet, and are stated against a plain list of codes, by the rules in rul
 - They say nothing of time or memory, and a round can run out of memory.
 - They trust the compiler, the processor and Stet's own library. That a build's vector instructions
   do what the source says is only tested.
-- `each_secret` is proved up to `offer`, the one-line helper that hands each secret to `visit`. That
-  step, and that it ends without a panic, are only tested.
+- That `each_secret` hands over every secret, and ends without a panic, is proved for a `visit` that
+  collects them (proofs/visiting.stet). That it stops when your `visit` fails is only tested.
 - The text of an error is only tested. So are the demo and the benchmark.
 - `stet add` reports about a hundred unproved guards and two loops, since it doesn't run the proofs.
   Nor does the release of a program with no claims. To check the claims above, run `stet prove` in
