@@ -1,7 +1,15 @@
 # Notes
 
 ## Open questions
-None.
+- **Should `fits` refuse a color that the game doesn't have?** It's given only the turns, so it
+  doesn't. With 6 colors, after 0011 gets no match, it accepts [200, 200, 200, 200]. The host never
+  reveals such a code. The alternative is a `round.fits(secret)` that checks the board too.
+- **Should a round limit its guesses, or their cost?** It doesn't. On 32 pegs of 2 colors, a player
+  can repeat a guess forever at over 4 s each. Remembering replies wouldn't stop that, since other
+  guesses teach nothing either. The alternative is a limit on turns, or a smaller largest board.
+- **Is it enough that only the grid uses vectors without AVX-512?** A roster is then scored one secret
+  at a time. From a million secrets, that's the last few hundred. The alternative is to count its
+  bits by a table of shuffles, which would need new proofs.
 
 ## Rules that must always hold
 1. The host never lies. At any point it can show a secret that fits every reply it has given.

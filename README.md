@@ -31,7 +31,7 @@ A code is a list of colors, which are bytes numbered from 0 and may repeat.
 | `round.reveal_secret(index = 0)` | Returns a secret that fits, without binding the host. The index counts in dictionary order, and panics unless it's below `remaining()`. |
 | `round.each_secret(visit)` | Visits every secret that fits, in dictionary order. |
 | `round.turns`, `round.pegs()`, `round.colors()` | Give the guesses and replies so far, and the size of the game. |
-| `fits(secret, turns)` | Says whether a secret would have given all of those replies, so a player can check the host. |
+| `fits(secret, turns)` | Says whether a secret would have given all of those replies, so a player can check the host. It doesn't know the board, so check the secret's colors yourself. |
 
 When groups tie, the host gives the reply with the fewest exact pegs, and then the fewest misplaced.
 A copy of a round plays on by itself, so keep one to undo a guess.
@@ -77,8 +77,9 @@ AVX-512, and not limits: other guesses may take longer, or need more memory.
 | 32 | 2 | Twelve striped guesses | 16 s, with 9 s for the fifth | 540 MB |
 
 Peg k of striped guess i is the number of set bits in `k & i`, modulo 2 (test/stripes.sh). A game's
-time has no limit at all, since a guess may be repeated, and each repeat can take about a second.
-So a program that takes boards and guesses from strangers should set its own limit on the board.
+time has no limit at all, since a guess may be repeated, and a repeat takes as long as a new guess.
+After the first four striped guesses, that's over 4 s each. So a program that takes boards and
+guesses from strangers should set its own limit on the board.
 
 ## How it works
 A secret is cut into a head and a tail. Halves that differ only in the order of their last three
@@ -92,7 +93,7 @@ instructions count the exact and matched pegs of 64 bundles at a time.
 | half.stet, matches.stet | Lay out the bundles, and count their exact and matched pegs. |
 | census.stet | Tallies the replies of all the pairs, without visiting them. |
 | search.stet, bit_lists.stet | Find one of a grid's secrets by its position, and help to list them all. |
-| roster.stet, packing.stet | List secrets as numbers, and score eight at a time. |
+| roster.stet, packing.stet | List secrets as numbers, and score them, eight at a time if there's AVX-512. |
 | rules.stet, codes.stet | State the game's rules and dictionary order, for the claims. They aren't compiled. |
 | pairs.stet, proofs/ | Hold the other definitions and lemmas that the proofs use. proofs/found is written by `stet prove`. |
 
