@@ -121,6 +121,42 @@ spec fn Part.is_indexed(self, pairs: [Mask]) -> Bool {
     }
 }
 
+// Returns all of a board's secrets. They can be split or narrowed, but not yet searched or listed.
+internal fn Grid.all(board: Board) -> Grid {
+  require board.pegs >= 2
+
+  claim result.packing.pegs == board.pegs and result.packing.colors == board.colors
+  claim result.is_counted() and result.members() == codes.all_codes(board.pegs, board.colors)
+  claim never panics
+  claim terminates
+
+  head_pegs = board.pegs.ceil_div(2)
+  proof halves_are_small(board.pegs, board.colors, board.pegs - head_pegs)
+  heads = Half.new(head_pegs, board.colors)
+  tails = if board.pegs % 2 == 0 { copy heads } else { Half.new(head_pegs - 1, board.colors) }
+  pairs = List.filled(heads.rows * lanes * tails.rows / batch_rows, full_mask)
+
+  // Narrowing only reads a part's heads and tails. Before it, a u16 might not hold the partners.
+  parts: List<Part> = [
+    Part { heads: heads.all(), tails: tails.all(), tail_bundles: [], partners: [] },
+  ]
+  size = board.code_count
+  grid = Grid { packing: Packing.new(board), heads, tails, pairs, parts, size }
+  prove every secret in grid.all_codes() { grid.has(secret) } by {
+    codes.all_codes_has_each(board.pegs, board.colors)
+    halves_have_places(grid, secret)
+    sums.table_index(
+      grid.tails.bundle_of(secret[head_pegs..]) / batch_lanes,
+      grid.heads.bundle_of(secret[..head_pegs]),
+      grid.heads.rows * lanes,
+      grid.tails.rows / batch_rows,
+    )
+  }
+
+  prove grid.members() == grid.all_codes()
+  grid
+}
+
 // Narrows all of a board's secrets by a first guess, as `narrow` does.
 internal fn Grid.open(
   board: Board,
@@ -145,31 +181,7 @@ internal fn Grid.open(
   claim never panics
   claim terminates
 
-  head_pegs = board.pegs.ceil_div(2)
-  proof halves_are_small(board.pegs, board.colors, board.pegs - head_pegs)
-  heads = Half.new(head_pegs, board.colors)
-  tails = if board.pegs % 2 == 0 { copy heads } else { Half.new(head_pegs - 1, board.colors) }
-  pairs = List.filled(heads.rows * lanes * tails.rows / batch_rows, full_mask)
-
-  // Narrowing only reads a part's heads and tails. Before it, a u16 might not hold the partners.
-  parts: List<Part> = [
-    Part { heads: heads.all(), tails: tails.all(), tail_bundles: [], partners: [] },
-  ]
-  size = board.code_count
-  var grid = Grid { packing: Packing.new(board), heads, tails, pairs, parts, size }
-  prove every secret in grid.all_codes() { grid.has(secret) } by {
-    codes.all_codes_has_each(board.pegs, board.colors)
-    halves_have_places(grid, secret)
-    sums.table_index(
-      grid.tails.bundle_of(secret[head_pegs..]) / batch_lanes,
-      grid.heads.bundle_of(secret[..head_pegs]),
-      grid.heads.rows * lanes,
-      grid.tails.rows / batch_rows,
-    )
-  }
-
-  prove grid.members() == grid.all_codes()
-
+  var grid = Grid.all(board)
   first_reply = grid.narrow(guess, needed, choose)
   (grid, first_reply)
 }
@@ -183,6 +195,18 @@ internal fn Grid.is_sparse(self) -> Bool {
 
   proof few_parts(self)
   @size <= @parts.size * @heads.rows * lanes
+}
+
+// Groups the secrets by their replies to the guess.
+internal fn Grid.split(self, guess: [Color]) -> List<Group> {
+  require guess.size == @packing.pegs
+  proved require is_code(guess, @packing.pegs, @packing.colors)
+  proved require @is_counted()
+
+  claim never panics
+  claim terminates
+
+  @groups(Scores.new(@heads, @tails, guess), :every_group)
 }
 
 // Groups the secrets by their replies to the guess, and keeps the group that's chosen.

@@ -321,6 +321,29 @@ pub fn Tally.groups(self, below: Size) -> List<Group> {
   groups
 }
 
+// Whether these are all of the groups that a guess splits the secrets into, each with its true
+// size.
+pub spec fn are_groups(groups: [Group], secrets: [List<Color>], guess: [Color]) -> Bool {
+  (every group in groups {
+    group.size == group_size(secrets, guess, group.reply.exact, group.reply.misplaced) > 0
+  })
+    and every secret in secrets {
+      exact = exact_pegs(secret, guess)
+      has_reply(groups, exact, matched_pegs(secret, guess) - exact)
+    }
+}
+
+// Whether the first group is larger, or as large with fewer exact pegs, or else fewer misplaced.
+pub spec fn ranks_before(a: Group, b: Group) -> Bool {
+  a.size > b.size
+    or (a.size == b.size
+      and (a.reply.exact < b.reply.exact
+        or (a.reply.exact == b.reply.exact and a.reply.misplaced < b.reply.misplaced)))
+}
+
+// The key that puts the largest group first, and breaks ties.
+pub inline fn Group.rank(self) -> (Int, Int, Int) { (-@size, @reply.exact, @reply.misplaced) }
+
 // Whether this is the largest of the groups, and the first in the order for ties.
 pub spec fn is_choice(groups: [Group], chosen: Group) -> Bool {
   groups.has(chosen) and every group in groups {
@@ -397,6 +420,5 @@ pub fn choose_group(groups: [Group]) -> Group {
   claim never panics
   claim terminates
 
-  groups.min_by(group => (-group.size, group.reply.exact, group.reply.misplaced))
-    else panic("there is at least one group")
+  groups.min_by(group => group.rank()) else panic("there is at least one group")
 }

@@ -132,6 +132,42 @@ pub fn Roster.each<E>(self, visit: fn([Color]) fails E) fails E {
   }
 }
 
+// Groups the secrets by their replies to the guess.
+internal fn Roster.split(self, guess: [Color]) -> List<Group> {
+  proved require @size > 0
+  proved require code_lists.is_code(guess, @packing.pegs, @packing.colors)
+
+  claim never panics
+  claim terminates
+
+  @groups(@score_all(guess), proof_only(guess))
+}
+
+inline fn Roster.groups(self, scores: [u16], guess: ProofOnly<List<Color>>) -> List<Group> {
+  proved require @size > 0 and guess.size == @packing.pegs and scores.size == @codes.size
+  proved require every at, score in scores {
+    score == score_of(@packing.unpacked(@codes[at]), guess)
+  }
+
+  spec secrets = @members()
+
+  claim reply.leads_to_best(result, secrets, guess)
+  claim never panics
+  claim terminates
+
+  var tally = Tally.new(@packing.pegs)
+  for at, score in scores[..@size] {
+    invariant has_counted(tally, secrets[..at], guess)
+
+    proof score_has_both(secrets[at], guess, score)
+    tally.add(Int(score >> 8), Int(score & 0xff), 1)
+  }
+
+  groups = tally.groups(@packing.pegs + 1)
+  proof decided_tally_leads_to_best(tally, @packing.pegs + 1, groups, secrets, guess)
+  groups
+}
+
 // Groups the secrets by their replies to the guess, and keeps the group that's chosen.
 internal fn Roster.narrow(edit self, guess: [Color], choose: fn([Group]) -> Group) -> Reply {
   proved require @size > 0
@@ -146,17 +182,7 @@ internal fn Roster.narrow(edit self, guess: [Color], choose: fn([Group]) -> Grou
   claim terminates
 
   scores = @score_all(guess)
-  var tally = Tally.new(@packing.pegs)
-  for at, score in scores[..@size] {
-    invariant has_counted(tally, secrets[..at], guess)
-
-    proof score_has_both(secrets[at], guess, score)
-    tally.add(Int(score >> 8), Int(score & 0xff), 1)
-  }
-
-  groups = tally.groups(@packing.pegs + 1)
-  proof decided_tally_leads_to_best(tally, @packing.pegs + 1, groups, secrets, guess)
-  reply = choose(groups).reply
+  reply = choose(@groups(scores, proof_only(guess))).reply
   prove is_best_reply(secrets, guess, reply.exact, reply.misplaced)
   proof rules.group_is_possible(secrets, guess, reply.exact, reply.misplaced)
 

@@ -90,6 +90,22 @@ pub fn SecretSet.can_score(self, guess: [Color]) -> Bool {
   guess.size == pegs and guess.all(color => color < colors)
 }
 
+// Groups the secrets by their replies to the guess.
+internal fn SecretSet.split(self, guess: [Color]) -> List<Group> {
+  require @can_score(guess)
+  proved require @is_valid()
+
+  claim never panics
+  claim terminates
+
+  match self {
+    :all(board) if board.code_count <= few_codes => Roster.all(board).split(guess)
+    :all(board) => Grid.all(board).split(guess)
+    :grid(grid) => grid.split(guess)
+    :roster(roster) => roster.split(guess)
+  }
+}
+
 // Groups the secrets by their replies to the guess, and keeps the group that's chosen.
 //
 // The claims here and below are proved for `choose_group`, which is all that a round passes. Tests

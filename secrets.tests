@@ -48,11 +48,12 @@ test "a million secrets become a grid, and later a roster" {
 // Checks the size and the members of every group, and not only the one that a host would choose.
 fn expect_plain_groups(set: SecretSet, guess: [Color]) {
   expected = plain.groups(set.list(), guess)
+  split = set.split(guess)
   for (exact, misplaced), members in expected {
     var kept = copy set
     chosen = Group { reply: Reply { exact, misplaced }, size: members.size }
     answer = kept.narrow(guess, :every_group, groups => {
-      expect groups.size == expected.size and groups.has(chosen)
+      expect groups.size == expected.size and groups.has(chosen) and groups == split
       chosen
     })
 

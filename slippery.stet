@@ -10,18 +10,19 @@ part proofs/slippery
 import ./board { Board, offer }
 import ./codes { all_codes }
 import ./proofs/sums
-import ./reply { choose_group, score }
+import ./reply { are_groups, choose_group, ranks_before, score }
 import ./rules { gives, is_best_reply }
 import ./secrets { SecretSet }
 
 pub type Color = board.Color
 pub type Reply = reply.Reply
+pub type Group = reply.Group
 pub type BoardError = board.BoardError
 pub type CodeError = board.CodeError
 
 pub data Turn { guess: List<Color>, reply: Reply }
 
-// A guess was made after the round had been won.
+// A guess was made or previewed after the round had been won.
 pub data RoundOver {}
 
 RoundOver is Shown {
@@ -132,14 +133,50 @@ pub fn Round.guess(edit self, code: [Color]) -> Reply fails CodeError | RoundOve
   claim never panics
   claim terminates
 
-  if @is_won() { fail RoundOver {} }
-  @board.check(code)
+  @check(code)
 
   // allow(slow-guard): a guess has at most 32 pegs.
   answer = @secrets.narrow(code, :largest_group, choose_group)
   proof after_reply(@board, @turns, Turn { guess: code, reply: answer })
   @turns.push(Turn { guess: code, reply: answer })
   answer
+}
+
+// Says how a guess would split the remaining secrets, without making it. The largest group comes
+// first, and ties go to the fewest exact pegs, and then the fewest misplaced.
+pub fn Round.preview(self, code: [Color]) -> List<Group> fails CodeError | RoundOver {
+  claim succeeds
+    == (not @is_won() and code.size == @pegs() and code.all(color => color < @colors()))
+  claim if @is_won() {
+    fails RoundOver
+  } else if code.size != @pegs() {
+    fails CodeError.wrong_length(expected, found) and expected == @pegs() and found == code.size
+  } else {
+    succeeds
+      or (fails CodeError.unknown_color(peg, color)
+        and code.get(peg) == color
+        and color >= @colors())
+  }
+
+  claim if succeeds { are_groups(result, @fitting(), code) }
+  claim if succeeds { result.sum(group => group.size) == @remaining() }
+  claim if succeeds {
+    every at in 1..result.size { ranks_before(result[at - 1], result[at]) }
+  }
+
+  claim never panics
+  claim terminates
+
+  @check(code)
+
+  // allow(slow-guard): a guess has at most 32 pegs.
+  @secrets.split(code).sorted_by(group => group.rank())
+}
+
+// Fails unless the code can be guessed now.
+inline fn Round.check(self, code: [Color]) fails CodeError | RoundOver {
+  if @is_won() { fail RoundOver {} }
+  @board.check(code)
 }
 
 // Whether this secret would have given the reply of every turn.

@@ -52,9 +52,43 @@ test "a copy of a round plays on by itself" {
   expect before.remaining() == 1296 and round.remaining() == 312
 }
 
+// A preview, written as the plain host writes one.
+fn preview_of(round: Round, guess: [Color]) -> List<(plain.Reply, Int)> {
+  round.preview(guess).map(group => ((group.reply.exact, group.reply.misplaced), group.size))
+}
+
+test "a preview lists every reply, the largest group first, and changes nothing" {
+  var round = Round.new(2, 3)
+  expect preview_of(round, [0, 1])
+    == [((1, 0), 4), ((0, 1), 2), ((0, 0), 1), ((0, 2), 1), ((2, 0), 1)]
+  expect round.remaining() == 9 and round.turns.is_empty()
+  expect round.guess([0, 1]) == Reply { exact: 1, misplaced: 0 }
+  expect preview_of(round, [0, 0]) == [((0, 0), 2), ((1, 0), 1), ((2, 0), 1)]
+}
+
+test "a preview of a million secrets counts even the smallest groups" {
+  groups = preview_of(Round.new(6, 10), [0, 0, 1, 1, 2, 2])
+  expect groups.size == 27 and groups.sum(group => group.1) == 1_000_000
+  expect groups[..3] == [((0, 1), 201_684), ((1, 1), 157_626), ((0, 2), 148_323)]
+  expect groups[25..] == [((0, 6), 10), ((6, 0), 1)]
+}
+
+test "a preview is refused with the error that its guess gets" {
+  var round = Round.new(4, 6)
+  expect round.preview([0, 0, 1]) fails :wrong_length(4, 3)
+  expect round.guess([0, 0, 1]) fails :wrong_length(4, 3)
+  expect round.preview([0, 0, 1, 6]) fails :unknown_color(3, 6)
+  expect round.guess([0, 0, 1, 6]) fails :unknown_color(3, 6)
+
+  while not round.is_won() { _ = round.guess(round.reveal_secret()) }
+  expect round.preview([0, 0, 1, 1]) fails RoundOver {}
+  expect round.preview([]) fails RoundOver {}
+}
+
 // Plays a guess against both hosts, and checks all that the package promises about it.
 fn play_both(edit round: Round, edit host: plain.Host, guess: [Color]) {
   was_last_secret = host.secrets == [copy guess]
+  expect preview_of(round, guess) == plain.preview(host.secrets, guess)
   answer = round.guess(guess)
   expect (answer.exact, answer.misplaced) == host.guess(guess)
   expect round.remaining() == host.secrets.size

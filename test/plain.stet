@@ -54,6 +54,14 @@ pub fn groups(secrets: [List<u8>], guess: [u8]) -> Map<Reply, List<List<u8>>> {
   by_reply
 }
 
+// Each reply with the size of its group. The largest is first, and a tie goes to the least reply.
+pub fn preview(secrets: [List<u8>], guess: [u8]) -> List<(Reply, Int)> {
+  require every secret in secrets { secret.size == guess.size }
+
+  by_reply = groups(secrets, guess)
+  by_reply.keys().sorted().map(reply => (reply, by_reply[reply].size)).sorted_by(entry => -entry.1)
+}
+
 pub data Host { secrets: List<List<u8>> }
 
 pub fn Host.new(pegs: Int, colors: Int) -> Host { Host { secrets: all_codes(pegs, colors) } }
