@@ -19,9 +19,10 @@ pub data Draw { strictness: Strictness, number: u64 }
 
 // Returns the draw for the guess that follows this many accepted ones. The seed is mixed first, so
 // that no simple step between two seeds gives the same numbers a turn apart.
-pub fn Variation.draw(self, turns: Size) -> Draw {
+pub fn Draw.new(variation: Variation, turns: Size) -> Draw {
   step: u64 = 0x9e37_79b9_7f4a_7c15
-  Draw { strictness: @strictness, number: mix(mix(@seed) +% step *% u64(turns + 1)) }
+  number = mix(mix(variation.seed) +% step *% u64(turns + 1))
+  Draw { strictness: variation.strictness, number }
 }
 
 // SplitMix64's mixer.

@@ -31,7 +31,9 @@ test "a group that's one secret short of the strictness isn't allowed, however l
   expect Draw { strictness: 50, number: 2_999_999_999 }.choose([short, half, largest], 2) == largest
 }
 
-fn number(seed: u64, turns: Size) -> u64 { Variation { seed, strictness: 0 }.draw(turns).number }
+fn number(seed: u64, turns: Size) -> u64 {
+  Draw.new(Variation { seed, strictness: 0 }, turns).number
+}
 
 // Saved rounds depend on these. The first two are SplitMix64's published outputs for a state of 0.
 test number {

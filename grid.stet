@@ -23,10 +23,11 @@ import ./half { Half, Row, batch_rows, lane_of, lanes, order_of, size_of }
 import ./matches { Mask, Matches, batch_lanes, full_mask, has_lane }
 import ./packing { Packing, start_fits }
 import ./pairs { is_paired, pair_mask, partner_count }
+import ./policy { Policy }
 import ./proofs/sums
 import ./reply { Group, Needed, Reply, Tally, leads_to_best }
 import ./roster
-import ./rules { exact_pegs, gives, group_size, is_best_reply, matched_pegs }
+import ./rules { exact_pegs, gives, group_size, matched_pegs }
 import ./search { Candidates, is_in_row, is_row_of }
 
 // No head or tail is in two parts.
@@ -161,28 +162,22 @@ internal fn Grid.all(board: Board) -> Grid {
 internal fn Grid.open(
   board: Board,
   guess: [Color],
-  needed: Needed,
-  choose: fn([Group]) -> Group,
+  policy: Policy,
+  choose: fn([Group], Policy, Int) -> Group,
 ) -> (Grid, Reply) {
   require guess.size == board.pegs >= 2
   proved require is_code(guess, board.pegs, board.colors)
 
   claim result.0.packing.pegs == board.pegs and result.0.packing.colors == board.colors
   claim result.0.is_valid()
-  claim is_best_reply(
-    codes.all_codes(board.pegs, board.colors),
-    guess,
-    result.1.exact,
-    result.1.misplaced,
-  )
-
+  claim policy.gives(codes.all_codes(board.pegs, board.colors), guess, result.1)
   claim result.0.members() == codes.all_codes(board.pegs, board.colors)
     .filter(secret => gives(secret, guess, result.1.exact, result.1.misplaced))
   claim never panics
   claim terminates
 
   var grid = Grid.all(board)
-  first_reply = grid.narrow(guess, needed, choose)
+  first_reply = grid.narrow(guess, policy, choose)
   (grid, first_reply)
 }
 
@@ -213,14 +208,14 @@ internal fn Grid.split(self, guess: [Color]) -> List<Group> {
 internal fn Grid.narrow(
   edit self,
   guess: [Color],
-  needed: Needed,
-  choose: fn([Group]) -> Group,
+  policy: Policy,
+  choose: fn([Group], Policy, Int) -> Group,
 ) -> Reply {
   require guess.size == @packing.pegs
   proved require is_code(guess, @packing.pegs, @packing.colors)
   proved require @is_counted()
 
-  claim @is_valid() and is_best_reply((old self).members(), guess, result.exact, result.misplaced)
+  claim @is_valid() and policy.gives((old self).members(), guess, result)
 
   claim @has_layout_of(old self)
   claim @members()
@@ -229,7 +224,7 @@ internal fn Grid.narrow(
   claim terminates
 
   scores = Scores.new(@heads, @tails, guess)
-  chosen = choose(@groups(scores, needed))
+  chosen = choose(@groups(scores, policy.needed()), policy, guess.size)
   prove chosen.reply.exact + chosen.reply.misplaced <= guess.size by {
     codes.all_codes_has_each(@packing.pegs, @packing.colors)
     rules.group_is_possible(@members(), guess, chosen.reply.exact, chosen.reply.misplaced)

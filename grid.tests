@@ -1,6 +1,10 @@
 import random
 
+import ./draw { Draw }
 import ./test/plain
+
+// A draw needs every group. These tests then make the choice themselves.
+const any_draw: Policy = :drawn(Draw { strictness: 0, number: 0 })
 
 // These have halves of one, two and three pegs and of more, alike and unlike.
 const boards: List<(Int, Int)> = [(2, 2), (2, 40), (3, 4), (3, 12), (4, 6), (5, 4), (7, 3), (11, 2)]
@@ -36,11 +40,15 @@ test "any guesses split a grid as the plain version does, whichever groups are k
     expected = plain.groups(secrets, guess)
     chosen = plain.score(secrets[rng.below(secrets.size)], guess)
     if edit grid is some(opened) {
-      _ = opened.narrow(guess, :every_group, groups => choose_checked(groups, expected, chosen))
+      _ = opened.narrow(guess, any_draw, (groups, _, _) => choose_checked(groups, expected, chosen))
     } else {
       board = Board.new(pegs, colors)
-      grid =
-        Grid.open(board, guess, :every_group, groups => choose_checked(groups, expected, chosen)).0
+      grid = Grid.open(
+        board,
+        guess,
+        any_draw,
+        (groups, _, _) => choose_checked(groups, expected, chosen),
+      ).0
     }
 
     secrets = expected[chosen]

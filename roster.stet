@@ -9,12 +9,13 @@ import sorted/numbers
 import ./board { Board, Color, offer }
 import ./codes as code_lists
 import ./packing { Packing, packs_any_code }
+import ./policy { Policy }
 import ./proofs/sums
 import ./reply {
   ColorUse, ColorUses, Group, Reply, Tally, decided_tally_leads_to_best, lists_colors,
   matched_by_uses, use_is_in_guess,
 }
-import ./rules { exact_pegs, gives, group_size, is_best_reply, matched_pegs, pegs_of }
+import ./rules { exact_pegs, gives, group_size, matched_pegs, pegs_of }
 
 pub const lanes = 8
 
@@ -169,21 +170,26 @@ inline fn Roster.groups(self, scores: [u16], guess: ProofOnly<List<Color>>) -> L
 }
 
 // Groups the secrets by their replies to the guess, and keeps the group that's chosen.
-internal fn Roster.narrow(edit self, guess: [Color], choose: fn([Group]) -> Group) -> Reply {
+internal fn Roster.narrow(
+  edit self,
+  guess: [Color],
+  policy: Policy,
+  choose: fn([Group], Policy, Int) -> Group,
+) -> Reply {
   proved require @size > 0
   proved require code_lists.is_code(guess, @packing.pegs, @packing.colors)
 
   spec secrets = (old self).members()
 
   claim identical(@packing, old @packing)
-  claim is_best_reply(secrets, guess, result.exact, result.misplaced)
+  claim policy.gives(secrets, guess, result)
   claim @members() == secrets.filter(secret => gives(secret, guess, result.exact, result.misplaced))
   claim never panics
   claim terminates
 
   scores = @score_all(guess)
-  reply = choose(@groups(scores, proof_only(guess))).reply
-  prove is_best_reply(secrets, guess, reply.exact, reply.misplaced)
+  reply = choose(@groups(scores, proof_only(guess)), policy, guess.size).reply
+  prove policy.gives(secrets, guess, reply)
   proof rules.group_is_possible(secrets, guess, reply.exact, reply.misplaced)
 
   wanted = (reply.exact << 8) | (reply.exact + reply.misplaced)

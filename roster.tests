@@ -19,7 +19,7 @@ test "any guess splits any roster as the plain version does" (seed: u64) {
   for (exact, misplaced), members in expected {
     var roster = Roster.new(packing, secrets.map(secret => packing.pack(secret)))
     chosen = Group { reply: Reply { exact, misplaced }, size: members.size }
-    _ = roster.narrow(guess, groups => {
+    _ = roster.narrow(guess, :largest, (groups, _, _) => {
       expect groups.size == expected.size and groups.has(chosen)
       chosen
     })

@@ -78,6 +78,57 @@ pub proof fn never_concedes_early(
   }
 }
 
+// Whether a varied host may give this reply. Its group isn't empty, and holds at least strictness
+// percent of any other. It only admits defeat when the guess is the last secret.
+pub spec fn is_allowed_reply(
+  secrets: [List<Color>],
+  guess: [Color],
+  strictness: Int,
+  exact: Int,
+  misplaced: Int,
+) -> Bool {
+  size = group_size(secrets, guess, exact, misplaced)
+  size > 0 and (exact != guess.size or secrets == [guess]) and every other_exact in 0..=guess.size {
+    every other_misplaced in 0..=guess.size {
+      100 * size >= strictness * group_size(secrets, guess, other_exact, other_misplaced)
+    }
+  }
+}
+
+// The secrets whose replies are allowed, and have fewer exact pegs than this one, or as many exact
+// and fewer misplaced.
+pub spec fn allowed_before(
+  secrets: [List<Color>],
+  guess: [Color],
+  strictness: Int,
+  exact: Int,
+  misplaced: Int,
+) -> Int {
+  secrets.count(secret => {
+    its_exact = exact_pegs(secret, guess)
+    its_misplaced = matched_pegs(secret, guess) - its_exact
+    is_allowed_reply(secrets, guess, strictness, its_exact, its_misplaced)
+      and (its_exact < exact or (its_exact == exact and its_misplaced < misplaced))
+  })
+}
+
+// Whether a varied host gives this reply when it draws this number. Each secret whose reply is
+// allowed has one place, in the order of the replies, and the number's remainder picks a place.
+pub spec fn is_drawn_reply(
+  secrets: [List<Color>],
+  guess: [Color],
+  strictness: Int,
+  number: Int,
+  exact: Int,
+  misplaced: Int,
+) -> Bool {
+  places = allowed_before(secrets, guess, strictness, guess.size + 1, 0)
+  first = allowed_before(secrets, guess, strictness, exact, misplaced)
+  is_allowed_reply(secrets, guess, strictness, exact, misplaced)
+    and places > 0
+    and first <= number % places < first + group_size(secrets, guess, exact, misplaced)
+}
+
 // Misplaced pegs mean what a player takes them to: the guess can be put in an order that makes all
 // of the matched pegs exact, and no order makes more.
 pub proof fn matched_is_best_order(secret: [Color], guess: [Color]) {

@@ -3,9 +3,10 @@
 import ./board { Board, Color, offer }
 import ./codes { all_codes }
 import ./grid { Grid, members_rise }
-import ./reply { Group, Needed, Reply }
+import ./policy { Policy }
+import ./reply { Group, Reply }
 import ./roster { Roster }
-import ./rules { gives, is_best_reply }
+import ./rules { gives }
 
 // A set starts as every code of a board. Its first guess makes it a grid, or a roster if it's
 // small.
@@ -108,14 +109,14 @@ internal fn SecretSet.split(self, guess: [Color]) -> List<Group> {
 
 // Groups the secrets by their replies to the guess, and keeps the group that's chosen.
 //
-// The claims here and below are proved for `choose_group`, which is all that a round passes. Tests
+// The claims here and below are proved for `choose_by`, which is all that a round passes. Tests
 // pass other functions. Don't call `choose` from a `proved require`: a program that imports the
 // package could then prove none of its own guards from a round's claims (slow/claims.sh).
 internal fn SecretSet.narrow(
   edit self,
   guess: [Color],
-  needed: Needed,
-  choose: fn([Group]) -> Group,
+  policy: Policy,
+  choose: fn([Group], Policy, Int) -> Group,
 ) -> Reply {
   require @can_score(guess)
   proved require @is_valid()
@@ -125,7 +126,7 @@ internal fn SecretSet.narrow(
     if (old self).is_on(guess.size, colors) { @is_on(guess.size, colors) }
   }
 
-  claim is_best_reply((old self).members(), guess, result.exact, result.misplaced)
+  claim policy.gives((old self).members(), guess, result)
   claim @members()
     == (old self).members().filter(secret => gives(secret, guess, result.exact, result.misplaced))
   claim never panics
@@ -137,12 +138,12 @@ internal fn SecretSet.narrow(
 
   reply = match edit self {
     :all(board) => {
-      (opened, first_reply) = Grid.open(board, guess, needed, choose)
+      (opened, first_reply) = Grid.open(board, guess, policy, choose)
       self = :grid(opened)
       first_reply
     }
-    :grid(grid) => grid.narrow(guess, needed, choose)
-    :roster(roster) => roster.narrow(guess, choose)
+    :grid(grid) => grid.narrow(guess, policy, choose)
+    :roster(roster) => roster.narrow(guess, policy, choose)
   }
 
   spec kept = @members()

@@ -1,6 +1,10 @@
 import random
 
+import ./draw { Draw }
 import ./test/plain
+
+// A draw needs every group. These tests then make the choice themselves.
+const any_draw: Policy = :drawn(Draw { strictness: 0, number: 0 })
 
 // Some of these start as a roster, and others as a grid that lasts for one guess or for several.
 const boards: List<(Int, Int)> = [
@@ -36,10 +40,10 @@ test "a million secrets become a grid, and later a roster" {
   var set = SecretSet.all(Board.new(6, 10))
   expect set.size() == 1_000_000 and set.at(314_159) == [3, 1, 4, 1, 5, 9]
 
-  _ = set.narrow([0, 0, 1, 2, 3, 4], :largest_group, reply.choose_group)
+  _ = set.narrow([0, 0, 1, 2, 3, 4], :largest, policy.choose_by)
   expect set is :grid(_) and set.size() == 208_945
   while set.size() > 100 {
-    _ = set.narrow(set.at(set.size() / 3), :largest_group, reply.choose_group)
+    _ = set.narrow(set.at(set.size() / 3), :largest, policy.choose_by)
   }
 
   expect set is :roster(_)
@@ -52,7 +56,7 @@ fn expect_plain_groups(set: SecretSet, guess: [Color]) {
   for (exact, misplaced), members in expected {
     var kept = copy set
     chosen = Group { reply: Reply { exact, misplaced }, size: members.size }
-    answer = kept.narrow(guess, :every_group, groups => {
+    answer = kept.narrow(guess, any_draw, (groups, _, _) => {
       expect groups.size == expected.size and groups.has(chosen) and groups == split
       chosen
     })
@@ -77,10 +81,10 @@ test "any guess splits any set as the plain version does" (seed: u64) {
     expect_plain_groups(set, guess)
 
     var host = plain.Host { secrets: set.list() }, dodged = copy set
-    answer = dodged.narrow(guess, :largest_group, reply.choose_group)
+    answer = dodged.narrow(guess, :largest, policy.choose_by)
     expect (answer.exact, answer.misplaced) == host.guess(guess) and dodged.list() == host.secrets
 
-    _ = set.narrow(guess, :every_group, groups => groups[rng.below(groups.size)])
+    _ = set.narrow(guess, any_draw, (groups, _, _) => groups[rng.below(groups.size)])
     for index, secret in set.list() { expect set.at(index) == secret }
   }
 }

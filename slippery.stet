@@ -1,7 +1,8 @@
 // A host for colored-peg guessing games that puts off choosing its secret for as long as it can.
 //
 // It keeps every secret that fits what it has said. For each guess, it groups them by the reply
-// that each would give, and keeps the largest group.
+// that each would give, and keeps one group. That's the largest in an ordinary round, and is drawn
+// from a seed in a varied one.
 
 pub module
 
@@ -9,9 +10,11 @@ part proofs/slippery
 
 import ./board { Board, offer }
 import ./codes { all_codes }
+import ./draw { Draw }
+import ./policy { Policy, choose_by }
 import ./proofs/sums
-import ./reply { are_groups, choose_group, ranks_before, score }
-import ./rules { gives, is_best_reply }
+import ./reply { are_groups, ranks_before, score }
+import ./rules { gives, is_allowed_reply, is_best_reply, is_drawn_reply }
 import ./secrets { SecretSet }
 
 pub type Color = board.Color
@@ -19,6 +22,9 @@ pub type Reply = reply.Reply
 pub type Group = reply.Group
 pub type BoardError = board.BoardError
 pub type CodeError = board.CodeError
+pub type Strictness = draw.Strictness
+pub type StrictnessError = draw.StrictnessError
+pub type Variation = draw.Variation
 
 pub data Turn { guess: List<Color>, reply: Reply }
 
@@ -30,7 +36,12 @@ RoundOver is Shown {
 }
 
 // One game against the host. A copy plays on by itself, so it can be kept to undo a guess.
-pub type Round { board: Board, secrets: SecretSet, pub readonly turns: List<Turn> }
+pub type Round {
+  board: Board,
+  secrets: SecretSet,
+  pub readonly turns: List<Turn>,
+  pub readonly variation: Variation?,  // The seed and strictness, or none in an ordinary round.
+}
   claim @secrets.is_valid() and @secrets.is_on(@board.pegs, @board.colors)
   // The host keeps just the secrets that fit its replies, and there's always one.
   claim @secrets.members() == @fitting() and @fitting().size > 0
@@ -48,8 +59,8 @@ pub spec fn Round.fitting(self) -> [List<Color>] {
   all_codes(@board.pegs, @board.colors).filter(secret => gives_every_reply(secret, @turns))
 }
 
-// Starts a round in which every code is a possible secret. Colors are numbered from 0, and a code
-// may repeat them.
+// Starts an ordinary round, in which every code is a possible secret. Colors are numbered from 0,
+// and a code may repeat them.
 pub fn Round.new(pegs: Int, colors: Int) -> Round fails BoardError {
   claim succeeds == (1 <= pegs <= 32 and 1 <= colors <= 256 and colors.power(pegs) <= 1 << 32)
   claim if not (1 <= pegs <= 32) {
@@ -68,11 +79,49 @@ pub fn Round.new(pegs: Int, colors: Int) -> Round fails BoardError {
     result.turns.is_empty() and result.fitting() == all_codes(pegs, colors)
   }
 
+  claim if succeeds { result.variation is none }
   claim never panics
   claim terminates
 
   new_board = Board.new(pegs, colors)
-  Round { board: new_board, secrets: :all(new_board), turns: [] }
+  Round { board: new_board, secrets: :all(new_board), turns: [], variation: none }
+}
+
+// Starts a round whose host draws each reply, by the seed, from those whose groups hold at least
+// strictness percent of the largest. The same arguments and guesses always get the same replies.
+pub fn Round.varied(pegs: Int, colors: Int, seed: u64, strictness: Int) -> Round
+    fails BoardError | StrictnessError {
+  claim if not (1 <= pegs <= 32) {
+    fails BoardError.pegs_out_of_range(found) and found == pegs
+  } else if not (1 <= colors <= 256) {
+    fails BoardError.colors_out_of_range(found) and found == colors
+  } else if colors.power(pegs) > 1 << 32 {
+    fails BoardError.too_many_secrets
+  } else if not (0 <= strictness <= 100) {
+    fails StrictnessError { found } and found == strictness
+  } else {
+    succeeds
+  }
+
+  claim if succeeds {
+    result.pegs() == pegs and result.colors() == colors and not result.is_won()
+  }
+
+  claim if succeeds {
+    result.turns.is_empty() and result.fitting() == all_codes(pegs, colors)
+  }
+
+  claim if succeeds {
+    result.variation is some(kept) and kept.seed == seed and kept.strictness == strictness
+  }
+
+  claim never panics
+  claim terminates
+
+  var round = Round.new(pegs, colors)
+  percent = Strictness.of(strictness) else fail StrictnessError { found: strictness }
+  round.variation = Variation { seed, strictness: percent }
+  round
 }
 
 pub fn Round.pegs(self) -> Int { @board.pegs }
@@ -90,8 +139,8 @@ pub fn Round.remaining(self) -> Size {
 // Whether the host has admitted defeat.
 pub fn Round.is_won(self) -> Bool { @turns.last() is some(turn) and turn.reply.exact == @pegs() }
 
-// Answers a guess with the reply that leaves the most secrets. A tie goes to the fewest exact pegs,
-// and then the fewest misplaced.
+// Answers a guess. An ordinary round gives the reply that leaves the most secrets, and a tie goes
+// to the fewest exact pegs, and then the fewest misplaced. A varied round draws an allowed reply.
 pub fn Round.guess(edit self, code: [Color]) -> Reply fails CodeError | RoundOver {
   claim succeeds
     == (not (old self).is_won() and code.size == @pegs() and code.all(color => color < @colors()))
@@ -110,11 +159,21 @@ pub fn Round.guess(edit self, code: [Color]) -> Reply fails CodeError | RoundOve
   claim if succeeds { @turns == old @turns + [Turn { guess: code, reply: result }] }
   claim if succeeds { @is_won() == (result.exact == code.size) }
   claim @pegs() == (old self).pegs() and @colors() == (old self).colors()
+  claim @variation == old @variation
 
   spec before = (old self).fitting()
 
   // The reply and the survivors are the plain host's.
-  claim if succeeds { is_best_reply(before, code, result.exact, result.misplaced) }
+  claim if succeeds and @variation is none {
+    is_best_reply(before, code, result.exact, result.misplaced)
+  }
+
+  claim if succeeds and @variation is some(varied) {
+    number = Draw.new(varied, old @turns.size).number
+    is_allowed_reply(before, code, varied.strictness, result.exact, result.misplaced)
+      and is_drawn_reply(before, code, varied.strictness, number, result.exact, result.misplaced)
+  }
+
   claim if succeeds {
     @fitting() == before.filter(secret => gives(secret, code, result.exact, result.misplaced))
   }
@@ -134,9 +193,14 @@ pub fn Round.guess(edit self, code: [Color]) -> Reply fails CodeError | RoundOve
   claim terminates
 
   @check(code)
+  policy: Policy = if @variation is some(varied) {
+    :drawn(Draw.new(varied, @turns.size))
+  } else {
+    :largest
+  }
 
   // allow(slow-guard): a guess has at most 32 pegs.
-  answer = @secrets.narrow(code, :largest_group, choose_group)
+  answer = @secrets.narrow(code, policy, choose_by)
   proof after_reply(@board, @turns, Turn { guess: code, reply: answer })
   @turns.push(Turn { guess: code, reply: answer })
   answer

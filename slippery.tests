@@ -188,3 +188,33 @@ test "rounds that are won give back the memory of the secrets that they had" {
 
   expect kept == 40
 }
+
+test "a round tells its seed and strictness, or that it has none" {
+  (seed, strictness) = (each(u64(0), u64.max_value()), each(0, 100))
+  var round = Round.varied(4, 6, seed, strictness)
+  _ = round.guess([0, 0, 1, 1])
+  expect round.variation is some(kept) and kept.seed == seed and kept.strictness == strictness
+  expect Round.new(4, 6).variation is none
+}
+
+test "a bad strictness is refused by name, but a bad board is named first" {
+  expect Round.varied(4, 6, 1, 101) fails StrictnessError { found: 101 }
+  expect Round.varied(4, 6, 1, -1) fails StrictnessError { found: -1 }
+  expect "{StrictnessError { found: 101 }}" == "a round's strictness is 0 to 100, not 101"
+  expect Round.varied(0, 6, 1, 101) fails BoardError.pegs_out_of_range(0)
+  expect Round.varied(4, 0, 1, 101) fails BoardError.colors_out_of_range(0)
+  expect Round.varied(32, 3, 1, 101) fails BoardError.too_many_secrets
+}
+
+test "a varied round goes as it does with the plain host" (seed: u64) {
+  var rng = random.new(seed)
+  (pegs, colors) = (rng.between(1, 5), rng.between(1, 6))
+  strictness = [0, 100, rng.between(0, 100)][rng.below(3)]
+  var round = Round.varied(pegs, colors, seed, strictness)
+  var host = plain.Host.varied(pegs, colors, seed, strictness)
+  while not round.is_won() {
+    any_code = List.filled_by(pegs, _ => Color(rng.below(colors)))
+    fitting = host.secrets[rng.below(host.secrets.size)]
+    play_both(edit round, edit host, if rng.chance(0.5) { any_code } else { fitting })
+  }
+}

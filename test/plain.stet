@@ -62,15 +62,60 @@ pub fn preview(secrets: [List<u8>], guess: [u8]) -> List<(Reply, Int)> {
   by_reply.keys().sorted().map(reply => (reply, by_reply[reply].size)).sorted_by(entry => -entry.1)
 }
 
-pub data Host { secrets: List<List<u8>> }
+// SplitMix64's mixer, as README.md gives it.
+fn mix(start: u64) -> u64 {
+  var z = start
+  z = (z ^ (z >> 30)) *% 0xbf58476d1ce4e5b9
+  z = (z ^ (z >> 27)) *% 0x94d049bb133111eb
+  z ^ (z >> 31)
+}
+
+// The draw of a varied round, from README.md's words.
+pub type Dice { state: u64, strictness: Int }
+
+pub fn Dice.new(seed: u64, strictness: Int) -> Dice { Dice { state: mix(seed), strictness } }
+
+// Draws the reply to the next guess, given the size of each group that isn't empty.
+pub fn Dice.draw(edit self, sizes: Map<Reply, Int>, pegs: Int) -> Reply {
+  @state = @state +% 0x9e3779b97f4a7c15
+  largest = sizes.values().max() else panic("no secret is left")
+  allowed = sizes.keys().sorted().filter(reply => {
+    if reply.0 == pegs {
+      sizes.values().sum() == 1
+    } else {
+      sizes[reply] * 100 >= largest * @strictness
+    }
+  })
+
+  place = mix(@state) % u64(allowed.sum(reply => sizes[reply]))
+  var total = 0
+  allowed.first_where(reply => {
+    total += sizes[reply]
+    u64(total) > place
+  }) else panic("the running total ends above the place")
+}
+
+// A host with no dice plays an ordinary round.
+pub data Host { secrets: List<List<u8>>, dice: Dice? = none }
 
 pub fn Host.new(pegs: Int, colors: Int) -> Host { Host { secrets: all_codes(pegs, colors) } }
 
-// Keeps the largest group. Replies are tried from the least, so a tie goes to that one.
+pub fn Host.varied(pegs: Int, colors: Int, seed: u64, strictness: Int) -> Host {
+  Host { secrets: all_codes(pegs, colors), dice: Dice.new(seed, strictness) }
+}
+
+// Keeps the group that's drawn, or else the largest. Replies are tried from the least, so a tie
+// goes to that one.
 pub fn Host.guess(edit self, guess: [u8]) -> Reply {
   require every secret in @secrets { secret.size == guess.size }
 
   by_reply = groups(@secrets, guess)
+  if edit @dice is some(dice) {
+    drawn = dice.draw(Map.of(by_reply.keys(), reply => (reply, by_reply[reply].size)), guess.size)
+    @secrets = by_reply[drawn]
+    return drawn
+  }
+
   var best = (0, 0)
   @secrets = []
   for reply in by_reply.keys().sorted() {
