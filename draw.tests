@@ -43,3 +43,20 @@ test number {
   20270107, 9              => 0xcaa4_c823_8f31_390e
   0xffff_ffff_ffff_ffff, 0 => 0xa577_782b_c52a_9f5a
 }
+
+// Whether the pairs' remainders fall evenly into a table of 6 by 6. With 35 degrees of freedom,
+// chance alone gives a chi-square over 75 once in ten thousand times.
+fn are_unrelated(pairs: [(u64, u64)]) -> Bool {
+  var cells = [0; 36]
+  for (a, b) in pairs { cells[Int(a % 6 * 6 + b % 6)] += 1 }
+  expected = pairs.size / 36
+  cells.sum(count => (count - expected).pow(2)) <= 75 * expected
+}
+
+test "neighboring seeds and turns draw unrelated numbers" {
+  (seeds_on, turns_on) = each((1, 0), (0, 1), (1, 1), (1, -1), (100, 0), (0, 2))
+  first = each(0, 20270107)
+  expect are_unrelated(List.filled_by(7200, at => {
+    (number(u64(first + at), 1), number(u64(first + at + seeds_on), 1 + turns_on))
+  }))
+}

@@ -94,9 +94,7 @@ fn play_both(edit round: Round, edit host: plain.Host, guess: [Color]) {
   expect round.remaining() == host.secrets.size
   expect round.is_won() == was_last_secret
 
-  var secrets = List<List<Color>>()
-  round.each_secret(secret => secrets.push(copy secret))
-  expect secrets == host.secrets
+  expect secrets_of(round) == host.secrets
   expect round.reveal_secret() == host.secrets[0]
 }
 
@@ -216,5 +214,113 @@ test "a varied round goes as it does with the plain host" (seed: u64) {
     any_code = List.filled_by(pegs, _ => Color(rng.below(colors)))
     fitting = host.secrets[rng.below(host.secrets.size)]
     play_both(edit round, edit host, if rng.chance(0.5) { any_code } else { fitting })
+  }
+}
+
+// How often each reply answers a first guess, with the secrets that it leaves, over seeds from 1.
+fn first_replies(
+  pegs: Int,
+  colors: Int,
+  strictness: Int,
+  guess: [Color],
+  seeds: Size,
+) -> Map<(plain.Reply, Int), Int> {
+  var counts = Map<(plain.Reply, Int), Int>()
+  for seed in 1..=seeds {
+    var round = Round.varied(pegs, colors, u64(seed), strictness)
+    answer = round.guess(guess)
+    counts.increment(((answer.exact, answer.misplaced), round.remaining()))
+  }
+
+  counts
+}
+
+fn small_board_replies(strictness: Int) -> List<plain.Reply> {
+  first_replies(2, 3, strictness, [0, 1], 200).keys().map(key => key.0).sorted()
+}
+
+test small_board_replies {
+  51 => [(1, 0)]
+  50 => [(0, 1), (1, 0)]
+  26 => [(0, 1), (1, 0)]
+  25 => [(0, 0), (0, 1), (0, 2), (1, 0)]
+  0  => [(0, 0), (0, 1), (0, 2), (1, 0)]
+}
+
+test "chances are in proportion to the groups' sizes" {
+  counts = first_replies(2, 3, 0, [0, 1], 8000)
+  expect counts.keys().sorted() == [((0, 0), 1), ((0, 1), 2), ((0, 2), 1), ((1, 0), 4)]
+  for (_, size), count in counts { expect (count - 1000 * size).abs() <= 200 }
+}
+
+test "the strictest hosts share a three-way tie evenly" {
+  counts = first_replies(4, 6, each(100, 82), [0, 0, 1, 1], 900)
+  expect counts.keys().sorted() == [((0, 0), 256), ((0, 1), 256), ((1, 0), 256)]
+  for _, count in counts { expect (count - 300).abs() <= 50 }
+}
+
+test "a group of 81.25 percent of the largest is allowed at 81" {
+  counts = first_replies(4, 6, 81, [0, 0, 1, 1], 100)
+  expect counts.keys().sorted() == [((0, 0), 256), ((0, 1), 256), ((1, 0), 256), ((1, 1), 208)]
+}
+
+test "a varied host admits defeat only on the last secret" (seed: u64, strictness: Strictness) {
+  var round = Round.varied(1, 2, seed, strictness)
+  expect round.guess([0]) == Reply { exact: 0, misplaced: 0 }
+  expect round.guess([0]) == Reply { exact: 0, misplaced: 0 }
+  expect round.guess([1]) == Reply { exact: 1, misplaced: 0 } and round.is_won()
+  expect round.guess([1]) fails RoundOver {}
+  expect round.preview([1]) fails RoundOver {}
+}
+
+const by_heart: List<List<Color>> = [
+  [4, 5, 4, 5],
+  [0, 2, 3, 2],
+  [1, 0, 3, 0],
+  [2, 1, 3, 3],
+  [1, 2, 0, 1],
+]
+
+test "the guesses that always win an ordinary round seldom win a varied one" {
+  var ordinary = Round.new(4, 6)
+  left = by_heart.map(guess => {
+    _ = ordinary.guess(guess)
+    ordinary.remaining()
+  })
+
+  expect left == [256, 46, 7, 1, 1] and ordinary.is_won()
+
+  var wins = 0
+  for seed in 1..=1000 {
+    var round = Round.varied(4, 6, u64(seed), 50)
+    for guess in by_heart {
+      if not round.is_won() { _ = round.guess(guess) }
+    }
+
+    wins += Int(round.is_won())
+  }
+
+  expect wins < 30
+}
+
+fn secrets_of(round: Round) -> List<List<Color>> {
+  var secrets = List<List<Color>>()
+  round.each_secret(secret => secrets.push(copy secret))
+  secrets
+}
+
+test "no preview, revealed secret, refused guess or copy changes a later reply" {
+  var quiet = Round.varied(6, 10, 20270107, 0), busy = Round.varied(6, 10, 20270107, 0)
+  guesses: List<List<Color>> = [[0, 0, 1, 1, 2, 2], [3, 3, 4, 4, 5, 5], [6, 6, 7, 7, 8, 8]]
+  for guess in guesses {
+    _ = busy.preview([0, 1, 2, 3, 4, 5])
+    _ = busy.reveal_secret()
+    expect busy.guess([0, 0, 1, 1, 2]) fails :wrong_length(6, 5)
+    var astray = copy busy, twin = copy busy
+    _ = astray.guess([9; 6])
+
+    answer = quiet.guess(guess)
+    expect busy.guess(guess) == answer and twin.guess(guess) == answer
+    expect secrets_of(busy) == secrets_of(quiet)
   }
 }
