@@ -1,7 +1,6 @@
 import system { FakeEnv, FakeLog, FakeStdin, FakeStdout }
 
-// Returns what the demo prints after its greeting.
-fn play(arguments: List<Text>, input: Str) -> List<Text> {
+fn printed(arguments: List<Text>, input: Str) -> List<Text> {
   var stdout = FakeStdout.new()
   code = with Console = edit stdout,
       Log = FakeLog.new(),
@@ -11,8 +10,11 @@ fn play(arguments: List<Text>, input: Str) -> List<Text> {
   }
 
   expect code == 0
-  stdout.out.utf8_lossy().lines()[2..].map(line => copy line)
+  stdout.out.utf8_lossy().lines().map(line => copy line)
 }
+
+// Returns what an ordinary round prints after its greeting.
+fn play(arguments: List<Text>, input: Str) -> List<Text> { copy printed(arguments, input)[2..] }
 
 test "the player corners the host" {
   expect play(["--pegs", "1", "--colors", "2"], "0\n?\n1\n0\n") == [
@@ -31,4 +33,51 @@ test "a bad line is explained, and giving up shows a secret" {
     "0 exact, 2 misplaced. 1 secret left.",
     "Giving up? It was 10 all along.",
   ]
+}
+
+test "a ? before a guess previews it, and isn't a turn" {
+  expect play(["--pegs", "2", "--colors", "2"], "?00\n?0\n?02\n?red\n00\n ? 0 1\n01\n10\n") == [
+    "  1 exact, 0 misplaced: 2 secrets",
+    "  0 exact, 0 misplaced: 1 secret",
+    "  2 exact, 0 misplaced: 1 secret",
+    "Try again: a code needs 2 pegs, not 1.",
+    "Try again: this game has no color 2.",
+    "Type a digit for each peg, or ? to see a secret that fits.",
+    "1 exact, 0 misplaced. 2 secrets left.",
+    "  0 exact, 2 misplaced: 1 secret",
+    "  2 exact, 0 misplaced: 1 secret",
+    "0 exact, 2 misplaced. 1 secret left.",
+    "You've cornered me, in 3 guesses.",
+  ]
+}
+
+test "a seed starts a varied round, whose strictness is 50 unless it's given" {
+  expect printed(["--seed", "18446744073709551615"], "")[0]
+    == "Seed 18446744073709551615, strictness 50."
+  lines =
+    printed(["--pegs", "2", "--colors", "3", "--seed", "20270107", "--strictness", "0"], "01\n")
+  expect lines[0] == "Seed 20270107, strictness 0."
+  expect lines[3] == "1 exact, 0 misplaced. 4 secrets left."
+  expect printed(["--pegs", "2", "--colors", "3", "--seed", "1", "--strictness", "0"], "01\n")[3]
+    == "0 exact, 1 misplaced. 2 secrets left."
+}
+
+test "a missing seed is drawn at random, and the one that's printed replays the round" {
+  guesses = "0011\n2233\n0145\n"
+  (first, second) =
+    (printed(["--strictness", "0"], guesses), printed(["--strictness", "0"], guesses))
+  expect first[0] != second[0] and first[0].ends_with(", strictness 0.")
+
+  seed = first[0].trim_prefix("Seed ").cut(',').0
+  expect printed(["--strictness", "0", "--seed", copy seed], guesses)[..6] == first[..6]
+}
+
+test "a bad strictness is refused" {
+  strictness = each(101, -1)
+  with Console = FakeStdout.new(),
+      Log = FakeLog.new(),
+      Env = FakeEnv { arguments: ["--strictness", "{strictness}"] },
+      Stdin = FakeStdin.new("") {
+    expect main() fails slippery.StrictnessError { found: strictness }
+  }
 }
