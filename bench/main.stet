@@ -13,6 +13,7 @@ data Options {
   pegs: Int = 6,        // pegs in a code
   colors: Int = 10,     // colors to choose from
   games: Size = 5_000,  // games to play
+  strictness: Int?,     // play varied rounds this strict, with seeds from 0
 }
 
 Options is cli.Cli
@@ -29,8 +30,13 @@ fn main() -> u8 {
   options = cli.read<Options>("bench") catch e { return cli.report(e) }
   var rng = random.new(1), guesses = 0, exact = 0, misplaced = 0, remaining = 0
   start = Clock.monotonic()
-  for _ in 0..options.games {
-    var round = Round.new(options.pegs, options.colors)
+  for game in 0..options.games {
+    var round = if options.strictness is some(strictness) {
+      Round.varied(options.pegs, options.colors, u64(game), strictness)
+    } else {
+      Round.new(options.pegs, options.colors)
+    }
+
     while not round.is_won() {
       reply = round.guess(next_guess(round, edit rng))
       exact += reply.exact

@@ -10,12 +10,16 @@ import ../plain
 // The board of 24 colors has two batches of tails.
 const boards = [(6, 10), (5, 8), (4, 6), (17, 2), (10, 3), (4, 24), (3, 40), (2, 256), (1, 65)]
 
-fn compare_game(pegs: Int, colors: Int, edit rng: random.Rng) {
-  var round = Round.new(pegs, colors), host = plain.Host.new(pegs, colors)
+fn compare_game(take round: Round, take host: plain.Host, edit rng: random.Rng) {
+  (pegs, colors) = (round.pegs(), round.colors())
   while not round.is_won() {
     any_code = List.filled_by(pegs, _ => Color(rng.below(colors)))
     guess = if rng.chance(0.3) { any_code } else { host.secrets[rng.below(host.secrets.size)] }
     was_last_secret = host.secrets == [guess]
+    preview: List<(plain.Reply, Int)> =
+      round.preview(guess).map(group => ((group.reply.exact, group.reply.misplaced), group.size))
+    if preview != plain.preview(host.secrets, guess) { panic("the previews differ") }
+
     reply = round.guess(guess)
     if (reply.exact, reply.misplaced) != host.guess(guess) { panic("the replies differ") }
 
@@ -35,7 +39,20 @@ fn compare_game(pegs: Int, colors: Int, edit rng: random.Rng) {
 fn main() {
   var rng = random.new(1)
   for (pegs, colors) in boards {
-    for _ in 0..4 { compare_game(pegs, colors, edit rng) }
+    for _ in 0..4 {
+      compare_game(Round.new(pegs, colors), plain.Host.new(pegs, colors), edit rng)
+    }
+
     Console.print("{pegs} pegs and {colors} colors: the hosts agree")
+  }
+
+  for (pegs, colors) in boards {
+    for strictness in [0, 50, 100] {
+      seed = rng.next()
+      round = Round.varied(pegs, colors, seed, strictness)
+      compare_game(round, plain.Host.varied(pegs, colors, seed, strictness), edit rng)
+    }
+
+    Console.print("{pegs} pegs and {colors} colors: the varied hosts agree")
   }
 }

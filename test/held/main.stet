@@ -13,8 +13,8 @@ const rounds = 300
 const working_bytes = 4 << 20
 const round_bytes = 16 << 10
 
-fn played_down_to(most: Size, pegs: Int, colors: Int, edit rng: random.Rng) -> Round {
-  var round = Round.new(pegs, colors)
+fn played_down_to(most: Size, take round: Round, edit rng: random.Rng) -> Round {
+  (pegs, colors) = (round.pegs(), round.colors())
   while round.remaining() > most {
     any_code = List.filled_by(pegs, _ => Color(rng.below(colors)))
     fitting = round.reveal_secret(rng.below(round.remaining()))
@@ -24,15 +24,25 @@ fn played_down_to(most: Size, pegs: Int, colors: Int, edit rng: random.Rng) -> R
   round
 }
 
+fn keep_rounds(
+  most: Size,
+  start: fn(u64) -> Round fails slippery.BoardError | slippery.StrictnessError,
+) {
+  memory = working_bytes + rounds * (round_bytes + 8 * most)
+  _ = tasks.isolated(limits: tasks.Limits { memory }, () => {
+    var rng = random.new(1)
+    List.filled_by(rounds, at => played_down_to(most, start(u64(at)), edit rng)).size
+  })
+}
+
 fn main() {
   for (pegs, colors) in boards {
     for most in [1, 30, 1000] {
       Console.print("{pegs} pegs and {colors} colors, down to {most}")
-      memory = working_bytes + rounds * (round_bytes + 8 * most)
-      _ = tasks.isolated(limits: tasks.Limits { memory }, () => {
-        var rng = random.new(1)
-        List.filled_by(rounds, _ => played_down_to(most, pegs, colors, edit rng)).size
-      })
+      keep_rounds(most, _ => Round.new(pegs, colors))
+
+      // At a strictness of 0, one reply can take a round from millions of secrets to a few.
+      keep_rounds(most, seed => Round.varied(pegs, colors, seed, 0))
     }
   }
 }

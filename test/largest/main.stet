@@ -12,6 +12,7 @@ import ../plain
 // Checks games on the largest boards.
 data Options {
   stripes: Bool = false,  // play the striped guesses, which take the most memory known
+  varied: Bool = false,   // play varied rounds, and preview each guess
 }
 
 Options is cli.Cli
@@ -29,18 +30,32 @@ fn check_opening(pegs: Int, colors: Int, exact: Size, remaining: Size) -> Round 
   round
 }
 
-// Plays one guess, and panics unless the reply and the count are those of the largest group.
-fn check_guess(edit round: Round, edit turns: List<counting.Turn>, guess: [Color]) {
+// Plays one guess, and panics unless the reply and the count are those of the group that the dice
+// draw, or else of the largest.
+fn check_guess(
+  edit round: Round,
+  edit dice: plain.Dice?,
+  edit turns: List<counting.Turn>,
+  guess: [Color],
+) {
   sizes = counting.group_sizes(round.colors(), turns, guess)
-  best = sizes.keys().min_by(reply => (-sizes[reply], reply)) else panic("no secret fits")
+  ranked = sizes.keys().sorted_by(reply => (-sizes[reply], reply))
+  var expected = ranked.first() else panic("no secret fits")
+  if edit dice is some(rolled) {
+    expected = rolled.draw(sizes, guess.size)
+    preview: List<(plain.Reply, Int)> =
+      round.preview(guess).map(group => ((group.reply.exact, group.reply.misplaced), group.size))
+    if preview != ranked.map(reply => (reply, sizes[reply])) { panic("the preview is wrong") }
+  }
+
   reply = round.guess(guess)
-  if (reply.exact, reply.misplaced) != best { panic("the reply is wrong") }
-  if round.remaining() != sizes[best] { panic("the count is wrong") }
+  if (reply.exact, reply.misplaced) != expected { panic("the reply is wrong") }
+  if round.remaining() != sizes[expected] { panic("the count is wrong") }
   if round.is_won() != (sizes.keys() == [(guess.size, 0)]) {
     panic("the win came at the wrong time")
   }
 
-  turns.push(counting.Turn { guess, reply: best })
+  turns.push(counting.Turn { guess, reply: expected })
 }
 
 fn check_fits(secret: [Color], turns: [counting.Turn]) {
@@ -66,12 +81,18 @@ fn check_survivors(round: Round, turns: [counting.Turn]) {
 }
 
 // Plays to a win, with one guess in four that needn't fit.
-fn check_game(pegs: Int, colors: Int, edit rng: random.Rng) {
-  var round = Round.new(pegs, colors), turns = List<counting.Turn>()
+fn check_game(take round: Round, take dice: plain.Dice?, edit rng: random.Rng) {
+  (pegs, colors) = (round.pegs(), round.colors())
+  var turns = List<counting.Turn>()
   while not round.is_won() {
     any_code = List.filled_by(pegs, _ => Color(rng.below(colors)))
     fitting = round.reveal_secret(rng.below(round.remaining()))
-    check_guess(edit round, edit turns, if rng.chance(0.25) { any_code } else { fitting })
+    check_guess(
+      edit round,
+      edit dice,
+      edit turns,
+      if rng.chance(0.25) { any_code } else { fitting },
+    )
 
     // The last index is only in reach if the set has as many secrets as the tally said.
     check_fits(round.reveal_secret(round.remaining() - 1), turns)
@@ -84,10 +105,10 @@ fn check_game(pegs: Int, colors: Int, edit rng: random.Rng) {
 // Each of these guesses differs from every other at half of its pegs. That cuts the grid into far
 // more parts than random guesses do, and leaves millions of secrets to be listed.
 fn check_stripes() {
-  var round = Round.new(32, 2), turns = List<counting.Turn>()
+  var round = Round.new(32, 2), dice: plain.Dice? = none, turns = List<counting.Turn>()
   for turn in 0..12 {
     guess = List.filled_by(32, peg => Color(u64(peg & turn).count_ones() % 2))
-    check_guess(edit round, edit turns, guess)
+    check_guess(edit round, edit dice, edit turns, guess)
     check_fits(round.reveal_secret(round.remaining() - 1), turns)
   }
 
@@ -104,12 +125,76 @@ fn check_boards() {
   while not round.is_won() { _ = round.guess(round.reveal_secret(round.remaining() / 2)) }
 
   var rng = random.new(1)
-  for (pegs, colors) in [(32, 2), (20, 3), (4, 256)] { check_game(pegs, colors, edit rng) }
+  for (pegs, colors) in [(32, 2), (20, 3), (4, 256)] {
+    check_game(Round.new(pegs, colors), none, edit rng)
+  }
+
   Console.print("the largest boards work")
+}
+
+// The count by halves takes many minutes on these games, so this draws from the round's own
+// previews. They have to add up, and the group that's drawn has to be what remains.
+fn check_by_previews(pegs: Int, colors: Int, edit rng: random.Rng) {
+  seed = rng.next()
+  var round = Round.varied(pegs, colors, seed, 0), dice = plain.Dice.new(seed, 0)
+  var turns = List<counting.Turn>()
+  while not round.is_won() {
+    guess = round.reveal_secret(rng.below(round.remaining()))
+    var sizes = Map<plain.Reply, Int>()
+    for group in round.preview(guess) {
+      sizes[(group.reply.exact, group.reply.misplaced)] = group.size
+    }
+
+    if sizes.values().sum() != round.remaining() { panic("the preview doesn't add up") }
+
+    expected = dice.draw(sizes, pegs)
+    reply = round.guess(guess)
+    if (reply.exact, reply.misplaced) != expected { panic("the reply is wrong") }
+    if round.remaining() != sizes[expected] { panic("the count is wrong") }
+
+    turns.push(counting.Turn { guess, reply: expected })
+    check_fits(round.reveal_secret(round.remaining() - 1), turns)
+    if round.remaining() <= 10_000 { check_survivors(round, turns) }
+  }
+
+  Console.print("{pegs} pegs and {colors} colors: won in {turns.size} guesses")
+}
+
+fn check_varied() {
+  var openings = Set<(Int, Int, Int)>()
+  for seed in 1..=8 {
+    var round = Round.varied(32, 2, u64(seed), 90)
+    reply = round.guess([0; 32])
+    openings.add((reply.exact, reply.misplaced, round.remaining()))
+  }
+
+  if openings.keys().sorted()
+      != [(15, 0, 565_722_720), (16, 0, 601_080_390), (17, 0, 565_722_720)] {
+    panic("the openings at a strictness of 90 are wrong")
+  }
+
+  var rng = random.new(1)
+  for (pegs, colors, strictness) in [(32, 2, 0), (20, 3, 50), (4, 256, 100)] {
+    seed = rng.next()
+    check_game(
+      Round.varied(pegs, colors, seed, strictness),
+      plain.Dice.new(seed, strictness),
+      edit rng,
+    )
+  }
+
+  for (pegs, colors) in [(4, 256), (8, 16)] { check_by_previews(pegs, colors, edit rng) }
 }
 
 fn main() -> u8 {
   options = cli.read<Options>("largest") catch e { return cli.report(e) }
-  if options.stripes { check_stripes() } else { check_boards() }
+  if options.stripes {
+    check_stripes()
+  } else if options.varied {
+    check_varied()
+  } else {
+    check_boards()
+  }
+
   0
 }
