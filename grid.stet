@@ -23,9 +23,9 @@ import ./half { Half, Row, batch_rows, lane_of, lanes, order_of, size_of }
 import ./matches { Mask, Matches, batch_lanes, full_mask, has_lane }
 import ./packing { Packing, start_fits }
 import ./pairs { is_paired, pair_mask, partner_count }
-import ./policy { Policy }
+import ./policy { Policy, choice_is_plain, has_a_choice }
 import ./proofs/sums
-import ./reply { Group, Needed, Reply, Tally, leads_to_best }
+import ./reply { Group, Needed, Reply, Tally, is_split, leads_to_best }
 import ./roster
 import ./rules { exact_pegs, gives, group_size, matched_pegs }
 import ./search { Candidates, is_in_row, is_row_of }
@@ -198,6 +198,7 @@ internal fn Grid.split(self, guess: [Color]) -> List<Group> {
   proved require is_code(guess, @packing.pegs, @packing.colors)
   proved require @is_counted()
 
+  claim is_split(result, @members(), guess)
   claim never panics
   claim terminates
 
@@ -224,7 +225,16 @@ internal fn Grid.narrow(
   claim terminates
 
   scores = Scores.new(@heads, @tails, guess)
-  chosen = choose(@groups(scores, policy.needed()), policy, guess.size)
+  groups = @groups(scores, policy.needed())
+  prove @members().count(secret => secret == guess) <= 1 by {
+    codes.listed_once(guess, @packing.pegs, @packing.colors)
+    prove @members().count(secret => secret == guess)
+      <= @all_codes().count(secret => secret == guess)
+  }
+
+  proof has_a_choice(policy, groups, @members(), guess)
+  chosen = choose(groups, policy, guess.size)
+  proof choice_is_plain(policy, groups, @members(), guess, chosen)
   prove chosen.reply.exact + chosen.reply.misplaced <= guess.size by {
     codes.all_codes_has_each(@packing.pegs, @packing.colors)
     rules.group_is_possible(@members(), guess, chosen.reply.exact, chosen.reply.misplaced)
@@ -268,6 +278,7 @@ fn Grid.groups(self, scores: Scores, needed: Needed) -> List<Group> {
   spec guess = scores.matches.guess
 
   claim if @is_counted() { leads_to_best(result, @members(), guess) }
+  claim if needed == :every_group { is_split(result, @members(), guess) }
   claim never panics
   claim terminates
 
@@ -315,8 +326,13 @@ inline fn Grid.groups_below(
   proved require below > tally.pegs or tally.has_lead(below, @size)
 
   claim if @is_counted() { leads_to_best(result, @members(), guess) }
+  claim if below > tally.pegs { is_split(result, @members(), guess) }
 
   groups = tally.groups(below)
+  proof if below > tally.pegs {
+    reply.full_tally_is_split(tally, below, groups, @members(), guess)
+  }
+
   proof if @is_counted() {
     reply.decided_tally_leads_to_best(tally, below, groups, @members(), guess)
   }

@@ -1,14 +1,20 @@
 // Which group a host keeps: the largest in an ordinary round, and one that's drawn in a varied one.
 
+part proofs/policy
+
 import ./board { Color }
 import ./draw { Draw }
-import ./reply { Group, Needed, Reply, choose_group }
-import ./rules { is_best_reply, is_drawn_reply }
+import ./reply { Group, Needed, Reply, choose_group, is_choice, is_split, leads_to_best }
+import ./rules {
+  allowed_before, exact_pegs, gives, group_size, is_allowed_reply, is_best_reply, is_drawn_reply,
+  matched_pegs,
+}
 
 pub type Policy = largest | drawn(Draw)
 
 // Whether the plain host gives this reply under the policy.
 pub spec fn Policy.gives(self, secrets: [List<Color>], guess: [Color], answer: Reply) -> Bool {
+  opaque
   match self {
     :largest => is_best_reply(secrets, guess, answer.exact, answer.misplaced)
     :drawn(draw) =>
@@ -23,7 +29,29 @@ pub inline fn Policy.needed(self) -> Needed {
   }
 }
 
+pub spec fn Policy.can_choose(self, groups: [Group], pegs: Int) -> Bool {
+  opaque
+  match self {
+    :largest => groups.size > 0
+    :drawn(draw) => draw.can_choose(groups, pegs)
+  }
+}
+
+pub spec fn Policy.chooses(self, groups: [Group], pegs: Int, chosen: Group) -> Bool {
+  opaque
+  match self {
+    :largest => is_choice(groups, chosen)
+    :drawn(draw) => any at, group in groups { group == chosen and draw.falls_in(groups, pegs, at) }
+  }
+}
+
 internal fn choose_by(groups: [Group], policy: Policy, pegs: Int) -> Group {
+  proved require policy.can_choose(groups, pegs)
+
+  claim policy.chooses(groups, pegs, result)
+  claim never panics
+  claim terminates
+
   match policy {
     :largest => choose_group(groups)
     :drawn(draw) => draw.choose(groups, pegs)

@@ -1,6 +1,6 @@
 // What the host can say about a guess, and which of those things it chooses to say.
 
-part proofs/reply
+part proofs/reply, proofs/splits
 
 import ./board { Color, PegCount, max_pegs, max_secrets }
 import ./proofs/sums
@@ -279,7 +279,7 @@ spec fn Tally.has_group(self, group: Group) -> Bool {
   matched <= @pegs and group.size == @at(group.reply.exact, matched) > 0
 }
 
-spec fn has_reply(groups: [Group], exact: Int, misplaced: Int) -> Bool {
+pub spec fn has_reply(groups: [Group], exact: Int, misplaced: Int) -> Bool {
   any group in groups {
     group.reply.exact == exact and group.reply.misplaced == misplaced
   }
@@ -287,17 +287,22 @@ spec fn has_reply(groups: [Group], exact: Int, misplaced: Int) -> Bool {
 
 // Returns a group for each reply that was counted, and has fewer exact pegs than `below`.
 pub fn Tally.groups(self, below: Size) -> List<Group> {
-  claim @is_listed(below, result)
+  claim @is_listed(below, result) and is_in_order(result)
   claim never panics
 
   var groups = List<Group>()
   groups.reserve(@sizes.size)
   for exact in 0..min(below, @pegs + 1) {
-    invariant @is_listed(exact, groups)
+    invariant @is_listed(exact, groups) and is_in_order(groups)
 
     proof sums.table_index(exact, @pegs, @pegs + 1, @pegs + 1)
     for misplaced, size in @sizes[exact * (@pegs + 1)..][exact..=@pegs] {
       invariant every group in groups { @has_group(group) and group.reply.exact <= exact }
+      invariant is_in_order(groups)
+      invariant every group in groups {
+        group.reply.exact < exact or group.reply.misplaced < misplaced
+      }
+
       invariant every row in 0..=exact {
         every matched in row..=@pegs {
           if row < exact or matched < exact + misplaced {
@@ -331,6 +336,25 @@ pub spec fn are_groups(groups: [Group], secrets: [List<Color>], guess: [Color]) 
       exact = exact_pegs(secret, guess)
       has_reply(groups, exact, matched_pegs(secret, guess) - exact)
     }
+}
+
+// Whether the replies rise, by their exact pegs and then their misplaced. None is then listed
+// twice.
+pub spec fn is_in_order(groups: [Group]) -> Bool {
+  every later in 0..groups.size {
+    every earlier in 0..later {
+      (a, b) = (groups[earlier].reply, groups[later].reply)
+      a.exact < b.exact or (a.exact == b.exact and a.misplaced < b.misplaced)
+    }
+  }
+}
+
+// Whether these are all of the groups, in that order.
+pub spec fn is_split(groups: [Group], secrets: [List<Color>], guess: [Color]) -> Bool {
+  opaque
+  are_groups(groups, secrets, guess)
+    and is_in_order(groups)
+    and every secret in secrets { secret.size == guess.size }
 }
 
 // Whether the first group is larger, or as large with fewer exact pegs, or else fewer misplaced.

@@ -9,7 +9,7 @@ import sorted/numbers
 import ./board { Board, Color, offer }
 import ./codes as code_lists
 import ./packing { Packing, packs_any_code }
-import ./policy { Policy }
+import ./policy { Policy, choice_is_plain, has_a_choice }
 import ./proofs/sums
 import ./reply {
   ColorUse, ColorUses, Group, Reply, Tally, decided_tally_leads_to_best, lists_colors,
@@ -138,6 +138,7 @@ internal fn Roster.split(self, guess: [Color]) -> List<Group> {
   proved require @size > 0
   proved require code_lists.is_code(guess, @packing.pegs, @packing.colors)
 
+  claim reply.is_split(result, @members(), guess)
   claim never panics
   claim terminates
 
@@ -152,7 +153,7 @@ inline fn Roster.groups(self, scores: [u16], guess: ProofOnly<List<Color>>) -> L
 
   spec secrets = @members()
 
-  claim reply.leads_to_best(result, secrets, guess)
+  claim reply.leads_to_best(result, secrets, guess) and reply.is_split(result, secrets, guess)
   claim never panics
   claim terminates
 
@@ -166,6 +167,7 @@ inline fn Roster.groups(self, scores: [u16], guess: ProofOnly<List<Color>>) -> L
 
   groups = tally.groups(@packing.pegs + 1)
   proof decided_tally_leads_to_best(tally, @packing.pegs + 1, groups, secrets, guess)
+  proof reply.full_tally_is_split(tally, @packing.pegs + 1, groups, secrets, guess)
   groups
 }
 
@@ -178,18 +180,22 @@ internal fn Roster.narrow(
 ) -> Reply {
   proved require @size > 0
   proved require code_lists.is_code(guess, @packing.pegs, @packing.colors)
+  proved require @members().count(secret => secret == guess) <= 1
 
   spec secrets = (old self).members()
 
   claim identical(@packing, old @packing)
-  claim policy.gives(secrets, guess, result)
+  claim policy.gives(secrets, guess, result) and @size > 0
   claim @members() == secrets.filter(secret => gives(secret, guess, result.exact, result.misplaced))
   claim never panics
   claim terminates
 
   scores = @score_all(guess)
-  reply = choose(@groups(scores, proof_only(guess)), policy, guess.size).reply
-  prove policy.gives(secrets, guess, reply)
+  groups = @groups(scores, proof_only(guess))
+  proof has_a_choice(policy, groups, secrets, guess)
+  chosen = choose(groups, policy, guess.size)
+  proof choice_is_plain(policy, groups, secrets, guess, chosen)
+  reply = chosen.reply
   proof rules.group_is_possible(secrets, guess, reply.exact, reply.misplaced)
 
   wanted = (reply.exact << 8) | (reply.exact + reply.misplaced)

@@ -87,12 +87,30 @@ pub spec fn is_allowed_reply(
   exact: Int,
   misplaced: Int,
 ) -> Bool {
+  opaque
   size = group_size(secrets, guess, exact, misplaced)
   size > 0 and (exact != guess.size or secrets == [guess]) and every other_exact in 0..=guess.size {
     every other_misplaced in 0..=guess.size {
       100 * size >= strictness * group_size(secrets, guess, other_exact, other_misplaced)
     }
   }
+}
+
+// So it too admits defeat when the guess is its last secret, and never before.
+pub proof fn allowed_never_concedes_early(
+  secrets: [List<Color>],
+  guess: [Color],
+  strictness: Int,
+  exact: Int,
+  misplaced: Int,
+) {
+  require is_allowed_reply(secrets, guess, strictness, exact, misplaced)
+
+  claim group_size(secrets, guess, exact, misplaced) > 0
+  claim (exact == guess.size) == (secrets == [guess])
+
+  unfold is_allowed_reply(secrets, guess, strictness, exact, misplaced)
+  exact_within_matched(guess, guess)
 }
 
 // The secrets whose replies are allowed, and have fewer exact pegs than this one, or as many exact
@@ -127,6 +145,29 @@ pub spec fn is_drawn_reply(
   is_allowed_reply(secrets, guess, strictness, exact, misplaced)
     and places > 0
     and first <= number % places < first + group_size(secrets, guess, exact, misplaced)
+}
+
+// One number never stands for two replies.
+pub proof fn one_reply_is_drawn(
+  secrets: [List<Color>],
+  guess: [Color],
+  strictness: Int,
+  number: Int,
+  exact: Int,
+  misplaced: Int,
+  later_exact: Int,
+  later_misplaced: Int,
+) {
+  require exact < later_exact or (exact == later_exact and misplaced < later_misplaced)
+  require is_drawn_reply(secrets, guess, strictness, number, exact, misplaced)
+
+  claim not is_drawn_reply(secrets, guess, strictness, number, later_exact, later_misplaced)
+
+  prove allowed_before(secrets, guess, strictness, exact, misplaced + 1)
+    == allowed_before(secrets, guess, strictness, exact, misplaced)
+      + group_size(secrets, guess, exact, misplaced)
+  prove allowed_before(secrets, guess, strictness, exact, misplaced + 1)
+    <= allowed_before(secrets, guess, strictness, later_exact, later_misplaced)
 }
 
 // Misplaced pegs mean what a player takes them to: the guess can be put in an order that makes all

@@ -96,6 +96,7 @@ internal fn SecretSet.split(self, guess: [Color]) -> List<Group> {
   require @can_score(guess)
   proved require @is_valid()
 
+  claim reply.is_split(result, @members(), guess)
   claim never panics
   claim terminates
 
@@ -120,6 +121,7 @@ internal fn SecretSet.narrow(
 ) -> Reply {
   require @can_score(guess)
   proved require @is_valid()
+  proved require @members().count(secret => secret == guess) <= 1
 
   claim @is_valid()
   claim every colors in 1..=256 {

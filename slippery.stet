@@ -199,9 +199,12 @@ pub fn Round.guess(edit self, code: [Color]) -> Reply fails CodeError | RoundOve
     :largest
   }
 
+  proof fits_once(@board, @turns, code)
+
   // allow(slow-guard): a guess has at most 32 pegs.
   answer = @secrets.narrow(code, policy, choose_by)
-  proof after_reply(@board, @turns, Turn { guess: code, reply: answer })
+  proof unfold policy.gives(before, code, answer)
+  proof after_reply(@board, @turns, policy, Turn { guess: code, reply: answer })
   @turns.push(Turn { guess: code, reply: answer })
   answer
 }
@@ -234,7 +237,11 @@ pub fn Round.preview(self, code: [Color]) -> List<Group> fails CodeError | Round
   @check(code)
 
   // allow(slow-guard): a guess has at most 32 pegs.
-  @secrets.split(code).sorted_by(group => group.rank())
+  var groups = @secrets.split(code)
+  spec unsorted = groups
+  groups.sort_by(group => group.rank())
+  proof reply.ranked_groups(unsorted, groups, @fitting(), code)
+  groups
 }
 
 // Fails unless the code can be guessed now.

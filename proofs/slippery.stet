@@ -2,14 +2,25 @@
 
 part of slippery
 
-proof fn after_reply(board: Board, turns: [Turn], next: Turn) {
+proof fn fits_once(board: Board, turns: [Turn], guess: [Color]) {
+  spec all = all_codes(board.pegs, board.colors)
+  spec fitting = all.filter(secret => gives_every_reply(secret, turns))
+
+  require codes.is_code(guess, board.pegs, board.colors)
+
+  claim fitting.count(secret => secret == guess) <= 1
+
+  codes.listed_once(guess, board.pegs, board.colors)
+  prove fitting.count(secret => secret == guess) <= all.count(secret => secret == guess)
+}
+
+proof fn after_reply(board: Board, turns: [Turn], policy: Policy, next: Turn) {
   spec all = all_codes(board.pegs, board.colors)
   spec (guess, exact, misplaced) = (next.guess, next.reply.exact, next.reply.misplaced)
   spec before = all.filter(secret => gives_every_reply(secret, turns))
   spec after = before.filter(secret => gives(secret, guess, exact, misplaced))
 
-  require codes.is_code(guess, board.pegs, board.colors),
-    is_best_reply(before, guess, exact, misplaced)
+  require codes.is_code(guess, board.pegs, board.colors), policy.gives(before, guess, next.reply)
 
   claim after == all.filter(secret => gives_every_reply(secret, turns + [next])) and after.size > 0
   claim (exact == guess.size) == (before == [guess])
@@ -20,6 +31,15 @@ proof fn after_reply(board: Board, turns: [Turn], next: Turn) {
   claim if before.has(guess) { exact == guess.size or after.size < before.size }
 
   codes.all_codes_has_each(board.pegs, board.colors)
+  fits_once(board, turns, guess)
+  unfold policy.gives(before, guess, next.reply)
+  match policy {
+    :largest => rules.never_concedes_early(before, guess, exact, misplaced)
+    :drawn(draw) =>
+      rules.allowed_never_concedes_early(before, guess, draw.strictness, exact, misplaced)
+  }
+
+  prove rules.group_size(before, guess, exact, misplaced) > 0
   prove every secret in all {
     gives_every_reply(secret, turns + [next])
       == (gives_every_reply(secret, turns) and gives(secret, guess, exact, misplaced))
@@ -36,8 +56,5 @@ proof fn after_reply(board: Board, turns: [Turn], next: Turn) {
   )
   filter_is(before, secret => gives(secret, guess, exact, misplaced))
   prove gives_every_reply(after[0], turns) and gives(after[0], guess, exact, misplaced)
-  codes.listed_once(guess, board.pegs, board.colors)
-  prove before.count(secret => secret == guess) <= all.count(secret => secret == guess)
-  rules.never_concedes_early(before, guess, exact, misplaced)
   rules.exact_within_matched(guess, guess)
 }
