@@ -155,19 +155,16 @@ pub proof fn one_reply_is_drawn(
   number: Int,
   exact: Int,
   misplaced: Int,
-  later_exact: Int,
-  later_misplaced: Int,
+  other_exact: Int,
+  other_misplaced: Int,
 ) {
-  require exact < later_exact or (exact == later_exact and misplaced < later_misplaced)
   require is_drawn_reply(secrets, guess, strictness, number, exact, misplaced)
+  require is_drawn_reply(secrets, guess, strictness, number, other_exact, other_misplaced)
 
-  claim not is_drawn_reply(secrets, guess, strictness, number, later_exact, later_misplaced)
+  claim exact == other_exact and misplaced == other_misplaced
 
-  prove allowed_before(secrets, guess, strictness, exact, misplaced + 1)
-    == allowed_before(secrets, guess, strictness, exact, misplaced)
-      + group_size(secrets, guess, exact, misplaced)
-  prove allowed_before(secrets, guess, strictness, exact, misplaced + 1)
-    <= allowed_before(secrets, guess, strictness, later_exact, later_misplaced)
+  places_are_apart(secrets, guess, strictness, exact, misplaced, other_exact, other_misplaced)
+  places_are_apart(secrets, guess, strictness, other_exact, other_misplaced, exact, misplaced)
 }
 
 // Misplaced pegs mean what a player takes them to: the guess can be put in an order that makes all

@@ -97,6 +97,28 @@ pub proof fn group_is_possible(secrets: [List<Color>], guess: [Color], exact: In
   }
 }
 
+// An allowed reply's places end before those of any later reply begin.
+proof fn places_are_apart(
+  secrets: [List<Color>],
+  guess: [Color],
+  strictness: Int,
+  exact: Int,
+  misplaced: Int,
+  later_exact: Int,
+  later_misplaced: Int,
+) {
+  require is_allowed_reply(secrets, guess, strictness, exact, misplaced)
+
+  spec end = allowed_before(secrets, guess, strictness, exact, misplaced + 1)
+
+  claim end
+    == allowed_before(secrets, guess, strictness, exact, misplaced)
+      + group_size(secrets, guess, exact, misplaced)
+  claim if exact < later_exact or (exact == later_exact and misplaced < later_misplaced) {
+    end <= allowed_before(secrets, guess, strictness, later_exact, later_misplaced)
+  }
+}
+
 // Only the number of pegs of each color matters to a match.
 pub proof fn matched_by_colors(a: [Color], b: [Color], guess: [Color]) {
   require every color in 0..256 { pegs_of(a, color) == pegs_of(b, color) }

@@ -1,0 +1,39 @@
+// Why a round can be replayed: its board, seed, strictness and turns decide its next reply, however
+// it came by them. So the same guesses give the same turns, one after another.
+//
+// Nothing imports this.
+
+import ../codes
+import ../draw { Draw }
+import ../rules
+import ../slippery { Color, Round }
+
+pub fn answer_alike(take first: Round, take second: Round, code: [Color]) -> Bool {
+  require first.pegs() == second.pegs() and first.colors() == second.colors()
+  require first.variation == second.variation and first.turns == second.turns
+
+  claim result
+
+  spec (secrets, turns) = (first.fitting(), first.turns.size)
+  prove second.fitting() == secrets
+  a: slippery.Reply? = first.guess(code) catch _ { none }
+  b: slippery.Reply? = second.guess(code) catch _ { none }
+  proof if a is some(x) and b is some(y) {
+    if first.variation is some(varied) {
+      number = Draw.new(varied, turns).number
+      rules.one_reply_is_drawn(
+        secrets, code, varied.strictness, number, x.exact, x.misplaced, y.exact, y.misplaced,
+      )
+    } else {
+      codes.all_codes_has_each(first.pegs(), first.colors())
+      rules.group_is_possible(secrets, code, x.exact, x.misplaced)
+      rules.group_is_possible(secrets, code, y.exact, y.misplaced)
+      prove rules.group_size(secrets, code, x.exact, x.misplaced)
+        == rules.group_size(secrets, code, y.exact, y.misplaced)
+    }
+
+    prove x == y
+  }
+
+  a == b and first.turns == second.turns
+}
