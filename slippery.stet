@@ -152,7 +152,8 @@ pub fn Round.guess(edit self, code: [Color]) -> Reply fails CodeError | RoundOve
     succeeds
       or (fails CodeError.unknown_color(peg, color)
         and code.get(peg) == color
-        and color >= @colors())
+        and color >= @colors()
+        and code[..peg].all(earlier => earlier < @colors()))
   }
 
   claim if fails { identical(self, old self) }
@@ -222,7 +223,8 @@ pub fn Round.preview(self, code: [Color]) -> List<Group> fails CodeError | Round
     succeeds
       or (fails CodeError.unknown_color(peg, color)
         and code.get(peg) == color
-        and color >= @colors())
+        and color >= @colors()
+        and code[..peg].all(earlier => earlier < @colors()))
   }
 
   claim if succeeds { are_groups(result, @fitting(), code) }
