@@ -168,6 +168,20 @@ proof fn allows_as_rules_do(
   }
 }
 
+// This isn't `find_max_by`, which a program that imports the package can't use on a proof's list.
+spec fn position_of_largest(groups: [Group]) -> Int {
+  require groups.size > 0
+  decreases groups.size
+
+  claim 0 <= result < groups.size
+  claim every group in groups { group.size <= groups[result].size }
+
+  last = groups.size - 1
+  if last == 0 { return 0 }
+  earlier = position_of_largest(groups[..last])
+  if groups[last].size > groups[earlier].size { last } else { earlier }
+}
+
 // The largest group is allowed, unless it's the winning one. Every other group then ties with it.
 proof fn some_group_is_allowed(
   draw: Draw,
@@ -181,8 +195,7 @@ proof fn some_group_is_allowed(
   claim draw.places(groups, guess.size, groups.size) > 0
 
   unfold is_split(groups, secrets, guess)
-  largest = groups.find_max_by(group => group.size) else 0
-  prove every group in groups { group.size <= groups[largest].size }
+  largest = position_of_largest(groups)
   if groups[largest].reply.exact == guess.size and groups.size > 1 {
     other = if largest == 0 { 1 } else { 0 }
     winning_group(groups, secrets, guess, largest)
