@@ -16,7 +16,7 @@ new_cold_program() {
 new_cold_program relies_on_claims <<'END'
 must only panic explicitly
 
-import games/slippery { Color, Round, fits }
+import games/slippery { Color, Group, Round, fits }
 
 fn opened(pegs: Int, colors: Int, code: [Color]) -> Round {
   claim if succeeds { result.turns.size == 1 and result.pegs() == pegs }
@@ -36,16 +36,25 @@ fn last_secret(round: Round) -> List<Color> {
   round.reveal_secret(round.remaining() - 1)
 }
 
+fn first_preview(seed: u64, code: [Color]) -> List<Group> {
+  claim if succeeds { result.sum(group => group.size) == 1296 }
+  claim never panics
+  claim terminates
+
+  Round.varied(4, 6, seed, 50).preview(code)
+}
+
 fn main() {
   round = opened(4, 6, [0, 0, 1, 1])
   var seen = 0
   round.each_secret(_ => { seen += 1 })
   Console.print("{seen} seen, up to {last_secret(round).map(color => Int(color))}")
   Console.print("{round.colors()} colors, won: {round.is_won()}")
+  Console.print("{first_preview(1, [0, 0, 1, 1]).size} groups")
 }
 END
 expect_every_call
-expect_release "256 seen, up to [5, 5, 5, 5]" "6 colors, won: false"
+expect_release "256 seen, up to [5, 5, 5, 5]" "6 colors, won: false" "13 groups"
 
 new_cold_program only_guesses <<'END'
 import games/slippery { Reply, Round }
@@ -78,10 +87,15 @@ fn main() {
   round.each_secret(secret => { all_fit = all_fit and fits(secret, round.turns) })
   Console.print("{round.pegs()} by {round.colors()}, {round.remaining()} left")
   Console.print("all fit: {all_fit}, won: {round.is_won()}")
+
+  var varied = Round.varied(pegs: 2, colors: 3, seed: 1, strictness: 0)
+  groups = varied.preview([0, 1])
+  _ = varied.guess([0, 1])
+  Console.print("{groups.size} groups, {varied.remaining()} left")
 }
 END
 expect_every_call
-expect_release "6 by 10, 201684 left" "all fit: true, won: false"
+expect_release "6 by 10, 201684 left" "all fit: true, won: false" "5 groups, 2 left"
 
 new_cold_program guesses_without_panics <<'END'
 must not panic
@@ -95,6 +109,18 @@ fn main() {
 }
 END
 expect_release "0 exact, 0 misplaced, 256 left"
+
+new_cold_program only_previews <<'END'
+must not panic
+
+import games/slippery { Round }
+
+fn main() {
+  round = Round.new(pegs: 4, colors: 6)
+  Console.print("{round.preview([0, 0, 1, 1]).size} groups")
+}
+END
+expect_release "13 groups"
 
 new_cold_program only_reveals <<'END'
 import games/slippery { Color, Round, fits }

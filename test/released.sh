@@ -70,7 +70,13 @@ fn main() {
   round.each_secret(_ => { seen += 1 })
   Console.print("{round.pegs()} by {round.colors()}, {round.remaining()} left, {seen} seen")
   Console.print("fits: {fits(round.reveal_secret(), round.turns)}, won: {round.is_won()}")
+
+  var varied = Round.varied(pegs: 2, colors: 3, seed: 1, strictness: 0)
+  sizes = varied.preview([0, 1]).map(group => group.size)
+  _ = varied.guess([0, 1])
+  Console.print("{varied.remaining()} left of {sizes}")
 }
 END
 expect_every_call
-expect_quick_release "6 by 10, 201684 left, 201684 seen" "fits: true, won: false"
+expect_quick_release "6 by 10, 201684 left, 201684 seen" "fits: true, won: false" \
+  "2 left of [4, 2, 1, 1, 1]"
