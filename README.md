@@ -2,6 +2,7 @@
 A Stet package that hosts colored-peg guessing games, and puts off choosing its secret. It keeps
 every secret that fits what it has said, groups them by the reply that each would give to your
 guess, and keeps the largest group. It never lies, and you only win by guessing the last one left.
+In a varied round it draws its group from a seed instead, so that no game can be learned by heart.
 
 ## Using it
 Add it to a program with `stet add PATH/TO/THIS/FOLDER games/slippery`.
@@ -24,17 +25,56 @@ A code is a list of colors, which are bytes numbered from 0 and may repeat.
 
 | Call | What it does |
 |-|-|
-| `Round.new(pegs, colors)` | Starts a round. It fails with a `BoardError` unless there are 1 to 32 pegs, 1 to 256 colors and at most 2^32 secrets. |
+| `Round.new(pegs, colors)` | Starts an ordinary round. It fails with a `BoardError` unless there are 1 to 32 pegs, 1 to 256 colors and at most 2^32 secrets. |
+| `Round.varied(pegs, colors, seed, strictness)` | Starts a varied round. The seed is any `u64`. It fails as `Round.new` does, or else with a `StrictnessError` unless the strictness is 0 to 100. |
 | `round.guess(code)` | Returns the `Reply`, with its `exact` and `misplaced` pegs. It fails with a `CodeError` for the wrong length or an unknown color, and with `RoundOver` after a win. |
+| `round.preview(code)` | Says how a guess would split the remaining secrets, without making it. It returns a `Group`, with its `reply` and `size`, for each reply that some secret would give, allowed or not. The largest is first. It fails just as that guess would. |
 | `round.remaining()` | Says how many secrets still fit. |
 | `round.is_won()` | Says whether the host has admitted defeat. |
 | `round.reveal_secret(index = 0)` | Returns a secret that fits, without binding the host. The index counts in dictionary order, and panics unless it's below `remaining()`. |
 | `round.each_secret(visit)` | Visits every secret that fits, in dictionary order. |
 | `round.turns`, `round.pegs()`, `round.colors()` | Give the guesses and replies so far, and the size of the game. |
+| `round.variation` | Has a varied round's `seed` and `strictness`, and is none in an ordinary one. |
 | `fits(secret, turns)` | Says whether a secret would have given all of those replies, so a player can check the host. It doesn't know the board, so check the secret's colors yourself. |
 
-When groups tie, the host gives the reply with the fewest exact pegs, and then the fewest misplaced.
-A copy of a round plays on by itself, so keep one to undo a guess.
+When groups tie, an ordinary round gives the reply with the fewest exact pegs, and then the fewest
+misplaced. A preview lists tied groups in that order too. A copy of a round plays on by itself, so
+keep one to undo a guess.
+
+## Varied rounds
+A varied host draws each reply from those that are allowed, with chances in proportion to their
+groups' sizes. At a strictness of 0 it's gentlest, and may give any true reply but the winning one.
+At 100 it only draws among the largest groups, so its games differ only where those tie.
+
+To save or share a round, keep its board, seed, strictness and accepted guesses. Playing them again
+gives the same replies on any machine. Previews, revealed secrets and refused guesses don't count.
+
+### The draw
+The host answers the round's nth accepted guess like this, where n counts from 1, repeats included.
+1. Group the remaining secrets by their replies to the guess.
+2. A reply is allowed if its group isn't empty, and `100 * size >= strictness * largest`, where
+   `largest` is the size of the largest group. But the winning reply is allowed only if the guess is
+   the last secret left.
+3. List the allowed replies by their exact pegs, and then their misplaced, with the fewest first.
+   Let `total` be the sum of their groups' sizes.
+4. Let `place` be `mix(mix(seed) + n * 0x9e3779b97f4a7c15) % total`.
+5. Go down the list, adding up the sizes. Give the first reply at which the sum is more than `place`,
+   and keep its whole group.
+
+In step 4 and in `mix`, which is SplitMix64's, numbers are unsigned, sums and products wrap at 2^64,
+and `^` is exclusive or.
+
+    mix(z):
+      z = (z ^ (z >> 30)) * 0xbf58476d1ce4e5b9
+      z = (z ^ (z >> 27)) * 0x94d049bb133111eb
+      return z ^ (z >> 31)
+
+For example, take 2 pegs, 3 colors, the seed 20270107 and a strictness of 0. For a first guess of 01,
+the allowed replies are (0, 0), (0, 1), (0, 2) and (1, 0), with 1, 2, 1 and 4 secrets. The place is
+4807111537612120788 % 8, which is 4, so the reply is (1, 0).
+
+Taking a remainder leaves each chance off by less than one part in 2^32. The draw isn't
+cryptographic, and a player who knows the seed can work out every reply.
 
 ## Releasing your game
 Run `stet release` in your program, with nothing else to set up. These times were measured on four
@@ -54,15 +94,19 @@ package again for the calls that you make. Later releases reuse those proofs. A 
 ## Playing it
     stet build demo/main.stet -o tmp/demo
     tmp/demo --pegs 4 --colors 6
+    tmp/demo --seed 20270107 --strictness 30
 
-Type a guess such as `0011`, or `?` to see a secret that fits.
+Type a guess such as `0011`, `?0011` to preview it, or `?` to see a secret that fits. With `--seed`
+or `--strictness`, the demo plays a varied round, and prints both at the start. The strictness is 50
+unless it's given, and a missing seed is drawn at random.
 
 ## Speed
     stet build bench/main.stet -o tmp/bench
     tmp/bench --pegs 6 --colors 10 --games 5000
 
 Those 5,000 games, each from a million secrets, take about 0.14 s on one core of a recent Xeon with
-AVX-512, and 0.3 s with AVX2. Between guesses, such a round holds about 15 KB.
+AVX-512, and 0.3 s with AVX2. Between guesses, such a round holds about 15 KB. With
+`--strictness 50`, the benchmark plays varied rounds, and a thousand of those take about 0.05 s.
 
 The largest boards cost far more, and it depends on the guesses. These are measurements with
 AVX-512, and not limits: other guesses may take longer, or need more memory.
@@ -81,6 +125,18 @@ time has no limit at all, since a guess may be repeated, and a repeat takes as l
 After the first four striped guesses, that's over 4 s each. So a program that takes boards and
 guesses from strangers should set its own limit on the board.
 
+Varied rounds and previews count every group, where an ordinary guess can stop early, but they cost
+about the same. These were measured in the same way, at strictnesses from 0 to 100. A preview gives
+back the memory that it works in, and a guess counts again even if it has just been previewed.
+
+| Pegs | Colors | Guesses | A varied game | Its peak memory | A new round's preview | The slowest preview |
+|-|-|-|-|-|-|-|
+| 8 | 16 | Random | 0.1 s | 25 MB | 0.02 s, 22 MB | 0.03 s |
+| 20 | 3 | Random | 2 s | 100 MB | 0.2 s, 75 MB | 0.7 s |
+| 4 | 256 | Random | 2 to 3 s | 135 MB | 0.07 s, 130 MB | 0.07 s |
+| 32 | 2 | Random | 4 to 6 s | 225 MB | 0.3 s, 150 MB | 1.8 s |
+| 32 | 2 | Twelve striped | 5 to 14 s | 240 to 540 MB | | 2.8 s |
+
 ## How it works
 A secret is cut into a head and a tail. Halves that differ only in the order of their last three
 pegs make a bundle, so a million secrets are 220 bundles of heads by 220 of tails. Vector
@@ -89,6 +145,7 @@ instructions count the exact and matched pegs of 64 bundles at a time.
 | File | What it does |
 |-|-|
 | secrets.stet | Keeps the remaining secrets as a grid, and as a roster once that's quicker. From a million secrets, that's at a few hundred. |
+| policy.stet, draw.stet | Choose the group to keep, and make a varied round's draw. |
 | grid.stet | Records which heads go with which tails. |
 | half.stet, matches.stet | Lay out the bundles, and count their exact and matched pegs. |
 | census.stet | Tallies the replies of all the pairs, without visiting them. |
@@ -104,24 +161,31 @@ Run `stet prove --thorough`, `stet test --thorough --scripts` and `sh slow/claim
 of this.
 
 ### Proved
-These hold on every board and for any guesses, through the vector code. The claims are in
+These hold on every board and for any guesses and seed, through the vector code. The claims are in
 slippery.stet, and are stated against a plain list of codes, by the rules in rules.stet.
 - **The host never lies, and forgets nothing.** It keeps exactly the codes that fit all of its
   replies, and there's always one. `remaining()` is their number, `reveal_secret` returns the one at
   its index in dictionary order, and `each_secret` visits each once, in that order.
-- **It answers as a plain host would.** No other reply would have left more secrets, ties are broken
-  as above, and the survivors are the secrets that give that reply. A repeated guess gets the same
-  reply again.
+- **The survivors are the secrets that give the reply.** A repeated guess gets the same reply again.
+- **An ordinary round keeps the largest group,** and breaks ties as above.
+- **A varied round gives only allowed replies.** It gives the one that steps 1 to 5 pick, taking the
+  64-bit number of step 4 as given.
+- **A round can be replayed.** Two rounds with the same board, seed, strictness and turns answer any
+  guess alike, however they came by them (proofs/replaying.stet). A round keeps the seed and
+  strictness that it was started with.
+- **A preview is exact.** It lists each reply that a remaining secret would give, once, with the
+  number of those secrets, in the order above. The numbers add up to `remaining()`.
 - **You win when you guess the last secret, and in no other way.** Any other guess that fits leaves
   fewer secrets, so the host can't stall you.
 - **A reply means what you'd expect.** `exact` counts the pegs that are right as they stand, and
   `misplaced` how many more would be in the guess's best order. `fits` is true just when the secret
   gives every turn's reply.
-- **A board or a guess is refused exactly when the table of calls says so,** with an error that
-  names what was wrong. A refused guess changes nothing, and one that's accepted is added to `turns`
-  with the reply that it got.
-- **`Round.new`, `guess`, `fits` and `reveal_secret` always return, and never panic,** given an
-  index below `remaining()`. So no counter overflows and no index is out of range.
+- **A board, a strictness, a guess or a preview is refused exactly when the table of calls says
+  so,** with an error that names what was wrong. A preview gets the same error as its guess. A
+  refused guess changes nothing, and one that's accepted is added to `turns` with its reply.
+- **`Round.new`, `Round.varied`, `guess`, `preview`, `fits` and `reveal_secret` always return, and
+  never panic,** given an index below `remaining()`. So no counter overflows and no index is out of
+  range.
 
 ### Where the proofs stop
 - They say nothing of time or memory, and a round can run out of memory.
@@ -129,6 +193,8 @@ slippery.stet, and are stated against a plain list of codes, by the rules in rul
   do what the source says is only tested.
 - That `each_secret` hands over every secret, and ends without a panic, is proved for a `visit` that
   collects them (proofs/visiting.stet). That it stops when your `visit` fails is only tested.
+- That the number of step 4 is the one given above, and that it looks random from seed to seed and
+  from turn to turn, is only tested.
 - The text of an error is only tested. So are the demo and the benchmark.
 - `stet add` reports about a hundred unproved guards and two loops, since it doesn't run the proofs.
   Nor does the release of a program with no claims. To check the claims above, run `stet prove` in
@@ -144,12 +210,13 @@ The tests share no code with rules.stet, so they would also catch a rule that's 
 
 | Where | What it checks |
 |-|-|
-| The .tests files | Replies and survivors are those of a plain host (test/plain.stet), in every position of five small boards, in random games, and in a game from a million secrets. |
+| The .tests files | Replies and survivors are those of a plain host (test/plain.stet), in every position of five small boards, in random games, and in a game from a million secrets. So are previews, and the replies of random varied games, which that host draws by the steps above. Over many seeds, replies come as often as they should, and neighboring seeds and turns are unrelated. |
 | test/compare.sh | The same in optimized builds, with and without AVX-512. |
 | test/largest.sh, test/stripes.sh | Whole games of 32 pegs and 2 colors, 20 and 3, and 4 and 256, and the striped guesses, agree with a separate count (test/counting.stet). |
+| test/varied.sh | Varied games and their previews on those three boards agree with that count. Two more, of 4 pegs and 256 colors and of 8 and 16, agree with their own previews. |
 | test/totals.sh | Games on nine boards give the totals of an earlier version that scored every secret. |
-| test/held.sh | On six boards, rounds that are down to 1,000 secrets or fewer hold about 16 KB each at most, and 8 bytes a secret. |
-| test/speed.sh | 48 games from a million secrets take under 5 s. |
+| test/held.sh | On six boards, ordinary and varied rounds that are down to 1,000 secrets or fewer hold about 16 KB each at most, and 8 bytes a secret. |
+| test/speed.sh | 48 games from a million secrets take under 5 s, and so do 1,000 varied ones. |
 | test/imported.sh | The benchmark takes at most 1.75 times as long in a program that imports the package. |
 | test/released.sh | Six new programs that add the package pass their proof checks, are released without proving it again, and give the right answers. One of them makes every call. |
-| slow/claims.sh | Five new programs with claims or `must` lines of their own are released, each from an empty cache. It takes about fourteen minutes, so `--scripts` doesn't run it. |
+| slow/claims.sh | Six new programs with claims or `must` lines of their own are released, each from an empty cache. It takes about fourteen minutes, so `--scripts` doesn't run it. |
