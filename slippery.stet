@@ -204,7 +204,6 @@ pub fn Round.guess(edit self, code: [Color]) -> Reply fails CodeError | RoundOve
 
   // allow(slow-guard): a guess has at most 32 pegs.
   answer = @secrets.narrow(code, policy, choose_by)
-  proof unfold policy.gives(before, code, answer)
   proof after_reply(@board, @turns, policy, Turn { guess: code, reply: answer })
   @turns.push(Turn { guess: code, reply: answer })
   answer

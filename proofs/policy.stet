@@ -15,7 +15,6 @@ pub proof fn has_a_choice(policy: Policy, groups: [Group], secrets: [List<Color>
 
   claim policy.can_choose(groups, guess.size)
 
-  unfold policy.can_choose(groups, guess.size)
   if policy is :drawn(draw) {
     places_are_secrets(draw, groups, secrets, guess, groups.size, guess.size + 1, 0)
     some_group_is_allowed(draw, groups, secrets, guess)
@@ -34,8 +33,6 @@ pub proof fn choice_is_plain(
   claim policy.gives(secrets, guess, chosen.reply)
   claim chosen.size == group_size(secrets, guess, chosen.reply.exact, chosen.reply.misplaced) > 0
 
-  unfold policy.chooses(groups, guess.size, chosen)
-  unfold policy.gives(secrets, guess, chosen.reply)
   if policy is :drawn(draw) {
     prove every at, group in groups {
       if draw.falls_in(groups, guess.size, at) {
@@ -64,13 +61,9 @@ proof fn draw_is_plain(
   claim is_drawn_reply(secrets, guess, draw.strictness, draw.number, exact, misplaced)
   claim groups[at].size == group_size(secrets, guess, exact, misplaced)
 
-  unfold is_split(groups, secrets, guess)
   places_are_secrets(draw, groups, secrets, guess, groups.size, guess.size + 1, 0)
   places_are_secrets(draw, groups, secrets, guess, at, exact, misplaced)
   allows_as_rules_do(draw, groups, secrets, guess, at)
-  prove draw.places(groups, guess.size, at + 1)
-    == draw.places(groups, guess.size, at)
-      + if draw.allows(groups, guess.size, groups[at]) { groups[at].size } else { 0 }
 }
 
 // The places of the first few groups are those of the secrets whose replies come before the next.
@@ -94,14 +87,12 @@ proof fn places_are_secrets(
   claim draw.places(groups, guess.size, count)
     == allowed_before(secrets, guess, draw.strictness, exact, misplaced)
 
-  unfold is_split(groups, secrets, guess)
   prove every at, group in groups {
     draw.allows(groups, guess.size, group) == is_allowed_reply(
       secrets, guess, draw.strictness, group.reply.exact, group.reply.misplaced,
     ) and group.reply.exact <= guess.size
   } by {
     allows_as_rules_do(draw, groups, secrets, guess, at)
-    rules.group_is_possible(secrets, guess, group.reply.exact, group.reply.misplaced)
   }
 
   reply.first_groups_add_up(
@@ -129,13 +120,8 @@ proof fn winning_group(groups: [Group], secrets: [List<Color>], guess: [Color], 
 
   unfold is_split(groups, secrets, guess)
   rules.group_is_possible(secrets, guess, guess.size, groups[at].reply.misplaced)
-  prove every secret in secrets { gives(secret, guess, guess.size, 0) == (secret == guess) } by {
-    rules.exact_within_matched(secret, guess)
-  }
 
-  prove groups[at].size == secrets.count(secret => secret == guess) == 1
   reply.groups_add_up(groups, secrets, guess)
-  prove groups.size == 1 or groups.sum(group => group.size) > 1
 }
 
 proof fn allows_as_rules_do(
@@ -156,9 +142,7 @@ proof fn allows_as_rules_do(
   unfold is_split(groups, secrets, guess)
   unfold is_allowed_reply(secrets, guess, draw.strictness, exact, misplaced)
   if exact == guess.size { winning_group(groups, secrets, guess, at) }
-  prove every other in groups { other.reply.exact + other.reply.misplaced <= guess.size } by {
-    rules.group_is_possible(secrets, guess, other.reply.exact, other.reply.misplaced)
-  }
+  prove every other in groups { other.reply.exact + other.reply.misplaced <= guess.size }
 
   prove every other_exact in 0..=guess.size {
     every other_misplaced in 0..=guess.size {
@@ -197,10 +181,10 @@ proof fn some_group_is_allowed(
   unfold is_split(groups, secrets, guess)
   largest = position_of_largest(groups)
   if groups[largest].reply.exact == guess.size and groups.size > 1 {
-    other = if largest == 0 { 1 } else { 0 }
     winning_group(groups, secrets, guess, largest)
-    if groups[other].reply.exact == guess.size { winning_group(groups, secrets, guess, other) }
-    prove draw.allows(groups, guess.size, groups[other])
+
+    // The largest has one secret, so any other group is as large.
+    prove draw.allows(groups, guess.size, groups[if largest == 0 { 1 } else { 0 }])
   } else {
     prove draw.allows(groups, guess.size, groups[largest])
   }

@@ -28,11 +28,7 @@ pub fn answer_alike(take first: Round, take second: Round, code: [Color]) -> Boo
       codes.all_codes_has_each(first.pegs(), first.colors())
       rules.group_is_possible(secrets, code, x.exact, x.misplaced)
       rules.group_is_possible(secrets, code, y.exact, y.misplaced)
-      prove rules.group_size(secrets, code, x.exact, x.misplaced)
-        == rules.group_size(secrets, code, y.exact, y.misplaced)
     }
-
-    prove x == y
   }
 
   a == b and first.turns == second.turns

@@ -14,10 +14,6 @@ pub proof fn full_tally_is_split(
 
   claim is_split(groups, secrets, guess)
 
-  prove every group in groups {
-    group.size == group_size(secrets, guess, group.reply.exact, group.reply.misplaced) > 0
-  }
-
   prove every secret in secrets {
     has_reply(
       groups,
@@ -27,11 +23,8 @@ pub proof fn full_tally_is_split(
   } by {
     (exact, matched) = (exact_pegs(secret, guess), matched_pegs(secret, guess))
     rules.exact_within_matched(secret, guess)
-    prove gives(secret, guess, exact, matched - exact)
     prove tally.at(exact, matched) == group_size(secrets, guess, exact, matched - exact) > 0
   }
-
-  unfold is_split(groups, secrets, guess)
 }
 
 // Some of the first few groups hold as many secrets as give their replies.
@@ -55,14 +48,7 @@ pub proof fn first_groups_add_up(
   claim groups[..count].sum(group => if is_kept(group) { group.size } else { 0 })
     == secrets.count(secret => is_counted(secret))
 
-  unfold is_split(groups, secrets, guess)
   some_groups_add_up(groups[..count], secrets, guess, is_kept)
-  prove every secret in secrets {
-    is_counted(secret) == is_in_some(groups[..count], secret, guess, is_kept)
-  } by {
-    exact = exact_pegs(secret, guess)
-    prove has_reply(groups, exact, matched_pegs(secret, guess) - exact)
-  }
 }
 
 spec fn is_in_some(
@@ -126,8 +112,4 @@ pub proof fn ranked_groups(
 
   unfold is_split(groups, secrets, guess)
   groups_add_up(groups, secrets, guess)
-  permutation_sum(ranked, groups, group => group.size)
-  permutation_has_same_items(ranked, groups)
-  prove groups.all_distinct(group => group.reply)
-  permutation_distinct(ranked, groups, group => group.reply)
 }
