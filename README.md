@@ -219,4 +219,4 @@ The tests share no code with rules.stet, so they would also catch a rule that's 
 | test/speed.sh | 48 games from a million secrets take under 5 s, and so do 1,000 varied ones. |
 | test/imported.sh | The benchmark takes at most 1.75 times as long in a program that imports the package. |
 | test/released.sh | Six new programs that add the package pass their proof checks, are released without proving it again, and give the right answers. One of them makes every call. |
-| slow/claims.sh | Six new programs with claims or `must` lines of their own are released, each from an empty cache. It takes about fourteen minutes, so `--scripts` doesn't run it. |
+| slow/claims.sh | Six new programs with claims or `must` lines of their own are released, each from an empty cache. It takes about fifteen minutes, so `--scripts` doesn't run it. |
