@@ -1,8 +1,9 @@
 # Notes
 
 ## Open questions
-- **Can a seed be negative?** I took "any 64-bit whole number" to mean 0 to 2^64 - 1, so a seed is a
-  `u64`, and the demo refuses `--seed -1`. A game with a signed number can pass `u64.wrap(number)`.
+- **Does a repeat still count as a turn in a varied round's draw?** I took it that it does, since
+  it's still accepted, and rounds that were saved with repeats have to replay (rule 11). So a repeat
+  can change the replies to later guesses, as it always could.
 
 ## Rules that must always hold
 1. The host never lies. At any point it can show a secret that fits every reply it has given.
@@ -29,14 +30,20 @@
 13. A strictness outside 0 to 100 is refused by name, but a bad board is named first.
 14. A preview's numbers are exact, and add up to the secrets that remain. It changes nothing, and is
     refused just when that guess would be, with the same error.
+15. My score is the number of different guesses that the round has accepted from me.
+16. A repeat gets its earlier reply, and changes neither my score nor the secrets that remain.
 
 ## Other rules
 - A player who has cornered the host still has to guess the last secret, and that guess counts.
-- A guess may repeat an earlier one, or contradict the replies. It's answered like any other.
-- After a win, every guess and preview is refused as `RoundOver`, even one that's malformed.
+- A guess may contradict the replies, or tell nothing new. It's charged unless it's a repeat.
+- A repeat and its preview are answered at once, on any board and however long the round has been.
+  Looking for one doesn't slow a game that has none.
+- After a win, every guess and preview is refused as `RoundOver`, even a repeat or a malformed one.
 - The owner has settled that `fits` doesn't check a secret's colors, that a round sets no limit on
-  guesses or their cost, and that a short list of secrets may be scored without vectors.
+  guesses or their cost, that a short list of secrets may be scored without vectors, and that a seed
+  is never negative.
 - A thousand varied games of six pegs and ten colors take a few seconds at most.
-- A round that's down to a few secrets holds only a few KB besides its turns, on any board.
+- A round that's down to a few secrets holds only a few KB, on any board, besides its turns and an
+  index of its charged guesses.
 - The demo writes colors as digits, so it takes at most ten. Ending its input gives up, and it then
   shows one of the remaining secrets at random.
