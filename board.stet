@@ -66,6 +66,15 @@ pub fn Board.code_at(self, index: Size) -> List<Color> {
   code
 }
 
+// Returns the position of one of the board's codes in dictionary order.
+internal fn Board.index_of(self, code: [Color]) -> Int {
+  proved require is_code(code, @pegs, @colors)
+
+  var index = 0
+  for color in code { index = index * @colors + color }
+  index
+}
+
 // Each code goes to a caller's visit through this, so that claims can name those calls.
 pub inline fn offer<E>(code: [Color], visit: fn([Color]) fails E) fails E { visit(code) }
 

@@ -27,3 +27,10 @@ test "a refusal says what was wrong" {
   expect "{CodeError.wrong_length(4, 3)}" == "a code needs 4 pegs, not 3"
   expect "{CodeError.unknown_color(2, 7)}" == "this game has no color 7"
 }
+
+test "a code's index is its position in dictionary order" {
+  (pegs, colors) = each((1, 1), (3, 6), (32, 2), (4, 256))
+  board = Board.new(pegs, colors)
+  index = each(0, board.code_count / 3, board.code_count - 1)
+  expect board.index_of(board.code_at(index)) == index
+}

@@ -39,7 +39,9 @@ RoundOver is Shown {
 pub type Round {
   board: Board,
   secrets: SecretSet,
-  pub readonly turns: List<Turn>,
+  // The reply to each different guess, by its index on the board, in the order they were charged.
+  charged: Map<Int, Reply>,
+  pub readonly turns: List<Turn>,      // Every accepted guess, repeats included.
   pub readonly variation: Variation?,  // The seed and strictness, or none in an ordinary round.
 }
   claim @secrets.is_valid() and @secrets.is_on(@board.pegs, @board.colors)
@@ -84,7 +86,7 @@ pub fn Round.new(pegs: Int, colors: Int) -> Round fails BoardError {
   claim terminates
 
   new_board = Board.new(pegs, colors)
-  Round { board: new_board, secrets: :all(new_board), turns: [], variation: none }
+  Round { board: new_board, secrets: :all(new_board), charged: Map(), turns: [], variation: none }
 }
 
 // Starts a round whose host draws each reply, by the seed, from those whose groups hold at least
@@ -138,6 +140,15 @@ pub fn Round.remaining(self) -> Size {
 
 // Whether the host has admitted defeat.
 pub fn Round.is_won(self) -> Bool { @turns.last() is some(turn) and turn.reply.exact == @pegs() }
+
+// The number of guesses that the player has been charged for. A repeat is free.
+pub fn Round.score(self) -> Size { @charged.size }
+
+// Says which charged guess this code was, counting from 1, or none if it hasn't been tried.
+pub fn Round.tried_as(self, code: [Color]) -> Size? {
+  @board.check(code) catch _ { return none }
+  @charged.position(@board.index_of(code)).map(at => at + 1)
+}
 
 // Answers a guess. An ordinary round gives the reply that leaves the most secrets, and a tie goes
 // to the fewest exact pegs, and then the fewest misplaced. A varied round draws an allowed reply.
@@ -205,6 +216,7 @@ pub fn Round.guess(edit self, code: [Color]) -> Reply fails CodeError | RoundOve
   // allow(slow-guard): a guess has at most 32 pegs.
   answer = @secrets.narrow(code, policy, choose_by)
   proof after_reply(@board, @turns, policy, Turn { guess: code, reply: answer })
+  @charged[@board.index_of(code)] = answer
   @turns.push(Turn { guess: code, reply: answer })
   answer
 }

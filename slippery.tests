@@ -94,6 +94,9 @@ fn play_both(edit round: Round, edit host: plain.Host, guess: [Color]) {
   expect round.remaining() == host.secrets.size
   expect round.is_won() == was_last_secret
 
+  expect round.score() == host.charged.size
+  for at, code in host.charged { expect round.tried_as(code) == at + 1 }
+
   expect secrets_of(round) == host.secrets
   expect round.reveal_secret() == host.secrets[0]
 }
@@ -323,4 +326,77 @@ test "no preview, revealed secret, refused guess or copy changes a later reply" 
     expect busy.guess(guess) == answer and twin.guess(guess) == answer
     expect secrets_of(busy) == secrets_of(quiet)
   }
+}
+
+fn code(digits: Str) -> List<Color> { digits.bytes.map(digit => digit - '0') }
+
+// Plays each guess, and returns its reply, with the secrets that it leaves and the score after it.
+fn play(edit round: Round, guesses: Str) -> List<(plain.Reply, Int, Int)> {
+  guesses.words().map(digits => {
+    answer = round.guess(code(digits))
+    ((answer.exact, answer.misplaced), round.remaining(), round.score())
+  })
+}
+
+test "a repeat is free, and the winning guess is charged" {
+  var round = Round.new(4, 6)
+  expect play(edit round, "4545 4545 0232 4545 1030 2133 1201") == [
+    ((0, 0), 256, 1),
+    ((0, 0), 256, 1),
+    ((1, 1), 46, 2),
+    ((0, 0), 46, 2),
+    ((1, 1), 7, 3),
+    ((0, 2), 1, 4),
+    ((4, 0), 1, 5),
+  ]
+
+  for over in [code("1201"), code("4545")] {
+    expect round.guess(over) fails RoundOver {}
+    expect round.preview(over) fails RoundOver {}
+  }
+
+  expect round.score() == 5 and round.turns.size == 7
+  expect round.tried_as(code("0232")) == 2 and round.tried_as(code("1201")) == 5
+}
+
+test "the same colors in another order are charged, even if they tell nothing new" {
+  var round = Round.new(4, 6)
+  expect play(edit round, "0011 1100 0011 1100")
+    == [((0, 0), 256, 1), ((0, 0), 256, 2), ((0, 0), 256, 2), ((0, 0), 256, 2)]
+  expect preview_of(round, code("0011")) == [((0, 0), 256)]
+}
+
+test "a code isn't tried by being previewed, refused, revealed or guessed in a copy" {
+  var round = Round.new(4, 6)
+  _ = round.preview(code("4545"))
+  expect round.guess(code("454")) fails :wrong_length(4, 3)
+  expect round.guess(code("4546")) fails :unknown_color(3, 6)
+  expect round.tried_as(round.reveal_secret()) is none
+  expect round.score() == 0
+  for digits in ["4545", "454", "4546"] { expect round.tried_as(code(digits)) is none }
+
+  _ = round.guess(code("4545"))
+  var other = copy round
+  _ = other.guess(code("0232"))
+  expect other.score() == 2 and round.score() == 1 and round.tried_as(code("0232")) is none
+}
+
+test "a repeat is free in a varied round" {
+  var round = Round.varied(4, 6, 20270107, 50)
+  expect play(edit round, "0011 2233 0011") == [((1, 0), 256, 1), ((2, 0), 28, 2), ((1, 0), 28, 2)]
+}
+
+// Read as numbers in base 6, all of these but the empty one equal 0010.
+test "a code that's off the board isn't taken for one that was tried" {
+  var round = Round.new(4, 6)
+  _ = play(edit round, "0000 0010")
+  stranger = code(each("", "10", "00010", "0006"))
+  expect round.tried_as(stranger) is none
+  expect round.guess(stranger) fails CodeError
+}
+
+test "any code can be asked about" (asked: List<Color>) {
+  var round = Round.new(2, 256)
+  _ = round.guess([255, 255])
+  expect round.tried_as(asked) == if asked == [255, 255] { 1 } else { none }
 }

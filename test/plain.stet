@@ -95,8 +95,8 @@ pub fn Dice.draw(edit self, sizes: Map<Reply, Int>, pegs: Int) -> Reply {
   }) else panic("the running total ends above the place")
 }
 
-// A host with no dice plays an ordinary round.
-pub data Host { secrets: List<List<u8>>, dice: Dice? = none }
+// A host with no dice plays an ordinary round. It lists the guesses that it has charged for.
+pub data Host { secrets: List<List<u8>>, dice: Dice? = none, charged: List<List<u8>> = [] }
 
 pub fn Host.new(pegs: Int, colors: Int) -> Host { Host { secrets: all_codes(pegs, colors) } }
 
@@ -105,10 +105,11 @@ pub fn Host.varied(pegs: Int, colors: Int, seed: u64, strictness: Int) -> Host {
 }
 
 // Keeps the group that's drawn, or else the largest. Replies are tried from the least, so a tie
-// goes to that one.
+// goes to that one. A repeat is free, but is answered like any other guess.
 pub fn Host.guess(edit self, guess: [u8]) -> Reply {
   require every secret in @secrets { secret.size == guess.size }
 
+  @charged.push_unique(copy guess)
   by_reply = groups(@secrets, guess)
   if edit @dice is some(dice) {
     drawn = dice.draw(Map.of(by_reply.keys(), reply => (reply, by_reply[reply].size)), guess.size)

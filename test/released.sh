@@ -75,8 +75,11 @@ fn main() {
   sizes = varied.preview([0, 1]).map(group => group.size)
   _ = varied.guess([0, 1])
   Console.print("{varied.remaining()} left of {sizes}")
+
+  _ = varied.guess([0, 1])
+  Console.print("score {varied.score()}, tried first: {varied.tried_as([0, 1]) == 1}")
 }
 END
 expect_every_call
 expect_quick_release "6 by 10, 201684 left, 201684 seen" "fits: true, won: false" \
-  "2 left of [4, 2, 1, 1, 1]"
+  "2 left of [4, 2, 1, 1, 1]" "score 1, tried first: true"
