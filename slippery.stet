@@ -152,6 +152,7 @@ pub fn Round.tried_as(self, code: [Color]) -> Size? {
 
 // Answers a guess. An ordinary round gives the reply that leaves the most secrets, and a tie goes
 // to the fewest exact pegs, and then the fewest misplaced. A varied round draws an allowed reply.
+// A repeat gets its earlier reply at once, and isn't charged.
 pub fn Round.guess(edit self, code: [Color]) -> Reply fails CodeError | RoundOver {
   claim succeeds
     == (not (old self).is_won() and code.size == @pegs() and code.all(color => color < @colors()))
@@ -205,6 +206,12 @@ pub fn Round.guess(edit self, code: [Color]) -> Reply fails CodeError | RoundOve
   claim terminates
 
   @check(code)
+  index = @board.index_of(code)
+  if @charged.get(index) is some(earlier) {
+    @turns.push(Turn { guess: code, reply: earlier })
+    return earlier
+  }
+
   policy: Policy = if @variation is some(varied) {
     :drawn(Draw.new(varied, @turns.size))
   } else {
@@ -216,7 +223,7 @@ pub fn Round.guess(edit self, code: [Color]) -> Reply fails CodeError | RoundOve
   // allow(slow-guard): a guess has at most 32 pegs.
   answer = @secrets.narrow(code, policy, choose_by)
   proof after_reply(@board, @turns, policy, Turn { guess: code, reply: answer })
-  @charged[@board.index_of(code)] = answer
+  @charged[index] = answer
   @turns.push(Turn { guess: code, reply: answer })
   answer
 }
@@ -248,6 +255,9 @@ pub fn Round.preview(self, code: [Color]) -> List<Group> fails CodeError | Round
   claim terminates
 
   @check(code)
+  if @charged.get(@board.index_of(code)) is some(earlier) {
+    return [Group { reply: earlier, size: @remaining() }]
+  }
 
   // allow(slow-guard): a guess has at most 32 pegs.
   var groups = @secrets.split(code)

@@ -400,3 +400,37 @@ test "any code can be asked about" (asked: List<Color>) {
   _ = round.guess([255, 255])
   expect round.tried_as(asked) == if asked == [255, 255] { 1 } else { none }
 }
+
+// These replies were recorded when repeats were still charged.
+test "a varied round that was saved with repeats still replays" {
+  var round = Round.varied(4, 6, 20270107, 0)
+  expect play(edit round, "0011 0011 2233 0011 2233 0145 4532") == [
+    ((0, 0), 256, 1),
+    ((0, 0), 256, 1),
+    ((0, 1), 32, 2),
+    ((0, 0), 32, 2),
+    ((0, 1), 32, 2),
+    ((1, 1), 10, 3),
+    ((0, 3), 3, 4),
+  ]
+}
+
+test "a round that's full of repeats goes as it does with the plain host" (seed: u64) {
+  var rng = random.new(seed)
+  (pegs, colors) = (rng.between(1, 5), rng.between(1, 5))
+  var round = Round.new(pegs, colors), host = plain.Host.new(pegs, colors)
+  if rng.chance(0.5) {
+    strictness = rng.between(0, 100)
+    round = Round.varied(pegs, colors, seed, strictness)
+    host = plain.Host.varied(pegs, colors, seed, strictness)
+  }
+
+  while not round.is_won() {
+    any_code = List.filled_by(pegs, _ => Color(rng.below(colors)))
+    expect (round.tried_as(any_code) is not none) == host.charged.has(any_code)
+
+    fitting = host.secrets[rng.below(host.secrets.size)]
+    earlier = copy (rng.choice(host.charged) else fitting)
+    play_both(edit round, edit host, [any_code, fitting, earlier, earlier][rng.below(4)])
+  }
+}
