@@ -62,9 +62,14 @@ fn answer(edit round: Round, line: [u8]) -> Text {
     return preview_text(round.preview(code) catch e { return "Try again: {e}." })
   }
 
+  earlier = round.tried_as(code)
   reply = round.guess(code) catch e { return "Try again: {e}." }
+  if earlier is some(number) {
+    return "You tried that as guess {number}: {reply_text(reply)}. No charge."
+  }
+
   if round.is_won() {
-    return "You've cornered me, in {round.turns.size.with_noun("guess", "guesses")}."
+    return "You've cornered me, in {round.score().with_noun("guess", "guesses")}."
   }
 
   "{reply_text(reply)}. {secrets_text(round.remaining())} left."

@@ -51,6 +51,25 @@ test "a ? before a guess previews it, and isn't a turn" {
   ]
 }
 
+test "a repeat is pointed out, and isn't in the winning score" {
+  expect play([], "4545\n4545\n0232\n4545\n1030\n2133\n1201\n") == [
+    "0 exact, 0 misplaced. 256 secrets left.",
+    "You tried that as guess 1: 0 exact, 0 misplaced. No charge.",
+    "1 exact, 1 misplaced. 46 secrets left.",
+    "You tried that as guess 1: 0 exact, 0 misplaced. No charge.",
+    "1 exact, 1 misplaced. 7 secrets left.",
+    "0 exact, 2 misplaced. 1 secret left.",
+    "You've cornered me, in 5 guesses.",
+  ]
+}
+
+test "a repeat is numbered among the charged guesses, however it's spaced" {
+  expect play([], "4545\n4545\n0232\n?0232\n0 2 3 2\n")[3..5] == [
+    "  1 exact, 1 misplaced: 46 secrets",
+    "You tried that as guess 2: 1 exact, 1 misplaced. No charge.",
+  ]
+}
+
 test "a seed starts a varied round, whose strictness is 50 unless it's given" {
   expect printed(["--seed", "18446744073709551615"], "")[0]
     == "Seed 18446744073709551615, strictness 50."
