@@ -70,8 +70,19 @@ pub fn Board.code_at(self, index: Size) -> List<Color> {
 internal fn Board.index_of(self, code: [Color]) -> Int {
   proved require is_code(code, @pegs, @colors)
 
+  claim result == number_of(code, @colors)
+  claim never panics
+  claim terminates
+
   var index = 0
-  for color in code { index = index * @colors + color }
+  for peg, color in code {
+    invariant index == number_of(code[..peg], @colors) and 0 <= index <= max_secrets
+
+    proof codes.start_is_small(code, peg + 1, @colors)
+    prove code[..peg + 1][..peg] == code[..peg]
+    index = index * @colors + color
+  }
+
   index
 }
 

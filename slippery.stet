@@ -6,7 +6,7 @@
 
 pub module
 
-part proofs/slippery
+part proofs/slippery, proofs/repeats
 
 import ./board { Board, offer }
 import ./codes { all_codes }
@@ -47,6 +47,7 @@ pub type Round {
   claim @secrets.is_valid() and @secrets.is_on(@board.pegs, @board.colors)
   // The host keeps just the secrets that fit its replies, and there's always one.
   claim @secrets.members() == @fitting() and @fitting().size > 0
+  claim lists_charged(@charged.entry_list(), @board, @turns)
 
 pub spec fn gives_every_reply(secret: [Color], turns: [Turn]) -> Bool {
   every turn in turns {
@@ -59,6 +60,21 @@ pub spec fn gives_every_reply(secret: [Color], turns: [Turn]) -> Bool {
 // a plain host would keep.
 pub spec fn Round.fitting(self) -> [List<Color>] {
   all_codes(@board.pegs, @board.colors).filter(secret => gives_every_reply(secret, @turns))
+}
+
+pub spec fn was_guessed(code: [Color], turns: [Turn]) -> Bool {
+  any turn in turns { turn.guess == code }
+}
+
+// Each code that was guessed, once, in the order of their first turns.
+pub spec fn different_guesses(turns: [Turn]) -> [List<Color>] {
+  last = turns.last() else return []
+  earlier = turns[..turns.size - 1]
+  if was_guessed(last.guess, earlier) {
+    different_guesses(earlier)
+  } else {
+    different_guesses(earlier) + [last.guess]
+  }
 }
 
 // Starts an ordinary round, in which every code is a possible secret. Colors are numbered from 0,
@@ -142,10 +158,22 @@ pub fn Round.remaining(self) -> Size {
 pub fn Round.is_won(self) -> Bool { @turns.last() is some(turn) and turn.reply.exact == @pegs() }
 
 // The number of guesses that the player has been charged for. A repeat is free.
-pub fn Round.score(self) -> Size { @charged.size }
+pub fn Round.score(self) -> Size {
+  claim result == different_guesses(@turns).size
+  claim never panics
+
+  proof unfold lists_charged(@charged.entry_list(), @board, @turns)
+  @charged.size
+}
 
 // Says which charged guess this code was, counting from 1, or none if it hasn't been tried.
 pub fn Round.tried_as(self, code: [Color]) -> Size? {
+  claim (result is not none) == was_guessed(code, @turns)
+  claim if result is some(number) { different_guesses(@turns).get(number - 1) == code }
+  claim never panics
+  claim terminates
+
+  proof look_up(@charged.entry_list(), @board, @turns, code)
   @board.check(code) catch _ { return none }
   @charged.position(@board.index_of(code)).map(at => at + 1)
 }
@@ -202,28 +230,41 @@ pub fn Round.guess(edit self, code: [Color]) -> Reply fails CodeError | RoundOve
   }
 
   claim if succeeds and before.has(code) { @is_won() or @remaining() < (old self).remaining() }
+
+  // A repeat costs nothing and rules nothing out. Any other guess costs one.
+  claim if succeeds and was_guessed(code, old @turns) {
+    @score() == (old self).score() and @fitting() == before
+  }
+
+  claim if succeeds and not was_guessed(code, old @turns) { @score() == (old self).score() + 1 }
   claim never panics
   claim terminates
 
   @check(code)
-  index = @board.index_of(code)
-  if @charged.get(index) is some(earlier) {
-    @turns.push(Turn { guess: code, reply: earlier })
-    return earlier
-  }
-
   policy: Policy = if @variation is some(varied) {
     :drawn(Draw.new(varied, @turns.size))
   } else {
     :largest
   }
 
-  proof fits_once(@board, @turns, code)
+  index = @board.index_of(code)
+  spec entries = @charged.entry_list()
+  proof look_up(entries, @board, @turns, code)
+  answer = if @charged.get(index) is some(earlier) {
+    proof after_repeat(@board, @turns, policy, Turn { guess: code, reply: earlier })
+    proof repeat_is_listed(entries, @board, @turns, Turn { guess: code, reply: earlier })
+    earlier
+  } else {
+    proof fits_once(@board, @turns, code)
 
-  // allow(slow-guard): a guess has at most 32 pegs.
-  answer = @secrets.narrow(code, policy, choose_by)
+    // allow(slow-guard): a guess has at most 32 pegs.
+    chosen = @secrets.narrow(code, policy, choose_by)
+    proof charge_is_listed(entries, @board, @turns, index, Turn { guess: code, reply: chosen })
+    @charged[index] = chosen
+    chosen
+  }
+
   proof after_reply(@board, @turns, policy, Turn { guess: code, reply: answer })
-  @charged[index] = answer
   @turns.push(Turn { guess: code, reply: answer })
   answer
 }
@@ -255,7 +296,9 @@ pub fn Round.preview(self, code: [Color]) -> List<Group> fails CodeError | Round
   claim terminates
 
   @check(code)
+  proof look_up(@charged.entry_list(), @board, @turns, code)
   if @charged.get(@board.index_of(code)) is some(earlier) {
+    proof one_group(@board, @turns, Turn { guess: code, reply: earlier })
     return [Group { reply: earlier, size: @remaining() }]
   }
 

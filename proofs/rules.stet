@@ -97,6 +97,48 @@ pub proof fn group_is_possible(secrets: [List<Color>], guess: [Color], exact: In
   }
 }
 
+// A reply that every secret gives is the one that an ordinary host gives.
+pub proof fn only_reply_is_best(
+  secrets: [List<Color>],
+  guess: [Color],
+  exact: Int,
+  misplaced: Int,
+) {
+  require secrets.size > 0, every secret in secrets { gives(secret, guess, exact, misplaced) }
+
+  claim is_best_reply(secrets, guess, exact, misplaced)
+}
+
+// A varied host gives it too, whatever it draws.
+pub proof fn only_reply_is_drawn(
+  secrets: [List<Color>],
+  guess: [Color],
+  strictness: Int,
+  number: Int,
+  exact: Int,
+  misplaced: Int,
+) {
+  require secrets.size > 0, 0 <= strictness <= 100, number >= 0
+  require every secret in secrets {
+    secret.size == guess.size and gives(secret, guess, exact, misplaced)
+  }
+
+  require secrets.count(secret => secret == guess) <= 1
+
+  claim is_drawn_reply(secrets, guess, strictness, number, exact, misplaced)
+
+  only_reply_is_best(secrets, guess, exact, misplaced)
+  never_concedes_early(secrets, guess, exact, misplaced)
+  group_is_possible(secrets, guess, exact, misplaced)
+  prove group_size(secrets, guess, exact, misplaced) == secrets.size
+  prove is_allowed_reply(secrets, guess, strictness, exact, misplaced) by {
+    unfold is_allowed_reply(secrets, guess, strictness, exact, misplaced)
+  }
+
+  prove allowed_before(secrets, guess, strictness, exact, misplaced) == 0
+  prove allowed_before(secrets, guess, strictness, guess.size + 1, 0) == secrets.size
+}
+
 // An allowed reply's places end before those of any later reply begin.
 proof fn places_are_apart(
   secrets: [List<Color>],
