@@ -79,7 +79,6 @@ internal fn Board.index_of(self, code: [Color]) -> Int {
     invariant index == number_of(code[..peg], @colors) and 0 <= index <= max_secrets
 
     proof codes.start_is_small(code, peg + 1, @colors)
-    prove code[..peg + 1][..peg] == code[..peg]
     index = index * @colors + color
   }
 

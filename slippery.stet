@@ -162,7 +162,6 @@ pub fn Round.score(self) -> Size {
   claim result == different_guesses(@turns).size
   claim never panics
 
-  proof unfold lists_charged(@charged.entry_list(), @board, @turns)
   @charged.size
 }
 

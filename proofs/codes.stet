@@ -30,12 +30,6 @@ pub proof fn start_is_small(code: [Color], pegs: Int, base: Int) {
   require base >= 1, 0 <= pegs <= code.size, every color in code { color < base }
 
   claim 0 <= number_of(code[..pegs], base) <= number_of(code, base) < base.power(code.size)
-
-  number_round_trip(code, base)
-  number_round_trip(code[..pegs], base)
-  number_round_trip(code[pegs..], base)
-  number_by_halves(code[..pegs], code[pegs..], base)
-  prove code[..pegs] + code[pegs..] == code
 }
 
 pub proof fn code_round_trip(number: Int, pegs: Int, colors: Int) {

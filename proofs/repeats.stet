@@ -17,26 +17,7 @@ spec fn lists_charged(entries: [MapEntry<Int, Reply>], board: Board, turns: [Tur
 pub proof fn charged_once(turns: [Turn], code: [Color]) {
   claim different_guesses(turns).count(guess => guess == code) == Int(was_guessed(code, turns))
 
-  if turns.last() is some(last) {
-    earlier = turns[..turns.size - 1]
-    charged_once(earlier, code)
-    with_turn(earlier, last, code)
-    prove earlier + [last] == turns
-  }
-}
-
-proof fn with_turn(turns: [Turn], next: Turn, code: [Color]) {
-  claim was_guessed(code, turns + [next]) == (was_guessed(code, turns) or next.guess == code)
-  claim different_guesses(turns + [next])
-    == if was_guessed(next.guess, turns) {
-      different_guesses(turns)
-    } else {
-      different_guesses(turns) + [next.guess]
-    }
-
-  prove (turns + [next])[..turns.size] == turns
-  prove (turns + [next])[turns.size] == next
-  prove every at, turn in turns { (turns + [next])[at] == turn }
+  if turns.size > 0 { charged_once(turns[..turns.size - 1], code) }
 }
 
 // A code's index is among the entries just when it was guessed, since no two codes share one.
@@ -54,7 +35,6 @@ proof fn look_up(entries: [MapEntry<Int, Reply>], board: Board, turns: [Turn], c
     }
   }
 
-  unfold lists_charged(entries, board, turns)
   charged_once(turns, code)
   if is_on_board {
     codes.number_round_trip(code, board.colors)
@@ -75,10 +55,6 @@ proof fn repeat_is_listed(
   require lists_charged(entries, board, turns), was_guessed(next.guess, turns)
 
   claim lists_charged(entries, board, turns + [next])
-
-  with_turn(turns, next, next.guess)
-  unfold lists_charged(entries, board, turns)
-  unfold lists_charged(entries, board, turns + [next])
 }
 
 proof fn charge_is_listed(
@@ -95,10 +71,6 @@ proof fn charge_is_listed(
   spec entry = MapEntry { key: index, value: next.reply }
 
   claim lists_charged(entries + [entry], board, turns + [next])
-
-  with_turn(turns, next, next.guess)
-  unfold lists_charged(entries, board, turns)
-  unfold lists_charged(entries + [entry], board, turns + [next])
 }
 
 // Every secret that remains gives a turn's reply to its guess.
@@ -124,14 +96,9 @@ proof fn after_repeat(board: Board, turns: [Turn], policy: Policy, turn: Turn) {
   claim policy.gives(fitting, guess, turn.reply)
   claim fitting.filter(secret => gives(secret, guess, exact, misplaced)) == fitting
 
-  one_group(board, turns, turn)
-  filter_all(fitting, secret => gives(secret, guess, exact, misplaced))
-  codes.all_codes_has_each(board.pegs, board.colors)
   fits_once(board, turns, guess)
   rules.only_reply_is_best(fitting, guess, exact, misplaced)
   if policy is :drawn(draw) {
     rules.only_reply_is_drawn(fitting, guess, draw.strictness, draw.number, exact, misplaced)
   }
-
-  unfold policy.gives(fitting, guess, turn.reply)
 }

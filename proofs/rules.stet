@@ -127,16 +127,9 @@ pub proof fn only_reply_is_drawn(
 
   claim is_drawn_reply(secrets, guess, strictness, number, exact, misplaced)
 
-  only_reply_is_best(secrets, guess, exact, misplaced)
   never_concedes_early(secrets, guess, exact, misplaced)
-  group_is_possible(secrets, guess, exact, misplaced)
-  prove group_size(secrets, guess, exact, misplaced) == secrets.size
-  prove is_allowed_reply(secrets, guess, strictness, exact, misplaced) by {
-    unfold is_allowed_reply(secrets, guess, strictness, exact, misplaced)
-  }
-
+  prove is_allowed_reply(secrets, guess, strictness, exact, misplaced)
   prove allowed_before(secrets, guess, strictness, exact, misplaced) == 0
-  prove allowed_before(secrets, guess, strictness, guess.size + 1, 0) == secrets.size
 }
 
 // An allowed reply's places end before those of any later reply begin.
