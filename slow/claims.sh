@@ -44,6 +44,17 @@ fn first_preview(seed: u64, code: [Color]) -> List<Group> {
   Round.varied(4, 6, seed, 50).preview(code)
 }
 
+fn guessed_twice(code: [Color]) -> Round {
+  claim if succeeds { result.score() == 1 and result.tried_as(code) is not none }
+  claim never panics
+  claim terminates
+
+  var round = Round.new(4, 6)
+  _ = round.guess(code)
+  _ = round.guess(code)
+  round
+}
+
 fn main() {
   round = opened(4, 6, [0, 0, 1, 1])
   var seen = 0
@@ -51,10 +62,13 @@ fn main() {
   Console.print("{seen} seen, up to {last_secret(round).map(color => Int(color))}")
   Console.print("{round.colors()} colors, won: {round.is_won()}")
   Console.print("{first_preview(1, [0, 0, 1, 1]).size} groups")
+  twice = guessed_twice([0, 0, 1, 1])
+  Console.print("score {twice.score()}, tried first: {twice.tried_as([0, 0, 1, 1]) == 1}")
 }
 END
 expect_every_call
-expect_release "256 seen, up to [5, 5, 5, 5]" "6 colors, won: false" "13 groups"
+expect_release "256 seen, up to [5, 5, 5, 5]" "6 colors, won: false" "13 groups" \
+  "score 1, tried first: true"
 
 new_cold_program only_guesses <<'END'
 import games/slippery { Reply, Round }
@@ -92,10 +106,14 @@ fn main() {
   groups = varied.preview([0, 1])
   _ = varied.guess([0, 1])
   Console.print("{groups.size} groups, {varied.remaining()} left")
+
+  _ = varied.guess([0, 1])
+  Console.print("score {varied.score()}, tried first: {varied.tried_as([0, 1]) == 1}")
 }
 END
 expect_every_call
-expect_release "6 by 10, 201684 left" "all fit: true, won: false" "5 groups, 2 left"
+expect_release "6 by 10, 201684 left" "all fit: true, won: false" "5 groups, 2 left" \
+  "score 1, tried first: true"
 
 new_cold_program guesses_without_panics <<'END'
 must not panic
