@@ -17,7 +17,7 @@ fn main() {
 
   while not round.is_won() { _ = round.guess(round.reveal_secret()) }
   secret = round.reveal_secret().map(color => Int(color))
-  Console.print("It was {secret}, after {round.turns.size} guesses")
+  Console.print("It was {secret}, after {round.score()} guesses")
 }
 ```
 
@@ -30,16 +30,23 @@ A code is a list of colors, which are bytes numbered from 0 and may repeat.
 | `round.guess(code)` | Returns the `Reply`, with its `exact` and `misplaced` pegs. It fails with a `CodeError` for the wrong length or an unknown color, and with `RoundOver` after a win. |
 | `round.preview(code)` | Says how a guess would split the remaining secrets, without making it. It returns a `Group`, with its `reply` and `size`, for each reply that some secret would give, allowed or not. The largest is first. It fails just as that guess would. |
 | `round.remaining()` | Says how many secrets still fit. |
+| `round.score()` | Says how many guesses the player has been charged for. That's every accepted guess but the repeats. |
+| `round.tried_as(code)` | Says which charged guess a code was, counting from 1, or none if it wasn't one. It takes any code, even after a win, and never fails. |
 | `round.is_won()` | Says whether the host has admitted defeat. |
 | `round.reveal_secret(index = 0)` | Returns a secret that fits, without binding the host. The index counts in dictionary order, and panics unless it's below `remaining()`. |
 | `round.each_secret(visit)` | Visits every secret that fits, in dictionary order. |
-| `round.turns`, `round.pegs()`, `round.colors()` | Give the guesses and replies so far, and the size of the game. |
+| `round.turns`, `round.pegs()`, `round.colors()` | Give the guesses and replies so far, repeats included, and the size of the game. |
 | `round.variation` | Has a varied round's `seed` and `strictness`, and is none in an ordinary one. |
 | `fits(secret, turns)` | Says whether a secret would have given all of those replies, so a player can check the host. It doesn't know the board, so check the secret's colors yourself. |
 
 When groups tie, an ordinary round gives the reply with the fewest exact pegs, and then the fewest
 misplaced. A preview lists tied groups in that order too. A copy of a round plays on by itself, so
 keep one to undo a guess.
+
+A repeat has the same colors, in the same order, as an earlier accepted guess of its round. It's
+free: it gets its earlier reply, and changes neither the score nor the secrets that remain. It's
+answered at once on any board, and so is its preview. To point one out to a player, call `tried_as`
+before `guess`.
 
 ## Varied rounds
 A varied host draws each reply from those that are allowed, with chances in proportion to their
@@ -48,6 +55,7 @@ At 100 it only draws among the largest groups, so its games differ only where th
 
 To save or share a round, keep its board, seed, strictness and accepted guesses. Playing them again
 gives the same replies on any machine. Previews, revealed secrets and refused guesses don't count.
+Repeats do, although they're free, so save all of `turns`.
 
 ### The draw
 The host answers the round's nth accepted guess like this, where n counts from 1, repeats included.
@@ -98,7 +106,8 @@ package again for the calls that you make. Later releases reuse those proofs. A 
 
 Type a guess such as `0011`, `?0011` to preview it, or `?` to see a secret that fits. With `--seed`
 or `--strictness`, the demo plays a varied round, and prints both at the start. The strictness is 50
-unless it's given, and a missing seed is drawn at random.
+unless it's given, and a missing seed is drawn at random. The demo points out a repeat, and its
+winning line gives your score.
 
 ## Speed
     stet build bench/main.stet -o tmp/bench
@@ -121,13 +130,14 @@ AVX-512, and not limits: other guesses may take longer, or need more memory.
 | 32 | 2 | Twelve striped guesses | 16 s, with 9 s for the fifth | 540 MB |
 
 Peg k of striped guess i is the number of set bits in `k & i`, modulo 2 (test/stripes.sh). A game's
-time has no limit at all, since a guess may be repeated, and a repeat takes as long as a new guess.
-After the first four striped guesses, that's over 4 s each. So a program that takes boards and
-guesses from strangers should set its own limit on the board.
+time has no limit, since each new guess is counted against the secrets that remain, even if it tells
+nothing new. So a program that takes boards and guesses from strangers should set its own limit on
+the board. A repeat isn't counted again: a thousand of them, each previewed first, take under a
+millisecond on any of these boards. Each still adds a turn to the round's memory.
 
 Varied rounds and previews count every group, where an ordinary guess can stop early, but they cost
 about the same. These were measured in the same way, at strictnesses from 0 to 100. A preview gives
-back the memory that it works in, and a guess counts again even if it has just been previewed.
+back the memory that it works in, and a new guess counts again even if it has just been previewed.
 
 | Pegs | Colors | Guesses | A varied game | Its peak memory | A new round's preview | The slowest preview |
 |-|-|-|-|-|-|-|
@@ -166,7 +176,11 @@ slippery.stet, and are stated against a plain list of codes, by the rules in rul
 - **The host never lies, and forgets nothing.** It keeps exactly the codes that fit all of its
   replies, and there's always one. `remaining()` is their number, `reveal_secret` returns the one at
   its index in dictionary order, and `each_secret` visits each once, in that order.
-- **The survivors are the secrets that give the reply.** A repeated guess gets the same reply again.
+- **The survivors are the secrets that give the reply.**
+- **Your score is the number of different guesses that were accepted.** `tried_as` finds a code just
+  when it's one of them, and gives its place among them, in the order that they were first made.
+- **A repeat gets its earlier reply,** and changes neither your score nor the secrets that remain.
+  Any other accepted guess adds one to the score.
 - **An ordinary round keeps the largest group,** and breaks ties as above.
 - **A varied round gives only allowed replies.** It gives the one that steps 1 to 5 pick, taking the
   64-bit number of step 4 as given.
@@ -183,12 +197,13 @@ slippery.stet, and are stated against a plain list of codes, by the rules in rul
 - **A board, a strictness, a guess or a preview is refused exactly when the table of calls says
   so,** with an error that names what was wrong. A preview gets the same error as its guess. A
   refused guess changes nothing, and one that's accepted is added to `turns` with its reply.
-- **`Round.new`, `Round.varied`, `guess`, `preview`, `fits` and `reveal_secret` always return, and
-  never panic,** given an index below `remaining()`. So no counter overflows and no index is out of
-  range.
+- **`Round.new`, `Round.varied`, `guess`, `preview`, `tried_as`, `fits` and `reveal_secret` always
+  return, and never panic,** given an index below `remaining()`. So no counter overflows and no
+  index is out of range.
 
 ### Where the proofs stop
-- They say nothing of time or memory, and a round can run out of memory.
+- They say nothing of time or memory, and a round can run out of memory. That a repeat is answered
+  at once is only tested.
 - They trust the compiler, the processor and Stet's own library. That a build's vector instructions
   do what the source says is only tested.
 - That `each_secret` hands over every secret, and ends without a panic, is proved for a `visit` that
@@ -210,13 +225,14 @@ The tests share no code with rules.stet, so they would also catch a rule that's 
 
 | Where | What it checks |
 |-|-|
-| The .tests files | Replies and survivors are those of a plain host (test/plain.stet), in every position of five small boards, in random games, and in a game from a million secrets. So are previews, and the replies of random varied games, which that host draws by the steps above. Over many seeds, replies come as often as they should, and neighboring seeds and turns are unrelated. |
+| The .tests files | Replies and survivors are those of a plain host (test/plain.stet), in every position of five small boards, in random games, and in a game from a million secrets. So are previews, scores, and the replies of random varied games, which that host draws by the steps above. Over many seeds, replies come as often as they should, and neighboring seeds and turns are unrelated. |
 | test/compare.sh | The same in optimized builds, with and without AVX-512. |
 | test/largest.sh, test/stripes.sh | Whole games of 32 pegs and 2 colors, 20 and 3, and 4 and 256, and the striped guesses, agree with a separate count (test/counting.stet). |
 | test/varied.sh | Varied games and their previews on those three boards agree with that count. Two more, of 4 pegs and 256 colors and of 8 and 16, agree with their own previews. |
 | test/totals.sh | Games on nine boards give the totals of an earlier version that scored every secret. |
 | test/held.sh | On six boards, ordinary and varied rounds that are down to 1,000 secrets or fewer hold about 16 KB each at most, and 8 bytes a secret. |
 | test/speed.sh | 48 games from a million secrets take under 5 s, and so do 1,000 varied ones. |
+| test/repeats.sh | On four of the largest boards, 1,000 repeats and their previews take under a second. A round of 300,000 different guesses, and a repeat of each, takes under 5 s. |
 | test/imported.sh | The benchmark takes at most 1.75 times as long in a program that imports the package. |
 | test/released.sh | Six new programs that add the package pass their proof checks, are released without proving it again, and give the right answers. One of them makes every call. |
-| slow/claims.sh | Six new programs with claims or `must` lines of their own are released, each from an empty cache. It takes about fifteen minutes, so `--scripts` doesn't run it. |
+| slow/claims.sh | Six new programs with claims or `must` lines of their own are released, each from an empty cache. It takes fifteen to twenty minutes, so `--scripts` doesn't run it. |
