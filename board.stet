@@ -67,8 +67,8 @@ pub fn Board.code_at(self, index: Size) -> List<Color> {
 }
 
 // Returns the position of one of the board's codes in dictionary order.
-internal fn Board.index_of(self, code: [Color]) -> Int {
-  proved require is_code(code, @pegs, @colors)
+pub fn Board.index_of(self, code: [Color]) -> Int {
+  require code.size == @pegs and code.all(color => color < @colors)
 
   claim result == number_of(code, @colors)
   claim never panics
