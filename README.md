@@ -171,29 +171,33 @@ Run `stet prove --thorough`, `stet test --thorough --scripts` and `sh slow/claim
 of this.
 
 ### Proved
-These hold on every board and for any guesses and seed, through the vector code. The claims are in
-slippery.stet, and are stated against a plain list of codes, by the rules in rules.stet.
+These hold on every board, for any guesses and seed, and the proofs cover the vector code. Most of
+the claims are in slippery.stet. They compare a round with a plain list of codes, which is scored by
+the rules in rules.stet.
 - **The host never lies, and forgets nothing.** It keeps exactly the codes that fit all of its
   replies, and there's always one. `remaining()` is their number, `reveal_secret` returns the one at
   its index in dictionary order, and `each_secret` visits each once, in that order.
-- **The survivors are the secrets that give the reply.**
-- **Your score is the number of different guesses that were accepted.** `tried_as` finds a code just
-  when it's one of them, and gives its place among them, in the order that they were first made.
+- **A guess rules out just the secrets that would have given another reply.**
+- **Your score is the number of different guesses that were accepted.** `tried_as` numbers those
+  from 1, in the order that you first made them, and returns none for any other code.
 - **A repeat gets its earlier reply,** and changes neither your score nor the secrets that remain.
-  Any other accepted guess adds one to the score.
-- **An ordinary round keeps the largest group,** and breaks ties as above.
-- **A varied round gives only allowed replies.** It gives the one that steps 1 to 5 pick, taking the
-  64-bit number of step 4 as given.
-- **A round can be replayed.** Two rounds with the same board, seed, strictness and turns answer any
-  guess alike, however they came by them (proofs/replaying.stet). A round keeps the seed and
+  Any other accepted guess adds one to the score. In a varied round a repeat still counts as a turn
+  in the draw, so it can change the replies to later guesses.
+- **An ordinary round keeps the largest group,** and a tie goes to the fewest exact pegs, and then
+  the fewest misplaced.
+- **A varied round gives only allowed replies.** It picks among them as "The draw" says, except that
+  the formula for its random number is only tested.
+- **A round can be replayed.** Two rounds with the same board, seed, strictness and turns, repeats
+  included, answer the next guess alike (proofs/replaying.stet). A round keeps the seed and
   strictness that it was started with.
 - **A preview is exact.** It lists each reply that a remaining secret would give, once, with the
-  number of those secrets, in the order above. The numbers add up to `remaining()`.
-- **You win when you guess the last secret, and in no other way.** Any other guess that fits leaves
-  fewer secrets, so the host can't stall you.
-- **A reply means what you'd expect.** `exact` counts the pegs that are right as they stand, and
-  `misplaced` how many more would be in the guess's best order. `fits` is true just when the secret
-  gives every turn's reply.
+  number of those secrets. The largest group is first, and ties are broken as in an ordinary round.
+  The numbers add up to `remaining()`.
+- **You win when you guess the last secret, and in no other way.** If you guess one of several
+  remaining secrets, fewer remain afterward, so the host can't stall you.
+- **A reply means what you'd expect.** `exact` counts the pegs with the right color in the right
+  place. `misplaced` is the most that you could add to that by rearranging your guess. `fits` is
+  true just when the secret gives every turn's reply, even if its colors aren't on the board.
 - **A board, a strictness, a guess or a preview is refused exactly when the table of calls says
   so,** with an error that names what was wrong. A preview gets the same error as its guess. A
   refused guess changes nothing, and one that's accepted is added to `turns` with its reply.
@@ -208,12 +212,14 @@ slippery.stet, and are stated against a plain list of codes, by the rules in rul
   do what the source says is only tested.
 - That `each_secret` hands over every secret, and ends without a panic, is proved for a `visit` that
   collects them (proofs/visiting.stet). That it stops when your `visit` fails is only tested.
-- That the number of step 4 is the one given above, and that it looks random from seed to seed and
-  from turn to turn, is only tested.
+- The draw's random number is `mix(mix(seed) + n * 0x9e3779b97f4a7c15)`. That the code follows this
+  formula is only tested. So is what depends on it: that replies come as often as they should, and
+  that different seeds and turns give unrelated draws.
 - The text of an error is only tested. So are the demo and the benchmark.
 - `stet add` reports about a hundred unproved guards and two loops, since it doesn't run the proofs.
   Nor does the release of a program with no claims. To check the claims above, run `stet prove` in
-  this folder, or `stet prove deps` in your program. Either takes about three minutes.
+  this folder, which takes about three minutes. `stet prove deps` in your program leaves out the
+  proofs about replaying a round and collecting its secrets, since `stet add` doesn't copy them.
 
 ### Checked at run time
 `reveal_secret` checks its index. It also scores its secret against every turn, one peg at a time,
