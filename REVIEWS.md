@@ -1,5 +1,44 @@
 # Reviews
 
+## 2027-01-07, at b62672d
+I found no bug. I looked where the review below didn't, and its two questions are still open.
+
+### For the owner to decide
+1. **Undoing by copies can take gigabytes.** README.md says to keep a copy to undo a guess, and that
+   a round can run out of memory, but not what a copy costs. I kept one before each guess of a game
+   whose guesses were random remaining secrets. On 4 pegs and 256 colors, its 74 guesses took 8.2 GB,
+   against 133 MB with no copies. It took 722 MB on 32 pegs and 2 colors, and 13 MB on 6 and 10.
+2. **A wrapper can't pass the package's types to Python.** An `export fn` that returns a `Reply`, or
+   fails with a `BoardError`, is refused by `stet release --lib python`, because those types are in
+   private modules. Only callers in Stet are promised today.
+
+### What I tried
+- **A new brute-force host on 94 boards of 3 million to 2^32 secrets,** including the largest for
+  each number of pegs from 3 to 32. It was written in C, and keeps a bit for each secret. It agreed,
+  with and without AVX-512, on 2,336 ordinary and varied guesses and their previews, 14,016 revealed
+  secrets, and a hash of all that `each_secret` visits whenever under 100 million remained. Eighty
+  of the games went on to a win. A native release and a Wasm one agreed on 14 of the largest.
+- **Other builds.** Wasm, JavaScript, `--dev` and `--min` agreed with that host in 502 games on 251
+  smaller boards. Three dozen games from a million secrets take 0.06 s in Wasm, 0.2 s with `--dev`
+  and 1.6 s in JavaScript. An arm64 release builds, but I couldn't run it. Node 22's own WASI crashed
+  on the largest boards, but the same Wasm file was right under a plain host, and under Node with
+  `--no-turbo-fast-api-calls`.
+- **Other kinds of importer.** Each of these was released and gave the right answers:
+  - a web page, with and without a claim of its own
+  - a server, where 20 callers guessed in one round at once
+  - a program that gets the package both directly and inside another package
+  - one that saves a varied round as JSON, with a repeat and the greatest seed, and replays it
+  - one that makes a round at build time, and plays 400 copies of another in tasks
+  - a solver under `must not panic`, which guesses and visits again from inside `each_secret`
+- **The package's own `stet release` and `stet publish`.** Both pass. The second says that importers
+  will have to prove the claims that they rely on, as README.md does.
+- **A search for slow guesses,** over about 1,400 lists of ten, on seven of the largest boards. The
+  worst took 11 s, and the most memory was 347 MB, so none beat README.md's striped guesses.
+- **Seeds in patterns,** such as one for each day's timestamp, or ones that differ only in their top
+  bits. Over 30,000 of each, first replies came as often as they should.
+- **The demo at a terminal, and driven through pipes a line at a time.** All 200 random seeds that it
+  printed replayed their games.
+
 ## 2027-01-07, at c46e485
 I found no bug.
 
