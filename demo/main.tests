@@ -100,3 +100,29 @@ test "a bad strictness is refused" {
     expect main() fails slippery.StrictnessError { found: strictness }
   }
 }
+
+test "a double click doesn't change a varied game" {
+  expect printed(["--seed", "3"], "0011\n2233\n4455\n")[3..6] == [
+    "0 exact, 1 misplaced. 256 secrets left.",
+    "1 exact, 0 misplaced. 48 secrets left.",
+    "0 exact, 2 misplaced. 12 secrets left.",
+  ]
+
+  expect printed(["--seed", "3"], "0011\n0011\n2233\n0011\n2233\n4455\n")[3..9] == [
+    "0 exact, 1 misplaced. 256 secrets left.",
+    "You tried that as guess 1: 0 exact, 1 misplaced. No charge.",
+    "1 exact, 0 misplaced. 48 secrets left.",
+    "You tried that as guess 1: 0 exact, 1 misplaced. No charge.",
+    "You tried that as guess 2: 1 exact, 0 misplaced. No charge.",
+    "0 exact, 2 misplaced. 12 secrets left.",
+  ]
+}
+
+test "repeats can't be used to pick a reply" {
+  input = "0011\n".repeat(258) + "2233\n3322\n"
+  lines = printed(["--seed", "20270107", "--strictness", "0"], input)
+  expect lines[261..263]
+    == ["0 exact, 0 misplaced. 16 secrets left.", "0 exact, 0 misplaced. 16 secrets left."]
+
+  expect lines[263].starts_with("Giving up?")
+}
