@@ -51,6 +51,9 @@ fn preview_text(groups: [Group]) -> Text {
 
 // Returns what the host says to one line from the player.
 fn answer(edit round: Round, line: [u8]) -> Text {
+  // A line that the player isn't charged for leaves no trace, so it can't change a later reply.
+  claim if round.score() == (old round).score() { identical(round, old round) }
+
   if line.trim() == "?" {
     return "It could be {code_text(any_secret(round))}. For now."
   }

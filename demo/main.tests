@@ -1,3 +1,4 @@
+import random
 import system { FakeEnv, FakeLog, FakeStdin, FakeStdout }
 
 fn printed(arguments: List<Text>, input: Str) -> List<Text> {
@@ -125,4 +126,27 @@ test "repeats can't be used to pick a reply" {
     == ["0 exact, 0 misplaced. 16 secrets left.", "0 exact, 0 misplaced. 16 secrets left."]
 
   expect lines[263].starts_with("Giving up?")
+}
+
+test "a game goes by its charged guesses alone, whatever is typed between them" (seed: u64) {
+  var rng = random.new(seed)
+  (pegs, colors) = (rng.between(1, 4), rng.between(1, 6))
+  var quiet = Round.varied(pegs, colors, seed, rng.between(0, 100))
+  var busy = copy quiet, charged = List<(Text, Reply)>()
+  while not quiet.is_won() {
+    for _ in 0..rng.below(4) {
+      if charged.is_empty() { break }
+      at = rng.below(charged.size)
+      (earlier, reply) = charged[at]
+      expect answer(edit busy, earlier)
+        == "You tried that as guess {at + 1}: {reply.exact} exact, {reply.misplaced} misplaced. No charge."
+      _ = answer(edit busy, ["?", "?{earlier}", "{earlier}0", "red"][rng.below(4)])
+    }
+
+    any_code = List.filled_by(pegs, _ => Color(rng.below(colors)))
+    is_new = quiet.tried_as(any_code) is none
+    line = code_text(if is_new and rng.chance(0.5) { any_code } else { quiet.reveal_secret() })
+    expect answer(edit busy, line) == answer(edit quiet, line)
+    charged.push((line, quiet.turns[charged.size].reply))
+  }
 }
