@@ -1,9 +1,7 @@
 # Notes
 
 ## Open questions
-- **Does a repeat still count as a turn in a varied round's draw?** I took it that it does, since
-  it's still accepted, and rounds that were saved with repeats have to replay (rule 11). So a repeat
-  can change the replies to later guesses, as it always could.
+None.
 
 ## Rules that must always hold
 1. The host never lies. At any point it can show a secret that fits every reply it has given.
@@ -24,7 +22,8 @@
     strictness percent of the largest group, with no rounding. Rules 1, 2 and 4 bind it too.
 11. I can replay a varied round from its board, seed, strictness and guesses, on any machine. No
     preview, revealed secret or refused guess changes a later reply, and a copy answers as its
-    original would.
+    original would. A repeat that `guess` accepts is a turn and counts in the draw, so rounds that
+    were saved with repeats still replay.
 12. A varied host's chances are in proportion to the allowed groups' sizes. Neighboring seeds give
     unrelated games, and one turn's draw tells nothing of the next.
 13. A strictness outside 0 to 100 is refused by name, but a bad board is named first.
@@ -32,6 +31,8 @@
     refused just when that guess would be, with the same error.
 15. My score is the number of different guesses that the round has accepted from me.
 16. A repeat gets its earlier reply, and changes neither my score nor the secrets that remain.
+17. In the demo, and in a game that handles repeats as README.md shows, the same board, seed,
+    strictness and charged guesses give the same replies, whatever I repeat between them.
 
 ## Other rules
 - A player who has cornered the host still has to guess the last secret, and that guess counts.
@@ -42,6 +43,8 @@
 - The owner has settled that `fits` doesn't check a secret's colors, that a round sets no limit on
   guesses or their cost, that a short list of secrets may be scored without vectors, and that a seed
   is never negative.
+- The owner has settled that only callers in Stet are promised, so the package's types needn't be
+  passed to other languages.
 - A thousand varied games of six pegs and ten colors take a few seconds at most.
 - A round that's down to a few secrets holds only a few KB, on any board, besides its turns and an
   index of its charged guesses.

@@ -32,6 +32,7 @@ A code is a list of colors, which are bytes numbered from 0 and may repeat.
 | `round.remaining()` | Says how many secrets still fit. |
 | `round.score()` | Says how many guesses the player has been charged for. That's every accepted guess but the repeats. |
 | `round.tried_as(code)` | Says which charged guess a code was, counting from 1, or none if it wasn't one. It takes any code, even after a win, and never fails. |
+| `round.earlier_reply(code)` | Returns the reply that a code got, or none if it hasn't been tried. It isn't a turn. It too takes any code, even after a win, and never fails. |
 | `round.is_won()` | Says whether the host has admitted defeat. |
 | `round.reveal_secret(index = 0)` | Returns a secret that fits, without binding the host. The index counts in dictionary order, and panics unless it's below `remaining()`. |
 | `round.each_secret(visit)` | Visits every secret that fits, in dictionary order. |
@@ -43,10 +44,39 @@ When groups tie, an ordinary round gives the reply with the fewest exact pegs, a
 misplaced. A preview lists tied groups in that order too. A copy of a round plays on by itself, so
 keep one to undo a guess.
 
+## Repeats
 A repeat has the same colors, in the same order, as an earlier accepted guess of its round. It's
 free: it gets its earlier reply, and changes neither the score nor the secrets that remain. It's
 answered at once on any board, and so is its preview. To point one out to a player, call `tried_as`
-before `guess`.
+first.
+
+Answer a repeat with `earlier_reply`, and only call `guess` if there's none. Then the same board,
+seed, strictness and charged guesses give the same replies, whatever is repeated between them.
+
+```stet
+import games/slippery { Color, Round }
+
+fn submit(edit round: Round, code: [Color]) {
+  reply = round.earlier_reply(code) else round.guess(code)
+  Console.print("{reply.exact} exact, {reply.misplaced} misplaced, {round.remaining()} left")
+}
+
+fn main() {
+  var round = Round.varied(pegs: 4, colors: 6, seed: 3, strictness: 50)
+  submit(edit round, [0, 0, 1, 1])  // 0 exact, 1 misplaced, 256 left
+  submit(edit round, [0, 0, 1, 1])  // The same, and the round is untouched.
+  submit(edit round, [2, 2, 3, 3])  // 1 exact, 0 misplaced, 48 left
+  Console.print("Your score is {round.score()}")  // Your score is 2
+}
+```
+
+**A repeat that you pass to `guess` is a turn, and counts in a varied round's draw.** That's how
+rounds that were saved with repeats still replay. But it has two effects on a game that plays so:
+- **A double click changes the rest of the game.** Above, 2233 would get 2 exact and leave 28
+  secrets. So two players who are charged for the same guesses can get different replies.
+- **Repeats can spoil scores.** Each moves the draw on for free, so a player can repeat until it
+  suits them. On that board, with the seed 20270107 and a strictness of 0, guessing 0011 258 times
+  and then 2233 and 3322 wins with a score of 3. Without the repeats, 16 secrets remain.
 
 ## Varied rounds
 A varied host draws each reply from those that are allowed, with chances in proportion to their
@@ -55,7 +85,11 @@ At 100 it only draws among the largest groups, so its games differ only where th
 
 To save or share a round, keep its board, seed, strictness and accepted guesses. Playing them again
 gives the same replies on any machine. Previews, revealed secrets and refused guesses don't count.
-Repeats do, although they're free, so save all of `turns`.
+Repeats that were passed to `guess` do, although they're free. So save all of `turns`, and replay
+every one of them with `guess`.
+
+**Where scores are compared, players mustn't learn the seed beforehand,** since with it they can
+work out every reply. That's so however you handle repeats.
 
 ### The draw
 The host answers the round's nth accepted guess like this, where n counts from 1, repeats included.
@@ -106,8 +140,8 @@ package again for the calls that you make. Later releases reuse those proofs. A 
 
 Type a guess such as `0011`, `?0011` to preview it, or `?` to see a secret that fits. With `--seed`
 or `--strictness`, the demo plays a varied round, and prints both at the start. The strictness is 50
-unless it's given, and a missing seed is drawn at random. The demo points out a repeat, and its
-winning line gives your score.
+unless it's given, and a missing seed is drawn at random. The demo points out a repeat, and the
+game goes on as if it hadn't been typed. Its winning line gives your score.
 
 ## Speed
     stet build bench/main.stet -o tmp/bench

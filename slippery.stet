@@ -177,9 +177,26 @@ pub fn Round.tried_as(self, code: [Color]) -> Size? {
   @charged.position(@board.index_of(code)).map(at => at + 1)
 }
 
+// Returns the reply that this code got, or none if it hasn't been tried. Answer a repeat with this
+// and not with `guess`, and it can't change a later reply.
+pub fn Round.earlier_reply(self, code: [Color]) -> Reply? {
+  claim (result is not none) == was_guessed(code, @turns)
+  claim every turn in @turns {
+    if turn.guess == code { result == turn.reply }
+  }
+
+  claim never panics
+  claim terminates
+
+  proof look_up(@charged.entry_list(), @board, @turns, code)
+  @board.check(code) catch _ { return none }
+  @charged.get(@board.index_of(code))
+}
+
 // Answers a guess. An ordinary round gives the reply that leaves the most secrets, and a tie goes
 // to the fewest exact pegs, and then the fewest misplaced. A varied round draws an allowed reply.
-// A repeat gets its earlier reply at once, and isn't charged.
+// A repeat gets its earlier reply at once, and isn't charged. But it's a turn, so it moves a varied
+// round's draw on. Ask `earlier_reply` first to avoid that.
 pub fn Round.guess(edit self, code: [Color]) -> Reply fails CodeError | RoundOver {
   claim succeeds
     == (not (old self).is_won() and code.size == @pegs() and code.all(color => color < @colors()))

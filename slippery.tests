@@ -96,6 +96,7 @@ fn play_both(edit round: Round, edit host: plain.Host, guess: [Color]) {
 
   expect round.score() == host.charged.size
   for at, code in host.charged { expect round.tried_as(code) == at + 1 }
+  for turn in round.turns { expect round.earlier_reply(turn.guess) == turn.reply }
 
   expect secrets_of(round) == host.secrets
   expect round.reveal_secret() == host.secrets[0]
@@ -391,7 +392,7 @@ test "a code that's off the board isn't taken for one that was tried" {
   var round = Round.new(4, 6)
   _ = play(edit round, "0000 0010")
   stranger = code(each("", "10", "00010", "0006"))
-  expect round.tried_as(stranger) is none
+  expect round.tried_as(stranger) is none and round.earlier_reply(stranger) is none
   expect round.guess(stranger) fails CodeError
 }
 
@@ -399,6 +400,7 @@ test "any code can be asked about" (asked: List<Color>) {
   var round = Round.new(2, 256)
   _ = round.guess([255, 255])
   expect round.tried_as(asked) == if asked == [255, 255] { 1 } else { none }
+  expect (round.earlier_reply(asked) is not none) == (asked == [255, 255])
 }
 
 // These replies were recorded when repeats were still charged.
@@ -433,4 +435,52 @@ test "a round that's full of repeats goes as it does with the plain host" (seed:
     earlier = copy (rng.choice(host.charged) else fitting)
     play_both(edit round, edit host, [any_code, fitting, earlier, earlier][rng.below(4)])
   }
+}
+
+// Answers a guess as README.md shows, so that a repeat isn't a turn.
+fn submit(edit round: Round, guess: [Color]) -> Reply {
+  round.earlier_reply(guess) else round.guess(guess)
+}
+
+test "a game that looks up its repeats goes as if they hadn't been made" {
+  var round = Round.varied(4, 6, 3, 50)
+  played = "0011 0011 2233 0011 2233 4455".words().map(digits => {
+    answer = submit(edit round, code(digits))
+    ((answer.exact, answer.misplaced), round.remaining())
+  })
+
+  expect played
+    == [((0, 1), 256), ((0, 1), 256), ((1, 0), 48), ((0, 1), 48), ((1, 0), 48), ((0, 2), 12)]
+  expect round.score() == 3 and round.turns.size == 3
+}
+
+test "such a game goes as it does with a plain host that never hears the repeats" (seed: u64) {
+  var rng = random.new(seed)
+  (pegs, colors, strictness) = (rng.between(1, 4), rng.between(1, 5), rng.between(0, 100))
+  var round = Round.varied(pegs, colors, seed, strictness)
+  var host = plain.Host.varied(pegs, colors, seed, strictness)
+  var replies = Map<List<Color>, plain.Reply>()
+  while not round.is_won() {
+    any_code = List.filled_by(pegs, _ => Color(rng.below(colors)))
+    fitting = host.secrets[rng.below(host.secrets.size)]
+    earlier = copy (rng.choice(host.charged) else fitting)
+    guess = [any_code, fitting, earlier, earlier][rng.below(4)]
+    if not replies.has(guess) { replies[guess] = host.guess(guess) }
+
+    answer = submit(edit round, guess)
+    expect (answer.exact, answer.misplaced) == replies[guess]
+    expect secrets_of(round) == host.secrets and round.score() == host.charged.size
+  }
+}
+
+// These replies were recorded when the demo still passed repeats to its round.
+test "a repeat that's guessed is a turn, and counts in the draw" {
+  var round = Round.varied(4, 6, 3, 50)
+  expect play(edit round, "0011 0011 2233 4455")
+    == [((0, 1), 256, 1), ((0, 1), 256, 1), ((2, 0), 28, 2), ((1, 0), 12, 3)]
+  expect round.turns.size == 4
+
+  var steered = Round.varied(4, 6, 20270107, 0)
+  _ = play(edit steered, "0011 ".repeat(258) + "2233 3322")
+  expect steered.is_won() and steered.score() == 3
 }

@@ -65,12 +65,11 @@ fn answer(edit round: Round, line: [u8]) -> Text {
     return preview_text(round.preview(code) catch e { return "Try again: {e}." })
   }
 
-  earlier = round.tried_as(code)
-  reply = round.guess(code) catch e { return "Try again: {e}." }
-  if earlier is some(number) {
-    return "You tried that as guess {number}: {reply_text(reply)}. No charge."
+  if round.tried_as(code) is some(number) and round.earlier_reply(code) is some(earlier) {
+    return "You tried that as guess {number}: {reply_text(earlier)}. No charge."
   }
 
+  reply = round.guess(code) catch e { return "Try again: {e}." }
   if round.is_won() {
     return "You've cornered me, in {round.score().with_noun("guess", "guesses")}."
   }

@@ -16,7 +16,7 @@ new_cold_program() {
 new_cold_program relies_on_claims <<'END'
 must only panic explicitly
 
-import games/slippery { Color, Group, Round, fits }
+import games/slippery { Color, Group, Reply, Round, fits }
 
 fn opened(pegs: Int, colors: Int, code: [Color]) -> Round {
   claim if succeeds { result.turns.size == 1 and result.pegs() == pegs }
@@ -55,6 +55,15 @@ fn guessed_twice(code: [Color]) -> Round {
   round
 }
 
+// This handles repeats as README.md shows.
+fn submit(edit round: Round, code: [Color]) -> Reply {
+  claim if round.score() == (old round).score() { identical(round, old round) }
+  claim never panics
+  claim terminates
+
+  round.earlier_reply(code) else round.guess(code)
+}
+
 fn main() {
   round = opened(4, 6, [0, 0, 1, 1])
   var seen = 0
@@ -62,13 +71,15 @@ fn main() {
   Console.print("{seen} seen, up to {last_secret(round).map(color => Int(color))}")
   Console.print("{round.colors()} colors, won: {round.is_won()}")
   Console.print("{first_preview(1, [0, 0, 1, 1]).size} groups")
-  twice = guessed_twice([0, 0, 1, 1])
+  var twice = guessed_twice([0, 0, 1, 1])
   Console.print("score {twice.score()}, tried first: {twice.tried_as([0, 0, 1, 1]) == 1}")
+  _ = submit(edit twice, [0, 0, 1, 1])
+  Console.print("{twice.turns.size} turns")
 }
 END
 expect_every_call
 expect_release "256 seen, up to [5, 5, 5, 5]" "6 colors, won: false" "13 groups" \
-  "score 1, tried first: true"
+  "score 1, tried first: true" "2 turns"
 
 new_cold_program only_guesses <<'END'
 import games/slippery { Reply, Round }
@@ -109,11 +120,12 @@ fn main() {
 
   _ = varied.guess([0, 1])
   Console.print("score {varied.score()}, tried first: {varied.tried_as([0, 1]) == 1}")
+  Console.print("same reply: {varied.earlier_reply([0, 1]) == varied.turns.last()?.reply}")
 }
 END
 expect_every_call
 expect_release "6 by 10, 201684 left" "all fit: true, won: false" "5 groups, 2 left" \
-  "score 1, tried first: true"
+  "score 1, tried first: true" "same reply: true"
 
 new_cold_program guesses_without_panics <<'END'
 must not panic

@@ -12,10 +12,23 @@ expect_quick_release() {
   fi
 }
 
-sed -n '/^```stet$/,/^```$/{/^```/!p;}' "$package/README.md" >"$scratch/readme.stet"
-new_program readme <"$scratch/readme.stet"
+# Starts a program whose source is the example in this section of README.md.
+new_readme_program() {
+  awk -v heading="## $2" '
+    /^## / { is_wanted = $0 == heading }
+    /^```/ { is_code = $0 == "```stet"; next }
+    is_wanted && is_code
+  ' "$package/README.md" >"$scratch/$1.stet"
+  new_program "$1" <"$scratch/$1.stet"
+}
+
+new_readme_program readme "Using it"
 expect_quick_release "0 exact, 1 misplaced, 201684 left" \
   "It was [9, 7, 9, 8, 0, 4], after 11 guesses"
+
+new_readme_program repeats "Repeats"
+expect_quick_release "0 exact, 1 misplaced, 256 left" "0 exact, 1 misplaced, 256 left" \
+  "1 exact, 0 misplaced, 48 left" "Your score is 2"
 
 new_program only_guesses <<'END'
 import games/slippery { Round }
@@ -78,8 +91,9 @@ fn main() {
 
   _ = varied.guess([0, 1])
   Console.print("score {varied.score()}, tried first: {varied.tried_as([0, 1]) == 1}")
+  Console.print("same reply: {varied.earlier_reply([0, 1]) == varied.turns[1].reply}")
 }
 END
 expect_every_call
 expect_quick_release "6 by 10, 201684 left, 201684 seen" "fits: true, won: false" \
-  "2 left of [4, 2, 1, 1, 1]" "score 1, tried first: true"
+  "2 left of [4, 2, 1, 1, 1]" "score 1, tried first: true" "same reply: true"
