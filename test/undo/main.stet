@@ -1,5 +1,6 @@
 // Undoes guesses on the largest boards, and fails if that takes too much memory.
 
+import random
 import tasks
 
 import slippery { Color, Reply, Round }
@@ -33,7 +34,67 @@ fn check_sixty_guesses() {
   if game.round.score() != 57 { panic("the score is wrong") }
 }
 
+fn fits_in(
+  memory: Int,
+  work: concurrent fn() fails slippery.BoardError | slippery.CodeError | slippery.RoundOver,
+) -> Bool {
+  tasks.isolated(
+    limits: tasks.Limits { memory },
+    () => work(),
+  ) catch tasks.StopReport { reason: :memory, .. } {
+    return false
+  }
+
+  true
+}
+
+fn next_guess(round: Round, edit rng: random.Rng) -> List<Color> {
+  any_code = List.filled_by(round.pegs(), _ => Color(rng.below(round.colors())))
+  if rng.chance(0.25) { any_code } else { round.reveal_secret(rng.below(round.remaining())) }
+}
+
+fn play(take round: Round) {
+  var rng = random.new(1)
+  while not round.is_won() { _ = round.guess(next_guess(round, edit rng)) }
+}
+
+// Plays the same game, but takes back its first two guesses and its last, and makes each again.
+fn play_with_undos(take round: Round) {
+  var game = Game { round }, rng = random.new(1)
+  while not game.round.is_won() {
+    (guess, remaining) = (next_guess(game.round, edit rng), game.round.remaining())
+    reply = game.guess(guess)
+    if game.round.turns.size <= 2 or game.round.is_won() {
+      game.undo()
+      if game.round.remaining() != remaining { panic("the count is wrong after an undo") }
+      if game.guess(guess) != reply { panic("the reply has changed") }
+    }
+  }
+}
+
+// Finds an amount of memory that's too little for a game, and gives it twice that to undo as well.
+fn check_peak(start: Round) {
+  var too_little = 1_000_000
+  while not fits_in(too_little * 3 / 2, () => play(start)) { too_little = too_little * 3 / 2 }
+
+  if not fits_in(2 * too_little, () => play_with_undos(start)) {
+    panic("undoing more than doubled a game's memory")
+  }
+
+  Console.print(
+    "{start.pegs()} pegs and {start.colors()} colors: over {too_little / 1_000_000} MB without undo, and under twice that with it"
+  )
+}
+
 fn main() {
-  tasks.isolated(limits: tasks.Limits { memory: 300_000_000 }, () => check_sixty_guesses())
+  for (pegs, colors) in [(8, 16), (20, 3), (4, 256), (32, 2)] {
+    check_peak(Round.new(pegs, colors))
+    check_peak(Round.varied(pegs, colors, seed: 20270107, strictness: 0))
+  }
+
+  if not fits_in(300_000_000, () => check_sixty_guesses()) {
+    panic("sixty guesses took over 300 MB")
+  }
+
   Console.print("sixty guesses and three undos fit in 300 MB")
 }
