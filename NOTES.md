@@ -33,13 +33,20 @@ None.
 16. A repeat gets its earlier reply, and changes neither my score nor the secrets that remain.
 17. In the demo, and in a game that handles repeats as README.md shows, the same board, seed,
     strictness and charged guesses give the same replies, whatever I repeat between them.
+18. An undo takes back my last accepted guess, even a repeat or the winning one. My round is then as
+    it was before that guess, and answers every later call as it would have then. With nothing to
+    take back, it stays as it is. In the other rules, a guess that's undone was never made.
+19. The memory that undoing needs doesn't grow with the number of guesses, beyond the turns
+    themselves. On the largest boards, a game with undo peaks at no more than about twice the memory
+    of the same game without it. One undo may take as long as playing the game so far.
 
 ## Other rules
 - A player who has cornered the host still has to guess the last secret, and that guess counts.
 - A guess may contradict the replies, or tell nothing new. It's charged unless it's a repeat.
 - A repeat and its preview are answered at once, on any board and however long the round has been.
   Looking for one doesn't slow a game that has none.
-- After a win, every guess and preview is refused as `RoundOver`, even a repeat or a malformed one.
+- After a win, every guess and preview is refused as `RoundOver`, even a repeat or a malformed one,
+  unless the win is undone.
 - The owner has settled that `fits` doesn't check a secret's colors, that a round sets no limit on
   guesses or their cost, that a short list of secrets may be scored without vectors, and that a seed
   is never negative.

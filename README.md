@@ -28,6 +28,7 @@ A code is a list of colors, which are bytes numbered from 0 and may repeat.
 | `Round.new(pegs, colors)` | Starts an ordinary round. It fails with a `BoardError` unless there are 1 to 32 pegs, 1 to 256 colors and at most 2^32 secrets. |
 | `Round.varied(pegs, colors, seed, strictness)` | Starts a varied round. The seed is any `u64`. It fails as `Round.new` does, or else with a `StrictnessError` unless the strictness is 0 to 100. |
 | `round.guess(code)` | Returns the `Reply`, with its `exact` and `misplaced` pegs. It fails with a `CodeError` for the wrong length or an unknown color, and with `RoundOver` after a win. |
+| `round.undo()` | Takes back the last accepted guess, even a repeat or the winning one, and returns its `Turn`. With nothing to take back, it returns none and changes nothing. |
 | `round.preview(code)` | Says how a guess would split the remaining secrets, without making it. It returns a `Group`, with its `reply` and `size`, for each reply that some secret would give, allowed or not. The largest is first. It fails just as that guess would. |
 | `round.remaining()` | Says how many secrets still fit. |
 | `round.score()` | Says how many guesses the player has been charged for. That's every accepted guess but the repeats. |
@@ -41,8 +42,7 @@ A code is a list of colors, which are bytes numbered from 0 and may repeat.
 | `fits(secret, turns)` | Says whether a secret would have given all of those replies, so a player can check the host. It doesn't know the board, so check the secret's colors yourself. |
 
 When groups tie, an ordinary round gives the reply with the fewest exact pegs, and then the fewest
-misplaced. A preview lists tied groups in that order too. A copy of a round plays on by itself, so
-keep one to undo a guess.
+misplaced. A preview lists tied groups in that order too.
 
 ## Repeats
 A repeat has the same colors, in the same order, as an earlier accepted guess of its round. It's
@@ -78,15 +78,58 @@ rounds that were saved with repeats still replay. But it has two effects on a ga
   suits them. On that board, with the seed 20270107 and a strictness of 0, guessing 0011 258 times
   and then 2233 and 3322 wins with a score of 3. Without the repeats, 16 secrets remain.
 
+## Undoing a guess
+After `undo`, a round is as it was before its last accepted guess, and answers every later call as
+it would have then. That works on every board, in ordinary and varied rounds, and back to the start.
+
+```stet
+import games/slippery { Round }
+
+fn show(round: Round) { Console.print("{round.remaining()} left, score {round.score()}") }
+
+fn main() {
+  var round = Round.new(pegs: 4, colors: 6)
+  _ = round.guess([4, 5, 4, 5])
+  _ = round.guess([0, 2, 3, 2])
+  show(round)  // 46 left, score 2
+
+  _ = round.undo()
+  show(round)  // 256 left, score 1
+
+  while round.undo() is not none {}
+  show(round)  // 1296 left, score 0
+}
+```
+
+Undoing keeps nothing but the turns, and plays the earlier guesses again. So a game's peak memory is
+about the same with it as without, but **each undo takes about as long as the guesses before it
+did.** That's under a millisecond on six pegs and ten colors, and seconds on the largest boards (see
+"Speed"). An undone guess leaves the score too, so think twice about undo where scores are compared.
+
+A copy of a round plays on by itself, so you can also go back to one at once. But **each copy takes
+as much memory as its round holds.** These are measurements, and other guesses may need more.
+
+| Pegs | Colors | Guesses | The largest copy | A copy before every guess |
+|-|-|-|-|-|
+| 6 | 10 | A random game | 12 KB | 50 KB |
+| 8 | 16 | A random game | 21 MB | 130 MB |
+| 20 | 3 | A random game | 61 MB | 125 MB |
+| 32 | 2 | A random game | 165 MB | 440 MB |
+| 32 | 2 | Twelve striped guesses | 210 MB | 750 MB |
+| 4 | 256 | Sixty that each rule out four colors | 133 MB | 7.8 GB |
+
+A copy is small before the first guess, and once few secrets remain. On 4 pegs and 256 colors, every
+copy in between is that large.
+
 ## Varied rounds
 A varied host draws each reply from those that are allowed, with chances in proportion to their
 groups' sizes. At a strictness of 0 it's gentlest, and may give any true reply but the winning one.
 At 100 it only draws among the largest groups, so its games differ only where those tie.
 
 To save or share a round, keep its board, seed, strictness and accepted guesses. Playing them again
-gives the same replies on any machine. Previews, revealed secrets and refused guesses don't count.
-Repeats that were passed to `guess` do, although they're free. So save all of `turns`, and replay
-every one of them with `guess`.
+gives the same replies on any machine. Previews, revealed secrets, and refused or undone guesses
+don't count. Repeats that were passed to `guess` do, although they're free. So save all of `turns`,
+and replay every one of them with `guess`.
 
 **Where scores are compared, players mustn't learn the seed beforehand,** since with it they can
 work out every reply. That's so however you handle repeats.

@@ -35,7 +35,7 @@ RoundOver is Shown {
   fn text(self) -> Text { "this round has already been won" }
 }
 
-// One game against the host. A copy plays on by itself, so it can be kept to undo a guess.
+// One game against the host. A copy plays on by itself, and takes as much memory as its original.
 pub type Round {
   board: Board,
   secrets: SecretSet,
@@ -283,6 +283,29 @@ pub fn Round.guess(edit self, code: [Color]) -> Reply fails CodeError | RoundOve
   proof after_reply(@board, @turns, policy, Turn { guess: code, reply: answer })
   @turns.push(Turn { guess: code, reply: answer })
   answer
+}
+
+// Takes back the last accepted guess, even a repeat or the winning one, and returns its turn. With
+// nothing to take back, it returns none. It plays the earlier guesses again, so it can take as long
+// as they did, and needs no more memory.
+pub fn Round.undo(edit self) -> Turn? {
+  var played = copy @turns
+  last = try played.pop()
+
+  // The secrets are dropped first, so that two sets of them are never held at once.
+  self = Round {
+    board: @board,
+    secrets: :all(@board),
+    charged: Map(),
+    turns: [],
+    variation: @variation,
+  }
+
+  for turn in played {
+    _ = @guess(turn.guess) catch _ { panic("a guess that was accepted has been refused") }
+  }
+
+  last
 }
 
 // Says how a guess would split the remaining secrets, without making it. The largest group comes

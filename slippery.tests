@@ -484,3 +484,82 @@ test "a repeat that's guessed is a turn, and counts in the draw" {
   _ = play(edit steered, "0011 ".repeat(258) + "2233 3322")
   expect steered.is_won() and steered.score() == 3
 }
+
+test "undoing takes back the winning guess, and goes all the way to the start" {
+  var round = Round.new(4, 6)
+  _ = play(edit round, "4545 0232 1030 2133 1201")
+  expect round.is_won()
+  expect round.undo() == Turn { guess: code("1201"), reply: Reply { exact: 4, misplaced: 0 } }
+  expect not round.is_won() and round.remaining() == 1 and round.score() == 4
+  expect round.tried_as(code("1201")) is none
+
+  for _ in 0..2 { _ = round.undo() }
+  expect round.remaining() == 46
+  expect play(edit round, "2133") == [((1, 1), 12, 3)]
+
+  for _ in 0..3 { _ = round.undo() }
+  expect round.remaining() == 1296 and round.turns.is_empty() and round.score() == 0
+  expect round.undo() is none
+  expect round.remaining() == 1296 and round.turns.is_empty() and round.score() == 0
+}
+
+test "undoing a repeat takes its turn out of the draw, and leaves its first guess charged" {
+  var round = Round.varied(4, 6, 3, 50)
+  _ = play(edit round, "0011 0011 2233 4455")
+  for _ in 0..2 { _ = round.undo() }
+  expect round.turns.size == 2 and round.remaining() == 256 and round.score() == 1
+  expect play(edit round, "2233") == [((2, 0), 28, 2)]
+
+  for _ in 0..2 { _ = round.undo() }
+  expect round.turns.size == 1 and round.score() == 1
+  expect play(edit round, "2233") == [((1, 0), 48, 2)]
+}
+
+test "a refused guess isn't taken back, and nor is a repeat that was only looked up" {
+  var round = Round.new(4, 6)
+  _ = play(edit round, "4545 0232")
+  _ = submit(edit round, code("4545"))
+  expect round.guess(code("454")) fails CodeError
+  expect round.undo()?.guess == code("0232")
+  expect round.turns.size == 1
+}
+
+test "undoing in a copy leaves its original alone" {
+  var round = Round.new(4, 6)
+  _ = play(edit round, "4545 0232")
+  var other = copy round
+  _ = other.undo()
+  expect other.remaining() == 256 and round.remaining() == 46 and round.turns.size == 2
+}
+
+test "a round with undos goes as it does with a plain host that's put back" (seed: u64) {
+  var rng = random.new(seed)
+  (pegs, colors) = (rng.between(1, 4), rng.between(1, 6))
+  var round = Round.new(pegs, colors), host = plain.Host.new(pegs, colors)
+  if rng.chance(0.5) {
+    strictness = rng.between(0, 100)
+    round = Round.varied(pegs, colors, seed, strictness)
+    host = plain.Host.varied(pegs, colors, seed, strictness)
+  }
+
+  var past = List<(List<Turn>, plain.Host)>()
+  for _ in 0..20 {
+    if round.is_won() or rng.chance(0.35) {
+      last = round.turns.last()
+      expect round.undo() == last
+      (turns, earlier_host) = past.pop() else ([], host)
+      host = earlier_host
+      expect round.turns == turns and not round.is_won()
+      expect secrets_of(round) == host.secrets and round.score() == host.charged.size
+      if last is some(turn) {
+        expect round.tried_as(turn.guess) == host.charged.find(turn.guess).map(at => at + 1)
+      }
+    } else {
+      any_code = List.filled_by(pegs, _ => Color(rng.below(colors)))
+      fitting = host.secrets[rng.below(host.secrets.size)]
+      earlier = copy (rng.choice(host.charged) else fitting)
+      past.push((round.turns, host))
+      play_both(edit round, edit host, [any_code, fitting, earlier][rng.below(3)])
+    }
+  }
+}

@@ -30,6 +30,9 @@ new_readme_program repeats "Repeats"
 expect_quick_release "0 exact, 1 misplaced, 256 left" "0 exact, 1 misplaced, 256 left" \
   "1 exact, 0 misplaced, 48 left" "Your score is 2"
 
+new_readme_program undo "Undoing a guess"
+expect_quick_release "46 left, score 2" "256 left, score 1" "1296 left, score 0"
+
 new_program only_guesses <<'END'
 import games/slippery { Round }
 
@@ -92,8 +95,11 @@ fn main() {
   _ = varied.guess([0, 1])
   Console.print("score {varied.score()}, tried first: {varied.tried_as([0, 1]) == 1}")
   Console.print("same reply: {varied.earlier_reply([0, 1]) == varied.turns[1].reply}")
+
+  _ = varied.undo()
+  Console.print("{varied.turns.size} turn, {varied.remaining()} left")
 }
 END
 expect_every_call
 expect_quick_release "6 by 10, 201684 left, 201684 seen" "fits: true, won: false" \
-  "2 left of [4, 2, 1, 1, 1]" "score 1, tried first: true" "same reply: true"
+  "2 left of [4, 2, 1, 1, 1]" "score 1, tried first: true" "same reply: true" "1 turn, 2 left"

@@ -1,37 +1,33 @@
 // Undoes guesses on the largest boards, and fails if that takes too much memory.
 
+import cli
 import random
 import tasks
 
 import slippery { Color, Reply, Round }
 
-// A game that undoes its guesses as README.md says to.
-type Game { round: Round, past: List<Round> = [] }
-
-fn Game.guess(edit self, code: [Color]) -> Reply {
-  @past.push(@round)
-  @round.guess(code)
+// Checks the memory that undoing needs.
+data Options {
+  slow: Bool = false,  // play the boards whose games take longest
 }
 
-fn Game.undo(edit self) {
-  if @past.pop() is some(earlier) { @round = earlier }
-}
+Options is cli.Cli
 
 // Each guess rules out four more of the 256 colors.
 fn check_sixty_guesses() {
-  var game = Game { round: Round.new(4, 256) }
+  var round = Round.new(4, 256)
   for turn in 0..60 {
-    reply = game.guess(List.filled_by(4, peg => Color(4 * turn + peg)))
+    reply = round.guess(List.filled_by(4, peg => Color(4 * turn + peg)))
     if reply != (Reply { exact: 0, misplaced: 0 }) { panic("the reply is wrong") }
   }
 
-  if game.round.remaining() != 65_536 { panic("the count is wrong") }
+  if round.remaining() != 65_536 { panic("the count is wrong") }
   for remaining in [160_000, 331_776, 614_656] {
-    game.undo()
-    if game.round.remaining() != remaining { panic("the count is wrong after an undo") }
+    _ = round.undo()
+    if round.remaining() != remaining { panic("the count is wrong after an undo") }
   }
 
-  if game.round.score() != 57 { panic("the score is wrong") }
+  if round.score() != 57 { panic("the score is wrong") }
 }
 
 fn fits_in(
@@ -60,14 +56,14 @@ fn play(take round: Round) {
 
 // Plays the same game, but takes back its first two guesses and its last, and makes each again.
 fn play_with_undos(take round: Round) {
-  var game = Game { round }, rng = random.new(1)
-  while not game.round.is_won() {
-    (guess, remaining) = (next_guess(game.round, edit rng), game.round.remaining())
-    reply = game.guess(guess)
-    if game.round.turns.size <= 2 or game.round.is_won() {
-      game.undo()
-      if game.round.remaining() != remaining { panic("the count is wrong after an undo") }
-      if game.guess(guess) != reply { panic("the reply has changed") }
+  var rng = random.new(1)
+  while not round.is_won() {
+    (guess, remaining) = (next_guess(round, edit rng), round.remaining())
+    reply = round.guess(guess)
+    if round.turns.size <= 2 or round.is_won() {
+      _ = round.undo()
+      if round.remaining() != remaining { panic("the count is wrong after an undo") }
+      if round.guess(guess) != reply { panic("the reply has changed") }
     }
   }
 }
@@ -86,15 +82,25 @@ fn check_peak(start: Round) {
   )
 }
 
-fn main() {
-  for (pegs, colors) in [(8, 16), (20, 3), (4, 256), (32, 2)] {
-    check_peak(Round.new(pegs, colors))
-    check_peak(Round.varied(pegs, colors, seed: 20270107, strictness: 0))
+fn check_board(pegs: Int, colors: Int) {
+  check_peak(Round.new(pegs, colors))
+  check_peak(Round.varied(pegs, colors, seed: 20270107, strictness: 0))
+}
+
+fn main() -> u8 {
+  options = cli.read<Options>("undo") catch e { return cli.report(e) }
+  if options.slow {
+    check_board(20, 3)
+    check_board(32, 2)
+    return 0
   }
 
+  check_board(8, 16)
+  check_board(4, 256)
   if not fits_in(300_000_000, () => check_sixty_guesses()) {
     panic("sixty guesses took over 300 MB")
   }
 
   Console.print("sixty guesses and three undos fit in 300 MB")
+  0
 }
