@@ -6,7 +6,7 @@
 
 pub module
 
-part proofs/slippery, proofs/repeats
+part proofs/slippery, proofs/repeats, proofs/undoing
 
 import ./board { Board, offer }
 import ./codes { all_codes }
@@ -48,6 +48,8 @@ pub type Round {
   // The host keeps just the secrets that fit its replies, and there's always one.
   claim @secrets.members() == @fitting() and @fitting().size > 0
   claim lists_charged(@charged.entry_list(), @board, @turns)
+  // Each turn is the one that the plain host gives, so the turns can be played again.
+  claim is_history(@board, @variation, @turns)
 
 pub spec fn gives_every_reply(secret: [Color], turns: [Turn]) -> Bool {
   every turn in turns {
@@ -257,12 +259,7 @@ pub fn Round.guess(edit self, code: [Color]) -> Reply fails CodeError | RoundOve
   claim terminates
 
   @check(code)
-  policy: Policy = if @variation is some(varied) {
-    :drawn(Draw.new(varied, @turns.size))
-  } else {
-    :largest
-  }
-
+  policy = policy_after(@variation, @turns.size)
   index = @board.index_of(code)
   spec entries = @charged.entry_list()
   proof look_up(entries, @board, @turns, code)
@@ -281,14 +278,32 @@ pub fn Round.guess(edit self, code: [Color]) -> Reply fails CodeError | RoundOve
   }
 
   proof after_reply(@board, @turns, policy, Turn { guess: code, reply: answer })
+  proof history_grows(@board, @variation, @turns, Turn { guess: code, reply: answer })
   @turns.push(Turn { guess: code, reply: answer })
   answer
+}
+
+// How the host chooses its reply to the guess that follows this many turns.
+inline fn policy_after(variation: Variation?, turns: Size) -> Policy {
+  if variation is some(varied) { :drawn(Draw.new(varied, turns)) } else { :largest }
 }
 
 // Takes back the last accepted guess, even a repeat or the winning one, and returns its turn. With
 // nothing to take back, it returns none. It plays the earlier guesses again, so it can take as long
 // as they did, and needs no more memory.
 pub fn Round.undo(edit self) -> Turn? {
+  claim result == (old @turns).last()
+  claim if result is some(last) {
+    old @turns == @turns + [last] and not @is_won()
+  } else {
+    identical(self, old self)
+  }
+
+  claim @pegs() == (old self).pegs() and @colors() == (old self).colors()
+  claim @variation == old @variation
+  claim never panics
+  claim terminates
+
   var played = copy @turns
   last = try played.pop()
 
@@ -301,9 +316,15 @@ pub fn Round.undo(edit self) -> Turn? {
     variation: @variation,
   }
 
-  for turn in played {
-    _ = @guess(turn.guess) catch _ { panic("a guess that was accepted has been refused") }
+  for at, turn in played {
+    invariant @turns == played[..at] and @board == old @board and @variation == old @variation
+
+    proof is_accepted(@board, @variation, old @turns, at)
+    answer = @guess(turn.guess) catch _ { panic("a guess that was accepted has been refused") }
+    proof same_turn(@board, @variation, old @turns, at, Turn { guess: turn.guess, reply: answer })
   }
+
+  proof is_accepted(@board, @variation, old @turns, played.size)
 
   last
 }

@@ -46,6 +46,25 @@ pub proof fn choice_is_plain(
   }
 }
 
+// A policy never gives two replies.
+pub proof fn one_reply(policy: Policy, secrets: [List<Color>], guess: [Color], a: Reply, b: Reply) {
+  require every secret in secrets { secret.size == guess.size }
+  require policy.gives(secrets, guess, a), policy.gives(secrets, guess, b)
+
+  claim a == b
+
+  unfold policy.gives(secrets, guess, a)
+  unfold policy.gives(secrets, guess, b)
+  if policy is :drawn(draw) {
+    rules.one_reply_is_drawn(
+      secrets, guess, draw.strictness, draw.number, a.exact, a.misplaced, b.exact, b.misplaced,
+    )
+  } else {
+    rules.group_is_possible(secrets, guess, a.exact, a.misplaced)
+    rules.group_is_possible(secrets, guess, b.exact, b.misplaced)
+  }
+}
+
 proof fn draw_is_plain(
   draw: Draw,
   groups: [Group],
