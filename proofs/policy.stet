@@ -53,8 +53,6 @@ pub proof fn one_reply(policy: Policy, secrets: [List<Color>], guess: [Color], a
 
   claim a == b
 
-  unfold policy.gives(secrets, guess, a)
-  unfold policy.gives(secrets, guess, b)
   if policy is :drawn(draw) {
     rules.one_reply_is_drawn(
       secrets, guess, draw.strictness, draw.number, a.exact, a.misplaced, b.exact, b.misplaced,

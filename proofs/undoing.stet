@@ -27,10 +27,6 @@ proof fn history_grows(board: Board, variation: Variation?, turns: [Turn], next:
   require policy_after(variation, turns.size).gives(fitting, next.guess, next.reply)
 
   claim is_history(board, variation, turns + [next])
-
-  unfold is_history(board, variation, turns)
-  unfold can_follow(board, variation, turns, next)
-  unfold is_history(board, variation, turns + [next])
 }
 
 // Each guess of a history is accepted in its place.
@@ -39,9 +35,6 @@ proof fn is_accepted(board: Board, variation: Variation?, turns: [Turn], at: Int
 
   claim codes.is_code(turns[at].guess, board.pegs, board.colors)
   claim at == 0 or turns[at - 1].reply.exact != board.pegs
-
-  unfold is_history(board, variation, turns)
-  unfold can_follow(board, variation, turns[..at], turns[at])
 }
 
 // And it can only get the reply that it got.
@@ -53,11 +46,7 @@ proof fn same_turn(board: Board, variation: Variation?, turns: [Turn], at: Int, 
 
   all = all_codes(board.pegs, board.colors)
   fitting = all.filter(secret => gives_every_reply(secret, turns[..at]))
-  unfold is_history(board, variation, turns)
-  unfold is_history(board, variation, turns[..at] + [again])
   prove (turns[..at] + [again])[..at] == turns[..at] and (turns[..at] + [again])[at] == again
-  unfold can_follow(board, variation, turns[..at], turns[at])
   unfold can_follow(board, variation, turns[..at], again)
-  codes.all_codes_has_each(board.pegs, board.colors)
   policy.one_reply(policy_after(variation, at), fitting, again.guess, again.reply, turns[at].reply)
 }
