@@ -55,6 +55,15 @@ fn guessed_twice(code: [Color]) -> Round {
   round
 }
 
+fn take_back(edit round: Round, code: [Color]) {
+  claim if succeeds { round.turns == old round.turns and round.score() == (old round).score() }
+  claim never panics
+  claim terminates
+
+  _ = round.guess(code)
+  _ = round.undo()
+}
+
 // This handles repeats as README.md shows.
 fn submit(edit round: Round, code: [Color]) -> Reply {
   claim if round.score() == (old round).score() { identical(round, old round) }
@@ -74,6 +83,7 @@ fn main() {
   var twice = guessed_twice([0, 0, 1, 1])
   Console.print("score {twice.score()}, tried first: {twice.tried_as([0, 0, 1, 1]) == 1}")
   _ = submit(edit twice, [0, 0, 1, 1])
+  take_back(edit twice, [2, 2, 3, 3])
   Console.print("{twice.turns.size} turns")
 }
 END
@@ -121,11 +131,14 @@ fn main() {
   _ = varied.guess([0, 1])
   Console.print("score {varied.score()}, tried first: {varied.tried_as([0, 1]) == 1}")
   Console.print("same reply: {varied.earlier_reply([0, 1]) == varied.turns.last()?.reply}")
+
+  _ = varied.undo()
+  Console.print("{varied.turns.size} turn, {varied.remaining()} left")
 }
 END
 expect_every_call
 expect_release "6 by 10, 201684 left" "all fit: true, won: false" "5 groups, 2 left" \
-  "score 1, tried first: true" "same reply: true"
+  "score 1, tried first: true" "same reply: true" "1 turn, 2 left"
 
 new_cold_program guesses_without_panics <<'END'
 must not panic
@@ -139,6 +152,18 @@ fn main() {
 }
 END
 expect_release "0 exact, 0 misplaced, 256 left"
+
+new_cold_program only_undoes <<'END'
+must not panic
+
+import games/slippery { Round }
+
+fn main() {
+  var round = Round.new(pegs: 4, colors: 6)
+  Console.print("nothing to undo: {round.undo() is none}")
+}
+END
+expect_release "nothing to undo: true"
 
 new_cold_program only_previews <<'END'
 must not panic
