@@ -167,7 +167,7 @@ cores of a Xeon, each from an empty cache. The `stet add` before them takes 12 t
 
 | Your program | Its first release |
 |-|-|
-| The example above | 6 s, and `stet prove` takes under a second |
+| The first example | 6 s, and `stet prove` takes under a second |
 | The benchmark | 10 s |
 | A game that guesses, and has a claim of its own | 110 s |
 | One that makes every call, and whose claims rely on the package's | 170 s |
@@ -244,7 +244,7 @@ instructions count the exact and matched pegs of 64 bundles at a time.
 Much of each file is proof. `stet doc grid.stet --code` prints just the code that runs.
 
 ## What's proved, and what isn't
-Run `stet prove --thorough`, `stet test --thorough --scripts` and `sh slow/claims.sh` to check all
+Run `stet prove --thorough`, `stet test --thorough --scripts` and the scripts in slow/ to check all
 of this.
 
 ### Proved
@@ -258,8 +258,14 @@ the rules in rules.stet.
 - **Your score is the number of different guesses that were accepted.** `tried_as` numbers those
   from 1, in the order that you first made them, and returns none for any other code.
 - **A repeat gets its earlier reply,** and changes neither your score nor the secrets that remain.
-  Any other accepted guess adds one to the score. In a varied round a repeat still counts as a turn
-  in the draw, so it can change the replies to later guesses.
+  Any other accepted guess adds one to the score. A repeat that's passed to `guess` is still a turn,
+  so it can change a varied round's later replies.
+- **A repeat that's answered by `earlier_reply` changes nothing.** That call only reads the round.
+  It returns the reply that a code got, and none just when the code hasn't been tried. In the demo,
+  any line that you aren't charged for leaves the round as it was.
+- **An undo takes back just the last turn,** and returns it. The board, seed, strictness and earlier
+  turns stay as they were, and the round isn't won. Those decide what every call answers, so it
+  answers as it would have before that guess. With no turns, an undo changes nothing.
 - **An ordinary round keeps the largest group,** and a tie goes to the fewest exact pegs, and then
   the fewest misplaced.
 - **A varied round gives only allowed replies.** It picks among them as "The draw" says, except that
@@ -278,13 +284,13 @@ the rules in rules.stet.
 - **A board, a strictness, a guess or a preview is refused exactly when the table of calls says
   so,** with an error that names what was wrong. A preview gets the same error as its guess. A
   refused guess changes nothing, and one that's accepted is added to `turns` with its reply.
-- **`Round.new`, `Round.varied`, `guess`, `preview`, `tried_as`, `fits` and `reveal_secret` always
-  return, and never panic,** given an index below `remaining()`. So no counter overflows and no
-  index is out of range.
+- **`Round.new`, `Round.varied`, `guess`, `undo`, `preview`, `tried_as`, `earlier_reply`, `fits` and
+  `reveal_secret` always return, and never panic,** given an index below `remaining()`. So no
+  counter overflows and no index is out of range.
 
 ### Where the proofs stop
 - They say nothing of time or memory, and a round can run out of memory. That a repeat is answered
-  at once is only tested.
+  at once is only tested, and so is the memory that undoing needs.
 - They trust the compiler, the processor and Stet's own library. That a build's vector instructions
   do what the source says is only tested.
 - That `each_secret` hands over every secret, and ends without a panic, is proved for a `visit` that
@@ -292,7 +298,7 @@ the rules in rules.stet.
 - The draw's random number is `mix(mix(seed) + n * 0x9e3779b97f4a7c15)`. That the code follows this
   formula is only tested. So is what depends on it: that replies come as often as they should, and
   that different seeds and turns give unrelated draws.
-- The text of an error is only tested. So are the demo and the benchmark.
+- The text of an error is only tested. So are the benchmark, and all else about the demo.
 - `stet add` reports about a hundred unproved guards and two loops, since it doesn't run the proofs.
   Nor does the release of a program with no claims. To check the claims above, run `stet prove` in
   this folder, which takes about three minutes. `stet prove deps` in your program leaves out the
@@ -301,14 +307,15 @@ the rules in rules.stet.
 ### Checked at run time
 `reveal_secret` checks its index. It also scores its secret against every turn, one peg at a time,
 and would panic rather than return one that doesn't fit. That's proved never to happen, and is kept
-in case a build is at fault.
+in case a build is at fault. `undo` would panic if a guess that it plays again were refused, which
+is also proved never to happen.
 
 ### Tested
 The tests share no code with rules.stet, so they would also catch a rule that's stated wrongly.
 
 | Where | What it checks |
 |-|-|
-| The .tests files | Replies and survivors are those of a plain host (test/plain.stet), in every position of five small boards, in random games, and in a game from a million secrets. So are previews, scores, and the replies of random varied games, which that host draws by the steps above. Over many seeds, replies come as often as they should, and neighboring seeds and turns are unrelated. |
+| The .tests files | Replies and survivors are those of a plain host (test/plain.stet), in every position of five small boards, in random games, and in a game from a million secrets. So are previews, scores, and the replies of random varied games, which that host draws by the steps above, and games with undos or with repeats that are looked up. Over many seeds, replies come as often as they should, and neighboring seeds and turns are unrelated. |
 | test/compare.sh | The same in optimized builds, with and without AVX-512. |
 | test/largest.sh, test/stripes.sh | Whole games of 32 pegs and 2 colors, 20 and 3, and 4 and 256, and the striped guesses, agree with a separate count (test/counting.stet). |
 | test/varied.sh | Varied games and their previews on those three boards agree with that count. Two more, of 4 pegs and 256 colors and of 8 and 16, agree with their own previews. |
@@ -316,6 +323,7 @@ The tests share no code with rules.stet, so they would also catch a rule that's 
 | test/held.sh | On six boards, ordinary and varied rounds that are down to 1,000 secrets or fewer hold about 16 KB each at most, and 8 bytes a secret. |
 | test/speed.sh | 48 games from a million secrets take under 5 s, and so do 1,000 varied ones. |
 | test/repeats.sh | On four of the largest boards, 1,000 repeats and their previews take under a second. A round of 300,000 different guesses, and a repeat of each, takes under 5 s. |
+| test/undo.sh, slow/undo.sh | On four of the largest boards, an ordinary and a varied game with undos fit in twice the memory that they need without. Sixty guesses and three undos on 4 pegs and 256 colors fit in 300 MB. |
 | test/imported.sh | The benchmark takes at most 1.75 times as long in a program that imports the package. |
-| test/released.sh | Six new programs that add the package pass their proof checks, are released without proving it again, and give the right answers. One of them makes every call. |
-| slow/claims.sh | Six new programs with claims or `must` lines of their own are released, each from an empty cache. It takes fifteen to twenty minutes, so `--scripts` doesn't run it. |
+| test/released.sh | Eight new programs that add the package pass their proof checks, are released without proving it again, and give the right answers. Three are this page's examples, and one makes every call. |
+| slow/claims.sh | Seven new programs with claims or `must` lines of their own are released, each from an empty cache. It takes twenty to twenty-five minutes, so `--scripts` doesn't run it. |
