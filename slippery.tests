@@ -563,3 +563,66 @@ test "a round with undos goes as it does with a plain host that's put back" (see
     }
   }
 }
+
+// Undoes a guess, and returns how many secrets that leaves.
+fn undo_one(edit round: Round) -> Size {
+  _ = round.undo()
+  round.remaining()
+}
+
+test "a varied round from a million secrets draws the same replies after undos" {
+  var round = Round.varied(6, 10, 7, 30)
+  expect play(edit round, "001122 334455 667788 012345 987654") == [
+    ((0, 1), 201_684, 1),
+    ((1, 1), 34_572, 2),
+    ((1, 2), 4896, 3),
+    ((1, 2), 870, 4),
+    ((1, 2), 168, 5),
+  ]
+
+  for left in [870, 4896, 34_572] { expect undo_one(edit round) == left }
+  expect play(edit round, "999999") == [((0, 0), 15_204, 3)]
+
+  _ = round.undo()
+  expect play(edit round, "667788") == [((1, 2), 4896, 3)]
+  expect round.reveal_secret() == code("133668") and round.reveal_secret(4895) == code("887551")
+}
+
+test "a guess that's undone and made again later is numbered by its new place" {
+  var round = Round.new(4, 6)
+  _ = play(edit round, "0011 2233")
+  _ = round.undo()
+  expect play(edit round, "4455 2233") == [((1, 1), 56, 2), ((1, 1), 24, 3)]
+  expect round.tried_as(code("4455")) == 2 and round.tried_as(code("2233")) == 3
+}
+
+test "a won round still tells its earlier replies, and takes a repeat once the win is undone" {
+  var round = Round.new(4, 6)
+  _ = play(edit round, "4545 0232 1030 2133 1201")
+  expect round.is_won()
+  expect round.earlier_reply(code("0232")) == Reply { exact: 1, misplaced: 1 }
+  expect round.earlier_reply(code("5555")) is none
+  expect round.guess(code("0232")) fails RoundOver {}
+
+  _ = round.undo()
+  expect preview_of(round, code("1201")) == [((4, 0), 1)]
+  expect play(edit round, "0232 1201") == [((1, 1), 1, 4), ((4, 0), 1, 5)]
+  expect round.is_won() and round.turns.size == 6
+}
+
+test "a win on the first guess can be undone, and won again" {
+  var round = Round.varied(32, 1, 5, 0)
+  only = "0".repeat(32)
+  expect play(edit round, only) == [((32, 0), 1, 1)] and round.is_won()
+
+  expect undo_one(edit round) == 1
+  expect not round.is_won() and round.turns.is_empty() and round.score() == 0
+  expect play(edit round, only) == [((32, 0), 1, 1)] and round.is_won()
+}
+
+test "a code is refused for its length before its colors, and for its first unknown color" {
+  var round = Round.new(4, 6)
+  expect round.guess(code("009")) fails :wrong_length(4, 3)
+  expect round.preview(code("009")) fails :wrong_length(4, 3)
+  expect round.guess(code("7090")) fails :unknown_color(0, 7)
+}

@@ -36,6 +36,23 @@ test "a bad line is explained, and giving up shows a secret" {
   ]
 }
 
+test "a line may end in a carriage return, and an empty one is too short" {
+  expect play([], "0011\r\n\n")[..2]
+    == ["0 exact, 0 misplaced. 256 secrets left.", "Try again: a code needs 4 pegs, not 0."]
+}
+
+test "more colors than there are digits start no game" {
+  var stdout = FakeStdout.new()
+  code = with Console = edit stdout,
+      Log = FakeLog.new(),
+      Env = FakeEnv { arguments: ["--colors", "11"] },
+      Stdin = FakeStdin.new("0011\n") {
+    main()
+  }
+
+  expect code == 2 and stdout.out.is_empty()
+}
+
 test "a ? before a guess previews it, and isn't a turn" {
   expect play(["--pegs", "2", "--colors", "2"], "?00\n?0\n?02\n?red\n00\n ? 0 1\n01\n10\n") == [
     "  1 exact, 0 misplaced: 2 secrets",
