@@ -10,9 +10,9 @@ import masks
 
 import ./board { Color, PegCount, max_pegs }
 import ./codes { is_code }
+import ./color_uses { ColorUse, ColorUses, lists_colors }
 import ./half { Half, batch_rows, lanes }
 import ./proofs/sums
-import ./reply { ColorUse, ColorUses, lists_colors }
 import ./rules { matched_pegs, pegs_of }
 
 // A bit for each bundle in a batch of tails.
@@ -134,7 +134,7 @@ internal simd fn Matches.new(heads: Half, tails: Half, guess: [Color]) -> Matche
     rest_of.extend(number_rests(heads, row, uses))
   }
 
-  proof reply.uses_within_code(uses, guess, guess)
+  proof color_uses.uses_within_code(uses, guess, guess)
   by_head = match_heads(uses, rests, guess.size)
   batches = tails.rows / batch_rows
   proof scaling_keeps_order(rests, 768, tails.pegs + 1)
@@ -352,7 +352,7 @@ inline fn match_tails(
   claim never panics
   claim terminates
 
-  proof reply.uses_within_code(uses, guess, guess)
+  proof color_uses.uses_within_code(uses, guess, guess)
   having = tails_having(tails, batch, uses)
   table[0] = full_mask
   proof first_entries(table, tails, batch, uses[..0])

@@ -8,13 +8,11 @@ import sorted/numbers
 
 import ./board { Board, Color, offer }
 import ./codes as code_lists
+import ./color_uses { ColorUse, ColorUses, lists_colors, matched_by_uses, use_is_in_guess }
 import ./packing { Packing, packs_any_code }
 import ./policy { Policy, choice_is_plain, has_a_choice }
 import ./proofs/sums
-import ./reply {
-  ColorUse, ColorUses, Group, Reply, Tally, decided_tally_leads_to_best, lists_colors,
-  matched_by_uses, use_is_in_guess,
-}
+import ./reply { Group, Reply, Tally, decided_tally_leads_to_best }
 import ./rules { exact_pegs, gives, group_size, matched_pegs, pegs_of }
 
 pub const lanes = 8

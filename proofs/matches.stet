@@ -65,9 +65,9 @@ proof fn head_then_tail(uses: [ColorUse], guess: [Color], head: [Color], tail: [
   claim 0 <= rest_matches(uses, rest, tail) <= tail.size
 
   rest_of_head(uses, head, tail)
-  reply.matched_by_uses(uses, guess, head)
-  reply.matched_by_uses(uses, guess, head + tail)
-  reply.uses_within_code(uses, guess, tail)
+  color_uses.matched_by_uses(uses, guess, head)
+  color_uses.matched_by_uses(uses, guess, head + tail)
+  color_uses.uses_within_code(uses, guess, tail)
   rest_matches_within(uses, rest, tail)
   prove every n in 0..=uses.size {
     uses[..n].sum(use => use.count) - uses[..n].sum(use => left_by(head, use))
@@ -237,7 +237,7 @@ proof fn rest_moves(
   one_more_peg(uses, done, entry / width, tail)
   rest_matches_within(more, entry / width, tail)
   rest_matches_within(more, entry / width - place, tail)
-  reply.uses_within_code(uses, guess, tail)
+  color_uses.uses_within_code(uses, guess, tail)
   prove more.sum(use => pegs_of(tail, use.color)) <= uses.sum(use => pegs_of(tail, use.color))
 }
 
@@ -531,14 +531,14 @@ proof fn at_most_768_rests(uses: [ColorUse], guess: [Color], colors: Int) {
     rests_grow(uses, done)
   }
 
-  reply.uses_within_code(uses, guess, guess)
+  color_uses.uses_within_code(uses, guess, guess)
   if pegs < 10 {
     within_power_of_two(uses)
     power_grows_with_exponent(2, pegs, 9)
   } else {
     prove (most_colors(pegs) + 1).power(pegs) > 1 << 32 by { cases pegs }
     if colors > most_colors(pegs) { power_grows_with_base(most_colors(pegs) + 1, colors, pegs) }
-    reply.uses_within_colors(uses, guess, colors)
+    color_uses.uses_within_colors(uses, guess, colors)
     prove is_most_rests_enough
     within_table(uses, most_colors(pegs), most_rests)
     prove most_rests[most_colors(pegs)][pegs] <= 768 by { cases pegs }
