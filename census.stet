@@ -19,8 +19,8 @@ import ./half { Half, Row, Sizes, Sums, batch_rows, lane_of, lanes, row_dot, tot
 import ./matches { Mask, Matches, batch_lanes, has_lane }
 import ./pairs { count_by_bundles, is_pair, is_paired, pair_mask }
 import ./proofs/sums
-import ./reply { Tally }
 import ./rules { exact_pegs, gives }
+import ./tally { Tally }
 
 // One guess, scored against every head and every tail.
 pub type Scores {

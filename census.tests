@@ -1,9 +1,8 @@
 import random
 
 import ./board { Board }
+import ./helpers { codes_by_bundle, group }
 import ./packing { Packing }
-import ./reply { Group, Reply }
-import ./halves { codes_by_bundle }
 import ./test/plain
 
 // Returns a set with about this share of a half's codes.
@@ -57,7 +56,7 @@ test "any heads, tails and pairs are tallied as the plain version groups them" (
   }
 
   expect census.tally.groups(packing.pegs + 1)
-    == expected.keys().sorted().map(((exact, misplaced)) => {
-      Group { reply: Reply { exact, misplaced }, size: expected[(exact, misplaced)] }
-    })
+    == expected.keys()
+      .sorted()
+      .map(((exact, misplaced)) => { group(exact, misplaced, expected[(exact, misplaced)]) })
 }

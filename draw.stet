@@ -1,7 +1,7 @@
 // How a varied host draws its reply. Saved rounds depend on every detail of this, and README.md
 // gives it in full, so it uses no library's generator.
 
-import ./reply { Group }
+import ./groups { Group, choose_group }
 
 pub type Strictness = Int where 0 <= it <= 100
 
@@ -63,7 +63,7 @@ internal fn Draw.choose(self, groups: [Group], pegs: Int) -> Group {
   claim never panics
   claim terminates
 
-  largest = reply.choose_group(groups).size
+  largest = choose_group(groups).size
   weights = groups.map(group => {
     is_large = 100 * group.size >= @strictness * largest
     if is_large and (group.reply.exact != pegs or groups.size == 1) { group.size } else { 0 }

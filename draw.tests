@@ -1,8 +1,4 @@
-import ./reply { Reply }
-
-fn group(exact: Size, misplaced: Size, size: Size) -> Group {
-  Group { reply: Reply { exact, misplaced }, size }
-}
+import ./helpers { group }
 
 // The groups that the numbers from 0 choose, on a board of two pegs.
 fn chosen(groups: [Group], strictness: Strictness, numbers: Size) -> List<Group> {

@@ -19,16 +19,18 @@ import ./bit_lists { BitLists, visits_each }
 import ./board { Board, Color, offer }
 import ./census { Census, Pass, Scores }
 import ./codes { is_code, number_of }
+import ./groups { Group, is_split, leads_to_best }
 import ./half { Half, Row, batch_rows, lane_of, lanes, order_of, size_of }
 import ./matches { Mask, Matches, batch_lanes, full_mask, has_lane }
 import ./packing { Packing, start_fits }
 import ./pairs { is_paired, pair_mask, partner_count }
-import ./policy { Policy, choice_is_plain, has_a_choice }
+import ./policy { Needed, Policy, choice_is_plain, has_a_choice }
 import ./proofs/sums
-import ./reply { Group, Needed, Reply, Tally, is_split, leads_to_best }
+import ./reply { Reply }
 import ./roster
 import ./rules { exact_pegs, gives, group_size, matched_pegs }
 import ./search { Candidates, is_in_row, is_row_of }
+import ./tally { Tally, decided_tally_leads_to_best, full_tally_is_split }
 
 // No head or tail is in two parts.
 type Part {
@@ -329,12 +331,10 @@ inline fn Grid.groups_below(
   claim if below > tally.pegs { is_split(result, @members(), guess) }
 
   groups = tally.groups(below)
-  proof if below > tally.pegs {
-    reply.full_tally_is_split(tally, below, groups, @members(), guess)
-  }
+  proof if below > tally.pegs { full_tally_is_split(tally, below, groups, @members(), guess) }
 
   proof if @is_counted() {
-    reply.decided_tally_leads_to_best(tally, below, groups, @members(), guess)
+    decided_tally_leads_to_best(tally, below, groups, @members(), guess)
   }
 
   groups

@@ -1,5 +1,5 @@
 import ./board { Board }
-import ./halves { codes_by_bundle }
+import ./helpers { codes_by_bundle }
 import ./test/plain
 
 // These have one, two and three slots, pegs before the slots, and more than one batch of rows.

@@ -1,8 +1,8 @@
 import random
 
 import ./board { Board }
+import ./helpers { codes_by_bundle }
 import ./packing { Packing }
-import ./halves { codes_by_bundle }
 import ./test/plain
 
 test "a head and a tail match as many pegs as the plain version says" (seed: u64) {

@@ -4,7 +4,11 @@ part proofs/policy
 
 import ./board { Color }
 import ./draw { Draw }
-import ./reply { Group, Needed, Reply, choose_group, is_choice, is_split, leads_to_best }
+import ./groups {
+  Group, choose_group, first_groups_add_up, groups_add_up, has_reply, is_choice, is_split,
+  leads_to_best,
+}
+import ./reply { Reply }
 import ./rules {
   allowed_before, exact_pegs, gives, group_size, is_allowed_reply, is_best_reply, is_drawn_reply,
   matched_pegs,
@@ -21,6 +25,9 @@ pub spec fn Policy.gives(self, secrets: [List<Color>], guess: [Color], answer: R
       is_drawn_reply(secrets, guess, draw.strictness, draw.number, answer.exact, answer.misplaced)
   }
 }
+
+// Whether a caller has to see every group, or may be spared some that `choose_group` wouldn't pick.
+pub type Needed = every_group | largest_group
 
 pub inline fn Policy.needed(self) -> Needed {
   match self {

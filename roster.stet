@@ -9,11 +9,13 @@ import sorted/numbers
 import ./board { Board, Color, offer }
 import ./codes as code_lists
 import ./color_uses { ColorUse, ColorUses, lists_colors, matched_by_uses, use_is_in_guess }
+import ./groups { Group, is_split, leads_to_best }
 import ./packing { Packing, packs_any_code }
 import ./policy { Policy, choice_is_plain, has_a_choice }
 import ./proofs/sums
-import ./reply { Group, Reply, Tally, decided_tally_leads_to_best }
+import ./reply { Reply }
 import ./rules { exact_pegs, gives, group_size, matched_pegs, pegs_of }
+import ./tally { Tally, decided_tally_leads_to_best, full_tally_is_split }
 
 pub const lanes = 8
 
@@ -136,7 +138,7 @@ internal fn Roster.split(self, guess: [Color]) -> List<Group> {
   proved require @size > 0
   proved require code_lists.is_code(guess, @packing.pegs, @packing.colors)
 
-  claim reply.is_split(result, @members(), guess)
+  claim is_split(result, @members(), guess)
   claim never panics
   claim terminates
 
@@ -151,7 +153,7 @@ inline fn Roster.groups(self, scores: [u16], guess: ProofOnly<List<Color>>) -> L
 
   spec secrets = @members()
 
-  claim reply.leads_to_best(result, secrets, guess) and reply.is_split(result, secrets, guess)
+  claim leads_to_best(result, secrets, guess) and is_split(result, secrets, guess)
   claim never panics
   claim terminates
 
@@ -165,7 +167,7 @@ inline fn Roster.groups(self, scores: [u16], guess: ProofOnly<List<Color>>) -> L
 
   groups = tally.groups(@packing.pegs + 1)
   proof decided_tally_leads_to_best(tally, @packing.pegs + 1, groups, secrets, guess)
-  proof reply.full_tally_is_split(tally, @packing.pegs + 1, groups, secrets, guess)
+  proof full_tally_is_split(tally, @packing.pegs + 1, groups, secrets, guess)
   groups
 }
 

@@ -3,8 +3,9 @@
 import ./board { Board, Color, offer }
 import ./codes { all_codes }
 import ./grid { Grid, members_rise }
+import ./groups { Group, is_split }
 import ./policy { Policy }
-import ./reply { Group, Reply }
+import ./reply { Reply }
 import ./roster { Roster }
 import ./rules { gives }
 
@@ -96,7 +97,7 @@ internal fn SecretSet.split(self, guess: [Color]) -> List<Group> {
   require @can_score(guess)
   proved require @is_valid()
 
-  claim reply.is_split(result, @members(), guess)
+  claim is_split(result, @members(), guess)
   claim never panics
   claim terminates
 

@@ -11,15 +11,16 @@ part proofs/slippery, proofs/repeats, proofs/undoing
 import ./board { Board, offer }
 import ./codes { all_codes }
 import ./draw { Draw }
+import ./groups { are_groups, ranked_groups, ranks_before }
 import ./policy { Policy, choose_by }
 import ./proofs/sums
-import ./reply { are_groups, ranks_before, score }
+import ./reply { score }
 import ./rules { gives, is_allowed_reply, is_best_reply, is_drawn_reply }
 import ./secrets { SecretSet }
 
 pub type Color = board.Color
 pub type Reply = reply.Reply
-pub type Group = reply.Group
+pub type Group = groups.Group
 pub type BoardError = board.BoardError
 pub type CodeError = board.CodeError
 pub type Strictness = draw.Strictness
@@ -366,7 +367,7 @@ pub fn Round.preview(self, code: [Color]) -> List<Group> fails CodeError | Round
   var groups = @secrets.split(code)
   spec unsorted = groups
   groups.sort_by(group => group.rank())
-  proof reply.ranked_groups(unsorted, groups, @fitting(), code)
+  proof ranked_groups(unsorted, groups, @fitting(), code)
   groups
 }
 

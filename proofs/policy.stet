@@ -112,7 +112,7 @@ proof fn places_are_secrets(
     allows_as_rules_do(draw, groups, secrets, guess, at)
   }
 
-  reply.first_groups_add_up(
+  first_groups_add_up(
     groups,
     secrets,
     guess,
@@ -138,7 +138,7 @@ proof fn winning_group(groups: [Group], secrets: [List<Color>], guess: [Color], 
   unfold is_split(groups, secrets, guess)
   rules.group_is_possible(secrets, guess, guess.size, groups[at].reply.misplaced)
 
-  reply.groups_add_up(groups, secrets, guess)
+  groups_add_up(groups, secrets, guess)
 }
 
 proof fn allows_as_rules_do(
@@ -164,7 +164,7 @@ proof fn allows_as_rules_do(
   prove every other_exact in 0..=guess.size {
     every other_misplaced in 0..=guess.size {
       group_size(secrets, guess, other_exact, other_misplaced) == 0
-        or reply.has_reply(groups, other_exact, other_misplaced)
+        or has_reply(groups, other_exact, other_misplaced)
     }
   }
 }

@@ -1,6 +1,68 @@
-// Why a tally that stops early still has the group that a full one would choose.
+// Why a full tally lists every group, and one that stops early still has the group to choose.
 
-part of reply
+part of tally
+
+pub proof fn full_tally_is_split(
+  tally: Tally,
+  below: Int,
+  groups: [Group],
+  secrets: [List<Color>],
+  guess: [Color],
+) {
+  require below > tally.pegs, tally.is_complete_below(below, secrets, guess)
+  require tally.is_listed(below, groups), is_in_order(groups)
+
+  claim is_split(groups, secrets, guess)
+
+  prove every secret in secrets {
+    has_reply(
+      groups,
+      exact_pegs(secret, guess),
+      matched_pegs(secret, guess) - exact_pegs(secret, guess),
+    )
+  } by {
+    (exact, matched) = (exact_pegs(secret, guess), matched_pegs(secret, guess))
+    rules.exact_within_matched(secret, guess)
+    prove tally.at(exact, matched) == group_size(secrets, guess, exact, matched - exact) > 0
+  }
+}
+
+// A tally that's complete or decided gives the choice that all of the groups would, even in a tie.
+pub proof fn decided_tally_leads_to_best(
+  tally: Tally,
+  below: Int,
+  groups: [Group],
+  secrets: [List<Color>],
+  guess: [Color],
+) {
+  require secrets.size > 0, tally.is_complete_below(below, secrets, guess)
+  require below > tally.pegs or tally.has_lead(below, secrets.size)
+  require tally.is_listed(below, groups)
+
+  claim leads_to_best(groups, secrets, guess)
+
+  (first_exact, first_matched) = (exact_pegs(secrets[0], guess), matched_pegs(secrets[0], guess))
+  rules.exact_within_matched(secrets[0], guess)
+  prove gives(secrets[0], guess, first_exact, first_matched - first_exact)
+  later_groups_lose(tally, groups, secrets, guess, below, first_exact, first_matched - first_exact)
+  prove every group in groups {
+    group.size == group_size(secrets, guess, group.reply.exact, group.reply.misplaced) > 0
+  }
+
+  prove every exact in 0..=guess.size {
+    every misplaced in 0..=guess.size {
+      if group_size(secrets, guess, exact, misplaced) > 0 {
+        any group in groups {
+          group.size >= group_size(secrets, guess, exact, misplaced)
+            and (group.reply.exact < exact
+              or group.reply.exact == exact and group.reply.misplaced == misplaced)
+        }
+      }
+    }
+  } by {
+    later_groups_lose(tally, groups, secrets, guess, below, exact, misplaced)
+  }
+}
 
 // Where a secret is counted.
 spec fn cell_of(secret: [Color], guess: [Color]) -> Int {

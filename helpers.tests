@@ -1,5 +1,13 @@
+// Helpers for the tests of the package's own modules.
+
+import ./groups { Group }
 import ./half { Half, Row, lanes }
 import ./packing { Packing }
+import ./reply { Reply }
+
+pub fn group(exact: Size, misplaced: Size, size: Size) -> Group {
+  Group { reply: Reply { exact, misplaced }, size }
+}
 
 // Returns a set's packed codes, for each bundle.
 pub fn codes_by_bundle(half: Half, packing: Packing, members: [Row]) -> List<List<u64>> {

@@ -1,31 +1,6 @@
-// Why a full tally lists every group, and why their sizes add up.
+// Why the sizes of a guess's groups add up, in any order.
 
-part of reply
-
-pub proof fn full_tally_is_split(
-  tally: Tally,
-  below: Int,
-  groups: [Group],
-  secrets: [List<Color>],
-  guess: [Color],
-) {
-  require below > tally.pegs, tally.is_complete_below(below, secrets, guess)
-  require tally.is_listed(below, groups), is_in_order(groups)
-
-  claim is_split(groups, secrets, guess)
-
-  prove every secret in secrets {
-    has_reply(
-      groups,
-      exact_pegs(secret, guess),
-      matched_pegs(secret, guess) - exact_pegs(secret, guess),
-    )
-  } by {
-    (exact, matched) = (exact_pegs(secret, guess), matched_pegs(secret, guess))
-    rules.exact_within_matched(secret, guess)
-    prove tally.at(exact, matched) == group_size(secrets, guess, exact, matched - exact) > 0
-  }
-}
+part of groups
 
 // Some of the first few groups hold as many secrets as give their replies.
 pub proof fn first_groups_add_up(
