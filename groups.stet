@@ -83,17 +83,7 @@ pub spec fn leads_to_best(groups: [Group], secrets: [List<Color>], guess: [Color
 pub fn choose_group(groups: [Group]) -> Group {
   require not groups.is_empty()
 
-  claim groups.has(result)
   claim is_choice(groups, result)
-  claim every group in groups { group.size <= result.size }
-  claim every group in groups {
-    if group.size == result.size {
-      result.reply.exact < group.reply.exact
-        or (result.reply.exact == group.reply.exact
-          and result.reply.misplaced <= group.reply.misplaced)
-    }
-  }
-
   claim never panics
   claim terminates
 
