@@ -8,7 +8,7 @@ import ./rules { gives, matched_pegs, pegs_of }
 pub data Reply { exact: Size, misplaced: Size }
 
 // Returns the reply that one secret gives to a guess of the same length.
-pub fn score(secret: [Color], guess: [Color]) -> Reply {
+pub fn reply_to(secret: [Color], guess: [Color]) -> Reply {
   require secret.size == guess.size
 
   claim gives(secret, guess, result.exact, result.misplaced)

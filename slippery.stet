@@ -14,7 +14,7 @@ import ./draw { Draw }
 import ./groups { are_groups, ranked_groups, ranks_before }
 import ./policy { Policy, choose_by }
 import ./proofs/sums
-import ./reply { score }
+import ./reply { reply_to }
 import ./rules { gives, is_allowed_reply, is_best_reply, is_drawn_reply }
 import ./secrets { SecretSet }
 
@@ -383,7 +383,7 @@ pub fn fits(secret: [Color], turns: [Turn]) -> Bool {
   claim never panics
   claim terminates
 
-  turns.all(turn => turn.guess.size == secret.size and score(secret, turn.guess) == turn.reply)
+  turns.all(turn => turn.guess.size == secret.size and reply_to(secret, turn.guess) == turn.reply)
 }
 
 // Returns a secret that fits everything the host has said. The index chooses among those that
