@@ -59,11 +59,13 @@ pub spec fn gives_every_reply(secret: [Color], turns: [Turn]) -> Bool {
   }
 }
 
-// Every code of the board that fits the replies so far, in dictionary order. This is the list that
-// a plain host would keep.
-pub spec fn Round.fitting(self) -> [List<Color>] {
-  all_codes(@board.pegs, @board.colors).filter(secret => gives_every_reply(secret, @turns))
+// Every code of the board that fits these turns, in dictionary order.
+spec fn fitting_codes(board: Board, turns: [Turn]) -> [List<Color>] {
+  all_codes(board.pegs, board.colors).filter(secret => gives_every_reply(secret, turns))
 }
+
+// The codes that fit the replies so far. This is the list that a plain host would keep.
+pub spec fn Round.fitting(self) -> [List<Color>] { fitting_codes(@board, @turns) }
 
 pub spec fn was_guessed(code: [Color], turns: [Turn]) -> Bool {
   any turn in turns { turn.guess == code }

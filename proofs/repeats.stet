@@ -75,8 +75,7 @@ proof fn charge_is_listed(
 
 // Every secret that remains gives a turn's reply to its guess.
 proof fn one_group(board: Board, turns: [Turn], turn: Turn) {
-  spec all = all_codes(board.pegs, board.colors)
-  spec fitting = all.filter(secret => gives_every_reply(secret, turns))
+  spec fitting = fitting_codes(board, turns)
   spec (guess, exact, misplaced) = (turn.guess, turn.reply.exact, turn.reply.misplaced)
 
   require turns.has(turn)
@@ -87,8 +86,7 @@ proof fn one_group(board: Board, turns: [Turn], turn: Turn) {
 
 // So either host would give that reply again, and keep them all.
 proof fn after_repeat(board: Board, turns: [Turn], policy: Policy, turn: Turn) {
-  spec all = all_codes(board.pegs, board.colors)
-  spec fitting = all.filter(secret => gives_every_reply(secret, turns))
+  spec fitting = fitting_codes(board, turns)
   spec (guess, exact, misplaced) = (turn.guess, turn.reply.exact, turn.reply.misplaced)
 
   require turns.has(turn), fitting.size > 0, codes.is_code(guess, board.pegs, board.colors)

@@ -3,26 +3,25 @@
 part of slippery
 
 proof fn fits_once(board: Board, turns: [Turn], guess: [Color]) {
-  spec all = all_codes(board.pegs, board.colors)
-  spec fitting = all.filter(secret => gives_every_reply(secret, turns))
+  spec fitting = fitting_codes(board, turns)
 
   require codes.is_code(guess, board.pegs, board.colors)
 
   claim fitting.count(secret => secret == guess) <= 1
 
+  all = all_codes(board.pegs, board.colors)
   codes.listed_once(guess, board.pegs, board.colors)
   prove fitting.count(secret => secret == guess) <= all.count(secret => secret == guess)
 }
 
 proof fn after_reply(board: Board, turns: [Turn], policy: Policy, next: Turn) {
-  spec all = all_codes(board.pegs, board.colors)
   spec (guess, exact, misplaced) = (next.guess, next.reply.exact, next.reply.misplaced)
-  spec before = all.filter(secret => gives_every_reply(secret, turns))
+  spec before = fitting_codes(board, turns)
   spec after = before.filter(secret => gives(secret, guess, exact, misplaced))
 
   require codes.is_code(guess, board.pegs, board.colors), policy.gives(before, guess, next.reply)
 
-  claim after == all.filter(secret => gives_every_reply(secret, turns + [next])) and after.size > 0
+  claim after == fitting_codes(board, turns + [next]) and after.size > 0
   claim (exact == guess.size) == (before == [guess])
   claim every turn in turns {
     if turn.guess == guess { turn.reply == next.reply }
@@ -30,6 +29,7 @@ proof fn after_reply(board: Board, turns: [Turn], policy: Policy, next: Turn) {
 
   claim if before.has(guess) { exact == guess.size or after.size < before.size }
 
+  all = all_codes(board.pegs, board.colors)
   codes.all_codes_has_each(board.pegs, board.colors)
   fits_once(board, turns, guess)
   unfold policy.gives(before, guess, next.reply)

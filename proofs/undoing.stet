@@ -5,7 +5,7 @@ part of slippery
 // Whether the plain host would accept this turn's guess after the earlier ones, and give its reply.
 spec fn can_follow(board: Board, variation: Variation?, earlier: [Turn], next: Turn) -> Bool {
   opaque
-  fitting = all_codes(board.pegs, board.colors).filter(secret => gives_every_reply(secret, earlier))
+  fitting = fitting_codes(board, earlier)
   codes.is_code(next.guess, board.pegs, board.colors)
     and not (earlier.last() is some(last) and last.reply.exact == board.pegs)
     and earlier.size <= 1 << 56
@@ -18,13 +18,11 @@ spec fn is_history(board: Board, variation: Variation?, turns: [Turn]) -> Bool {
 }
 
 proof fn history_grows(board: Board, variation: Variation?, turns: [Turn], next: Turn) {
-  spec all = all_codes(board.pegs, board.colors)
-  spec fitting = all.filter(secret => gives_every_reply(secret, turns))
-
   require is_history(board, variation, turns), turns.size <= 1 << 56
   require codes.is_code(next.guess, board.pegs, board.colors)
   require not (turns.last() is some(last) and last.reply.exact == board.pegs)
-  require policy_after(variation, turns.size).gives(fitting, next.guess, next.reply)
+  require policy_after(variation, turns.size)
+    .gives(fitting_codes(board, turns), next.guess, next.reply)
 
   claim is_history(board, variation, turns + [next])
 }
@@ -44,8 +42,7 @@ proof fn same_turn(board: Board, variation: Variation?, turns: [Turn], at: Int, 
 
   claim again == turns[at]
 
-  all = all_codes(board.pegs, board.colors)
-  fitting = all.filter(secret => gives_every_reply(secret, turns[..at]))
+  fitting = fitting_codes(board, turns[..at])
   prove (turns[..at] + [again])[..at] == turns[..at] and (turns[..at] + [again])[at] == again
   unfold can_follow(board, variation, turns[..at], again)
   policy.one_reply(policy_after(variation, at), fitting, again.guess, again.reply, turns[at].reply)
