@@ -106,8 +106,7 @@ pub fn Round.new(pegs: Int, colors: Int) -> Round fails BoardError {
   claim never panics
   claim terminates
 
-  new_board = Board.new(pegs, colors)
-  Round { board: new_board, secrets: :all(new_board), charged: Map(), turns: [], variation: none }
+  Round.empty(Board.new(pegs, colors), variation: none)
 }
 
 // Starts a round whose host draws each reply, by the seed, from those whose groups hold at least
@@ -141,10 +140,14 @@ pub fn Round.varied(pegs: Int, colors: Int, seed: u64, strictness: Int) -> Round
   claim never panics
   claim terminates
 
-  var round = Round.new(pegs, colors)
+  new_board = Board.new(pegs, colors)
   percent = Strictness.of(strictness) else fail StrictnessError { found: strictness }
-  round.variation = Variation { seed, strictness: percent }
-  round
+  Round.empty(new_board, Variation { seed, strictness: percent })
+}
+
+// A round before its first guess.
+inline fn Round.empty(board: Board, variation: Variation?) -> Round {
+  Round { board, secrets: :all(board), charged: Map(), turns: [], variation }
 }
 
 pub fn Round.pegs(self) -> Int { @board.pegs }
@@ -311,13 +314,7 @@ pub fn Round.undo(edit self) -> Turn? {
   last = try played.pop()
 
   // The secrets are dropped first, so that two sets of them are never held at once.
-  self = Round {
-    board: @board,
-    secrets: :all(@board),
-    charged: Map(),
-    turns: [],
-    variation: @variation,
-  }
+  self = Round.empty(@board, @variation)
 
   for at, turn in played {
     invariant @turns == played[..at] and @board == old @board and @variation == old @variation
