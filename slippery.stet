@@ -173,6 +173,36 @@ pub fn Round.score(self) -> Size {
   @charged.size
 }
 
+// A code's key in `charged`, and the earlier guess of it, if there was one.
+data Lookup { key: Int, earlier: Charge? }
+
+// Which charged guess a code was, counting from 1, and the reply that it got.
+data Charge { number: Size, reply: Reply }
+
+// Searches for an earlier guess of this code. It fails if the code isn't one of the board's.
+inline fn Round.look_up(self, code: [Color]) -> Lookup fails CodeError {
+  claim if fails { not was_guessed(code, @turns) }
+  claim if succeeds { result.key == codes.number_of(code, @board.colors) }
+  claim if succeeds { (result.earlier is not none) == was_guessed(code, @turns) }
+  claim if succeeds { (result.earlier is not none) == @charged.has(result.key) }
+  claim if succeeds and result.earlier is some(earlier) {
+    different_guesses(@turns).get(earlier.number - 1) == code
+      and @turns.has(Turn { guess: code, reply: earlier.reply })
+  }
+
+  proof finds_repeats(@charged.entry_list(), @board, @turns, code)
+  @board.check(code)
+  key = @board.index_of(code)
+  at = @charged.position(key) else return Lookup { key, earlier: none }
+  Lookup { key, earlier: Charge { number: at + 1, reply: @charged.value_at(at) } }
+}
+
+// The same for a guess or a preview, which a round that's won refuses.
+inline fn Round.look_up_guess(self, code: [Color]) -> Lookup fails CodeError | RoundOver {
+  if @is_won() { fail RoundOver {} }
+  @look_up(code)
+}
+
 // Says which charged guess this code was, counting from 1, or none if it hasn't been tried.
 pub fn Round.tried_as(self, code: [Color]) -> Size? {
   claim (result is not none) == was_guessed(code, @turns)
@@ -180,9 +210,8 @@ pub fn Round.tried_as(self, code: [Color]) -> Size? {
   claim never panics
   claim terminates
 
-  proof look_up(@charged.entry_list(), @board, @turns, code)
-  @board.check(code) catch _ { return none }
-  @charged.position(@board.index_of(code)).map(at => at + 1)
+  found = @look_up(code) catch _ { return none }
+  found.earlier?.number
 }
 
 // Returns the reply that this code got, or none if it hasn't been tried. Answer a repeat with this
@@ -196,9 +225,8 @@ pub fn Round.earlier_reply(self, code: [Color]) -> Reply? {
   claim never panics
   claim terminates
 
-  proof look_up(@charged.entry_list(), @board, @turns, code)
-  @board.check(code) catch _ { return none }
-  @charged.get(@board.index_of(code))
+  found = @look_up(code) catch _ { return none }
+  found.earlier?.reply
 }
 
 // Answers a guess. An ordinary round gives the reply that leaves the most secrets, and a tie goes
@@ -264,22 +292,20 @@ pub fn Round.guess(edit self, code: [Color]) -> Reply fails CodeError | RoundOve
   claim never panics
   claim terminates
 
-  @check(code)
+  found = @look_up_guess(code)
   policy = policy_after(@variation, @turns.size)
-  index = @board.index_of(code)
   spec entries = @charged.entry_list()
-  proof look_up(entries, @board, @turns, code)
-  answer = if @charged.get(index) is some(earlier) {
-    proof after_repeat(@board, @turns, policy, Turn { guess: code, reply: earlier })
-    proof repeat_is_listed(entries, @board, @turns, Turn { guess: code, reply: earlier })
-    earlier
+  answer = if found.earlier is some(earlier) {
+    proof after_repeat(@board, @turns, policy, Turn { guess: code, reply: earlier.reply })
+    proof repeat_is_listed(entries, @board, @turns, Turn { guess: code, reply: earlier.reply })
+    earlier.reply
   } else {
     proof fits_once(@board, @turns, code)
 
     // allow(slow-guard): a guess has at most 32 pegs.
     chosen = @secrets.narrow(code, policy, choose_by)
-    proof charge_is_listed(entries, @board, @turns, index, Turn { guess: code, reply: chosen })
-    @charged[index] = chosen
+    proof charge_is_listed(entries, @board, @turns, found.key, Turn { guess: code, reply: chosen })
+    @charged[found.key] = chosen
     chosen
   }
 
@@ -355,11 +381,9 @@ pub fn Round.preview(self, code: [Color]) -> List<Group> fails CodeError | Round
   claim never panics
   claim terminates
 
-  @check(code)
-  proof look_up(@charged.entry_list(), @board, @turns, code)
-  if @charged.get(@board.index_of(code)) is some(earlier) {
-    proof one_group(@board, @turns, Turn { guess: code, reply: earlier })
-    return [Group { reply: earlier, size: @remaining() }]
+  if @look_up_guess(code).earlier is some(earlier) {
+    proof one_group(@board, @turns, Turn { guess: code, reply: earlier.reply })
+    return [Group { reply: earlier.reply, size: @remaining() }]
   }
 
   // allow(slow-guard): a guess has at most 32 pegs.
@@ -368,12 +392,6 @@ pub fn Round.preview(self, code: [Color]) -> List<Group> fails CodeError | Round
   groups.sort_by(group => group.rank())
   proof ranked_groups(unsorted, groups, @fitting(), code)
   groups
-}
-
-// Fails unless the code can be guessed now.
-inline fn Round.check(self, code: [Color]) fails CodeError | RoundOver {
-  if @is_won() { fail RoundOver {} }
-  @board.check(code)
 }
 
 // Whether this secret would have given the reply of every turn.

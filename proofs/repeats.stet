@@ -21,7 +21,12 @@ pub proof fn charged_once(turns: [Turn], code: [Color]) {
 }
 
 // A code's index is among the entries just when it was guessed, since no two codes share one.
-proof fn look_up(entries: [MapEntry<Int, Reply>], board: Board, turns: [Turn], code: [Color]) {
+proof fn finds_repeats(
+  entries: [MapEntry<Int, Reply>],
+  board: Board,
+  turns: [Turn],
+  code: [Color],
+) {
   spec is_on_board = codes.is_code(code, board.pegs, board.colors)
   spec index = codes.number_of(code, board.colors)
 
