@@ -3,7 +3,7 @@
 part proofs/policy
 
 import ./board { Color }
-import ./draw { Draw }
+import ./draw { Draw, Variation }
 import ./groups {
   Group, choose_group, first_groups_add_up, groups_add_up, has_reply, is_choice, is_split,
   leads_to_best,
@@ -15,6 +15,11 @@ import ./rules {
 }
 
 pub type Policy = largest | drawn(Draw)
+
+// How the host chooses its reply to the guess that follows this many turns.
+pub inline fn policy_after(variation: Variation?, turns: Size) -> Policy {
+  if variation is some(varied) { :drawn(Draw.new(varied, turns)) } else { :largest }
+}
 
 // Whether the plain host gives this reply under the policy.
 pub spec fn Policy.gives(self, secrets: [List<Color>], guess: [Color], answer: Reply) -> Bool {

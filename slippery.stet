@@ -12,7 +12,7 @@ import ./board { Board, offer }
 import ./codes { all_codes }
 import ./draw { Draw }
 import ./groups { are_groups, ranked_groups, ranks_before }
-import ./policy { Policy, choose_by }
+import ./policy { Policy, choose_by, policy_after }
 import ./proofs/sums
 import ./reply { reply_to }
 import ./rules { gives, is_allowed_reply, is_best_reply, is_drawn_reply }
@@ -313,11 +313,6 @@ pub fn Round.guess(edit self, code: [Color]) -> Reply fails CodeError | RoundOve
   proof history_grows(@board, @variation, @turns, Turn { guess: code, reply: answer })
   @turns.push(Turn { guess: code, reply: answer })
   answer
-}
-
-// How the host chooses its reply to the guess that follows this many turns.
-inline fn policy_after(variation: Variation?, turns: Size) -> Policy {
-  if variation is some(varied) { :drawn(Draw.new(varied, turns)) } else { :largest }
 }
 
 // Takes back the last accepted guess, even a repeat or the winning one, and returns its turn. With

@@ -4,8 +4,7 @@
 // Nothing imports this.
 
 import ../codes
-import ../draw { Draw }
-import ../rules
+import ../policy { one_reply, policy_after }
 import ../slippery { Color, Round }
 
 pub fn answer_alike(take first: Round, take second: Round, code: [Color]) -> Bool {
@@ -19,16 +18,8 @@ pub fn answer_alike(take first: Round, take second: Round, code: [Color]) -> Boo
   a: slippery.Reply? = first.guess(code) catch _ { none }
   b: slippery.Reply? = second.guess(code) catch _ { none }
   proof if a is some(x) and b is some(y) {
-    if first.variation is some(varied) {
-      number = Draw.new(varied, turns).number
-      rules.one_reply_is_drawn(
-        secrets, code, varied.strictness, number, x.exact, x.misplaced, y.exact, y.misplaced,
-      )
-    } else {
-      codes.all_codes_has_each(first.pegs(), first.colors())
-      rules.group_is_possible(secrets, code, x.exact, x.misplaced)
-      rules.group_is_possible(secrets, code, y.exact, y.misplaced)
-    }
+    codes.all_codes_has_each(first.pegs(), first.colors())
+    one_reply(policy_after(first.variation, turns), secrets, code, x, y)
   }
 
   a == b and first.turns == second.turns
