@@ -3,6 +3,7 @@ import random
 import ./board { Board }
 import ./helpers { codes_by_bundle, group }
 import ./packing { Packing }
+import ./test/guesses { Palette }
 import ./test/plain
 
 // Returns a set with about this share of a half's codes.
@@ -34,8 +35,7 @@ test "any heads, tails and pairs are tallied as the plain version groups them" (
     [rng.next() | rng.next(), rng.next(), u64.max_value(), rng.next()]
   })
 
-  palette = List.filled_by(rng.between(1, 8), _ => Color(rng.below(colors)))
-  guess = List.filled_by(packing.pegs, _ => palette[rng.below(palette.size)])
+  guess = Palette.new(most: 8, colors, edit rng).code(packing.pegs, edit rng)
   scores = Scores.new(heads, tails, guess)
   var census = Census.new(heads, tails, scores)
   for exact in 0..=head_pegs by 2 { census.count(scores, exact, head_set, tail_set, pairs) }

@@ -1,19 +1,12 @@
 import random
 
-import ./draw { Draw }
+import ./helpers { any_draw }
+import ./test/guesses { Palette }
 import ./test/plain
-
-// A draw needs every group. These tests then make the choice themselves.
-const any_draw: Policy = :drawn(Draw { strictness: 0, number: 0 })
+import ./test/reading { visited }
 
 // These have halves of one, two and three pegs and of more, alike and unlike.
 const boards: List<(Int, Int)> = [(2, 2), (2, 40), (3, 4), (3, 12), (4, 6), (5, 4), (7, 3), (11, 2)]
-
-fn Grid.codes(self) -> List<List<Color>> {
-  var secrets = List<List<Color>>()
-  @each(secret => secrets.push(copy secret))
-  secrets
-}
 
 // Checks the groups against the plain version's, and chooses the one with this reply.
 fn choose_checked(
@@ -34,9 +27,7 @@ test "any guesses split a grid as the plain version does, whichever groups are k
   (pegs, colors) = boards[rng.below(boards.size)]
   var secrets = plain.all_codes(pegs, colors), grid: Grid? = none
   for _ in 0..4 {
-    // With only some of the colors, a guess often repeats one.
-    palette = List.filled_by(rng.between(1, pegs), _ => Color(rng.below(colors)))
-    guess = List.filled_by(pegs, _ => palette[rng.below(palette.size)])
+    guess = Palette.new(most: pegs, colors, edit rng).code(pegs, edit rng)
     expected = plain.groups(secrets, guess)
     chosen = plain.score(secrets[rng.below(secrets.size)], guess)
     if edit grid is some(opened) {
@@ -53,7 +44,7 @@ test "any guesses split a grid as the plain version does, whichever groups are k
 
     secrets = expected[chosen]
     narrowed = grid else panic("the first guess opens it")
-    expect narrowed.size == secrets.size and narrowed.codes() == secrets
+    expect narrowed.size == secrets.size and visited(visit => narrowed.each(visit)) == secrets
     expect narrowed.list().sorted() == secrets.map(secret => narrowed.packing.pack(secret))
     for index, secret in secrets { expect narrowed.at(index) == secret }
   }

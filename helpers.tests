@@ -1,9 +1,14 @@
 // Helpers for the tests of the package's own modules.
 
+import ./draw { Draw }
 import ./groups { Group }
 import ./half { Half, Row, lanes }
 import ./packing { Packing }
+import ./policy { Policy }
 import ./reply { Reply }
+
+// A draw needs every group, so this suits a test that makes the choice itself.
+pub const any_draw: Policy = :drawn(Draw { strictness: 0, number: 0 })
 
 pub fn group(exact: Size, misplaced: Size, size: Size) -> Group {
   Group { reply: Reply { exact, misplaced }, size }

@@ -3,6 +3,7 @@ import random
 import ./board { Board }
 import ./helpers { codes_by_bundle }
 import ./packing { Packing }
+import ./test/guesses { any_code }
 import ./test/plain
 
 test "a head and a tail match as many pegs as the plain version says" (seed: u64) {
@@ -14,7 +15,7 @@ test "a head and a tail match as many pegs as the plain version says" (seed: u64
   (heads, tails) = (Half.new(head_pegs, colors), Half.new(pegs / 2, colors))
   head_codes = codes_by_bundle(heads, packing, heads.all())
   tail_codes = codes_by_bundle(tails, packing, tails.all())
-  guess = List.filled_by(pegs, _ => Color(rng.below(colors)))
+  guess = any_code(pegs, colors, edit rng)
   matches = Matches.new(heads, tails, guess)
 
   for _ in 0..200 {

@@ -1,5 +1,6 @@
 import random
 
+import ./test/guesses { Palette }
 import ./test/plain
 
 test "any guess splits any roster as the plain version does" (seed: u64) {
@@ -8,12 +9,8 @@ test "any guess splits any roster as the plain version does" (seed: u64) {
   (pegs, colors) = boards[rng.below(boards.size)]
   packing = Packing.new(Board.new(pegs, colors))
 
-  // With only some of the colors, codes often match and repeat them.
-  palette = List.filled_by(rng.between(1, 6), _ => Color(rng.below(colors)))
-  codes = List.filled_by(rng.between(2, 40), _ => {
-    List.filled_by(pegs, _ => palette[rng.below(palette.size)])
-  })
-
+  palette = Palette.new(most: 6, colors, edit rng)
+  codes = List.filled_by(rng.between(2, 40), _ => palette.code(pegs, edit rng))
   (guess, secrets) = (codes[0], Set.of(codes[1..]).keys())
   expected = plain.groups(secrets.sorted(), guess)
   for (exact, misplaced), members in expected {

@@ -1,10 +1,9 @@
 import random
 
-import ./draw { Draw }
+import ./helpers { any_draw }
+import ./test/guesses { Palette }
 import ./test/plain
-
-// A draw needs every group. These tests then make the choice themselves.
-const any_draw: Policy = :drawn(Draw { strictness: 0, number: 0 })
+import ./test/reading { visited }
 
 // Some of these start as a roster, and others as a grid that lasts for one guess or for several.
 const boards: List<(Int, Int)> = [
@@ -21,11 +20,7 @@ const boards: List<(Int, Int)> = [
   (5, 7),
 ]
 
-fn SecretSet.list(self) -> List<List<Color>> {
-  var secrets = List<List<Color>>()
-  @each(secret => secrets.push(copy secret))
-  secrets
-}
+fn SecretSet.list(self) -> List<List<Color>> { visited(visit => @each(visit)) }
 
 test "a full set has every code once, in dictionary order" {
   (pegs, colors) = boards[each(0..boards.size)]
@@ -75,9 +70,7 @@ test "any guess splits any set as the plain version does" (seed: u64) {
   (pegs, colors) = boards[rng.below(boards.size)]
   var set = SecretSet.all(Board.new(pegs, colors))
   for _ in 0..3 {
-    // With only some of the colors, a guess often repeats one.
-    palette = List.filled_by(rng.between(1, pegs), _ => Color(rng.below(colors)))
-    guess = List.filled_by(pegs, _ => palette[rng.below(palette.size)])
+    guess = Palette.new(most: pegs, colors, edit rng).code(pegs, edit rng)
     expect_plain_groups(set, guess)
 
     var host = plain.Host { secrets: set.list() }, dodged = copy set

@@ -2,6 +2,7 @@ import random
 import tasks
 
 import ./test/plain
+import ./test/reading { preview_of, secrets_of }
 
 test "Knuth's opening leaves 256 of the classic game's secrets, in a three-way tie" {
   var round = Round.new(4, 6)
@@ -50,11 +51,6 @@ test "a copy of a round plays on by itself" {
   before = round
   _ = round.guess([0, 1, 2, 3])
   expect before.remaining() == 1296 and round.remaining() == 312
-}
-
-// A preview, written as the plain host writes one.
-fn preview_of(round: Round, guess: [Color]) -> List<(plain.Reply, Int)> {
-  round.preview(guess).map(group => ((group.reply.exact, group.reply.misplaced), group.size))
 }
 
 test "a preview lists every reply, the largest group first, and changes nothing" {
@@ -305,12 +301,6 @@ test "the guesses that always win an ordinary round seldom win a varied one" {
   }
 
   expect wins < 30
-}
-
-fn secrets_of(round: Round) -> List<List<Color>> {
-  var secrets = List<List<Color>>()
-  round.each_secret(secret => secrets.push(copy secret))
-  secrets
 }
 
 test "no preview, revealed secret, refused guess or copy changes a later reply" {

@@ -6,6 +6,7 @@ import random
 import slippery { Color, Round }
 
 import ../plain
+import ../reading { preview_of, secrets_of }
 
 // The board of 24 colors has two batches of tails.
 const boards = [(6, 10), (5, 8), (4, 6), (17, 2), (10, 3), (4, 24), (3, 40), (2, 256), (1, 65)]
@@ -16,15 +17,14 @@ fn compare_game(take round: Round, take host: plain.Host, edit rng: random.Rng) 
     any_code = List.filled_by(pegs, _ => Color(rng.below(colors)))
     guess = if rng.chance(0.3) { any_code } else { host.secrets[rng.below(host.secrets.size)] }
     was_last_secret = host.secrets == [guess]
-    preview: List<(plain.Reply, Int)> =
-      round.preview(guess).map(group => ((group.reply.exact, group.reply.misplaced), group.size))
-    if preview != plain.preview(host.secrets, guess) { panic("the previews differ") }
+    if preview_of(round, guess) != plain.preview(host.secrets, guess) {
+      panic("the previews differ")
+    }
 
     reply = round.guess(guess)
     if (reply.exact, reply.misplaced) != host.guess(guess) { panic("the replies differ") }
 
-    var secrets = List<List<Color>>()
-    round.each_secret(secret => secrets.push(copy secret))
+    secrets = secrets_of(round)
     if secrets != host.secrets { panic("the secrets differ") }
     if round.remaining() != secrets.size { panic("the count is wrong") }
     for _ in 0..100 {

@@ -8,6 +8,7 @@ import slippery { Color, Reply, Round }
 
 import ../counting
 import ../plain
+import ../reading { preview_of }
 
 // Checks games on the largest boards.
 data Options {
@@ -43,9 +44,9 @@ fn check_guess(
   var expected = ranked.first() else panic("no secret fits")
   if edit dice is some(rolled) {
     expected = rolled.draw(sizes, guess.size)
-    preview: List<(plain.Reply, Int)> =
-      round.preview(guess).map(group => ((group.reply.exact, group.reply.misplaced), group.size))
-    if preview != ranked.map(reply => (reply, sizes[reply])) { panic("the preview is wrong") }
+    if preview_of(round, guess) != ranked.map(reply => (reply, sizes[reply])) {
+      panic("the preview is wrong")
+    }
   }
 
   reply = round.guess(guess)
