@@ -3,8 +3,9 @@
 
 import random
 
-import slippery { Color, Round }
+import slippery { Round }
 
+import ../guesses { next_guess }
 import ../plain
 import ../reading { preview_of, secrets_of }
 
@@ -12,10 +13,8 @@ import ../reading { preview_of, secrets_of }
 const boards = [(6, 10), (5, 8), (4, 6), (17, 2), (10, 3), (4, 24), (3, 40), (2, 256), (1, 65)]
 
 fn compare_game(take round: Round, take host: plain.Host, edit rng: random.Rng) {
-  (pegs, colors) = (round.pegs(), round.colors())
   while not round.is_won() {
-    any_code = List.filled_by(pegs, _ => Color(rng.below(colors)))
-    guess = if rng.chance(0.3) { any_code } else { host.secrets[rng.below(host.secrets.size)] }
+    guess = next_guess(round, edit rng, any_chance: 0.3)
     was_last_secret = host.secrets == [guess]
     if preview_of(round, guess) != plain.preview(host.secrets, guess) {
       panic("the previews differ")

@@ -4,7 +4,9 @@
 import random
 import tasks
 
-import slippery { Color, Round }
+import slippery { Round }
+
+import ../guesses { next_guess }
 
 const boards = [(6, 10), (22, 2), (13, 3), (8, 8), (5, 24), (3, 130)]
 const rounds = 300
@@ -14,13 +16,7 @@ const working_bytes = 4 << 20
 const round_bytes = 16 << 10
 
 fn played_down_to(most: Size, take round: Round, edit rng: random.Rng) -> Round {
-  (pegs, colors) = (round.pegs(), round.colors())
-  while round.remaining() > most {
-    any_code = List.filled_by(pegs, _ => Color(rng.below(colors)))
-    fitting = round.reveal_secret(rng.below(round.remaining()))
-    _ = round.guess(if rng.chance(0.25) { any_code } else { fitting })
-  }
-
+  while round.remaining() > most { _ = round.guess(next_guess(round, edit rng)) }
   round
 }
 

@@ -7,6 +7,7 @@ import random
 import slippery { Color, Reply, Round }
 
 import ../counting
+import ../guesses { next_guess }
 import ../plain
 import ../reading { preview_of }
 
@@ -86,14 +87,7 @@ fn check_game(take round: Round, take dice: plain.Dice?, edit rng: random.Rng) {
   (pegs, colors) = (round.pegs(), round.colors())
   var turns = List<counting.Turn>()
   while not round.is_won() {
-    any_code = List.filled_by(pegs, _ => Color(rng.below(colors)))
-    fitting = round.reveal_secret(rng.below(round.remaining()))
-    check_guess(
-      edit round,
-      edit dice,
-      edit turns,
-      if rng.chance(0.25) { any_code } else { fitting },
-    )
+    check_guess(edit round, edit dice, edit turns, next_guess(round, edit rng))
 
     // The last index is only in reach if the set has as many secrets as the tally said.
     check_fits(round.reveal_secret(round.remaining() - 1), turns)

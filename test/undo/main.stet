@@ -6,6 +6,8 @@ import tasks
 
 import slippery { Color, Reply, Round }
 
+import ../guesses { next_guess }
+
 // Checks the memory that undoing needs.
 data Options {
   slow: Bool = false,  // play the boards whose games take longest
@@ -42,11 +44,6 @@ fn fits_in(
   }
 
   true
-}
-
-fn next_guess(round: Round, edit rng: random.Rng) -> List<Color> {
-  any_code = List.filled_by(round.pegs(), _ => Color(rng.below(round.colors())))
-  if rng.chance(0.25) { any_code } else { round.reveal_secret(rng.below(round.remaining())) }
 }
 
 fn play(take round: Round) {
