@@ -32,32 +32,53 @@ fn check_opening(pegs: Int, colors: Int, exact: Size, remaining: Size) -> Round 
   round
 }
 
+// Where the sizes of a guess's groups come from. The count by halves takes many minutes on some
+// games, so those are only checked against the round's own previews.
+type Counter = by_halves | by_previews
+
+// A round, and what its replies are checked against. An ordinary one has no dice.
+data Game {
+  round: Round,
+  dice: plain.Dice? = none,
+  counter: Counter = :by_halves,
+  turns: List<counting.Turn> = [],
+}
+
+fn Game.varied(pegs: Int, colors: Int, seed: u64, strictness: Int, counter: Counter) -> Game {
+  round = Round.varied(pegs, colors, seed, strictness)
+  Game { round, dice: plain.Dice.new(seed, strictness), counter }
+}
+
 // Plays one guess, and panics unless the reply and the count are those of the group that the dice
 // draw, or else of the largest.
-fn check_guess(
-  edit round: Round,
-  edit dice: plain.Dice?,
-  edit turns: List<counting.Turn>,
-  guess: [Color],
-) {
-  sizes = counting.group_sizes(round.colors(), turns, guess)
+fn Game.check_guess(edit self, guess: [Color]) {
+  sizes = match @counter {
+    :by_halves => counting.group_sizes(@round.colors(), @turns, guess)
+    :by_previews => Map.of_pairs(preview_of(@round, guess))
+  }
+
+  if sizes.values().sum() != @round.remaining() { panic("the groups don't add up") }
+
   ranked = sizes.keys().sorted_by(reply => (-sizes[reply], reply))
   var expected = ranked.first() else panic("no secret fits")
-  if edit dice is some(rolled) {
-    expected = rolled.draw(sizes, guess.size)
-    if preview_of(round, guess) != ranked.map(reply => (reply, sizes[reply])) {
+  if edit @dice is some(dice) {
+    expected = dice.draw(sizes, guess.size)
+    if preview_of(@round, guess) != ranked.map(reply => (reply, sizes[reply])) {
       panic("the preview is wrong")
     }
   }
 
-  reply = round.guess(guess)
+  reply = @round.guess(guess)
   if (reply.exact, reply.misplaced) != expected { panic("the reply is wrong") }
-  if round.remaining() != sizes[expected] { panic("the count is wrong") }
-  if round.is_won() != (sizes.keys() == [(guess.size, 0)]) {
+  if @round.remaining() != sizes[expected] { panic("the count is wrong") }
+  if @round.is_won() != (sizes.keys() == [(guess.size, 0)]) {
     panic("the win came at the wrong time")
   }
 
-  turns.push(counting.Turn { guess, reply: expected })
+  @turns.push(counting.Turn { guess, reply: expected })
+
+  // The last index is only in reach if the set has as many secrets as the tally said.
+  check_fits(@round.reveal_secret(@round.remaining() - 1), @turns)
 }
 
 fn check_fits(secret: [Color], turns: [counting.Turn]) {
@@ -83,32 +104,26 @@ fn check_survivors(round: Round, turns: [counting.Turn]) {
 }
 
 // Plays to a win, with one guess in four that needn't fit.
-fn check_game(take round: Round, take dice: plain.Dice?, edit rng: random.Rng) {
-  (pegs, colors) = (round.pegs(), round.colors())
-  var turns = List<counting.Turn>()
-  while not round.is_won() {
-    check_guess(edit round, edit dice, edit turns, next_guess(round, edit rng))
-
-    // The last index is only in reach if the set has as many secrets as the tally said.
-    check_fits(round.reveal_secret(round.remaining() - 1), turns)
-    if round.remaining() <= 100_000 { check_survivors(round, turns) }
+fn check_game(take game: Game, edit rng: random.Rng) {
+  while not game.round.is_won() {
+    game.check_guess(next_guess(game.round, edit rng))
+    if game.round.remaining() <= 100_000 { check_survivors(game.round, game.turns) }
   }
 
-  Console.print("{pegs} pegs and {colors} colors: won in {turns.size} guesses")
+  (pegs, colors) = (game.round.pegs(), game.round.colors())
+  Console.print("{pegs} pegs and {colors} colors: won in {game.turns.size} guesses")
 }
 
 // Each of these guesses differs from every other at half of its pegs. That cuts the grid into far
 // more parts than random guesses do, and leaves millions of secrets to be listed.
 fn check_stripes() {
-  var round = Round.new(32, 2), dice: plain.Dice? = none, turns = List<counting.Turn>()
+  var game = Game { round: Round.new(32, 2) }
   for turn in 0..12 {
-    guess = List.filled_by(32, peg => Color(u64(peg & turn).count_ones() % 2))
-    check_guess(edit round, edit dice, edit turns, guess)
-    check_fits(round.reveal_secret(round.remaining() - 1), turns)
+    game.check_guess(List.filled_by(32, peg => Color(u64(peg & turn).count_ones() % 2)))
   }
 
-  check_survivors(round, turns)
-  Console.print("the striped guesses leave {round.remaining()} secrets")
+  check_survivors(game.round, game.turns)
+  Console.print("the striped guesses leave {game.round.remaining()} secrets")
 }
 
 fn check_boards() {
@@ -121,38 +136,10 @@ fn check_boards() {
 
   var rng = random.new(1)
   for (pegs, colors) in [(32, 2), (20, 3), (4, 256)] {
-    check_game(Round.new(pegs, colors), none, edit rng)
+    check_game(Game { round: Round.new(pegs, colors) }, edit rng)
   }
 
   Console.print("the largest boards work")
-}
-
-// The count by halves takes many minutes on these games, so this draws from the round's own
-// previews. They have to add up, and the group that's drawn has to be what remains.
-fn check_by_previews(pegs: Int, colors: Int, edit rng: random.Rng) {
-  seed = rng.next()
-  var round = Round.varied(pegs, colors, seed, 0), dice = plain.Dice.new(seed, 0)
-  var turns = List<counting.Turn>()
-  while not round.is_won() {
-    guess = round.reveal_secret(rng.below(round.remaining()))
-    var sizes = Map<plain.Reply, Int>()
-    for group in round.preview(guess) {
-      sizes[(group.reply.exact, group.reply.misplaced)] = group.size
-    }
-
-    if sizes.values().sum() != round.remaining() { panic("the preview doesn't add up") }
-
-    expected = dice.draw(sizes, pegs)
-    reply = round.guess(guess)
-    if (reply.exact, reply.misplaced) != expected { panic("the reply is wrong") }
-    if round.remaining() != sizes[expected] { panic("the count is wrong") }
-
-    turns.push(counting.Turn { guess, reply: expected })
-    check_fits(round.reveal_secret(round.remaining() - 1), turns)
-    if round.remaining() <= 10_000 { check_survivors(round, turns) }
-  }
-
-  Console.print("{pegs} pegs and {colors} colors: won in {turns.size} guesses")
 }
 
 fn check_varied() {
@@ -170,15 +157,12 @@ fn check_varied() {
 
   var rng = random.new(1)
   for (pegs, colors, strictness) in [(32, 2, 0), (20, 3, 50), (4, 256, 100)] {
-    seed = rng.next()
-    check_game(
-      Round.varied(pegs, colors, seed, strictness),
-      plain.Dice.new(seed, strictness),
-      edit rng,
-    )
+    check_game(Game.varied(pegs, colors, rng.next(), strictness, :by_halves), edit rng)
   }
 
-  for (pegs, colors) in [(4, 256), (8, 16)] { check_by_previews(pegs, colors, edit rng) }
+  for (pegs, colors) in [(4, 256), (8, 16)] {
+    check_game(Game.varied(pegs, colors, rng.next(), strictness: 0, :by_previews), edit rng)
+  }
 }
 
 fn main() -> u8 {
