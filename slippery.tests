@@ -1,6 +1,7 @@
 import random
 import tasks
 
+import ./test/guesses { any_code, next_guess }
 import ./test/plain
 import ./test/reading { preview_of, secrets_of }
 
@@ -98,6 +99,25 @@ fn play_both(edit round: Round, edit host: plain.Host, guess: [Color]) {
   expect round.reveal_secret() == host.secrets[0]
 }
 
+fn drawn_board(edit rng: random.Rng) -> (Int, Int) { (rng.between(1, 5), rng.between(1, 6)) }
+
+// Starts the same game with both hosts, on a small board.
+fn drawn_game(seed: u64, is_varied: Bool, edit rng: random.Rng) -> (Round, plain.Host) {
+  (pegs, colors) = drawn_board(edit rng)
+  if not is_varied {
+    return (Round.new(pegs, colors), plain.Host.new(pegs, colors))
+  }
+
+  strictness = [0, 100, rng.between(0, 100)][rng.below(3)]
+  (Round.varied(pegs, colors, seed, strictness), plain.Host.varied(pegs, colors, seed, strictness))
+}
+
+// An earlier guess, with this chance. Otherwise it's as likely to be any code as one that fits.
+fn drawn_guess(round: Round, edit rng: random.Rng, repeat_chance: F64 = 0.0) -> List<Color> {
+  if rng.chance(repeat_chance) and rng.choice(round.turns) is some(turn) { return turn.guess }
+  next_guess(round, edit rng, any_chance: 0.5)
+}
+
 test "every game on a small board goes as it does with the plain host" {
   (pegs, colors) = each((1, 4), (2, 2), (2, 4), (3, 3), (4, 2))
   codes = plain.all_codes(pegs, colors)
@@ -120,11 +140,10 @@ test "every game on a small board goes as it does with the plain host" {
 // This uses nothing of the plain host but its scoring, so it doesn't share the rule for ties.
 test "the secrets that remain are exactly those that fit, all the way to a win" (seed: u64) {
   var rng = random.new(seed)
-  (pegs, colors) = (rng.between(1, 5), rng.between(1, 6))
+  (pegs, colors) = drawn_board(edit rng)
   var round = Round.new(pegs, colors), fitting = plain.all_codes(pegs, colors)
   while not round.is_won() {
-    any_code = List.filled_by(pegs, _ => Color(rng.below(colors)))
-    guess = if rng.chance(0.5) { any_code } else { fitting[rng.below(fitting.size)] }
+    guess = drawn_guess(round, edit rng)
     was_last_secret = fitting == [guess]
     answer = round.guess(guess)
     fitting.retain(secret => plain.score(secret, guess) == (answer.exact, answer.misplaced))
@@ -206,14 +225,9 @@ test "a bad strictness is refused by name, but a bad board is named first" {
 
 test "a varied round goes as it does with the plain host" (seed: u64) {
   var rng = random.new(seed)
-  (pegs, colors) = (rng.between(1, 5), rng.between(1, 6))
-  strictness = [0, 100, rng.between(0, 100)][rng.below(3)]
-  var round = Round.varied(pegs, colors, seed, strictness)
-  var host = plain.Host.varied(pegs, colors, seed, strictness)
+  var (round, host) = drawn_game(seed, is_varied: true, edit rng)
   while not round.is_won() {
-    any_code = List.filled_by(pegs, _ => Color(rng.below(colors)))
-    fitting = host.secrets[rng.below(host.secrets.size)]
-    play_both(edit round, edit host, if rng.chance(0.5) { any_code } else { fitting })
+    play_both(edit round, edit host, drawn_guess(round, edit rng))
   }
 }
 
@@ -409,21 +423,11 @@ test "a varied round that was saved with repeats still replays" {
 
 test "a round that's full of repeats goes as it does with the plain host" (seed: u64) {
   var rng = random.new(seed)
-  (pegs, colors) = (rng.between(1, 5), rng.between(1, 5))
-  var round = Round.new(pegs, colors), host = plain.Host.new(pegs, colors)
-  if rng.chance(0.5) {
-    strictness = rng.between(0, 100)
-    round = Round.varied(pegs, colors, seed, strictness)
-    host = plain.Host.varied(pegs, colors, seed, strictness)
-  }
-
+  var (round, host) = drawn_game(seed, is_varied: rng.chance(0.5), edit rng)
   while not round.is_won() {
-    any_code = List.filled_by(pegs, _ => Color(rng.below(colors)))
-    expect (round.tried_as(any_code) is not none) == host.charged.has(any_code)
-
-    fitting = host.secrets[rng.below(host.secrets.size)]
-    earlier = copy (rng.choice(host.charged) else fitting)
-    play_both(edit round, edit host, [any_code, fitting, earlier, earlier][rng.below(4)])
+    asked = any_code(round.pegs(), round.colors(), edit rng)
+    expect (round.tried_as(asked) is not none) == host.charged.has(asked)
+    play_both(edit round, edit host, drawn_guess(round, edit rng, repeat_chance: 0.5))
   }
 }
 
@@ -444,17 +448,12 @@ test "a game that looks up its repeats goes as if they hadn't been made" {
   expect round.score() == 3 and round.turns.size == 3
 }
 
-test "such a game goes as it does with a plain host that never hears the repeats" (seed: u64) {
+test "a game that looks up its repeats matches a plain host that never hears them" (seed: u64) {
   var rng = random.new(seed)
-  (pegs, colors, strictness) = (rng.between(1, 4), rng.between(1, 5), rng.between(0, 100))
-  var round = Round.varied(pegs, colors, seed, strictness)
-  var host = plain.Host.varied(pegs, colors, seed, strictness)
+  var (round, host) = drawn_game(seed, is_varied: true, edit rng)
   var replies = Map<List<Color>, plain.Reply>()
   while not round.is_won() {
-    any_code = List.filled_by(pegs, _ => Color(rng.below(colors)))
-    fitting = host.secrets[rng.below(host.secrets.size)]
-    earlier = copy (rng.choice(host.charged) else fitting)
-    guess = [any_code, fitting, earlier, earlier][rng.below(4)]
+    guess = drawn_guess(round, edit rng, repeat_chance: 0.5)
     if not replies.has(guess) { replies[guess] = host.guess(guess) }
 
     answer = submit(edit round, guess)
@@ -524,14 +523,7 @@ test "undoing in a copy leaves its original alone" {
 
 test "a round with undos goes as it does with a plain host that's put back" (seed: u64) {
   var rng = random.new(seed)
-  (pegs, colors) = (rng.between(1, 4), rng.between(1, 6))
-  var round = Round.new(pegs, colors), host = plain.Host.new(pegs, colors)
-  if rng.chance(0.5) {
-    strictness = rng.between(0, 100)
-    round = Round.varied(pegs, colors, seed, strictness)
-    host = plain.Host.varied(pegs, colors, seed, strictness)
-  }
-
+  var (round, host) = drawn_game(seed, is_varied: rng.chance(0.5), edit rng)
   var past = List<(List<Turn>, plain.Host)>()
   for _ in 0..20 {
     if round.is_won() or rng.chance(0.35) {
@@ -545,11 +537,8 @@ test "a round with undos goes as it does with a plain host that's put back" (see
         expect round.tried_as(turn.guess) == host.charged.find(turn.guess).map(at => at + 1)
       }
     } else {
-      any_code = List.filled_by(pegs, _ => Color(rng.below(colors)))
-      fitting = host.secrets[rng.below(host.secrets.size)]
-      earlier = copy (rng.choice(host.charged) else fitting)
       past.push((round.turns, host))
-      play_both(edit round, edit host, [any_code, fitting, earlier][rng.below(3)])
+      play_both(edit round, edit host, drawn_guess(round, edit rng, repeat_chance: 1.0 / 3.0))
     }
   }
 }

@@ -1,6 +1,8 @@
 import random
 import system { FakeEnv, FakeLog, FakeStdin, FakeStdout }
 
+import ../test/guesses { any_code }
+
 fn printed(arguments: List<Text>, input: Str) -> List<Text> {
   var stdout = FakeStdout.new()
   code = with Console = edit stdout,
@@ -160,9 +162,9 @@ test "a game goes by its charged guesses alone, whatever is typed between them" 
       _ = answer(edit busy, ["?", "?{earlier}", "{earlier}0", "red"][rng.below(4)])
     }
 
-    any_code = List.filled_by(pegs, _ => Color(rng.below(colors)))
-    is_new = quiet.tried_as(any_code) is none
-    line = code_text(if is_new and rng.chance(0.5) { any_code } else { quiet.reveal_secret() })
+    code = any_code(pegs, colors, edit rng)
+    is_new = quiet.tried_as(code) is none
+    line = code_text(if is_new and rng.chance(0.5) { code } else { quiet.reveal_secret() })
     expect answer(edit busy, line) == answer(edit quiet, line)
     charged.push((line, quiet.turns[charged.size].reply))
   }
