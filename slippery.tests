@@ -8,39 +8,39 @@ import ./test/reading { preview_of, secrets_of }
 test "Knuth's opening leaves 256 of the classic game's secrets, in a three-way tie" {
   var round = Round.new(4, 6)
   expect round.remaining() == 1296 and round.pegs() == 4 and round.colors() == 6
-  expect round.guess([0, 0, 1, 1]) == Reply { exact: 0, misplaced: 0 }
+  expect round.guess(code("0011")) == Reply { exact: 0, misplaced: 0 }
   expect round.remaining() == 256
-  expect round.turns == [Turn { guess: [0, 0, 1, 1], reply: Reply { exact: 0, misplaced: 0 } }]
+  expect round.turns == [Turn { guess: code("0011"), reply: Reply { exact: 0, misplaced: 0 } }]
 }
 
 test "the host slips out of a tie with the winning guess" {
   var round = Round.new(1, 2)
-  expect round.guess([0]) == Reply { exact: 0, misplaced: 0 }
+  expect round.guess(code("0")) == Reply { exact: 0, misplaced: 0 }
   expect round.remaining() == 1 and not round.is_won()
 
   // Knowing the secret isn't enough. It has to be played.
-  expect round.guess([0]) == Reply { exact: 0, misplaced: 0 }
-  expect round.guess([1]) == Reply { exact: 1, misplaced: 0 }
+  expect round.guess(code("0")) == Reply { exact: 0, misplaced: 0 }
+  expect round.guess(code("1")) == Reply { exact: 1, misplaced: 0 }
   expect round.remaining() == 1 and round.is_won()
 }
 
 test "a game with one color is won at once" {
   var round = Round.new(32, 1)
-  expect round.guess([0; 32]) == Reply { exact: 32, misplaced: 0 }
+  expect round.guess(code("0".repeat(32))) == Reply { exact: 32, misplaced: 0 }
   expect round.is_won()
 }
 
 test "a refused guess changes nothing" {
   var round = Round.new(2, 2)
-  expect round.guess([0]) fails :wrong_length(2, 1)
-  expect round.guess([0, 2]) fails :unknown_color(1, 2)
+  expect round.guess(code("0")) fails :wrong_length(2, 1)
+  expect round.guess(code("02")) fails :unknown_color(1, 2)
   expect round.remaining() == 4 and round.turns.is_empty()
 }
 
 test "a round that's won takes no more guesses" {
   var round = Round.new(1, 1)
-  _ = round.guess([0])
-  expect round.guess([0]) fails RoundOver {}
+  _ = round.guess(code("0"))
+  expect round.guess(code("0")) fails RoundOver {}
   expect round.turns.size == 1 and round.is_won()
   expect "{RoundOver {}}" == "this round has already been won"
 }
@@ -50,21 +50,21 @@ test "a round needs a board that's in range" { expect Round.new(0, 6) fails :peg
 test "a copy of a round plays on by itself" {
   var round = Round.new(4, 6)
   before = round
-  _ = round.guess([0, 1, 2, 3])
+  _ = round.guess(code("0123"))
   expect before.remaining() == 1296 and round.remaining() == 312
 }
 
 test "a preview lists every reply, the largest group first, and changes nothing" {
   var round = Round.new(2, 3)
-  expect preview_of(round, [0, 1])
+  expect preview_of(round, code("01"))
     == [((1, 0), 4), ((0, 1), 2), ((0, 0), 1), ((0, 2), 1), ((2, 0), 1)]
   expect round.remaining() == 9 and round.turns.is_empty()
-  expect round.guess([0, 1]) == Reply { exact: 1, misplaced: 0 }
-  expect preview_of(round, [0, 0]) == [((0, 0), 2), ((1, 0), 1), ((2, 0), 1)]
+  expect round.guess(code("01")) == Reply { exact: 1, misplaced: 0 }
+  expect preview_of(round, code("00")) == [((0, 0), 2), ((1, 0), 1), ((2, 0), 1)]
 }
 
 test "a preview of a million secrets counts even the smallest groups" {
-  groups = preview_of(Round.new(6, 10), [0, 0, 1, 1, 2, 2])
+  groups = preview_of(Round.new(6, 10), code("001122"))
   expect groups.size == 27 and groups.sum(group => group.1) == 1_000_000
   expect groups[..3] == [((0, 1), 201_684), ((1, 1), 157_626), ((0, 2), 148_323)]
   expect groups[25..] == [((0, 6), 10), ((6, 0), 1)]
@@ -72,14 +72,14 @@ test "a preview of a million secrets counts even the smallest groups" {
 
 test "a preview is refused with the error that its guess gets" {
   var round = Round.new(4, 6)
-  expect round.preview([0, 0, 1]) fails :wrong_length(4, 3)
-  expect round.guess([0, 0, 1]) fails :wrong_length(4, 3)
-  expect round.preview([0, 0, 1, 6]) fails :unknown_color(3, 6)
-  expect round.guess([0, 0, 1, 6]) fails :unknown_color(3, 6)
+  expect round.preview(code("001")) fails :wrong_length(4, 3)
+  expect round.guess(code("001")) fails :wrong_length(4, 3)
+  expect round.preview(code("0016")) fails :unknown_color(3, 6)
+  expect round.guess(code("0016")) fails :unknown_color(3, 6)
 
   while not round.is_won() { _ = round.guess(round.reveal_secret()) }
-  expect round.preview([0, 0, 1, 1]) fails RoundOver {}
-  expect round.preview([]) fails RoundOver {}
+  expect round.preview(code("0011")) fails RoundOver {}
+  expect round.preview(code("")) fails RoundOver {}
 }
 
 // Plays a guess against both hosts, and checks all that the package promises about it.
@@ -158,7 +158,7 @@ test "a game from a million secrets goes as it does with the plain host" {
   set_time_limit(300s)
   var round = Round.new(6, 10), host = plain.Host.new(6, 10)
   expect round.remaining() == 1_000_000
-  play_both(edit round, edit host, [7, 7, 2, 9, 2, 0])
+  play_both(edit round, edit host, code("772920"))
   while not round.is_won() {
     play_both(edit round, edit host, round.reveal_secret(round.remaining() / 2))
   }
@@ -173,21 +173,22 @@ test "the host isn't bound by a secret that it has revealed" {
 
 test "a secret fits only if it gives every reply" {
   turns = [
-    Turn { guess: [0, 0, 1], reply: Reply { exact: 1, misplaced: 1 } },
-    Turn { guess: [2, 2, 2], reply: Reply { exact: 1, misplaced: 0 } },
+    Turn { guess: code("001"), reply: Reply { exact: 1, misplaced: 1 } },
+    Turn { guess: code("222"), reply: Reply { exact: 1, misplaced: 0 } },
   ]
 
-  expect fits([0, 1, 2], turns)
-  expect not fits([0, 1, 3], turns) and not fits([0, 2, 1], turns) and not fits([0, 1], turns)
+  expect fits(code("012"), turns)
+  expect not fits(code("013"), turns)
+    and not fits(code("021"), turns)
+    and not fits(code("01"), turns)
 }
 
 data Found { secret: List<Color> }
 
 test "a visit to each secret stops at the first failure" {
   round = Round.new(2, 3)
-  expect round.each_secret(secret => if secret[0] == 1 { fail Found { secret } }) fails Found {
-    secret: [1, 0],
-  }
+  expect round.each_secret(secret => if secret[0] == 1 { fail Found { secret } }) fails Found(found)
+    and found.secret == code("10")
 }
 
 test "rounds that are won give back the memory of the secrets that they had" {
@@ -209,7 +210,7 @@ test "rounds that are won give back the memory of the secrets that they had" {
 test "a round tells its seed and strictness, or that it has none" {
   (seed, strictness) = (each(u64(0), u64.max_value()), each(0, 100))
   var round = Round.varied(4, 6, seed, strictness)
-  _ = round.guess([0, 0, 1, 1])
+  _ = round.guess(code("0011"))
   expect round.variation is some(kept) and kept.seed == seed and kept.strictness == strictness
   expect Round.new(4, 6).variation is none
 }
@@ -250,7 +251,7 @@ fn first_replies(
 }
 
 fn small_board_replies(strictness: Int) -> List<plain.Reply> {
-  first_replies(2, 3, strictness, [0, 1], 200).keys().map(key => key.0).sorted()
+  first_replies(2, 3, strictness, code("01"), 200).keys().map(key => key.0).sorted()
 }
 
 test small_board_replies {
@@ -262,53 +263,42 @@ test small_board_replies {
 }
 
 test "chances are in proportion to the groups' sizes" {
-  counts = first_replies(2, 3, 0, [0, 1], 8000)
+  counts = first_replies(2, 3, 0, code("01"), 8000)
   expect counts.keys().sorted() == [((0, 0), 1), ((0, 1), 2), ((0, 2), 1), ((1, 0), 4)]
   for (_, size), count in counts { expect (count - 1000 * size).abs() <= 200 }
 }
 
 test "the strictest hosts share a three-way tie evenly" {
-  counts = first_replies(4, 6, each(100, 82), [0, 0, 1, 1], 900)
+  counts = first_replies(4, 6, each(100, 82), code("0011"), 900)
   expect counts.keys().sorted() == [((0, 0), 256), ((0, 1), 256), ((1, 0), 256)]
   for _, count in counts { expect (count - 300).abs() <= 50 }
 }
 
 test "a group of 81.25 percent of the largest is allowed at 81" {
-  counts = first_replies(4, 6, 81, [0, 0, 1, 1], 100)
+  counts = first_replies(4, 6, 81, code("0011"), 100)
   expect counts.keys().sorted() == [((0, 0), 256), ((0, 1), 256), ((1, 0), 256), ((1, 1), 208)]
 }
 
 test "a varied host admits defeat only on the last secret" (seed: u64, strictness: Strictness) {
   var round = Round.varied(1, 2, seed, strictness)
-  expect round.guess([0]) == Reply { exact: 0, misplaced: 0 }
-  expect round.guess([0]) == Reply { exact: 0, misplaced: 0 }
-  expect round.guess([1]) == Reply { exact: 1, misplaced: 0 } and round.is_won()
-  expect round.guess([1]) fails RoundOver {}
-  expect round.preview([1]) fails RoundOver {}
+  expect round.guess(code("0")) == Reply { exact: 0, misplaced: 0 }
+  expect round.guess(code("0")) == Reply { exact: 0, misplaced: 0 }
+  expect round.guess(code("1")) == Reply { exact: 1, misplaced: 0 } and round.is_won()
+  expect round.guess(code("1")) fails RoundOver {}
+  expect round.preview(code("1")) fails RoundOver {}
 }
 
-const by_heart: List<List<Color>> = [
-  [4, 5, 4, 5],
-  [0, 2, 3, 2],
-  [1, 0, 3, 0],
-  [2, 1, 3, 3],
-  [1, 2, 0, 1],
-]
-
 test "the guesses that always win an ordinary round seldom win a varied one" {
+  by_heart = "4545 0232 1030 2133 1201"
   var ordinary = Round.new(4, 6)
-  left = by_heart.map(guess => {
-    _ = ordinary.guess(guess)
-    ordinary.remaining()
-  })
-
+  left = play(edit ordinary, by_heart).map(played => played.1)
   expect left == [256, 46, 7, 1, 1] and ordinary.is_won()
 
   var wins = 0
   for seed in 1..=1000 {
     var round = Round.varied(4, 6, u64(seed), 50)
-    for guess in by_heart {
-      if not round.is_won() { _ = round.guess(guess) }
+    for digits in by_heart.words() {
+      if not round.is_won() { _ = round.guess(code(digits)) }
     }
 
     wins += Int(round.is_won())
@@ -319,13 +309,12 @@ test "the guesses that always win an ordinary round seldom win a varied one" {
 
 test "no preview, revealed secret, refused guess or copy changes a later reply" {
   var quiet = Round.varied(6, 10, 20270107, 0), busy = Round.varied(6, 10, 20270107, 0)
-  guesses: List<List<Color>> = [[0, 0, 1, 1, 2, 2], [3, 3, 4, 4, 5, 5], [6, 6, 7, 7, 8, 8]]
-  for guess in guesses {
-    _ = busy.preview([0, 1, 2, 3, 4, 5])
+  for guess in [code("001122"), code("334455"), code("667788")] {
+    _ = busy.preview(code("012345"))
     _ = busy.reveal_secret()
-    expect busy.guess([0, 0, 1, 1, 2]) fails :wrong_length(6, 5)
+    expect busy.guess(code("00112")) fails :wrong_length(6, 5)
     var astray = copy busy, twin = copy busy
-    _ = astray.guess([9; 6])
+    _ = astray.guess(code("999999"))
 
     answer = quiet.guess(guess)
     expect busy.guess(guess) == answer and twin.guess(guess) == answer
