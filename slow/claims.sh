@@ -6,6 +6,7 @@
 # to a .stet file of the package.
 set -e
 . test/importing.inc
+. test/programs.inc
 
 # What's proved for one program mustn't help the next.
 new_cold_program() {
@@ -109,49 +110,21 @@ expect_release "0 points, 256 left"
 
 # These two lines cover all that a program calls, so this fails for any guard or loop of the
 # package's that an importer can't prove. Proving them in this folder doesn't show that.
-new_cold_program strictest <<'END'
+new_cold_program strictest <<END
 must not panic
 must terminate
 
-import games/slippery { Round, fits }
-
-fn main() {
-  var round = Round.new(pegs: 6, colors: 10)
-  _ = round.guess([0, 0, 1, 1, 2, 2])
-  var all_fit = fits(round.reveal_secret(), round.turns)
-  round.each_secret(secret => { all_fit = all_fit and fits(secret, round.turns) })
-  Console.print("{round.pegs()} by {round.colors()}, {round.remaining()} left")
-  Console.print("all fit: {all_fit}, won: {round.is_won()}")
-
-  var varied = Round.varied(pegs: 2, colors: 3, seed: 1, strictness: 0)
-  groups = varied.preview([0, 1])
-  _ = varied.guess([0, 1])
-  Console.print("{groups.size} groups, {varied.remaining()} left")
-
-  _ = varied.guess([0, 1])
-  Console.print("score {varied.score()}, tried first: {varied.tried_as([0, 1]) == 1}")
-  Console.print("same reply: {varied.earlier_reply([0, 1]) == varied.turns.last()?.reply}")
-
-  _ = varied.undo()
-  Console.print("{varied.turns.size} turn, {varied.remaining()} left")
-}
+$every_call
 END
 expect_every_call
-expect_release "6 by 10, 201684 left" "all fit: true, won: false" "5 groups, 2 left" \
-  "score 1, tried first: true" "same reply: true" "1 turn, 2 left"
+expect_release "$every_call_output"
 
-new_cold_program guesses_without_panics <<'END'
+new_cold_program guesses_without_panics <<END
 must not panic
 
-import games/slippery { Round }
-
-fn main() {
-  var round = Round.new(pegs: 4, colors: 6)
-  reply = round.guess([0, 0, 1, 1])
-  Console.print("{reply.exact} exact, {reply.misplaced} misplaced, {round.remaining()} left")
-}
+$one_guess
 END
-expect_release "0 exact, 0 misplaced, 256 left"
+expect_release "$one_guess_output"
 
 new_cold_program only_undoes <<'END'
 must not panic

@@ -2,23 +2,17 @@
 # A program that adds the package has to run about as fast as the benchmark here. It gets other
 # guards, and one that's tested on each lane once made it five times slower.
 set -e
+. test/importing.inc
+. test/programs.inc
 
-package=$PWD
-user=$(mktemp -d)
-trap 'rm -rf "$user"' EXIT
-
-stet build bench/main.stet -o "$user/inside"
-cd "$user"
-stet new program tool empty >/dev/null
-cd program
-stet add "$package" games/slippery >/dev/null
-sed 's|^import slippery|import games/slippery|' "$package/bench/main.stet" >src/main.stet
-rm -f src/main.tests
-stet check --fix >/dev/null || true
-stet build -o "$user/imported"
+stet build bench/main.stet -o "$scratch/inside"
+new_program bench <<END
+$benchmark
+END
+stet build -o "$scratch/imported"
 
 # Other scripts run beside this one, so it takes turns, and compares the least processor times.
-python3 - "$user/inside" "$user/imported" <<'END'
+python3 - "$scratch/inside" "$scratch/imported" <<'END'
 import resource, subprocess, sys
 
 def run(program):

@@ -2,6 +2,7 @@
 # New programs that add the package have to be released, and give the right answers.
 set -e
 . test/importing.inc
+. test/programs.inc
 
 # A program with no claims mustn't wait minutes for the package's to be proved again.
 expect_quick_release() {
@@ -33,16 +34,10 @@ expect_quick_release "0 exact, 1 misplaced, 256 left" "0 exact, 1 misplaced, 256
 new_readme_program undo "Undoing a guess"
 expect_quick_release "46 left, score 2" "256 left, score 1" "1296 left, score 0"
 
-new_program only_guesses <<'END'
-import games/slippery { Round }
-
-fn main() {
-  var round = Round.new(pegs: 4, colors: 6)
-  reply = round.guess([0, 0, 1, 1])
-  Console.print("{reply.exact} exact, {reply.misplaced} misplaced, {round.remaining()} left")
-}
+new_program only_guesses <<END
+$one_guess
 END
-expect_quick_release "0 exact, 0 misplaced, 256 left"
+expect_quick_release "$one_guess_output"
 
 new_program only_reveals <<'END'
 import games/slippery { Round }
@@ -71,35 +66,13 @@ fn main() {
 END
 expect_quick_release "256 secrets, from [2, 2, 2, 2] to [5, 5, 5, 5], and 256 fit"
 
-sed 's|^import slippery|import games/slippery|' "$package/bench/main.stet" >"$scratch/bench.stet"
-new_program bench <"$scratch/bench.stet"
-expect_quick_release "5000 games, 54035 guesses" \
-  "In all: 62809 exact, 111301 misplaced, 1280330989 remaining"
+new_program bench <<END
+$benchmark
+END
+expect_quick_release "$benchmark_output"
 
-new_program every_call <<'END'
-import games/slippery { Round, fits }
-
-fn main() {
-  var round = Round.new(pegs: 6, colors: 10)
-  _ = round.guess([0, 0, 1, 1, 2, 2])
-  var seen = 0
-  round.each_secret(_ => { seen += 1 })
-  Console.print("{round.pegs()} by {round.colors()}, {round.remaining()} left, {seen} seen")
-  Console.print("fits: {fits(round.reveal_secret(), round.turns)}, won: {round.is_won()}")
-
-  var varied = Round.varied(pegs: 2, colors: 3, seed: 1, strictness: 0)
-  sizes = varied.preview([0, 1]).map(group => group.size)
-  _ = varied.guess([0, 1])
-  Console.print("{varied.remaining()} left of {sizes}")
-
-  _ = varied.guess([0, 1])
-  Console.print("score {varied.score()}, tried first: {varied.tried_as([0, 1]) == 1}")
-  Console.print("same reply: {varied.earlier_reply([0, 1]) == varied.turns[1].reply}")
-
-  _ = varied.undo()
-  Console.print("{varied.turns.size} turn, {varied.remaining()} left")
-}
+new_program every_call <<END
+$every_call
 END
 expect_every_call
-expect_quick_release "6 by 10, 201684 left, 201684 seen" "fits: true, won: false" \
-  "2 left of [4, 2, 1, 1, 1]" "score 1, tried first: true" "same reply: true" "1 turn, 2 left"
+expect_quick_release "$every_call_output"
