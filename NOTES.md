@@ -45,5 +45,3 @@ None.
   index of its charged guesses.
 - A short list of secrets may be scored without vector instructions.
 - Only callers in Stet are promised, so the package's types needn't be passed to other languages.
-- The demo writes colors as digits, so it takes at most ten. Ending its input gives up, and it then
-  shows one of the remaining secrets at random.

@@ -1,11 +1,43 @@
 # slippery
-A Stet package that hosts colored-peg guessing games, and puts off choosing its secret. It keeps
-every secret that fits what it has said, groups them by the reply that each would give to your
-guess, and keeps the largest group. It never lies, and you only win by guessing the last one left.
-In a varied round it draws its group from a seed instead, so that no game can be learned by heart.
+This Stet package hosts colored-peg guessing games, for authors who want an opponent that's hard to
+beat and never lies. A player guesses a row of colored pegs, and the host says how many have the
+right color in the right place (exact), and how many more have it in the wrong place (misplaced).
+
+The host puts off choosing its secret. It keeps every secret that fits what it has said, groups them
+by the reply that each would give to your guess, and keeps the largest group. So you only win by
+guessing the last one left. In a varied round it draws its group from a seed instead, so that no
+game can be learned by heart.
+
+## Playing the demo
+Run these commands in this folder, and type a digit for each peg.
+
+    stet build demo/main.stet -o tmp/demo
+    tmp/demo --pegs 4 --colors 6
+
+Here is a whole game, with the player's lines between the host's.
+
+    I'm thinking of one of 1,296 secrets. Honestly.
+    Guess 4 digits from 0 to 5, or type ? to see a secret that fits. Put ? before a guess to preview it.
+    4545
+    0 exact, 0 misplaced. 256 secrets left.
+    0232
+    1 exact, 1 misplaced. 46 secrets left.
+    1030
+    1 exact, 1 misplaced. 7 secrets left.
+    2133
+    0 exact, 2 misplaced. 1 secret left.
+    1201
+    You've cornered me, in 5 guesses.
+
+The demo takes at most ten colors. It points out a repeated guess, and goes on as if that hadn't
+been typed. End your input to give up, and it shows one of the remaining secrets at random.
+
+For a varied round, run `tmp/demo --seed 20270107 --strictness 30`. With just one of those options,
+the strictness is 50 or the seed is drawn at random. The demo prints both at the start.
 
 ## Using it
-Add it to a program with `stet add PATH/TO/THIS/FOLDER games/slippery`.
+Make a program with `stet new game tool empty`. In its folder, add this package with
+`stet add PATH/TO/THIS/FOLDER games/slippery`, put this in src/main.stet, and type `stet run`.
 
 ```stet
 import games/slippery { Round }
@@ -21,6 +53,64 @@ fn main() {
 }
 ```
 
+It prints these lines.
+
+    0 exact, 1 misplaced, 201684 left
+    It was [9, 7, 9, 8, 0, 4], after 11 guesses
+
+To ship your game, run `stet release`, with nothing else to set up. That takes seconds. If your
+program has a claim, or a `must` line that needs one of the package's, its first release proves the
+package again, which takes a few minutes. A game can say `must not panic` and `must terminate`,
+whichever calls it makes.
+
+## What's proved, and what's only tested
+These rules are proved on every board, for any guesses and seed, and the proofs cover the vector
+code. Most of the claims are in slippery.stet. They compare a round with a plain list of codes,
+which is scored by the rules in rules.stet.
+- **The host never lies, and forgets nothing.** It keeps exactly the codes that fit all of its
+  replies, and there's always one. It counts them rightly, and shows them in dictionary order.
+- **You win when you guess the last secret, and in no other way.** If you guess one of several
+  remaining secrets, fewer remain afterward, so the host can't stall you.
+- **A reply means what you'd expect.** Its exact pegs have the right color in the right place, and
+  its misplaced ones are the most that you could add to those by rearranging your guess. `fits` is
+  true just when a secret gives every turn's reply.
+- **An ordinary round keeps the largest group.** A tie goes to the fewest exact pegs, and then the
+  fewest misplaced.
+- **A varied round gives only allowed replies.** It picks among them as "The draw" says, except that
+  the formula for its random number is only tested.
+- **A round can be replayed.** Two rounds with the same board, seed, strictness and turns answer the
+  next guess alike. A round keeps its board, seed and strictness, and records each accepted guess.
+- **A preview is exact.** It lists each reply that a remaining secret would give, once, with the
+  number of those secrets, in the order that "The calls" gives.
+- **Your score is the number of different guesses that were accepted.** `tried_as` numbers those in
+  the order that you first made them, and `earlier_reply` returns the reply that each got.
+- **A repeat gets its earlier reply,** and changes neither your score nor the secrets that remain.
+  In the demo, any line that you aren't charged for leaves the round as it was.
+- **An undo takes back just the last turn,** and the round then answers as it would have before that
+  guess. With no turns, an undo changes nothing.
+- **A board, a strictness, a guess or a preview is refused exactly when "The calls" says so,** with
+  an error that names what was wrong. A refused guess changes nothing.
+- **`Round.new`, `Round.varied`, `guess`, `undo`, `preview`, `tried_as`, `earlier_reply`, `fits` and
+  `reveal_secret` always return, and never panic,** given an index below `remaining()`.
+
+These things are only tested, as "Checking a change" describes.
+- Time and memory are only tested, including a repeat's speed and the memory that undoing needs. A
+  round can run out of memory.
+- That the draw's random number follows its formula is only tested. So is what depends on it: that
+  replies come as often as they should, and that different seeds and turns give unrelated draws.
+- That `each_secret` stops when your `visit` fails is only tested. That it hands over every secret,
+  and ends without a panic, is proved for a `visit` that collects them.
+- The text of an error is only tested. So are the benchmark, and all else about the demo.
+- The proofs trust the compiler, the processor and Stet's own library, so that a build's vector
+  instructions do what the source says is only tested. In case they don't, `reveal_secret` checks
+  its secret against every turn on each call, and would panic rather than lie.
+
+`stet add` reports about a hundred unproved guards and two loops, since it doesn't run the proofs.
+Nor does the release of a program with no claims. To run them all, use `stet prove` in this folder.
+`stet prove deps` in your program leaves out those about replaying a round and collecting its
+secrets, since `stet add` doesn't copy them.
+
+## The calls
 A code is a list of colors, which are bytes numbered from 0 and may repeat.
 
 | Call | What it does |
@@ -103,23 +193,15 @@ fn main() {
 
 Undoing keeps nothing but the turns, and plays the earlier guesses again. So a game's peak memory is
 about the same with it as without, but **each undo takes about as long as the guesses before it
-did.** That's under a millisecond on six pegs and ten colors, and seconds on the largest boards (see
-"Speed"). An undone guess leaves the score too, so think twice about undo where scores are compared.
+did.** That's under a millisecond on six pegs and ten colors, and seconds on the largest boards.
+
+**An undone guess is no longer charged,** so a player who can undo can try guesses for free. Think
+twice about undo where scores are compared.
 
 A copy of a round plays on by itself, so you can also go back to one at once. But **each copy takes
-as much memory as its round holds.** These are measurements, and other guesses may need more.
-
-| Pegs | Colors | Guesses | The largest copy | A copy before every guess |
-|-|-|-|-|-|
-| 6 | 10 | A random game | 12 KB | 50 KB |
-| 8 | 16 | A random game | 21 MB | 130 MB |
-| 20 | 3 | A random game | 61 MB | 125 MB |
-| 32 | 2 | A random game | 165 MB | 440 MB |
-| 32 | 2 | Twelve striped guesses | 210 MB | 750 MB |
-| 4 | 256 | Sixty that each rule out four colors | 133 MB | 7.8 GB |
-
-A copy is small before the first guess, and once few secrets remain. On 4 pegs and 256 colors, every
-copy in between is that large.
+as much memory as its round holds.** A copy before every guess took 50 KB in a random game of six
+pegs and ten colors, 440 MB in one of 32 pegs and 2 colors, and 7.8 GB in sixty guesses on 4 pegs
+and 256 colors.
 
 ## Varied rounds
 A varied host draws each reply from those that are allowed, with chances in proportion to their
@@ -161,68 +243,31 @@ the allowed replies are (0, 0), (0, 1), (0, 2) and (1, 0), with 1, 2, 1 and 4 se
 Taking a remainder leaves each chance off by less than one part in 2^32. The draw isn't
 cryptographic, and a player who knows the seed can work out every reply.
 
-## Releasing your game
-Run `stet release` in your program, with nothing else to set up. These times were measured on four
-cores of a Xeon, each from an empty cache. The `stet add` before them takes 12 to 18 s.
+## Choosing a board
+Small boards cost almost nothing. The largest cost far more, and it depends on the guesses. These
+games were measured on one core of a recent Xeon with AVX-512. They aren't limits, and other guesses
+may take longer, or need more memory.
 
-| Your program | Its first release |
-|-|-|
-| The first example | 6 s, and `stet prove` takes under a second |
-| The benchmark | 10 s |
-| A game that guesses, and has a claim of its own | 110 s |
-| One that makes every call, and whose claims rely on the package's | 170 s |
+| Pegs | Colors | Guesses | Time for a game | Peak memory |
+|-|-|-|-|-|
+| 6 | 10 | Random | 0.03 ms, or twice that with AVX2 | About 15 KB between guesses |
+| 8 | 16 | Random | 0.2 s | 25 MB |
+| 20 | 3 | Random | 3 s | 100 MB |
+| 4 | 256 | Random | 4 s | 135 MB |
+| 32 | 2 | Random | 6 to 10 s | 290 MB |
+| 32 | 2 | Twelve striped ones (test/stripes.sh) | 16 s | 540 MB |
 
-Once your program has a claim, or a `must` line that needs one of the package's, Stet proves the
-package again for the calls that you make. Later releases reuse those proofs. A game can say
-`must not panic` and `must terminate`, whichever calls it makes.
+A varied game costs about the same. A preview costs about as much as a guess, and keeps nothing, so
+that guess is no quicker afterward.
 
-## Playing it
-    stet build demo/main.stet -o tmp/demo
-    tmp/demo --pegs 4 --colors 6
-    tmp/demo --seed 20270107 --strictness 30
+A game's time has no limit, since each new guess is counted against the secrets that remain, even if
+it tells nothing new. Each turn takes a little memory too, even a repeat. So **a program that takes
+boards and guesses from strangers should set its own limit on the board.**
 
-Type a guess such as `0011`, `?0011` to preview it, or `?` to see a secret that fits. With `--seed`
-or `--strictness`, the demo plays a varied round, and prints both at the start. The strictness is 50
-unless it's given, and a missing seed is drawn at random. The demo points out a repeat, and the
-game goes on as if it hadn't been typed. Its winning line gives your score.
+To time a board on your own machine, run the benchmark. Add `--strictness 50` for varied rounds.
 
-## Speed
     stet build bench/main.stet -o tmp/bench
     tmp/bench --pegs 6 --colors 10 --games 5000
-
-Those 5,000 games, each from a million secrets, take about 0.14 s on one core of a recent Xeon with
-AVX-512, and 0.3 s with AVX2. Between guesses, such a round holds about 15 KB. With
-`--strictness 50`, the benchmark plays varied rounds, and a thousand of those take about 0.05 s.
-
-The largest boards cost far more, and it depends on the guesses. These are measurements with
-AVX-512, and not limits: other guesses may take longer, or need more memory.
-
-| Pegs | Colors | Guesses | Time | Peak memory |
-|-|-|-|-|-|
-| 8 | 16 | A random game | 0.2 s | 25 MB |
-| 20 | 3 | A random game | 3 s | 100 MB |
-| 4 | 256 | A random game | 4 s | 135 MB |
-| 32 | 2 | A random game | 6 to 10 s | 290 MB |
-| 32 | 2 | The benchmark's first three games | 22 s | 260 MB |
-| 32 | 2 | Twelve striped guesses | 16 s, with 9 s for the fifth | 540 MB |
-
-Peg k of striped guess i is the number of set bits in `k & i`, modulo 2 (test/stripes.sh). A game's
-time has no limit, since each new guess is counted against the secrets that remain, even if it tells
-nothing new. So a program that takes boards and guesses from strangers should set its own limit on
-the board. A repeat isn't counted again: a thousand of them, each previewed first, take under a
-millisecond on any of these boards. Each still adds a turn to the round's memory.
-
-Varied rounds and previews count every group, where an ordinary guess can stop early, but they cost
-about the same. These were measured in the same way, at strictnesses from 0 to 100. A preview gives
-back the memory that it works in, and a new guess counts again even if it has just been previewed.
-
-| Pegs | Colors | Guesses | A varied game | Its peak memory | A new round's preview | The slowest preview |
-|-|-|-|-|-|-|-|
-| 8 | 16 | Random | 0.1 s | 25 MB | 0.02 s, 22 MB | 0.03 s |
-| 20 | 3 | Random | 2 s | 100 MB | 0.2 s, 75 MB | 0.7 s |
-| 4 | 256 | Random | 2 to 3 s | 135 MB | 0.07 s, 130 MB | 0.07 s |
-| 32 | 2 | Random | 4 to 6 s | 225 MB | 0.3 s, 150 MB | 1.8 s |
-| 32 | 2 | Twelve striped | 5 to 14 s | 240 to 540 MB | | 2.8 s |
 
 ## How it works
 A secret is cut into a head and a tail. Halves that differ only in the order of their last three
@@ -231,10 +276,15 @@ instructions count the exact and matched pegs of 64 bundles at a time.
 
 | File | What it does |
 |-|-|
+| slippery.stet | Has `Round`, all of the calls, and the claims that a game relies on. |
+| board.stet | Sets the limits on a game's size, and checks and numbers its codes. |
+| reply.stet | Scores one secret against a guess. |
+| policy.stet, draw.stet | Choose the group to keep, and make a varied round's draw. Start here to see how the host picks its reply. |
+| tally.stet, groups.stet | Count the secrets that give each reply, and rank those groups. |
 | secrets.stet | Keeps the remaining secrets as a grid, and as a roster once that's quicker. From a million secrets, that's at a few hundred. |
-| policy.stet, draw.stet | Choose the group to keep, and make a varied round's draw. |
 | grid.stet | Records which heads go with which tails. |
 | half.stet, matches.stet | Lay out the bundles, and count their exact and matched pegs. |
+| color_uses.stet | Lists a guess's colors, for the vector code. |
 | census.stet | Tallies the replies of all the pairs, without visiting them. |
 | search.stet, bit_lists.stet | Find one of a grid's secrets by its position, and help to list them all. |
 | roster.stet, packing.stet | List secrets as numbers, and score them, eight at a time if there's AVX-512. |
@@ -243,75 +293,9 @@ instructions count the exact and matched pegs of 64 bundles at a time.
 
 Much of each file is proof. `stet doc grid.stet --code` prints just the code that runs.
 
-## What's proved, and what isn't
-Run `stet prove --thorough`, `stet test --thorough --scripts` and the scripts in slow/ to check all
-of this.
-
-### Proved
-These hold on every board, for any guesses and seed, and the proofs cover the vector code. Most of
-the claims are in slippery.stet. They compare a round with a plain list of codes, which is scored by
-the rules in rules.stet.
-- **The host never lies, and forgets nothing.** It keeps exactly the codes that fit all of its
-  replies, and there's always one. `remaining()` is their number, `reveal_secret` returns the one at
-  its index in dictionary order, and `each_secret` visits each once, in that order.
-- **A guess rules out just the secrets that would have given another reply.**
-- **Your score is the number of different guesses that were accepted.** `tried_as` numbers those
-  from 1, in the order that you first made them, and returns none for any other code.
-- **A repeat gets its earlier reply,** and changes neither your score nor the secrets that remain.
-  Any other accepted guess adds one to the score. A repeat that's passed to `guess` is still a turn,
-  so it can change a varied round's later replies.
-- **A repeat that's answered by `earlier_reply` changes nothing.** That call only reads the round.
-  It returns the reply that a code got, and none just when the code hasn't been tried. In the demo,
-  any line that you aren't charged for leaves the round as it was.
-- **An undo takes back just the last turn,** and returns it. The board, seed, strictness and earlier
-  turns stay as they were, and the round isn't won. Those decide what every call answers, so it
-  answers as it would have before that guess. With no turns, an undo changes nothing.
-- **An ordinary round keeps the largest group,** and a tie goes to the fewest exact pegs, and then
-  the fewest misplaced.
-- **A varied round gives only allowed replies.** It picks among them as "The draw" says, except that
-  the formula for its random number is only tested.
-- **A round can be replayed.** Two rounds with the same board, seed, strictness and turns, repeats
-  included, answer the next guess alike (proofs/replaying.stet). A round keeps the seed and
-  strictness that it was started with.
-- **A preview is exact.** It lists each reply that a remaining secret would give, once, with the
-  number of those secrets. The largest group is first, and ties are broken as in an ordinary round.
-  The numbers add up to `remaining()`.
-- **You win when you guess the last secret, and in no other way.** If you guess one of several
-  remaining secrets, fewer remain afterward, so the host can't stall you.
-- **A reply means what you'd expect.** `exact` counts the pegs with the right color in the right
-  place. `misplaced` is the most that you could add to that by rearranging your guess. `fits` is
-  true just when the secret gives every turn's reply, even if its colors aren't on the board.
-- **A board, a strictness, a guess or a preview is refused exactly when the table of calls says
-  so,** with an error that names what was wrong. A preview gets the same error as its guess. A
-  refused guess changes nothing, and one that's accepted is added to `turns` with its reply.
-- **`Round.new`, `Round.varied`, `guess`, `undo`, `preview`, `tried_as`, `earlier_reply`, `fits` and
-  `reveal_secret` always return, and never panic,** given an index below `remaining()`. So no
-  counter overflows and no index is out of range.
-
-### Where the proofs stop
-- They say nothing of time or memory, and a round can run out of memory. That a repeat is answered
-  at once is only tested, and so is the memory that undoing needs.
-- They trust the compiler, the processor and Stet's own library. That a build's vector instructions
-  do what the source says is only tested.
-- That `each_secret` hands over every secret, and ends without a panic, is proved for a `visit` that
-  collects them (proofs/visiting.stet). That it stops when your `visit` fails is only tested.
-- The draw's random number is `mix(mix(seed) + n * 0x9e3779b97f4a7c15)`. That the code follows this
-  formula is only tested. So is what depends on it: that replies come as often as they should, and
-  that different seeds and turns give unrelated draws.
-- The text of an error is only tested. So are the benchmark, and all else about the demo.
-- `stet add` reports about a hundred unproved guards and two loops, since it doesn't run the proofs.
-  Nor does the release of a program with no claims. To check the claims above, run `stet prove` in
-  this folder, which takes about three minutes. `stet prove deps` in your program leaves out the
-  proofs about replaying a round and collecting its secrets, since `stet add` doesn't copy them.
-
-### Checked at run time
-`reveal_secret` checks its index. It also scores its secret against every turn, one peg at a time,
-and would panic rather than return one that doesn't fit. That's proved never to happen, and is kept
-in case a build is at fault. `undo` would panic if a guess that it plays again were refused, which
-is also proved never to happen.
-
-### Tested
-The tests share no code with rules.stet, so they would also catch a rule that's stated wrongly.
+## Checking a change
+Run `stet prove --thorough`, `stet test --thorough --scripts` and the scripts in slow/. The tests
+share no code with rules.stet, so they would also catch a rule that's stated wrongly.
 
 | Where | What it checks |
 |-|-|
